@@ -1,0 +1,8 @@
+test "a cell's center is in that cell" (cell: Cell) {
+  expect Point.nearest(center_of(cell)).cell() == cell
+}
+
+test "a place off the map is brought to its edge" {
+  expect Point.nearest(vec2(-70, 9000)) == Point { x: 0, y: height - 1 }
+  expect Point.nearest(vec2(10.4, 10.6)) == Point { x: 10, y: 11 }
+}
