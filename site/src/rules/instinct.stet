@@ -1,0 +1,110 @@
+// How a butterfly chooses between breeding now and storing fat for the journey south. Nothing here
+// knows the date or the place. All that she has to go on is her own memory.
+
+pub type Seconds = Int where 0 <= it <= 86_400
+
+// Warmth is counted in tenths of a degree Celsius.
+pub type Warmth = Int where -900 <= it <= 900
+
+pub type PlantAge = Int where 0 <= it <= 365
+
+// What can be felt in one place on one day. `plant_age` is in days, and is none without milkweed.
+pub data Reading { daylight: Seconds, warmth: Warmth, plant_age: PlantAge? }
+
+// Running averages of what one butterfly has felt. The last day's light is kept as well, since
+// comparing it with the average tells her whether the days are drawing in.
+pub data Memory { daylight: Seconds, last_daylight: Seconds, warmth: Warmth, plant_age: PlantAge }
+
+// Milkweed of this age says nothing either way, so it stands in where there's none to taste.
+const middle_age = 60
+
+pub fn Memory.first(reading: Reading) -> Memory {
+  Memory {
+    daylight: reading.daylight,
+    last_daylight: reading.daylight,
+    warmth: reading.warmth,
+    plant_age: reading.plant_age else middle_age,
+  }
+}
+
+// Each day takes a memory a quarter of the way to what's felt.
+fn drift(remembered: Int, felt: Int) -> Int {
+  claim min(remembered, felt) <= result <= max(remembered, felt)
+
+  remembered + (felt - remembered) / 4
+}
+
+pub fn Memory.after(self, reading: Reading) -> Memory {
+  Memory {
+    daylight: drift(@daylight, reading.daylight),
+    last_daylight: reading.daylight,
+    warmth: drift(@warmth, reading.warmth),
+    plant_age: drift(@plant_age, reading.plant_age else middle_age),
+  }
+}
+
+// How strongly each cue says that autumn is coming. A negative number says that it isn't.
+pub data Signs { light: Int, cold: Int, old_plants: Int }
+
+pub fn Memory.signs(self) -> Signs {
+  (shortness, shortening) = (48_600 - @last_daylight, @daylight - @last_daylight)
+  Signs {
+    light: shortness / 360 + shortening / 11,
+    cold: (200 - @warmth) / 4,
+    old_plants: (@plant_age - middle_age) / 2,
+  }
+}
+
+pub fn Signs.total(self) -> Int { @light + @cold + @old_plants }
+
+pub type Plan = breed | save
+
+// It takes strong signs to start saving, and they have to fade a long way before she stops.
+pub const signs_to_save = 50
+pub const signs_to_stay = 10
+
+// `current` is none for a butterfly that's just leaving her chrysalis. Breeding can't be undone.
+pub fn choose(memory: Memory, current: Plan?) -> Plan {
+  claim if current is none {
+    (result == :save) == (memory.signs().total() >= signs_to_save)
+  }
+
+  claim if current == Plan.save {
+    (result == :save) == (memory.signs().total() >= signs_to_stay)
+  }
+
+  claim if current == Plan.breed { result == :breed }
+
+  needed = match current {
+    none => signs_to_save
+    some(:save) => signs_to_stay
+    some(:breed) => return :breed
+  }
+
+  if memory.signs().total() >= needed { :save } else { :breed }
+}
+
+// If one butterfly saves, so does any other whose last day was as short, whose days were drawing in
+// as fast, who was as cold, and whose milkweed was as old.
+pub proof fn autumn_never_argues_for_breeding(one: Memory, other: Memory, current: Plan?) {
+  require other.last_daylight <= one.last_daylight
+  require other.daylight - other.last_daylight >= one.daylight - one.last_daylight
+  require other.warmth <= one.warmth and other.plant_age >= one.plant_age
+  claim if choose(one, current) == :save { choose(other, current) == :save }
+}
+
+// Nobody gives up a mild spring: 12 hours of light or more and not shrinking, 15 degrees or more,
+// and young milkweed.
+pub proof fn nobody_waits_out_the_spring(memory: Memory, current: Plan?) {
+  require memory.last_daylight >= max(memory.daylight, 12 * 3600)
+  require memory.warmth >= 150 and memory.plant_age <= 20
+  claim choose(memory, current) == :breed
+}
+
+// Nobody starts to breed as winter closes in: 11 hours of light or less and not growing, 10 degrees
+// or less, and no young milkweed.
+pub proof fn nobody_breeds_into_the_winter(memory: Memory, current: Plan?) {
+  require memory.last_daylight <= min(memory.daylight, 11 * 3600)
+  require memory.warmth <= 100 and memory.plant_age >= 60 and current != Plan.breed
+  claim choose(memory, current) == :save
+}
