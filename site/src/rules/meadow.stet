@@ -1,0 +1,60 @@
+// All of the map's patches.
+import shading { Vec2, noise, random, saturate, smoothstep }
+import ./climate
+import ./continent
+import ./map { Cell, Point }
+import ./patch { Amount, Brush, Patch }
+
+pub type Meadow { pub patches: List<Patch>, altitudes: List<F32> }
+  where patches.size == map.cell_count and altitudes.size == map.cell_count
+
+// The wild continent, as it is on the morning of `day` in the first year.
+pub fn Meadow.new(day: Int) -> Meadow {
+  var meadow = Meadow {
+    patches: List.filled_by(map.cell_count, cell => wild_patch(cell)),
+    altitudes: List.filled_by(map.cell_count, cell => continent.altitude(map.center_of(cell))),
+  }
+
+  // A fortnight is long enough for the first plants to come up.
+  for earlier in max(day - 14, 0)..=day { meadow.pass_day(earlier) }
+  meadow
+}
+
+// Wild plants grow in scattered drifts, and not in the desert, the mountains or the grove.
+fn wild_patch(cell: Cell) -> Patch {
+  at = map.center_of(cell)
+  if continent.inland(at) < 20 { return Patch.water() }
+  soil = saturate(continent.moisture(at) * 1.7) * smoothstep(0.45, 0.25, continent.altitude(at))
+  milkweed = noise(at / 210 + 3) * 0.75 + random(cell) * 0.25
+  flowers = noise(at / 170 + 57) * 0.65 + random(cell + map.cell_count) * 0.35
+  Patch.land(drift_of(milkweed * soil, 0.62), drift_of(flowers * soil, 0.58))
+}
+
+fn drift_of(richness: F32, needed: F32) -> Amount {
+  if richness < needed { 0 } else { (220 + (richness - needed) * 1100).to_int_clamped(0, 600) }
+}
+
+pub fn Meadow.at(self, point: Point) -> edit Patch { @patches[point.cell()] }
+
+pub fn Meadow.pass_day(edit self, day: Int) {
+  for row in 0..map.rows {
+    hours = climate.daylight(map.center_of(row * map.columns).y, F32(day))
+    daylight = (hours * 3600).to_int_clamped(0, 86_400)
+    for cell in row * map.columns..(row + 1) * map.columns {
+      degrees = climate.warmth(map.center_of(cell), @altitudes[cell], F32(day))
+      @patches[cell].pass_day(day, daylight, (degrees * 10).to_int_clamped(-900, 900))
+    }
+  }
+}
+
+// One sweep of a round brush with a soft edge. A `pressure` of 1 fills the patches along its
+// middle.
+pub data Stroke { brush: Brush, from: Vec2, to: Vec2, radius: F32, pressure: F32 }
+
+pub fn Meadow.paint(edit self, stroke: Stroke) {
+  for cell in 0..map.cell_count {
+    distance = continent.distance_to_line(map.center_of(cell), stroke.from, stroke.to)
+    cover = smoothstep(stroke.radius, stroke.radius * 0.45, distance) * stroke.pressure
+    @patches[cell].paint(stroke.brush, (cover * F32(patch.full)).to_int_clamped(0, patch.full))
+  }
+}

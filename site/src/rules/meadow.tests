@@ -1,0 +1,27 @@
+import shading { vec2 }
+
+fn share_in_leaf(meadow: Meadow, from_row: Int, to_row: Int) -> Int {
+  planted = meadow.patches[from_row * map.columns..to_row * map.columns].filter(p => p.roots > 0)
+  planted.count(p => p.has_milkweed()) * 100 / planted.size
+}
+
+test "spring comes up the continent from the south" {
+  (april, july) = (Meadow(95), Meadow(190))
+  expect share_in_leaf(april, 38, 50) > 80 and share_in_leaf(april, 0, 18) == 0
+  expect share_in_leaf(july, 0, 18) > 90
+}
+
+test "a stroke plants the land under it, and nothing else" {
+  before = Meadow(150)
+  var meadow = copy before
+  (from, to) = (vec2(1800, 2610), vec2(3200, 2610))
+  meadow.paint(Stroke { brush: :milkweed, from, to, radius: 100, pressure: 1 })
+  expect not before.at(Point { x: 1900, y: 2610 }).has_milkweed()
+  expect meadow.at(Point { x: 1900, y: 2610 }).leaves == patch.full
+  expect not meadow.at(Point { x: 3100, y: 2610 }).has_milkweed()  // This is in the gulf.
+  for cell in 0..map.cell_count {
+    if (map.center_of(cell).y - 2610).abs() > 100 {
+      expect meadow.patches[cell] == before.patches[cell]
+    }
+  }
+}

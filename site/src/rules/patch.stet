@@ -1,0 +1,157 @@
+// One cell of the map, with its plants and the air above it.
+import ./calendar
+import ./instinct { PlantAge, Reading, Seconds, Warmth }
+
+pub const full = 1000
+pub type Amount = Int where 0 <= it <= full
+
+// A spell is warmth that the viewer has added or taken away, in tenths of a degree.
+pub const strongest_spell = 120
+pub type Spell = Int where -strongest_spell <= it <= strongest_spell
+
+// Milkweed comes up from its roots once each year.
+pub type Shoots = dormant | growing | withered
+
+pub const milkweed_lifetime = 140
+const sprouting_warmth = 130
+const blooming_warmth = 70
+const killing_frost = 20
+const first_sprouting = calendar.day_of(:february, 20)
+const last_sprouting = calendar.day_of(:august, 1)
+
+// `roots` and `flowers` are what's planted, and last through the winter. `leaves` and `nectar` are
+// what there is to eat today.
+pub type Patch {
+  pub readonly is_land: Bool,
+  wild_roots: Amount,
+  wild_flowers: Amount,
+  pub readonly roots: Amount,
+  pub readonly flowers: Amount,
+  pub readonly leaves: Amount = 0,
+  pub readonly nectar: Amount = 0,
+  pub readonly shoots: Shoots = :dormant,
+  pub readonly age: PlantAge = 0,
+  pub readonly daylight: Seconds = 0,
+  pub readonly warmth: Warmth = 0,
+  pub readonly spell: Spell = 0,
+}
+  // Nothing grows on water, and there's nothing to eat where nothing is planted.
+  claim @is_land or (@roots == 0 and @flowers == 0)
+  claim @leaves <= @roots and @nectar <= @flowers
+  claim @leaves == 0 or @shoots == :growing
+
+pub fn Patch.land(roots: Amount, flowers: Amount) -> Patch {
+  Patch { is_land: true, wild_roots: roots, wild_flowers: flowers, roots, flowers }
+}
+
+pub fn Patch.water() -> Patch {
+  Patch { is_land: false, wild_roots: 0, wild_flowers: 0, roots: 0, flowers: 0 }
+}
+
+pub fn Patch.has_milkweed(self) -> Bool {
+  claim result == (@is_land and @roots > 0 and @shoots == :growing and @leaves > 0)
+
+  @leaves > 0
+}
+
+pub fn Patch.reading(self) -> Reading {
+  claim result.daylight == @daylight and result.warmth == @warmth
+  claim if @leaves > 0 { result.plant_age == @age } else { result.plant_age is none }
+
+  Reading {
+    daylight: @daylight,
+    warmth: @warmth,
+    plant_age: if @has_milkweed() { @age } else { none },
+  }
+}
+
+// ## The days
+
+pub fn Patch.pass_day(edit self, day: Int, daylight: Seconds, warmth: Warmth) {
+  @spell -= @spell.clamp(-2, 2)
+  @daylight = daylight
+  @warmth = (warmth + @spell).clamp(-900, 900)
+  if not @is_land { return }
+
+  @go_wild()
+  @grow_milkweed(day % calendar.days_per_year)
+  @nectar = if @warmth >= blooming_warmth {
+    min(@nectar + @flowers.ceil_div(12), @flowers)
+  } else {
+    max(@nectar - 60, 0)
+  }
+}
+
+// Left alone, a garden or a mown field goes back to what it was within three years.
+fn Patch.go_wild(edit self) {
+  if not @is_land { return }
+  @roots += (@wild_roots - @roots).clamp(-1, 1)
+  @flowers += (@wild_flowers - @flowers).clamp(-1, 1)
+  @leaves = min(@leaves, @roots)
+  @nectar = min(@nectar, @flowers)
+}
+
+fn Patch.grow_milkweed(edit self, day_of_year: Int) {
+  is_spring = first_sprouting <= day_of_year <= last_sprouting
+  match @shoots {
+    :dormant => if is_spring and @warmth >= sprouting_warmth { (@shoots, @age) = (:growing, 0) }
+    :withered => if day_of_year < first_sprouting { @shoots = :dormant }
+    :growing if @warmth <= killing_frost or @age >= milkweed_lifetime =>
+      (@shoots, @leaves) = (:withered, 0)
+    :growing => {
+      @age += 1
+      @leaves = min(@leaves + @roots.ceil_div(24), @roots)
+    }
+  }
+}
+
+// ## Feeding
+
+// Each of these returns how much there was to take.
+pub fn Patch.graze(edit self, appetite: Amount) -> Amount {
+  claim result == min(appetite, old @leaves) and @leaves == old @leaves - result
+
+  eaten = min(appetite, @leaves)
+  @leaves -= eaten
+  eaten
+}
+
+pub fn Patch.sip(edit self, thirst: Amount) -> Amount {
+  claim result == min(thirst, old @nectar) and @nectar == old @nectar - result
+
+  drunk = min(thirst, @nectar)
+  @nectar -= drunk
+  drunk
+}
+
+// ## The viewer's brushes
+
+pub type Brush = milkweed | flowers | mow | chill | warm
+
+pub fn Patch.paint(edit self, brush: Brush, amount: Amount) {
+  if not @is_land or amount == 0 { return }
+  match brush {
+    :milkweed => @sow_milkweed(amount)
+    :flowers => {
+      @flowers = min(@flowers + amount, full)
+      if @warmth >= blooming_warmth { @nectar = min(@nectar + amount, @flowers) }
+    }
+    :mow => {
+      (@roots, @leaves) = (max(@roots - amount, 0), max(@leaves - amount, 0))
+      (@flowers, @nectar) = (max(@flowers - amount, 0), max(@nectar - amount, 0))
+    }
+    :chill => @spell = max(@spell - amount.ceil_div(8), -strongest_spell)
+    :warm => @spell = min(@spell + amount.ceil_div(8), strongest_spell)
+  }
+}
+
+// In mild weather it comes up at once, and makes the patch younger. Otherwise it waits for spring.
+fn Patch.sow_milkweed(edit self, amount: Amount) {
+  require @is_land and amount > 0
+
+  @roots = min(@roots + amount, full)
+  if @warmth < blooming_warmth { return }
+  @shoots = :growing
+  @age = @age * @leaves / (@leaves + amount)
+  @leaves = min(@leaves + amount, @roots)
+}

@@ -1,0 +1,60 @@
+fn pass_days(edit patch: Patch, from: Int, to: Int, degrees: Int) {
+  for day in from..to { patch.pass_day(day, 12 * 3600, degrees * 10) }
+}
+
+test "milkweed sprouts in a warm spring, ages, withers, and comes back the next year" {
+  var patch = Patch.land(480, 0)
+  pass_days(edit patch, 0, 100, 8)
+  expect patch.reading().plant_age is none
+
+  pass_days(edit patch, 100, 131, 18)
+  expect patch.reading().plant_age == 30 and patch.leaves == 480
+
+  pass_days(edit patch, 131, 365, 18)
+  expect patch.shoots == :withered and not patch.has_milkweed()
+
+  pass_days(edit patch, 365, 365 + 60, 18)
+  expect patch.reading().plant_age == 9
+}
+
+test "a frost takes the leaves and the nectar, and spares the roots" {
+  var patch = Patch.land(480, 300)
+  pass_days(edit patch, 100, 130, 18)
+  expect patch.nectar == 300
+  pass_days(edit patch, 130, 136, 0)
+  expect (patch.leaves, patch.nectar, patch.roots, patch.flowers) == (0, 0, 480, 300)
+}
+
+test "sowing makes an old patch younger" {
+  var patch = Patch.land(240, 0)
+  pass_days(edit patch, 100, 201, 18)
+  patch.paint(:milkweed, 720)
+  expect patch.reading().plant_age == 25 and patch.leaves == 960
+}
+
+test "milkweed that's sown on frozen ground waits for spring" {
+  var patch = Patch.land(0, 0)
+  pass_days(edit patch, 0, 10, -5)
+  patch.paint(:milkweed, full)
+  expect not patch.has_milkweed()
+  pass_days(edit patch, 100, 110, 18)
+  expect patch.has_milkweed()
+}
+
+test "a garden and a mown field both go wild again" {
+  var patch = Patch.land(300, 200)
+  patch.paint(each(Brush.milkweed, Brush.flowers, Brush.mow), full)
+  expect (patch.roots, patch.flowers) != (300, 200)
+  pass_days(edit patch, 0, 3 * 365, 18)
+  expect (patch.roots, patch.flowers) == (300, 200)
+}
+
+test "a spell changes the warmth, and wears off" {
+  (brush, change) = each((Brush.chill, -118), (Brush.warm, 118))
+  var patch = Patch.land(0, 0)
+  patch.paint(brush, full)
+  pass_days(edit patch, 0, 1, 20)
+  expect patch.warmth == 200 + change
+  pass_days(edit patch, 1, 60, 20)
+  expect patch.warmth == 200
+}
