@@ -1,0 +1,100 @@
+// One butterfly, from her egg onward. Other modules can't build a Butterfly or write her lineage,
+// memory or choice, so the rules here hold however she's steered and fed.
+import ./instinct { Memory, Plan }
+import ./lineage { Lineage }
+import ./map { Point }
+import ./meadow { Meadow }
+
+// What she has settled on, and what she remembered at that moment.
+pub data Choice { plan: Plan, because: Memory, day: Int }
+
+// The parts of her that the rules leave free. `growth` is in degree-days, `wear` counts her days of
+// breeding, and `heading` is in radians. `is_flying` says whether she moved in the latest tick.
+pub data Body {
+  growth: Int = 0,
+  fat: Int = 0,
+  wear: Int = 0,
+  eggs_laid: Int = 0,
+  heading: F32 = 0,
+  is_flying: Bool = false,
+  is_alive: Bool = true,
+}
+
+// She has no `choice` until she leaves her chrysalis.
+pub type Butterfly {
+  pub readonly id: Int,
+  pub readonly lineage: Lineage,
+  pub readonly memory: Memory,
+  pub readonly choice: Choice? = none,
+  pub body: Body = Body {},
+}
+  claim if @choice is some(choice) and choice.plan == :save {
+    choice.because.signs().total() >= instinct.signs_to_save
+  }
+  claim every method { lineage.keeps_the_past(old @lineage, @lineage) }
+  claim every method except [fly_to] { @lineage.route == old @lineage.route }
+  claim every method except [feel] { @memory == old @memory }
+  claim every method except [decide] { @choice == old @choice }
+
+// A founder's mother is unknown. Like anyone else, she knows only the place where she finds
+// herself.
+pub fn Butterfly.founder(id: Int, at: Point, meadow: Meadow, day: Int) -> Butterfly {
+  claim result.lineage.generation == 1 and result.choice is none
+  claim result.memory == Memory.first(meadow.at(at).reading())
+
+  Butterfly { id, lineage: Lineage.founder(at, day), memory: Memory.first(meadow.at(at).reading()) }
+}
+
+pub fn Butterfly.position(self) -> Point { @lineage.position() }
+
+pub fn Butterfly.plan(self) -> Plan? { @choice?.plan }
+
+// Whether she has come to the grove for the winter, and hasn't yet been woken by the spring.
+pub fn Butterfly.is_wintering(self) -> Bool { @lineage.roost is not none and @plan() == Plan.save }
+
+pub fn Butterfly.fly_to(edit self, to: Point) {
+  claim @lineage.route == old @lineage.route + [to]
+
+  @lineage.fly_to(to)
+}
+
+pub fn Butterfly.settle(edit self) { @lineage.settle() }
+
+// She adds one day to her memory, as it is where she is.
+pub fn Butterfly.feel(edit self, meadow: Meadow) {
+  claim @memory == (old @memory).after(meadow.patches[@position().cell()].reading())
+
+  @memory = @memory.after(meadow.at(@position()).reading())
+}
+
+// She's given nothing to choose by. `day` only dates the record.
+pub fn Butterfly.decide(edit self, day: Int) {
+  claim @plan() == instinct.choose(@memory, old @plan())
+  claim @plan() == old @plan() or @choice?.because == @memory
+
+  plan = instinct.choose(@memory, @plan())
+  if plan != @plan() { @choice = Choice { plan, because: @memory, day } }
+}
+
+// Apart from the founders, this is the only way that a butterfly comes to be.
+pub fn Butterfly.lay_egg(self, id: Int, meadow: Meadow, day: Int) -> Butterfly? {
+  spec here = meadow.patches[@position().cell()]
+  claim (result is not none) == (@plan() == Plan.breed and here.has_milkweed())
+  claim if result is some(egg) {
+    egg.position() == @position()
+      and egg.lineage.generation == @lineage.generation + 1
+      and egg.lineage.ancestors.last()?.route == @lineage.route
+  }
+
+  // She inherits neither her mother's memory nor her choice.
+  claim if result is some(egg) {
+    egg.memory == Memory.first(here.reading()) and egg.choice is none
+  }
+
+  // No caterpillar is started on water or with nothing to eat, and no saver spends her fat on one.
+  claim if result is not none { here.is_land and here.leaves > 0 and @plan() != Plan.save }
+
+  patch = meadow.at(@position())
+  if @plan() != Plan.breed or not patch.has_milkweed() { return none }
+  Butterfly { id, lineage: @lineage.daughter(day), memory: Memory.first(patch.reading()) }
+}

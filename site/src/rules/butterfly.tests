@@ -1,0 +1,47 @@
+import ./calendar
+import ./meadow { Stroke }
+import ./patch { Brush }
+
+const prairie = Point { x: 2190, y: 1470 }
+const next_field = Point { x: 2490, y: 1470 }
+
+fn dab(edit meadow: Meadow, brush: Brush, at: Point) {
+  meadow.paint(Stroke { brush, from: at.place(), to: at.place(), radius: 100, pressure: 1 })
+}
+
+test "an egg is laid on milkweed, and not on flowers, mown ground or the sea" {
+  var meadow = Meadow(150)
+  var mother = Butterfly.founder(1, prairie, meadow, 150)
+  mother.decide(150)
+  dab(edit meadow, :mow, prairie)
+  dab(edit meadow, :flowers, prairie)
+  expect mother.lay_egg(2, meadow, 150) is none
+
+  dab(edit meadow, :milkweed, prairie)
+  expect mother.lay_egg(2, meadow, 150)?.lineage.generation == 2
+
+  mother.fly_to(Point { x: 3100, y: 2610 })
+  dab(edit meadow, :milkweed, mother.position())
+  expect mother.lay_egg(3, meadow, 150) is none
+}
+
+test "two neighbors choose differently on the same day, when only one felt a cold spell" {
+  start = calendar.day_of(:july, 25)
+  var meadow = Meadow(start)
+  var chilled = Butterfly.founder(1, prairie, meadow, start)
+  var neighbor = Butterfly.founder(2, next_field, meadow, start)
+  for day in start..start + 20 {
+    dab(edit meadow, :chill, prairie)
+    meadow.pass_day(day)
+    chilled.feel(meadow)
+    neighbor.feel(meadow)
+  }
+
+  // Changing places at the last moment makes no difference. It's what they lived through that
+  // counts.
+  chilled.fly_to(next_field)
+  neighbor.fly_to(prairie)
+  chilled.decide(start + 20)
+  neighbor.decide(start + 20)
+  expect chilled.plan() == Plan.save and neighbor.plan() == Plan.breed
+}

@@ -1,0 +1,108 @@
+// Where a butterfly has been, and where her mothers went before her. She has no position apart from
+// the end of her route, so there's no way to move her that isn't written down.
+import ./map { Point }
+
+pub type Generation = Int where it >= 1
+
+// It begins where her egg was laid.
+pub type Route = List<Point> where it.size >= 1
+
+// One butterfly's part in a relay. `roost` is the place in her route at which she settled in the
+// grove, if she did. An ancestor's leg ends where and when she laid the next one's egg.
+pub data Leg { generation: Generation, route: Route, roost: Size?, first_day: Int, last_day: Int }
+
+pub fn Leg.end(self) -> Point { @route[@route.size - 1] }
+
+pub fn Leg.kilometers(self) -> Int {
+  var flown: F32 = 0
+  for k in 1..@route.size {
+    flown += (@route[k].place() - @route[k - 1].place()).length()
+  }
+
+  flown.to_int_clamped()
+}
+
+// A line that never goes back to the grove would otherwise grow without end.
+pub const most_ancestors = 8
+
+// `ancestors` runs from the oldest to her mother. It goes back to the last one who wintered.
+pub type Lineage {
+  pub readonly generation: Generation,
+  pub readonly route: Route,
+  pub readonly roost: Size? = none,
+  pub readonly first_day: Int,
+  pub readonly ancestors: List<Frozen<Leg>>,
+}
+  // Only a founder has no mother, and each generation is one more than the one before it.
+  claim @ancestors.is_empty() == (@generation == 1) and @ancestors.size <= most_ancestors
+  claim every k, leg in @ancestors { leg.generation == @generation - @ancestors.size + k }
+  // Each of them began where the one before her left off.
+  claim every k in 1..@ancestors.size { @ancestors[k].route[0] == @ancestors[k - 1].end() }
+  claim if @ancestors.last() is some(mother) { @route[0] == mother.end() }
+  // The past is never rewritten.
+  claim every method { keeps_the_past(old self, self) }
+
+pub spec fn keeps_the_past(before: Lineage, after: Lineage) -> Bool {
+  after.generation == before.generation
+    and after.ancestors == before.ancestors
+    and after.route.size >= before.route.size
+    and after.route[..before.route.size] == before.route
+}
+
+pub fn Lineage.founder(at: Point, day: Int) -> Lineage {
+  Lineage { generation: 1, route: [at], first_day: day, ancestors: [] }
+}
+
+pub fn Lineage.position(self) -> Point { @route[@route.size - 1] }
+
+pub fn Lineage.fly_to(edit self, to: Point) {
+  claim @route == old @route + [to]
+
+  @route.push(to)
+}
+
+pub fn Lineage.settle(edit self) {
+  claim @route == old @route
+
+  @roost = @route.size - 1
+}
+
+fn Lineage.leg_until(self, day: Int) -> Leg {
+  Leg {
+    generation: @generation,
+    route: @route,
+    roost: @roost,
+    first_day: @first_day,
+    last_day: day,
+  }
+}
+
+pub fn Lineage.daughter(self, day: Int) -> Lineage {
+  claim result.generation == @generation + 1 and result.route == [@position()]
+  claim result.ancestors.last() is some(mother) and mother.route == @route
+
+  // The rest are her mother's ancestors, as they were, for as far back as they're kept.
+  claim result.ancestors.size
+    == if @roost is none { min(@ancestors.size + 1, most_ancestors) } else { 1 }
+  claim every back in 1..result.ancestors.size {
+    result.ancestors[result.ancestors.size - 1 - back] == @ancestors[@ancestors.size - back]
+  }
+
+  kept = if @roost is none { min(@ancestors.size, most_ancestors - 1) } else { 0 }
+  Lineage {
+    generation: @generation + 1,
+    route: [@position()],
+    first_day: day,
+    ancestors: @ancestors[@ancestors.size - kept..] + [Frozen.of(@leg_until(day))],
+  }
+}
+
+// What the page shows when she's touched: her ancestors' legs, and then her own so far.
+pub fn Lineage.relay(self, today: Int) -> List<Leg> {
+  claim result.size == @ancestors.size + 1 and result[@ancestors.size].route == @route
+  claim every k, leg in @ancestors { result[k].route == leg.route }
+  claim every k, leg in result { leg.generation == @generation - @ancestors.size + k }
+  claim every k in 1..result.size { result[k].route[0] == result[k - 1].end() }
+
+  @ancestors.map(leg => leg.value) + [@leg_until(today)]
+}
