@@ -12,8 +12,8 @@ pub type Spell = Int where -strongest_spell <= it <= strongest_spell
 // Milkweed comes up from its roots once each year.
 pub type Shoots = dormant | growing | withered
 
-pub const milkweed_lifetime = 140
-const sprouting_warmth = 130
+pub const milkweed_lifetime = 155
+const sprouting_warmth = 110
 const blooming_warmth = 70
 const killing_frost = 20
 const first_sprouting = calendar.day_of(:february, 20)
@@ -48,15 +48,18 @@ pub fn Patch.water() -> Patch {
   Patch { is_land: false, wild_roots: 0, wild_flowers: 0, roots: 0, flowers: 0 }
 }
 
-pub fn Patch.has_milkweed(self) -> Bool {
-  claim result == (@is_land and @roots > 0 and @shoots == :growing and @leaves > 0)
+// Fewer leaves than this are only stubble, which the viewer would take for bare ground.
+pub const least_stand = 50
 
-  @leaves > 0
+pub fn Patch.has_milkweed(self) -> Bool {
+  claim result == (@is_land and @roots > 0 and @shoots == :growing and @leaves >= least_stand)
+
+  @leaves >= least_stand
 }
 
 pub fn Patch.reading(self) -> Reading {
   claim result.daylight == @daylight and result.warmth == @warmth
-  claim if @leaves > 0 { result.plant_age == @age } else { result.plant_age is none }
+  claim if @has_milkweed() { result.plant_age == @age } else { result.plant_age is none }
 
   Reading {
     daylight: @daylight,
