@@ -80,6 +80,6 @@ pub fn altitude(at: Vec2) -> F32 {
 
 // From 0 in the desert, which lies across the way south, to 1 in the lushest country.
 pub fn moisture(at: Vec2) -> F32 {
-  desert = smoothstep(420, 130, distance_to_line(wander(at), vec2(1330, 2480), vec2(2020, 2720)))
+  desert = smoothstep(400, 120, distance_to_line(wander(at), vec2(1380, 2640), vec2(2250, 2850)))
   saturate(0.7 + roughness(at / 600 + 7) * 0.9) * (1 - desert)
 }

@@ -19,5 +19,5 @@ test "the sea surrounds the continent, and there are lakes in it" {
 }
 
 test "the desert is dry, and the prairie isn't" {
-  expect moisture(vec2(1700, 2600)) < 0.05 and moisture(vec2(2200, 1500)) > 0.4
+  expect moisture(vec2(1800, 2740)) < 0.05 and moisture(vec2(2200, 1500)) > 0.4
 }

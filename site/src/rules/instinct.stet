@@ -61,7 +61,7 @@ pub type Plan = breed | save
 
 // It takes strong signs to start saving, and they have to fade a long way before she stops.
 pub const signs_to_save = 50
-pub const signs_to_stay = 10
+pub const signs_to_stay = 18
 
 // `current` is none for a butterfly that's just leaving her chrysalis. Breeding can't be undone.
 pub fn choose(memory: Memory, current: Plan?) -> Plan {

@@ -20,14 +20,16 @@ pub fn Meadow.new(day: Int) -> Meadow {
   meadow
 }
 
-// Wild plants grow in scattered drifts, and not in the desert, the mountains or the grove.
+// Wild plants grow in scattered drifts, and not in the desert or the mountains. Milkweed is
+// thickest just north of the desert, and south of it there are only flowers.
 fn wild_patch(cell: Cell) -> Patch {
   at = map.center_of(cell)
   if continent.inland(at) < 20 { return Patch.water() }
   soil = saturate(continent.moisture(at) * 1.7) * smoothstep(0.45, 0.25, continent.altitude(at))
-  milkweed = noise(at / 210 + 3) * 0.75 + random(cell) * 0.25
+  region = smoothstep(3100, 2700, at.y) * (0.97 + smoothstep(1600, 2200, at.y) * 0.33)
+  milkweed = (noise(at / 190 + 3) * 0.7 + random(cell) * 0.3) * region
   flowers = noise(at / 170 + 57) * 0.65 + random(cell + map.cell_count) * 0.35
-  Patch.land(drift_of(milkweed * soil, 0.62), drift_of(flowers * soil, 0.58))
+  Patch.land(drift_of(milkweed * soil, 0.57), drift_of(flowers * soil, 0.58))
 }
 
 fn drift_of(richness: F32, needed: F32) -> Amount {

@@ -14,13 +14,13 @@ test "spring comes up the continent from the south" {
 test "a stroke plants the land under it, and nothing else" {
   before = Meadow(150)
   var meadow = copy before
-  (from, to) = (vec2(1800, 2610), vec2(3200, 2610))
+  (from, to) = (vec2(1800, 2730), vec2(3200, 2730))
   meadow.paint(Stroke { brush: :milkweed, from, to, radius: 100, pressure: 1 })
-  expect not before.at(Point { x: 1900, y: 2610 }).has_milkweed()
-  expect meadow.at(Point { x: 1900, y: 2610 }).leaves == patch.full
-  expect not meadow.at(Point { x: 3100, y: 2610 }).has_milkweed()  // This is in the gulf.
+  expect not before.at(Point { x: 1900, y: 2730 }).has_milkweed()
+  expect meadow.at(Point { x: 1900, y: 2730 }).leaves == patch.full
+  expect not meadow.at(Point { x: 3100, y: 2730 }).has_milkweed()  // This is in the gulf.
   for cell in 0..map.cell_count {
-    if (map.center_of(cell).y - 2610).abs() > 100 {
+    if (map.center_of(cell).y - 2730).abs() > 100 {
       expect meadow.patches[cell] == before.patches[cell]
     }
   }

@@ -1,0 +1,137 @@
+// What a butterfly does with her days: growing, feeding, laying, wintering and dying.
+import random { Rng }
+import shading
+import ./butterfly { Butterfly }
+import ./continent
+import ./flight { Wants }
+import ./instinct { Plan }
+import ./meadow { Meadow }
+
+pub type Stage = egg | caterpillar | chrysalis | adult
+
+// Growth is counted in degree-days, so the young take longer in the cold.
+const growth_to_hatch = 55
+const growth_to_pupate = 205
+const growth_to_emerge = 310
+const appetite = 14
+
+pub const most_fat = 1000
+const breeder_fat = 400
+const fat_at_emergence = 260
+const fat_per_hop = 2
+const fat_per_winter_day = 3
+const fat_per_egg = 25
+const nectar_per_sip = 16
+
+const days_to_mature = 15
+const breeding_days = 27
+const most_eggs = 10
+const killing_cold = -20
+
+pub fn stage(one: Butterfly) -> Stage {
+  if one.choice is not none { return :adult }
+  if one.body.growth < growth_to_hatch { return :egg }
+  if one.body.growth < growth_to_pupate { :caterpillar } else { :chrysalis }
+}
+
+// ## Each day
+
+// `danger` is the chance that one of the young is taken by a predator today.
+pub fn pass_day(edit one: Butterfly, edit meadow: Meadow, day: Int, danger: F64, edit rng: Rng) {
+  one.feel(meadow)
+  if stage(one) == :adult {
+    one.decide(day)
+    grow_old(edit one, edit rng)
+  } else {
+    grow_up(edit one, edit meadow, day)
+    if rng.chance(danger) { one.body.is_alive = false }
+  }
+
+  if meadow.at(one.position()).warmth < killing_cold { one.body.is_alive = false }
+}
+
+fn grow_up(edit one: Butterfly, edit meadow: Meadow, day: Int) {
+  edit ground = meadow.at(one.position())
+  is_starving = match stage(one) {
+    :egg => ground.leaves == 0
+    :caterpillar => ground.graze(appetite) < appetite / 2
+    else => false
+  }
+
+  if is_starving { one.body.is_alive = false }
+
+  one.body.growth += (ground.warmth / 10 - 7).clamp(9, 14)
+  if one.body.growth >= growth_to_emerge {
+    one.body.fat = fat_at_emergence
+    one.body.heading = shading.random(one.id + 1) * 6.28
+    one.decide(day)
+  }
+}
+
+// Only breeding wears her out, which is how a saver outlives her mother several times over.
+fn grow_old(edit one: Butterfly, edit rng: Rng) {
+  if one.plan() == Plan.breed { one.body.wear += 1 }
+  if one.is_wintering() { one.body.fat -= fat_per_winter_day }
+  is_worn_out = one.body.wear > breeding_days and rng.chance(0.25)
+  if is_worn_out or one.body.fat < 0 { one.body.is_alive = false }
+}
+
+// ## Each tick
+
+pub fn forage(edit one: Butterfly, edit meadow: Meadow, time: F32, edit rng: Rng) {
+  one.body.is_flying = false
+  if stage(one) != :adult or is_resting(one, edit rng) { return }
+
+  capacity = if one.plan() == Plan.save { most_fat } else { breeder_fat }
+  hunger = max(capacity - one.body.fat, 0)
+  drunk = meadow.at(one.position()).sip(min(hunger, nectar_per_sip))
+  one.body.fat += drunk
+
+  // A lean saver stays on good flowers for a while, before she goes on.
+  if drunk == nectar_per_sip and hunger > breeder_fat and rng.chance(0.5) { return }
+  wants = Wants {
+    milkweed: if is_ready_to_lay(one) { 1 } else { 0 },
+    nectar: F32(hunger) / F32(capacity),
+  }
+
+  hop = flight.next_hop(one, wants, meadow, time, F32(rng.float()) * 2 - 1)
+  one.fly_to(hop.to)
+  (one.body.heading, one.body.is_flying) = (hop.heading, true)
+  one.body.fat -= fat_per_hop
+  if one.plan() == Plan.save and has_found_a_perch(one) { one.settle() }
+}
+
+// Those who have woken leave the grove a few at a time.
+fn is_resting(one: Butterfly, edit rng: Rng) -> Bool {
+  is_on_her_perch = one.lineage.roost == one.lineage.route.size - 1
+  one.is_wintering() or (is_on_her_perch and not rng.chance(0.07))
+}
+
+// Some go deeper into the grove than others.
+fn has_found_a_perch(one: Butterfly) -> Bool {
+  depth = 0.3 + shading.random(one.id + 2) * 0.7
+  (one.position().place() - continent.grove).length() < continent.grove_radius * depth
+}
+
+fn is_ready_to_lay(one: Butterfly) -> Bool {
+  one.plan() == Plan.breed
+    and one.body.wear >= days_to_mature
+    and one.body.eggs_laid < most_eggs
+    and one.body.fat > 2 * fat_per_egg
+}
+
+// She's likelier to lay where there are plenty of leaves.
+pub fn try_to_lay(
+  edit one: Butterfly,
+  id: Int,
+  meadow: Meadow,
+  day: Int,
+  edit rng: Rng,
+) -> Butterfly? {
+  if not is_ready_to_lay(one) { return none }
+  if not rng.chance(F64(meadow.at(one.position()).leaves) / 1000) { return none }
+  egg = try one.lay_egg(id, meadow, day)
+  one.body.eggs_laid += 1
+  one.body.fat -= fat_per_egg
+  egg
+}

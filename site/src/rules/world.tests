@@ -1,0 +1,154 @@
+import shading { Vec2, vec2 }
+import ./calendar { day_of }
+import ./instinct { Plan }
+import ./patch { Brush }
+
+const first_winter = day_of(:december, 15)
+const year = calendar.days_per_year
+
+fn wintering(world: World) -> List<Butterfly> {
+  world.butterflies.filter(one => one.is_wintering())
+}
+
+fn sweep(edit world: World, brush: Brush, from: Vec2, to: Vec2, radius: F32) {
+  world.paint(Stroke { brush, from, to, radius, pressure: 1 })
+}
+
+test "four generations go north, and the fifth comes back to a grove that it has never seen" {
+  set_time_limit(2m)
+  var world = World(1)
+  world.run_until(day_of(:august, 10))
+  fliers = world.butterflies.filter(one => one.plan() == Plan.breed)
+  expect fliers.count(one => one.lineage.generation == 4) > fliers.size * 8 / 10
+  expect fliers.count(one => one.position().y < 1300) > fliers.size * 7 / 10
+
+  world.run_until(first_winter)
+  arrivals = wintering(world)
+  expect arrivals.size > founder_count
+  expect arrivals.count(one => one.lineage.generation == 5) > arrivals.size * 7 / 10
+  for one in arrivals {
+    expect (one.position().place() - continent.grove).length() < continent.grove_radius
+    expect one.lineage.route[0].y < 2800 and one.body.eggs_laid == 0
+  }
+}
+
+test "the sleepers wake in early spring, and the migration goes on for years without help" {
+  set_time_limit(2m)
+  var world = World(2)
+  for years in 1..=3 {
+    world.run_until(years * year + day_of(:february, 1))
+    expect wintering(world).size > 100
+    world.run_until(years * year + day_of(:march, 25))
+    expect wintering(world).is_empty()
+  }
+}
+
+// What a watcher has seen of one butterfly, without looking at her own records.
+data Sighting { path: List<Point>, generation: Int }
+
+// The watcher notes each new egg and each move.
+fn watch_one_tick(edit world: World, edit seen: Map<Int, Sighting>) {
+  newest = world.next_id
+  world.step()
+  for one in world.butterflies {
+    if edit seen.get(one.id) is some(sighting) {
+      if one.body.is_flying { sighting.path.push(one.position()) }
+      expect sighting.path.last() == one.position()
+      continue
+    }
+
+    ground = world.meadow.at(one.position())
+    expect one.id >= newest and ground.is_land and ground.leaves >= 50
+    expect world.butterflies.any(mother => {
+      mother.position() == one.position()
+        and mother.plan() == Plan.breed
+        and mother.lineage.generation == one.lineage.generation - 1
+    })
+
+    seen[one.id] = first_sighting(one)
+  }
+}
+
+fn first_sighting(one: Butterfly) -> Sighting {
+  Sighting { path: [one.position()], generation: one.lineage.generation }
+}
+
+test "every egg is on milkweed under its mother, and every relay is what a watcher saw" {
+  set_time_limit(2m)
+  var world = World(3)
+  var seen = Map.of(world.butterflies, one => (one.id, first_sighting(one)))
+  while world.day() < first_winter {
+    // The viewer is busy too.
+    if world.tick % 90 == 0 {
+      at = vec2(1200 + F32(world.tick * 37 % 2400), 600 + F32(world.tick * 53 % 2000))
+      sweep(edit world, Brush.all[world.tick / 90 % 5], at, at + vec2(400, 100), 200)
+    }
+
+    watch_one_tick(edit world, edit seen)
+  }
+
+  arrivals = wintering(world)
+  expect arrivals.size > 50
+  for one in arrivals[..50] {
+    for leg in one.lineage.relay(world.day()) {
+      expect seen.any((_, sighting) => {
+        sighting.generation == leg.generation
+          and sighting.path.size >= leg.route.size
+          and sighting.path[..leg.route.size] == leg.route
+      })
+    }
+  }
+}
+
+test "each day, every butterfly remembers the light and warmth of the place where she was" {
+  set_time_limit(2m)
+  var world = World(1)
+  world.run_until(day_of(:march, 28))
+  before = Map.of(world.butterflies, one => (one.id, one))
+  world.run_until(world.day() + 1)
+  var checked = 0
+  for one in world.butterflies {
+    earlier = before.get(one.id) else continue
+
+    // The day turned just before this tick's hop.
+    route = one.lineage.route
+    was_at = route[route.size - (if one.body.is_flying { 2 } else { 1 })]
+    expected = earlier.memory.after(world.meadow.at(was_at).reading())
+    expect (one.memory.daylight, one.memory.warmth) == (expected.daylight, expected.warmth)
+    checked += 1
+  }
+
+  expect checked > 200
+}
+
+test "milkweed makes more butterflies, and flowers on the way south make them fatter" {
+  set_time_limit(2m)
+  var wild = World(1), sown = World(1)
+  sweep(edit sown, :milkweed, vec2(1500, 2300), vec2(2600, 2200), 260)
+  wild.run_until(day_of(:may, 5))
+  sown.run_until(day_of(:may, 5))
+  expect sown.butterflies.size > wild.butterflies.size * 3 / 2
+
+  wild.run_until(day_of(:september, 1))
+  var flowered = copy wild
+  sweep(edit flowered, :flowers, vec2(2150, 2200), vec2(2100, 3100), 500)
+  wild.run_until(first_winter)
+  flowered.run_until(first_winter)
+  (lean, fed) = (wintering(wild), wintering(flowered))
+  expect fed.sum(one => one.body.fat) / fed.size > lean.sum(one => one.body.fat) / lean.size + 100
+}
+
+test "without milkweed the line ends, and new founders come the next spring" {
+  set_time_limit(2m)
+  var world = World(1)
+  for day in founding_day..day_of(:june, 1) {
+    sweep(edit world, :mow, vec2(2400, 0), vec2(2400, 3840), 9000)
+    world.run_until(day + 1)
+    expect world.next_id == founder_count
+  }
+
+  expect world.butterflies.is_empty()
+  world.run_until(year + founding_day)
+  expect world.butterflies.size == founder_count
+  expect world.butterflies.all(one => one.lineage.generation == 1)
+}
