@@ -1,30 +1,13 @@
-import shading { Vec2, vec2 }
-import test_tabs { BrowserTab, TestColor, css, open_blank_tab, open_tab, wait }
-import ./draw/camera { Camera }
+import shading { Vec2, direction, vec2 }
+import test_tabs { TestColor, open_tab, wait }
+import ./draw/plants
+import ./draw/wings
+import ./helpers { color_of, open_paused }
+import ./rules/life { Stage }
+import ./rules/map { Point }
+import ./session { Session }
 
 with test_tabs
-
-const canvas = "canvas"
-
-fn open_map() -> BrowserTab {
-  tab = open_blank_tab()
-  tab.add_gpu()
-  tab.resize(1000, 800)
-  tab.set_frame_rate(5)
-  tab.visit("/")
-  wait(500ms)
-  tab
-}
-
-fn whole_map(tab: BrowserTab) -> Camera {
-  box = tab.bounding_box(css(canvas))
-  Camera { size: vec2(F32(box.width), F32(box.height)) }
-}
-
-fn color_of(tab: BrowserTab, place: Vec2) -> TestColor {
-  pixel = whole_map(tab).pixel_of(place)
-  tab.color_at(css(canvas), F64(pixel.x), F64(pixel.y))
-}
 
 test "without a GPU, the page says what it needs" {
   tab = open_tab("/")
@@ -34,11 +17,47 @@ test "without a GPU, the page says what it needs" {
 
 test "the map has sea, lakes, green country, desert and snowy peaks where the rules have them" {
   set_time_limit(3m)
-  tab = open_map()
+  tab = open_paused()
   (sea, lake) = (color_of(tab, vec2(700, 3300)), color_of(tab, vec2(2840, 1040)))
   expect sea.b > sea.r and lake.b > lake.r + 15
-  (country, desert) = (color_of(tab, vec2(1850, 3380)), color_of(tab, vec2(1400, 2620)))
+  (country, desert) = (color_of(tab, vec2(2420, 3360)), color_of(tab, vec2(1400, 2620)))
   expect country.g > country.r and country.g > country.b + 25
   expect desert.r > desert.g > desert.b + 15
   expect color_of(tab, vec2(880, 620)).b > 200
+}
+
+test "milkweed is drawn where it's in leaf" {
+  set_time_limit(3m)
+  (tab, world) = (open_paused(), Session().world)
+  in_leaf = plants.sprigs(world.meadow).filter(sprig => sprig.kind == :milkweed)
+  expect in_leaf.all(sprig => world.meadow.at(Point.nearest(sprig.at)).has_milkweed())
+  tallest = in_leaf.sorted_by(sprig => -sprig.size)[..12]
+  expect tallest.count(sprig => color_of(tab, sprig.at).b < 130) >= 10
+}
+
+fn is_orange(color: TestColor) -> Bool {
+  color.r > 170 and color.r > color.g + 40 and color.b < 110
+}
+
+// The places of the ten at this stage who have the most room around them.
+fn loners(visit: Session, stage: Stage) -> List<wings.Figure> {
+  figures = visit.world.butterflies.map(one => wings.figure_of(one, F32(visit.progress), 1))
+  room = figures.filter(figure => figure.stage == stage).map(figure => {
+    (figure, figures.count(other => (other.at - figure.at).length() < 50))
+  })
+
+  room.sorted_by(((_, neighbors)) => neighbors)[..10].map(((figure, _)) => figure)
+}
+
+fn left_wing(figure: wings.Figure) -> Vec2 {
+  figure.at + direction(figure.heading - 1.1) * (figure.size * 0.27)
+}
+
+test "butterflies are orange and chrysalises are jade, each in its own place" {
+  set_time_limit(3m)
+  (tab, visit) = (open_paused(), Session())
+  expect loners(visit, :adult).count(one => is_orange(color_of(tab, left_wing(one)))) >= 8
+  shells = loners(visit, :chrysalis).map(one => color_of(tab, one.at + vec2(0, 3)))
+  expect shells.count(color => color.g > color.r + 30) >= 8
+  expect loners(visit, :caterpillar).count(one => color_of(tab, one.at).b < 140) >= 7
 }

@@ -13,6 +13,7 @@ const longest_frame = 0.25
 var canvas: HTMLCanvasElement? = none
 pub var has_gpu: Bool? = none
 pub var viewpoint = Camera {}
+pub var is_paused = Window.matches_media("(prefers-reduced-motion: reduce)")
 
 pub fn use_canvas(element: HTMLCanvasElement) { @canvas = element }
 
@@ -45,7 +46,7 @@ task play {
 
     target = @canvas else continue
     fit_to(target)
-    visit.advance(seconds)
+    if not @is_paused { visit.advance(seconds) }
     if picture is none { picture = Scene() }
     if edit picture is some(shown) { shown.draw(target, visit, @viewpoint) }
   }

@@ -1,18 +1,44 @@
 // Everything that lives on the GPU, and the order in which it's drawn. It can all be made again
 // from the session, so nothing is lost if the browser takes the GPU away.
 import browser
+import gpu
 import graphics as g
+import ../rules/map
+import ../rules/meadow { Meadow }
 import ../session { Session }
-import ./camera { Camera }
+import ./camera { Camera, map_size }
 import ./ground
 import ./pen { Sheet }
+import ./plants { Sprig, Tint }
 import ./terrain { Terrain }
+import ./wings { Figure }
 
-pub type Scene { terrain: Terrain }
+// `meadow_edition` says which state of the meadow the tints and sprigs were made from.
+pub type Scene {
+  terrain: Terrain,
+  tints: g.Grid<Tint>,
+  sprigs: gpu.Buffer<Sprig>,
+  meadow_edition: Int? = none,
+}
 
-pub fn Scene.new() -> Scene { Scene { terrain: Terrain() } }
+pub fn Scene.new() -> Scene {
+  bare = Tint { leaves: 0, old_leaves: 0, nectar: 0, spell: 0 }
+  Scene {
+    terrain: Terrain(),
+    tints: g.Grid.filled(map.columns, map.rows, bare),
+    sprigs: gpu.Buffer.of(List<Sprig>()),
+  }
+}
+
+fn Scene.copy_meadow(edit self, meadow: Meadow) {
+  if @meadow_edition == meadow.edition { return }
+  @meadow_edition = meadow.edition
+  @tints.cells = gpu.Buffer.of(meadow.patches.map(plants.tint_of))
+  @sprigs = gpu.Buffer.of(plants.sprigs(meadow))
+}
 
 pub fn Scene.draw(edit self, canvas: HTMLCanvasElement, session: Session, camera: Camera) {
+  @copy_meadow(session.world.meadow)
   frame = g.Frame.new(canvas)
   sheet = Sheet {
     time: session.time(),
@@ -25,10 +51,36 @@ pub fn Scene.draw(edit self, canvas: HTMLCanvasElement, session: Session, camera
   frame.render_to_screen(pen.paper, (edit pass) => {
     pass.camera = camera.bounds()
     @draw_map(edit pass, sheet)
+    draw_figures(edit pass, figures_on_map(session, camera.zoom), sheet)
   })
 }
 
 fn Scene.draw_map(self, edit pass: g.RenderPass, sheet: Sheet) {
-  terrain = @terrain
-  pass.fill(pixel => ground.color_at(pixel.position_2d(), terrain.at(pixel.position_2d()), sheet))
+  pass.fill(pixel => {
+    at = pixel.position_2d()
+    spot = @terrain.at(at)
+    tint = @tints.sample(at / map_size, (a, b, t) => a + (b - a) * t)
+    tint.over(ground.color_at(at, spot, sheet), at, spot, sheet)
+  })
+
+  pass.draw_quads(
+    @sprigs,
+    :premultiplied,
+    sprig => sprig.quad(),
+    (pixel, sprig) => sprig.color_at(pixel.uv, sheet),
+  )
+}
+
+// The list of butterflies has the eldest first, so reversing it puts the adults above the young.
+fn figures_on_map(session: Session, zoom: F32) -> List<Figure> {
+  session.world.butterflies.map(one => wings.figure_of(one, F32(session.progress), zoom)).reversed()
+}
+
+fn draw_figures(edit pass: g.RenderPass, figures: [Figure], sheet: Sheet) {
+  pass.draw_quads(
+    gpu.Buffer.of(figures),
+    :premultiplied,
+    figure => figure.quad(),
+    (pixel, figure) => figure.color_at(pixel.uv, sheet),
+  )
 }

@@ -5,7 +5,8 @@ import ./continent
 import ./map { Cell, Point }
 import ./patch { Amount, Brush, Patch }
 
-pub type Meadow { pub patches: List<Patch>, altitudes: List<F32> }
+// `edition` goes up with each day and each stroke, so that the plants are only redrawn then.
+pub type Meadow { pub patches: List<Patch>, altitudes: List<F32>, pub readonly edition: Int = 0 }
   where patches.size == map.cell_count and altitudes.size == map.cell_count
 
 // The wild continent, as it is on the morning of `day` in the first year.
@@ -39,6 +40,7 @@ fn drift_of(richness: F32, needed: F32) -> Amount {
 pub fn Meadow.at(self, point: Point) -> edit Patch { @patches[point.cell()] }
 
 pub fn Meadow.pass_day(edit self, day: Int) {
+  @edition += 1
   for row in 0..map.rows {
     hours = climate.daylight(map.center_of(row * map.columns).y, F32(day))
     daylight = (hours * 3600).to_int_clamped(0, 86_400)
@@ -54,6 +56,7 @@ pub fn Meadow.pass_day(edit self, day: Int) {
 pub data Stroke { brush: Brush, from: Vec2, to: Vec2, radius: F32, pressure: F32 }
 
 pub fn Meadow.paint(edit self, stroke: Stroke) {
+  @edition += 1
   for cell in 0..map.cell_count {
     distance = continent.distance_to_line(map.center_of(cell), stroke.from, stroke.to)
     cover = smoothstep(stroke.radius, stroke.radius * 0.45, distance) * stroke.pressure

@@ -1,0 +1,27 @@
+// Ways to open the page and look at its picture.
+import shading { Vec2, vec2 }
+import test_tabs { BrowserTab, TestColor, css, open_blank_tab, wait }
+import ./draw/camera { Camera }
+
+// A viewer who asks for less motion finds the page paused. So it shows a new Session, and a test
+// can make one of its own to learn where things ought to be.
+pub fn open_paused(width: Int = 1000, height: Int = 800) -> BrowserTab {
+  tab = open_blank_tab()
+  tab.add_gpu()
+  tab.resize(width, height)
+  tab.set_frame_rate(5)
+  tab.set_reduced_motion(true)
+  tab.visit("/")
+  wait(500ms)
+  tab
+}
+
+pub fn whole_map(tab: BrowserTab) -> Camera {
+  box = tab.bounding_box(css("canvas"))
+  Camera { size: vec2(F32(box.width), F32(box.height)) }
+}
+
+pub fn color_of(tab: BrowserTab, place: Vec2) -> TestColor {
+  pixel = whole_map(tab).pixel_of(place)
+  tab.color_at(css("canvas"), F64(pixel.x), F64(pixel.y))
+}
