@@ -3,6 +3,7 @@ import test_tabs { TestColor, open_tab, wait }
 import ./draw/plants
 import ./draw/wings
 import ./helpers { color_of, open_paused }
+import ./inks { Ink }
 import ./rules/life { Stage }
 import ./rules/map { Point }
 import ./session { Session }
@@ -39,14 +40,14 @@ fn is_orange(color: TestColor) -> Bool {
   color.r > 170 and color.r > color.g + 40 and color.b < 110
 }
 
+fn crowd_around(visit: Session, place: Vec2) -> Int {
+  visit.world.butterflies.count(one => (one.position().place() - place).length() < 70)
+}
+
 // The places of the ten at this stage who have the most room around them.
 fn loners(visit: Session, stage: Stage) -> List<wings.Figure> {
   figures = visit.world.butterflies.map(one => wings.figure_of(one, F32(visit.progress), 1))
-  room = figures.filter(figure => figure.stage == stage).map(figure => {
-    (figure, figures.count(other => (other.at - figure.at).length() < 50))
-  })
-
-  room.sorted_by(((_, neighbors)) => neighbors)[..10].map(((figure, _)) => figure)
+  figures.filter(one => one.stage == stage).sorted_by(one => crowd_around(visit, one.at))[..10]
 }
 
 fn left_wing(figure: wings.Figure) -> Vec2 {
@@ -60,4 +61,28 @@ test "butterflies are orange and chrysalises are jade, each in its own place" {
   shells = loners(visit, :chrysalis).map(one => color_of(tab, one.at + vec2(0, 3)))
   expect shells.count(color => color.g > color.r + 30) >= 8
   expect loners(visit, :caterpillar).count(one => color_of(tab, one.at).b < 140) >= 7
+}
+
+fn nearest_ink(color: TestColor, among: [Ink]) -> Ink? {
+  among.min_by(ink => {
+    hex = Int(ink.hex)
+    (color.r - (hex >> 16)).abs()
+      + (color.g - ((hex >> 8) & 255)).abs()
+      + (color.b - (hex & 255)).abs()
+  })
+}
+
+test "each generation leaves its own ink behind it" {
+  set_time_limit(3m)
+  (tab, visit) = (open_paused(pixel_ratio: 1.5), Session())
+  for (generation, ink) in [(4, Ink.magenta), (5, Ink.vermilion)] {
+    wakes = visit.world.butterflies
+      .filter(one => one.lineage.generation == generation and one.body.is_flying)
+      .filter_map(one => one.lineage.route.reversed().get(6))
+      .sorted_by(wake => crowd_around(visit, wake.place()))
+    colors = wakes[..8].map(wake => color_of(tab, wake.place()))
+    expect colors.count(
+      color => color.g < 150 and nearest_ink(color, [:indigo, :magenta, :vermilion]) == ink
+    ) >= 6
+  }
 }

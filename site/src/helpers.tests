@@ -5,10 +5,10 @@ import ./draw/camera { Camera }
 
 // A viewer who asks for less motion finds the page paused. So it shows a new Session, and a test
 // can make one of its own to learn where things ought to be.
-pub fn open_paused(width: Int = 1000, height: Int = 800) -> BrowserTab {
+pub fn open_paused(width: Int = 1000, height: Int = 800, pixel_ratio: F64 = 1.0) -> BrowserTab {
   tab = open_blank_tab()
   tab.add_gpu()
-  tab.resize(width, height)
+  tab.resize(width, height, pixel_ratio: pixel_ratio)
   tab.set_frame_rate(5)
   tab.set_reduced_motion(true)
   tab.visit("/")

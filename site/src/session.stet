@@ -1,6 +1,7 @@
 // One viewer's visit: the world, and the clock that turns real seconds into its ticks.
 import ./rules/calendar { ticks_per_day }
 import ./rules/world { World }
+import ./tracks { Tracks }
 
 const days_per_second = 3.0
 
@@ -10,12 +11,13 @@ pub const opening_day = calendar.day_of(:september, 20)
 // `progress` is how much of the latest tick has been shown, from 0 to 1.
 pub type Session {
   pub readonly world: World,
+  pub readonly tracks: Tracks,
   pub readonly progress: F64 = 0.0,
   pub readonly seconds: F64 = 0.0,
 }
 
 pub fn Session.new() -> Session {
-  var session = Session { world: World(1) }
+  var session = Session { world: World(1), tracks: Tracks() }
   while session.world.day() < opening_day { session.step() }
   session
 }
@@ -32,4 +34,7 @@ pub fn Session.advance(edit self, seconds: F64) {
   }
 }
 
-fn Session.step(edit self) { @world.step() }
+fn Session.step(edit self) {
+  @world.step()
+  @tracks.record(@world)
+}

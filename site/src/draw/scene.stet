@@ -8,6 +8,7 @@ import ../rules/meadow { Meadow }
 import ../session { Session }
 import ./camera { Camera, map_size }
 import ./ground
+import ./lines { Lines }
 import ./pen { Sheet }
 import ./plants { Sprig, Tint }
 import ./terrain { Terrain }
@@ -16,6 +17,7 @@ import ./wings { Figure }
 // `meadow_edition` says which state of the meadow the tints and sprigs were made from.
 pub type Scene {
   terrain: Terrain,
+  lines: Lines,
   tints: g.Grid<Tint>,
   sprigs: gpu.Buffer<Sprig>,
   meadow_edition: Int? = none,
@@ -25,6 +27,7 @@ pub fn Scene.new() -> Scene {
   bare = Tint { leaves: 0, old_leaves: 0, nectar: 0, spell: 0 }
   Scene {
     terrain: Terrain(),
+    lines: Lines(),
     tints: g.Grid.filled(map.columns, map.rows, bare),
     sprigs: gpu.Buffer.of(List<Sprig>()),
   }
@@ -39,6 +42,7 @@ fn Scene.copy_meadow(edit self, meadow: Meadow) {
 
 pub fn Scene.draw(edit self, canvas: HTMLCanvasElement, session: Session, camera: Camera) {
   @copy_meadow(session.world.meadow)
+  @lines.copy(session.tracks)
   frame = g.Frame.new(canvas)
   sheet = Sheet {
     time: session.time(),
@@ -51,6 +55,7 @@ pub fn Scene.draw(edit self, canvas: HTMLCanvasElement, session: Session, camera
   frame.render_to_screen(pen.paper, (edit pass) => {
     pass.camera = camera.bounds()
     @draw_map(edit pass, sheet)
+    @lines.draw(edit pass, sheet)
     draw_figures(edit pass, figures_on_map(session, camera.zoom), sheet)
   })
 }
