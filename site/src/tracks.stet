@@ -6,9 +6,9 @@ import ./rules/calendar { ticks_per_day }
 import ./rules/world { World }
 
 // If every line lasted, the summer would be a blot. So most fade soon, and a share of them stay.
-const brief_days = 16
+const brief_days = 9
 const lasting_days = 230
-const lasting_share: F32 = 0.24
+const lasting_share: F32 = 0.2
 
 // One hop. It ends at `time`, and has faded away `life` days later.
 pub data Dash { from: Vec2, to: Vec2, color: Rgb, time: F32, life: F32 }

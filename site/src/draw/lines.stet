@@ -1,7 +1,7 @@
 // The ink on the map.
 import gpu
 import graphics as g
-import shading { Quad, Rgba, exp, mix, saturate, smoothstep }
+import shading { Rgba, Vec2, exp, mix, saturate, smoothstep, vec2 }
 import ../rules/calendar { ticks_per_day }
 import ../tracks { Dash, Tracks }
 import ./pen { Sheet, line }
@@ -21,39 +21,49 @@ pub fn Lines.copy(edit self, tracks: Tracks) {
   }
 }
 
+// Each dash is two triangles. These are their corners, along the dash and across it.
+const corners: [Vec2; 6] = [
+  vec2(-1, -1), vec2(1, -1), vec2(-1, 1), vec2(-1, 1), vec2(1, -1), vec2(1, 1),
+]
+
+// What a dash's corners hand on to its pixels. `across` and `width` are in kilometers.
+data Nib { across: F32, width: F32, color: Rgba }
+
+// There are tens of thousands of dashes, and one long list of triangles is quicker than that many
+// quads on a weak GPU.
 pub fn Lines.draw(self, edit pass: g.RenderPass, sheet: Sheet) {
+  camera = pass.camera
   for _, dashes in @batches {
-    pass.draw_quads(
-      dashes,
+    pass.draw(
+      :triangles,
+      dashes.size * 6,
+      1,
       :alpha,
-      dash => quad(dash, sheet),
-      (pixel, dash) => color_at(dash, pixel.uv.y * 2 - 1, sheet),
+      (vertex, _) => {
+        (at, nib) = corner_of(try dashes.items().get(vertex / 6), corners[vertex % 6], sheet)
+        (camera.project(at), nib)
+      },
+      (_, nib, _) => color_at(nib, sheet),
     )
   }
 }
 
-// Fresh ink is bold, and dries to a hairline.
-fn wetness(dash: Dash, sheet: Sheet) -> F32 { exp(max(sheet.time - dash.time, 0) / -4) }
+// Fresh ink is bold, and dries to a hairline. The newest dash stops at the butterfly who's drawing
+// it. The ends are square, since round ones would overlap and leave a bead at each joint.
+fn corner_of(dash: Dash, corner: Vec2, sheet: Sheet) -> (Vec2, Nib) {
+  age = sheet.time - dash.time
+  wetness = exp(max(age, 0) / -4)
+  width = mix(0.9, 1.9, wetness) * sheet.point * sheet.zoom.pow(0.3)
+  strength = smoothstep(dash.life, dash.life * 0.45, age) * mix(0.6, 0.95, wetness)
 
-fn width(dash: Dash, sheet: Sheet) -> F32 {
-  mix(0.9, 1.9, wetness(dash, sheet)) * sheet.point * sheet.zoom.pow(0.3)
+  half = (dash.to - dash.from) * (saturate(age * F32(ticks_per_day) + 1) / 2)
+  across = corner.y * (width / 2 + sheet.pixel)
+  at = dash.from + half * (corner.x + 1) + half.normalize_or_zero().perpendicular() * across
+  (at, Nib { across, width, color: dash.color.with_alpha(strength) })
 }
 
-fn reach(dash: Dash, sheet: Sheet) -> F32 { width(dash, sheet) / 2 + sheet.pixel }
-
-// The newest dash stops at the butterfly who's drawing it. The ends are square, since round ones
-// would overlap and leave a bead at each joint.
-fn quad(dash: Dash, sheet: Sheet) -> Quad {
-  drawn = saturate((sheet.time - dash.time) * F32(ticks_per_day) + 1)
-  half = (dash.to - dash.from) * (drawn / 2)
-  down = half.normalize_or_zero().perpendicular() * reach(dash, sheet)
-  Quad { center: dash.from + half, across: half, down }
-}
-
-fn color_at(dash: Dash, across: F32, sheet: Sheet) -> Rgba {
-  strength = smoothstep(dash.life, dash.life * 0.45, sheet.time - dash.time)
-    * mix(0.6, 0.95, wetness(dash, sheet))
-  dash.color.with_alpha(
-    line(across * reach(dash, sheet), width(dash, sheet), sheet.pixel) * strength
-  )
+// Light is blended linearly, which would make a thin dark line look paler than it should.
+fn color_at(nib: Nib, sheet: Sheet) -> Rgba {
+  coverage = line(nib.across, nib.width, sheet.pixel) * nib.color.a
+  nib.color.rgb().with_alpha(1 - (1 - coverage).powi(2))
 }
