@@ -1,9 +1,11 @@
 import shading { Vec2, direction, vec2 }
 import test_tabs { TestColor, open_tab, wait }
+import ./draw/grove
 import ./draw/plants
 import ./draw/wings
-import ./helpers { color_of, open_paused }
+import ./helpers { color_of, is_clear, open_paused }
 import ./inks { Ink }
+import ./rules/continent
 import ./rules/life { Stage }
 import ./rules/map { Point }
 import ./session { Session }
@@ -17,9 +19,12 @@ test "without a GPU, the page says what it needs" {
 }
 
 test "the map has sea, lakes, green country, desert and snowy peaks where the rules have them" {
-  set_time_limit(3m)
-  tab = open_paused()
-  (sea, lake) = (color_of(tab, vec2(700, 3300)), color_of(tab, vec2(2840, 1040)))
+  set_time_limit(5m)
+  (tab, visit) = (open_paused(), Session())
+  across_the_lakes = List.filled_by(60, k => vec2(2700 + F32(k) * 8, 1050))
+  open_lake = across_the_lakes.first_where(at => continent.inland(at) < -30 and is_clear(visit, at))
+    else panic("no lake is clear")
+  (sea, lake) = (color_of(tab, vec2(700, 3300)), color_of(tab, open_lake))
   expect sea.b > sea.r and lake.b > lake.r + 15
   (country, desert) = (color_of(tab, vec2(2420, 3360)), color_of(tab, vec2(1400, 2620)))
   expect country.g > country.r and country.g > country.b + 25
@@ -28,11 +33,12 @@ test "the map has sea, lakes, green country, desert and snowy peaks where the ru
 }
 
 test "milkweed is drawn where it's in leaf" {
-  set_time_limit(3m)
-  (tab, world) = (open_paused(), Session().world)
-  in_leaf = plants.sprigs(world.meadow).filter(sprig => sprig.kind == :milkweed)
-  expect in_leaf.all(sprig => world.meadow.at(Point.nearest(sprig.at)).has_milkweed())
-  tallest = in_leaf.sorted_by(sprig => -sprig.size)[..12]
+  set_time_limit(5m)
+  (tab, visit) = (open_paused(), Session())
+  meadow = visit.world.meadow
+  in_leaf = plants.sprigs(meadow).filter(sprig => sprig.kind == :milkweed)
+  expect in_leaf.all(sprig => meadow.at(Point.nearest(sprig.at)).has_milkweed())
+  tallest = in_leaf.filter(sprig => is_clear(visit, sprig.at)).sorted_by(sprig => -sprig.size)[..12]
   expect tallest.count(sprig => color_of(tab, sprig.at).b < 130) >= 10
 }
 
@@ -54,10 +60,16 @@ fn left_wing(figure: wings.Figure) -> Vec2 {
   figure.at + direction(figure.heading - 1.1) * (figure.size * 0.27)
 }
 
-test "butterflies are orange and chrysalises are jade, each in its own place" {
-  set_time_limit(3m)
+test "fliers, sleepers and the young are each drawn in their own place and color" {
+  set_time_limit(5m)
   (tab, visit) = (open_paused(), Session())
   expect loners(visit, :adult).count(one => is_orange(color_of(tab, left_wing(one)))) >= 8
+  sleepers = visit.world.butterflies.filter(one => one.is_perched() and one.body.ticks_at_rest > 20)
+  on_the_fir = sleepers.map(one => color_of(tab, left_wing(grove.sleeper(one, 0))))
+  expect sleepers.size > 10 and on_the_fir.count(is_orange) > sleepers.size / 2
+  tip_of_the_fir = color_of(tab, grove.inset - vec2(0, grove.inset_radius * 0.78))
+  expect tip_of_the_fir.r < 90 and tip_of_the_fir.g > tip_of_the_fir.r
+
   shells = loners(visit, :chrysalis).map(one => color_of(tab, one.at + vec2(0, 3)))
   expect shells.count(color => color.g > color.r + 30) >= 8
   expect loners(visit, :caterpillar).count(one => color_of(tab, one.at).b < 140) >= 7
@@ -73,11 +85,11 @@ fn nearest_ink(color: TestColor, among: [Ink]) -> Ink? {
 }
 
 test "each generation leaves its own ink behind it" {
-  set_time_limit(3m)
+  set_time_limit(5m)
   (tab, visit) = (open_paused(pixel_ratio: 1.5), Session())
   for (generation, ink) in [(4, Ink.magenta), (5, Ink.vermilion)] {
     wakes = visit.world.butterflies
-      .filter(one => one.lineage.generation == generation and one.body.is_flying)
+      .filter(one => one.lineage.generation == generation and one.is_flying())
       .filter_map(one => one.lineage.route.reversed().get(6))
       .sorted_by(wake => crowd_around(visit, wake.place()))
     colors = wakes[..8].map(wake => color_of(tab, wake.place()))

@@ -2,6 +2,8 @@
 import shading { Vec2, vec2 }
 import test_tabs { BrowserTab, TestColor, css, open_blank_tab, wait }
 import ./draw/camera { Camera }
+import ./rules/continent { distance_to_line }
+import ./session { Session }
 
 // A viewer who asks for less motion finds the page paused. So it shows a new Session, and a test
 // can make one of its own to learn where things ought to be.
@@ -24,4 +26,12 @@ pub fn whole_map(tab: BrowserTab) -> Camera {
 pub fn color_of(tab: BrowserTab, place: Vec2) -> TestColor {
   pixel = whole_map(tab).pixel_of(place)
   tab.color_at(css("canvas"), F64(pixel.x), F64(pixel.y))
+}
+
+// Whether there's no ink or butterfly to hide what's under this place.
+pub fn is_clear(visit: Session, place: Vec2) -> Bool {
+  visit.world.butterflies.all(one => (one.position().place() - place).length() > 55)
+    and visit.tracks.batches.all(batch => {
+      batch.dashes.all(dash => distance_to_line(place, dash.from, dash.to) > 11)
+    })
 }

@@ -6,7 +6,7 @@ import ./tracks { Tracks }
 const days_per_second = 3.0
 
 // The visit opens with the summer's inks on the map, and the first arrivals in the grove.
-pub const opening_day = calendar.day_of(:september, 20)
+pub const opening_day = calendar.day_of(:september, 23)
 
 // `progress` is how much of the latest tick has been shown, from 0 to 1.
 pub type Session {

@@ -27,7 +27,7 @@ pub fn Tracks.record(edit self, world: World) {
   if @batches.last()?.first_day != today - today % days_per_batch { @start_batch(today) }
   edit newest = @batches[@batches.size - 1]
   for one in world.butterflies {
-    if one.body.is_flying { newest.dashes.push(latest_hop(one, world.tick)) }
+    if one.is_flying() { newest.dashes.push(latest_hop(one, world.tick)) }
   }
 }
 

@@ -8,6 +8,7 @@ import ../rules/meadow { Meadow }
 import ../session { Session }
 import ./camera { Camera, map_size }
 import ./ground
+import ./grove
 import ./lines { Lines }
 import ./pen { Sheet }
 import ./plants { Sprig, Tint }
@@ -56,7 +57,8 @@ pub fn Scene.draw(edit self, canvas: HTMLCanvasElement, session: Session, camera
     pass.camera = camera.bounds()
     @draw_map(edit pass, sheet)
     @lines.draw(edit pass, sheet)
-    draw_figures(edit pass, figures_on_map(session, camera.zoom), sheet)
+    draw_grove(edit pass, sheet)
+    draw_figures(edit pass, figures_of(session, camera.zoom), sheet)
   })
 }
 
@@ -76,9 +78,13 @@ fn Scene.draw_map(self, edit pass: g.RenderPass, sheet: Sheet) {
   )
 }
 
-// The list of butterflies has the eldest first, so reversing it puts the adults above the young.
-fn figures_on_map(session: Session, zoom: F32) -> List<Figure> {
-  session.world.butterflies.map(one => wings.figure_of(one, F32(session.progress), zoom)).reversed()
+fn draw_grove(edit pass: g.RenderPass, sheet: Sheet) {
+  pass.draw_quads(
+    gpu.Buffer.of([grove.quad()]),
+    :premultiplied,
+    quad => quad,
+    (pixel, _) => grove.color_at(pixel.position_2d(), sheet),
+  )
 }
 
 fn draw_figures(edit pass: g.RenderPass, figures: [Figure], sheet: Sheet) {
@@ -88,4 +94,15 @@ fn draw_figures(edit pass: g.RenderPass, figures: [Figure], sheet: Sheet) {
     figure => figure.quad(),
     (pixel, figure) => figure.color_at(pixel.uv, sheet),
   )
+}
+
+// The list of butterflies has the eldest first, so reversing it puts the adults above the young.
+fn figures_of(session: Session, zoom: F32) -> List<Figure> {
+  var figures = List<Figure>()
+  for _, one in reverse session.world.butterflies {
+    figures.push(wings.figure_of(one, F32(session.progress), zoom))
+    if one.is_perched() { figures.push(grove.sleeper(one, F32(session.progress))) }
+  }
+
+  figures
 }

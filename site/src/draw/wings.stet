@@ -22,7 +22,7 @@ pub data Figure { stage: Stage, at: Vec2, heading: F32, size: F32, pace: F32, se
 // Where she's shown, when `progress` of her latest hop has been played.
 pub fn place_of(one: Butterfly, progress: F32) -> Vec2 {
   route = one.lineage.route
-  if not one.body.is_flying { return one.position().place() }
+  if not one.is_flying() { return one.position().place() }
   route[route.size - 2].place().mix(one.position().place(), progress)
 }
 
@@ -33,7 +33,7 @@ pub fn figure_of(one: Butterfly, progress: F32, zoom: F32) -> Figure {
     :egg => 8
     :caterpillar => 11 + F32(one.body.growth) * 0.05
     :chrysalis => 15
-    :adult => if one.is_wintering() { 22 } else if one.plan() == Plan.save { 41 } else { 37 }
+    :adult => if one.is_perched() { 17 } else if one.plan() == Plan.save { 41 } else { 37 }
   }
 
   Figure {

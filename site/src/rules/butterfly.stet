@@ -9,14 +9,14 @@ import ./meadow { Meadow }
 pub data Choice { plan: Plan, because: Memory, day: Int }
 
 // The parts of her that the rules leave free. `growth` is in degree-days, `wear` counts her days of
-// breeding, and `heading` is in radians. `is_flying` says whether she moved in the latest tick.
+// breeding, and `heading` is in radians.
 pub data Body {
   growth: Int = 0,
   fat: Int = 0,
   wear: Int = 0,
   eggs_laid: Int = 0,
   heading: F32 = 0,
-  is_flying: Bool = false,
+  ticks_at_rest: Int = 100,
   is_alive: Bool = true,
 }
 
@@ -48,6 +48,12 @@ pub fn Butterfly.founder(id: Int, at: Point, meadow: Meadow, day: Int) -> Butter
 pub fn Butterfly.position(self) -> Point { @lineage.position() }
 
 pub fn Butterfly.plan(self) -> Plan? { @choice?.plan }
+
+// Whether she moved in the latest tick.
+pub fn Butterfly.is_flying(self) -> Bool { @body.ticks_at_rest == 0 }
+
+// Whether she's still where she settled in the grove.
+pub fn Butterfly.is_perched(self) -> Bool { @lineage.roost == @lineage.route.size - 1 }
 
 // Whether she has come to the grove for the winter, and hasn't yet been woken by the spring.
 pub fn Butterfly.is_wintering(self) -> Bool { @lineage.roost is not none and @plan() == Plan.save }

@@ -79,7 +79,7 @@ fn grow_old(edit one: Butterfly, edit rng: Rng) {
 // ## Each tick
 
 pub fn forage(edit one: Butterfly, edit meadow: Meadow, time: F32, edit rng: Rng) {
-  one.body.is_flying = false
+  one.body.ticks_at_rest += 1
   if stage(one) != :adult or is_resting(one, edit rng) { return }
 
   capacity = if one.plan() == Plan.save { most_fat } else { breeder_fat }
@@ -96,15 +96,14 @@ pub fn forage(edit one: Butterfly, edit meadow: Meadow, time: F32, edit rng: Rng
 
   hop = flight.next_hop(one, wants, meadow, time, F32(rng.float()) * 2 - 1)
   one.fly_to(hop.to)
-  (one.body.heading, one.body.is_flying) = (hop.heading, true)
+  (one.body.heading, one.body.ticks_at_rest) = (hop.heading, 0)
   one.body.fat -= fat_per_hop
   if one.plan() == Plan.save and has_found_a_perch(one) { one.settle() }
 }
 
 // Those who have woken leave the grove a few at a time.
 fn is_resting(one: Butterfly, edit rng: Rng) -> Bool {
-  is_on_her_perch = one.lineage.roost == one.lineage.route.size - 1
-  one.is_wintering() or (is_on_her_perch and not rng.chance(0.07))
+  one.is_wintering() or (one.is_perched() and not rng.chance(0.07))
 }
 
 // Some go deeper into the grove than others.

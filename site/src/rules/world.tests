@@ -52,7 +52,7 @@ fn watch_one_tick(edit world: World, edit seen: Map<Int, Sighting>) {
   world.step()
   for one in world.butterflies {
     if edit seen.get(one.id) is some(sighting) {
-      if one.body.is_flying { sighting.path.push(one.position()) }
+      if one.is_flying() { sighting.path.push(one.position()) }
       expect sighting.path.last() == one.position()
       continue
     }
@@ -112,7 +112,7 @@ test "each day, every butterfly remembers the light and warmth of the place wher
 
     // The day turned just before this tick's hop.
     route = one.lineage.route
-    was_at = route[route.size - (if one.body.is_flying { 2 } else { 1 })]
+    was_at = route[route.size - (if one.is_flying() { 2 } else { 1 })]
     expected = earlier.memory.after(world.meadow.at(was_at).reading())
     expect (one.memory.daylight, one.memory.warmth) == (expected.daylight, expected.warmth)
     checked += 1
