@@ -1,18 +1,43 @@
 // The page.
 import browser
+import extra/zoomable/buttons
+import widgets/tooltips
+import ./draw/camera
+import ./pointer
 import ./stage
+import ./toolbar { BrushRing, Toolbar }
 
 view Page() {
-  <main>
-    <section class="chart">
-      <canvas
-        role="img"
-        aria-label="A map of a continent, with butterflies migrating across it"
-        on.mount={stage.use_canvas(element)}
-      ></canvas>
-      if stage.has_gpu == false {
-        <p class="alert">"This page needs a browser that has WebGPU."</p>
-      }
-    </section>
+  <main class="light">
+    <Chart/>
+    <tooltips.Tooltips/>
   </main>
+}
+
+view Chart() {
+  <section class="chart">
+    <canvas
+      role="img"
+      aria-label="A map of a continent, with butterflies migrating across it"
+      class.movable={pointer.brush is none}
+      on.mount={stage.use_canvas(element)}
+      on.pointerdown={pointer.press(event)}
+      on.pointermove={pointer.move(event)}
+      on.pointerup={pointer.lift(event)}
+      on.pointercancel={pointer.cancel(event)}
+      on.pointerleave={pointer.leave()}
+      on.wheel={pointer.turn_wheel(event)}
+      on.contextmenu.prevent={}
+    ></canvas>
+    <BrushRing/>
+    <Toolbar/>
+    <buttons.Buttons
+      can_zoom_in={stage.viewpoint.zoom < camera.closest_zoom}
+      can_zoom_out={stage.viewpoint.zoom > 1}
+      on.zoom={stage.zoom_by(F32(value))}
+    />
+    if stage.has_gpu == false {
+      <p class="alert">"This page needs a browser that has WebGPU."</p>
+    }
+  </section>
 }

@@ -35,3 +35,29 @@ pub fn is_clear(visit: Session, place: Vec2) -> Bool {
       batch.dashes.all(dash => distance_to_line(place, dash.from, dash.to) > 11)
     })
 }
+
+fn point_to(tab: BrowserTab, place: Vec2) {
+  pixel = whole_map(tab).pixel_of(place)
+  tab.point_at(css("canvas"), F64(pixel.x), F64(pixel.y))
+}
+
+// Presses at one place and lets go at another, and waits for the next frame.
+pub fn drag(tab: BrowserTab, from: Vec2, to: Vec2) {
+  point_to(tab, from)
+  tab.pointer_down()
+  if to != from { point_to(tab, to) }
+  tab.pointer_up()
+  wait(200ms)
+}
+
+pub fn touch(tab: BrowserTab, place: Vec2) { drag(tab, place, place) }
+
+// The average color along a short line through a place, which evens out the drawings of plants.
+pub fn color_around(tab: BrowserTab, place: Vec2) -> TestColor {
+  samples = List.filled_by(8, k => color_of(tab, place + vec2(F32(k) * 9 - 31, F32(k) * 7 - 24)))
+  TestColor {
+    r: samples.sum(color => color.r) / 8,
+    g: samples.sum(color => color.g) / 8,
+    b: samples.sum(color => color.b) / 8,
+  }
+}

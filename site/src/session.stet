@@ -1,5 +1,6 @@
 // One viewer's visit: the world, and the clock that turns real seconds into its ticks.
 import ./rules/calendar { ticks_per_day }
+import ./rules/meadow { Stroke }
 import ./rules/world { World }
 import ./tracks { Tracks }
 
@@ -31,6 +32,15 @@ pub fn Session.advance(edit self, seconds: F64) {
   while @progress > 1.0 {
     @step()
     @progress -= 1.0
+  }
+}
+
+// What the viewer can ask for.
+pub type Order = paint(Stroke)
+
+pub fn Session.obey(edit self, order: Order) {
+  match order {
+    :paint(stroke) => @world.paint(stroke)
   }
 }
 

@@ -3,19 +3,35 @@ import browser
 import gpu
 import graphics
 import shading { vec2 }
+import extra/gestures { Motion }
 import ./draw/camera { Camera }
 import ./draw/scene { Scene }
-import ./session { Session }
+import ./session { Order, Session }
 
 // A hidden tab gets no frames, so the gap between two of them is limited.
 const longest_frame = 0.25
 
 var canvas: HTMLCanvasElement? = none
+var orders: List<Order> = []
 pub var has_gpu: Bool? = none
 pub var viewpoint = Camera {}
 pub var is_paused = Window.matches_media("(prefers-reduced-motion: reduce)")
 
 pub fn use_canvas(element: HTMLCanvasElement) { @canvas = element }
+
+// The session hears of it on the next frame.
+pub fn send(order: Order) {
+  if @has_gpu == true { @orders.push(order) }
+}
+
+pub fn move_camera(motion: Motion) {
+  to = vec2(F32(motion.x), F32(motion.y))
+  @viewpoint.follow(to - vec2(F32(motion.dx), F32(motion.dy)), to, F32(motion.scale))
+}
+
+pub fn zoom_by(scale: F32) {
+  @viewpoint.follow(@viewpoint.size / 2, @viewpoint.size / 2, scale)
+}
 
 // A browser may take its GPU away, as after a long sleep, and then have none for a while.
 task find_gpu {
@@ -46,6 +62,7 @@ task play {
 
     target = @canvas else continue
     fit_to(target)
+    for order in replace(edit @orders, []) { visit.obey(order) }
     if not @is_paused { visit.advance(seconds) }
     if picture is none { picture = Scene() }
     if edit picture is some(shown) { shown.draw(target, visit, @viewpoint) }

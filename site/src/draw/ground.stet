@@ -8,6 +8,7 @@ import ./terrain { Spot }
 const shallows = srgb(0x9fc6c4)
 const open_sea = srgb(0xcfdfd6)
 const sea_ink = srgb(0x3f7280)
+const river = srgb(0x6fa9b8)
 const ice = srgb(0xe6f0f2)
 const straw = srgb(0xe6d9b8)
 const spring_green = srgb(0xdbe6b0)
@@ -53,7 +54,7 @@ fn land(at: Vec2, spot: Spot, warmth: F32, sheet: Sheet) -> Rgb {
     pooled.mix(snow, smoothstep(1.2, -1.2, warmth + spot.blotch * 7 + spot.grain * 3) * 0.93)
   shaded = covered * white.mix(hill_shadow, saturate(-spot.slope * 7.5) * 0.8)
     * (1 + saturate(spot.slope * 7) * 0.16)
-  shaded.mix(sea_ink, cover(spot.to_river - 3.6, max(sheet.pixel, 2.5)) * 0.6)
+  shaded.mix(river, cover(spot.to_river - 3.6, max(sheet.pixel, 1.5)) * 0.85)
 }
 
 // Leaves come out as a place warms, and turn as it cools.

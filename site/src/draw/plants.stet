@@ -83,7 +83,7 @@ pub fn sprigs(meadow: Meadow) -> List<Sprig> {
       }
 
       at = center + scatter(cell + map.cell_count) * 19
-      found.push(Sprig { kind, at, size: 11 + share(amount).sqrt() * 19, seed })
+      found.push(Sprig { kind, at, size: 12 + share(amount).sqrt() * 25, seed })
     }
 
     if ground.roots >= patch.least_stand {

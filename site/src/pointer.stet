@@ -1,0 +1,71 @@
+// What the mouse, the wheel and fingers do on the map.
+import shading { Vec2, vec2 }
+import extra/gestures { Motion }
+import ./rules/meadow { Stroke }
+import ./rules/patch { Brush }
+import ./stage
+
+// This is in pixels, so zooming in gives a finer brush. It can't be finer than a patch.
+const brush_pixels: F32 = 30
+const finest_brush: F32 = 60
+
+// With no brush, a drag moves the map.
+pub var brush: Brush? = Brush.milkweed
+pub var hovering: Vec2? = none
+var pointers = gestures.Pointers.new()
+var is_panning = false
+
+pub live brush_radius = max(brush_pixels * stage.viewpoint.km_per_pixel(), finest_brush)
+
+pub fn pick_up(chosen: Brush?) { @brush = chosen }
+
+pub fn press(event: PointerEvent) {
+  @pointers.press(event)
+  @is_panning = event.button != 0 or event.shift
+}
+
+pub fn move(event: PointerEvent) {
+  @hovering = if event.touch { none } else { pixel_at(event.x, event.y) }
+  motion = @pointers.move(event) else return
+  if @brush is some(held) and motion.pointer_count == 1 and not @is_panning {
+    paint(held, motion)
+  } else {
+    // The finger that's left after a pinch shouldn't start painting.
+    @is_panning = true
+    stage.move_camera(motion)
+  }
+}
+
+pub fn lift(event: PointerEvent) {
+  is_tap = @pointers.lift(event)
+  if not is_tap or @is_panning { return }
+  at = stage.viewpoint.place_under(pixel_at(event.x, event.y))
+  if @brush is some(held) {
+    stage.send(:paint(Stroke {
+      brush: held,
+      from: at,
+      to: at,
+      radius: @brush_radius,
+      pressure: 0.9,
+    }))
+  }
+}
+
+pub fn cancel(event: PointerEvent) { @pointers.cancel(event) }
+
+pub fn leave() { @hovering = none }
+
+pub fn turn_wheel(event: PointerEvent) {
+  event.prevent_default()
+  stage.move_camera(gestures.wheel(event, always_zooms: true))
+}
+
+fn pixel_at(x: F64, y: F64) -> Vec2 { vec2(F32(x), F32(y)) }
+
+// A stroke lays down the same amount, however many events the browser cuts it into.
+fn paint(held: Brush, motion: Motion) {
+  from = stage.viewpoint.place_under(pixel_at(motion.x - motion.dx, motion.y - motion.dy))
+  to = stage.viewpoint.place_under(pixel_at(motion.x, motion.y))
+  pressure = min((to - from).length() / @brush_radius * 0.75, 1)
+  stage.send(:paint(Stroke { brush: held, from, to, radius: @brush_radius, pressure }))
+}
