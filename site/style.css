@@ -17,6 +17,7 @@ main { position: fixed; inset: 0; display: grid; color: var(--sepia); background
 .chart .alert { position: absolute; inset: 40% 1rem auto; }
 .chart canvas { cursor: crosshair; }
 .chart canvas.movable { cursor: grab; }
+.chart canvas.touchable { cursor: pointer; }
 
 .brush-ring {
   position: absolute; aspect-ratio: 1; translate: -50% -50%; pointer-events: none;

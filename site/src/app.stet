@@ -20,12 +20,13 @@ view Chart() {
       role="img"
       aria-label="A map of a continent, with butterflies migrating across it"
       class.movable={pointer.brush is none}
+      class.touchable={stage.is_over_a_butterfly}
       on.mount={stage.use_canvas(element)}
       on.pointerdown={pointer.press(event)}
       on.pointermove={pointer.move(event)}
       on.pointerup={pointer.lift(event)}
       on.pointercancel={pointer.cancel(event)}
-      on.pointerleave={pointer.leave()}
+      on.pointerleave={stage.hover(none)}
       on.wheel={pointer.turn_wheel(event)}
       on.contextmenu.prevent={}
     ></canvas>

@@ -5,6 +5,7 @@ import ./draw/plants
 import ./draw/wings
 import ./helpers { color_around, color_of, drag, is_clear, open_paused, touch }
 import ./inks { Ink }
+import ./rules/butterfly { Butterfly }
 import ./rules/continent
 import ./rules/life { Stage }
 import ./rules/map { Point }
@@ -75,12 +76,15 @@ test "fliers, sleepers and the young are each drawn in their own place and color
   expect loners(visit, :caterpillar).count(one => color_of(tab, one.at).b < 140) >= 7
 }
 
-fn nearest_ink(color: TestColor, among: [Ink]) -> Ink? {
+// Where a color lies on the color wheel, however pale or dark it is.
+fn hue(r: Int, g: Int, b: Int) -> Vec2 {
+  vec2(F32(2 * r - g - b), F32(g - b) * 1.73).normalize_or_zero()
+}
+
+fn nearest_hue(color: TestColor, among: [Ink]) -> Ink? {
   among.min_by(ink => {
     hex = Int(ink.hex)
-    (color.r - (hex >> 16)).abs()
-      + (color.g - ((hex >> 8) & 255)).abs()
-      + (color.b - (hex & 255)).abs()
+    (hue(color.r, color.g, color.b) - hue(hex >> 16, (hex >> 8) & 255, hex & 255)).length()
   })
 }
 
@@ -94,7 +98,7 @@ test "each generation leaves its own ink behind it" {
       .sorted_by(wake => crowd_around(visit, wake.place()))
     colors = wakes[..8].map(wake => color_of(tab, wake.place()))
     expect colors.count(
-      color => color.g < 150 and nearest_ink(color, [:indigo, :magenta, :vermilion]) == ink
+      color => color.g < 150 and nearest_hue(color, [:indigo, :magenta, :vermilion]) == ink
     ) >= 6
   }
 }
@@ -145,4 +149,49 @@ test "zooming in and dragging moves the map, and paints nothing" {
   tab.click("Show all")
   wait(200ms)
   expect color_of(tab, corner) == sea and color_around(tab, desert) == sand
+}
+
+fn brightness(color: TestColor) -> Int { max(color.r, max(color.g, color.b)) }
+
+// A sleeper with a full relay, who isn't hidden behind another.
+fn long_traveler(visit: Session) -> Butterfly {
+  sleepers = visit.world.butterflies.filter(one => one.is_perched() and one.body.ticks_at_rest > 20)
+  sleepers.min_by(one => one.lineage.route[0].y) else panic("nobody has arrived")
+}
+
+fn distance_to_route(place: Vec2, route: [Point]) -> F32 {
+  route.map(point => (point.place() - place).length()).min() else panic("an empty route")
+}
+
+test "touching a winter arrival lights each ancestor's own route in her ink, and nothing else" {
+  set_time_limit(5m)
+  (tab, visit) = (open_paused(), Session())
+  arrival = long_traveler(visit)
+  touch(tab, grove.perch_of(arrival.id))
+  wait(400ms)
+
+  routes = arrival.lineage.ancestors.map(leg => leg.route) + [arrival.lineage.route]
+  expect routes.size >= 4
+  for k, route in routes {
+    others = (routes[..k] + routes[k + 1..]).flat_map(other => other)
+    apart = route[20..].filter(point => distance_to_route(point.place(), others) > 90)
+    expect apart.all(point => point.x % 3 != 0 or brightness(color_of(tab, point.place())) > 190)
+    color = color_of(tab, apart[apart.size / 2].place())
+    expect nearest_hue(color, Ink.all[..5]) == Ink.all[k]
+  }
+
+  whole_relay = routes.flat_map(route => route)
+  for x in 700..3200 by 300 {
+    for y in 500..3000 by 400 {
+      place = vec2(F32(x), F32(y))
+      if distance_to_route(place, whole_relay) > 130 {
+        expect brightness(color_of(tab, place)) < 120
+      }
+    }
+  }
+
+  // A touch on nothing puts it out.
+  touch(tab, vec2(3300, 2500))
+  wait(400ms)
+  expect brightness(color_of(tab, vec2(700, 3300))) > 200
 }

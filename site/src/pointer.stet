@@ -11,7 +11,6 @@ const finest_brush: F32 = 60
 
 // With no brush, a drag moves the map.
 pub var brush: Brush? = Brush.milkweed
-pub var hovering: Vec2? = none
 var pointers = gestures.Pointers.new()
 var is_panning = false
 
@@ -25,7 +24,7 @@ pub fn press(event: PointerEvent) {
 }
 
 pub fn move(event: PointerEvent) {
-  @hovering = if event.touch { none } else { pixel_at(event.x, event.y) }
+  stage.hover(if event.touch { none } else { pixel_at(event.x, event.y) })
   motion = @pointers.move(event) else return
   if @brush is some(held) and motion.pointer_count == 1 and not @is_panning {
     paint(held, motion)
@@ -39,21 +38,11 @@ pub fn move(event: PointerEvent) {
 pub fn lift(event: PointerEvent) {
   is_tap = @pointers.lift(event)
   if not is_tap or @is_panning { return }
-  at = stage.viewpoint.place_under(pixel_at(event.x, event.y))
-  if @brush is some(held) {
-    stage.send(:paint(Stroke {
-      brush: held,
-      from: at,
-      to: at,
-      radius: @brush_radius,
-      pressure: 0.9,
-    }))
-  }
+  touch = stage.touch_at(pixel_at(event.x, event.y), event.touch)
+  stage.send(:touch(touch, @brush.map(held => stroke_of(held, touch.at, touch.at, 0.9))))
 }
 
 pub fn cancel(event: PointerEvent) { @pointers.cancel(event) }
-
-pub fn leave() { @hovering = none }
 
 pub fn turn_wheel(event: PointerEvent) {
   event.prevent_default()
@@ -67,5 +56,9 @@ fn paint(held: Brush, motion: Motion) {
   from = stage.viewpoint.place_under(pixel_at(motion.x - motion.dx, motion.y - motion.dy))
   to = stage.viewpoint.place_under(pixel_at(motion.x, motion.y))
   pressure = min((to - from).length() / @brush_radius * 0.75, 1)
-  stage.send(:paint(Stroke { brush: held, from, to, radius: @brush_radius, pressure }))
+  stage.send(:paint(stroke_of(held, from, to, pressure)))
+}
+
+fn stroke_of(held: Brush, from: Vec2, to: Vec2, pressure: F32) -> Stroke {
+  Stroke { brush: held, from, to, radius: @brush_radius, pressure }
 }

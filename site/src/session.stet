@@ -1,10 +1,16 @@
 // One viewer's visit: the world, and the clock that turns real seconds into its ticks.
+import shading { Vec2, saturate }
+import ./draw/figures
+import ./draw/wings { Figure }
+import ./rules/butterfly { Butterfly }
 import ./rules/calendar { ticks_per_day }
 import ./rules/meadow { Stroke }
 import ./rules/world { World }
+import ./trace { Trace }
 import ./tracks { Tracks }
 
 const days_per_second = 3.0
+const seconds_of_dusk = 0.4
 
 // The visit opens with the summer's inks on the map, and the first arrivals in the grove.
 pub const opening_day = calendar.day_of(:september, 23)
@@ -13,6 +19,8 @@ pub const opening_day = calendar.day_of(:september, 23)
 pub type Session {
   pub readonly world: World,
   pub readonly tracks: Tracks,
+  pub readonly trace: Trace? = none,
+  pub readonly dusk: F32 = 0,
   pub readonly progress: F64 = 0.0,
   pub readonly seconds: F64 = 0.0,
 }
@@ -26,25 +34,55 @@ pub fn Session.new() -> Session {
 // The time that's on the screen, in days.
 pub fn Session.time(self) -> F32 { @world.time() + F32(@progress - 1.0) / F32(ticks_per_day) }
 
-pub fn Session.advance(edit self, seconds: F64) {
+pub fn Session.figures(self, zoom: F32) -> List<Figure> {
+  figures.all(@world, F32(@progress), zoom)
+}
+
+// `speed` is 0 while the world is paused. A relay plays on even then.
+pub fn Session.advance(edit self, seconds: F64, speed: F64) {
+  fading = F32(seconds / seconds_of_dusk)
+  @dusk = saturate(@dusk + (if @trace is none { -fading } else { fading }))
+  if edit @trace is some(trace) { trace.play(seconds) }
+  if speed == 0.0 { return }
+
   @seconds += seconds
-  @progress += seconds * days_per_second * F64(ticks_per_day)
+  @progress += seconds * speed * days_per_second * F64(ticks_per_day)
   while @progress > 1.0 {
     @step()
     @progress -= 1.0
   }
 }
 
-// What the viewer can ask for.
-pub type Order = paint(Stroke)
-
-pub fn Session.obey(edit self, order: Order) {
-  match order {
-    :paint(stroke) => @world.paint(stroke)
-  }
-}
-
 fn Session.step(edit self) {
   @world.step()
   @tracks.record(@world)
+  if edit @trace is some(trace) { trace.keep_up(@world) }
+}
+
+// What the viewer can ask for. A touch that misses every butterfly puts out the relay if one is
+// lit, and otherwise makes its `dab` of paint.
+pub type Order = paint(Stroke) | touch(Touch, dab: Stroke?) | let_go
+
+pub data Touch { at: Vec2, slack: F32, zoom: F32 }
+
+pub fn Session.obey(edit self, order: Order) {
+  match order {
+    :paint(stroke) => {
+      @trace = none
+      @world.paint(stroke)
+    }
+    :touch(touch, dab) => @answer(touch, dab)
+    :let_go => @trace = none
+  }
+}
+
+pub fn Session.under(self, touch: Touch) -> read Butterfly? {
+  id = try figures.touched(@figures(touch.zoom), touch.at, touch.slack)
+  @world.butterflies.first_where(one => one.id == id)
+}
+
+fn Session.answer(edit self, touch: Touch, dab: Stroke?) {
+  was_tracing = @trace is not none
+  @trace = @under(touch).map(one => Trace(one, @world.day()))
+  if not was_tracing and @trace is none and dab is some(stroke) { @world.paint(stroke) }
 }

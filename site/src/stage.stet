@@ -2,11 +2,11 @@
 import browser
 import gpu
 import graphics
-import shading { vec2 }
+import shading { Vec2, vec2 }
 import extra/gestures { Motion }
 import ./draw/camera { Camera }
 import ./draw/scene { Scene }
-import ./session { Order, Session }
+import ./session { Order, Session, Touch }
 
 // A hidden tab gets no frames, so the gap between two of them is limited.
 const longest_frame = 0.25
@@ -14,6 +14,8 @@ const longest_frame = 0.25
 var canvas: HTMLCanvasElement? = none
 var orders: List<Order> = []
 pub var has_gpu: Bool? = none
+pub var hovering: Vec2? = none
+pub var is_over_a_butterfly = false
 pub var viewpoint = Camera {}
 pub var is_paused = Window.matches_media("(prefers-reduced-motion: reduce)")
 
@@ -22,6 +24,14 @@ pub fn use_canvas(element: HTMLCanvasElement) { @canvas = element }
 // The session hears of it on the next frame.
 pub fn send(order: Order) {
   if @has_gpu == true { @orders.push(order) }
+}
+
+pub fn hover(pixel: Vec2?) { @hovering = pixel }
+
+// A finger gets more slack than a mouse.
+pub fn touch_at(pixel: Vec2, is_finger: Bool) -> Touch {
+  slack = @viewpoint.km_per_pixel() * (if is_finger { 10 } else { 2 })
+  Touch { at: @viewpoint.place_under(pixel), slack, zoom: @viewpoint.zoom }
 }
 
 pub fn move_camera(motion: Motion) {
@@ -63,7 +73,8 @@ task play {
     target = @canvas else continue
     fit_to(target)
     for order in replace(edit @orders, []) { visit.obey(order) }
-    if not @is_paused { visit.advance(seconds) }
+    visit.advance(seconds, if @is_paused { 0.0 } else { 1.0 })
+    @is_over_a_butterfly = @hovering is some(at) and visit.under(touch_at(at, false)) is not none
     if picture is none { picture = Scene() }
     if edit picture is some(shown) { shown.draw(target, visit, @viewpoint) }
   }

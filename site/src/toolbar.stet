@@ -57,7 +57,7 @@ pub view Toolbar() {
 }
 
 pub view BrushRing() {
-  if pointer.hovering is some(at) and pointer.brush is not none {
+  if stage.hovering is some(at) and pointer.brush is not none and not stage.is_over_a_butterfly {
     <div
       class="brush-ring"
       style.left="{at.x}px"

@@ -74,6 +74,7 @@ pub fn sleeper(one: Butterfly, progress: F32) -> Figure {
   landed = smoothstep(0, 16, F32(one.body.ticks_at_rest) + progress)
   flutter = direction(landed * 9 + seed * 20) * (sin(landed * 3.14) * 35)
   Figure {
+    id: one.id,
     stage: :adult,
     at: door.mix(perch, landed) + flutter,
     heading: mix(0.3, -1.57 + (seed - 0.5) * 1.6, landed * landed),

@@ -54,7 +54,8 @@ fn corner_of(dash: Dash, corner: Vec2, sheet: Sheet) -> (Vec2, Nib) {
   age = sheet.time - dash.time
   wetness = exp(max(age, 0) / -4)
   width = mix(0.9, 1.9, wetness) * sheet.point * sheet.zoom.pow(0.3)
-  strength = smoothstep(dash.life, dash.life * 0.45, age) * mix(0.6, 0.95, wetness)
+  strength =
+    smoothstep(dash.life, dash.life * 0.45, age) * mix(0.6, 0.95, wetness) * (1 - sheet.dusk * 0.85)
 
   half = (dash.to - dash.from) * (saturate(age * F32(ticks_per_day) + 1) / 2)
   across = corner.y * (width / 2 + sheet.pixel)

@@ -4,10 +4,10 @@ import shading { Rgb, Rgba, Vec2, random, saturate, srgb, vec2 }
 pub const paper = srgb(0xf3ead3)
 pub const sepia = srgb(0x4a3a2c)
 
-// `time` is the world's, in days. `seconds` runs on while the world is paused, for wingbeats.
-// `pixel` is the width of one of the canvas's own pixels, and `point` of a CSS pixel, in
-// kilometers.
-pub data Sheet { time: F32, seconds: F32, pixel: F32, point: F32, zoom: F32 }
+// `time` is the world's, in days. `seconds` is the viewer's, for wingbeats. `dusk` goes from 0 to 1
+// when a relay is lit. `pixel` is the width of one of the canvas's own pixels, and `point` of a CSS
+// pixel, in kilometers.
+pub data Sheet { time: F32, seconds: F32, pixel: F32, point: F32, zoom: F32, dusk: F32 }
 
 // How much of a pixel a shape covers, from the distance to its edge, which is negative inside.
 pub fn cover(distance: F32, pixel: F32) -> F32 { saturate(0.5 - distance / pixel) }

@@ -6,12 +6,14 @@ import graphics as g
 import ../rules/map
 import ../rules/meadow { Meadow }
 import ../session { Session }
+import ../trace { Trace }
 import ./camera { Camera, map_size }
 import ./ground
 import ./grove
 import ./lines { Lines }
 import ./pen { Sheet }
 import ./plants { Sprig, Tint }
+import ./relay
 import ./terrain { Terrain }
 import ./wings { Figure }
 
@@ -51,14 +53,18 @@ pub fn Scene.draw(edit self, canvas: HTMLCanvasElement, session: Session, camera
     pixel: camera.bounds().size.y / F32(frame.height),
     point: camera.km_per_pixel(),
     zoom: camera.zoom,
+    dusk: session.dusk,
   }
 
+  shown = session.figures(camera.zoom)
   frame.render_to_screen(pen.paper, (edit pass) => {
     pass.camera = camera.bounds()
     @draw_map(edit pass, sheet)
     @lines.draw(edit pass, sheet)
     draw_grove(edit pass, sheet)
-    draw_figures(edit pass, figures_of(session, camera.zoom), sheet)
+    draw_figures(edit pass, shown, sheet)
+    if sheet.dusk > 0 { relay.draw_night(edit pass, @terrain, sheet) }
+    if session.trace is some(trace) { draw_relay(edit pass, trace, shown, sheet) }
   })
 }
 
@@ -96,13 +102,11 @@ fn draw_figures(edit pass: g.RenderPass, figures: [Figure], sheet: Sheet) {
   )
 }
 
-// The list of butterflies has the eldest first, so reversing it puts the adults above the young.
-fn figures_of(session: Session, zoom: F32) -> List<Figure> {
-  var figures = List<Figure>()
-  for _, one in reverse session.world.butterflies {
-    figures.push(wings.figure_of(one, F32(session.progress), zoom))
-    if one.is_perched() { figures.push(grove.sleeper(one, F32(session.progress))) }
-  }
-
-  figures
+// She and the runner are drawn again, above the night.
+fn draw_relay(edit pass: g.RenderPass, trace: Trace, shown: [Figure], sheet: Sheet) {
+  var lit = shown.filter(figure => figure.id == trace.subject.id)
+  beams = relay.beams(trace) + lit.map(figure => relay.ring_around(figure, sheet))
+  relay.draw_beams(edit pass, beams, sheet.dusk, sheet)
+  if trace.runner() is some(runner) { lit.push(relay.runner_figure(runner, sheet)) }
+  draw_figures(edit pass, lit, sheet)
 }

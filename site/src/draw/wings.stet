@@ -17,7 +17,7 @@ const yellow = srgb(0xf7d417)
 const jade = srgb(0x3fc79a)
 
 // `size` is half of the drawing's width. `pace` is how fast the wings beat, and is low at rest.
-pub data Figure { stage: Stage, at: Vec2, heading: F32, size: F32, pace: F32, seed: F32 }
+pub data Figure { id: Int, stage: Stage, at: Vec2, heading: F32, size: F32, pace: F32, seed: F32 }
 
 // Where she's shown, when `progress` of her latest hop has been played.
 pub fn place_of(one: Butterfly, progress: F32) -> Vec2 {
@@ -37,6 +37,7 @@ pub fn figure_of(one: Butterfly, progress: F32, zoom: F32) -> Figure {
   }
 
   Figure {
+    id: one.id,
     stage,
     at: place_of(one, progress),
     heading: if stage == :adult { one.body.heading } else { seed * 6 },

@@ -23,6 +23,7 @@ pub data Body {
 // She has no `choice` until she leaves her chrysalis.
 pub type Butterfly {
   pub readonly id: Int,
+  pub readonly mother_id: Int? = none,
   pub readonly lineage: Lineage,
   pub readonly memory: Memory,
   pub readonly choice: Choice? = none,
@@ -31,6 +32,7 @@ pub type Butterfly {
   claim if @choice is some(choice) and choice.plan == :save {
     choice.because.signs().total() >= instinct.signs_to_save
   }
+  claim (@mother_id is none) == (@lineage.generation == 1)
   claim every method { lineage.keeps_the_past(old @lineage, @lineage) }
   claim every method except [fly_to] { @lineage.route == old @lineage.route }
   claim every method except [feel] { @memory == old @memory }
@@ -87,7 +89,8 @@ pub fn Butterfly.lay_egg(self, id: Int, meadow: Meadow, day: Int) -> Butterfly? 
   spec here = meadow.patches[@position().cell()]
   claim (result is not none) == (@plan() == Plan.breed and here.has_milkweed())
   claim if result is some(egg) {
-    egg.position() == @position()
+    egg.mother_id == @id
+      and egg.position() == @position()
       and egg.lineage.generation == @lineage.generation + 1
       and egg.lineage.ancestors.last()?.route == @lineage.route
   }
@@ -102,5 +105,10 @@ pub fn Butterfly.lay_egg(self, id: Int, meadow: Meadow, day: Int) -> Butterfly? 
 
   patch = meadow.at(@position())
   if @plan() != Plan.breed or not patch.has_milkweed() { return none }
-  Butterfly { id, lineage: @lineage.daughter(day), memory: Memory.first(patch.reading()) }
+  Butterfly {
+    id,
+    mother_id: @id,
+    lineage: @lineage.daughter(day),
+    memory: Memory.first(patch.reading()),
+  }
 }

@@ -44,7 +44,7 @@ test "the sleepers wake in early spring, and the migration goes on for years wit
 }
 
 // What a watcher has seen of one butterfly, without looking at her own records.
-data Sighting { path: List<Point>, generation: Int }
+data Sighting { path: List<Point>, generation: Int, mother_id: Int? }
 
 // The watcher notes each new egg and each move.
 fn watch_one_tick(edit world: World, edit seen: Map<Int, Sighting>) {
@@ -60,7 +60,8 @@ fn watch_one_tick(edit world: World, edit seen: Map<Int, Sighting>) {
     ground = world.meadow.at(one.position())
     expect one.id >= newest and ground.is_land and ground.leaves >= 50
     expect world.butterflies.any(mother => {
-      mother.position() == one.position()
+      mother.id == one.mother_id
+        and mother.position() == one.position()
         and mother.plan() == Plan.breed
         and mother.lineage.generation == one.lineage.generation - 1
     })
@@ -70,7 +71,7 @@ fn watch_one_tick(edit world: World, edit seen: Map<Int, Sighting>) {
 }
 
 fn first_sighting(one: Butterfly) -> Sighting {
-  Sighting { path: [one.position()], generation: one.lineage.generation }
+  Sighting { path: [one.position()], generation: one.lineage.generation, mother_id: one.mother_id }
 }
 
 test "every egg is on milkweed under its mother, and every relay is what a watcher saw" {
@@ -89,14 +90,15 @@ test "every egg is on milkweed under its mother, and every relay is what a watch
 
   arrivals = wintering(world)
   expect arrivals.size > 50
-  for one in arrivals[..50] {
-    for leg in one.lineage.relay(world.day()) {
-      expect seen.any((_, sighting) => {
-        sighting.generation == leg.generation
-          and sighting.path.size >= leg.route.size
-          and sighting.path[..leg.route.size] == leg.route
-      })
+  for one in arrivals {
+    var next_id: Int? = one.id
+    for leg in one.lineage.relay(world.day()).reversed() {
+      sighting = seen.get(next_id else panic("a leg too many")) else panic("never seen")
+      expect sighting.generation == leg.generation and sighting.path[..leg.route.size] == leg.route
+      next_id = sighting.mother_id
     }
+
+    expect next_id is none
   }
 }
 

@@ -1,0 +1,112 @@
+// A traced butterfly's relay. Night falls on the map, and her ancestors' routes light up.
+import gpu
+import graphics as g
+import shading { Quad, Rgb, Rgba, Vec2, exp, rgb, sin, smoothstep, white }
+import ../inks { ink_of }
+import ../rules/continent { distance_to_line }
+import ../rules/lineage { Leg }
+import ../trace { Runner, Trace }
+import ./grove
+import ./pen { Sheet, cover, line }
+import ./terrain { Terrain }
+import ./wings { Figure }
+
+const moonlit_land = rgb(0.022, 0.045, 0.13)
+const night_sea = rgb(0.006, 0.012, 0.04)
+const twilight = rgb(0.24, 0.24, 0.36)
+
+// Night tints the map blue, and lifts its blacks so that the other butterflies don't compete with
+// the relay. The inset is left in twilight, so that another sleeper can be picked.
+pub fn draw_night(edit pass: g.RenderPass, terrain: Terrain, sheet: Sheet) {
+  pass.fill_with_alpha(:multiply, pixel => {
+    at = pixel.position_2d()
+    night = moonlit_land.mix(night_sea, cover(terrain.at(at).to_coast, sheet.pixel))
+    in_inset = cover((at - grove.inset).length() - grove.inset_radius - 28, sheet.pixel)
+    night.mix(twilight, in_inset).map(level => level.pow(sheet.dusk)).opaque()
+  })
+
+  pass.fill_with_alpha(:add, _ => rgb(0.004, 0.008, 0.024).with_alpha(sheet.dusk))
+}
+
+// A stretch of glowing line, or a dot if its ends are the same. `width` is in CSS pixels, and with
+// a `ring` it's a circle of that radius.
+pub data Beam { from: Vec2, to: Vec2, color: Rgb, width: F32, ring: F32 = 0 }
+
+// The leg's ink, as bright as it can be.
+pub fn light_of(leg: Leg) -> Rgb {
+  ink = ink_of(leg.generation).color()
+  (ink / max(ink.r, max(ink.g, ink.b))).mix(white, 0.07)
+}
+
+// One beam for each hop that was flown, and a dot for each egg.
+pub fn beams(trace: Trace) -> List<Beam> {
+  var found = List<Beam>()
+  runner = trace.runner()
+  for k, leg in trace.legs {
+    color = light_of(leg)
+    for hop in 1..leg.route.size {
+      (from, to) = (leg.route[hop - 1].place(), leg.route[hop].place())
+      found.push(
+        if hop <= trace.first_hop(k) {
+          Beam { from, to, color: color * 0.16, width: 0.8 }
+        } else {
+          Beam { from, to, color, width: 2.2 + flare(runner, k, hop) * 2.6 }
+        }
+      )
+    }
+
+    start = leg.route[trace.first_hop(k)].place()
+    found.push(Beam { from: start, to: start, color, width: 9 })
+  }
+
+  found
+}
+
+// The line flares up as the runner passes, and dies down behind her.
+fn flare(runner: Runner?, leg: Int, hop: Int) -> F32 {
+  passing = runner else return 0
+  behind = passing.hop - F32(hop)
+  if passing.leg == leg and behind > -0.5 { exp(behind / -14) } else { 0 }
+}
+
+pub fn ring_around(figure: Figure, sheet: Sheet) -> Beam {
+  ring = figure.size / sheet.point + 7 + sin(sheet.seconds * 4) * 1.2
+  Beam { from: figure.at, to: figure.at, color: rgb(1, 0.8, 0.45), width: 1.4, ring }
+}
+
+pub fn runner_figure(runner: Runner, sheet: Sheet) -> Figure {
+  Figure {
+    id: 0,
+    stage: :adult,
+    at: runner.at,
+    heading: runner.toward.y.atan2(runner.toward.x),
+    size: sheet.point * 13,
+    pace: 1,
+    seed: 0,
+  }
+}
+
+// Taking the brighter of two beams where they overlap leaves no bead at their joint.
+pub fn draw_beams(edit pass: g.RenderPass, lit: [Beam], dusk: F32, sheet: Sheet) {
+  pass.draw_quads(
+    gpu.Buffer.of(lit),
+    :max,
+    beam => beam.quad(sheet),
+    (pixel, beam) => beam.color_at(pixel.position_2d(), sheet) * dusk,
+  )
+}
+
+fn Beam.halo(self) -> F32 { 6 + @width * 2.4 }
+
+fn Beam.quad(self, sheet: Sheet) -> Quad {
+  reach = (@ring + @halo()) * sheet.point
+  Quad.square(@from.mix(@to, 0.5), (@to - @from).length() / 2 + reach)
+}
+
+fn Beam.color_at(self, at: Vec2, sheet: Sheet) -> Rgba {
+  distance = (distance_to_line(at, @from, @to) / sheet.point - @ring).abs()
+  pixel = sheet.pixel / sheet.point
+  glow = smoothstep(@halo(), 0, distance).powi(3) * 0.3
+  core = cover(distance - @width * 0.3 + 0.55, pixel * 2) * 0.6
+  (@color * max(line(distance, @width, pixel), glow)).mix(white, core * min(@width / 4, 1)).opaque()
+}
