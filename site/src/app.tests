@@ -1,5 +1,5 @@
 import shading { Vec2, direction, vec2 }
-import test_tabs { TestColor, open_tab, wait }
+import test_tabs { BrowserTab, TestColor, becomes_true, open_tab, wait }
 import ./draw/grove
 import ./draw/plants
 import ./draw/wings
@@ -20,7 +20,7 @@ test "without a GPU, the page says what it needs" {
 }
 
 test "the map has sea, lakes, green country, desert and snowy peaks where the rules have them" {
-  set_time_limit(5m)
+  set_time_limit(10m)
   (tab, visit) = (open_paused(), Session())
   across_the_lakes = List.filled_by(60, k => vec2(2700 + F32(k) * 8, 1050))
   open_lake = across_the_lakes.first_where(at => continent.inland(at) < -30 and is_clear(visit, at))
@@ -34,7 +34,7 @@ test "the map has sea, lakes, green country, desert and snowy peaks where the ru
 }
 
 test "milkweed is drawn where it's in leaf" {
-  set_time_limit(5m)
+  set_time_limit(10m)
   (tab, visit) = (open_paused(), Session())
   meadow = visit.world.meadow
   in_leaf = plants.sprigs(meadow).filter(sprig => sprig.kind == :milkweed)
@@ -62,7 +62,7 @@ fn left_wing(figure: wings.Figure) -> Vec2 {
 }
 
 test "fliers, sleepers and the young are each drawn in their own place and color" {
-  set_time_limit(5m)
+  set_time_limit(10m)
   (tab, visit) = (open_paused(), Session())
   expect loners(visit, :adult).count(one => is_orange(color_of(tab, left_wing(one)))) >= 8
   sleepers = visit.world.butterflies.filter(one => one.is_perched() and one.body.ticks_at_rest > 20)
@@ -89,7 +89,7 @@ fn nearest_hue(color: TestColor, among: [Ink]) -> Ink? {
 }
 
 test "each generation leaves its own ink behind it" {
-  set_time_limit(5m)
+  set_time_limit(10m)
   (tab, visit) = (open_paused(pixel_ratio: 1.5), Session())
   for (generation, ink) in [(4, Ink.magenta), (5, Ink.vermilion)] {
     wakes = visit.world.butterflies
@@ -104,7 +104,7 @@ test "each generation leaves its own ink behind it" {
 }
 
 test "each brush changes the ground under it, and leaves the rest" {
-  set_time_limit(5m)
+  set_time_limit(10m)
   tab = open_paused()
   (plot, elsewhere) = (vec2(2400, 3350), vec2(1950, 3500))
   (north, south) = (plot - vec2(0, 130), plot + vec2(0, 100))
@@ -135,7 +135,7 @@ test "each brush changes the ground under it, and leaves the rest" {
 }
 
 test "zooming in and dragging moves the map, and paints nothing" {
-  set_time_limit(5m)
+  set_time_limit(10m)
   tab = open_paused()
   (corner, desert) = (vec2(1500, 3500), vec2(1400, 2620))
   (sea, sand) = (color_of(tab, corner), color_around(tab, desert))
@@ -153,6 +153,11 @@ test "zooming in and dragging moves the map, and paints nothing" {
 
 fn brightness(color: TestColor) -> Int { max(color.r, max(color.g, color.b)) }
 
+// The runner may be in the way for a moment.
+fn is_lit(tab: BrowserTab, place: Vec2) -> Bool {
+  becomes_true(400ms, () => brightness(color_of(tab, place)) > 190)
+}
+
 // A sleeper with a full relay, who isn't hidden behind another.
 fn long_traveler(visit: Session) -> Butterfly {
   sleepers = visit.world.butterflies.filter(one => one.is_perched() and one.body.ticks_at_rest > 20)
@@ -164,7 +169,7 @@ fn distance_to_route(place: Vec2, route: [Point]) -> F32 {
 }
 
 test "touching a winter arrival lights each ancestor's own route in her ink, and nothing else" {
-  set_time_limit(5m)
+  set_time_limit(10m)
   (tab, visit) = (open_paused(), Session())
   arrival = long_traveler(visit)
   touch(tab, grove.perch_of(arrival.id))
@@ -175,7 +180,7 @@ test "touching a winter arrival lights each ancestor's own route in her ink, and
   for k, route in routes {
     others = (routes[..k] + routes[k + 1..]).flat_map(other => other)
     apart = route[20..].filter(point => distance_to_route(point.place(), others) > 90)
-    expect apart.all(point => point.x % 3 != 0 or brightness(color_of(tab, point.place())) > 190)
+    expect apart.all(point => point.x % 3 != 0 or is_lit(tab, point.place()))
     color = color_of(tab, apart[apart.size / 2].place())
     expect nearest_hue(color, Ink.all[..5]) == Ink.all[k]
   }

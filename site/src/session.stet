@@ -13,7 +13,7 @@ const days_per_second = 3.0
 const seconds_of_dusk = 0.4
 
 // The visit opens with the summer's inks on the map, and the first arrivals in the grove.
-pub const opening_day = calendar.day_of(:september, 23)
+pub const opening_day = calendar.day_of(:september, 27)
 
 // `progress` is how much of the latest tick has been shown, from 0 to 1.
 pub type Session {

@@ -50,7 +50,7 @@ fn compass(flier: Butterfly) -> Vec2 {
 
   is_past_the_desert = flier.position().y < 2550
   urge = if is_past_the_desert { F32(flier.memory.warmth - 155) / 55 } else { 1.0 }
-  direction(F32(north) + lean * 1.15 + 0.15) * clamp(urge, -0.6, 1) * 0.7
+  direction(F32(north) + lean * 1.15 + 0.15) * clamp(urge, -0.6, 1) * 0.95
 }
 
 // She samples the ground in a fan ahead of her. Plants draw her on, and water turns her away.
@@ -68,6 +68,10 @@ fn scent(at: Vec2, heading: F32, wants: Wants, meadow: Meadow) -> Vec2 {
 
 fn appeal(ground: patch.Patch, wants: Wants) -> F32 {
   if not ground.is_land { return -0.55 }
-  freshness = 1.2 - F32(ground.age) / F32(patch.milkweed_lifetime)
-  (F32(ground.leaves) * freshness * wants.milkweed + F32(ground.nectar) * wants.nectar) / 700
+  (tender_leaves(ground) * wants.milkweed + F32(ground.nectar) * wants.nectar) / 700
+}
+
+// Old leaves count for little, which draws each generation after the spring as it moves north.
+pub fn tender_leaves(ground: patch.Patch) -> F32 {
+  F32(ground.leaves) * max(1.3 - F32(ground.age) / 120, 0.1)
 }

@@ -119,7 +119,7 @@ fn is_ready_to_lay(one: Butterfly) -> Bool {
     and one.body.fat > 2 * fat_per_egg
 }
 
-// She's likelier to lay where there are plenty of leaves.
+// She's likelier to lay where there are plenty of young leaves.
 pub fn try_to_lay(
   edit one: Butterfly,
   id: Int,
@@ -128,7 +128,7 @@ pub fn try_to_lay(
   edit rng: Rng,
 ) -> Butterfly? {
   if not is_ready_to_lay(one) { return none }
-  if not rng.chance(F64(meadow.at(one.position()).leaves) / 1000) { return none }
+  if not rng.chance(F64(flight.tender_leaves(meadow.at(one.position()))) / 800) { return none }
   egg = try one.lay_egg(id, meadow, day)
   one.body.eggs_laid += 1
   one.body.fat -= fat_per_egg
