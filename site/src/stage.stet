@@ -72,12 +72,16 @@ task play {
 
     target = @canvas else continue
     fit_to(target)
-    for order in replace(edit @orders, []) { visit.obey(order) }
-    visit.advance(seconds, if @is_paused { 0.0 } else { 1.0 })
-    @is_over_a_butterfly = @hovering is some(at) and visit.under(touch_at(at, false)) is not none
+    move_on(edit visit, seconds)
     if picture is none { picture = Scene() }
     if edit picture is some(shown) { shown.draw(target, visit, @viewpoint) }
   }
+}
+
+fn move_on(edit visit: Session, seconds: F64) {
+  for order in replace(edit @orders, []) { visit.obey(order) }
+  visit.advance(seconds, if @is_paused { 0.0 } else { 1.0 })
+  @is_over_a_butterfly = @hovering is some(at) and visit.under(touch_at(at, false)) is not none
 }
 
 fn fit_to(target: HTMLCanvasElement) {

@@ -24,6 +24,7 @@ pub type Scene {
   tints: g.Grid<Tint>,
   sprigs: gpu.Buffer<Sprig>,
   meadow_edition: Int? = none,
+  last_drawn: (Sheet, Camera, Int)? = none,
 }
 
 pub fn Scene.new() -> Scene {
@@ -43,21 +44,29 @@ fn Scene.copy_meadow(edit self, meadow: Meadow) {
   @sprigs = gpu.Buffer.of(plants.sprigs(meadow))
 }
 
-pub fn Scene.draw(edit self, canvas: HTMLCanvasElement, session: Session, camera: Camera) {
-  @copy_meadow(session.world.meadow)
-  @lines.copy(session.tracks)
-  frame = g.Frame.new(canvas)
-  sheet = Sheet {
+fn sheet_for(session: Session, camera: Camera, canvas: HTMLCanvasElement) -> Sheet {
+  Sheet {
     time: session.time(),
     seconds: F32(session.seconds),
-    pixel: camera.bounds().size.y / F32(frame.height),
+    pixel: camera.bounds().size.y / F32(max(canvas.height, 1)),
     point: camera.km_per_pixel(),
     zoom: camera.zoom,
     dusk: session.dusk,
   }
+}
 
+pub fn Scene.draw(edit self, canvas: HTMLCanvasElement, session: Session, camera: Camera) {
+  sheet = sheet_for(session, camera, canvas)
+
+  // While the world is paused, the same picture isn't drawn twice.
+  wanted = (sheet, camera, session.world.meadow.edition)
+  if @last_drawn == wanted and session.trace is none { return }
+  @last_drawn = if session.trace is none { wanted } else { none }
+
+  @copy_meadow(session.world.meadow)
+  @lines.copy(session.tracks)
   shown = session.figures(camera.zoom)
-  frame.render_to_screen(pen.paper, (edit pass) => {
+  g.Frame.new(canvas).render_to_screen(pen.paper, (edit pass) => {
     pass.camera = camera.bounds()
     @draw_map(edit pass, sheet)
     @lines.draw(edit pass, sheet)
