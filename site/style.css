@@ -10,7 +10,7 @@
 }
 
 html, body { height: 100%; margin: 0; overflow: hidden; }
-main { position: fixed; inset: 0; display: grid; color: var(--sepia); background: var(--paper); }
+main { position: fixed; inset: 0; display: grid; grid-template-columns: 20rem 1fr; color: var(--sepia); background: var(--paper); }
 
 .chart { position: relative; overflow: hidden; }
 .chart canvas { position: absolute; inset: 0; width: 100%; height: 100%; touch-action: none; }
@@ -35,3 +35,29 @@ main { position: fixed; inset: 0; display: grid; color: var(--sepia); background
 }
 .tools button svg { width: 1.35rem; height: 1.35rem; }
 .tools button[aria-pressed="true"] { color: var(--paper); background: var(--sepia); }
+
+aside {
+  display: flex; flex-direction: column; gap: 0.9rem; padding: 1.25rem; overflow-y: auto;
+  border-right: 3px double var(--sepia);
+}
+aside > * { flex: none; margin: 0; }
+aside small { font-size: 0.85rem; color: #6b5a47; }
+h1 { font-size: 1.6rem; font-weight: 400; font-variant: small-caps; letter-spacing: 0; line-height: 1.1; }
+hgroup p { margin: 0.2rem 0 0; font-style: italic; color: #6b5a47; }
+
+.clock { display: flex; align-items: center; padding: 0.3rem 0; border-block: 1px solid #3d302455; }
+.clock .date { flex: 1; margin: 0; font-size: 1.35rem; }
+.clock button { color: inherit; }
+.headline { min-height: 4.2em; font-size: 1rem; line-height: 1.4; }
+
+.year-chart svg { display: block; width: 100%; }
+.year-chart polygon { opacity: 0.88; }
+.year-chart figcaption {
+  display: flex; justify-content: space-between; margin-top: 0.3rem; padding-top: 0.15rem;
+  border-top: 1px solid #3d302455; font-size: 0.8rem; font-style: italic; color: #6b5a47;
+}
+
+.generations { display: grid; gap: 0.4rem; padding: 0; list-style: none; }
+.generations li { display: flex; align-items: center; gap: 0.65rem; margin: 0; line-height: 1.2; }
+.generations small { display: block; }
+.blot { flex: none; width: 1.15rem; height: 1.1rem; border-radius: 55% 45% 52% 48% / 48% 58% 42% 52%; }

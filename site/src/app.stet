@@ -2,6 +2,7 @@
 import browser
 import extra/zoomable/buttons
 import widgets/tooltips
+import ./almanac { Almanac, Clock }
 import ./draw/camera
 import ./pointer
 import ./stage
@@ -9,6 +10,14 @@ import ./toolbar { BrushRing, Toolbar }
 
 view Page() {
   <main class="light">
+    <aside>
+      <hgroup>
+        <h1>"Four Generations North"</h1>
+        <p>"A migration that no butterfly lives to repeat"</p>
+      </hgroup>
+      <Clock/>
+      <Almanac/>
+    </aside>
     <Chart/>
     <tooltips.Tooltips/>
   </main>

@@ -1,5 +1,5 @@
 import shading { Vec2, direction, vec2 }
-import test_tabs { BrowserTab, TestColor, becomes_true, open_tab, wait }
+import test_tabs { BrowserTab, TestColor, becomes_true, css, open_tab, wait }
 import ./draw/grove
 import ./draw/plants
 import ./draw/wings
@@ -199,4 +199,42 @@ test "touching a winter arrival lights each ancestor's own route in her ink, and
   touch(tab, vec2(3300, 2500))
   wait(400ms)
   expect brightness(color_of(tab, vec2(700, 3300))) > 200
+}
+
+test "the panel has the date, and each living generation with its ink" {
+  set_time_limit(2m)
+  (tab, world) = (open_tab("/"), Session().world)
+  wait(100ms)
+  expect tab.texts(css(".date")) == ["27 September year 1"]
+  expect tab.has_text(css(".headline"), "a grove that none of them has seen")
+  expect tab.texts(css(".generations b")) == ["Generation 4", "Generation 5", "Generation 6"]
+
+  fifth = world.butterflies.filter(one => one.lineage.generation == 5)
+  (young, asleep) = (fifth.count(one => one.choice is none), fifth.count(one => one.is_perched()))
+  expect tab.texts(css(".generations small"))[1]
+    == "{young} young, {fifth.size - young - asleep} flying south, {asleep} wintering"
+  expect tab.attribute(css(".generations li:nth-child(2) .blot"), "style") is some(style)
+    and style.replace(",", "").contains("232 84 14")
+  expect tab.count(css(".year-chart polygon")) == 6
+}
+
+test "time runs at three days a second, can be hurried or stopped, and outlasts a lost GPU" {
+  set_time_limit(10m)
+  tab = open_paused(700, 400)
+  tab.set_gpu_drawing(false)
+  tab.click("Play")
+  wait(2s)
+  expect tab.texts(css(".date")) == ["3 October year 1"]
+  tab.click("Faster")
+  wait(2s)
+  tab.click("Pause")
+  wait(1s)
+  expect tab.texts(css(".date")) == ["21 October year 1"]
+
+  tab.set_gpu_drawing(true)
+  tab.lose_gpu(1s)
+  wait(5s)
+  expect tab.texts(css(".date")) == ["21 October year 1"]
+  country = color_of(tab, vec2(2420, 3360))
+  expect country.g > country.b + 25
 }

@@ -7,7 +7,7 @@ import ./session { Session }
 
 // A viewer who asks for less motion finds the page paused. So it shows a new Session, and a test
 // can make one of its own to learn where things ought to be.
-pub fn open_paused(width: Int = 1000, height: Int = 800, pixel_ratio: F64 = 1.0) -> BrowserTab {
+pub fn open_paused(width: Int = 1320, height: Int = 800, pixel_ratio: F64 = 1.0) -> BrowserTab {
   tab = open_blank_tab()
   tab.add_gpu()
   tab.resize(width, height, pixel_ratio: pixel_ratio)

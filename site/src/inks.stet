@@ -29,3 +29,6 @@ pub proof fn twelve_generations_have_twelve_colors(earlier: Generation, later: G
 const colors: List<Rgb> = Ink.all.map(ink => srgb(ink.hex))
 
 pub fn Ink.color(self) -> Rgb { colors[Int(self)] }
+
+// Its red, green and blue, for CSS.
+pub fn Ink.channels(self) -> (u32, u32, u32) { (@hex >> 16, (@hex >> 8) & 255, @hex & 255) }

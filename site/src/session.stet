@@ -1,5 +1,6 @@
 // One viewer's visit: the world, and the clock that turns real seconds into its ticks.
 import shading { Vec2, saturate }
+import ./census { Census }
 import ./draw/figures
 import ./draw/wings { Figure }
 import ./rules/butterfly { Butterfly }
@@ -10,6 +11,10 @@ import ./trace { Trace }
 import ./tracks { Tracks }
 
 const days_per_second = 3.0
+
+// Time hurries through the weeks in which nobody stirs.
+const winter_hurry = 4.0
+
 const seconds_of_dusk = 0.4
 
 // The visit opens with the summer's inks on the map, and the first arrivals in the grove.
@@ -19,6 +24,8 @@ pub const opening_day = calendar.day_of(:september, 27)
 pub type Session {
   pub readonly world: World,
   pub readonly tracks: Tracks,
+  pub readonly latest: Census = Census {},
+  pub readonly history: List<Census> = [],
   pub readonly trace: Trace? = none,
   pub readonly dusk: F32 = 0,
   pub readonly progress: F64 = 0.0,
@@ -46,7 +53,9 @@ pub fn Session.advance(edit self, seconds: F64, speed: F64) {
   if speed == 0.0 { return }
 
   @seconds += seconds
-  @progress += seconds * speed * days_per_second * F64(ticks_per_day)
+  is_quiet = @trace is none and @latest.phase() is :winter | :empty
+  @progress += seconds * (if is_quiet { max(speed, winter_hurry) } else { speed }) * days_per_second
+    * F64(ticks_per_day)
   while @progress > 1.0 {
     @step()
     @progress -= 1.0
@@ -57,6 +66,10 @@ fn Session.step(edit self) {
   @world.step()
   @tracks.record(@world)
   if edit @trace is some(trace) { trace.keep_up(@world) }
+  if @world.day() != @latest.day {
+    @latest = Census.of(@world)
+    census.add_to_history(edit @history, @latest)
+  }
 }
 
 // What the viewer can ask for. A touch that misses every butterfly puts out the relay if one is

@@ -4,12 +4,14 @@ import gpu
 import graphics
 import shading { Vec2, vec2 }
 import extra/gestures { Motion }
+import ./census { Census }
 import ./draw/camera { Camera }
 import ./draw/scene { Scene }
 import ./session { Order, Session, Touch }
 
 // A hidden tab gets no frames, so the gap between two of them is limited.
 const longest_frame = 0.25
+const fast_speed = 3.0
 
 var canvas: HTMLCanvasElement? = none
 var orders: List<Order> = []
@@ -18,6 +20,15 @@ pub var hovering: Vec2? = none
 pub var is_over_a_butterfly = false
 pub var viewpoint = Camera {}
 pub var is_paused = Window.matches_media("(prefers-reduced-motion: reduce)")
+pub var is_fast = false
+
+// These are copied from the session for the views, when they change.
+pub var latest = Census {}
+pub var history: List<Census> = []
+
+pub fn toggle_pause() { @is_paused = not @is_paused }
+
+pub fn toggle_speed() { (@is_fast, @is_paused) = (not @is_fast, false) }
 
 pub fn use_canvas(element: HTMLCanvasElement) { @canvas = element }
 
@@ -59,6 +70,7 @@ task find_gpu {
 // The session is a local, since it changes on every frame and no view needs all of it.
 task play {
   var visit = Session()
+  publish(visit)
   var picture: Scene? = none
   var last_frame = await Window.next_frame()
   loop {
@@ -73,6 +85,7 @@ task play {
     target = @canvas else continue
     fit_to(target)
     move_on(edit visit, seconds)
+    publish(visit)
     if picture is none { picture = Scene() }
     if edit picture is some(shown) { shown.draw(target, visit, @viewpoint) }
   }
@@ -80,8 +93,12 @@ task play {
 
 fn move_on(edit visit: Session, seconds: F64) {
   for order in replace(edit @orders, []) { visit.obey(order) }
-  visit.advance(seconds, if @is_paused { 0.0 } else { 1.0 })
+  visit.advance(seconds, if @is_paused { 0.0 } else if @is_fast { fast_speed } else { 1.0 })
   @is_over_a_butterfly = @hovering is some(at) and visit.under(touch_at(at, false)) is not none
+}
+
+fn publish(visit: Session) {
+  if visit.latest.day != @latest.day { (@latest, @history) = (visit.latest, visit.history) }
 }
 
 fn fit_to(target: HTMLCanvasElement) {

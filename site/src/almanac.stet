@@ -1,0 +1,121 @@
+// The side panel's account of the year: the date, the generations, and a chart of their numbers.
+import icons { Icon }
+import ./census { Census, Phase, Tally }
+import ./inks { ink_of }
+import ./rules/calendar
+import ./rules/lineage { Generation }
+import ./stage
+
+table headline(phase: Phase) -> Str {
+  :leaving  => "The sleepers are awake, and heading north. Sow milkweed beyond the desert to meet them."
+  :nursery  => "The next generation is on the milkweed, eating and taking note of the days."
+  :breeding => "These butterflies will lay and die within a month. Their daughters will go further."
+  :turning  => "The days are drawing in. Some who emerge now lay nothing, and store fat instead."
+  :journey  => "They're flying to a grove that none of them has seen. Flowers on the way will help."
+  :winter   => "They hang in the firs, living on their fat, until the days grow longer."
+  :empty    => "There are no butterflies left. Strays will come in March, so sow milkweed for them."
+}
+
+pub view Clock() {
+  <div class="clock">
+    <p class="date">
+      {calendar.date_text(stage.latest.day)}
+      <small>" year {calendar.year_of(stage.latest.day)}"</small>
+    </p>
+    <button
+      class="ghost icon"
+      aria-label={if stage.is_paused { "Play" } else { "Pause" }}
+      on.click={stage.toggle_pause()}
+    >
+      <Icon name={if stage.is_paused { icons.play } else { icons.pause }}/>
+    </button>
+    <button
+      class="ghost icon"
+      aria-label="Faster"
+      aria-pressed={stage.is_fast}
+      on.click={stage.toggle_speed()}
+    >
+      <Icon name={icons.fast_forward}/>
+    </button>
+  </div>
+}
+
+pub view Almanac() {
+  <p class="headline">{headline(stage.latest.phase())}</p>
+  <YearChart history={stage.history}/>
+  <ul class="generations">
+    for tally in stage.latest.tallies {
+      <li>
+        <Blot generation={tally.generation}/>
+        <span><b>"Generation {tally.generation}"</b>" " <small>{doings(tally)}</small></span>
+      </li>
+    }
+  </ul>
+}
+
+pub view Blot(generation: Generation) {
+  (r, g, b) = ink_of(generation).channels()
+
+  <span class="blot" style.background-color="rgb({r} {g} {b})"></span>
+}
+
+fn doings(tally: Tally) -> Text {
+  counts = [
+    (tally.young, "young"),
+    (tally.breeding, "breeding"),
+    (tally.traveling, "flying south"),
+    (tally.wintering, "wintering"),
+  ]
+  counts.filter(((count, _)) => count > 0).map(((count, what)) => "{count} {what}").join(", ")
+}
+
+// ## The chart
+// It has a band for each generation's adults, stacked around a middle line. Today is on the right.
+
+const chart_height = 30.0
+
+view YearChart(history: List<Census>) {
+  live most = max(history.map(entry => entry.tallies.sum(tally => tally.adults())).max() else 0, 1)
+  live generations = Set.of(history.flat_map(entry => entry.tallies.map(tally => tally.generation)))
+
+  <figure class="year-chart">
+    <svg
+      viewBox="0 0 {census.entries_in_a_year - 1} {chart_height}"
+      role="img"
+      aria-label="Adults in each generation over the past year"
+    >
+      for generation in @generations {
+        (r, g, b) = ink_of(generation).channels()
+        <polygon points={band(history, generation, @most)} fill="rgb({r} {g} {b})"/>
+      }
+    </svg>
+    <figcaption>
+      <span>"a year ago"</span><span>"adults, {@most} at most"</span><span>"today"</span>
+    </figcaption>
+  </figure>
+}
+
+// The corners of one generation's band: along its top, and then back along its bottom.
+fn band(history: [Census], generation: Generation, most: Int) -> Text {
+  var top = List<Text>(), bottom = List<Text>()
+  for k, entry in history {
+    x = census.entries_in_a_year - history.size + k
+    all = entry.tallies.sum(tally => tally.adults())
+    older =
+      entry.tallies.sum(tally => if tally.generation < generation { tally.adults() } else { 0 })
+    own = entry.tallies.sum(tally => if tally.generation == generation {
+      tally.adults()
+    } else {
+      0
+    })
+
+    top.push("{x},{height_of(older, all, most)}")
+    bottom.push("{x},{height_of(older + own, all, most)}")
+  }
+
+  (top + bottom.reversed()).join(" ")
+}
+
+fn height_of(count: Int, all: Int, most: Int) -> Text {
+  (chart_height * (0.5 + (F64(count) - F64(all) / 2.0) / F64(most))).to_fixed(2)
+}

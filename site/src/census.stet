@@ -1,0 +1,60 @@
+// How many butterflies there are in each generation, and what they're doing.
+import ./rules/calendar { days_per_year }
+import ./rules/lineage { Generation }
+import ./rules/world { World }
+
+pub data Tally {
+  key generation: Generation,
+  young: Int = 0,
+  breeding: Int = 0,
+  traveling: Int = 0,
+  wintering: Int = 0,
+}
+
+pub fn Tally.adults(self) -> Int { @breeding + @traveling + @wintering }
+
+// The tallies run from the oldest generation to the newest.
+pub data Census { day: Int = 0, tallies: List<Tally> = [] }
+
+pub fn Census.of(world: World) -> Census {
+  var found = Map<Int, Tally>()
+  for one in world.butterflies {
+    edit tally =
+      found.get_or_insert(one.lineage.generation, Tally { generation: one.lineage.generation })
+    match one.plan() {
+      none => tally.young += 1
+      some(:breed) => tally.breeding += 1
+      some(:save) if one.is_wintering() => tally.wintering += 1
+      some(:save) => tally.traveling += 1
+    }
+  }
+
+  Census { day: world.day(), tallies: found.values().sorted_by(tally => tally.generation) }
+}
+
+pub fn Census.wintering(self) -> Int { @tallies.sum(tally => tally.wintering) }
+
+// What most of the butterflies are busy with.
+pub type Phase = empty | winter | leaving | nursery | breeding | turning | journey
+
+pub fn Census.phase(self) -> Phase {
+  young = @tallies.sum(tally => tally.young)
+  breeding = @tallies.sum(tally => tally.breeding)
+  traveling = @tallies.sum(tally => tally.traveling)
+  if @tallies.is_empty() { return :empty }
+  if (young + breeding + traveling) * 8 < @wintering() { return :winter }
+  if traveling + @wintering() > breeding { return :journey }
+  if traveling * 20 > breeding { return :turning }
+  if @day % days_per_year < 100 and breeding > young { return :leaving }
+  if young > breeding * 3 { :nursery } else { :breeding }
+}
+
+// A census for every few days of the past year, oldest first.
+pub const days_between_entries = 4
+pub const entries_in_a_year = 92
+
+pub fn add_to_history(edit history: List<Census>, census: Census) {
+  if census.day % days_between_entries != 0 { return }
+  history.push(census)
+  if history.size > entries_in_a_year { _ = history.remove(0) }
+}

@@ -1,0 +1,17 @@
+import ./rules/calendar { day_of }
+
+test "every butterfly is counted once, and the year goes through its phases in order" {
+  var world = World(1), phases = List<Phase>(), history = List<Census>()
+  while world.day() < 365 + day_of(:march, 15) {
+    world.run_until(world.day() + 1)
+    census = Census.of(world)
+    add_to_history(edit history, census)
+    expect census.tallies.sum(tally => tally.young + tally.adults()) == world.butterflies.size
+    expect census.wintering() == world.butterflies.count(one => one.is_wintering())
+    if not phases.has(census.phase()) { phases.push(census.phase()) }
+  }
+
+  expect phases == [:leaving, :breeding, :nursery, :turning, :journey, :winter]
+  expect Census.of(world).phase() == :leaving and Census {}.phase() == :empty
+  expect history.size == entries_in_a_year and world.day() - history[0].day >= 364
+}
