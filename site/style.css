@@ -60,4 +60,30 @@ hgroup p { margin: 0.2rem 0 0; font-style: italic; color: #6b5a47; }
 .generations { display: grid; gap: 0.4rem; padding: 0; list-style: none; }
 .generations li { display: flex; align-items: center; gap: 0.65rem; margin: 0; line-height: 1.2; }
 .generations small { display: block; }
-.blot { flex: none; width: 1.15rem; height: 1.1rem; border-radius: 55% 45% 52% 48% / 48% 58% 42% 52%; }
+.blot {
+  flex: none; display: grid; place-items: center; width: 1.55rem; height: 1.5rem;
+  border-radius: 55% 45% 52% 48% / 48% 58% 42% 52%; font-size: 0.85rem; color: white;
+}
+
+aside footer { display: grid; gap: 0.6rem; margin-top: auto; }
+aside footer p { margin: 0; font-size: 0.95rem; font-style: italic; line-height: 1.35; }
+
+.story { display: grid; gap: 0.4rem; }
+.story > * { margin: 0; }
+.story header { display: flex; align-items: center; justify-content: space-between; }
+.story h2 { margin: 0; font-size: 1.15rem; }
+.story h3 { margin-top: 0.6rem; font-size: 1.05rem; font-weight: 400; font-variant: small-caps; }
+.story p { font-size: 0.95rem; line-height: 1.3; }
+.story .generations { gap: 0; }
+.story .generations li { margin-inline: -0.4rem; padding: 0.22rem 0.4rem; border-radius: 4px; transition: background 0.3s; }
+.story .running { background: #3d30241f; }
+
+.cues { display: grid; gap: 0.3rem; padding: 0; list-style: none; }
+.cues li { display: grid; grid-template-columns: 1fr 6.5rem; gap: 0.4rem; align-items: center; margin: 0; line-height: 1.2; }
+.cues small { display: block; }
+.cues .total { padding-top: 0.35rem; border-top: 1px solid #3d302455; }
+.scale { position: relative; height: 0.6rem; background: #3d302414; }
+.scale span { position: absolute; inset-block: 0; }
+.scale .autumn { background: #c8641a; }
+.scale .summer { background: #3f9440; }
+.scale .mark { inset-block: -0.25rem; width: 2px; background: var(--sepia); }

@@ -53,10 +53,10 @@ pub view Almanac() {
   </ul>
 }
 
-pub view Blot(generation: Generation) {
+pub view Blot(generation: Generation, label: Str = "") {
   (r, g, b) = ink_of(generation).channels()
 
-  <span class="blot" style.background-color="rgb({r} {g} {b})"></span>
+  <span class="blot" style.background-color="rgb({r} {g} {b})">{label}</span>
 }
 
 fn doings(tally: Tally) -> Text {

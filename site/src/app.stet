@@ -6,21 +6,40 @@ import ./almanac { Almanac, Clock }
 import ./draw/camera
 import ./pointer
 import ./stage
+import ./story_card { StoryCard }
 import ./toolbar { BrushRing, Toolbar }
 
 view Page() {
   <main class="light">
-    <aside>
-      <hgroup>
-        <h1>"Four Generations North"</h1>
-        <p>"A migration that no butterfly lives to repeat"</p>
-      </hgroup>
-      <Clock/>
-      <Almanac/>
-    </aside>
+    <Panel/>
     <Chart/>
     <tooltips.Tooltips/>
   </main>
+}
+
+view Panel() {
+  <aside>
+    <hgroup>
+      <h1>"Four Generations North"</h1>
+      <p>"A migration that no butterfly lives to repeat"</p>
+    </hgroup>
+    <Clock/>
+    if stage.told is some(told) { <StoryCard told={told}/> } else { <Almanac/> }
+    <footer>
+      if stage.told is none {
+        <p>
+          "Drag on the land to paint. Touch any butterfly to light up the relay that led to her."
+        </p>
+      }
+      <button
+        class="primary"
+        disabled={stage.latest.wintering() == 0}
+        on.click={stage.send(:trace_an_arrival)}
+      >
+        if stage.told is none { "Trace a winter arrival" } else { "Trace another arrival" }
+      </button>
+    </footer>
+  </aside>
 }
 
 view Chart() {

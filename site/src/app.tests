@@ -6,6 +6,7 @@ import ./draw/wings
 import ./helpers { color_around, color_of, drag, is_clear, open_paused, touch }
 import ./inks { Ink }
 import ./rules/butterfly { Butterfly }
+import ./rules/calendar { date_text }
 import ./rules/continent
 import ./rules/life { Stage }
 import ./rules/map { Point }
@@ -164,6 +165,11 @@ fn long_traveler(visit: Session) -> Butterfly {
   sleepers.min_by(one => one.lineage.route[0].y) else panic("nobody has arrived")
 }
 
+fn length_of(route: [Point]) -> Int {
+  hops = List.filled_by(route.size - 1, k => (route[k + 1].place() - route[k].place()).length())
+  hops.sum().to_int_clamped()
+}
+
 fn distance_to_route(place: Vec2, route: [Point]) -> F32 {
   route.map(point => (point.place() - place).length()).min() else panic("an empty route")
 }
@@ -195,6 +201,10 @@ test "touching a winter arrival lights each ancestor's own route in her ink, and
     }
   }
 
+  expect tab.texts(css(".story h2")) == ["A butterfly of generation {arrival.lineage.generation}"]
+  expect tab.texts(css(".story .generations small"))[0]
+    == "{length_of(routes[0]).with_commas()} km, then laid on {date_text(arrival.lineage.ancestors[1].first_day)}"
+
   // A touch on nothing puts it out.
   touch(tab, vec2(3300, 2500))
   wait(400ms)
@@ -214,7 +224,7 @@ test "the panel has the date, and each living generation with its ink" {
   expect tab.texts(css(".generations small"))[1]
     == "{young} young, {fifth.size - young - asleep} flying south, {asleep} wintering"
   expect tab.attribute(css(".generations li:nth-child(2) .blot"), "style") is some(style)
-    and style.replace(",", "").contains("232 84 14")
+    and style.replace(",", "").contains("232 98 12")
   expect tab.count(css(".year-chart polygon")) == 6
 }
 
@@ -237,4 +247,27 @@ test "time runs at three days a second, can be hurried or stopped, and outlasts 
   expect tab.texts(css(".date")) == ["21 October year 1"]
   country = color_of(tab, vec2(2420, 3360))
   expect country.g > country.b + 25
+}
+
+test "the button traces one arrival after another, and the card tells her story" {
+  set_time_limit(10m)
+  tab = open_paused(900, 800)
+  tab.set_gpu_drawing(false)
+  tab.click("Trace a winter arrival")
+  wait(200ms)
+  expect tab.texts(css(".story .generations b"))
+    == ["Great-great-grandmother", "Great-grandmother", "Grandmother", "Mother", "Herself"]
+  expect tab.texts(css(".story .blot")) == ["1", "2", "3", "4", "5"]
+  expect tab.texts(css(".running b")) == ["Great-great-grandmother"]
+  expect tab.has_text(css(".doing"), "She's wintering in the grove")
+  expect tab.has_text(css(".decision"), "August she chose to save herself")
+  expect tab.texts(css(".cues b")) == ["Days", "Warmth", "Milkweed", "Signs of autumn"]
+
+  first = tab.texts(css(".story h3"))
+  tab.click("Trace another arrival")
+  wait(200ms)
+  expect tab.texts(css(".story h3")) != first
+  tab.click("Let her go")
+  wait(200ms)
+  expect tab.count(css(".story")) == 0 and tab.count(css(".headline")) == 1
 }

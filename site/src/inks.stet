@@ -7,12 +7,12 @@ pub table Ink | hex: u32 {
   crimson     | 0xb5182c
   viridian    | 0x00907c
   indigo      | 0x2f42c4
-  magenta     | 0xc8208e
-  vermilion   | 0xe8540e
+  magenta     | 0xc020a4
+  vermilion   | 0xe8620c
   cerulean    | 0x0f86d8
   bottle      | 0x11602e
-  violet      | 0x7a34cc
-  amber       | 0xd68400
+  violet      | 0x6c38d0
+  amber       | 0xc99400
   slate       | 0x1c5470
   rose        | 0xe8487c
   walnut      | 0x6b3a1c

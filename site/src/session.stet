@@ -28,6 +28,7 @@ pub type Session {
   pub readonly history: List<Census> = [],
   pub readonly trace: Trace? = none,
   pub readonly dusk: F32 = 0,
+  arrivals_traced: Int = 0,
   pub readonly progress: F64 = 0.0,
   pub readonly seconds: F64 = 0.0,
 }
@@ -74,7 +75,7 @@ fn Session.step(edit self) {
 
 // What the viewer can ask for. A touch that misses every butterfly puts out the relay if one is
 // lit, and otherwise makes its `dab` of paint.
-pub type Order = paint(Stroke) | touch(Touch, dab: Stroke?) | let_go
+pub type Order = paint(Stroke) | touch(Touch, dab: Stroke?) | trace_an_arrival | let_go
 
 pub data Touch { at: Vec2, slack: F32, zoom: F32 }
 
@@ -85,6 +86,7 @@ pub fn Session.obey(edit self, order: Order) {
       @world.paint(stroke)
     }
     :touch(touch, dab) => @answer(touch, dab)
+    :trace_an_arrival => @trace_an_arrival()
     :let_go => @trace = none
   }
 }
@@ -98,4 +100,13 @@ fn Session.answer(edit self, touch: Touch, dab: Stroke?) {
   was_tracing = @trace is not none
   @trace = @under(touch).map(one => Trace(one, @world.day()))
   if not was_tracing and @trace is none and dab is some(stroke) { @world.paint(stroke) }
+}
+
+// Each call takes the next, starting with the longest relays.
+fn Session.trace_an_arrival(edit self) {
+  arrivals = @world.butterflies.filter(one => one.is_wintering())
+  if arrivals.is_empty() { return }
+  in_order = arrivals.sorted_by(one => (-one.lineage.ancestors.size, one.lineage.route[0].y))
+  @trace = Trace(in_order[@arrivals_traced % in_order.size], @world.day())
+  @arrivals_traced += 1
 }

@@ -8,6 +8,7 @@ import ./census { Census }
 import ./draw/camera { Camera }
 import ./draw/scene { Scene }
 import ./session { Order, Session, Touch }
+import ./story { Story }
 
 // A hidden tab gets no frames, so the gap between two of them is limited.
 const longest_frame = 0.25
@@ -25,6 +26,7 @@ pub var is_fast = false
 // These are copied from the session for the views, when they change.
 pub var latest = Census {}
 pub var history: List<Census> = []
+pub var told: Story? = none
 
 pub fn toggle_pause() { @is_paused = not @is_paused }
 
@@ -99,6 +101,8 @@ fn move_on(edit visit: Session, seconds: F64) {
 
 fn publish(visit: Session) {
   if visit.latest.day != @latest.day { (@latest, @history) = (visit.latest, visit.history) }
+  current = visit.trace.map(trace => Story.of(trace))
+  if current != @told { @told = current }
 }
 
 fn fit_to(target: HTMLCanvasElement) {

@@ -6,7 +6,7 @@ import ./map { Point }
 import ./meadow { Meadow }
 
 // What she has settled on, and what she remembered at that moment.
-pub data Choice { plan: Plan, because: Memory, day: Int }
+pub data Choice { plan: Plan, because: Memory, day: Int, was_saving: Bool }
 
 // The parts of her that the rules leave free. `growth` is in degree-days, `wear` counts her days of
 // breeding, and `heading` is in radians.
@@ -81,7 +81,9 @@ pub fn Butterfly.decide(edit self, day: Int) {
   claim @plan() == old @plan() or @choice?.because == @memory
 
   plan = instinct.choose(@memory, @plan())
-  if plan != @plan() { @choice = Choice { plan, because: @memory, day } }
+  if plan != @plan() {
+    @choice = Choice { plan, because: @memory, day, was_saving: @plan() == Plan.save }
+  }
 }
 
 // Apart from the founders, this is the only way that a butterfly comes to be.

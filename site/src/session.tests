@@ -1,0 +1,41 @@
+import shading { vec2 }
+import ./draw/grove
+
+const bare_ground = vec2(2400, 3380)
+
+fn tap(edit visit: Session, at: Vec2) {
+  dab = Stroke { brush: :milkweed, from: at, to: at, radius: 100, pressure: 1 }
+  visit.obey(:touch(Touch { at, slack: 10, zoom: 1 }, dab))
+}
+
+test "a touch traces a butterfly, or puts the relay out, or paints, and only ever one of those" {
+  var visit = Session()
+  edition = visit.world.meadow.edition
+  tap(edit visit, grove.inset)
+  expect visit.trace?.subject.is_perched() == true
+  tap(edit visit, bare_ground)
+  expect visit.trace is none and visit.world.meadow.edition == edition
+  tap(edit visit, bare_ground)
+  expect visit.trace is none and visit.world.meadow.edition == edition + 1
+}
+
+test "a flier can be touched where she's drawn" {
+  var visit = Session()
+  visit.advance(0.04, 1.0)
+  fliers = visit.figures(1).filter(figure => figure.stage == :adult)
+  for figure in fliers[..40] {
+    tap(edit visit, figure.at)
+    expect visit.trace?.subject.id == figure.id
+  }
+}
+
+test "winter hurries by, unless a relay is being watched" {
+  var visit = Session()
+  while visit.latest.phase() != :winter { visit.advance(0.25, 1.0) }
+  var watched = copy visit
+  watched.obey(:trace_an_arrival)
+  day = visit.world.day()
+  visit.advance(2.0, 1.0)
+  watched.advance(2.0, 1.0)
+  expect (visit.world.day() - day, watched.world.day() - day) == (24, 6)
+}

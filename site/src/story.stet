@@ -1,0 +1,111 @@
+// What the panel says about a traced butterfly, in words.
+import ./rules/butterfly { Butterfly }
+import ./rules/calendar { date_text }
+import ./rules/instinct { Memory, Plan }
+import ./rules/life
+import ./rules/lineage { Generation }
+import ./trace { Trace }
+
+// One line of the relay. `is_running` marks the leg that the runner is on.
+pub data Chapter { key generation: Generation, who: Text, journey: Text, is_running: Bool }
+
+// `weight` is positive if the cue argues for saving, and negative if it argues for breeding.
+pub data Cue { key name: Text, felt: Text, weight: Int }
+
+// `needed` is the total weight from which she'd save.
+pub data Story {
+  generation: Generation,
+  status: Text,
+  chapters: List<Chapter>,
+  kilometers: Int,
+  decision: Text,
+  cues: List<Cue>,
+  needed: Int,
+}
+
+pub fn Story.of(trace: Trace) -> Story {
+  subject = trace.subject
+  has_stopped_saving = subject.choice?.was_saving == true
+  Story {
+    generation: subject.lineage.generation,
+    status: if trace.has_died {
+      "She has died, and has no living daughter."
+    } else {
+      status(subject)
+    },
+    chapters: List.filled_by(trace.legs.size, k => chapter(trace, k)),
+    kilometers: trace.legs.sum(leg => leg.kilometers()),
+    decision: decision(subject),
+    cues: cues(subject.choice?.because else subject.memory),
+    needed: if has_stopped_saving { instinct.signs_to_stay } else { instinct.signs_to_save },
+  }
+}
+
+fn status(one: Butterfly) -> Text {
+  fat = "{max(one.body.fat, 0) * 100 / life.most_fat}% full of fat"
+  match life.stage(one) {
+    :egg => "She's an egg on a milkweed leaf."
+    :caterpillar => "She's a caterpillar, eating milkweed."
+    :chrysalis => "She's in her chrysalis."
+    :adult if one.is_wintering() => "She's wintering in the grove, {fat}."
+    :adult if one.plan() == Plan.save => "She's flying south, {fat}."
+    :adult => "She's breeding, and has laid {one.body.eggs_laid.with_noun("egg", "eggs")}."
+  }
+}
+
+fn chapter(trace: Trace, k: Int) -> Chapter {
+  (leg, generations_back) = (trace.legs[k], trace.legs.size - 1 - k)
+  ending = if generations_back == 0 {
+    "since {date_text(leg.first_day)}"
+  } else {
+    "then laid on {date_text(leg.last_day)}"
+  }
+
+  Chapter {
+    generation: leg.generation,
+    who: kinship(generations_back),
+    journey: "{leg.kilometers().with_commas()} km, {ending}",
+    is_running: trace.runner()?.leg == k,
+  }
+}
+
+fn kinship(generations_back: Int) -> Text {
+  match generations_back {
+    0 => "Herself"
+    1 => "Mother"
+    2 => "Grandmother"
+    3 => "Great-grandmother"
+    4 => "Great-great-grandmother"
+    else => "{generations_back - 2}× great-grandmother"
+  }
+}
+
+fn decision(one: Butterfly) -> Text {
+  choice = one.choice else return "She hasn't chosen yet. So far, she has felt:"
+  what = match choice.plan {
+    :save => "chose to save herself"
+    :breed if choice.was_saving => "stopped saving, to breed"
+    :breed => "chose to breed"
+  }
+
+  "On {date_text(choice.day)} she {what}. She had felt:"
+}
+
+fn cues(memory: Memory) -> List<Cue> {
+  (signs, minutes) = (memory.signs(), memory.last_daylight / 60)
+  trend = if memory.last_daylight < memory.daylight { "shrinking" } else { "growing" }
+  plants = if signs.old_plants.abs() <= 1 { "no clue" } else { "{memory.plant_age} days old" }
+  [
+    Cue {
+      name: "Days",
+      felt: "{minutes / 60} h {(minutes % 60).zero_pad(2)}, {trend}",
+      weight: signs.light,
+    },
+    Cue {
+      name: "Warmth",
+      felt: "{(F64(memory.warmth) / 10.0).to_fixed(1)} °C",
+      weight: signs.cold,
+    },
+    Cue { name: "Milkweed", felt: plants, weight: signs.old_plants },
+  ]
+}

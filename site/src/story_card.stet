@@ -1,0 +1,58 @@
+// The side panel's account of a traced butterfly.
+import icons { Icon }
+import ./almanac { Blot }
+import ./stage
+import ./story { Story }
+
+pub view StoryCard(told: Story) {
+  <section class="story" aria-label="The traced butterfly">
+    <header>
+      <h2>"A butterfly of generation {told.generation}"</h2>
+      <button class="ghost icon" aria-label="Let her go" on.click={stage.send(:let_go)}>
+        <Icon name={icons.x}/>
+      </button>
+    </header>
+    <p class="doing">{told.status}</p>
+    <h3>"A relay of {told.kilometers.with_commas()} km"</h3>
+    <ol class="generations">
+      for chapter in told.chapters {
+        <li class.running={chapter.is_running}>
+          <Blot generation={chapter.generation} label="{chapter.generation}"/>
+          <span><b>{chapter.who}</b>" " <small>{chapter.journey}</small></span>
+        </li>
+      }
+    </ol>
+    <h3>"Her choice"</h3>
+    <p class="decision">{told.decision}</p>
+    <ul class="cues">
+      for cue in told.cues {
+        <li><span><b>{cue.name}</b>" {cue.felt}"</span><Scale weight={cue.weight}/></li>
+      }
+      total = told.cues.sum(cue => cue.weight)
+      <li class="total">
+        <span>
+          <b>"Signs of autumn"</b>" {total}"<small>"She'd save at {told.needed} or more"</small>
+        </span>
+        <Scale weight={total} mark={told.needed}/>
+      </li>
+    </ul>
+  </section>
+}
+
+// A bar that runs right for autumn, and left for summer.
+view Scale(weight: Int, mark: Int? = none) {
+  (low, high) = (percent_along(min(weight, 0)), percent_along(max(weight, 0)))
+
+  <span class="scale" aria-hidden="true">
+    <span
+      class={if weight < 0 { "summer" } else { "autumn" }}
+      style.left="{low}%"
+      style.width="{high - low}%"
+    ></span>
+    if mark is some(needed) {
+      <span class="mark" style.left="{percent_along(needed)}%"></span>
+    }
+  </span>
+}
+
+fn percent_along(weight: Int) -> Int { (35 + weight * 2 / 3).clamp(0, 100) }
