@@ -87,3 +87,20 @@ aside footer p { margin: 0; font-size: 0.95rem; font-style: italic; line-height:
 .scale .autumn { background: #c8641a; }
 .scale .summer { background: #3f9440; }
 .scale .mark { inset-block: -0.25rem; width: 2px; background: var(--sepia); }
+
+.labels { position: absolute; inset: 0; pointer-events: none; user-select: none; }
+.pinned { position: absolute; translate: -50% -50%; white-space: nowrap; }
+.pinned > span { display: block; }
+.place { letter-spacing: 0.16em; transition: color 0.4s; }
+.place.land { font-size: 0.9em; font-variant: small-caps; color: #4a3a2ccc; }
+.place.water { font-style: italic; color: #2f6270; }
+.night .place { color: #8fa6d066; }
+.caption {
+  padding: 0.15em 0.8em; font-size: max(1em, 10px); line-height: 1.15; text-align: center;
+  background: var(--paper); border: 1px solid var(--sepia); border-radius: 3px; translate: 0 -15%;
+}
+.caption b, .caption i { display: block; font-weight: 400; }
+.caption b { font-variant: small-caps; letter-spacing: 0.05em; }
+.milestone { translate: 1.15rem -0.8rem; }
+.milestone.first { translate: 0 2.1rem; }
+.milestone .blot { width: 1.35rem; height: 1.35rem; box-shadow: 0 0 0 1px #fffa; }

@@ -4,6 +4,7 @@ import extra/zoomable/buttons
 import widgets/tooltips
 import ./almanac { Almanac, Clock }
 import ./draw/camera
+import ./labels { Labels }
 import ./pointer
 import ./stage
 import ./story_card { StoryCard }
@@ -58,6 +59,7 @@ view Chart() {
       on.wheel={pointer.turn_wheel(event)}
       on.contextmenu.prevent={}
     ></canvas>
+    if stage.has_gpu == true { <Labels/> }
     <BrushRing/>
     <Toolbar/>
     <buttons.Buttons

@@ -3,7 +3,7 @@ import test_tabs { BrowserTab, TestColor, becomes_true, css, open_tab, wait }
 import ./draw/grove
 import ./draw/plants
 import ./draw/wings
-import ./helpers { color_around, color_of, drag, is_clear, open_paused, touch }
+import ./helpers { color_around, color_of, drag, is_clear, open_paused, touch, whole_map }
 import ./inks { Ink }
 import ./rules/butterfly { Butterfly }
 import ./rules/calendar { date_text }
@@ -69,6 +69,8 @@ test "fliers, sleepers and the young are each drawn in their own place and color
   sleepers = visit.world.butterflies.filter(one => one.is_perched() and one.body.ticks_at_rest > 20)
   on_the_fir = sleepers.map(one => color_of(tab, left_wing(grove.sleeper(one, 0))))
   expect sleepers.size > 10 and on_the_fir.count(is_orange) > sleepers.size / 2
+  asleep = visit.world.butterflies.count(one => one.is_perched())
+  expect tab.texts(css(".caption")) == ["The Winter Grove {asleep} asleep · touch one"]
   tip_of_the_fir = color_of(tab, grove.inset - vec2(0, grove.inset_radius * 0.78))
   expect tip_of_the_fir.r < 90 and tip_of_the_fir.g > tip_of_the_fir.r
 
@@ -204,6 +206,13 @@ test "touching a winter arrival lights each ancestor's own route in her ink, and
   expect tab.texts(css(".story h2")) == ["A butterfly of generation {arrival.lineage.generation}"]
   expect tab.texts(css(".story .generations small"))[0]
     == "{length_of(routes[0]).with_commas()} km, then laid on {date_text(arrival.lineage.ancestors[1].first_day)}"
+
+  // Each generation's number is pinned beside the place where her egg was laid.
+  (pin, hatched) = (tab.bounding_box(css(".pinned:last-child")), arrival.lineage.route[0].place())
+  expected = whole_map(tab).pixel_of(hatched) + vec2(F32(tab.bounding_box(css("canvas")).x), 0)
+  middle = vec2(F32(pin.x + pin.width / 2.0), F32(pin.y + pin.height / 2.0))
+  expect (middle - expected).length() < 2
+  expect tab.texts(css(".milestone")).last() == "{arrival.lineage.generation}"
 
   // A touch on nothing puts it out.
   touch(tab, vec2(3300, 2500))

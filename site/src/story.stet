@@ -1,4 +1,5 @@
 // What the panel says about a traced butterfly, in words.
+import shading { Vec2 }
 import ./rules/butterfly { Butterfly }
 import ./rules/calendar { date_text }
 import ./rules/instinct { Memory, Plan }
@@ -7,7 +8,13 @@ import ./rules/lineage { Generation }
 import ./trace { Trace }
 
 // One line of the relay. `is_running` marks the leg that the runner is on.
-pub data Chapter { key generation: Generation, who: Text, journey: Text, is_running: Bool }
+pub data Chapter {
+  key generation: Generation,
+  who: Text,
+  journey: Text,
+  start: Vec2,
+  is_running: Bool,
+}
 
 // `weight` is positive if the cue argues for saving, and negative if it argues for breeding.
 pub data Cue { key name: Text, felt: Text, weight: Int }
@@ -57,6 +64,8 @@ fn chapter(trace: Trace, k: Int) -> Chapter {
   (leg, generations_back) = (trace.legs[k], trace.legs.size - 1 - k)
   ending = if generations_back == 0 {
     "since {date_text(leg.first_day)}"
+  } else if trace.first_hop(k) > 0 {
+    "south and back; laid {date_text(leg.last_day)}"
   } else {
     "then laid on {date_text(leg.last_day)}"
   }
@@ -65,6 +74,7 @@ fn chapter(trace: Trace, k: Int) -> Chapter {
     generation: leg.generation,
     who: kinship(generations_back),
     journey: "{leg.kilometers().with_commas()} km, {ending}",
+    start: leg.route[trace.first_hop(k)].place(),
     is_running: trace.runner()?.leg == k,
   }
 }

@@ -8,8 +8,8 @@ import ../rules/continent { distance_to_line, grove, grove_radius }
 import ./pen { Sheet, cover, line, over, paper, scatter, sepia }
 import ./wings { Figure }
 
-pub const inset = vec2(3830, 3110)
-pub const inset_radius: F32 = 610
+pub const inset = vec2(3830, 3080)
+pub const inset_radius: F32 = 590
 
 const high_sky = srgb(0xb9d0d8)
 const low_sky = srgb(0xfbe9c4)

@@ -1,0 +1,59 @@
+// The lettering on the map. It's ordinary text, laid over the canvas.
+import shading { Vec2, vec2 }
+import ./almanac { Blot }
+import ./draw/grove
+import ./stage
+
+type Lettering = land | water
+
+data Place { key name: Literal, lettering: Lettering, at: Vec2, tilt: Int = 0 }
+
+const places = [
+  Place { name: "The Evening Sea", lettering: :water, at: vec2(800, 2960), tilt: 28 },
+  Place { name: "Gulf of Returns", lettering: :water, at: vec2(3090, 2420), tilt: -28 },
+  Place { name: "Frost Bay", lettering: :water, at: vec2(2590, 330) },
+  Place { name: "The Greyback", lettering: :land, at: vec2(830, 1620), tilt: 74 },
+  Place { name: "The Long Thirst", lettering: :land, at: vec2(1560, 2690), tilt: 16 },
+  Place { name: "Cape Linger", lettering: :land, at: vec2(4000, 2330) },
+  Place { name: "Farthest Downs", lettering: :land, at: vec2(3560, 90) },
+]
+
+pub view Labels() {
+  <div class="labels" class.night={stage.told is not none} style.font-size="{letter_size()}px">
+    for place in places {
+      <Pinned at={place.at}>
+        <span class="place {place.lettering.name}" style.rotate="{place.tilt}deg">
+          {place.name}
+        </span>
+      </Pinned>
+    }
+    <Pinned at={grove.inset + vec2(0, grove.inset_radius + 10)}>
+      <span class="caption">
+        <b>"The Winter Grove"</b>
+        " "
+        <i>{grove_caption(stage.latest.wintering())}</i>
+      </span>
+    </Pinned>
+    if stage.told is some(told) {
+      for k, chapter in told.chapters {
+        <Pinned at={chapter.start}>
+          <span class="milestone" class.first={k == 0}>
+            <Blot generation={chapter.generation} label="{chapter.generation}"/>
+          </span>
+        </Pinned>
+      }
+    }
+  </div>
+}
+
+fn letter_size() -> F32 { (70 / stage.viewpoint.km_per_pixel()).clamp(7, 22) }
+
+fn grove_caption(sleepers: Int) -> Text {
+  if sleepers == 0 { "empty until autumn" } else { "{sleepers} asleep · touch one" }
+}
+
+view Pinned(at: Vec2, children: view()) {
+  pixel = stage.viewpoint.pixel_of(at)
+
+  <div class="pinned" style.left="{pixel.x}px" style.top="{pixel.y}px">children()</div>
+}
