@@ -6,7 +6,7 @@ import ./draw/wings
 import ./helpers { color_around, color_of, drag, is_clear, open_paused, touch, whole_map }
 import ./inks { Ink }
 import ./rules/butterfly { Butterfly }
-import ./rules/calendar { date_text }
+import ./rules/calendar { date_text, year_of }
 import ./rules/continent
 import ./rules/life { Stage }
 import ./rules/map { Point }
@@ -76,6 +76,35 @@ test "fliers, sleepers and the young are each drawn in their own place and color
 
   shells = loners(visit, :chrysalis).map(one => color_of(tab, one.at + vec2(0, 3)))
   expect shells.count(color => color.g > color.r + 30) >= 8
+}
+
+// Plays on to a date without drawing, and returns the test's own session for that date.
+fn hurry_to(tab: BrowserTab, date: Str) -> Session {
+  tab.set_gpu_drawing(false)
+  tab.click("Faster")
+  expect becomes_true(60s, () => tab.has_text(css(".date"), date))
+  tab.click("Pause")
+  shown = tab.texts(css(".date"))[0]
+  var visit = Session()
+  while "{date_text(visit.world.day())} year {year_of(visit.world.day())}" != shown {
+    visit.advance(0.05, 1.0)
+  }
+
+  // A paused picture is only drawn again when something changes.
+  tab.set_gpu_drawing(true)
+  tab.click("Zoom in")
+  wait(200ms)
+  tab.click("Show all")
+  wait(200ms)
+  visit
+}
+
+test "in spring there's snow in the north, and eggs and caterpillars on the southern milkweed" {
+  set_time_limit(10m)
+  tab = open_paused(pixel_ratio: 1.5)
+  visit = hurry_to(tab, "April")
+  expect color_of(tab, vec2(900, 900)).b > 200 and color_of(tab, vec2(2420, 3360)).b < 200
+  expect loners(visit, :egg).count(one => color_of(tab, one.at).b > 200) >= 7
   expect loners(visit, :caterpillar).count(one => color_of(tab, one.at).b < 140) >= 7
 }
 
@@ -226,7 +255,8 @@ test "the panel has the date, and each living generation with its ink" {
   wait(100ms)
   expect tab.texts(css(".date")) == ["27 September year 1"]
   expect tab.has_text(css(".headline"), "a grove that none of them has seen")
-  expect tab.texts(css(".generations b")) == ["Generation 4", "Generation 5", "Generation 6"]
+  expect tab.texts(css(".generations b")) == ["Generation 4", "Generation 5"]
+  expect world.butterflies.all(one => one.lineage.generation is 4 | 5)
 
   fifth = world.butterflies.filter(one => one.lineage.generation == 5)
   (young, asleep) = (fifth.count(one => one.choice is none), fifth.count(one => one.is_perched()))
@@ -234,7 +264,7 @@ test "the panel has the date, and each living generation with its ink" {
     == "{young} young, {fifth.size - young - asleep} flying south, {asleep} wintering"
   expect tab.attribute(css(".generations li:nth-child(2) .blot"), "style") is some(style)
     and style.replace(",", "").contains("232 98 12")
-  expect tab.count(css(".year-chart polygon")) == 6
+  expect tab.count(css(".year-chart polygon")) == 5
 }
 
 test "time runs at three days a second, can be hurried or stopped, and outlasts a lost GPU" {

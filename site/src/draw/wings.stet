@@ -30,8 +30,8 @@ pub fn place_of(one: Butterfly, progress: F32) -> Vec2 {
 pub fn figure_of(one: Butterfly, progress: F32, zoom: F32) -> Figure {
   (stage, seed) = (life.stage(one), random(one.id))
   size: F32 = match stage {
-    :egg => 8
-    :caterpillar => 11 + F32(one.body.growth) * 0.05
+    :egg => 12
+    :caterpillar => 12 + F32(one.body.growth) * 0.05
     :chrysalis => 15
     :adult => if one.is_perched() { 17 } else if one.plan() == Plan.save { 41 } else { 37 }
   }

@@ -1,6 +1,6 @@
 // Steering. This only proposes where a butterfly goes next, and has no rules of its own to keep.
 import math { tau }
-import shading { Vec2, clamp, direction, random, saturate, vec2 }
+import shading { Vec2, clamp, direction, random, saturate, smoothstep }
 import ./butterfly { Butterfly }
 import ./climate
 import ./continent
@@ -48,8 +48,9 @@ fn compass(flier: Butterfly) -> Vec2 {
     return to_grove.normalize_or_zero().rotate(stray) * 1.7
   }
 
-  is_past_the_desert = flier.position().y < 2550
-  urge = if is_past_the_desert { F32(flier.memory.warmth - 155) / 55 } else { 1.0 }
+  comfort = 115 + random(flier.id + 4) * 45
+  out_of_the_desert = smoothstep(2300, 2750, F32(flier.position().y))
+  urge = (F32(flier.memory.warmth) - comfort) / 55 + out_of_the_desert * 1.5
   direction(F32(north) + lean * 1.15 + 0.15) * clamp(urge, -0.6, 1) * 0.95
 }
 

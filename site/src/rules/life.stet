@@ -13,7 +13,7 @@ pub type Stage = egg | caterpillar | chrysalis | adult
 const growth_to_hatch = 55
 const growth_to_pupate = 205
 const growth_to_emerge = 310
-const appetite = 14
+const appetite = 12
 
 pub const most_fat = 1000
 const breeder_fat = 400
@@ -98,7 +98,7 @@ pub fn forage(edit one: Butterfly, edit meadow: Meadow, time: F32, edit rng: Rng
   one.fly_to(hop.to)
   (one.body.heading, one.body.ticks_at_rest) = (hop.heading, 0)
   one.body.fat -= fat_per_hop
-  if one.plan() == Plan.save and has_found_a_perch(one) { one.settle() }
+  if one.plan() == Plan.save and has_found_a_perch(one, edit rng) { one.settle() }
 }
 
 // Those who have woken leave the grove a few at a time.
@@ -107,9 +107,8 @@ fn is_resting(one: Butterfly, edit rng: Rng) -> Bool {
 }
 
 // Some go deeper into the grove than others.
-fn has_found_a_perch(one: Butterfly) -> Bool {
-  depth = 0.3 + shading.random(one.id + 2) * 0.7
-  (one.position().place() - continent.grove).length() < continent.grove_radius * depth
+fn has_found_a_perch(one: Butterfly, edit rng: Rng) -> Bool {
+  (one.position().place() - continent.grove).length() < continent.grove_radius and rng.chance(0.15)
 }
 
 fn is_ready_to_lay(one: Butterfly) -> Bool {
