@@ -48,7 +48,10 @@ hgroup p { margin: 0.2rem 0 0; font-style: italic; color: #6b5a47; }
 .clock { display: flex; align-items: center; padding: 0.3rem 0; border-block: 1px solid #3d302455; }
 .clock .date { flex: 1; margin: 0; font-size: 1.35rem; }
 .clock button { color: inherit; }
-.headline { min-height: 4.2em; font-size: 1rem; line-height: 1.4; }
+.headline { display: grid; align-content: start; gap: 0.4rem; min-height: 6.6rem; }
+.headline p { margin: 0; font-size: 1rem; line-height: 1.3; }
+.headline .suggestion { display: flex; gap: 0.4rem; font-size: 0.92rem; font-style: italic; color: #8a3d0b; }
+.suggestion svg { flex: none; margin-top: 0.1rem; }
 
 .year-chart svg { display: block; width: 100%; }
 .year-chart polygon { opacity: 0.88; }

@@ -7,13 +7,20 @@ import ./rules/lineage { Generation }
 import ./stage
 
 table headline(phase: Phase) -> Str {
-  :leaving  => "The sleepers are awake, and heading north. Sow milkweed beyond the desert to meet them."
+  :leaving  => "The sleepers are awake, and heading north to lay their eggs."
   :nursery  => "The next generation is on the milkweed, eating and taking note of the days."
-  :breeding => "These butterflies will lay and die within a month. Their daughters will go further."
+  :breeding => "These butterflies will lay and die within weeks. Their daughters will go further."
   :turning  => "The days are drawing in. Some who emerge now lay nothing, and store fat instead."
-  :journey  => "They're flying to a grove that none of them has seen. Flowers on the way will help."
+  :journey  => "They're flying to a grove that none of them has seen."
   :winter   => "They hang in the firs, living on their fat, until the days grow longer."
-  :empty    => "There are no butterflies left. Strays will come in March, so sow milkweed for them."
+  :empty    => "There are no butterflies left. Strays will come in March."
+}
+
+table suggestion(phase: Phase) -> Str {
+  :winter or :leaving or :empty => "Sow milkweed just north of the desert, for the first eggs."
+  :nursery or :breeding         => "From mid-July, chill some caterpillars, and see who leaves early."
+  :turning                      => "Sow fresh milkweed under the young, and more of them will breed."
+  :journey                      => "Sow flowers along the way, so that they arrive fat."
 }
 
 pub view Clock() {
@@ -41,8 +48,15 @@ pub view Clock() {
 }
 
 pub view Almanac() {
-  <p class="headline">{headline(stage.latest.phase())}</p>
+  <div class="headline">
+    <p>{headline(stage.latest.phase())}</p>
+    <p class="suggestion"><Icon name={icons.lightbulb}/>{suggestion(stage.latest.phase())}</p>
+  </div>
   <YearChart history={stage.history}/>
+  <p class="winters">
+    <small>"Sleepers, winter by winter: "</small>
+    {stage.winters[max(stage.winters.size - 4, 0)..].map(count => "{count}").join(" → ")}
+  </p>
   <ul class="generations">
     for tally in stage.latest.tallies {
       <li>

@@ -41,11 +41,13 @@ pub fn Census.phase(self) -> Phase {
   young = @tallies.sum(tally => tally.young)
   breeding = @tallies.sum(tally => tally.breeding)
   traveling = @tallies.sum(tally => tally.traveling)
+  is_early_in_the_year = @day % days_per_year < 100
   if @tallies.is_empty() { return :empty }
   if (young + breeding + traveling) * 8 < @wintering() { return :winter }
+  if is_early_in_the_year and @wintering() > breeding { return :winter }
+  if is_early_in_the_year and breeding > young { return :leaving }
   if traveling + @wintering() > breeding { return :journey }
   if traveling * 20 > breeding { return :turning }
-  if @day % days_per_year < 100 and breeding > young { return :leaving }
   if young > breeding * 3 { :nursery } else { :breeding }
 }
 
@@ -57,4 +59,12 @@ pub fn add_to_history(edit history: List<Census>, census: Census) {
   if census.day % days_between_entries != 0 { return }
   history.push(census)
   if history.size > entries_in_a_year { _ = history.remove(0) }
+}
+
+// The most who have slept in the grove at once, in each winter, by the year in which it began.
+pub fn add_to_winters(edit winters: Map<Int, Int>, census: Census) {
+  half_a_year_ago = census.day - days_per_year / 2
+  if half_a_year_ago < 0 { return }
+  edit most = winters.get_or_insert(calendar.year_of(half_a_year_ago), 0)
+  most = max(most, census.wintering())
 }

@@ -15,3 +15,17 @@ test "every butterfly is counted once, and the year goes through its phases in o
   expect Census.of(world).phase() == :leaving and Census {}.phase() == :empty
   expect history.size == entries_in_a_year and world.day() - history[0].day >= 364
 }
+
+test "a grove that's half awake isn't taken for the journey south" {
+  tallies = [Tally { generation: 5, breeding: 99, wintering: 155 }]
+  expect Census { day: 365 + day_of(:march, 4), tallies }.phase() == :winter
+}
+
+test "a winter's record is its fullest day, on either side of the new year" {
+  var winters = Map<Int, Int>()
+  for (day, wintering) in [(70, 9), (300, 40), (380, 55), (420, 30), (365 + 300, 20)] {
+    add_to_winters(edit winters, Census { day, tallies: [Tally { generation: 1, wintering }] })
+  }
+
+  expect winters.keys() == [1, 2] and winters.values() == [55, 20]
+}

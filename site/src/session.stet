@@ -26,6 +26,7 @@ pub type Session {
   pub readonly tracks: Tracks,
   pub readonly latest: Census = Census {},
   pub readonly history: List<Census> = [],
+  pub readonly winters: Map<Int, Int> = Map(),
   pub readonly trace: Trace? = none,
   pub readonly dusk: F32 = 0,
   arrivals_traced: Int = 0,
@@ -70,6 +71,7 @@ fn Session.step(edit self) {
   if @world.day() != @latest.day {
     @latest = Census.of(@world)
     census.add_to_history(edit @history, @latest)
+    census.add_to_winters(edit @winters, @latest)
   }
 }
 

@@ -26,6 +26,7 @@ pub var is_fast = false
 // These are copied from the session for the views, when they change.
 pub var latest = Census {}
 pub var history: List<Census> = []
+pub var winters: List<Int> = []
 pub var told: Story? = none
 
 pub fn toggle_pause() { @is_paused = not @is_paused }
@@ -100,7 +101,10 @@ fn move_on(edit visit: Session, seconds: F64) {
 }
 
 fn publish(visit: Session) {
-  if visit.latest.day != @latest.day { (@latest, @history) = (visit.latest, visit.history) }
+  if visit.latest.day != @latest.day {
+    (@latest, @history, @winters) = (visit.latest, visit.history, visit.winters.values())
+  }
+
   current = visit.trace.map(trace => Story.of(trace))
   if current != @told { @told = current }
 }

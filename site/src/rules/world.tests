@@ -154,3 +154,23 @@ test "without milkweed the line ends, and new founders come the next spring" {
   expect world.butterflies.size == founder_count
   expect world.butterflies.all(one => one.lineage.generation == 1)
 }
+
+// How many of those who were young on `day`, north of the prairie, choose to save.
+fn savers_among_the_young(day: Int, brush: Brush?) -> Int {
+  var world = World(1)
+  world.run_until(day)
+  if brush is some(held) {
+    sweep(edit world, held, vec2(600, 900), vec2(4400, 900), 1400)
+  }
+
+  young = Set.of(world.butterflies.filter(one => one.choice is none).map(one => one.id))
+  world.run_until(day + 28)
+  world.butterflies.count(one => young.has(one.id) and one.plan() == Plan.save)
+}
+
+test "a cold spell in July sends some south early, and fresh milkweed in August keeps some breeding" {
+  set_time_limit(2m)
+  (july, august) = (day_of(:july, 16), day_of(:august, 10))
+  expect savers_among_the_young(july, Brush.chill) > savers_among_the_young(july, none) + 30
+  expect savers_among_the_young(august, Brush.milkweed) < savers_among_the_young(august, none) / 2
+}
