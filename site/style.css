@@ -68,8 +68,8 @@ hgroup p { margin: 0.2rem 0 0; font-style: italic; color: #6b5a47; }
   border-radius: 55% 45% 52% 48% / 48% 58% 42% 52%; font-size: 0.85rem; color: white;
 }
 
-aside footer { display: grid; gap: 0.6rem; margin-top: auto; }
-aside footer p { margin: 0; font-size: 0.95rem; font-style: italic; line-height: 1.35; }
+aside footer { display: grid; grid-template-columns: 1fr auto; gap: 0.6rem; margin-top: auto; }
+aside footer p { grid-column: 1 / -1; margin: 0; font-size: 0.95rem; font-style: italic; line-height: 1.35; }
 
 .story { display: grid; gap: 0.4rem; }
 .story > * { margin: 0; }
@@ -107,3 +107,31 @@ aside footer p { margin: 0; font-size: 0.95rem; font-style: italic; line-height:
 .milestone { translate: 1.15rem -0.8rem; }
 .milestone.first { translate: 0 2.1rem; }
 .milestone .blot { width: 1.35rem; height: 1.35rem; box-shadow: 0 0 0 1px #fffa; }
+
+.zoom { position: absolute; right: 0; bottom: 0; }
+.chart canvas:focus-visible { outline-offset: -3px; }
+
+.help { max-width: 36rem; color: var(--sepia); background: var(--paper); }
+.help p { font-size: 1rem; color: inherit; }
+.help .shortcuts { columns: 2; }
+
+/* In a small window, the brushes are a strip under the map, so that they don't cover it. */
+@media (max-width: 60rem), (max-height: 38rem) {
+  .chart canvas { height: calc(100% - 3.4rem); }
+  .zoom { right: auto; bottom: 3.4rem; left: 0; width: 8rem; }
+  .tools {
+    inset: auto 0 0; grid-template-columns: repeat(6, 1fr); height: 3.4rem; padding: 2px;
+    border-width: 1px 0; border-radius: 0; box-shadow: none;
+  }
+  .tools button { min-width: 0; padding: 0.2rem 0; font-size: 0.75rem; }
+}
+
+/* In a tall one, the panel goes under the map. */
+@media (max-aspect-ratio: 1) {
+  main { grid-template: min(80vw + 4.4rem, 65vh) minmax(0, 1fr) / 1fr; }
+  aside { order: 1; gap: 0.6rem; padding: 0.8rem 1rem; border: 0; }
+  h1 { font-size: 1.3rem; }
+  hgroup p { display: none; }
+  .headline { min-height: 0; }
+  .year-chart { max-width: 24rem; }
+}

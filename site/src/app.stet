@@ -4,6 +4,7 @@ import extra/zoomable/buttons
 import widgets/tooltips
 import ./almanac { Almanac, Clock }
 import ./draw/camera
+import ./keys
 import ./labels { Labels }
 import ./pointer
 import ./stage
@@ -11,9 +12,10 @@ import ./story_card { StoryCard }
 import ./toolbar { BrushRing, Toolbar }
 
 view Page() {
-  <main class="light">
+  <main class="light" on.keydown={keys.press(event)}>
     <Panel/>
     <Chart/>
+    <keys.Help/>
     <tooltips.Tooltips/>
   </main>
 }
@@ -39,6 +41,7 @@ view Panel() {
       >
         if stage.told is none { "Trace a winter arrival" } else { "Trace another arrival" }
       </button>
+      <button class="ghost" on.click={keys.explain()}>"How it works"</button>
     </footer>
   </aside>
 }
@@ -48,6 +51,8 @@ view Chart() {
     <canvas
       role="img"
       aria-label="A map of a continent, with butterflies migrating across it"
+      tabindex="0"
+      on.keydown={pointer.press_key(event)}
       class.movable={pointer.brush is none}
       class.touchable={stage.is_over_a_butterfly}
       on.mount={stage.use_canvas(element)}
@@ -62,11 +67,13 @@ view Chart() {
     if stage.has_gpu == true { <Labels/> }
     <BrushRing/>
     <Toolbar/>
-    <buttons.Buttons
-      can_zoom_in={stage.viewpoint.zoom < camera.closest_zoom}
-      can_zoom_out={stage.viewpoint.zoom > 1}
-      on.zoom={stage.zoom_by(F32(value))}
-    />
+    <div class="zoom">
+      <buttons.Buttons
+        can_zoom_in={stage.viewpoint.zoom < camera.closest_zoom}
+        can_zoom_out={stage.viewpoint.zoom > 1}
+        on.zoom={stage.zoom_by(F32(value))}
+      />
+    </div>
     if stage.has_gpu == false {
       <p class="alert">"This page needs a browser that has WebGPU."</p>
     }

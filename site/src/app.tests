@@ -312,3 +312,34 @@ test "the button traces one arrival after another, and the card tells her story"
   wait(200ms)
   expect tab.count(css(".story")) == 0 and tab.count(css(".headline")) == 1
 }
+
+test "keys choose a brush and pause, and a sheet lists them" {
+  set_time_limit(2m)
+  tab = open_tab("/")
+  expect tab.texts(css(".tools [aria-pressed=true]")) == ["Milkweed"]
+  tab.press("4")
+  expect tab.texts(css(".tools [aria-pressed=true]")) == ["Chill"]
+  tab.press("p")
+  expect tab.is_visible("Play")
+
+  tab.click("How it works")
+  expect tab.has_text(css("dialog"), "Trace a winter arrival")
+  tab.click("Back to the map")
+  expect tab.count(css("dialog")) == 0
+}
+
+test "on a phone the map, the brushes and the panel don't overlap, and a finger traces a sleeper" {
+  set_time_limit(10m)
+  tab = open_paused(390, 800)
+  (chart, tools) = (tab.bounding_box(css("canvas")), tab.bounding_box(css(".tools")))
+  panel = tab.bounding_box(css("aside"))
+  expect chart.width == 390.0 and chart.y + chart.height <= tools.y + 1.0
+  expect tools.y + tools.height <= panel.y + 1.0 and panel.height > 300.0
+  expect not tab.overflows_horizontally(css("aside"))
+
+  fir = whole_map(tab).pixel_of(grove.inset)
+  tab.finger_down(css("canvas"), F64(fir.x), F64(fir.y))
+  tab.finger_up()
+  wait(200ms)
+  expect tab.has_text(css(".doing"), "She's wintering in the grove")
+}

@@ -9,7 +9,7 @@ type Lettering = land | water
 data Place { key name: Literal, lettering: Lettering, at: Vec2, tilt: Int = 0 }
 
 const places = [
-  Place { name: "The Evening Sea", lettering: :water, at: vec2(800, 2960), tilt: 28 },
+  Place { name: "The Evening Sea", lettering: :water, at: vec2(170, 1500), tilt: -90 },
   Place { name: "Gulf of Returns", lettering: :water, at: vec2(3090, 2420), tilt: -28 },
   Place { name: "Frost Bay", lettering: :water, at: vec2(2590, 330) },
   Place { name: "The Greyback", lettering: :land, at: vec2(830, 1620), tilt: 74 },

@@ -1,4 +1,4 @@
-// What the mouse, the wheel and fingers do on the map.
+// What the mouse, the wheel, fingers and the arrow keys do on the map.
 import shading { Vec2, vec2 }
 import extra/gestures { Motion }
 import ./rules/meadow { Stroke }
@@ -47,6 +47,12 @@ pub fn cancel(event: PointerEvent) { @pointers.cancel(event) }
 pub fn turn_wheel(event: PointerEvent) {
   event.prevent_default()
   stage.move_camera(gestures.wheel(event, always_zooms: true))
+}
+
+// The arrow keys move the map, and + and - zoom it.
+pub fn press_key(event: KeyEvent) {
+  size = stage.viewpoint.size
+  if gestures.key(event, F64(size.x), F64(size.y)) is some(motion) { stage.move_camera(motion) }
 }
 
 fn pixel_at(x: F64, y: F64) -> Vec2 { vec2(F32(x), F32(y)) }

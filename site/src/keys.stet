@@ -1,0 +1,62 @@
+// The keyboard's shortcuts, and the sheet that explains them and the world.
+import widgets/dialog
+import widgets/shortcuts { Command }
+import ./pointer
+import ./rules/patch { Brush }
+import ./stage
+
+type Action = pick_up(Brush?) | pause | hurry | trace | let_go | explain
+
+const commands: List<Command<Action>> = [
+  Command { id: :pick_up(Brush.milkweed), label: "Sow milkweed", keys: "1" },
+  Command { id: :pick_up(Brush.flowers), label: "Sow flowers", keys: "2" },
+  Command { id: :pick_up(Brush.mow), label: "Mow", keys: "3" },
+  Command { id: :pick_up(Brush.chill), label: "Chill", keys: "4" },
+  Command { id: :pick_up(Brush.warm), label: "Warm", keys: "5" },
+  Command { id: :pick_up(none), label: "Move the map", keys: "6" },
+  Command { id: :pause, label: "Pause or play", keys: "p" },
+  Command { id: :hurry, label: "Go faster", keys: "f" },
+  Command { id: :trace, label: "Trace a winter arrival", keys: "t" },
+  Command { id: :let_go, label: "Let her go", keys: "escape" },
+  Command { id: :explain, label: "Show this sheet", keys: "?" },
+]
+
+var listener = shortcuts.Listener()
+var is_explaining = false
+
+pub fn explain() { @is_explaining = true }
+
+pub fn press(event: KeyEvent) {
+  action = @listener.press(event, commands) else return
+  match action {
+    :pick_up(brush) => pointer.pick_up(brush)
+    :pause => stage.toggle_pause()
+    :hurry => stage.toggle_speed()
+    :trace => stage.send(:trace_an_arrival)
+    :let_go => stage.send(:let_go)
+    :explain => explain()
+  }
+}
+
+pub view Help() {
+  if @is_explaining {
+    <dialog.Dialog class="help" aria-label="How it works" on.close={@is_explaining = false}>
+      <h2>"How it works"</h2>
+      <p>
+        "Monarchs leave their winter grove in March. Each generation flies a little further north, "
+        "lays its eggs on milkweed, and dies. Each one draws in its own ink."
+      </p>
+      <p>
+        "As a butterfly leaves her chrysalis, she weighs the days, the warmth and the milkweed that "
+        "she grew up with. If they say autumn, she lays nothing. She stores fat, flies to a grove "
+        "that she has never seen, and waits there until they say spring."
+      </p>
+      <p>
+        "Touch a butterfly to see the routes that her ancestors really flew. Keep watching, and "
+        "when she dies, the relay passes to her daughter."
+      </p>
+      <shortcuts.Sheet commands={commands}/>
+      <button class="primary" on.click={@is_explaining = false}>"Back to the map"</button>
+    </dialog.Dialog>
+  }
+}
