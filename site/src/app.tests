@@ -8,6 +8,7 @@ import ./inks { Ink }
 import ./rules/butterfly { Butterfly }
 import ./rules/calendar { date_text, year_of }
 import ./rules/continent
+import ./rules/instinct { Plan }
 import ./rules/life { Stage }
 import ./rules/map { Point }
 import ./session { Session }
@@ -120,6 +121,12 @@ fn nearest_hue(color: TestColor, among: [Ink]) -> Ink? {
   })
 }
 
+// A line is about a pixel wide, so this takes the darkest of the pixels that it may have fallen on.
+fn color_of_line(tab: BrowserTab, place: Vec2) -> TestColor {
+  nearby = [vec2(-3, 0), vec2(0, 0), vec2(3, 0)].map(offset => color_of(tab, place + offset))
+  nearby.sorted_by(color => color.g)[0]
+}
+
 test "each generation leaves its own ink behind it" {
   set_time_limit(10m)
   (tab, visit) = (open_paused(pixel_ratio: 1.5), Session())
@@ -128,7 +135,7 @@ test "each generation leaves its own ink behind it" {
       .filter(one => one.lineage.generation == generation and one.is_flying())
       .filter_map(one => one.lineage.route.reversed().get(6))
       .sorted_by(wake => crowd_around(visit, wake.place()))
-    colors = wakes[..8].map(wake => color_of(tab, wake.place()))
+    colors = wakes[..8].map(wake => color_of_line(tab, wake.place()))
     expect colors.count(
       color => color.g < 150 and nearest_hue(color, [:indigo, :magenta, :vermilion]) == ink
     ) >= 6
@@ -255,18 +262,22 @@ test "the panel has the date, and each living generation with its ink" {
   wait(100ms)
   expect tab.texts(css(".date")) == ["27 September year 1"]
   expect tab.has_text(css(".headline"), "a grove that none of them has seen")
-  expect tab.texts(css(".generations b")) == ["Generation 4", "Generation 5"]
-  expect world.butterflies.all(one => one.lineage.generation is 4 | 5)
+  living =
+    [1, 2, 3, 4, 5, 6, 7].filter(n => world.butterflies.any(one => one.lineage.generation == n))
+  expect living[..2] == [4, 5]
+  expect tab.texts(css(".generations b")) == living.map(n => "Generation {n}")
 
   fifth = world.butterflies.filter(one => one.lineage.generation == 5)
   (young, asleep) = (fifth.count(one => one.choice is none), fifth.count(one => one.is_perched()))
+  breeding = fifth.count(one => one.plan() == Plan.breed)
+  flying = fifth.size - young - breeding - asleep
   expect tab.texts(css(".generations small"))[1]
-    == "{young} young, {fifth.size - young - asleep} flying south, {asleep} wintering"
+    == "{young} young, {breeding} breeding, {flying} flying south, {asleep} wintering"
   expect tab.attribute(css(".generations li:nth-child(2) .blot"), "style") is some(style)
     and style.replace(",", "").contains("232 98 12")
   expect tab.texts(css(".winters"))
     == ["Sleepers, winter by winter: {world.butterflies.count(one => one.is_perched())}"]
-  expect tab.count(css(".year-chart polygon")) == 5
+  expect tab.count(css(".year-chart polygon")) == living.last()
 }
 
 test "time runs at three days a second, can be hurried or stopped, and outlasts a lost GPU" {

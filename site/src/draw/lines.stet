@@ -26,6 +26,9 @@ const corners: [Vec2; 6] = [
   vec2(-1, -1), vec2(1, -1), vec2(-1, 1), vec2(-1, 1), vec2(1, -1), vec2(1, 1),
 ]
 
+// In a small window, lines that are a pixel wide would cover the whole map. This is in kilometers.
+const thickest_nib: F32 = 4.8
+
 // What a dash's corners hand on to its pixels. `across` and `width` are in kilometers.
 data Nib { across: F32, width: F32, color: Rgba }
 
@@ -53,7 +56,7 @@ pub fn Lines.draw(self, edit pass: g.RenderPass, sheet: Sheet) {
 fn corner_of(dash: Dash, corner: Vec2, sheet: Sheet) -> (Vec2, Nib) {
   age = sheet.time - dash.time
   wetness = exp(max(age, 0) / -4)
-  width = mix(0.9, 1.9, wetness) * sheet.point * sheet.zoom.pow(0.3)
+  width = mix(0.9, 1.7, wetness) * min(sheet.point * sheet.zoom.pow(0.3), thickest_nib)
   strength =
     smoothstep(dash.life, dash.life * 0.45, age) * mix(0.6, 0.95, wetness) * (1 - sheet.dusk * 0.85)
 

@@ -60,7 +60,7 @@ pub fn Tint.over(self, ground: Rgb, at: Vec2, spot: Spot, sheet: Sheet) -> Rgb {
 // A wash has a ragged edge, and is a little darker just inside it.
 fn pigment(amount: F32, grain: F32) -> F32 {
   wet = amount * (1 + grain * 1.2)
-  smoothstep(0.16, 0.2, wet) * (0.15 + amount * 0.75 + smoothstep(0.34, 0.2, wet) * 0.16)
+  smoothstep(0.08, 0.11, wet) * (0.15 + amount * 0.75 + smoothstep(0.22, 0.11, wet) * 0.14)
 }
 
 // ## The drawings

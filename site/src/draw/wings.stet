@@ -17,7 +17,16 @@ const yellow = srgb(0xf7d417)
 const jade = srgb(0x3fc79a)
 
 // `size` is half of the drawing's width. `pace` is how fast the wings beat, and is low at rest.
-pub data Figure { id: Int, stage: Stage, at: Vec2, heading: F32, size: F32, pace: F32, seed: F32 }
+pub data Figure {
+  id: Int,
+  stage: Stage,
+  at: Vec2,
+  heading: F32,
+  size: F32,
+  pace: F32,
+  seed: F32,
+  rim: F32 = 0,
+}
 
 // Where she's shown, when `progress` of her latest hop has been played.
 pub fn place_of(one: Butterfly, progress: F32) -> Vec2 {
@@ -44,21 +53,26 @@ pub fn figure_of(one: Butterfly, progress: F32, zoom: F32) -> Figure {
     size: size / zoom.pow(0.35),
     pace: if one.is_wintering() { 0.12 } else { 1 },
     seed,
+    rim: if one.is_perched() { 0 } else { 0.8 },
   }
 }
 
+// The quad leaves room for the pale rim that lifts a flier off the ink behind her.
+const margin: F32 = 1.2
+
 pub fn Figure.quad(self) -> Quad {
   forward = if @stage == :chrysalis { vec2(0, -1) } else { direction(@heading) }
-  Quad { center: @at, across: forward.perpendicular() * @size, down: forward * -@size }
+  reach = forward * (@size * margin)
+  Quad { center: @at, across: reach.perpendicular(), down: reach * -1 }
 }
 
 pub fn Figure.color_at(self, uv: Vec2, sheet: Sheet) -> Rgba {
-  (at, pixel) = (uv * 2 - 1, sheet.pixel / @size)
+  (at, pixel) = ((uv * 2 - 1) * margin, sheet.pixel / @size)
   match @stage {
     :egg => outlined(ellipse(at, vec2(0.55, 0.7)), cream, pixel)
     :caterpillar => caterpillar(at, sheet.seconds * 3 + @seed * 50, pixel)
     :chrysalis => chrysalis(at, pixel)
-    :adult => adult(at, @spread(sheet.seconds), pixel)
+    :adult => adult(at, @spread(sheet.seconds), @rim, pixel)
   }
 }
 
@@ -87,13 +101,14 @@ fn chrysalis(at: Vec2, pixel: F32) -> Rgba {
 }
 
 // Her head is at the top. The drawing is of one side, and is mirrored for the other.
-fn adult(at: Vec2, spread: F32, pixel: F32) -> Rgba {
+fn adult(at: Vec2, spread: F32, rim: F32, pixel: F32) -> Rgba {
   side = vec2(at.x.abs() / spread, at.y)
   fore = ellipse((side - vec2(0.5, -0.27)).rotate(direction(0.52)), vec2(0.53, 0.26))
   hind = ellipse((side - vec2(0.3, 0.24)).rotate(direction(-0.8)), vec2(0.37, 0.29))
   body = ellipse(at - vec2(0, 0.02), vec2(0.065, 0.42))
   feeler = distance_to_line(vec2(at.x.abs(), at.y), vec2(0.02, -0.38), vec2(0.15, -0.68))
-  wings = over(transparent, wing_color(side, fore, hind, pixel), cover(min(fore, hind), pixel))
+  backing = over(transparent, cream, smoothstep(0.15, 0.05, min(fore, hind)) * rim)
+  wings = over(backing, wing_color(side, fore, hind, pixel), cover(min(fore, hind), pixel))
   over(wings, soot, max(cover(body, pixel), line(feeler, 0.022, pixel)))
 }
 
@@ -101,7 +116,10 @@ fn adult(at: Vec2, spread: F32, pixel: F32) -> Rgba {
 fn wing_color(side: Vec2, fore: F32, hind: F32, pixel: F32) -> Rgb {
   (reach, angle) = (side.length(), side.y.atan2(side.x))
   depth = if fore < 0 { -fore } else { -hind }
-  border = 0.03 + smoothstep(0.3, 0.75, reach) * 0.045 + smoothstep(0.72, 0.98, reach) * 0.12
+  border = 0.03
+    + pixel * 0.25
+    + smoothstep(0.3, 0.75, reach) * 0.045
+    + smoothstep(0.72, 0.98, reach) * 0.12
   vein = line((fract(angle * 3.1 + reach * 0.35) - 0.5) * reach / 3.1, 0.017, pixel)
   pane = amber.mix(orange, mix(0.2, 1, smoothstep(0.3, -0.1, side.y))).mix(soot, vein * 0.85)
   spot = vec2((fract(angle * 6) - 0.5) * reach / 6, depth - border * 0.5).length() - 0.021

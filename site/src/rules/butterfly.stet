@@ -86,16 +86,20 @@ pub fn Butterfly.decide(edit self, day: Int) {
   }
 }
 
+// What's true of every new egg: it's on milkweed, under its mother, and of the next generation.
+pub spec fn was_just_laid(egg: Butterfly, mother: Butterfly, meadow: Meadow) -> Bool {
+  meadow.patches[egg.position().cell()].has_milkweed()
+    and egg.mother_id == mother.id
+    and egg.position() == mother.position()
+    and egg.lineage.generation == mother.lineage.generation + 1
+    and egg.lineage.ancestors.last()?.route == mother.lineage.route
+}
+
 // Apart from the founders, this is the only way that a butterfly comes to be.
 pub fn Butterfly.lay_egg(self, id: Int, meadow: Meadow, day: Int) -> Butterfly? {
   spec here = meadow.patches[@position().cell()]
   claim (result is not none) == (@plan() == Plan.breed and here.has_milkweed())
-  claim if result is some(egg) {
-    egg.mother_id == @id
-      and egg.position() == @position()
-      and egg.lineage.generation == @lineage.generation + 1
-      and egg.lineage.ancestors.last()?.route == @lineage.route
-  }
+  claim if result is some(egg) { was_just_laid(egg, self, meadow) }
 
   // She inherits neither her mother's memory nor her choice.
   claim if result is some(egg) {

@@ -1,6 +1,6 @@
 // Steering. This only proposes where a butterfly goes next, and has no rules of its own to keep.
 import math { tau }
-import shading { Vec2, clamp, direction, random, saturate, smoothstep }
+import shading { Vec2, clamp, direction, random, saturate, smoothstep, vec2 }
 import ./butterfly { Butterfly }
 import ./climate
 import ./continent
@@ -17,6 +17,9 @@ const wind_speed: F32 = 3.2
 const sharpest_turn: F32 = 0.3
 const north = tau / -4
 
+// A breeder who strays over water turns toward here.
+const heartland = vec2(2250, 1600)
+
 // How much she cares about each kind of plant just now, from 0 to about 1.
 pub data Wants { milkweed: F32, nectar: F32 }
 
@@ -25,7 +28,7 @@ pub data Hop { to: Point, heading: F32 }
 // `whim` is a random number from -1 to 1.
 pub fn next_hop(flier: Butterfly, wants: Wants, meadow: Meadow, time: F32, whim: F32) -> Hop {
   at = flier.position().place()
-  goal = compass(flier) + scent(at, flier.body.heading, wants, meadow)
+  goal = compass(flier, meadow) + scent(at, flier.body.heading, wants, meadow)
   facing = direction(flier.body.heading)
   turn = clamp(facing.cross(goal).atan2(facing.dot(goal)) * 0.3, -sharpest_turn, sharpest_turn)
   heading = (flier.body.heading + turn + whim * 0.16).floor_mod(tau)
@@ -40,12 +43,16 @@ pub fn next_hop(flier: Butterfly, wants: Wants, meadow: Meadow, time: F32, whim:
 
 // A saver makes for the grove. A breeder goes north while she feels warm, and turns back from the
 // cold. Each one leans her own way, which spreads them across the continent.
-fn compass(flier: Butterfly) -> Vec2 {
+fn compass(flier: Butterfly, meadow: Meadow) -> Vec2 {
   lean = random(flier.id) * 2 - 1
   if flier.plan() == instinct.Plan.save {
     to_grove = continent.grove - flier.position().place()
     stray = direction(lean * 0.45 * saturate(to_grove.length() / 1500))
     return to_grove.normalize_or_zero().rotate(stray) * 1.7
+  }
+
+  if not meadow.at(flier.position()).is_land {
+    return (heartland - flier.position().place()).normalize_or_zero() * 1.5
   }
 
   comfort = 115 + random(flier.id + 4) * 45

@@ -1,4 +1,5 @@
 // What a butterfly does with her days: growing, feeding, laying, wintering and dying.
+import math { tau }
 import random { Rng }
 import shading
 import ./butterfly { Butterfly }
@@ -6,6 +7,7 @@ import ./continent
 import ./flight { Wants }
 import ./instinct { Plan }
 import ./meadow { Meadow }
+import ./patch
 
 pub type Stage = egg | caterpillar | chrysalis | adult
 
@@ -14,6 +16,9 @@ const growth_to_hatch = 55
 const growth_to_pupate = 205
 const growth_to_emerge = 310
 const appetite = 12
+
+// The thickest milkweed hides the young from this share of their predators.
+const best_shelter = 0.7
 
 pub const most_fat = 1000
 const breeder_fat = 400
@@ -36,7 +41,7 @@ pub fn stage(one: Butterfly) -> Stage {
 
 // ## Each day
 
-// `danger` is the chance that one of the young is taken by a predator today.
+// `danger` is the chance that one of the young is taken by a predator today, out in the open.
 pub fn pass_day(edit one: Butterfly, edit meadow: Meadow, day: Int, danger: F64, edit rng: Rng) {
   one.feel(meadow)
   if stage(one) == :adult {
@@ -44,7 +49,8 @@ pub fn pass_day(edit one: Butterfly, edit meadow: Meadow, day: Int, danger: F64,
     grow_old(edit one, edit rng)
   } else {
     grow_up(edit one, edit meadow, day)
-    if rng.chance(danger) { one.body.is_alive = false }
+    shelter = F64(meadow.at(one.position()).roots) / F64(patch.full) * best_shelter
+    if rng.chance(danger * (1.0 - shelter)) { one.body.is_alive = false }
   }
 
   if meadow.at(one.position()).warmth < killing_cold { one.body.is_alive = false }
@@ -63,7 +69,7 @@ fn grow_up(edit one: Butterfly, edit meadow: Meadow, day: Int) {
   one.body.growth += (ground.warmth / 10 - 7).clamp(9, 14)
   if one.body.growth >= growth_to_emerge {
     one.body.fat = fat_at_emergence
-    one.body.heading = shading.random(one.id + 1) * 6.28
+    one.body.heading = shading.random(one.id + 1) * tau
     one.decide(day)
   }
 }
@@ -126,6 +132,9 @@ pub fn try_to_lay(
   day: Int,
   edit rng: Rng,
 ) -> Butterfly? {
+  claim one.id == old one.id and one.lineage == old one.lineage
+  claim if result is some(egg) { butterfly.was_just_laid(egg, one, meadow) }
+
   if not is_ready_to_lay(one) { return none }
   if not rng.chance(F64(flight.tender_leaves(meadow.at(one.position()))) / 800) { return none }
   egg = try one.lay_egg(id, meadow, day)

@@ -1,4 +1,5 @@
 // The continent and everything that lives on it, one tick at a time.
+import math { tau }
 import random { Rng }
 import shading { direction }
 import ./butterfly { Butterfly }
@@ -59,7 +60,7 @@ fn World.pass_day(edit self) {
   @meadow.pass_day(day)
 
   // Wasps and flies multiply along with the caterpillars that they feed on.
-  danger = 0.018 + (F64(@butterflies.size) / F64(most_butterflies)).powi(2) * 0.2
+  danger = 0.036 + (F64(@butterflies.size) / F64(most_butterflies)).powi(4) * 0.4
   for edit one in @butterflies {
     life.pass_day(edit one, edit @meadow, day, danger, edit @rng)
   }
@@ -69,6 +70,15 @@ fn World.pass_day(edit self) {
 }
 
 fn World.lay_eggs(edit self) {
+  // Each newcomer was laid on this world's milkweed, by one who was already here.
+  spec mothers = old @butterflies.size
+  claim identical(@meadow, old @meadow)
+  claim every k in mothers..@butterflies.size {
+    any m in 0..mothers {
+      butterfly.was_just_laid(@butterflies[k], @butterflies[m], @meadow)
+    }
+  }
+
   day = @day()
   for k in 0..@butterflies.size {
     if @butterflies.size >= most_butterflies { return }
@@ -81,11 +91,11 @@ fn World.lay_eggs(edit self) {
 fn World.add_founders(edit self) {
   for _ in 0..founder_count {
     (angle, depth) = @rng.float32_pair()
-    perch = continent.grove + direction(angle * 6.28) * (depth * continent.grove_radius)
+    perch = continent.grove + direction(angle * tau) * (depth * continent.grove_radius)
     var founder = Butterfly.founder(@next_id, Point.nearest(perch), @meadow, @day())
     founder.settle()
     founder.decide(@day())
-    (founder.body.fat, founder.body.heading) = (life.most_fat / 3, angle * 6.28)
+    (founder.body.fat, founder.body.heading) = (life.most_fat / 3, angle * tau)
     @butterflies.push(founder)
     @next_id += 1
   }
