@@ -68,9 +68,9 @@ pub view Almanac() {
 }
 
 pub view Blot(generation: Generation, label: Str = "") {
-  (r, g, b) = ink_of(generation).channels()
+  ink = ink_of(generation)
 
-  <span class="blot" style.background-color="rgb({r} {g} {b})">{label}</span>
+  <span class="blot" style.background-color="rgb({ink.r} {ink.g} {ink.b})">{label}</span>
 }
 
 fn doings(tally: Tally) -> Text {
@@ -99,8 +99,8 @@ view YearChart(history: List<Census>) {
       aria-label="Adults in each generation over the past year"
     >
       for generation in @generations {
-        (r, g, b) = ink_of(generation).channels()
-        <polygon points={band(history, generation, @most)} fill="rgb({r} {g} {b})"/>
+        ink = ink_of(generation)
+        <polygon points={band(history, generation, @most)} fill="rgb({ink.r} {ink.g} {ink.b})"/>
       }
     </svg>
     <figcaption>

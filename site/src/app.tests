@@ -4,7 +4,7 @@ import ./draw/grove
 import ./draw/plants
 import ./draw/wings
 import ./helpers { color_around, color_of, drag, is_clear, open_paused, touch, whole_map }
-import ./inks { Ink }
+import ./inks
 import ./rules/butterfly { Butterfly }
 import ./rules/calendar { date_text, year_of }
 import ./rules/continent
@@ -114,10 +114,11 @@ fn hue(r: Int, g: Int, b: Int) -> Vec2 {
   vec2(F32(2 * r - g - b), F32(g - b) * 1.73).normalize_or_zero()
 }
 
-fn nearest_hue(color: TestColor, among: [Ink]) -> Ink? {
-  among.min_by(ink => {
-    hex = Int(ink.hex)
-    (hue(color.r, color.g, color.b) - hue(hex >> 16, (hex >> 8) & 255, hex & 255)).length()
+// The generation whose ink this color is most like.
+fn nearest_hue(color: TestColor, generations: [Int]) -> Int? {
+  generations.min_by(generation => {
+    ink = inks.ink_of(generation)
+    (hue(color.r, color.g, color.b) - hue(ink.r, ink.g, ink.b)).length()
   })
 }
 
@@ -130,15 +131,13 @@ fn color_of_line(tab: BrowserTab, place: Vec2) -> TestColor {
 test "each generation leaves its own ink behind it" {
   set_time_limit(10m)
   (tab, visit) = (open_paused(pixel_ratio: 1.5), Session())
-  for (generation, ink) in [(4, Ink.magenta), (5, Ink.vermilion)] {
+  for generation in [4, 5] {
     wakes = visit.world.butterflies
       .filter(one => one.lineage.generation == generation and one.is_flying())
       .filter_map(one => one.lineage.route.reversed().get(6))
       .sorted_by(wake => crowd_around(visit, wake.place()))
     colors = wakes[..8].map(wake => color_of_line(tab, wake.place()))
-    expect colors.count(
-      color => color.g < 150 and nearest_hue(color, [:indigo, :magenta, :vermilion]) == ink
-    ) >= 6
+    expect colors.count(color => color.g < 150 and nearest_hue(color, [3, 4, 5]) == generation) >= 6
   }
 }
 
@@ -226,7 +225,7 @@ test "touching a winter arrival lights each ancestor's own route in her ink, and
     apart = route[20..].filter(point => distance_to_route(point.place(), others) > 90)
     expect apart.all(point => point.x % 3 != 0 or is_lit(tab, point.place()))
     color = color_of(tab, apart[apart.size / 2].place())
-    expect nearest_hue(color, Ink.all[..5]) == Ink.all[k]
+    expect nearest_hue(color, [1, 2, 3, 4, 5]) == k + 1
   }
 
   whole_relay = routes.flat_map(route => route)

@@ -1,34 +1,54 @@
-// The ink that each generation draws in. Every fourth one is warm, since that's usually the
+// The ink that each generation draws in. Every fourth pigment is warm, since that's usually the
 // generation that makes the journey south.
 import shading { Rgb, srgb }
 import ./rules/lineage { Generation }
 
-pub table Ink | hex: u32 {
-  crimson     | 0xb5182c
-  viridian    | 0x00907c
-  indigo      | 0x2f42c4
-  magenta     | 0xc020a4
-  vermilion   | 0xe8620c
-  cerulean    | 0x0f86d8
-  bottle      | 0x11602e
-  violet      | 0x6c38d0
-  amber       | 0xc99400
-  slate       | 0x1c5470
-  rose        | 0xe8487c
-  walnut      | 0x6b3a1c
+pub table Pigment | hex: u32 {
+  crimson         | 0xb5182c
+  viridian        | 0x00907c
+  indigo          | 0x2f42c4
+  magenta         | 0xc020a4
+  vermilion       | 0xe8620c
+  cerulean        | 0x0f86d8
+  bottle          | 0x11602e
+  violet          | 0x6c38d0
+  amber           | 0xc99400
+  slate           | 0x1c5470
+  rose            | 0xe8487c
+  walnut          | 0x6b3a1c
 }
 
-// The inks are used again after three years or so, when their last lines have long since faded.
-pub fn ink_of(generation: Generation) -> Ink { Ink.all[(generation - 1) % Ink.all.size] }
+// Red, green and blue, as CSS has them.
+pub data Ink { r: u8, g: u8, b: u8 }
 
-pub proof fn twelve_generations_have_twelve_colors(earlier: Generation, later: Generation) {
-  require earlier < later < earlier + 12
-  claim ink_of(earlier).hex != ink_of(later).hex
+// When the twelve pigments run out, they're mixed again, darker and then paler. That lasts about
+// nine years, by when the first of them has long since faded from the map.
+pub const ink_count = 36
+
+pub fn ink_of(generation: Generation) -> Ink {
+  number = (generation - 1) % ink_count
+  (hex, round) = (Pigment.all[number % 12].hex, number / 12)
+  Ink { r: mixed(hex >> 16, round), g: mixed(hex >> 8, round), b: mixed(hex, round) }
 }
 
-const colors: List<Rgb> = Ink.all.map(ink => srgb(ink.hex))
+fn mixed(channel: u32, round: Int) -> u8 {
+  level = Int(channel & 255)
+  u8(match round {
+    0 => level
+    1 => level * 4 / 5
+    else => level + (255 - level) / 6
+  })
+}
 
-pub fn Ink.color(self) -> Rgb { colors[Int(self)] }
+pub proof fn generations_have_different_inks(earlier: Generation, later: Generation) {
+  require earlier < later < earlier + 36
+  claim ink_of(earlier) != ink_of(later)
+}
 
-// Its red, green and blue, for CSS.
-pub fn Ink.channels(self) -> (u32, u32, u32) { (@hex >> 16, (@hex >> 8) & 255, @hex & 255) }
+const colors: List<Rgb> = List.filled_by(ink_count, number => {
+  ink = ink_of(number + 1)
+  srgb((u32(ink.r) << 16) | (u32(ink.g) << 8) | u32(ink.b))
+})
+
+// The same ink, for a shader.
+pub fn color_of(generation: Generation) -> Rgb { colors[(generation - 1) % ink_count] }

@@ -1,6 +1,6 @@
 // The lines that the butterflies have drawn on the map, until they fade.
 import shading { Rgb, Vec2, random }
-import ./inks { ink_of }
+import ./inks
 import ./rules/butterfly { Butterfly }
 import ./rules/calendar { ticks_per_day }
 import ./rules/world { World }
@@ -45,7 +45,7 @@ fn latest_hop(one: Butterfly, tick: Int) -> Dash {
   Dash {
     from: route[route.size - 2].place(),
     to: one.position().place(),
-    color: ink_of(one.lineage.generation).color(),
+    color: inks.color_of(one.lineage.generation),
     time: F32(tick) / F32(ticks_per_day),
     life: F32(if random(one.id + 3) < lasting_share { lasting_days } else { brief_days }),
   }

@@ -14,10 +14,10 @@ test "each butterfly's latest hops are all there, in her generation's ink" {
   fliers = world.butterflies.filter(one => one.lineage.route.size > 20)
   expect Set.of(fliers.map(one => one.lineage.generation)).size > 1
   for one in fliers {
-    (route, ink) = (one.lineage.route, ink_of(one.lineage.generation))
+    (route, ink) = (one.lineage.route, inks.color_of(one.lineage.generation))
     for k in route.size - 10..route.size {
       (from, to) = (route[k - 1].place(), route[k].place())
-      expect dashes.any(dash => dash.from == from and dash.to == to and dash.color == ink.color())
+      expect dashes.any(dash => dash.from == from and dash.to == to and dash.color == ink)
     }
   }
 }

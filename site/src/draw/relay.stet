@@ -2,7 +2,7 @@
 import gpu
 import graphics as g
 import shading { Quad, Rgb, Rgba, Vec2, exp, rgb, sin, smoothstep, white }
-import ../inks { ink_of }
+import ../inks
 import ../rules/continent { distance_to_line }
 import ../rules/lineage { Leg }
 import ../trace { Runner, Trace }
@@ -34,7 +34,7 @@ pub data Beam { from: Vec2, to: Vec2, color: Rgb, width: F32, ring: F32 = 0 }
 
 // The leg's ink, as bright as it can be.
 pub fn light_of(leg: Leg) -> Rgb {
-  ink = ink_of(leg.generation).color()
+  ink = inks.color_of(leg.generation)
   (ink / max(ink.r, max(ink.g, ink.b))).mix(white, 0.07)
 }
 
