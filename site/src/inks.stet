@@ -9,19 +9,19 @@ pub table Pigment | hex: u32 {
   indigo          | 0x2f42c4
   magenta         | 0xc020a4
   vermilion       | 0xe8620c
-  cerulean        | 0x0f86d8
-  bottle          | 0x11602e
+  cerulean        | 0x1a7ce8
+  sap             | 0x15842a
   violet          | 0x6c38d0
   amber           | 0xc99400
-  slate           | 0x1c5470
+  peacock         | 0x0088a4
   rose            | 0xe8487c
-  walnut          | 0x6b3a1c
+  sienna          | 0x964414
 }
 
 // Red, green and blue, as CSS has them.
 pub data Ink { r: u8, g: u8, b: u8 }
 
-// When the twelve pigments run out, they're mixed again, darker and then paler. That lasts about
+// When the twelve pigments run out, they're mixed again, paler and then darker. That lasts about
 // nine years, by when the first of them has long since faded from the map.
 pub const ink_count = 36
 
@@ -35,8 +35,8 @@ fn mixed(channel: u32, round: Int) -> u8 {
   level = Int(channel & 255)
   u8(match round {
     0 => level
-    1 => level * 4 / 5
-    else => level + (255 - level) / 6
+    1 => level + (255 - level) / 7
+    else => level * 7 / 8
   })
 }
 
