@@ -54,8 +54,8 @@ pub view Almanac() {
   </div>
   <YearChart history={stage.history}/>
   <p class="winters">
-    <small>"Sleepers, winter by winter: "</small>
-    {stage.winters[max(stage.winters.size - 4, 0)..].map(count => "{count}").join(" → ")}
+    <small>"Sleepers each winter: "</small>
+    {stage.winters[max(stage.winters.size - 3, 0)..].map(count => "{count}").join(" → ")}
   </p>
   <ul class="generations">
     for tally in stage.latest.tallies {

@@ -275,7 +275,7 @@ test "the panel has the date, and each living generation with its ink" {
   expect tab.attribute(css(".generations li:nth-child(2) .blot"), "style") is some(style)
     and style.replace(",", "").contains("232 98 12")
   expect tab.texts(css(".winters"))
-    == ["Sleepers, winter by winter: {world.butterflies.count(one => one.is_perched())}"]
+    == ["Sleepers each winter: {world.butterflies.count(one => one.is_perched())}"]
   expect tab.count(css(".year-chart polygon")) == living.last()
 }
 

@@ -64,7 +64,9 @@ pub fn add_to_history(edit history: List<Census>, census: Census) {
 // The most who have slept in the grove at once, in each winter, by the year in which it began.
 pub fn add_to_winters(edit winters: Map<Int, Int>, census: Census) {
   half_a_year_ago = census.day - days_per_year / 2
-  if half_a_year_ago < 0 { return }
+  is_still_to_come =
+    census.wintering() == 0 and census.day % days_per_year < calendar.day_of(:december, 1)
+  if half_a_year_ago < 0 or is_still_to_come { return }
   edit most = winters.get_or_insert(calendar.year_of(half_a_year_ago), 0)
   most = max(most, census.wintering())
 }

@@ -23,9 +23,17 @@ test "a grove that's half awake isn't taken for the journey south" {
 
 test "a winter's record is its fullest day, on either side of the new year" {
   var winters = Map<Int, Int>()
-  for (day, wintering) in [(70, 9), (300, 40), (380, 55), (420, 30), (365 + 300, 20)] {
+  for (day, wintering) in [
+    (70, 9),
+    (300, 40),
+    (380, 55),
+    (420, 30),
+    (365 + 300, 20),
+    (730 + 340, 0),
+    (1095 + 200, 0),
+  ] {
     add_to_winters(edit winters, Census { day, tallies: [Tally { generation: 1, wintering }] })
   }
 
-  expect winters.keys() == [1, 2] and winters.values() == [55, 20]
+  expect winters.keys() == [1, 2, 3] and winters.values() == [55, 20, 0]
 }
