@@ -28,13 +28,19 @@ pub fn Memory.first(reading: Reading) -> Memory {
 }
 
 // Each day takes a memory a quarter of the way to what's felt.
-fn drift(remembered: Int, felt: Int) -> Int {
-  claim min(remembered, felt) <= result <= max(remembered, felt)
+fn drift(remembered: Int, felt: Int) -> Int { remembered + (felt - remembered) / 4 }
 
-  remembered + (felt - remembered) / 4
+// A memory never passes what was felt, and gets closer to it unless it's all but there.
+spec fn moved_toward(before: Int, after: Int, felt: Int) -> Bool {
+  min(before, felt) <= after <= max(before, felt) and (after != before or -4 < felt - before < 4)
 }
 
 pub fn Memory.after(self, reading: Reading) -> Memory {
+  claim result.last_daylight == reading.daylight
+  claim moved_toward(@daylight, result.daylight, reading.daylight)
+  claim moved_toward(@warmth, result.warmth, reading.warmth)
+  claim if reading.plant_age is some(age) { moved_toward(@plant_age, result.plant_age, age) }
+
   Memory {
     daylight: drift(@daylight, reading.daylight),
     last_daylight: reading.daylight,
