@@ -35,7 +35,7 @@ test "the map has sea, lakes, green country, desert and snowy peaks where the ru
   expect color_of(tab, vec2(880, 620)).b > 200
 }
 
-test "milkweed is drawn where it's in leaf" {
+test "milkweed is drawn where it's in leaf, and flowers where they're in bloom" {
   set_time_limit(10m)
   (tab, visit) = (open_paused(), Session())
   meadow = visit.world.meadow
@@ -43,6 +43,16 @@ test "milkweed is drawn where it's in leaf" {
   expect in_leaf.all(sprig => meadow.at(Point.nearest(sprig.at)).has_milkweed())
   tallest = in_leaf.filter(sprig => is_clear(visit, sprig.at)).sorted_by(sprig => -sprig.size)[..12]
   expect tallest.count(sprig => color_of(tab, sprig.at).b < 130) >= 10
+
+  // The first of a goldenrod's three blossoms is a little way from the middle of its drawing.
+  goldenrods =
+    plants.sprigs(meadow).filter(sprig => sprig.kind == :flowers and 0.45 < sprig.seed < 0.75)
+  blossoms = goldenrods
+    .sorted_by(sprig => -sprig.size)
+    .map(sprig => sprig.at + direction(sprig.seed * 40) * (sprig.size * 0.46))
+    .filter(place => is_clear(visit, place))
+  expect blossoms[..10].map(place => color_of(tab, place)).count(color => color.r > color.b + 90)
+    >= 8
 }
 
 fn is_orange(color: TestColor) -> Bool {
@@ -241,6 +251,12 @@ test "touching a winter arrival lights each ancestor's own route in her ink, and
   expect tab.texts(css(".story h2")) == ["A butterfly of generation {arrival.lineage.generation}"]
   expect tab.texts(css(".story .generations small"))[0]
     == "{length_of(routes[0]).with_commas()} km, then laid on {date_text(arrival.lineage.ancestors[1].first_day)}"
+
+  // She's ringed, and her own wings are as bright as by day.
+  asleep = grove.sleeper(arrival, 0)
+  ring = asleep.size + 7 * whole_map(tab).km_per_pixel()
+  expect [-3, 0, 3].any(slack => is_lit(tab, asleep.at + vec2(ring + F32(slack), 0)))
+  expect is_orange(color_of(tab, left_wing(asleep)))
 
   // Each generation's number is pinned beside the place where her egg was laid.
   (pin, hatched) = (tab.bounding_box(css(".pinned:last-child")), arrival.lineage.route[0].place())
