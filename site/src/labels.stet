@@ -49,7 +49,7 @@ pub view Labels() {
 fn letter_size() -> F32 { (70 / stage.viewpoint.km_per_pixel()).clamp(7, 22) }
 
 fn grove_caption(sleepers: Int) -> Text {
-  if sleepers == 0 { "empty until autumn" } else { "{sleepers} asleep · touch one" }
+  if sleepers == 0 { "empty for now" } else { "{sleepers} asleep · touch one" }
 }
 
 view Pinned(at: Vec2, children: view()) {
