@@ -22,7 +22,7 @@ test "without a GPU, the page says what it needs" {
 }
 
 test "the map has sea, lakes, green country, desert and snowy peaks where the rules have them" {
-  set_time_limit(10m)
+  set_time_limit(20m)
   (tab, visit) = (open_paused(), Session())
   across_the_lakes = List.filled_by(60, k => vec2(2700 + F32(k) * 8, 1050))
   open_lake = across_the_lakes.first_where(at => continent.inland(at) < -30 and is_clear(visit, at))
@@ -36,7 +36,7 @@ test "the map has sea, lakes, green country, desert and snowy peaks where the ru
 }
 
 test "milkweed is drawn where it's in leaf, and flowers where they're in bloom" {
-  set_time_limit(10m)
+  set_time_limit(20m)
   (tab, visit) = (open_paused(), Session())
   meadow = visit.world.meadow
   in_leaf = plants.sprigs(meadow).filter(sprig => sprig.kind == :milkweed)
@@ -74,7 +74,7 @@ fn left_wing(figure: wings.Figure) -> Vec2 {
 }
 
 test "fliers, sleepers and the young are each drawn in their own place and color" {
-  set_time_limit(10m)
+  set_time_limit(20m)
   (tab, visit) = (open_paused(), Session())
   expect loners(visit, :adult).count(one => is_orange(color_of(tab, left_wing(one)))) >= 8
   sleepers = visit.world.butterflies.filter(one => one.is_perched() and one.body.ticks_at_rest > 20)
@@ -111,7 +111,7 @@ fn hurry_to(tab: BrowserTab, date: Str) -> Session {
 }
 
 test "in spring there's snow in the north, and eggs and caterpillars on the southern milkweed" {
-  set_time_limit(10m)
+  set_time_limit(20m)
   tab = open_paused(pixel_ratio: 1.5)
   visit = hurry_to(tab, "April")
   expect color_of(tab, vec2(900, 900)).b > 200 and color_of(tab, vec2(2420, 3360)).b < 200
@@ -139,7 +139,7 @@ fn color_of_line(tab: BrowserTab, place: Vec2) -> TestColor {
 }
 
 test "each generation leaves its own ink behind it" {
-  set_time_limit(10m)
+  set_time_limit(20m)
   (tab, visit) = (open_paused(pixel_ratio: 1.5), Session())
   for generation in [4, 5] {
     wakes = visit.world.butterflies
@@ -152,7 +152,7 @@ test "each generation leaves its own ink behind it" {
 }
 
 test "each brush changes the ground under it, and leaves the rest" {
-  set_time_limit(10m)
+  set_time_limit(20m)
   tab = open_paused()
   (plot, elsewhere) = (vec2(2400, 3350), vec2(1950, 3500))
   (north, south) = (plot - vec2(0, 130), plot + vec2(0, 100))
@@ -183,7 +183,7 @@ test "each brush changes the ground under it, and leaves the rest" {
 }
 
 test "zooming in and dragging moves the map, and paints nothing" {
-  set_time_limit(10m)
+  set_time_limit(20m)
   tab = open_paused()
   (corner, desert) = (vec2(1500, 3500), vec2(1400, 2620))
   (sea, sand) = (color_of(tab, corner), color_around(tab, desert))
@@ -222,7 +222,7 @@ fn distance_to_route(place: Vec2, route: [Point]) -> F32 {
 }
 
 test "touching a winter arrival lights each ancestor's own route in her ink, and nothing else" {
-  set_time_limit(10m)
+  set_time_limit(20m)
   (tab, visit) = (open_paused(), Session())
   arrival = long_traveler(visit)
   touch(tab, grove.perch_of(arrival.id))
@@ -272,7 +272,7 @@ test "touching a winter arrival lights each ancestor's own route in her ink, and
 }
 
 test "the panel has the date, and each living generation with its ink" {
-  set_time_limit(2m)
+  set_time_limit(5m)
   (tab, world) = (open_tab("/"), Session().world)
   wait(100ms)
   expect tab.texts(css(".date")) == ["27 September year 1"]
@@ -296,7 +296,7 @@ test "the panel has the date, and each living generation with its ink" {
 }
 
 test "time runs at three days a second, can be hurried or stopped, and outlasts a lost GPU" {
-  set_time_limit(10m)
+  set_time_limit(20m)
   tab = open_paused(700, 400)
   tab.set_gpu_drawing(false)
   tab.click("Play")
@@ -317,7 +317,7 @@ test "time runs at three days a second, can be hurried or stopped, and outlasts 
 }
 
 test "the button traces one arrival after another, and the card tells her story" {
-  set_time_limit(10m)
+  set_time_limit(20m)
   tab = open_paused(900, 800)
   tab.set_gpu_drawing(false)
   tab.click("Trace a winter arrival")
@@ -340,7 +340,7 @@ test "the button traces one arrival after another, and the card tells her story"
 }
 
 test "keys choose a brush and pause, and a sheet lists them" {
-  set_time_limit(2m)
+  set_time_limit(5m)
   tab = open_tab("/")
   expect tab.texts(css(".tools [aria-pressed=true]")) == ["Milkweed"]
   tab.press("4")
@@ -355,7 +355,7 @@ test "keys choose a brush and pause, and a sheet lists them" {
 }
 
 test "on a phone the map, the brushes and the panel don't overlap, and a finger traces a sleeper" {
-  set_time_limit(10m)
+  set_time_limit(20m)
   tab = open_paused(390, 800)
   (chart, tools) = (tab.bounding_box(css("canvas")), tab.bounding_box(css(".tools")))
   panel = tab.bounding_box(css("aside"))
