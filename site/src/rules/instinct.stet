@@ -19,6 +19,11 @@ pub data Memory { daylight: Seconds, last_daylight: Seconds, warmth: Warmth, pla
 const middle_age = 60
 
 pub fn Memory.first(reading: Reading) -> Memory {
+  claim result.daylight == reading.daylight and result.last_daylight == reading.daylight
+  claim result.warmth == reading.warmth
+  claim if reading.plant_age is some(age) { result.plant_age == age }
+  claim if reading.plant_age is none { result.signs().old_plants == 0 }
+
   Memory {
     daylight: reading.daylight,
     last_daylight: reading.daylight,
@@ -40,6 +45,13 @@ pub fn Memory.after(self, reading: Reading) -> Memory {
   claim moved_toward(@daylight, result.daylight, reading.daylight)
   claim moved_toward(@warmth, result.warmth, reading.warmth)
   claim if reading.plant_age is some(age) { moved_toward(@plant_age, result.plant_age, age) }
+
+  // Without milkweed that cue fades. It never grows or changes sides, and it loses a quarter of its
+  // distance from saying nothing.
+  claim if reading.plant_age is none {
+    moved_toward(@signs().old_plants, result.signs().old_plants, 0)
+      and (result.plant_age - middle_age).abs() * 4 <= (@plant_age - middle_age).abs() * 3 + 3
+  }
 
   Memory {
     daylight: drift(@daylight, reading.daylight),
@@ -97,6 +109,31 @@ pub proof fn autumn_never_argues_for_breeding(one: Memory, other: Memory, curren
   require other.daylight - other.last_daylight >= one.daylight - one.last_daylight
   require other.warmth <= one.warmth and other.plant_age >= one.plant_age
   claim if choose(one, current) == :save { choose(other, current) == :save }
+}
+
+spec fn after_days(memory: Memory, days: [Reading]) -> Memory {
+  last = days.last() else return memory
+  after_days(memory, days[..days.size - 1]).after(last)
+}
+
+// However old or young her last milkweed was, three weeks without any leave it one point at most,
+// of the 50 that it takes to start saving.
+pub proof fn milkweed_is_forgotten(memory: Memory, days: [Reading]) {
+  require days.size >= 21 and every day in days { day.plant_age is none }
+  claim after_days(memory, days).signs().old_plants.abs() <= 1
+
+  fades_day_by_day(memory, days)
+}
+
+// How far from middle age her memory of milkweed can still be, after each day without any.
+const farthest = [305, 229, 172, 129, 97, 73, 55, 42, 32, 24, 18, 14, 11, 9, 7, 6, 5, 4, 3]
+
+proof fn fades_day_by_day(memory: Memory, days: [Reading]) {
+  require every day in days { day.plant_age is none }
+  claim (after_days(memory, days).plant_age - middle_age).abs()
+    <= farthest[min(days.size, farthest.size - 1)]
+
+  if days.size > 0 { fades_day_by_day(memory, days[..days.size - 1]) }
 }
 
 // Nobody gives up a mild spring: 12 hours of light or more and not shrinking, 15 degrees or more,

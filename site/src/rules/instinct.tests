@@ -34,3 +34,14 @@ test "one cold day counts for less than a cold week" {
   for _ in 0..6 { memory = memory.after(cold) }
   expect 80 < memory.warmth < 100
 }
+
+test "without milkweed, the memory of old or young plants fades to nothing" {
+  (age, first, next_day) = each((150, 45, 34), (0, -30, -22))
+  bare = Reading { daylight: 14 * 3600, warmth: 200, plant_age: none }
+  var memory = raised_in(14, 0, 20, age)
+  expect memory.signs().old_plants == first
+  memory = memory.after(bare)
+  expect memory.signs().old_plants == next_day
+  for _ in 0..20 { memory = memory.after(bare) }
+  expect memory.signs().old_plants.abs() == 1
+}
