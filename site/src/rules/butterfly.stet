@@ -1,5 +1,6 @@
-// One butterfly, from her egg onward. Other modules can't build a Butterfly or write her lineage,
-// memory or choice, so the rules here hold however she's steered and fed.
+// One butterfly, from her egg onward. Other modules can't write her lineage, memory or choice. They
+// could still put another butterfly in her place, so whatever edits one claims what became of her,
+// in the words at the end of this file.
 import ./instinct { Memory, Plan }
 import ./lineage { Lineage }
 import ./map { Point }
@@ -7,6 +8,8 @@ import ./meadow { Meadow }
 
 // What she has settled on, and what she remembered at that moment.
 pub data Choice { plan: Plan, because: Memory, day: Int, was_saving: Bool }
+
+pub type Ticks = Int where it >= 0
 
 // The parts of her that the rules leave free. `growth` is in degree-days, `wear` counts her days of
 // breeding, and `heading` is in radians.
@@ -16,7 +19,7 @@ pub data Body {
   wear: Int = 0,
   eggs_laid: Int = 0,
   heading: F32 = 0,
-  ticks_at_rest: Int = 100,
+  ticks_at_rest: Ticks = 100,
   is_alive: Bool = true,
 }
 
@@ -86,25 +89,26 @@ pub fn Butterfly.decide(edit self, day: Int) {
   }
 }
 
-// What's true of every new egg: it's on milkweed, under its mother, and of the next generation.
+// What's true of every new egg: it's on milkweed, under a breeding mother, and of the next
+// generation. It inherits her ancestors and her route, but neither her memory nor her choice.
 pub spec fn was_just_laid(egg: Butterfly, mother: Butterfly, meadow: Meadow) -> Bool {
-  meadow.patches[egg.position().cell()].has_milkweed()
+  ground = meadow.patches[egg.position().cell()]
+  ground.has_milkweed()
+    and mother.plan() == Plan.breed
     and egg.mother_id == mother.id
     and egg.position() == mother.position()
     and egg.lineage.generation == mother.lineage.generation + 1
     and egg.lineage.ancestors.last()?.route == mother.lineage.route
+    and lineage.descends_from(egg.lineage, mother.lineage)
+    and egg.memory == Memory.first(ground.reading())
+    and egg.choice is none
 }
 
 // Apart from the founders, this is the only way that a butterfly comes to be.
 pub fn Butterfly.lay_egg(self, id: Int, meadow: Meadow, day: Int) -> Butterfly? {
   spec here = meadow.patches[@position().cell()]
   claim (result is not none) == (@plan() == Plan.breed and here.has_milkweed())
-  claim if result is some(egg) { was_just_laid(egg, self, meadow) }
-
-  // She inherits neither her mother's memory nor her choice.
-  claim if result is some(egg) {
-    egg.memory == Memory.first(here.reading()) and egg.choice is none
-  }
+  claim if result is some(egg) { egg.id == id and was_just_laid(egg, self, meadow) }
 
   // No caterpillar is started on water or with nothing to eat, and no saver spends her fat on one.
   claim if result is not none { here.is_land and here.leaves > 0 and @plan() != Plan.save }
@@ -117,4 +121,36 @@ pub fn Butterfly.lay_egg(self, id: Int, meadow: Meadow, day: Int) -> Butterfly? 
     lineage: @lineage.daughter(day),
     memory: Memory.first(patch.reading()),
   }
+}
+
+// ## What can become of her
+
+pub spec fn Butterfly.is_still(self, before: Butterfly) -> Bool {
+  @id == before.id
+    and @mother_id == before.mother_id
+    and lineage.keeps_the_past(before.lineage, @lineage)
+}
+
+pub spec fn Butterfly.thinks_as(self, before: Butterfly) -> Bool {
+  @memory == before.memory and @choice == before.choice
+}
+
+// Her route has one new hop if she's shown flying, and otherwise none. Only an adult flies, and
+// only a saver settles, once, where she is.
+pub spec fn Butterfly.hopped_or_stayed(self, before: Butterfly) -> Bool {
+  @lineage.route.size == before.lineage.route.size + (if @is_flying() { 1 } else { 0 })
+    and (@choice is not none or not @is_flying())
+    and (@lineage.roost == before.lineage.roost
+      or (before.lineage.roost is none and @is_perched() and @plan() == Plan.save))
+}
+
+// An adult chooses again each day, by her own memory. One of the young may not have chosen yet.
+pub spec fn Butterfly.chose_by_her_memory(self, before: Butterfly) -> Bool {
+  choice = @choice else return before.choice is none
+  choice.plan == instinct.choose(@memory, before.plan())
+    and if choice.plan == before.plan() {
+      @choice == before.choice
+    } else {
+      choice.because == @memory and choice.was_saving == (before.plan() == Plan.save)
+    }
 }

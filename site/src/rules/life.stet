@@ -43,6 +43,11 @@ pub fn stage(one: Butterfly) -> Stage {
 
 // `danger` is the chance that one of the young is taken by a predator today, out in the open.
 pub fn pass_day(edit one: Butterfly, edit meadow: Meadow, day: Int, danger: F64, edit rng: Rng) {
+  claim one.is_still(old one) and one.lineage == old one.lineage
+  claim one.memory == (old one.memory).after(old meadow.patches[one.position().cell()].reading())
+  claim one.chose_by_her_memory(old one)
+  claim meadow.is_left_from(old meadow)
+
   one.feel(meadow)
   if stage(one) == :adult {
     one.decide(day)
@@ -85,6 +90,9 @@ fn grow_old(edit one: Butterfly, edit rng: Rng) {
 // ## Each tick
 
 pub fn forage(edit one: Butterfly, edit meadow: Meadow, time: F32, edit rng: Rng) {
+  claim one.is_still(old one) and one.thinks_as(old one) and one.hopped_or_stayed(old one)
+  claim meadow.is_left_from(old meadow)
+
   one.body.ticks_at_rest += 1
   if stage(one) != :adult or is_resting(one, edit rng) { return }
 
@@ -132,8 +140,9 @@ pub fn try_to_lay(
   day: Int,
   edit rng: Rng,
 ) -> Butterfly? {
-  claim one.id == old one.id and one.lineage == old one.lineage
-  claim if result is some(egg) { butterfly.was_just_laid(egg, one, meadow) }
+  claim one.is_still(old one) and one.thinks_as(old one) and one.lineage == old one.lineage
+  claim one.is_flying() == old one.is_flying()
+  claim if result is some(egg) { egg.id == id and butterfly.was_just_laid(egg, one, meadow) }
 
   if not is_ready_to_lay(one) { return none }
   if not rng.chance(F64(flight.tender_leaves(meadow.at(one.position()))) / 800) { return none }

@@ -44,9 +44,25 @@ pub type Lineage {
 
 pub spec fn keeps_the_past(before: Lineage, after: Lineage) -> Bool {
   after.generation == before.generation
+    and after.first_day == before.first_day
     and after.ancestors == before.ancestors
     and after.route.size >= before.route.size
     and after.route[..before.route.size] == before.route
+}
+
+// The daughter's ancestors are her mother, with the route that she has flown so far, and then her
+// mother's own, as they were. They stop at one who wintered, or when there are too many.
+pub spec fn descends_from(daughter: Lineage, mother: Lineage) -> Bool {
+  count = daughter.ancestors.size
+  daughter.generation == mother.generation + 1
+    and daughter.route == [mother.position()]
+    and daughter.roost is none
+    and count
+      == (if mother.roost is none { min(mother.ancestors.size + 1, most_ancestors) } else { 1 })
+    and daughter.ancestors[count - 1].value == mother.leg_until(daughter.first_day)
+    and every back in 1..count {
+      daughter.ancestors[count - 1 - back] == mother.ancestors[mother.ancestors.size - back]
+    }
 }
 
 pub fn Lineage.founder(at: Point, day: Int) -> Lineage {
@@ -68,6 +84,9 @@ pub fn Lineage.settle(edit self) {
 }
 
 fn Lineage.leg_until(self, day: Int) -> Leg {
+  claim (result.generation, result.route, result.roost) == (@generation, @route, @roost)
+  claim (result.first_day, result.last_day) == (@first_day, day)
+
   Leg {
     generation: @generation,
     route: @route,
@@ -78,15 +97,7 @@ fn Lineage.leg_until(self, day: Int) -> Leg {
 }
 
 pub fn Lineage.daughter(self, day: Int) -> Lineage {
-  claim result.generation == @generation + 1 and result.route == [@position()]
-  claim result.ancestors.last() is some(mother) and mother.route == @route
-
-  // The rest are her mother's ancestors, as they were, for as far back as they're kept.
-  claim result.ancestors.size
-    == if @roost is none { min(@ancestors.size + 1, most_ancestors) } else { 1 }
-  claim every back in 1..result.ancestors.size {
-    result.ancestors[result.ancestors.size - 1 - back] == @ancestors[@ancestors.size - back]
-  }
+  claim descends_from(result, self) and result.first_day == day
 
   kept = if @roost is none { min(@ancestors.size, most_ancestors - 1) } else { 0 }
   Lineage {

@@ -39,6 +39,10 @@ fn drift_of(richness: F32, needed: F32) -> Amount {
 
 pub fn Meadow.at(self, point: Point) -> edit Patch { @patches[point.cell()] }
 
+pub spec fn Meadow.is_left_from(self, before: Meadow) -> Bool {
+  every cell in 0..map.cell_count { patch.was_only_eaten(before.patches[cell], @patches[cell]) }
+}
+
 pub fn Meadow.pass_day(edit self, day: Int) {
   @edition += 1
   for row in 0..map.rows {

@@ -110,6 +110,13 @@ fn Patch.grow_milkweed(edit self, day_of_year: Int) {
 
 // ## Feeding
 
+// A butterfly can eat from a patch, but she can't plant it or change its weather.
+pub spec fn was_only_eaten(before: Patch, after: Patch) -> Bool {
+  after.leaves <= before.leaves
+    and (after.is_land, after.roots, after.shoots) == (before.is_land, before.roots, before.shoots)
+    and (after.daylight, after.warmth, after.age) == (before.daylight, before.warmth, before.age)
+}
+
 // Each of these returns how much there was to take.
 pub fn Patch.graze(edit self, appetite: Amount) -> Amount {
   claim result == min(appetite, old @leaves) and @leaves == old @leaves - result
