@@ -7,9 +7,15 @@ import ./draw/camera
 import ./keys
 import ./labels { Labels }
 import ./pointer
+import ./rules/world { World }
+import ./session { Session }
 import ./stage
 import ./story_card { StoryCard }
 import ./toolbar { BrushRing, Toolbar }
+
+// Once a world has begun, time passes in it only by `World.step`, and so by that method's claims.
+claim never uses World.run_until
+claim never uses World.new except [Session.new]
 
 view Page() {
   <main class="light" on.keydown={keys.press(event)}>

@@ -1,7 +1,7 @@
 // One butterfly, from her egg onward. Other modules can't write her lineage, memory or choice. They
 // could still put another butterfly in her place, so whatever edits one claims what became of her,
 // in the words at the end of this file.
-import ./instinct { Memory, Plan }
+import ./instinct { Memory, Plan, Reading }
 import ./lineage { Lineage }
 import ./map { Point }
 import ./meadow { Meadow }
@@ -102,6 +102,7 @@ pub spec fn was_just_laid(egg: Butterfly, mother: Butterfly, meadow: Meadow) -> 
     and lineage.descends_from(egg.lineage, mother.lineage)
     and egg.memory == Memory.first(ground.reading())
     and egg.choice is none
+    and not egg.is_flying()
 }
 
 // Apart from the founders, this is the only way that a butterfly comes to be.
@@ -135,6 +136,13 @@ pub spec fn Butterfly.thinks_as(self, before: Butterfly) -> Bool {
   @memory == before.memory and @choice == before.choice
 }
 
+pub spec fn Butterfly.differs_only_in_eggs(self, before: Butterfly) -> Bool {
+  @is_still(before)
+    and @thinks_as(before)
+    and @lineage == before.lineage
+    and @is_flying() == before.is_flying()
+}
+
 // Her route has one new hop if she's shown flying, and otherwise none. Only an adult flies, and
 // only a saver settles, once, where she is.
 pub spec fn Butterfly.hopped_or_stayed(self, before: Butterfly) -> Bool {
@@ -142,6 +150,15 @@ pub spec fn Butterfly.hopped_or_stayed(self, before: Butterfly) -> Bool {
     and (@choice is not none or not @is_flying())
     and (@lineage.roost == before.lineage.roost
       or (before.lineage.roost is none and @is_perched() and @plan() == Plan.save))
+}
+
+// She has taken in one day, in the patch where she was. `meadow` is as it was left afterward, by
+// when caterpillars may have eaten the milkweed that she tasted.
+pub spec fn Butterfly.felt_one_day(self, before: Butterfly, meadow: Meadow) -> Bool {
+  ground = meadow.patches[before.position().cell()]
+  uneaten = Reading { daylight: ground.daylight, warmth: ground.warmth, plant_age: ground.age }
+  @memory == before.memory.after(ground.reading())
+    or (ground.roots > 0 and ground.shoots == :growing and @memory == before.memory.after(uneaten))
 }
 
 // An adult chooses again each day, by her own memory. One of the young may not have chosen yet.
@@ -153,4 +170,13 @@ pub spec fn Butterfly.chose_by_her_memory(self, before: Butterfly) -> Bool {
     } else {
       choice.because == @memory and choice.was_saving == (before.plan() == Plan.save)
     }
+}
+
+// She has no mother and no past, and has chosen by the place where her route begins.
+pub spec fn Butterfly.has_just_flown_in(self, meadow: Meadow) -> Bool {
+  @mother_id is none
+    and @lineage.route.size == 1 + (if @is_flying() { 1 } else { 0 })
+    and @memory == Memory.first(meadow.patches[@lineage.route[0].cell()].reading())
+    and @plan() == instinct.choose(@memory, none)
+    and @choice?.because == @memory
 }

@@ -91,7 +91,7 @@ fn grow_old(edit one: Butterfly, edit rng: Rng) {
 
 pub fn forage(edit one: Butterfly, edit meadow: Meadow, time: F32, edit rng: Rng) {
   claim one.is_still(old one) and one.thinks_as(old one) and one.hopped_or_stayed(old one)
-  claim meadow.is_left_from(old meadow)
+  claim meadow.is_left_from(old meadow) and meadow.has_the_leaves_of(old meadow)
 
   one.body.ticks_at_rest += 1
   if stage(one) != :adult or is_resting(one, edit rng) { return }
@@ -140,8 +140,7 @@ pub fn try_to_lay(
   day: Int,
   edit rng: Rng,
 ) -> Butterfly? {
-  claim one.is_still(old one) and one.thinks_as(old one) and one.lineage == old one.lineage
-  claim one.is_flying() == old one.is_flying()
+  claim one.differs_only_in_eggs(old one)
   claim if result is some(egg) { egg.id == id and butterfly.was_just_laid(egg, one, meadow) }
 
   if not is_ready_to_lay(one) { return none }

@@ -43,6 +43,10 @@ pub spec fn Meadow.is_left_from(self, before: Meadow) -> Bool {
   every cell in 0..map.cell_count { patch.was_only_eaten(before.patches[cell], @patches[cell]) }
 }
 
+pub spec fn Meadow.has_the_leaves_of(self, before: Meadow) -> Bool {
+  every cell in 0..map.cell_count { @patches[cell].leaves == before.patches[cell].leaves }
+}
+
 pub fn Meadow.pass_day(edit self, day: Int) {
   @edition += 1
   for row in 0..map.rows {

@@ -24,8 +24,20 @@ pub type World {
   next_id: Int = 0,
   rng: Rng,
 }
+  // No two share an id, and none is given out twice.
+  claim every later in 0..@butterflies.size {
+    every earlier in 0..later { @butterflies[earlier].id < @butterflies[later].id }
+  }
+  claim every one in @butterflies { one.id < @next_id }
+  claim every method { @next_id >= old @next_id }
+  // Only the passing of time changes a butterfly.
+  claim every pub method except [step, run_until] {
+    identical(@butterflies, old @butterflies) and @tick == old @tick
+  }
 
 pub fn World.new(seed: Int) -> World {
+  claim every one in result.butterflies { one.has_just_flown_in(result.meadow) }
+
   var world = World {
     meadow: Meadow(founding_day),
     tick: founding_day * ticks_per_day,
@@ -43,14 +55,65 @@ pub fn World.time(self) -> F32 { F32(@tick) / F32(ticks_per_day) }
 
 pub fn World.paint(edit self, stroke: Stroke) { @meadow.paint(stroke) }
 
+spec fn World.is_dawn(self) -> Bool { @tick % ticks_per_day == 0 }
+
+spec fn World.is_founding_dawn(self) -> Bool {
+  @is_dawn() and @day() % calendar.days_per_year == founding_day
+}
+
+// She keeps her past and flies one hop at most. Her mind changes only at dawn, by what's under her.
+spec fn World.has_carried_on(self, before: Butterfly, one: Butterfly) -> Bool {
+  one.is_still(before)
+    and one.hopped_or_stayed(before)
+    and if @is_dawn() {
+      one.felt_one_day(before, @meadow) and one.chose_by_her_memory(before)
+    } else {
+      one.thinks_as(before)
+    }
+}
+
 pub fn World.step(edit self) {
+  spec first_new_id = old @next_id
+  claim @tick == old @tick + 1
+
+  // Anyone who was here before is still herself.
+  claim every one in @butterflies {
+    if one.id < first_new_id {
+      any before in old @butterflies { @has_carried_on(before, one) }
+    }
+  }
+
+  // A newcomer with a mother has just been laid, by someone who's here.
+  claim every one in @butterflies {
+    if one.id >= first_new_id and one.mother_id is not none {
+      any mother in @butterflies { butterfly.was_just_laid(one, mother, @meadow) }
+    }
+  }
+
+  // A newcomer with none is a founder, who came on the founding day and found nobody left.
+  claim every one in @butterflies {
+    if one.id >= first_new_id and one.mother_id is none {
+      one.has_just_flown_in(@meadow)
+        and @is_founding_dawn()
+        and every other in @butterflies { other.id >= first_new_id }
+    }
+  }
+
+  // Founders do come if they're needed. Between dawns nobody vanishes, and nothing grows.
+  claim if @is_founding_dawn() { not @butterflies.is_empty() }
+  claim if not @is_dawn() {
+    @meadow.is_left_from(old @meadow)
+      and @butterflies.size >= old @butterflies.size
+      and every k, before in old @butterflies { @butterflies[k].id == before.id }
+  }
+
   @tick += 1
   if @tick % ticks_per_day == 0 { @pass_day() }
-  time = @time()
-  for edit one in @butterflies { life.forage(edit one, edit @meadow, time, edit @rng) }
+  @forage()
   @lay_eggs()
 }
 
+// This is for tests. The page has to see every tick, so app.stet rules it out.
 pub fn World.run_until(edit self, day: Int) {
   while @day() < day { @step() }
 }
@@ -58,26 +121,54 @@ pub fn World.run_until(edit self, day: Int) {
 fn World.pass_day(edit self) {
   day = @day()
   @meadow.pass_day(day)
+  @live_through_the_day()
+  @butterflies.retain(one => one.body.is_alive)
+  if @butterflies.is_empty() and day % calendar.days_per_year == founding_day { @add_founders() }
+}
+
+fn World.live_through_the_day(edit self) {
+  claim (@tick, @next_id, @butterflies.size) == old (@tick, @next_id, @butterflies.size)
+  claim @meadow.is_left_from(old @meadow)
+  claim every k, one in @butterflies {
+    before = (old @butterflies)[k]
+    one.is_still(before)
+      and one.lineage == before.lineage
+      and one.felt_one_day(before, @meadow)
+      and one.chose_by_her_memory(before)
+  }
+
+  day = @day()
 
   // Wasps and flies multiply along with the caterpillars that they feed on.
   danger = 0.036 + (F64(@butterflies.size) / F64(most_butterflies)).powi(4) * 0.4
   for edit one in @butterflies {
     life.pass_day(edit one, edit @meadow, day, danger, edit @rng)
   }
+}
 
-  @butterflies.retain(one => one.body.is_alive)
-  if @butterflies.is_empty() and day % calendar.days_per_year == founding_day { @add_founders() }
+fn World.forage(edit self) {
+  claim (@tick, @next_id, @butterflies.size) == old (@tick, @next_id, @butterflies.size)
+  claim @meadow.is_left_from(old @meadow) and @meadow.has_the_leaves_of(old @meadow)
+  claim every k, one in @butterflies {
+    before = (old @butterflies)[k]
+    one.is_still(before) and one.thinks_as(before) and one.hopped_or_stayed(before)
+  }
+
+  time = @time()
+  for edit one in @butterflies { life.forage(edit one, edit @meadow, time, edit @rng) }
 }
 
 fn World.lay_eggs(edit self) {
   // Each newcomer was laid on this world's milkweed, by one who was already here.
   spec mothers = old @butterflies.size
-  claim identical(@meadow, old @meadow)
+  claim identical(@meadow, old @meadow) and @tick == old @tick and @butterflies.size >= mothers
   claim every k in mothers..@butterflies.size {
-    any m in 0..mothers {
+    @butterflies[k].id >= old @next_id and any m in 0..mothers {
       butterfly.was_just_laid(@butterflies[k], @butterflies[m], @meadow)
     }
   }
+
+  claim every k, before in old @butterflies { @butterflies[k].differs_only_in_eggs(before) }
 
   day = @day()
   for k in 0..@butterflies.size {
@@ -89,6 +180,13 @@ fn World.lay_eggs(edit self) {
 }
 
 fn World.add_founders(edit self) {
+  proved require @butterflies.is_empty()
+  claim identical(@meadow, old @meadow) and @tick == old @tick
+  claim @butterflies.size == founder_count
+  claim every one in @butterflies {
+    one.id >= old @next_id and one.has_just_flown_in(@meadow) and not one.is_flying()
+  }
+
   for _ in 0..founder_count {
     (angle, depth) = @rng.float32_pair()
     perch = continent.grove + direction(angle * tau) * (depth * continent.grove_radius)
