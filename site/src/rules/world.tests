@@ -1,6 +1,7 @@
 import shading { Vec2, vec2 }
 import ./calendar { day_of }
 import ./instinct { Plan }
+import ./lineage { Leg }
 import ./patch { Brush }
 
 const first_winter = day_of(:december, 15)
@@ -43,62 +44,127 @@ test "the sleepers wake in early spring, and the migration goes on for years wit
   }
 }
 
-// What a watcher has seen of one butterfly, without looking at her own records.
-data Sighting { path: List<Point>, generation: Int, mother_id: Int? }
+// Where a mother had got to when she laid an egg. `places` is how long her path was.
+data Laying { mother_id: Int, places: Int }
 
-// The watcher notes each new egg and each move.
-fn watch_one_tick(edit world: World, edit seen: Map<Int, Sighting>) {
+// What a watcher has seen of one butterfly, without looking at her own route or ancestors.
+// `slept_at` is the place in her path at which she was first seen on the fir.
+data Sighting {
+  path: List<Point>,
+  generation: Int,
+  first_day: Int,
+  laying: Laying? = none,
+  slept_at: Size? = none,
+}
+
+type Notes = Map<Int, Sighting>
+
+fn sighting_of(notes: Notes, id: Int) -> read Sighting { notes.get(id) else panic("never seen") }
+
+fn note_founders(world: World) -> Notes {
+  Map.of(world.butterflies, one => {
+    (
+      one.id,
+      Sighting { path: [one.position()], generation: 1, first_day: world.day(), slept_at: 0 },
+    )
+  })
+}
+
+// The watcher notes each new egg and each move. A founder who came now would fail as an egg with no
+// mother.
+fn watch_one_tick(edit world: World, edit notes: Notes) {
   newest = world.next_id
   world.step()
   for one in world.butterflies {
-    if edit seen.get(one.id) is some(sighting) {
-      if one.is_flying() { sighting.path.push(one.position()) }
-      expect sighting.path.last() == one.position()
+    if edit notes.get(one.id) is some(sighting) {
+      note_move(edit sighting, one)
       continue
     }
 
     ground = world.meadow.at(one.position())
     expect one.id >= newest and ground.is_land and ground.leaves >= 50
-    expect world.butterflies.any(mother => {
-      mother.id == one.mother_id
-        and mother.position() == one.position()
-        and mother.plan() == Plan.breed
-        and mother.lineage.generation == one.lineage.generation - 1
-    })
-
-    seen[one.id] = first_sighting(one)
+    mother = world.butterflies.first_where(other => other.id == one.mother_id)
+      else panic("an egg with no mother")
+    expect mother.position() == one.position() and mother.plan() == Plan.breed
+    (places, generation) =
+      (sighting_of(notes, mother.id).path.size, sighting_of(notes, mother.id).generation + 1)
+    expect one.lineage.generation == generation
+    laying = Laying { mother_id: mother.id, places }
+    notes[one.id] = Sighting { path: [one.position()], generation, first_day: world.day(), laying }
   }
 }
 
-fn first_sighting(one: Butterfly) -> Sighting {
-  Sighting { path: [one.position()], generation: one.lineage.generation, mother_id: one.mother_id }
+fn note_move(edit sighting: Sighting, one: Butterfly) {
+  was_at = sighting.path[sighting.path.size - 1]
+  expect (one.position().place() - was_at.place()).length() < 30
+  if one.is_flying() { sighting.path.push(one.position()) }
+  expect sighting.path.last() == one.position()
+  if one.is_wintering() {
+    if sighting.slept_at is none { sighting.slept_at = sighting.path.size - 1 }
+    expect sighting.slept_at == sighting.path.size - 1
+    expect (one.position().place() - continent.grove).length() < continent.grove_radius
+  }
 }
 
-test "every egg is on milkweed under its mother, and every relay is what a watcher saw" {
-  set_time_limit(2m)
-  var world = World(3)
-  var seen = Map.of(world.butterflies, one => (one.id, first_sighting(one)))
-  while world.day() < first_winter {
-    // The viewer is busy too.
+// Her relay as README.md describes it, from the notes alone.
+fn relay_seen(notes: Notes, id: Int, today: Int) -> List<Leg> {
+  var daughter = sighting_of(notes, id)
+  var legs: List<Leg> = [leg_seen(daughter, daughter.path.size, today)]
+  while daughter.laying is some(laying) and legs.size <= 8 {
+    mother = sighting_of(notes, laying.mother_id)
+    legs.insert(0, leg_seen(mother, laying.places, daughter.first_day))
+    if mother.slept_at is not none { break }
+    daughter = mother
+  }
+
+  legs
+}
+
+fn leg_seen(sighting: Sighting, places: Int, last_day: Int) -> Leg {
+  Leg {
+    generation: sighting.generation,
+    route: sighting.path[..places],
+    roost: sighting.slept_at,
+    first_day: sighting.first_day,
+    last_day,
+  }
+}
+
+// The viewer is busy too. Everyone's relay is checked every ten days, and on the last day.
+fn watch_until(edit world: World, edit notes: Notes, day: Int) {
+  while world.day() < day {
     if world.tick % 90 == 0 {
       at = vec2(1200 + F32(world.tick * 37 % 2400), 600 + F32(world.tick * 53 % 2000))
       sweep(edit world, Brush.all[world.tick / 90 % 5], at, at + vec2(400, 100), 200)
     }
 
-    watch_one_tick(edit world, edit seen)
-  }
-
-  arrivals = wintering(world)
-  expect arrivals.size > 50
-  for one in arrivals {
-    var next_id: Int? = one.id
-    for leg in one.lineage.relay(world.day()).reversed() {
-      sighting = seen.get(next_id else panic("a leg too many")) else panic("never seen")
-      expect sighting.generation == leg.generation and sighting.path[..leg.route.size] == leg.route
-      next_id = sighting.mother_id
+    watch_one_tick(edit world, edit notes)
+    if world.tick % 40 != 0 and world.day() < day { continue }
+    for one in world.butterflies {
+      expect one.lineage.relay(world.day()) == relay_seen(notes, one.id, world.day())
     }
+  }
+}
 
-    expect next_id is none
+test "for three years, every egg is on milkweed under its mother, and every relay is what a watcher saw" {
+  set_time_limit(5m)
+  var world = World(3)
+  var notes = note_founders(world)
+  for years in 0..3 {
+    watch_until(edit world, edit notes, years * year + first_winter)
+    arrivals = wintering(world)
+    expect arrivals.size > 50
+
+    // The first year's relays begin with a founder. After that they begin with one who hatched in
+    // the north, flew south and wintered.
+    for one in arrivals {
+      eldest = one.lineage.ancestors[0]
+      if years == 0 {
+        expect eldest.generation == 1
+      } else {
+        expect eldest.route[0].y < 2800 and eldest.roost is some(roost) and roost > 20
+      }
+    }
   }
 }
 
