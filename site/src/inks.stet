@@ -1,6 +1,6 @@
 // The ink that each generation draws in. Every fourth pigment is warm, since that's usually the
 // generation that makes the journey south.
-import shading { Rgb, srgb }
+import shading { Rgb, srgb, white }
 import ./rules/lineage { Generation }
 
 pub table Pigment | hex: u32 {
@@ -14,8 +14,8 @@ pub table Pigment | hex: u32 {
   violet          | 0x6c38d0
   amber           | 0xc99400
   peacock         | 0x0088a4
-  rose            | 0xe8487c
-  sienna          | 0x964414
+  rose            | 0xe85890
+  olive           | 0x747010
 }
 
 // Red, green and blue, as CSS has them.
@@ -45,10 +45,46 @@ pub proof fn generations_have_different_inks(earlier: Generation, later: Generat
   claim ink_of(earlier) != ink_of(later)
 }
 
-const colors: List<Rgb> = List.filled_by(ink_count, number => {
-  ink = ink_of(number + 1)
-  srgb((u32(ink.r) << 16) | (u32(ink.g) << 8) | u32(ink.b))
-})
+// ## For the shaders
 
-// The same ink, for a shader.
+fn Ink.color(self) -> Rgb { srgb((u32(@r) << 16) | (u32(@g) << 8) | u32(@b)) }
+
+fn brightened(color: Rgb) -> Rgb {
+  (color / max(color.r, max(color.g, color.b))).mix(white, 0.07)
+}
+
+const colors: List<Rgb> = List.filled_by(ink_count, number => ink_of(number + 1).color())
+const lights: List<Rgb> = colors.map(brightened)
+
+// The ink as the map draws it.
 pub fn color_of(generation: Generation) -> Rgb { colors[(generation - 1) % ink_count] }
+
+// The ink as a relay lights it, which is as bright as it can be.
+pub fn light_of(generation: Generation) -> Rgb { lights[(generation - 1) % ink_count] }
+
+// Whether red, green or blue differs by this many of a screen's 255 levels.
+fn are_apart(one: Rgb, other: Rgb, levels: F32) -> Bool {
+  gap = (one.to_srgb() - other.to_srgb()) * 255
+  max(gap.r.abs(), max(gap.g.abs(), gap.b.abs())) >= levels
+}
+
+// Whether each generation in the first round of inks is apart from the next `count`.
+fn stands_apart(shown: fn(Generation) -> Rgb, count: Int, levels: F32) -> Bool {
+  every earlier in 1..=ink_count {
+    every ahead in 1..=count { are_apart(shown(earlier), shown(earlier + ahead), levels) }
+  }
+}
+
+// The prover can't work out a power, so the build works these out for it. Brightening makes the
+// shades of a pigment alike, but no relay is long enough to have two of them.
+const all_colors_differ = stands_apart(color_of, 35, 10)
+const near_colors_stand_out = stands_apart(color_of, lineage.most_ancestors, 25)
+const near_lights_stand_out = stands_apart(light_of, lineage.most_ancestors, 25)
+
+// The first round can be told apart on the screen, and every later round is the same.
+pub proof fn generations_look_different(generation: Generation, later: Generation) {
+  require later % ink_count == generation % ink_count
+  claim all_colors_differ and near_colors_stand_out and near_lights_stand_out
+  claim identical(color_of(later), color_of(generation))
+  claim identical(light_of(later), light_of(generation))
+}

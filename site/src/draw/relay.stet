@@ -4,7 +4,6 @@ import graphics as g
 import shading { Quad, Rgb, Rgba, Vec2, exp, rgb, sin, smoothstep, white }
 import ../inks
 import ../rules/continent { distance_to_line }
-import ../rules/lineage { Leg }
 import ../trace { Runner, Trace }
 import ./grove
 import ./pen { Sheet, cover, line }
@@ -32,18 +31,12 @@ pub fn draw_night(edit pass: g.RenderPass, terrain: Terrain, sheet: Sheet) {
 // a `ring` it's a circle of that radius.
 pub data Beam { from: Vec2, to: Vec2, color: Rgb, width: F32, ring: F32 = 0 }
 
-// The leg's ink, as bright as it can be.
-pub fn light_of(leg: Leg) -> Rgb {
-  ink = inks.color_of(leg.generation)
-  (ink / max(ink.r, max(ink.g, ink.b))).mix(white, 0.07)
-}
-
 // One beam for each hop that was flown, and a dot for each egg.
 pub fn beams(trace: Trace) -> List<Beam> {
   var found = List<Beam>()
   runner = trace.runner()
   for k, leg in trace.legs {
-    color = light_of(leg)
+    color = inks.light_of(leg.generation)
     for hop in 1..leg.route.size {
       (from, to) = (leg.route[hop - 1].place(), leg.route[hop].place())
       found.push(
