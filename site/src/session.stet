@@ -33,6 +33,11 @@ pub type Session {
   pub readonly progress: F64 = 0.0,
   pub readonly seconds: F64 = 0.0,
 }
+  claim if @trace is some(trace) { trace.is_up_to_date(@world) }
+  // The viewer can paint and trace, but can't move or change a butterfly.
+  claim every method except [advance, step] {
+    identical(@world.butterflies, old @world.butterflies)
+  }
 
 pub fn Session.new() -> Session {
   var session = Session { world: World(1), tracks: Tracks() }

@@ -17,14 +17,34 @@ pub type Trace {
 }
   claim @legs.size == @subject.lineage.ancestors.size + 1
   claim @legs[@legs.size - 1].route == @subject.lineage.route
-  claim every k, ancestor in @subject.lineage.ancestors { @legs[k].route == ancestor.route }
+  claim @legs[@legs.size - 1].generation == @subject.lineage.generation
+  claim every k, ancestor in @subject.lineage.ancestors { @legs[k] == ancestor.value }
+  claim every method except [keep_up] {
+    identical(@subject, old @subject) and @has_died == old @has_died
+  }
+
+// While she lives, the copy is of one of the world's butterflies, as she is now.
+pub spec fn Trace.is_up_to_date(self, world: World) -> Bool {
+  @has_died or any one in world.butterflies { identical(one, @subject) }
+}
 
 pub fn Trace.new(subject: Butterfly, today: Int) -> Trace {
+  claim identical(result.subject, subject) and not result.has_died
+
   Trace { subject, legs: subject.lineage.relay(today) }
 }
 
 // Call this after each tick. When she dies, the relay is handed on to her eldest living daughter.
 pub fn Trace.keep_up(edit self, world: World) {
+  spec id_was = old @subject.id
+  claim @is_up_to_date(world)
+  claim @subject.id == id_was or @subject.mother_id == id_was
+  claim if any one in world.butterflies { one.id == id_was } { @subject.id == id_was }
+  claim @has_died
+    == (old @has_died
+      or every one in world.butterflies { one.id != id_was and one.mother_id != id_was })
+  claim if @has_died { identical(@subject, old @subject) }
+
   if @has_died { return }
   id = @subject.id
   next = world.butterflies.first_where(one => one.id == id or one.mother_id == id) else {
@@ -37,6 +57,8 @@ pub fn Trace.keep_up(edit self, world: World) {
 
 // The relay starts as the oldest ancestor leaves the grove. Her own journey there came before it.
 pub fn Trace.first_hop(self, leg: Int) -> Int {
+  claim result == 0 or (leg == 0 and result == @subject.lineage.ancestors.first()?.roost)
+
   if leg == 0 and @legs.size > 1 { @legs[0].roost else 0 } else { 0 }
 }
 

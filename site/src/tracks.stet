@@ -21,8 +21,21 @@ pub type Tracks { pub readonly batches: List<Batch> = [] }
 
 pub fn Tracks.new() -> Tracks { Tracks {} }
 
+spec fn Dash.shows_latest_hop(self, one: Butterfly) -> Bool {
+  route = one.lineage.route
+  route.size >= 2
+    and identical((@from, @to), (route[route.size - 2].place(), route[route.size - 1].place()))
+    and identical(@color, inks.color_of(one.lineage.generation))
+}
+
 // Call this once after each tick.
 pub fn Tracks.record(edit self, world: World) {
+  claim not @batches.is_empty() and every one in world.butterflies {
+    if one.is_flying() {
+      any dash in @batches[@batches.size - 1].dashes { dash.shows_latest_hop(one) }
+    }
+  }
+
   today = world.day()
   if @batches.last()?.first_day != today - today % days_per_batch { @start_batch(today) }
   edit newest = @batches[@batches.size - 1]
@@ -41,6 +54,8 @@ fn Tracks.start_batch(edit self, today: Int) {
 }
 
 fn latest_hop(one: Butterfly, tick: Int) -> Dash {
+  claim result.shows_latest_hop(one)
+
   route = one.lineage.route
   Dash {
     from: route[route.size - 2].place(),

@@ -13,6 +13,7 @@ import ./wings { Figure }
 const moonlit_land = rgb(0.022, 0.045, 0.13)
 const night_sea = rgb(0.006, 0.012, 0.04)
 const twilight = rgb(0.24, 0.24, 0.36)
+const dimming: F32 = 0.16
 
 // Night tints the map blue, and lifts its blacks so that the other butterflies don't compete with
 // the relay. The inset is left in twilight, so that another sleeper can be picked.
@@ -31,8 +32,39 @@ pub fn draw_night(edit pass: g.RenderPass, terrain: Terrain, sheet: Sheet) {
 // a `ring` it's a circle of that radius.
 pub data Beam { from: Vec2, to: Vec2, color: Rgb, width: F32, ring: F32 = 0 }
 
+// It's that hop of leg `k`, in her generation's light. Only the eldest's journey south is dimmed.
+spec fn Beam.shows_hop(self, trace: Trace, k: Int, hop: Int) -> Bool {
+  require 0 <= k < trace.legs.size and 1 <= hop < trace.legs[k].route.size
+
+  (route, light) = (trace.legs[k].route, inks.light_of(trace.legs[k].generation))
+  identical((@from, @to), (route[hop - 1].place(), route[hop].place()))
+    and identical(@color, if hop <= trace.first_hop(k) { light * dimming } else { light })
+}
+
+spec fn Beam.marks_the_start(self, trace: Trace, k: Int) -> Bool {
+  require 0 <= k < trace.legs.size
+
+  leg = trace.legs[k]
+  start = leg.route[trace.first_hop(k)].place()
+  identical((@from, @to, @color), (start, start, inks.light_of(leg.generation)))
+}
+
 // One beam for each hop that was flown, and a dot for each egg.
 pub fn beams(trace: Trace) -> List<Beam> {
+  claim every k, leg in trace.legs {
+    every hop in 1..leg.route.size {
+      any beam in result { beam.shows_hop(trace, k, hop) }
+    }
+  }
+
+  // Nothing is lit that wasn't flown.
+  claim every beam in result {
+    any k, leg in trace.legs {
+      beam.marks_the_start(trace, k)
+        or any hop in 1..leg.route.size { beam.shows_hop(trace, k, hop) }
+    }
+  }
+
   var found = List<Beam>()
   runner = trace.runner()
   for k, leg in trace.legs {
@@ -41,7 +73,7 @@ pub fn beams(trace: Trace) -> List<Beam> {
       (from, to) = (leg.route[hop - 1].place(), leg.route[hop].place())
       found.push(
         if hop <= trace.first_hop(k) {
-          Beam { from, to, color: color * 0.16, width: 0.8 }
+          Beam { from, to, color: color * dimming, width: 0.8 }
         } else {
           Beam { from, to, color, width: 2.2 + flare(runner, k, hop) * 2.6 }
         }

@@ -39,6 +39,11 @@ pub type Lineage {
   // Each of them began where the one before her left off.
   claim every k in 1..@ancestors.size { @ancestors[k].route[0] == @ancestors[k - 1].end() }
   claim if @ancestors.last() is some(mother) { @route[0] == mother.end() }
+  // A roost is a place on the route.
+  claim if @roost is some(place) { place < @route.size }
+  claim every leg in @ancestors {
+    if leg.roost is some(place) { place < leg.route.size }
+  }
   // The past is never rewritten.
   claim every method { keeps_the_past(old self, self) }
 
@@ -111,7 +116,8 @@ pub fn Lineage.daughter(self, day: Int) -> Lineage {
 // What the page shows when she's touched: her ancestors' legs, and then her own so far.
 pub fn Lineage.relay(self, today: Int) -> List<Leg> {
   claim result.size == @ancestors.size + 1 and result[@ancestors.size].route == @route
-  claim every k, leg in @ancestors { result[k].route == leg.route }
+  claim every k, leg in @ancestors { result[k] == leg.value }
+  claim result[@ancestors.size].roost == @roost
   claim every k, leg in result { leg.generation == @generation - @ancestors.size + k }
   claim every k in 1..result.size { result[k].route[0] == result[k - 1].end() }
 

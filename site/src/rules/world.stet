@@ -29,6 +29,8 @@ pub type World {
     every earlier in 0..later { @butterflies[earlier].id < @butterflies[later].id }
   }
   claim every one in @butterflies { one.id < @next_id }
+  // A daughter comes after her mother.
+  claim every one in @butterflies { if one.mother_id is some(mother_id) { mother_id < one.id } }
   claim every method { @next_id >= old @next_id }
   // Only the passing of time changes a butterfly.
   claim every pub method except [step, run_until] {
