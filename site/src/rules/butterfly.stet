@@ -162,13 +162,13 @@ pub spec fn Butterfly.felt_one_day(self, before: Butterfly, meadow: Meadow) -> B
 }
 
 // An adult chooses again each day, by her own memory. One of the young may not have chosen yet.
-pub spec fn Butterfly.chose_by_her_memory(self, before: Butterfly) -> Bool {
+pub spec fn Butterfly.chose_by_her_memory(self, before: Butterfly, day: Int) -> Bool {
   choice = @choice else return before.choice is none
   choice.plan == instinct.choose(@memory, before.plan())
     and if choice.plan == before.plan() {
       @choice == before.choice
     } else {
-      choice.because == @memory and choice.was_saving == (before.plan() == Plan.save)
+      choice.because == @memory and choice.day == day and choice.was_saving == (before.plan() == Plan.save)
     }
 }
 

@@ -45,7 +45,7 @@ pub fn stage(one: Butterfly) -> Stage {
 pub fn pass_day(edit one: Butterfly, edit meadow: Meadow, day: Int, danger: F64, edit rng: Rng) {
   claim one.is_still(old one) and one.lineage == old one.lineage
   claim one.memory == (old one.memory).after(old meadow.patches[one.position().cell()].reading())
-  claim one.chose_by_her_memory(old one)
+  claim one.chose_by_her_memory(old one, day)
   claim meadow.is_left_from(old meadow)
 
   one.feel(meadow)

@@ -25,3 +25,14 @@ test "a stroke plants the land under it, and nothing else" {
     }
   }
 }
+
+test "sowing the whole map puts milkweed inland, and on no patch whose middle is drawn as water" {
+  var meadow = Meadow(190)
+  middle = vec2(2400, 1900)
+  meadow.paint(Stroke { brush: :milkweed, from: middle, to: middle, radius: 9000, pressure: 1 })
+  for cell, ground in meadow.patches {
+    to_the_shore = continent.inland(map.center_of(cell))
+    if to_the_shore <= 0 { expect ground.roots == 0 and not ground.has_milkweed() }
+    if to_the_shore > 60 { expect ground.roots == patch.full }
+  }
+}

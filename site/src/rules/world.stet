@@ -30,7 +30,9 @@ pub type World {
   }
   claim every one in @butterflies { one.id < @next_id }
   // A daughter comes after her mother.
-  claim every one in @butterflies { if one.mother_id is some(mother_id) { mother_id < one.id } }
+  claim every one in @butterflies {
+    if one.mother_id is some(mother_id) { mother_id < one.id }
+  }
   claim every method { @next_id >= old @next_id }
   // Only the passing of time changes a butterfly.
   claim every pub method except [step, run_until] {
@@ -68,7 +70,7 @@ spec fn World.has_carried_on(self, before: Butterfly, one: Butterfly) -> Bool {
   one.is_still(before)
     and one.hopped_or_stayed(before)
     and if @is_dawn() {
-      one.felt_one_day(before, @meadow) and one.chose_by_her_memory(before)
+      one.felt_one_day(before, @meadow) and one.chose_by_her_memory(before, @day())
     } else {
       one.thinks_as(before)
     }
@@ -136,7 +138,7 @@ fn World.live_through_the_day(edit self) {
     one.is_still(before)
       and one.lineage == before.lineage
       and one.felt_one_day(before, @meadow)
-      and one.chose_by_her_memory(before)
+      and one.chose_by_her_memory(before, @day())
   }
 
   day = @day()

@@ -1,5 +1,6 @@
 import shading { Vec2, vec2 }
 import ./calendar { day_of }
+import ./climate
 import ./instinct { Plan }
 import ./lineage { Leg }
 import ./patch { Brush }
@@ -187,6 +188,21 @@ test "each day, every butterfly remembers the light and warmth of the place wher
   }
 
   expect checked > 200
+}
+
+// The proofs stop at what a patch says, so this checks that it tells the truth.
+test "each patch has that day's light and warmth for its own place, year after year" {
+  set_time_limit(2m)
+  var world = World(1)
+  for day in 80..5 * year by 97 {
+    world.run_until(day)
+    for cell, ground in world.meadow.patches {
+      at = map.center_of(cell)
+      expect (F32(ground.daylight) / 3600).is_near(climate.daylight(at.y, F32(day)), 0.001)
+      degrees = climate.warmth(at, continent.altitude(at), F32(day))
+      expect (F32(ground.warmth) / 10).is_near(degrees, 0.101)
+    }
+  }
 }
 
 test "milkweed makes more butterflies, and flowers on the way south make them fatter" {
