@@ -271,6 +271,31 @@ test "touching a winter arrival lights each ancestor's own route in her ink, and
   expect brightness(color_of(tab, vec2(700, 3300))) > 200
 }
 
+test "a second year's relay is lit and numbered in the inks of its own generations" {
+  set_time_limit(20m)
+  tab = open_paused()
+  visit = hurry_to(tab, "November year 2")
+  arrival = long_traveler(visit)
+  touch(tab, grove.perch_of(arrival.id))
+  wait(400ms)
+
+  legs = arrival.lineage.relay(visit.world.day())
+  generations = legs.map(leg => leg.generation)
+  expect generations == [5, 6, 7, 8, 9]
+  expect tab.texts(css(".story .blot")) == ["5", "6", "7", "8", "9"]
+  for k, leg in legs {
+    others = (legs[..k] + legs[k + 1..]).flat_map(other => other.route)
+    since_the_grove = leg.route[(if k == 0 { leg.roost else 0 } else { 0 })..]
+    apart = since_the_grove[20..].filter(point => distance_to_route(point.place(), others) > 90)
+    place = apart[apart.size / 2].place()
+    expect is_lit(tab, place) and nearest_hue(color_of(tab, place), generations) == leg.generation
+
+    ink = inks.ink_of(leg.generation)
+    expect tab.attribute(css(".story li:nth-child({k + 1}) .blot"), "style") is some(style)
+      and style.replace(",", "").contains("{ink.r} {ink.g} {ink.b}")
+  }
+}
+
 test "the panel has the date, and each living generation with its ink" {
   set_time_limit(5m)
   (tab, world) = (open_tab("/"), Session().world)

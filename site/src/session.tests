@@ -1,5 +1,6 @@
-import shading { vec2 }
+import shading { Rgb, vec2 }
 import ./draw/grove
+import ./inks
 
 const bare_ground = vec2(2400, 3380)
 
@@ -38,4 +39,26 @@ test "winter hurries by, unless a relay is being watched" {
   visit.advance(2.0, 1.0)
   watched.advance(2.0, 1.0)
   expect (visit.world.day() - day, watched.world.day() - day) == (24, 6)
+}
+
+test "for a year, each tick leaves one dash for each hop that was flown, and no other" {
+  set_time_limit(2m)
+  var visit = Session(), generations = Set<Int>()
+  while visit.world.day() < opening_day + 365 {
+    before = Map.of(visit.world.butterflies, one => (one.id, one.position()))
+    visit.step()
+    var hops = List<(Vec2, Vec2, Rgb)>()
+    for one in visit.world.butterflies {
+      was_at = before.get(one.id) else continue
+      if was_at == one.position() { continue }
+      hops.push((was_at.place(), one.position().place(), inks.color_of(one.lineage.generation)))
+      _ = generations.add(one.lineage.generation)
+    }
+
+    newest = visit.tracks.batches.last() else panic("no ink")
+    fresh = newest.dashes.filter(dash => dash.time == visit.world.time())
+    expect fresh.map(dash => (dash.from, dash.to, dash.color)) == hops
+  }
+
+  expect [5, 6, 7, 8, 9].all(generation => generations.has(generation))
 }

@@ -1,3 +1,5 @@
+import ./rules/continent
+import ./rules/map { Point }
 import ./rules/world { World }
 
 test "the cues are told in hours, degrees and days, with their weights" {
@@ -22,4 +24,32 @@ test "at every season, the weights that are shown explain the choice that was ma
   }
 
   expect kinds.size == 3
+}
+
+fn length_of(route: [Point]) -> Int {
+  hops = List.filled_by(route.size - 1, k => (route[k + 1].place() - route[k].place()).length())
+  hops.sum().to_int_clamped()
+}
+
+test "a second year's story has each ancestor's own number, distance and starting place" {
+  set_time_limit(2m)
+  var world = World(1)
+  world.run_until(365 + 305)
+  arrival = world.butterflies.first_where(one => {
+    one.is_wintering() and one.lineage.generation == 9 and one.lineage.ancestors.size == 4
+  }) else panic("no arrival")
+
+  story = Story.of(Trace(arrival, world.day()))
+  routes = arrival.lineage.ancestors.map(leg => leg.route) + [arrival.lineage.route]
+
+  expect story.generation == 9
+  expect story.chapters.map(told => told.generation) == [5, 6, 7, 8, 9]
+  expect story.kilometers == routes.sum(route => length_of(route))
+  laid = date_text(arrival.lineage.ancestors[1].first_day)
+  expect story.chapters[0].journey
+    == "{length_of(routes[0]).with_commas()} km, south and back; laid {laid}"
+
+  // The eldest's number is pinned in the grove, and the others' where they were laid.
+  expect (story.chapters[0].start - continent.grove).length() < continent.grove_radius
+  expect story.chapters[1..].map(told => told.start) == routes[1..].map(route => route[0].place())
 }
