@@ -168,7 +168,9 @@ pub spec fn Butterfly.chose_by_her_memory(self, before: Butterfly, day: Int) -> 
     and if choice.plan == before.plan() {
       @choice == before.choice
     } else {
-      choice.because == @memory and choice.day == day and choice.was_saving == (before.plan() == Plan.save)
+      choice.because == @memory
+        and choice.day == day
+        and choice.was_saving == (before.plan() == Plan.save)
     }
 }
 
