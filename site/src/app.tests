@@ -341,6 +341,18 @@ test "time runs at three days a second, can be hurried or stopped, and outlasts 
   expect country.g > country.b + 25
 }
 
+test "the page goes on when its GPU was lost and came back while the tab was hidden" {
+  set_time_limit(20m)
+  tab = open_paused(700, 400)
+  tab.hide()
+  tab.lose_gpu(1s)
+  wait(5s)
+  tab.show()
+  tab.click("Play")
+  wait(1s)
+  expect tab.texts(css(".date")) == ["30 September year 1"]
+}
+
 test "the button traces one arrival after another, and the card tells her story" {
   set_time_limit(20m)
   tab = open_paused(900, 800)
