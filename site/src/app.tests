@@ -353,6 +353,41 @@ test "the page goes on when its GPU was lost and came back while the tab was hid
   expect tab.texts(css(".date")) == ["30 September year 1"]
 }
 
+type Event = hide | show | lose_gpu | regain_gpu
+
+// Every order of leaving and coming back, and of the GPU doing the same.
+const absences: List<List<Event>> = [
+  [:hide, :show, :lose_gpu, :regain_gpu],
+  [:hide, :lose_gpu, :show, :regain_gpu],
+  [:hide, :lose_gpu, :regain_gpu, :show],
+  [:lose_gpu, :hide, :show, :regain_gpu],
+  [:lose_gpu, :hide, :regain_gpu, :show],
+  [:lose_gpu, :regain_gpu, :hide, :show],
+]
+
+test "however a hidden tab and a lost GPU overlap, the garden is drawn again as it was" {
+  set_time_limit(20m)
+  (tab, plot) = (open_paused(700, 400), vec2(2400, 3350))
+  bare = color_around(tab, plot)
+  touch(tab, plot)
+  garden = color_around(tab, plot)
+  expect garden != bare
+  for events in absences {
+    for event in events {
+      match event {
+        :hide => tab.hide()
+        :show => tab.show()
+        :lose_gpu => tab.lose_gpu(3s)
+        :regain_gpu => wait(6s)
+      }
+
+      wait(400ms)
+    }
+
+    expect color_around(tab, plot) == garden
+  }
+}
+
 test "the button traces one arrival after another, and the card tells her story" {
   set_time_limit(20m)
   tab = open_paused(900, 800)
