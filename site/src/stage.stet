@@ -16,6 +16,7 @@ const fast_speed = 3.0
 
 var canvas: HTMLCanvasElement? = none
 var orders: List<Order> = []
+var gpus_lost = 0
 pub var has_gpu: Bool? = none
 pub var hovering: Vec2? = none
 pub var is_over_a_butterfly = false
@@ -64,6 +65,7 @@ task find_gpu {
     if @has_gpu == true {
       await gpu.lost()
       @has_gpu = none
+      @gpus_lost += 1
     }
 
     await sleep(2s)
@@ -74,17 +76,16 @@ task find_gpu {
 task play {
   var visit = Session()
   publish(visit)
-  var picture: Scene? = none
+  var picture: Scene? = none, losses_seen = 0
   var last_frame = await Window.next_frame()
   loop {
     now = await Window.next_frame()
     seconds = min((now - last_frame) / 1000.0, longest_frame)
     last_frame = now
-    if @has_gpu != true {
-      picture = none
-      continue
-    }
 
+    // A picture goes with its GPU, which may have been lost and found since the last frame.
+    if losses_seen != @gpus_lost { (picture, losses_seen) = (none, @gpus_lost) }
+    if @has_gpu != true { continue }
     target = @canvas else continue
     fit_to(target)
     move_on(edit visit, seconds)
