@@ -222,6 +222,18 @@ test "milkweed makes more butterflies, and flowers on the way south make them fa
   expect fed.sum(one => one.body.fat) / fed.size > lean.sum(one => one.body.fat) / lean.size + 100
 }
 
+test "a garden that's sown north of the desert as the page opens is in leaf the next spring" {
+  set_time_limit(2m)
+  var wild = World(1)
+  wild.run_until(day_of(:september, 27))
+  var sown = copy wild
+  sweep(edit sown, :milkweed, vec2(1200, 2300), vec2(2600, 2300), 260)
+  wild.run_until(year + day_of(:april, 10))
+  sown.run_until(year + day_of(:april, 10))
+  expect sown.meadow.patches.count(ground => ground.has_milkweed())
+    > wild.meadow.patches.count(ground => ground.has_milkweed())
+}
+
 test "without milkweed the line ends, and new founders come the next spring" {
   set_time_limit(2m)
   var world = World(1)
