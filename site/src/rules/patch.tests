@@ -1,3 +1,7 @@
+import shading
+import ./climate
+import ./map { Southing }
+
 fn pass_days(edit patch: Patch, from: Int, to: Int, degrees: Int) {
   for day in from..to { patch.pass_day(day, 12 * 3600, degrees * 10) }
 }
@@ -39,6 +43,27 @@ test "milkweed that's sown on frozen ground waits for spring" {
   expect not patch.has_milkweed()
   pass_days(edit patch, 100, 110, 18)
   expect patch.has_milkweed()
+}
+
+type Date = Int where 0 <= it < 365
+
+test "whenever and wherever it's sown, a patch never has fewer leaves than if it were left alone" (
+  sowings: List<(Date, Amount)>,
+  y: Southing,
+  wild_roots: Amount,
+) {
+  var wild = Patch.land(wild_roots, 0), sown = Patch.land(wild_roots, 0)
+  for day in 0..2 * 365 {
+    warmth =
+      (climate.warmth(shading.vec2(2000, F32(y)), 0, F32(day)) * 10).to_int_clamped(-900, 900)
+    wild.pass_day(day, 12 * 3600, warmth)
+    sown.pass_day(day, 12 * 3600, warmth)
+    for (date, amount) in sowings {
+      if date == day { sown.paint(:milkweed, amount) }
+    }
+
+    expect sown.leaves >= wild.leaves
+  }
 }
 
 test "a garden and a mown field both go wild again" {
