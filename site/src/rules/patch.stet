@@ -9,8 +9,7 @@ pub type Amount = Int where 0 <= it <= full
 pub const strongest_spell = 120
 pub type Spell = Int where -strongest_spell <= it <= strongest_spell
 
-// Milkweed comes up from its roots once each year.
-pub type Shoots = dormant | growing | withered
+pub type Shoots = dormant | growing
 
 pub const milkweed_lifetime = 155
 const sprouting_warmth = 110
@@ -30,6 +29,7 @@ pub type Patch {
   pub readonly leaves: Amount = 0,
   pub readonly nectar: Amount = 0,
   pub readonly shoots: Shoots = :dormant,
+  has_come_up_this_year: Bool = false,
   pub readonly age: PlantAge = 0,
   pub readonly daylight: Seconds = 0,
   pub readonly warmth: Warmth = 0,
@@ -94,17 +94,21 @@ fn Patch.go_wild(edit self) {
   @nectar = min(@nectar, @flowers)
 }
 
+// Milkweed comes up from its roots once each year, whether or not what was sown is still standing.
 fn Patch.grow_milkweed(edit self, day_of_year: Int) {
+  if day_of_year < first_sprouting { @has_come_up_this_year = false }
   is_spring = first_sprouting <= day_of_year <= last_sprouting
-  match @shoots {
-    :dormant => if is_spring and @warmth >= sprouting_warmth { (@shoots, @age) = (:growing, 0) }
-    :withered => if day_of_year < first_sprouting { @shoots = :dormant }
-    :growing if @warmth <= killing_frost or @age >= milkweed_lifetime =>
-      (@shoots, @leaves) = (:withered, 0)
-    :growing => {
-      @age += 1
-      @leaves = min(@leaves + @roots.ceil_div(24), @roots)
-    }
+  if is_spring and @warmth >= sprouting_warmth and not @has_come_up_this_year {
+    (@shoots, @age, @has_come_up_this_year) = (:growing, 0, true)
+    return
+  }
+
+  if @shoots == :dormant { return }
+  if @warmth <= killing_frost or @age >= milkweed_lifetime {
+    (@shoots, @leaves) = (:dormant, 0)
+  } else {
+    @age += 1
+    @leaves = min(@leaves + @roots.ceil_div(24), @roots)
   }
 }
 

@@ -15,7 +15,7 @@ test "milkweed sprouts in a warm spring, ages, withers, and comes back the next 
   expect patch.reading().plant_age == 30 and patch.leaves == 480
 
   pass_days(edit patch, 131, 365, 18)
-  expect patch.shoots == :withered and not patch.has_milkweed()
+  expect patch.shoots == :dormant and not patch.has_milkweed()
 
   pass_days(edit patch, 365, 365 + 60, 18)
   expect patch.reading().plant_age == 9
