@@ -1,4 +1,5 @@
 import ./calendar
+import ./continent
 import ./meadow { Stroke }
 import ./patch { Brush }
 
@@ -23,6 +24,15 @@ test "an egg is laid on milkweed, and not on flowers, mown ground or the sea" {
   mother.fly_to(Point { x: 3100, y: 2610 })
   dab(edit meadow, :milkweed, mother.position())
   expect mother.lay_egg(3, meadow, 150) is none
+}
+
+test "no egg is laid in the sea, at the corner of a patch that has milkweed" {
+  (meadow, offshore) = (Meadow(190), Point { x: 3719, y: 316 })
+  expect meadow.at(offshore).has_milkweed() and continent.inland(offshore.place()) < 0
+  var mother = Butterfly.founder(1, prairie, Meadow(150), 150)
+  mother.decide(150)
+  mother.fly_to(offshore)
+  expect mother.plan() == Plan.breed and mother.lay_egg(2, meadow, 190) is none
 }
 
 test "two neighbors choose differently on the same day, when only one felt a cold spell" {
