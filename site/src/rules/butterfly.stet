@@ -1,6 +1,7 @@
 // One butterfly, from her egg onward. Other modules can't write her lineage, memory or choice. They
 // could still put another butterfly in her place, so whatever edits one claims what became of her,
 // in the words at the end of this file.
+import ./continent
 import ./instinct { Memory, Plan, Reading }
 import ./lineage { Lineage }
 import ./map { Point }
@@ -89,11 +90,12 @@ pub fn Butterfly.decide(edit self, day: Int) {
   }
 }
 
-// What's true of every new egg: it's on milkweed, under a breeding mother, and of the next
-// generation. It inherits her ancestors and her route, but neither her memory nor her choice.
+// What's true of every new egg: it's on milkweed and dry land, under a breeding mother, and of the
+// next generation. It inherits her ancestors and her route, but neither her memory nor her choice.
 pub spec fn was_just_laid(egg: Butterfly, mother: Butterfly, meadow: Meadow) -> Bool {
   ground = meadow.patches[egg.position().cell()]
   ground.has_milkweed()
+    and continent.is_ashore(egg.position())
     and mother.plan() == Plan.breed
     and egg.mother_id == mother.id
     and egg.position() == mother.position()

@@ -1,6 +1,7 @@
 // The shape of the invented continent. The meadow samples these functions once for each cell, and
 // the map's shader once for each pixel, so the land that's drawn is the land that can be planted.
 import shading { Vec2, exp, noise, saturate, smoothstep, vec2 }
+import ./map { Point }
 
 // The stand of firs, high in the south, where the butterflies pass the winter.
 pub const grove = vec2(2090, 3270)
@@ -64,6 +65,9 @@ pub fn inland(at: Vec2) -> F32 {
   )
   max(min(depth_in_outline(place), lakes), islands) + roughness(at / 85) * 60
 }
+
+// A patch of land may have water in its corners, so this asks about the very place.
+pub fn is_ashore(point: Point) -> Bool { inland(point.place()) > 0 }
 
 fn hump(distance: F32, width: F32) -> F32 { exp(-(distance / width).powi(2)) }
 

@@ -84,6 +84,7 @@ fn watch_one_tick(edit world: World, edit notes: Notes) {
 
     ground = world.meadow.at(one.position())
     expect one.id >= newest and ground.is_land and ground.leaves >= 50
+    expect continent.inland(one.position().place()) > 0
     mother = world.butterflies.first_where(other => other.id == one.mother_id)
       else panic("an egg with no mother")
     expect mother.position() == one.position() and mother.plan() == Plan.breed
