@@ -10,6 +10,7 @@ import ./rules/calendar { date_text, year_of }
 import ./rules/continent
 import ./rules/instinct { Plan }
 import ./rules/life { Stage }
+import ./rules/lineage { Leg }
 import ./rules/map { Point }
 import ./session { Session }
 
@@ -29,7 +30,10 @@ test "the map has sea, lakes, green country, desert and snowy peaks where the ru
     else panic("no lake is clear")
   (sea, lake) = (color_of(tab, vec2(700, 3300)), color_of(tab, open_lake))
   expect sea.b > sea.r and lake.b > lake.r + 15
-  (country, desert) = (color_of(tab, vec2(2420, 3360)), color_of(tab, vec2(1400, 2620)))
+  across_the_desert = List.filled_by(20, k => vec2(1400 + F32(k) * 8, 2620))
+  open_sand =
+    across_the_desert.first_where(at => is_clear(visit, at)) else panic("no sand is clear")
+  (country, desert) = (color_of(tab, vec2(2420, 3360)), color_of(tab, open_sand))
   expect country.g > country.r and country.g > country.b + 25
   expect desert.r > desert.g > desert.b + 15
   expect color_of(tab, vec2(880, 620)).b > 200
@@ -206,10 +210,24 @@ fn is_lit(tab: BrowserTab, place: Vec2) -> Bool {
   becomes_true(400ms, () => brightness(color_of(tab, place)) > 190)
 }
 
-// A sleeper with a full relay, who isn't hidden behind another.
+// The places on one leg that no other leg runs beside. The eldest's journey south is dim, and the
+// traced butterfly sits on the last place of all, so those are left out.
+fn lone_stretch(legs: [Leg], k: Int) -> List<Vec2> {
+  others = (legs[..k] + legs[k + 1..]).flat_map(other => other.route)
+  lit = legs[k].route[(if k == 0 { legs[k].roost else 0 } else { 0 })..]
+  lit[min(20, lit.size)..]
+    .filter(point => point != legs[legs.size - 1].end())
+    .map(point => point.place())
+    .filter(place => distance_to_route(place, others) > 90)
+}
+
+// A sleeper with a relay of five legs that can be told apart.
 fn long_traveler(visit: Session) -> Butterfly {
   sleepers = visit.world.butterflies.filter(one => one.is_perched() and one.body.ticks_at_rest > 20)
-  sleepers.min_by(one => one.lineage.route[0].y) else panic("nobody has arrived")
+  sleepers.sorted_by(one => one.lineage.route[0].y).first_where(one => {
+    legs = one.lineage.relay(visit.world.day())
+    legs.size == 5 and [0, 1, 2, 3, 4].all(k => not lone_stretch(legs, k).is_empty())
+  }) else panic("nobody has arrived")
 }
 
 fn length_of(route: [Point]) -> Int {
@@ -229,12 +247,10 @@ test "touching a winter arrival lights each ancestor's own route in her ink, and
   wait(400ms)
 
   routes = arrival.lineage.ancestors.map(leg => leg.route) + [arrival.lineage.route]
-  expect routes.size >= 4
-  for k, route in routes {
-    others = (routes[..k] + routes[k + 1..]).flat_map(other => other)
-    apart = route[20..].filter(point => distance_to_route(point.place(), others) > 90)
-    expect apart.all(point => point.x % 3 != 0 or is_lit(tab, point.place()))
-    color = color_of(tab, apart[apart.size / 2].place())
+  for k in 0..routes.size {
+    apart = lone_stretch(arrival.lineage.relay(visit.world.day()), k)
+    expect apart.all(place => Point.nearest(place).x % 3 != 0 or is_lit(tab, place))
+    color = color_of(tab, apart[apart.size / 2])
     expect nearest_hue(color, [1, 2, 3, 4, 5]) == k + 1
   }
 
@@ -266,7 +282,9 @@ test "touching a winter arrival lights each ancestor's own route in her ink, and
   expect tab.texts(css(".milestone")).last() == "{arrival.lineage.generation}"
 
   // A touch on nothing puts it out.
-  touch(tab, vec2(3300, 2500))
+  open_sea = vec2(4650, 1400)
+  expect is_clear(visit, open_sea)
+  touch(tab, open_sea)
   wait(400ms)
   expect brightness(color_of(tab, vec2(700, 3300))) > 200
 }
@@ -284,10 +302,8 @@ test "a second year's relay is lit and numbered in the inks of its own generatio
   expect generations == [5, 6, 7, 8, 9]
   expect tab.texts(css(".story .blot")) == ["5", "6", "7", "8", "9"]
   for k, leg in legs {
-    others = (legs[..k] + legs[k + 1..]).flat_map(other => other.route)
-    since_the_grove = leg.route[(if k == 0 { leg.roost else 0 } else { 0 })..]
-    apart = since_the_grove[20..].filter(point => distance_to_route(point.place(), others) > 90)
-    place = apart[apart.size / 2].place()
+    apart = lone_stretch(legs, k)
+    place = apart[apart.size / 2]
     expect is_lit(tab, place) and nearest_hue(color_of(tab, place), generations) == leg.generation
 
     ink = inks.ink_of(leg.generation)

@@ -110,7 +110,8 @@ pub spec fn was_just_laid(egg: Butterfly, mother: Butterfly, meadow: Meadow) -> 
 // Apart from the founders, this is the only way that a butterfly comes to be.
 pub fn Butterfly.lay_egg(self, id: Int, meadow: Meadow, day: Int) -> Butterfly? {
   spec here = meadow.patches[@position().cell()]
-  claim (result is not none) == (@plan() == Plan.breed and here.has_milkweed())
+  claim (result is not none)
+    == (@plan() == Plan.breed and here.has_milkweed() and continent.is_ashore(@position()))
   claim if result is some(egg) { egg.id == id and was_just_laid(egg, self, meadow) }
 
   // No caterpillar is started on water or with nothing to eat, and no saver spends her fat on one.
@@ -118,6 +119,7 @@ pub fn Butterfly.lay_egg(self, id: Int, meadow: Meadow, day: Int) -> Butterfly? 
 
   patch = meadow.at(@position())
   if @plan() != Plan.breed or not patch.has_milkweed() { return none }
+  if not continent.is_ashore(@position()) { return none }
   Butterfly {
     id,
     mother_id: @id,
