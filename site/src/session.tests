@@ -1,4 +1,4 @@
-import shading { Rgb, vec2 }
+import shading { Rgb, direction, vec2 }
 import ./draw/grove
 import ./inks
 
@@ -28,6 +28,17 @@ test "a flier can be touched where she's drawn" {
     tap(edit visit, figure.at)
     expect visit.trace?.subject.id == figure.id
   }
+}
+
+test "a touch on the wing of the sleeper in front traces her, and not one who's behind her" {
+  var visit = Session()
+  while visit.latest.phase() != :winter { visit.advance(0.25, 1.0) }
+  in_front = visit.figures(1).last() else panic("nobody is left")
+  tap(
+    edit visit,
+    in_front.at + direction(in_front.heading + each(F32(-0.8), 0.8)) * (in_front.size * 0.35),
+  )
+  expect visit.trace?.subject.id == in_front.id
 }
 
 test "winter hurries by, unless a relay is being watched" {
