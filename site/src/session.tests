@@ -1,5 +1,6 @@
-import shading { Rgb, direction, vec2 }
+import shading { Rgb, direction, random, vec2 }
 import ./draw/grove
+import ./draw/pen { Sheet }
 import ./inks
 
 const bare_ground = vec2(2400, 3380)
@@ -39,6 +40,26 @@ test "a touch on the wing of the sleeper in front traces her, and not one who's 
     in_front.at + direction(in_front.heading + each(F32(-0.8), 0.8)) * (in_front.size * 0.35),
   )
   expect visit.trace?.subject.id == in_front.id
+}
+
+test "wherever a figure's paint is solid, a touch finds her or someone who's drawn over her" {
+  set_time_limit(2m)
+  (day, zoom) = each((opening_day, F32(1)), (340, F32(6)), (365 + 200, F32(2)))
+  var visit = Session(), tried = 0
+  while visit.world.day() < day { visit.advance(0.07, 1.0) }
+  shown = visit.figures(zoom)
+  sheet = Sheet { time: 0, seconds: F32(visit.seconds), pixel: 1, point: 1, zoom, dusk: 0 }
+  for k, figure in shown {
+    uv = vec2(random(k), random(k + shown.size)) * 0.6 + 0.2
+    if figure.color_at(uv, sheet).a < 0.99 { continue }
+    quad = figure.quad()
+    at = quad.center + quad.across * (uv.x * 2 - 1) + quad.down * (uv.y * 2 - 1)
+    found = visit.under(Touch { at, slack: 10, zoom })?.id
+    expect shown[k..].any(over => over.id == found and (over.at - at).length() < over.size * 1.2)
+    tried += 1
+  }
+
+  expect tried > 100
 }
 
 test "winter hurries by, unless a relay is being watched" {
