@@ -3,7 +3,9 @@ import test_tabs { BrowserTab, TestColor, becomes_true, css, open_tab, wait }
 import ./draw/grove
 import ./draw/plants
 import ./draw/wings
-import ./helpers { color_around, color_of, drag, is_clear, open_paused, touch, whole_map }
+import ./helpers {
+  color_around, color_of, drag, is_clear, is_in_plain_view, open_paused, touch, whole_map,
+}
 import ./inks
 import ./rules/butterfly { Butterfly }
 import ./rules/calendar { date_text, year_of }
@@ -221,12 +223,15 @@ fn lone_stretch(legs: [Leg], k: Int) -> List<Vec2> {
     .filter(place => distance_to_route(place, others) > 90)
 }
 
-// A sleeper with a relay of five legs that can be told apart.
+// A sleeper who isn't hidden behind another, with a relay of five legs that can be told apart.
 fn long_traveler(visit: Session) -> Butterfly {
   sleepers = visit.world.butterflies.filter(one => one.is_perched() and one.body.ticks_at_rest > 20)
+  shown = visit.figures(1)
   sleepers.sorted_by(one => one.lineage.route[0].y).first_where(one => {
     legs = one.lineage.relay(visit.world.day())
-    legs.size == 5 and [0, 1, 2, 3, 4].all(k => not lone_stretch(legs, k).is_empty())
+    legs.size == 5
+      and is_in_plain_view(grove.sleeper(one, 0), shown)
+      and [0, 1, 2, 3, 4].all(k => not lone_stretch(legs, k).is_empty())
   }) else panic("nobody has arrived")
 }
 

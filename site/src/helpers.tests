@@ -2,6 +2,7 @@
 import shading { Vec2, vec2 }
 import test_tabs { BrowserTab, TestColor, css, open_blank_tab, wait }
 import ./draw/camera { Camera }
+import ./draw/wings { Figure }
 import ./rules/continent { distance_to_line }
 import ./session { Session }
 
@@ -34,6 +35,12 @@ pub fn is_clear(visit: Session, place: Vec2) -> Bool {
     and visit.tracks.batches.all(batch => {
       batch.dashes.all(dash => distance_to_line(place, dash.from, dash.to) > 11)
     })
+}
+
+// Whether no figure that's drawn after this one reaches its middle.
+pub fn is_in_plain_view(figure: Figure, shown: [Figure]) -> Bool {
+  k = shown.find(figure) else panic("not shown")
+  shown[k + 1..].all(over => (over.at - figure.at).length() > over.size * 1.2)
 }
 
 fn point_to(tab: BrowserTab, place: Vec2) {

@@ -48,8 +48,9 @@ pub fn Session.new() -> Session {
 // The time that's on the screen, in days.
 pub fn Session.time(self) -> F32 { @world.time() + F32(@progress - 1.0) / F32(ticks_per_day) }
 
+// The traced butterfly is in front of the rest.
 pub fn Session.figures(self, zoom: F32) -> List<Figure> {
-  figures.all(@world, F32(@progress), zoom)
+  figures.all(@world, F32(@progress), zoom).sorted_by(figure => figure.id == @trace?.subject.id)
 }
 
 // `speed` is 0 while the world is paused. A relay plays on even then.
@@ -99,7 +100,7 @@ pub fn Session.obey(edit self, order: Order) {
 }
 
 pub fn Session.under(self, touch: Touch) -> read Butterfly? {
-  id = try figures.touched(@figures(touch.zoom), touch.at, touch.slack)
+  id = try figures.touched(@figures(touch.zoom), touch.at, touch.slack, F32(@seconds))
   @world.butterflies.first_where(one => one.id == id)
 }
 

@@ -1,6 +1,7 @@
 import shading { Rgb, direction, random, vec2 }
 import ./draw/grove
 import ./draw/pen { Sheet }
+import ./helpers { is_in_plain_view }
 import ./inks
 
 const bare_ground = vec2(2400, 3380)
@@ -24,10 +25,12 @@ test "a touch traces a butterfly, or puts the relay out, or paints, and only eve
 test "a flier can be touched where she's drawn" {
   var visit = Session()
   visit.advance(0.04, 1.0)
-  fliers = visit.figures(1).filter(figure => figure.stage == :adult)
+  shown = visit.figures(1)
+  fliers = shown.filter(figure => figure.stage == :adult and is_in_plain_view(figure, shown))
   for figure in fliers[..40] {
     tap(edit visit, figure.at)
-    expect visit.trace?.subject.id == figure.id
+    expect visit.trace?.subject.id == figure.id and visit.figures(1).last()?.id == figure.id
+    visit.obey(:let_go)
   }
 }
 

@@ -1,5 +1,4 @@
-// Every figure that's on the screen. Drawing and touching use the same list, so they can't
-// disagree.
+// Every figure that's on the screen, from back to front. Drawing and touching use the same list.
 import shading { Vec2 }
 import ../rules/world { World }
 import ./grove
@@ -16,11 +15,15 @@ pub fn all(world: World, progress: F32, zoom: F32) -> List<Figure> {
   figures
 }
 
-// The id of the butterfly at a place, give or take `slack`. Anywhere in the inset will do for the
-// nearest sleeper.
-pub fn touched(figures: [Figure], place: Vec2, slack: F32) -> Int? {
+// The id of the butterfly who's seen at a place. If there's none, the nearest will do, give or take
+// `slack`, and in the inset she can be much further off.
+pub fn touched(figures: [Figure], place: Vec2, slack: F32, seconds: F32) -> Int? {
+  if figures.last_where(figure => figure.covers(place, seconds)) is some(seen) { return seen.id }
   is_in_inset = (place - grove.inset).length() < grove.inset_radius
-  nearest = try figures.min_by(figure => (figure.at - place).length())
-  reach = if is_in_inset { grove.inset_radius / 2 } else { nearest.size + slack }
-  if (nearest.at - place).length() <= reach { nearest.id } else { none }
+  in_reach = figures.filter(figure => {
+    (figure.at - place).length()
+      <= if is_in_inset { grove.inset_radius / 2 } else { figure.size + slack }
+  })
+
+  in_reach.min_by(figure => (figure.at - place).length())?.id
 }

@@ -67,12 +67,24 @@ pub fn Figure.quad(self) -> Quad {
 }
 
 pub fn Figure.color_at(self, uv: Vec2, sheet: Sheet) -> Rgba {
-  (at, pixel) = ((uv * 2 - 1) * margin, sheet.pixel / @size)
+  @paint((uv * 2 - 1) * margin, sheet.seconds, sheet.pixel / @size)
+}
+
+// Whether she hides this place on the map, as her wings are just now.
+pub fn Figure.covers(self, place: Vec2, seconds: F32) -> Bool {
+  (offset, quad, reach) = (place - @at, @quad(), @size * margin)
+  if offset.length() >= reach { return false }
+  at = vec2(offset.dot(quad.across), offset.dot(quad.down)) / (reach * @size)
+  @paint(at, seconds, 0.01).a > 0.5
+}
+
+// `at` is measured from her middle, in her own size.
+fn Figure.paint(self, at: Vec2, seconds: F32, pixel: F32) -> Rgba {
   match @stage {
     :egg => outlined(ellipse(at, vec2(0.55, 0.7)), cream, pixel)
-    :caterpillar => caterpillar(at, sheet.seconds * 3 + @seed * 50, pixel)
+    :caterpillar => caterpillar(at, seconds * 3 + @seed * 50, pixel)
     :chrysalis => chrysalis(at, pixel)
-    :adult => adult(at, @spread(sheet.seconds), @rim, pixel)
+    :adult => adult(at, @spread(seconds), @rim, pixel)
   }
 }
 
