@@ -65,6 +65,15 @@ test "wherever a figure's paint is solid, a touch finds her or someone who's dra
   expect tried > 100
 }
 
+test "while they're still coming in, each request for another arrival finds a new one" {
+  var visit = Session(), seen = Set<Int>()
+  for _ in 0..30 {
+    visit.obey(:trace_an_arrival)
+    expect visit.trace is some(trace) and seen.add(trace.subject.id)
+    visit.advance(0.5, 1.0)
+  }
+}
+
 test "winter hurries by, unless a relay is being watched" {
   var visit = Session()
   while visit.latest.phase() != :winter { visit.advance(0.25, 1.0) }
