@@ -112,6 +112,11 @@ fn Session.answer(edit self, touch: Touch, dab: Stroke?) {
 
 // Each call takes the next, starting with the longest relays.
 fn Session.trace_an_arrival(edit self) {
+  spec traced = (old @trace)?.subject.id
+  claim if any one in @world.butterflies { one.is_wintering() and one.id != traced } {
+    @trace is some(trace) and trace.subject.is_wintering() and trace.subject.id != traced
+  }
+
   arrivals = @world.butterflies.filter(one => one.is_wintering())
   if arrivals.is_empty() { return }
   in_order = arrivals.sorted_by(one => (-one.lineage.ancestors.size, one.lineage.route[0].y))
