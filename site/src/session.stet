@@ -29,7 +29,7 @@ pub type Session {
   pub readonly winters: Map<Int, Int> = Map(),
   pub readonly trace: Trace? = none,
   pub readonly dusk: F32 = 0,
-  arrivals_traced: Int = 0,
+  latest_turn: Turn? = none,
   pub readonly progress: F64 = 0.0,
   pub readonly seconds: F64 = 0.0,
 }
@@ -110,16 +110,24 @@ fn Session.answer(edit self, touch: Touch, dab: Stroke?) {
   if not was_tracing and @trace is none and dab is some(stroke) { @world.paint(stroke) }
 }
 
-// Each call takes the next, starting with the longest relays.
+// The longest relays come first. A sleeper's turn doesn't change as others arrive.
+type Turn = (Int, Int, Int)
+
+fn turn_of(one: Butterfly) -> Turn {
+  (-one.lineage.ancestors.size, one.lineage.route[0].y, one.id)
+}
+
+// Each call takes the next in turn, and after the last comes the first again.
 fn Session.trace_an_arrival(edit self) {
   spec traced = (old @trace)?.subject.id
   claim if any one in @world.butterflies { one.is_wintering() and one.id != traced } {
     @trace is some(trace) and trace.subject.is_wintering() and trace.subject.id != traced
   }
 
-  arrivals = @world.butterflies.filter(one => one.is_wintering())
-  if arrivals.is_empty() { return }
-  in_order = arrivals.sorted_by(one => (-one.lineage.ancestors.size, one.lineage.route[0].y))
-  @trace = Trace(in_order[@arrivals_traced % in_order.size], @world.day())
-  @arrivals_traced += 1
+  others = @world.butterflies.filter(one => one.is_wintering() and one.id != @trace?.subject.id)
+  next = others.min_by(
+    one => (@latest_turn is some(latest) and turn_of(one) <= latest, turn_of(one))
+  ) else return
+  @trace = Trace(next, @world.day())
+  @latest_turn = turn_of(next)
 }
