@@ -341,6 +341,15 @@ test "the panel has the date, and each living generation with its ink" {
   expect tab.count(css(".year-chart polygon")) == living.last()
 }
 
+test "the grove isn't called empty on the day that its sleepers wake" {
+  set_time_limit(20m)
+  tab = open_paused(700, 400)
+  tab.set_gpu_drawing(false)
+  tab.click("Faster")
+  expect becomes_true(60s, () => not tab.has_text(css(".caption"), "asleep"))
+  expect tab.has_text(css(".caption"), "awake · touch one")
+}
+
 test "time runs at three days a second, can be hurried or stopped, and outlasts a lost GPU" {
   set_time_limit(20m)
   tab = open_paused(700, 400)

@@ -21,6 +21,11 @@ test "a grove that's half awake isn't taken for the journey south" {
   expect Census { day: 365 + day_of(:march, 4), tallies }.phase() == :winter
 }
 
+test "nobody is said to be flying south when the last of them has arrived" {
+  tallies = [Tally { generation: 5, wintering: 300 }, Tally { generation: 6, young: 40 }]
+  expect Census { day: day_of(:december, 2), tallies }.phase() == :nursery
+}
+
 test "a winter's record is its fullest day, on either side of the new year" {
   var winters = Map<Int, Int>()
   for (day, wintering) in [
