@@ -95,17 +95,22 @@ test "fliers, sleepers and the young are each drawn in their own place and color
   expect shells.count(color => color.g > color.r + 30) >= 8
 }
 
+// Brings the test's own session to the dawn of the date that the page shows.
+fn catch_up(edit visit: Session, tab: BrowserTab) {
+  shown = tab.texts(css(".date"))[0]
+  while "{date_text(visit.world.day())} year {year_of(visit.world.day())}" != shown {
+    visit.advance(0.02, 1.0)
+  }
+}
+
 // Plays on to a date without drawing, and returns the test's own session for that date.
 fn hurry_to(tab: BrowserTab, date: Str) -> Session {
   tab.set_gpu_drawing(false)
   tab.click("Faster")
   expect becomes_true(60s, () => tab.has_text(css(".date"), date))
   tab.click("Pause")
-  shown = tab.texts(css(".date"))[0]
   var visit = Session()
-  while "{date_text(visit.world.day())} year {year_of(visit.world.day())}" != shown {
-    visit.advance(0.05, 1.0)
-  }
+  catch_up(edit visit, tab)
 
   // A paused picture is only drawn again when something changes.
   tab.set_gpu_drawing(true)
@@ -348,6 +353,32 @@ test "the grove isn't called empty on the day that its sleepers wake" {
   tab.click("Faster")
   expect becomes_true(60s, () => not tab.has_text(css(".caption"), "asleep"))
   expect tab.has_text(css(".caption"), "awake · touch one")
+}
+
+test "all year, the grove's caption counts those who are on the fir" {
+  set_time_limit(20m)
+  tab = open_paused(700, 400)
+  tab.set_gpu_drawing(false)
+  tab.click("Faster")
+  var visit = Session(), endings = Set<Text>()
+  while visit.world.day() < session.opening_day + 365 {
+    wait(400ms)
+    catch_up(edit visit, tab)
+    on_the_fir = visit.world.butterflies.filter(one => one.is_perched())
+    asleep = on_the_fir.count(one => one.plan() == Plan.save)
+    (count, ending) = if asleep > 0 {
+      ("{asleep} ", "asleep · touch one")
+    } else if not on_the_fir.is_empty() {
+      ("{on_the_fir.size} ", "awake · touch one")
+    } else {
+      ("", "empty for now")
+    }
+
+    expect tab.texts(css(".caption i")) == [count + ending]
+    _ = endings.add(ending)
+  }
+
+  expect endings.size == 3
 }
 
 test "time runs at three days a second, can be hurried or stopped, and outlasts a lost GPU" {

@@ -5,10 +5,10 @@ import ./rules/world { World }
 
 pub data Tally {
   key generation: Generation,
-  young: Int = 0,
-  breeding: Int = 0,
-  traveling: Int = 0,
-  wintering: Int = 0,
+  young: Size = 0,
+  breeding: Size = 0,
+  traveling: Size = 0,
+  wintering: Size = 0,
 }
 
 pub fn Tally.adults(self) -> Int { @breeding + @traveling + @wintering }
@@ -32,17 +32,30 @@ pub fn Census.of(world: World) -> Census {
   Census { day: world.day(), tallies: found.values().sorted_by(tally => tally.generation) }
 }
 
+fn Census.young(self) -> Int { @tallies.sum(tally => tally.young) }
+
+fn Census.breeding(self) -> Int { @tallies.sum(tally => tally.breeding) }
+
+fn Census.traveling(self) -> Int { @tallies.sum(tally => tally.traveling) }
+
 pub fn Census.wintering(self) -> Int { @tallies.sum(tally => tally.wintering) }
 
 // What most of the butterflies are busy with.
 pub type Phase = empty | winter | leaving | nursery | breeding | turning | journey
 
 pub fn Census.phase(self) -> Phase {
-  young = @tallies.sum(tally => tally.young)
-  breeding = @tallies.sum(tally => tally.breeding)
-  traveling = @tallies.sum(tally => tally.traveling)
+  // The panel never tells of something that nobody is doing.
+  claim match result {
+    :empty => @young() + @breeding() + @traveling() + @wintering() == 0
+    :winter => @wintering() > 0
+    :nursery => @young() > 0
+    :leaving | :breeding => @breeding() > 0
+    :turning | :journey => @traveling() > 0
+  }
+
+  (young, breeding, traveling) = (@young(), @breeding(), @traveling())
   is_early_in_the_year = @day % days_per_year < 100
-  if @tallies.is_empty() { return :empty }
+  if young + breeding + traveling + @wintering() == 0 { return :empty }
   if (young + breeding + traveling) * 8 < @wintering() { return :winter }
   if is_early_in_the_year and @wintering() > breeding { return :winter }
   if is_early_in_the_year and breeding > young { return :leaving }
