@@ -13,8 +13,9 @@ pub data Tally {
 
 pub fn Tally.adults(self) -> Int { @breeding + @traveling + @wintering }
 
-// The tallies run from the oldest generation to the newest.
-pub data Census { day: Int = 0, tallies: List<Tally> = [] }
+// The tallies run from the oldest generation to the newest. Those who are `perched` are on the fir,
+// asleep or awake.
+pub data Census { day: Int = 0, tallies: List<Tally> = [], perched: Size = 0 }
 
 pub fn Census.of(world: World) -> Census {
   var found = Map<Int, Tally>()
@@ -29,7 +30,11 @@ pub fn Census.of(world: World) -> Census {
     }
   }
 
-  Census { day: world.day(), tallies: found.values().sorted_by(tally => tally.generation) }
+  Census {
+    day: world.day(),
+    tallies: found.values().sorted_by(tally => tally.generation),
+    perched: world.butterflies.count(one => one.is_perched()),
+  }
 }
 
 fn Census.young(self) -> Int { @tallies.sum(tally => tally.young) }
@@ -59,7 +64,7 @@ pub fn Census.phase(self) -> Phase {
   if (young + breeding + traveling) * 8 < @wintering() { return :winter }
   if is_early_in_the_year and @wintering() > breeding { return :winter }
   if is_early_in_the_year and breeding > young { return :leaving }
-  if traveling + @wintering() > breeding { return :journey }
+  if traveling > 0 and traveling + @wintering() > breeding { return :journey }
   if traveling * 20 > breeding { return :turning }
   if young > breeding * 3 { :nursery } else { :breeding }
 }

@@ -1,6 +1,7 @@
 // The lettering on the map. It's ordinary text, laid over the canvas.
 import shading { Vec2, vec2 }
 import ./almanac { Blot }
+import ./census { Census }
 import ./draw/grove
 import ./stage
 
@@ -31,7 +32,7 @@ pub view Labels() {
       <span class="caption">
         <b>"The Winter Grove"</b>
         " "
-        <i>{grove_caption(stage.latest.wintering())}</i>
+        <i>{grove_caption(stage.latest)}</i>
       </span>
     </Pinned>
     if stage.told is some(told) {
@@ -48,8 +49,9 @@ pub view Labels() {
 
 fn letter_size() -> F32 { (70 / stage.viewpoint.km_per_pixel()).clamp(7, 22) }
 
-fn grove_caption(sleepers: Int) -> Text {
-  if sleepers == 0 { "empty for now" } else { "{sleepers} asleep · touch one" }
+fn grove_caption(latest: Census) -> Text {
+  if latest.wintering() > 0 { return "{latest.wintering()} asleep · touch one" }
+  if latest.perched > 0 { "{latest.perched} awake · touch one" } else { "empty for now" }
 }
 
 view Pinned(at: Vec2, children: view()) {
