@@ -11,6 +11,11 @@ test "the cues are told in hours, degrees and days, with their weights" {
   ]
 }
 
+test "an egg that has seen only one day isn't said to have felt the days growing" {
+  memory = Memory.first(instinct.Reading { daylight: 43_200, warmth: 150, plant_age: 110 })
+  expect cues(memory)[0].felt == "12 h 00"
+}
+
 test "at every season, the weights that are shown explain the choice that was made" {
   var world = World(1), kinds = Set<Text>()
   for day in 100..480 by 20 {
