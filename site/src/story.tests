@@ -16,6 +16,26 @@ test "an egg that has seen only one day isn't said to have felt the days growing
   expect cues(memory)[0].felt == "12 h 00"
 }
 
+test "none of the young is said to have felt the days change against the season" {
+  set_time_limit(2m)
+  var world = World(1), told = Set<Text>()
+  for day in 70..300 {
+    world.run_until(day)
+
+    // A memory takes a couple of weeks to notice midsummer.
+    if calendar.day_of(:june, 20) <= day < calendar.day_of(:july, 5) { continue }
+    season = if day < calendar.day_of(:june, 20) { "growing" } else { "shrinking" }
+    for one in world.butterflies {
+      if one.choice is not none { continue }
+      trend = cues(one.memory)[0].felt.cut_text(", ").1 else continue
+      expect trend == season
+      _ = told.add(trend)
+    }
+  }
+
+  expect told.size == 2
+}
+
 test "at every season, the weights that are shown explain the choice that was made" {
   var world = World(1), kinds = Set<Text>()
   for day in 100..480 by 20 {
