@@ -103,12 +103,17 @@ fn decision(one: Butterfly) -> Text {
 
 fn cues(memory: Memory) -> List<Cue> {
   (signs, minutes) = (memory.signs(), memory.last_daylight / 60)
-  trend = if memory.last_daylight < memory.daylight { "shrinking" } else { "growing" }
+  trend = match (memory.last_daylight - memory.daylight).clamp(-1, 1) {
+    -1 => ", shrinking"
+    1 => ", growing"
+    else => ""
+  }
+
   plants = if signs.old_plants.abs() <= 1 { "no clue" } else { "{memory.plant_age} days old" }
   [
     Cue {
       name: "Days",
-      felt: "{minutes / 60} h {(minutes % 60).zero_pad(2)}, {trend}",
+      felt: "{minutes / 60} h {(minutes % 60).zero_pad(2)}{trend}",
       weight: signs.light,
     },
     Cue {
