@@ -487,6 +487,15 @@ test "keys choose a brush and pause, and a sheet lists them" {
   expect tab.count(css("dialog")) == 0
 }
 
+test "milkweed can be sown with the keyboard alone" {
+  set_time_limit(20m)
+  (tab, middle) = (open_paused(700, 400), vec2(2400, 1920))
+  bare = color_around(tab, middle)
+  tab.press("b")
+  wait(200ms)
+  expect color_around(tab, middle).r < bare.r - 20
+}
+
 test "on a phone the map, the brushes and the panel don't overlap, and a finger traces a sleeper" {
   set_time_limit(20m)
   tab = open_paused(390, 800)
