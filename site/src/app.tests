@@ -496,6 +496,48 @@ test "milkweed can be sown with the keyboard alone" {
   expect color_around(tab, middle).r < bare.r - 20
 }
 
+// The keys' mark starts in the middle of the map. This takes it as near as it goes to a place, and
+// returns where that is.
+fn aim_by_keys(tab: BrowserTab, place: Vec2) -> Vec2 {
+  camera = whole_map(tab)
+  steps = ((camera.pixel_of(place) - camera.size / 2) / 16).map(count => count.round())
+  for (count, back, on) in [(steps.x, "left", "right"), (steps.y, "up", "down")] {
+    for _ in 0..count.abs().to_int_clamped() {
+      tab.press("shift+{if count < 0 { back } else { on }}")
+    }
+  }
+
+  camera.place_under(camera.size / 2 + steps * 16)
+}
+
+test "each brush leaves the same mark by the keys as by the mouse" {
+  set_time_limit(20m)
+  (by_keys, by_mouse) = (open_paused(), open_paused())
+  by_keys.focus(css("canvas"))
+  plot = aim_by_keys(by_keys, vec2(2400, 3380))
+  for brush in ["1", "2", "4", "5", "3"] {
+    before = color_around(by_mouse, plot)
+    by_mouse.press(brush)
+    touch(by_mouse, plot)
+    by_keys.press(brush)
+    by_keys.press("b")
+    wait(200ms)
+    painted = color_around(by_mouse, plot)
+    expect painted != before and color_around(by_keys, plot) == painted
+  }
+}
+
+test "a butterfly at any stage can be traced by the keys" {
+  set_time_limit(20m)
+  (stage, doing) = each((Stage.adult, "She's flying south"), (Stage.chrysalis, "in her chrysalis"))
+  tab = open_paused()
+  tab.set_gpu_drawing(false)
+  _ = aim_by_keys(tab, loners(Session(), stage)[0].at)
+  tab.press("e")
+  wait(200ms)
+  expect tab.has_text(css(".doing"), doing)
+}
+
 test "on a phone the map, the brushes and the panel don't overlap, and a finger traces a sleeper" {
   set_time_limit(20m)
   tab = open_paused(390, 800)
