@@ -24,6 +24,11 @@ main { position: fixed; inset: 0; display: grid; grid-template-columns: 20rem 1f
   border: 1px dashed var(--sepia); border-radius: 50%; box-shadow: 0 0 0 1px #fff6;
 }
 
+.key-mark {
+  position: absolute; width: 8px; aspect-ratio: 1; translate: -50% -50%; pointer-events: none;
+  background: var(--sepia); border-radius: 50%; box-shadow: 0 0 0 2px white;
+}
+
 .tools {
   position: absolute; left: 1rem; bottom: 1rem; display: grid; grid-template-columns: repeat(3, 1fr);
   gap: 2px; padding: 4px; background: var(--paper); border: 1px solid var(--sepia); border-radius: 6px;

@@ -1,11 +1,12 @@
 // The keyboard's shortcuts, and the sheet that explains them and the world.
+import shading { Vec2, vec2 }
 import widgets/dialog
 import widgets/shortcuts { Command }
 import ./pointer
 import ./rules/patch { Brush }
 import ./stage
 
-type Action = pick_up(Brush?) | pause | hurry | trace | let_go | explain
+type Action = pick_up(Brush?) | move_mark(Vec2) | paint | touch | pause | hurry | trace | let_go | explain
 
 const commands: List<Command<Action>> = [
   Command { id: :pick_up(Brush.milkweed), label: "Sow milkweed", keys: "1" },
@@ -14,6 +15,12 @@ const commands: List<Command<Action>> = [
   Command { id: :pick_up(Brush.chill), label: "Chill", keys: "4" },
   Command { id: :pick_up(Brush.warm), label: "Warm", keys: "5" },
   Command { id: :pick_up(none), label: "Move the map", keys: "6" },
+  Command { id: :move_mark(vec2(-1, 0)), label: "Aim west", keys: "shift+left" },
+  Command { id: :move_mark(vec2(1, 0)), label: "Aim east", keys: "shift+right" },
+  Command { id: :move_mark(vec2(0, -1)), label: "Aim north", keys: "shift+up" },
+  Command { id: :move_mark(vec2(0, 1)), label: "Aim south", keys: "shift+down" },
+  Command { id: :paint, label: "Paint where you aim", keys: "b" },
+  Command { id: :touch, label: "Trace where you aim", keys: "e" },
   Command { id: :pause, label: "Pause or play", keys: "p" },
   Command { id: :hurry, label: "Go faster", keys: "f" },
   Command { id: :trace, label: "Trace a winter arrival", keys: "t" },
@@ -30,6 +37,9 @@ pub fn press(event: KeyEvent) {
   action = @listener.press(event, commands) else return
   match action {
     :pick_up(brush) => pointer.pick_up(brush)
+    :move_mark(steps) => _ = pointer.move_mark(steps)
+    :paint => pointer.paint_at_the_mark()
+    :touch => pointer.touch_at_the_mark()
     :pause => stage.toggle_pause()
     :hurry => stage.toggle_speed()
     :trace => stage.send(:trace_an_arrival)
@@ -56,6 +66,7 @@ pub view Help() {
         "when she dies, the relay passes to her daughter."
       </p>
       <shortcuts.Sheet commands={commands}/>
+      <p>"While the map has the focus, the arrow keys move it, and + and - zoom it."</p>
       <button class="primary" on.click={@is_explaining = false}>"Back to the map"</button>
     </dialog.Dialog>
   }

@@ -1,5 +1,5 @@
-// What the mouse, the wheel, fingers and the arrow keys do on the map.
-import shading { Vec2, vec2 }
+// What the mouse, the wheel, fingers and the keys do on the map.
+import shading { Vec2, clamp, vec2 }
 import extra/gestures { Motion }
 import ./rules/meadow { Stroke }
 import ./rules/patch { Brush }
@@ -8,11 +8,16 @@ import ./stage
 // This is in pixels, so zooming in gives a finer brush. It can't be finer than a patch.
 const brush_pixels: F32 = 30
 const finest_brush: F32 = 60
+const dab_pressure: F32 = 0.9
+
+// With a finger's slack, no butterfly falls between steps of this size.
+const pixels_per_key: F32 = 16
 
 // With no brush, a drag moves the map.
 pub var brush: Brush? = Brush.milkweed
 var pointers = gestures.Pointers.new()
 var is_panning = false
+pub var is_aiming_by_keys = false
 
 pub live brush_radius = max(brush_pixels * stage.viewpoint.km_per_pixel(), finest_brush)
 
@@ -24,6 +29,7 @@ pub fn press(event: PointerEvent) {
 }
 
 pub fn move(event: PointerEvent) {
+  @is_aiming_by_keys = false
   stage.hover(if event.touch { none } else { pixel_at(event.x, event.y) })
   motion = @pointers.move(event) else return
   if @brush is some(held) and motion.pointer_count == 1 and not @is_panning {
@@ -39,7 +45,7 @@ pub fn lift(event: PointerEvent) {
   is_tap = @pointers.lift(event)
   if not is_tap or @is_panning { return }
   touch = stage.touch_at(pixel_at(event.x, event.y), event.touch)
-  stage.send(:touch(touch, @brush.map(held => stroke_of(held, touch.at, touch.at, 0.9))))
+  stage.send(:touch(touch, @brush.map(held => stroke_of(held, touch.at, touch.at, dab_pressure))))
 }
 
 pub fn cancel(event: PointerEvent) { @pointers.cancel(event) }
@@ -49,11 +55,29 @@ pub fn turn_wheel(event: PointerEvent) {
   stage.move_camera(gestures.wheel(event, always_zooms: true))
 }
 
-// The arrow keys move the map, and + and - zoom it.
+// The arrow keys move the map, and + and - zoom it. With Shift, an arrow moves the mark instead.
 pub fn press_key(event: KeyEvent) {
+  if event.shift and event.key.starts_with("Arrow") { return }
   size = stage.viewpoint.size
   if gestures.key(event, F64(size.x), F64(size.y)) is some(motion) { stage.move_camera(motion) }
 }
+
+// Without a mouse, the keys move a mark over the map. This returns the pixel that it comes to.
+pub fn move_mark(steps: Vec2) -> Vec2 {
+  size = stage.viewpoint.size
+  wanted = (stage.hovering else size / 2) + steps * pixels_per_key
+  mark = vec2(clamp(wanted.x, 0, size.x), clamp(wanted.y, 0, size.y))
+  @is_aiming_by_keys = true
+  stage.hover(mark)
+  mark
+}
+
+pub fn paint_at_the_mark() {
+  at = stage.viewpoint.place_under(move_mark(Vec2.zero()))
+  if @brush is some(held) { stage.send(:paint(stroke_of(held, at, at, dab_pressure))) }
+}
+
+pub fn touch_at_the_mark() { stage.send(:touch(stage.touch_at(move_mark(Vec2.zero()), true), none)) }
 
 fn pixel_at(x: F64, y: F64) -> Vec2 { vec2(F32(x), F32(y)) }
 
