@@ -487,6 +487,14 @@ test "keys choose a brush and pause, and a sheet lists them" {
   expect tab.count(css("dialog")) == 0
 }
 
+test "in a short window, the sheet opens at its beginning" {
+  set_time_limit(5m)
+  tab = open_tab("/")
+  tab.resize(667, 320)
+  tab.click("How it works")
+  expect tab.bounding_box(css("dialog h2")).y > tab.bounding_box(css("dialog")).y
+}
+
 test "milkweed can be sown with the keyboard alone" {
   set_time_limit(20m)
   (tab, middle) = (open_paused(700, 400), vec2(2400, 1920))
