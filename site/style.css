@@ -117,6 +117,7 @@ aside footer p { grid-column: 1 / -1; margin: 0; font-size: 0.95rem; font-style:
 .chart canvas:focus-visible { outline-offset: -3px; }
 
 .help { max-width: 36rem; color: var(--sepia); background: var(--paper); }
+.help h2 { outline: none; }
 .help p { font-size: 1rem; color: inherit; }
 .help .shortcuts { columns: 2; }
 

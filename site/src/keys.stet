@@ -51,7 +51,7 @@ pub fn press(event: KeyEvent) {
 pub view Help() {
   if @is_explaining {
     <dialog.Dialog class="help" aria-label="How it works" on.close={@is_explaining = false}>
-      <h2>"How it works"</h2>
+      <h2 tabindex="-1" autofocus>"How it works"</h2>
       <p>
         "Monarchs leave their winter grove in March. Each generation flies a little further north, "
         "lays its eggs on milkweed, and dies. Each one draws in its own ink."
