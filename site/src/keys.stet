@@ -6,7 +6,16 @@ import ./pointer
 import ./rules/patch { Brush }
 import ./stage
 
-type Action = pick_up(Brush?) | move_mark(Vec2) | paint | touch | pause | hurry | trace | let_go | explain
+type Action =
+  | pick_up(Brush?)
+  | move_mark(Vec2)
+  | paint
+  | touch
+  | pause
+  | hurry
+  | trace
+  | let_go
+  | explain
 
 const commands: List<Command<Action>> = [
   Command { id: :pick_up(Brush.milkweed), label: "Sow milkweed", keys: "1" },

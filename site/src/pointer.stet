@@ -77,7 +77,9 @@ pub fn paint_at_the_mark() {
   if @brush is some(held) { stage.send(:paint(stroke_of(held, at, at, dab_pressure))) }
 }
 
-pub fn touch_at_the_mark() { stage.send(:touch(stage.touch_at(move_mark(Vec2.zero()), true), none)) }
+pub fn touch_at_the_mark() {
+  stage.send(:touch(stage.touch_at(move_mark(Vec2.zero()), true), none))
+}
 
 fn pixel_at(x: F64, y: F64) -> Vec2 { vec2(F32(x), F32(y)) }
 

@@ -148,12 +148,16 @@ pub spec fn Butterfly.differs_only_in_eggs(self, before: Butterfly) -> Bool {
 }
 
 // Her route has one new hop if she's shown flying, and otherwise none. Only an adult flies, and
-// only a saver settles, once, where she is.
+// only a saver settles, once, in the grove. She stays there until she wakes.
 pub spec fn Butterfly.hopped_or_stayed(self, before: Butterfly) -> Bool {
   @lineage.route.size == before.lineage.route.size + (if @is_flying() { 1 } else { 0 })
     and (@choice is not none or not @is_flying())
     and (@lineage.roost == before.lineage.roost
-      or (before.lineage.roost is none and @is_perched() and @plan() == Plan.save))
+      or (before.lineage.roost is none
+        and @is_perched()
+        and @plan() == Plan.save
+        and continent.is_in_the_grove(@position())))
+    and not (before.lineage.roost is not none and @is_wintering() and @is_flying())
 }
 
 // She has taken in one day, in the patch where she was. `meadow` is as it was left afterward, by

@@ -7,6 +7,8 @@ import ./map { Point }
 pub const grove = vec2(2090, 3270)
 pub const grove_radius: F32 = 120
 
+pub fn is_in_the_grove(point: Point) -> Bool { (point.place() - grove).length() < grove_radius }
+
 const outline: [Vec2; 31] = [
   vec2(400, 640), vec2(760, 310), vec2(1330, 400), vec2(1750, 190), vec2(2260, 270),
   vec2(2440, 660), vec2(2790, 620), vec2(2900, 260), vec2(3500, 210), vec2(4080, 420),

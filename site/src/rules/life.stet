@@ -122,7 +122,7 @@ fn is_resting(one: Butterfly, edit rng: Rng) -> Bool {
 
 // Some go deeper into the grove than others.
 fn has_found_a_perch(one: Butterfly, edit rng: Rng) -> Bool {
-  (one.position().place() - continent.grove).length() < continent.grove_radius and rng.chance(0.15)
+  continent.is_in_the_grove(one.position()) and rng.chance(0.15)
 }
 
 fn is_ready_to_lay(one: Butterfly) -> Bool {
