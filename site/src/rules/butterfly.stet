@@ -105,6 +105,7 @@ pub spec fn was_just_laid(egg: Butterfly, mother: Butterfly, meadow: Meadow) -> 
     and egg.memory == Memory.first(ground.reading())
     and egg.choice is none
     and not egg.is_flying()
+    and egg.body.is_alive
 }
 
 // Apart from the founders, this is the only way that a butterfly comes to be.
@@ -145,6 +146,7 @@ pub spec fn Butterfly.differs_only_in_eggs(self, before: Butterfly) -> Bool {
     and @thinks_as(before)
     and @lineage == before.lineage
     and @is_flying() == before.is_flying()
+    and @body.is_alive == before.body.is_alive
 }
 
 // Her route has one new hop if she's shown flying, and otherwise none. Only an adult flies, and
@@ -185,6 +187,7 @@ pub spec fn Butterfly.chose_by_her_memory(self, before: Butterfly, day: Int) -> 
 // She has no mother and no past, and has chosen by the place where her route begins.
 pub spec fn Butterfly.has_just_flown_in(self, meadow: Meadow) -> Bool {
   @mother_id is none
+    and @body.is_alive
     and @lineage.route.size == 1 + (if @is_flying() { 1 } else { 0 })
     and @memory == Memory.first(meadow.patches[@lineage.route[0].cell()].reading())
     and @plan() == instinct.choose(@memory, none)

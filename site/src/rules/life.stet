@@ -41,12 +41,22 @@ pub fn stage(one: Butterfly) -> Stage {
 
 // ## Each day
 
+// An adult dies only of hunger, of a hard frost, or after four weeks of breeding. This says that
+// none of those is near, in the weather that `meadow` has.
+pub spec fn is_out_of_danger(one: Butterfly, meadow: Meadow) -> Bool {
+  one.choice is not none
+    and one.body.fat >= 3
+    and one.body.wear < 27
+    and meadow.patches[one.position().cell()].warmth >= -20
+}
+
 // `danger` is the chance that one of the young is taken by a predator today, out in the open.
 pub fn pass_day(edit one: Butterfly, edit meadow: Meadow, day: Int, danger: F64, edit rng: Rng) {
   claim one.is_still(old one) and one.lineage == old one.lineage
   claim one.memory == (old one.memory).after(old meadow.patches[one.position().cell()].reading())
   claim one.chose_by_her_memory(old one, day)
   claim meadow.is_left_from(old meadow)
+  claim if is_out_of_danger(old one, meadow) { one.body.is_alive == old one.body.is_alive }
 
   one.feel(meadow)
   if stage(one) == :adult {
@@ -92,6 +102,7 @@ fn grow_old(edit one: Butterfly, edit rng: Rng) {
 pub fn forage(edit one: Butterfly, edit meadow: Meadow, time: F32, edit rng: Rng) {
   claim one.is_still(old one) and one.thinks_as(old one) and one.hopped_or_stayed(old one)
   claim meadow.is_left_from(old meadow) and meadow.has_the_leaves_of(old meadow)
+  claim one.body.is_alive == old one.body.is_alive
 
   one.body.ticks_at_rest += 1
   if stage(one) != :adult or is_resting(one, edit rng) { return }

@@ -103,6 +103,17 @@ pub fn World.step(edit self) {
     }
   }
 
+  // No adult dies without a cause, and only the living are kept.
+  claim if (old @butterflies).all(one => one.body.is_alive) {
+    @butterflies.all(one => one.body.is_alive)
+  }
+
+  claim every before in old @butterflies {
+    if before.body.is_alive and life.is_out_of_danger(before, @meadow) {
+      any one in @butterflies { one.id == before.id }
+    }
+  }
+
   // Founders do come if they're needed. Between dawns nobody vanishes, and nothing grows.
   claim if @is_founding_dawn() { not @butterflies.is_empty() }
   claim if not @is_dawn() {
@@ -139,6 +150,7 @@ fn World.live_through_the_day(edit self) {
       and one.lineage == before.lineage
       and one.felt_one_day(before, @meadow)
       and one.chose_by_her_memory(before, @day())
+      and if life.is_out_of_danger(before, @meadow) { one.body.is_alive == before.body.is_alive }
   }
 
   day = @day()
@@ -155,7 +167,10 @@ fn World.forage(edit self) {
   claim @meadow.is_left_from(old @meadow) and @meadow.has_the_leaves_of(old @meadow)
   claim every k, one in @butterflies {
     before = (old @butterflies)[k]
-    one.is_still(before) and one.thinks_as(before) and one.hopped_or_stayed(before)
+    one.is_still(before)
+      and one.thinks_as(before)
+      and one.hopped_or_stayed(before)
+      and one.body.is_alive == before.body.is_alive
   }
 
   time = @time()
