@@ -106,3 +106,14 @@ test "for a year, each tick leaves one dash for each hop that was flown, and no 
 
   expect [5, 6, 7, 8, 9].all(generation => generations.has(generation))
 }
+
+// These figures only change if the way that the butterflies live does.
+test "left unpainted until April of year 4, the migration is the one that it always was" {
+  set_time_limit(5m)
+  var visit = Session()
+  while visit.world.day() < 3 * 365 + calendar.day_of(:april, 1) { visit.step() }
+  expect visit.winters.values() == [360, 352, 319]
+  places = visit.world.butterflies.map(one => one.position())
+  expect (places.size, places.sum(point => point.x), places.sum(point => point.y))
+    == (537, 1_032_461, 1_261_406)
+}
