@@ -11,6 +11,15 @@ test "the cues are told in hours, degrees and days, with their weights" {
   ]
 }
 
+fn milkweed_cue(plant_age: instinct.PlantAge) -> Cue {
+  cues(Memory { daylight: 49_000, last_daylight: 47_160, warmth: 164, plant_age })[2]
+}
+
+test "milkweed of about 60 days gave her no sign either way" {
+  expect [57, 60, 63].all(age => milkweed_cue(age).felt == "no sign either way")
+  expect milkweed_cue(56).felt == "56 days old" and milkweed_cue(64).felt == "64 days old"
+}
+
 test "an egg that has seen only one day isn't said to have felt the days growing" {
   memory = Memory.first(instinct.Reading { daylight: 43_200, warmth: 150, plant_age: 110 })
   expect cues(memory)[0].felt == "12 h 00"
