@@ -20,6 +20,13 @@ test "milkweed of about 60 days gave her no sign either way" {
   expect milkweed_cue(56).felt == "56 days old" and milkweed_cue(64).felt == "64 days old"
 }
 
+test "at any age, milkweed is told by its age if it weighed with her, and otherwise as no sign" {
+  for age in 0..=365 {
+    cue = milkweed_cue(age)
+    expect cue.felt == if cue.weight.abs() > 1 { "{age} days old" } else { "no sign either way" }
+  }
+}
+
 test "an egg that has seen only one day isn't said to have felt the days growing" {
   memory = Memory.first(instinct.Reading { daylight: 43_200, warmth: 150, plant_age: 110 })
   expect cues(memory)[0].felt == "12 h 00"
