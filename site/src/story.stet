@@ -109,7 +109,12 @@ fn cues(memory: Memory) -> List<Cue> {
     else => ""
   }
 
-  plants = if signs.old_plants.abs() <= 1 { "no clue" } else { "{memory.plant_age} days old" }
+  plants = if signs.old_plants.abs() <= 1 {
+    "no sign either way"
+  } else {
+    "{memory.plant_age} days old"
+  }
+
   [
     Cue {
       name: "Days",
