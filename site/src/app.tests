@@ -1,5 +1,5 @@
 import shading { Vec2, direction, vec2 }
-import test_tabs { BrowserTab, TestColor, becomes_true, css, open_tab, wait }
+import test_tabs { BrowserTab, TestColor, becomes_true, css, open_tab, role, wait }
 import ./draw/grove
 import ./draw/plants
 import ./draw/wings
@@ -485,6 +485,19 @@ test "keys choose a brush and pause, and a sheet lists them" {
   expect tab.has_text(css("dialog"), "Trace a winter arrival")
   tab.click("Back to the map")
   expect tab.count(css("dialog")) == 0
+}
+
+test "Chill's hint and the sheet each tell of both harms of a frost" {
+  set_time_limit(5m)
+  tab = open_tab("/")
+  tab.hover("Chill")
+  wait(2s)
+  hint = tab.texts(role(:tooltip))[0]
+  tab.click("How it works")
+  for warning in [hint, tab.texts(css("dialog"))[0]] {
+    expect warning.contains("A frost takes the milkweed's leaves")
+    expect warning.contains("a hard frost kills butterflies")
+  }
 }
 
 test "in a short window, the sheet opens at its beginning" {
