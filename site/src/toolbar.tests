@@ -1,0 +1,44 @@
+import ./rules/calendar { day_of }
+import ./rules/continent
+import ./rules/meadow { Stroke }
+import ./rules/world { World }
+
+// How many adults and how many leaves there are at the next dawn.
+fn left_after(before: World, brush: Brush?) -> (Int, Int) {
+  var world = copy before
+  if brush is some(held) {
+    (from, to) = (continent.grove, continent.grove)
+    world.paint(Stroke { brush: held, from, to, radius: 9000, pressure: 1 })
+  }
+
+  world.run_until(world.day() + 1)
+  (
+    world.butterflies.count(one => one.choice is not none),
+    world.meadow.patches.sum(ground => Int(ground.leaves)),
+  )
+}
+
+test "if a brush can kill adults or take leaves overnight, in any month, its hint says so" {
+  set_time_limit(2m)
+  var world = World(1), killers = Set<Text>(), cutters = Set<Text>()
+  for day in day_of(:april, 16)..day_of(:april, 16) + 365 by 30 {
+    world.run_until(day)
+    (adults, leaves) = left_after(world, none)
+    for tool in tools {
+      (adults_left, leaves_left) = left_after(world, tool.brush)
+
+      // Painting shifts the dice, and so which of the oldest die that day.
+      if adults_left < adults / 2 {
+        expect tool.hint.contains("kills butterflies")
+        _ = killers.add(tool.label)
+      }
+
+      if leaves_left < leaves / 2 {
+        expect tool.hint.contains("takes the milkweed's leaves") or tool.hint.contains("Cut")
+        _ = cutters.add(tool.label)
+      }
+    }
+  }
+
+  expect killers.has("Chill") and cutters.has("Chill") and cutters.has("Mow")
+}
