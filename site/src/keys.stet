@@ -71,6 +71,10 @@ pub view Help() {
         "that she has never seen, and waits there until they say spring."
       </p>
       <p>
+        "Chill hints at autumn, but it can also bring frost. A frost takes the milkweed's leaves, "
+        "and a hard frost kills butterflies, even in the grove."
+      </p>
+      <p>
         "Touch a butterfly to see the routes that her ancestors really flew. Keep watching, and "
         "when she dies, the relay passes to her daughter."
       </p>

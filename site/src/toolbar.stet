@@ -23,7 +23,7 @@ pub const tools = [
   Tool {
     brush: Brush.chill,
     label: "Chill",
-    hint: "A cold spell, which hints at autumn",
+    hint: "A cold spell, which hints at autumn. A frost takes the milkweed's leaves, and a hard frost kills butterflies",
     icon: icons.snowflake,
   },
   Tool {

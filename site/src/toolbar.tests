@@ -3,7 +3,8 @@ import ./rules/continent
 import ./rules/meadow { Stroke }
 import ./rules/world { World }
 
-// How many adults and how many leaves there are at the next dawn.
+// How many adults and how many leaves there are at the next dawn. Painting shifts the dice, so
+// those who are old enough to die by chance aren't counted.
 fn left_after(before: World, brush: Brush?) -> (Int, Int) {
   var world = copy before
   if brush is some(held) {
@@ -13,22 +14,20 @@ fn left_after(before: World, brush: Brush?) -> (Int, Int) {
 
   world.run_until(world.day() + 1)
   (
-    world.butterflies.count(one => one.choice is not none),
+    world.butterflies.count(one => one.choice is not none and one.body.wear <= 27),
     world.meadow.patches.sum(ground => Int(ground.leaves)),
   )
 }
 
-test "if a brush can kill adults or take leaves overnight, in any month, its hint says so" {
+test "if a brush can kill adults or take leaves overnight, at any time of year, its hint says so" {
   set_time_limit(2m)
   var world = World(1), killers = Set<Text>(), cutters = Set<Text>()
-  for day in day_of(:april, 16)..day_of(:april, 16) + 365 by 30 {
+  for day in day_of(:april, 1)..day_of(:april, 1) + 365 by 10 {
     world.run_until(day)
     (adults, leaves) = left_after(world, none)
     for tool in tools {
       (adults_left, leaves_left) = left_after(world, tool.brush)
-
-      // Painting shifts the dice, and so which of the oldest die that day.
-      if adults_left < adults / 2 {
+      if adults_left < adults * 95 / 100 {
         expect tool.hint.contains("kills butterflies")
         _ = killers.add(tool.label)
       }
