@@ -85,6 +85,22 @@ test "winter hurries by, unless a relay is being watched" {
   expect (visit.world.day() - day, watched.world.day() - day) == (24, 6)
 }
 
+// How many days pass in the next second.
+fn days_in_a_second(before: Session, speed: F64) -> Int {
+  var visit = copy before
+  for _ in 0..4 { visit.advance(0.25, speed) }
+  visit.world.day() - before.world.day()
+}
+
+test "from New Year, Faster makes 12 days a second 24, or with a relay lit makes 3 days 9" {
+  var visit = Session()
+  while visit.world.day() < 365 { visit.step() }
+  visit.advance(0.01, 1.0)
+  expect (days_in_a_second(visit, 1.0), days_in_a_second(visit, 3.0)) == (12, 24)
+  visit.obey(:trace_an_arrival)
+  expect (days_in_a_second(visit, 1.0), days_in_a_second(visit, 3.0)) == (3, 9)
+}
+
 test "for a year, each tick leaves one dash for each hop that was flown, and no other" {
   set_time_limit(2m)
   var visit = Session(), generations = Set<Int>()
