@@ -101,6 +101,37 @@ test "from New Year, Faster makes 12 days a second 24, or with a relay lit makes
   expect (days_in_a_second(visit, 1.0), days_in_a_second(visit, 3.0)) == (3, 9)
 }
 
+// The time that passes in a short frame, in days.
+fn time_in_a_frame(before: Session, speed: F64) -> F32 {
+  var visit = copy before
+  visit.advance(0.1, speed)
+  visit.time() - before.time()
+}
+
+test "in every phase, lit or not, Faster at least doubles the speed, and Pause stops time" {
+  set_time_limit(2m)
+  var visit = Session(), phases = Set<census.Phase>()
+  while not phases.has(:empty) {
+    _ = phases.add(visit.latest.phase())
+    var watched = copy visit
+    watched.obey(:trace_an_arrival)
+    for shown in [visit, watched] {
+      expect time_in_a_frame(shown, 3.0) > time_in_a_frame(shown, 1.0) * 1.99
+      expect time_in_a_frame(shown, 0.0) == 0
+    }
+
+    // After a year, mowing ends the line.
+    if visit.world.day() > opening_day + 365 {
+      (from, to) = (bare_ground, bare_ground)
+      visit.obey(:paint(Stroke { brush: :mow, from, to, radius: 9000, pressure: 1 }))
+    }
+
+    for _ in 0..5 * ticks_per_day { visit.step() }
+  }
+
+  expect phases.size == census.Phase.all.size
+}
+
 test "for a year, each tick leaves one dash for each hop that was flown, and no other" {
   set_time_limit(2m)
   var visit = Session(), generations = Set<Int>()
