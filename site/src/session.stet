@@ -12,8 +12,10 @@ import ./tracks { Tracks }
 
 const days_per_second = 3.0
 
-// Time hurries through the weeks in which nobody stirs.
-const winter_hurry = 4.0
+// Time hurries through the weeks in which nobody stirs, and twice as much with Faster on.
+fn hurried(speed: F64) -> F64 {
+  if speed > 1.0 { 8.0 } else { 4.0 }
+}
 
 const seconds_of_dusk = 0.4
 
@@ -62,7 +64,7 @@ pub fn Session.advance(edit self, seconds: F64, speed: F64) {
 
   @seconds += seconds
   is_quiet = @trace is none and @latest.phase() is :winter | :empty
-  @progress += seconds * (if is_quiet { max(speed, winter_hurry) } else { speed }) * days_per_second
+  @progress += seconds * (if is_quiet { hurried(speed) } else { speed }) * days_per_second
     * F64(ticks_per_day)
   while @progress > 1.0 {
     @step()
