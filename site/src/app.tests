@@ -4,11 +4,11 @@ import ./draw/grove
 import ./draw/plants
 import ./draw/wings
 import ./helpers {
-  color_around, color_of, drag, is_clear, is_in_plain_view, open_paused, touch, whole_map,
+  color_around, color_of, drag, hurry_to, is_clear, is_in_plain_view, open_paused, touch, whole_map,
 }
 import ./inks
 import ./rules/butterfly { Butterfly }
-import ./rules/calendar { date_text, year_of }
+import ./rules/calendar { date_text, day_of, year_of }
 import ./rules/continent
 import ./rules/instinct { Plan }
 import ./rules/life { Stage }
@@ -69,10 +69,12 @@ fn crowd_around(visit: Session, place: Vec2) -> Int {
   visit.world.butterflies.count(one => (one.position().place() - place).length() < 70)
 }
 
-// The places of the ten at this stage who have the most room around them.
+// The ten at this stage who are in plain view, and have the most room around them.
 fn loners(visit: Session, stage: Stage) -> List<wings.Figure> {
   figures = visit.world.butterflies.map(one => wings.figure_of(one, F32(visit.progress), 1))
-  figures.filter(one => one.stage == stage).sorted_by(one => crowd_around(visit, one.at))[..10]
+  shown = visit.figures(1)
+  in_view = figures.filter(one => one.stage == stage and is_in_plain_view(one, shown))
+  in_view.sorted_by(one => crowd_around(visit, one.at))[..10]
 }
 
 fn left_wing(figure: wings.Figure) -> Vec2 {
@@ -103,28 +105,10 @@ fn catch_up(edit visit: Session, tab: BrowserTab) {
   }
 }
 
-// Plays on to a date without drawing, and returns the test's own session for that date.
-fn hurry_to(tab: BrowserTab, date: Str) -> Session {
-  tab.set_gpu_drawing(false)
-  tab.click("Faster")
-  expect becomes_true(60s, () => tab.has_text(css(".date"), date))
-  tab.click("Pause")
-  var visit = Session()
-  catch_up(edit visit, tab)
-
-  // A paused picture is only drawn again when something changes.
-  tab.set_gpu_drawing(true)
-  tab.click("Zoom in")
-  wait(200ms)
-  tab.click("Show all")
-  wait(200ms)
-  visit
-}
-
 test "in spring there's snow in the north, and eggs and caterpillars on the southern milkweed" {
   set_time_limit(20m)
   tab = open_paused(pixel_ratio: 1.5)
-  visit = hurry_to(tab, "April")
+  visit = hurry_to(tab, day_of(:april, 1) + 365)
   expect color_of(tab, vec2(900, 900)).b > 200 and color_of(tab, vec2(2420, 3360)).b < 200
   expect loners(visit, :egg).count(one => color_of(tab, one.at).b > 200) >= 7
   expect loners(visit, :caterpillar).count(one => color_of(tab, one.at).b < 140) >= 7
@@ -302,7 +286,7 @@ test "touching a winter arrival lights each ancestor's own route in her ink, and
 test "a second year's relay is lit and numbered in the inks of its own generations" {
   set_time_limit(20m)
   tab = open_paused()
-  visit = hurry_to(tab, "November year 2")
+  visit = hurry_to(tab, day_of(:november, 1) + 365)
   arrival = long_traveler(visit)
   touch(tab, grove.perch_of(arrival.id))
   wait(400ms)

@@ -3,6 +3,7 @@ import shading { Vec2, vec2 }
 import test_tabs { BrowserTab, TestColor, css, open_blank_tab, wait }
 import ./draw/camera { Camera }
 import ./draw/wings { Figure }
+import ./rules/calendar { date_text, year_of }
 import ./rules/continent { distance_to_line }
 import ./session { Session }
 
@@ -17,6 +18,35 @@ pub fn open_paused(width: Int = 1320, height: Int = 800, pixel_ratio: F64 = 1.0)
   tab.visit("/")
   wait(500ms)
   tab
+}
+
+// Plays a page that has just been opened on to a day, without drawing, and pauses it. This returns
+// the test's own session, which has had the very same frames.
+pub fn hurry_to(tab: BrowserTab, day: Int) -> Session {
+  var visit = Session()
+  tab.set_gpu_drawing(false)
+  for (speed, until) in [(3.0, day - 5), (1.0, day)] {
+    var frames = 0
+    while visit.world.day() < until {
+      visit.advance(0.2, speed)
+      frames += 1
+    }
+
+    tab.click("Faster")
+    wait(200ms * frames)
+  }
+
+  tab.click("Pause")
+  today = visit.world.day()
+  expect tab.texts(css(".date")) == ["{date_text(today)} year {year_of(today)}"]
+
+  // A paused picture is only drawn again when something changes.
+  tab.click("Zoom in")
+  wait(200ms)
+  tab.set_gpu_drawing(true)
+  tab.click("Show all")
+  wait(200ms)
+  visit
 }
 
 pub fn whole_map(tab: BrowserTab) -> Camera {
