@@ -558,3 +558,39 @@ test "on a phone the map, the brushes and the panel don't overlap, and a finger 
   wait(200ms)
   expect tab.has_text(css(".doing"), "She's wintering in the grove")
 }
+
+fn is_in_the_panel(tab: BrowserTab, target: Str) -> Bool {
+  (panel, box) = (tab.bounding_box(css("aside")), tab.bounding_box(target))
+  panel.y <= box.y and box.y + box.height <= panel.y + panel.height
+}
+
+fn is_card_at_its_top(tab: BrowserTab) -> Bool {
+  is_in_the_panel(tab, css(".story h2")) and is_in_the_panel(tab, "Let her go")
+}
+
+fn scroll_to_the_end(tab: BrowserTab) {
+  tab.scroll_by(css("aside"), 0.0, 2000.0)
+  wait(200ms)
+}
+
+test "on a phone, an arrival's card opens at its top, and stays where it's scrolled to" {
+  set_time_limit(20m)
+  tab = open_paused(390, 800)
+  _ = hurry_to(tab, day_of(:november, 1))
+  tab.set_gpu_drawing(false)
+  tab.click("Play")
+  scroll_to_the_end(tab)
+  tab.click("Trace a winter arrival")
+  wait(200ms)
+  expect is_card_at_its_top(tab)
+
+  scroll_to_the_end(tab)
+  choice = tab.bounding_box(css(".decision"))
+  expect is_in_the_panel(tab, css(".decision")) and not is_card_at_its_top(tab)
+  wait(2s)
+  expect tab.bounding_box(css(".decision")) == choice
+
+  tab.click("Trace another arrival")
+  wait(200ms)
+  expect is_card_at_its_top(tab)
+}
