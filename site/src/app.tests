@@ -594,3 +594,57 @@ test "on a phone, an arrival's card opens at its top, and stays where it's scrol
   wait(200ms)
   expect is_card_at_its_top(tab)
 }
+
+test "however she's traced, and even if she was already, her card opens at its top" {
+  set_time_limit(20m)
+  (width, height) = each((390, 800), (667, 320))
+  tab = open_paused(width, height)
+  tab.set_gpu_drawing(false)
+  fir = aim_by_keys(tab, grove.inset)
+  for trace in ["e", "e", "t", "touch", "touch", "Trace another arrival"] {
+    scroll_to_the_end(tab)
+    expect tab.count(css(".story")) == 0 or not is_card_at_its_top(tab)
+    match trace {
+      "e" | "t" => tab.press(trace)
+      "touch" => touch(tab, fir)
+      else => tab.click(trace)
+    }
+
+    wait(200ms)
+    expect is_card_at_its_top(tab)
+  }
+}
+
+// Whether a relay that's lit now will be handed on at least twice.
+fn has_a_granddaughter(before: Session) -> Bool {
+  var visit = copy before
+  while visit.world.day() < before.world.day() + 110 { visit.advance(0.2, 3.0) }
+  visit.trace?.subject.lineage.generation == before.trace.map(t => t.subject.lineage.generation + 2)
+}
+
+test "the card stays put while it's read, as a sleeper's relay passes to her daughter and on again" {
+  set_time_limit(20m)
+  tab = open_paused(390, 800)
+  var visit = hurry_to(tab, 365 + day_of(:february, 20))
+  tab.set_gpu_drawing(false)
+  while visit.trace is none or not has_a_granddaughter(visit) {
+    visit.obey(:trace_an_arrival)
+    tab.click(css("footer .primary"))
+    wait(200ms)
+  }
+
+  tab.click("Faster")
+  scroll_to_the_end(tab)
+  expect not is_card_at_its_top(tab)
+  was_at = [".story", ".decision"].map(part => tab.bounding_box(css(part)).y)
+  var lengths = Set<Int>()
+  for _ in 0..30 {
+    wait(400ms)
+    _ = lengths.add(tab.count(css(".story .generations li")))
+    for k, part in [".story", ".decision"] {
+      expect tab.bounding_box(css(part)).y.is_near(was_at[k], 1.0)
+    }
+  }
+
+  expect lengths == Set.of([5, 2, 3])
+}

@@ -16,7 +16,9 @@ pub fn open_paused(width: Int = 1320, height: Int = 800, pixel_ratio: F64 = 1.0)
   tab.set_frame_rate(5)
   tab.set_reduced_motion(true)
   tab.visit("/")
-  wait(500ms)
+
+  // This ends on a frame, so that each later wait of 200ms is just one frame.
+  wait(600ms)
   tab
 }
 
