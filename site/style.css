@@ -82,7 +82,8 @@ aside footer p { grid-column: 1 / -1; margin: 0; font-size: 0.95rem; font-style:
 .story h2 { margin: 0; font-size: 1.15rem; }
 .story h3 { margin-top: 0.6rem; font-size: 1.05rem; font-weight: 400; font-variant: small-caps; }
 .story p { font-size: 0.95rem; line-height: 1.3; }
-.story .generations { gap: 0; }
+/* Rows move up as the relay passes on, and the panel's scroll mustn't follow them. */
+.story .generations { --row: 2.5rem; align-content: start; gap: 0; overflow-anchor: none; }
 .story .generations li { margin-inline: -0.4rem; padding: 0.22rem 0.4rem; border-radius: 4px; transition: background 0.3s; }
 .story .running { background: #3d30241f; }
 

@@ -27,7 +27,7 @@ view Page() {
 }
 
 view Panel() {
-  <aside>
+  <aside id="panel">
     <hgroup>
       <h1>"Four Generations North"</h1>
       <p>"A migration that no butterfly lives to repeat"</p>

@@ -30,6 +30,9 @@ pub var history: List<Census> = []
 pub var winters: List<Int> = []
 pub var told: Story? = none
 
+// How many times the viewer has traced someone. A relay that passes to a daughter doesn't count.
+pub var tracings = 0
+
 pub fn toggle_pause() { @is_paused = not @is_paused }
 
 pub fn toggle_speed() { (@is_fast, @is_paused) = (not @is_fast, false) }
@@ -96,7 +99,12 @@ task play {
 }
 
 fn move_on(edit visit: Session, seconds: F64) {
-  for order in replace(edit @orders, []) { visit.obey(order) }
+  for order in replace(edit @orders, []) {
+    // Any order that doesn't ask for a relay puts it out.
+    visit.obey(order)
+    if visit.trace is not none { @tracings += 1 }
+  }
+
   visit.advance(seconds, if @is_paused { 0.0 } else if @is_fast { fast_speed } else { 1.0 })
   @is_over_a_butterfly = @hovering is some(at) and visit.under(touch_at(at, false)) is not none
 }

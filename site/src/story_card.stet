@@ -5,8 +5,27 @@ import ./stage
 import ./story { Story }
 
 pub view StoryCard(told: Story) {
+  // A daughter's relay may be shorter. The list keeps its room, so that the card doesn't jump.
+  var most_chapters = 0
+
+  task keep_room {
+    restart on told.chapters.size
+
+    @most_chapters = max(@most_chapters, told.chapters.size)
+  }
+
+  // In a very short window, the panel's own heading has to make way for hers.
+  task open_at_the_top {
+    restart on stage.tracings
+
+    @most_chapters = told.chapters.size
+    await next_draw()
+    Window.scroll("panel", 0, 0)
+    Window.scroll_into_view("story-heading")
+  }
+
   <section class="story" aria-label="The traced butterfly">
-    <header>
+    <header id="story-heading">
       <h2>"A butterfly of generation {told.generation}"</h2>
       <button class="ghost icon" aria-label="Let her go" on.click={stage.send(:let_go)}>
         <Icon name={icons.x}/>
@@ -14,7 +33,7 @@ pub view StoryCard(told: Story) {
     </header>
     <p class="doing">{told.status}</p>
     <h3>"A relay of {told.kilometers.with_commas()} km"</h3>
-    <ol class="generations">
+    <ol class="generations" style.min-height="calc({@most_chapters} * var(--row))">
       for chapter in told.chapters {
         <li class.running={chapter.is_running}>
           <Blot generation={chapter.generation} label="{chapter.generation}"/>
