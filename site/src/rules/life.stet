@@ -50,6 +50,12 @@ pub spec fn is_out_of_danger(one: Butterfly, meadow: Meadow) -> Bool {
     and meadow.patches[one.position().cell()].warmth >= -20
 }
 
+// A frost below -2 °C kills at every stage, and an egg dies in a patch with no leaves at all.
+pub spec fn cannot_live_in(one: Butterfly, meadow: Meadow) -> Bool {
+  ground = meadow.patches[one.position().cell()]
+  ground.warmth < -20 or (stage(one) == :egg and ground.leaves == 0)
+}
+
 // `danger` is the chance that one of the young is taken by a predator today, out in the open.
 pub fn pass_day(edit one: Butterfly, edit meadow: Meadow, day: Int, danger: F64, edit rng: Rng) {
   claim one.is_still(old one) and one.lineage == old one.lineage
@@ -57,6 +63,12 @@ pub fn pass_day(edit one: Butterfly, edit meadow: Meadow, day: Int, danger: F64,
   claim one.chose_by_her_memory(old one, day)
   claim meadow.is_left_from(old meadow)
   claim if is_out_of_danger(old one, meadow) { one.body.is_alive == old one.body.is_alive }
+  claim if cannot_live_in(old one, old meadow) { not one.body.is_alive }
+
+  // Nothing else but a predator kills an egg or a chrysalis.
+  claim if stage(old one) is :egg | :chrysalis and danger == 0.0 {
+    one.body.is_alive == (old one.body.is_alive and not cannot_live_in(old one, old meadow))
+  }
 
   one.feel(meadow)
   if stage(one) == :adult {

@@ -65,12 +65,22 @@ spec fn World.is_founding_dawn(self) -> Bool {
   @is_dawn() and @day() % calendar.days_per_year == founding_day
 }
 
+// The dawn brought a hard frost, or she was an egg whose milkweed had died back or been mown away.
+// Caterpillars may eat a patch bare just after an egg's turn, so that can't be told from here.
+spec fn World.was_deadly_to(self, before: Butterfly) -> Bool {
+  ground = @meadow.patches[before.position().cell()]
+  is_bare = ground.shoots == :dormant or ground.roots == 0
+  ground.warmth < -20 or (life.stage(before) == :egg and is_bare)
+}
+
 // She keeps her past and flies one hop at most. Her mind changes only at dawn, by what's under her.
 spec fn World.has_carried_on(self, before: Butterfly, one: Butterfly) -> Bool {
   one.is_still(before)
     and one.hopped_or_stayed(before)
     and if @is_dawn() {
-      one.felt_one_day(before, @meadow) and one.chose_by_her_memory(before, @day())
+      one.felt_one_day(before, @meadow)
+        and one.chose_by_her_memory(before, @day())
+        and not @was_deadly_to(before)
     } else {
       one.thinks_as(before)
     }
@@ -151,6 +161,10 @@ fn World.live_through_the_day(edit self) {
       and one.felt_one_day(before, @meadow)
       and one.chose_by_her_memory(before, @day())
       and if life.is_out_of_danger(before, @meadow) { one.body.is_alive == before.body.is_alive }
+  }
+
+  claim every k, before in old @butterflies {
+    if life.cannot_live_in(before, old @meadow) { not @butterflies[k].body.is_alive }
   }
 
   day = @day()
