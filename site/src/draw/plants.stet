@@ -4,10 +4,10 @@ import shading {
   Quad, Rgb, Rgba, Vec2, cos, direction, random, sin, smoothstep, srgb, transparent, vec2, white,
 }
 import ../rules/continent { distance_to_line }
-import ../rules/map
 import ../rules/meadow { Meadow }
 import ../rules/patch { Amount, Patch }
-import ./pen { Sheet, cover, ellipse, line, over, scatter, sepia }
+import ./pen { Sheet, cover, ellipse, line, over, sepia }
+import ./plots
 import ./terrain { Spot }
 
 const young_leaf = srgb(0x3f9440)
@@ -74,7 +74,7 @@ pub data Sprig { kind: Kind, at: Vec2, size: F32, ripeness: F32 = 0, seed: F32 }
 pub fn sprigs(meadow: Meadow) -> List<Sprig> {
   var found = List<Sprig>()
   for cell, ground in meadow.patches {
-    (center, seed) = (map.center_of(cell), random(cell))
+    seed = random(cell)
     if ground.flowers >= patch.least_stand {
       (kind, amount) = if ground.nectar > 0 {
         (Kind.flowers, ground.nectar)
@@ -82,7 +82,7 @@ pub fn sprigs(meadow: Meadow) -> List<Sprig> {
         (Kind.seeds, ground.flowers)
       }
 
-      at = center + scatter(cell + map.cell_count) * 19
+      at = plots.of_flowers(cell)
       found.push(Sprig { kind, at, size: 12 + share(amount).sqrt() * 25, seed })
     }
 
@@ -93,7 +93,7 @@ pub fn sprigs(meadow: Meadow) -> List<Sprig> {
         (Kind.stalks, ground.roots / 2)
       }
 
-      at = center + scatter(cell) * 13
+      at = plots.of_milkweed(cell)
       size = 10 + share(amount).sqrt() * 27
       found.push(Sprig { kind, at, size, ripeness: ripeness(ground), seed })
     }

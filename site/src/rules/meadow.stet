@@ -21,11 +21,14 @@ pub fn Meadow.new(day: Int) -> Meadow {
   meadow
 }
 
+// A patch is land if its middle is this far from the water, in kilometers.
+pub const least_inland: F32 = 20
+
 // Wild plants grow in scattered drifts, and not in the desert or the mountains. Milkweed is
 // thickest just north of the desert, and south of it there are only flowers.
 fn wild_patch(cell: Cell) -> Patch {
   at = map.center_of(cell)
-  if continent.inland(at) < 20 { return Patch.water() }
+  if continent.inland(at) < least_inland { return Patch.water() }
   soil = saturate(continent.moisture(at) * 1.7) * smoothstep(0.45, 0.25, continent.altitude(at))
   region = smoothstep(3100, 2700, at.y) * (0.97 + smoothstep(1600, 2200, at.y) * 0.33)
   milkweed = (noise(at / 190 + 3) * 0.7 + random(cell) * 0.3) * region
