@@ -56,8 +56,10 @@ pub fn whole_map(tab: BrowserTab) -> Camera {
   Camera { size: vec2(F32(box.width), F32(box.height)) }
 }
 
-pub fn color_of(tab: BrowserTab, place: Vec2) -> TestColor {
-  pixel = whole_map(tab).pixel_of(place)
+pub fn color_of(tab: BrowserTab, place: Vec2) -> TestColor { color_in(tab, whole_map(tab), place) }
+
+pub fn color_in(tab: BrowserTab, camera: Camera, place: Vec2) -> TestColor {
+  pixel = camera.pixel_of(place)
   tab.color_at(css("canvas"), F64(pixel.x), F64(pixel.y))
 }
 

@@ -1,0 +1,72 @@
+import shading { Vec2, direction, vec2 }
+import test_tabs { BrowserTab, TestColor, css, wait }
+import ../helpers { color_in, hurry_to, is_in_plain_view, open_paused, whole_map }
+import ../rules/calendar { day_of }
+import ../rules/map { Point }
+
+with test_tabs
+
+// Zooms all the way in on the middle of the map.
+fn zoom_in(tab: BrowserTab) -> Camera {
+  for _ in 0..3 { tab.click("Zoom in") }
+  wait(200ms)
+  Camera { ..whole_map(tab), zoom: camera.closest_zoom }
+}
+
+fn Camera.shows(self, place: Vec2) -> Bool {
+  room = @size / 2 - (@pixel_of(place) - @size / 2).map(shading.abs)
+  min(room.x, room.y) > 20
+}
+
+fn young_in_view(visit: Session, lens: Camera) -> List<Figure> {
+  visit.figures(lens.zoom).filter(one => one.stage is :egg | :caterpillar and lens.shows(one.at))
+}
+
+fn is_in_leaf(visit: Session, one: Figure) -> Bool {
+  visit.world.meadow.at(Point.nearest(one.at)).has_milkweed()
+}
+
+// Milkweed's leaves go from green to olive, and have a dark green edge. No ground or flower does.
+fn is_leaf(color: TestColor) -> Bool { color.r < 175 and color.b < 100 and color.g > color.b + 20 }
+
+// What's seen just beside her, on each side that nobody else hides.
+fn colors_beside(tab: BrowserTab, visit: Session, lens: Camera, one: Figure) -> List<TestColor> {
+  gap = direction(one.heading).perpendicular()
+    * (one.size * (if one.stage == :egg { 0.9 } else { 0.6 }))
+  others = visit.figures(lens.zoom).filter(other => other.id != one.id)
+  [one.at + gap, one.at - gap]
+    .filter(place => others.all(other => (other.at - place).length() > other.size * 1.2))
+    .map(place => color_in(tab, lens, place))
+}
+
+test "close up on 24 May of year 2, the young are on leaves, and an egg is traced where she's seen" {
+  set_time_limit(20m)
+  tab = open_paused(1280, 800)
+  visit = hurry_to(tab, 365 + day_of(:may, 24))
+  expect tab.texts(css(".date")) == ["24 May year 2"]
+  lens = zoom_in(tab)
+  fed = young_in_view(visit, lens).filter(one => is_in_leaf(visit, one))
+  beside = fed.flat_map(one => colors_beside(tab, visit, lens, one))
+  expect beside.size > 30 and beside.count(color => not is_leaf(color)) == 0
+
+  shown = visit.figures(lens.zoom)
+  egg = fed.first_where(one => one.stage == :egg and is_in_plain_view(one, shown))
+    else panic("no egg is in view")
+  pixel = lens.pixel_of(egg.at)
+  tab.point_at(css("canvas"), F64(pixel.x), F64(pixel.y))
+  tab.pointer_down()
+  tab.pointer_up()
+  wait(600ms)
+  expect tab.texts(css(".doing")) == ["She's an egg on a milkweed leaf."]
+
+  // Her mother's leg runs right up to her, and by night she's still on her leaf.
+  traced = visit.world.butterflies.first_where(one => one.id == egg.id) else panic("she's gone")
+  mother = traced.lineage.ancestors.last() else panic("no mother")
+  expect mother.end().place() == egg.at
+  expect tab.texts(css(".story .generations small")).size == traced.lineage.ancestors.size + 1
+  way_in = (mother.route[mother.route.size - 2].place() - egg.at).normalize_or_zero()
+  lit = color_in(tab, lens, egg.at + way_in * (egg.size * 1.1))
+  expect mother.generation == 6 and lit.b > 200 and lit.b > lit.r + 80
+  expect color_in(tab, lens, egg.at).r > 240
+  expect colors_beside(tab, visit, lens, egg).any(is_leaf)
+}
