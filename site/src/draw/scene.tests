@@ -1,6 +1,6 @@
 import shading { Vec2, direction, vec2 }
 import test_tabs { BrowserTab, TestColor, css, wait }
-import ../helpers { color_in, hurry_to, is_in_plain_view, open_paused, whole_map }
+import ../helpers { color_in, hurry_to, is_clear_of_ink, is_in_plain_view, open_paused, whole_map }
 import ../rules/calendar { day_of }
 import ../rules/map { Point }
 
@@ -69,4 +69,56 @@ test "close up on 24 May of year 2, the young are on leaves, and an egg is trace
   expect mother.generation == 6 and lit.b > 200 and lit.b > lit.r + 80
   expect color_in(tab, lens, egg.at).r > 240
   expect colors_beside(tab, visit, lens, egg).any(is_leaf)
+}
+
+// Drags from a place by this many pixels, with whatever is in hand.
+fn drag_by(tab: BrowserTab, lens: Camera, place: Vec2, pixels: Vec2) {
+  (from, to) = (lens.pixel_of(place), lens.pixel_of(place) + pixels)
+  tab.point_at(css("canvas"), F64(from.x), F64(from.y))
+  tab.pointer_down()
+  tab.point_at(css("canvas"), F64(to.x), F64(to.y))
+  tab.pointer_up()
+}
+
+// Zooms all the way in, and drags the map until this place is near the middle.
+fn zoom_in_on(tab: BrowserTab, place: Vec2) -> Camera {
+  var lens = zoom_in(tab)
+  tab.click("Move")
+  while (lens.center - place).length() > 120 {
+    pixels = ((lens.center - place).normalize_or_zero() * 200).map(shading.round)
+    drag_by(tab, lens, lens.center, pixels)
+    lens.follow(lens.size / 2, lens.size / 2 + pixels, 1)
+  }
+
+  wait(200ms)
+  lens
+}
+
+test "in spring, summer and autumn, the young are seen on a leaf if their patch has any, and else not" {
+  set_time_limit(20m)
+  tab = open_paused(1280, 800)
+  visit = hurry_to(tab, 365 + each(day_of(:april, 1), day_of(:july, 10), day_of(:august, 22)))
+  young =
+    visit.figures(1).filter(one => one.stage is :egg | :caterpillar and is_in_leaf(visit, one))
+  crowded = young.max_by(one => young.count(other => (other.at - one.at).length() < 300))
+    else panic("there are no young")
+  lens = zoom_in_on(tab, crowded.at)
+  fed = young_in_view(visit, lens).filter(one => is_in_leaf(visit, one))
+  beside = fed.flat_map(one => colors_beside(tab, visit, lens, one))
+  expect beside.size > 20 and beside.count(color => not is_leaf(color)) == 0
+
+  // Mowing takes every leaf around her. The ink of a flight may still be green.
+  mown = fed.first_where(one => {
+    (one.at - lens.center).length() < 200
+      and colors_beside(tab, visit, lens, one).size == 2
+      and is_clear_of_ink(visit, one.at)
+  }) else panic("nobody is alone")
+
+  tab.click("Mow")
+  for y in [-60, 0, 60, -60, 0, 60] {
+    drag_by(tab, lens, mown.at + vec2(-120, F32(y)), vec2(290, 0))
+  }
+
+  wait(200ms)
+  expect not colors_beside(tab, visit, lens, mown).any(is_leaf)
 }
