@@ -66,13 +66,9 @@ pub fn color_in(tab: BrowserTab, camera: Camera, place: Vec2) -> TestColor {
 // Whether there's no ink or butterfly to hide what's under this place.
 pub fn is_clear(visit: Session, place: Vec2) -> Bool {
   visit.world.butterflies.all(one => (one.position().place() - place).length() > 55)
-    and is_clear_of_ink(visit, place)
-}
-
-pub fn is_clear_of_ink(visit: Session, place: Vec2) -> Bool {
-  visit.tracks.batches.all(batch => {
-    batch.dashes.all(dash => distance_to_line(place, dash.from, dash.to) > 11)
-  })
+    and visit.tracks.batches.all(batch => {
+      batch.dashes.all(dash => distance_to_line(place, dash.from, dash.to) > 11)
+    })
 }
 
 // Whether no figure that's drawn after this one reaches its middle.

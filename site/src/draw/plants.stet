@@ -12,7 +12,7 @@ import ./terrain { Spot }
 
 const young_leaf = srgb(0x3f9440)
 const old_leaf = srgb(0x9c8a35)
-const leaf_ink = srgb(0x23452a)
+pub const leaf_ink = srgb(0x23452a)
 const umbel = srgb(0xe08aa8)
 const aster = srgb(0x9a6cc8)
 const goldenrod = srgb(0xf2b81e)
@@ -33,7 +33,7 @@ const warm_wash = srgb(0xf8a878)
 
 fn share(amount: Amount) -> F32 { F32(amount) / F32(patch.full) }
 
-fn ripeness(ground: Patch) -> F32 { F32(ground.age) / F32(patch.milkweed_lifetime) }
+pub fn ripeness(ground: Patch) -> F32 { F32(ground.age) / F32(patch.milkweed_lifetime) }
 
 pub fn tint_of(ground: Patch) -> Tint {
   Tint {
@@ -122,6 +122,8 @@ pub fn Sprig.color_at(self, uv: Vec2, sheet: Sheet) -> Rgba {
   }
 }
 
+pub fn green_of(ripe: F32) -> Rgb { young_leaf.mix(old_leaf, smoothstep(0.35, 0.9, ripe)) }
+
 // Three pairs of leaves, with a head of pink flowers in the middle of its life.
 fn milkweed(at: Vec2, ripe: F32, pixel: F32) -> Rgba {
   var leaves: F32 = 9
@@ -135,8 +137,7 @@ fn milkweed(at: Vec2, ripe: F32, pixel: F32) -> Rgba {
   stem = line(distance_to_line(at, vec2(0, 0.95), vec2(0, -0.6)), 0.07, pixel)
   bloom = smoothstep(0.12, 0.25, ripe) * smoothstep(0.8, 0.65, ripe)
   head = (at - vec2(0, -0.68)).length() - 0.2 * bloom - cos(at.x * 40) * cos(at.y * 40) * 0.02
-  green = young_leaf.mix(old_leaf, smoothstep(0.35, 0.9, ripe))
-  leafy = over(transparent, green, cover(leaves, pixel) * 0.9)
+  leafy = over(transparent, green_of(ripe), cover(leaves, pixel) * 0.9)
   inked = over(leafy, leaf_ink, max(stem * 0.9, line(leaves, 0.03, pixel) * 0.7))
   over(inked, umbel, cover(head, pixel) * bloom)
 }

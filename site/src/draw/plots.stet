@@ -25,7 +25,8 @@ const blossom_feet = List.filled_by(6, k => direction(F32(k) * tau / 6) * 17) + 
 const clearance: F32 = 6
 
 // The patches of land from which a drawing could reach the water.
-const shore: List<Cell> = List.filled_by(map.cell_count, cell => Cell(cell))
+const shore: List<Cell> = List
+  .filled_by(map.cell_count, cell => Cell(cell))
   .filter(cell => meadow.least_inland <= continent.inland(map.center_of(cell)) < 95)
 
 const moved_milkweed = moved_ashore(usual_milkweed, stem_feet)

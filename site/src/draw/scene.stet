@@ -10,6 +10,7 @@ import ../trace { Trace }
 import ./camera { Camera, map_size }
 import ./ground
 import ./grove
+import ./leaves { Leaf }
 import ./lines { Lines }
 import ./pen { Sheet }
 import ./plants { Sprig, Tint }
@@ -66,14 +67,16 @@ pub fn Scene.draw(edit self, canvas: HTMLCanvasElement, session: Session, camera
   @copy_meadow(session.world.meadow)
   @lines.copy(session.tracks)
   shown = session.figures(camera.zoom)
+  in_use = leaves.under_the_young(session.world)
   g.Frame.new(canvas).render_to_screen(pen.paper, (edit pass) => {
     pass.camera = camera.bounds()
     @draw_map(edit pass, sheet)
     @lines.draw(edit pass, sheet)
     draw_grove(edit pass, sheet)
+    draw_leaves(edit pass, in_use, sheet)
     draw_figures(edit pass, shown, sheet)
     if sheet.dusk > 0 { relay.draw_night(edit pass, @terrain, sheet) }
-    if session.trace is some(trace) { draw_relay(edit pass, trace, shown, sheet) }
+    if session.trace is some(trace) { draw_relay(edit pass, trace, shown, in_use, sheet) }
   })
 }
 
@@ -102,6 +105,15 @@ fn draw_grove(edit pass: g.RenderPass, sheet: Sheet) {
   )
 }
 
+fn draw_leaves(edit pass: g.RenderPass, in_use: [Leaf], sheet: Sheet) {
+  pass.draw_quads(
+    gpu.Buffer.of(in_use),
+    :premultiplied,
+    leaf => leaf.quad(),
+    (pixel, leaf) => leaf.color_at(pixel.position_2d(), sheet),
+  )
+}
+
 fn draw_figures(edit pass: g.RenderPass, figures: [Figure], sheet: Sheet) {
   pass.draw_quads(
     gpu.Buffer.of(figures),
@@ -111,8 +123,20 @@ fn draw_figures(edit pass: g.RenderPass, figures: [Figure], sheet: Sheet) {
   )
 }
 
-// She and the runner are drawn again, above the night.
-fn draw_relay(edit pass: g.RenderPass, trace: Trace, shown: [Figure], sheet: Sheet) {
+// She and the runner are drawn again, above the night. So is her leaf, with any young who share it.
+fn draw_relay(
+  edit pass: g.RenderPass,
+  trace: Trace,
+  shown: [Figure],
+  in_use: [Leaf],
+  sheet: Sheet,
+) {
+  hers = in_use.filter(leaf => leaf.id == trace.subject.id)
+  draw_leaves(edit pass, hers, sheet)
+  sharers =
+    shown.filter(one => one.stage != :adult and hers.any(leaf => leaf.distance_to(one.at) < 0))
+  draw_figures(edit pass, sharers, sheet)
+
   var lit = shown.filter(figure => figure.id == trace.subject.id)
   beams = relay.beams(trace) + lit.map(figure => relay.ring_around(figure, sheet))
   relay.draw_beams(edit pass, beams, sheet.dusk, sheet)

@@ -1,6 +1,6 @@
 import shading { Vec2, direction, vec2 }
 import test_tabs { BrowserTab, TestColor, css, wait }
-import ../helpers { color_in, hurry_to, is_clear_of_ink, is_in_plain_view, open_paused, whole_map }
+import ../helpers { color_in, hurry_to, is_in_plain_view, open_paused, whole_map }
 import ../rules/calendar { day_of }
 import ../rules/map { Point }
 
@@ -29,13 +29,13 @@ fn is_in_leaf(visit: Session, one: Figure) -> Bool {
 // Milkweed's leaves go from green to olive, and have a dark green edge. No ground or flower does.
 fn is_leaf(color: TestColor) -> Bool { color.r < 175 and color.b < 100 and color.g > color.b + 20 }
 
-// What's seen just beside her, on each side that nobody else hides.
+// What's seen just beside her, on each side that nobody else hides, even with a wing's pale rim.
 fn colors_beside(tab: BrowserTab, visit: Session, lens: Camera, one: Figure) -> List<TestColor> {
   gap = direction(one.heading).perpendicular()
     * (one.size * (if one.stage == :egg { 0.9 } else { 0.6 }))
   others = visit.figures(lens.zoom).filter(other => other.id != one.id)
   [one.at + gap, one.at - gap]
-    .filter(place => others.all(other => (other.at - place).length() > other.size * 1.2))
+    .filter(place => others.all(other => (other.at - place).length() > other.size * 1.45))
     .map(place => color_in(tab, lens, place))
 }
 
@@ -107,11 +107,9 @@ test "in spring, summer and autumn, the young are seen on a leaf if their patch 
   beside = fed.flat_map(one => colors_beside(tab, visit, lens, one))
   expect beside.size > 20 and beside.count(color => not is_leaf(color)) == 0
 
-  // Mowing takes every leaf around her. The ink of a flight may still be green.
+  // Mowing takes every leaf around her.
   mown = fed.first_where(one => {
-    (one.at - lens.center).length() < 200
-      and colors_beside(tab, visit, lens, one).size == 2
-      and is_clear_of_ink(visit, one.at)
+    (one.at - lens.center).length() < 200 and colors_beside(tab, visit, lens, one).size == 2
   }) else panic("nobody is alone")
 
   tab.click("Mow")

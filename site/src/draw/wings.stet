@@ -7,6 +7,7 @@ import ../rules/butterfly { Butterfly }
 import ../rules/continent { distance_to_line }
 import ../rules/instinct { Plan }
 import ../rules/life { Stage }
+import ./leaves
 import ./pen { Sheet, cover, ellipse, line, over, sepia }
 
 const orange = srgb(0xf2730f)
@@ -49,7 +50,7 @@ pub fn figure_of(one: Butterfly, progress: F32, zoom: F32) -> Figure {
     id: one.id,
     stage,
     at: place_of(one, progress),
-    heading: if stage == :adult { one.body.heading } else { seed * 6 },
+    heading: if stage == :adult { one.body.heading } else { leaves.heading_at(one.position()) },
     size: size / zoom.pow(0.35),
     pace: if one.is_wintering() { 0.12 } else { 1 },
     seed,
