@@ -1,5 +1,11 @@
+import shading { vec2 }
+import test_tabs { BrowserTab, TestColor, css, wait }
+import ../helpers { color_in, hurry_to, open_paused, whole_map }
 import ../rules/calendar { day_of }
+import ../rules/continent
+import ../rules/map { Point }
 import ../rules/world { World }
+import ./camera { Camera }
 
 test "a relay's lines are its routes, hop for hop, with the eldest's own journey south dimmed" {
   set_time_limit(2m)
@@ -15,4 +21,106 @@ test "a relay's lines are its routes, hop for hop, with the eldest's own journey
     == routes.flat_map(route => route[1..].map(point => point.place()))
   expect lines.find_where(beam => beam.width > 1) == arrival.lineage.ancestors[0].roost
   expect lines[0].width < 1
+}
+
+// ## The picture
+
+// Presses the button on this day, and waits until the runner is resting and out of the way.
+fn light_a_relay(tab: BrowserTab, day: Int) -> Trace {
+  var visit = hurry_to(tab, day)
+  visit.obey(:trace_an_arrival)
+  tab.set_gpu_drawing(false)
+  tab.click("Trace a winter arrival")
+  wait(600ms)
+  while tab.count(css(".running")) > 0 { wait(200ms) }
+  tab.set_gpu_drawing(true)
+  wait(200ms)
+  lit = visit.trace else panic("nobody has arrived")
+  expect tab.texts(css(".story .blot")) == lit.legs.map(leg => "{leg.generation}")
+  lit
+}
+
+// Where a color lies on the color wheel, in degrees.
+fn hue_seen(color: TestColor) -> F32 {
+  (r, g, b) = (F32(color.r), F32(color.g), F32(color.b))
+  ((g - b) * 1.732).atan2(2 * r - g - b).to_degrees()
+}
+
+fn degrees_between(one: F32, other: F32) -> F32 { ((one - other + 540).floor_mod(360) - 180).abs() }
+
+fn hue_of_badge(generation: Int) -> F32 {
+  ink = inks.ink_of(generation)
+  hue_seen(TestColor { r: ink.r, g: ink.g, b: ink.b })
+}
+
+fn brightness(color: TestColor) -> Int { max(color.r, max(color.g, color.b)) }
+
+// What a viewer sees of a line: its hue, and how many pixels its marks stand out from its middle.
+// That's 0 for a plain line, 2 for beads and 4 for barbs.
+data Look { hue: F32, reach: Int }
+
+// This is README.md's measure.
+fn Look.is_apart_from(self, other: Look) -> Bool {
+  @reach != other.reach or degrees_between(@hue, other.hue) >= 55
+}
+
+// A few hops of one part of a route, as near to the grove as they can be read by themselves.
+fn stretch_of(lit: Trace, k: Int, part: [Point]) -> List<Vec2> {
+  others = lit.legs.flat_map(leg => leg.route).filter(point => not part.has(point))
+  ends = [part[0], part[part.size - 1]]
+  stretches = List.filled_by(part.size - 10, first => part[first..first + 11].map(Point.place))
+  stretches
+      .filter(
+        stretch => stretch.all(
+          at => (others + ends).all(point => (point.place() - at).length() > 60)
+        )
+      )
+      .min_by(stretch => (stretch[5] - continent.grove).length())
+    else panic("leg {k} is never by itself")
+}
+
+fn look_along(tab: BrowserTab, stretch: [Vec2]) -> Look {
+  lens = whole_map(tab)
+  middles = stretch.map(at => color_in(tab, lens, at)).sorted_by(brightness)
+  (dimmest, usual) = (middles[0], middles[middles.size / 2])
+
+  // No part of it is unlit.
+  expect brightness(dimmest) > 120
+  var reach = 0
+  for hop in 1..stretch.size {
+    (from, to) = (stretch[hop - 1], stretch[hop])
+    aside = (to - from).normalize_or_zero().perpendicular() * lens.km_per_pixel()
+    for (share, pixels) in [(F32(0), 2), (0.5, 2), (0, 4), (0.5, 4)] {
+      color = color_in(tab, lens, from.mix(to, share) + aside * (F32(pixels) + 0.4))
+      if brightness(color) > brightness(usual) * 4 / 5 { reach = max(reach, pixels) }
+    }
+  }
+
+  Look { hue: hue_seen(usual), reach }
+}
+
+fn look_of_leg(tab: BrowserTab, lit: Trace, generation: Int) -> Look {
+  k = generation - lit.legs[0].generation
+  look_along(tab, stretch_of(lit, k, lit.legs[k].route[lit.first_hop(k)..]))
+}
+
+fn look_of_the_journey_south(tab: BrowserTab, lit: Trace) -> Look {
+  look_along(tab, stretch_of(lit, 0, lit.legs[0].route[..lit.first_hop(0)]))
+}
+
+test "in the first November, generations 1 and 5 are apart just north of the grove" with test_tabs {
+  set_time_limit(20m)
+  tab = open_paused(1280, 800)
+  lit = light_a_relay(tab, day_of(:november, 1))
+  expect look_of_leg(tab, lit, 1).is_apart_from(look_of_leg(tab, lit, 5))
+}
+
+test "in year 3, 11 and 13 are apart, and 9's dimmed journey south has the hue of her badge"
+    with test_tabs {
+  set_time_limit(20m)
+  tab = open_paused(1280, 800)
+  lit = light_a_relay(tab, 2 * 365 + day_of(:december, 1))
+  expect lit.legs[0].generation == 9
+  is_amber = degrees_between(look_of_the_journey_south(tab, lit).hue, hue_of_badge(9)) < 8
+  expect look_of_leg(tab, lit, 11).is_apart_from(look_of_leg(tab, lit, 13)) and is_amber
 }
