@@ -3,6 +3,9 @@
 import shading { Rgb, srgb, white }
 import ./rules/lineage { Generation }
 
+// What a relay strings along a leg's line.
+pub type Pattern = plain | beaded | barbed
+
 pub table Pigment | hex: u32 {
   crimson         | 0xb5182c
   viridian        | 0x00907c
@@ -62,6 +65,11 @@ pub fn color_of(generation: Generation) -> Rgb { colors[(generation - 1) % ink_c
 // The ink as a relay lights it, which is as bright as it can be.
 pub fn light_of(generation: Generation) -> Rgb { lights[(generation - 1) % ink_count] }
 
+// The same for the eldest's journey south, which came before the relay.
+pub fn dim_light_of(generation: Generation) -> Rgb { light_of(generation) * 0.16 }
+
+pub fn pattern_of(_generation: Generation) -> Pattern { :plain }
+
 // Whether red, green or blue differs by this many of a screen's 255 levels.
 fn are_apart(one: Rgb, other: Rgb, levels: F32) -> Bool {
   gap = (one.to_srgb() - other.to_srgb()) * 255
@@ -87,4 +95,39 @@ pub proof fn generations_look_different(generation: Generation, later: Generatio
   claim all_colors_differ and near_colors_stand_out and near_lights_stand_out
   claim identical(color_of(later), color_of(generation))
   claim identical(light_of(later), light_of(generation))
+}
+
+// ## Telling a relay's legs apart
+
+// Where a color lies on a screen's color wheel, in degrees.
+fn hue_of(color: Rgb) -> F32 {
+  Rgb { r, g, b } = color.to_srgb()
+  ((g - b) * 1.732).atan2(2 * r - g - b).to_degrees()
+}
+
+fn hue_gap(one: Rgb, other: Rgb) -> F32 {
+  ((hue_of(one) - hue_of(other) + 540).floor_mod(360) - 180).abs()
+}
+
+// This is README.md's measure. Only the earlier of two legs can be dimmed.
+fn legs_are_apart(earlier: Generation, later: Generation) -> Bool {
+  pattern_of(earlier) != pattern_of(later)
+    or [light_of(earlier), dim_light_of(earlier)].all(light => hue_gap(light, light_of(later)) >= 55)
+}
+
+const near_legs_are_apart = every earlier in 1..=ink_count {
+  every ahead in 1..=lineage.most_ancestors { legs_are_apart(earlier, earlier + ahead) }
+}
+
+const legs_have_their_badges_hues = every generation in 1..=ink_count {
+  [light_of(generation), dim_light_of(generation)].all(light => hue_gap(light, color_of(generation)) <= 3)
+}
+
+// That holds for a relay that starts in the first round of inks, and every later round is the same.
+pub proof fn legs_can_be_told_apart(generation: Generation, later: Generation) {
+  require later % ink_count == generation % ink_count
+  claim near_legs_are_apart
+  claim legs_have_their_badges_hues
+  claim pattern_of(later) == pattern_of(generation)
+  claim identical(dim_light_of(later), dim_light_of(generation))
 }

@@ -13,7 +13,6 @@ import ./wings { Figure }
 const moonlit_land = rgb(0.022, 0.045, 0.13)
 const night_sea = rgb(0.006, 0.012, 0.04)
 const twilight = rgb(0.24, 0.24, 0.36)
-const dimming: F32 = 0.16
 
 // Night tints the map blue, and lifts its blacks so that the other butterflies don't compete with
 // the relay. The inset is left in twilight, so that another sleeper can be picked.
@@ -36,9 +35,14 @@ pub data Beam { from: Vec2, to: Vec2, color: Rgb, width: F32, ring: F32 = 0 }
 spec fn Beam.shows_hop(self, trace: Trace, k: Int, hop: Int) -> Bool {
   require 0 <= k < trace.legs.size and 1 <= hop < trace.legs[k].route.size
 
-  (route, light) = (trace.legs[k].route, inks.light_of(trace.legs[k].generation))
-  identical((@from, @to), (route[hop - 1].place(), route[hop].place()))
-    and identical(@color, if hop <= trace.first_hop(k) { light * dimming } else { light })
+  (route, generation) = (trace.legs[k].route, trace.legs[k].generation)
+  light = if hop <= trace.first_hop(k) {
+    inks.dim_light_of(generation)
+  } else {
+    inks.light_of(generation)
+  }
+
+  identical((@from, @to), (route[hop - 1].place(), route[hop].place())) and identical(@color, light)
 }
 
 spec fn Beam.marks_the_start(self, trace: Trace, k: Int) -> Bool {
@@ -73,7 +77,7 @@ pub fn beams(trace: Trace) -> List<Beam> {
       (from, to) = (leg.route[hop - 1].place(), leg.route[hop].place())
       found.push(
         if hop <= trace.first_hop(k) {
-          Beam { from, to, color: color * dimming, width: 0.8 }
+          Beam { from, to, color: inks.dim_light_of(leg.generation), width: 0.8 }
         } else {
           Beam { from, to, color, width: 2.2 + flare(runner, k, hop) * 2.6 }
         }

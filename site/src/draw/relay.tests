@@ -124,3 +124,41 @@ test "in year 3, 11 and 13 are apart, and 9's dimmed journey south has the hue o
   is_amber = degrees_between(look_of_the_journey_south(tab, lit).hue, hue_of_badge(9)) < 8
   expect look_of_leg(tab, lit, 11).is_apart_from(look_of_leg(tab, lit, 13)) and is_amber
 }
+
+// Between them, these relays have all twelve pigments.
+test "each year, every leg is apart from the rest, and keeps its hue when dimmed or crossed"
+    with test_tabs {
+  set_time_limit(20m)
+  tab = open_paused(1280, 800)
+  lit = light_a_relay(tab, each(0, 1, 2) * 365 + day_of(:december, 1))
+  var looks = lit.legs.map(leg => (leg.generation, look_of_leg(tab, lit, leg.generation)))
+  if lit.first_hop(0) > 0 {
+    looks.push((lit.legs[0].generation, look_of_the_journey_south(tab, lit)))
+  }
+
+  for (generation, look) in looks {
+    expect degrees_between(look.hue, hue_of_badge(generation)) < 8
+    for (other, other_look) in looks {
+      expect look.is_apart_from(other_look) == (other != generation)
+    }
+  }
+
+  // Where two legs meet, one of them is seen, and not a third color. She's ringed in the grove.
+  var meetings = 0, blends = 0
+  for leg in lit.legs {
+    for point in leg.route {
+      at = point.place()
+      near = lit.legs.filter(other => other.route.any(its => (its.place() - at).length() < 30))
+      if near.size < 2 or (at - lit.subject.position().place()).length() < 120 { continue }
+      color = color_in(tab, whole_map(tab), at)
+      expect brightness(color) > 120
+      is_own_hue =
+        near.any(one => degrees_between(hue_seen(color), hue_of_badge(one.generation)) < 15)
+      meetings += 1
+      if not is_own_hue { blends += 1 }
+    }
+  }
+
+  // A pixel on the edge of a line is shared with what's under it.
+  expect meetings > 20 and blends < meetings / 5
+}
