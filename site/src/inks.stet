@@ -1,24 +1,25 @@
 // The ink that each generation draws in. Every fourth pigment is warm, since that's usually the
 // generation that makes the journey south.
-import shading { Rgb, srgb, white }
+import shading { Rgb, srgb }
 import ./rules/lineage { Generation }
 
 // What a relay strings along a leg's line.
 pub type Pattern = plain | beaded | barbed
 
-pub table Pigment | hex: u32 {
-  crimson         | 0xb5182c
-  viridian        | 0x00907c
-  indigo          | 0x2f42c4
-  magenta         | 0xc020a4
-  vermilion       | 0xe8620c
-  cerulean        | 0x1a7ce8
-  sap             | 0x15842a
-  violet          | 0x6c38d0
-  amber           | 0xc99400
-  peacock         | 0x0088a4
-  rose            | 0xe85890
-  olive           | 0x747010
+// The patterns take turns round the color wheel, so pigments that look alike don't share one.
+pub table Pigment | hex: u32 | pattern: Pattern {
+  crimson         | 0xb5182c | :beaded
+  viridian        | 0x00907c | :barbed
+  indigo          | 0x2f42c4 | :barbed
+  magenta         | 0xc020a4 | :plain
+  vermilion       | 0xe8620c | :plain
+  cerulean        | 0x1a7ce8 | :plain
+  sap             | 0x15842a | :plain
+  violet          | 0x6c38d0 | :beaded
+  amber           | 0xc99400 | :barbed
+  peacock         | 0x0088a4 | :beaded
+  rose            | 0xe85890 | :barbed
+  olive           | 0x747010 | :beaded
 }
 
 // Red, green and blue, as CSS has them.
@@ -52,12 +53,22 @@ pub proof fn generations_have_different_inks(earlier: Generation, later: Generat
 
 fn Ink.color(self) -> Rgb { srgb((u32(@r) << 16) | (u32(@g) << 8) | u32(@b)) }
 
-fn brightened(color: Rgb) -> Rgb {
-  (color / max(color.r, max(color.g, color.b))).mix(white, 0.07)
+// The same hue, with its strongest channel at `top`, and a little white. This is worked out in a
+// screen's own levels, since mixing linear light would shift the hue.
+fn Ink.lit_to(self, top: Int) -> Ink {
+  strongest = Int(max(@r, max(@g, @b)))
+  [r, g, b] = [@r, @g, @b].map(level => u8(top * (strongest + 5 * Int(level)) / (6 * strongest)))
+    else panic("three levels")
+  Ink { r, g, b }
 }
 
 const colors: List<Rgb> = List.filled_by(ink_count, number => ink_of(number + 1).color())
-const lights: List<Rgb> = colors.map(brightened)
+
+const lights: List<Rgb> =
+  List.filled_by(ink_count, number => ink_of(number + 1).lit_to(255).color())
+
+const dim_lights: List<Rgb> =
+  List.filled_by(ink_count, number => ink_of(number + 1).lit_to(180).color())
 
 // The ink as the map draws it.
 pub fn color_of(generation: Generation) -> Rgb { colors[(generation - 1) % ink_count] }
@@ -66,9 +77,9 @@ pub fn color_of(generation: Generation) -> Rgb { colors[(generation - 1) % ink_c
 pub fn light_of(generation: Generation) -> Rgb { lights[(generation - 1) % ink_count] }
 
 // The same for the eldest's journey south, which came before the relay.
-pub fn dim_light_of(generation: Generation) -> Rgb { light_of(generation) * 0.16 }
+pub fn dim_light_of(generation: Generation) -> Rgb { dim_lights[(generation - 1) % ink_count] }
 
-pub fn pattern_of(_generation: Generation) -> Pattern { :plain }
+pub fn pattern_of(generation: Generation) -> Pattern { Pigment.all[(generation - 1) % 12].pattern }
 
 // Whether red, green or blue differs by this many of a screen's 255 levels.
 fn are_apart(one: Rgb, other: Rgb, levels: F32) -> Bool {
@@ -112,7 +123,9 @@ fn hue_gap(one: Rgb, other: Rgb) -> F32 {
 // This is README.md's measure. Only the earlier of two legs can be dimmed.
 fn legs_are_apart(earlier: Generation, later: Generation) -> Bool {
   pattern_of(earlier) != pattern_of(later)
-    or [light_of(earlier), dim_light_of(earlier)].all(light => hue_gap(light, light_of(later)) >= 55)
+    or [light_of(earlier), dim_light_of(earlier)].all(
+      light => hue_gap(light, light_of(later)) >= 55
+    )
 }
 
 const near_legs_are_apart = every earlier in 1..=ink_count {
@@ -120,7 +133,9 @@ const near_legs_are_apart = every earlier in 1..=ink_count {
 }
 
 const legs_have_their_badges_hues = every generation in 1..=ink_count {
-  [light_of(generation), dim_light_of(generation)].all(light => hue_gap(light, color_of(generation)) <= 3)
+  [light_of(generation), dim_light_of(generation)].all(
+    light => hue_gap(light, color_of(generation)) <= 3
+  )
 }
 
 // That holds for a relay that starts in the first round of inks, and every later round is the same.

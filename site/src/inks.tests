@@ -28,6 +28,6 @@ test "a relay lights each generation in a bright ink of its own hue" {
 }
 
 test "generations 5 and 12 can share a relay, and aren't both lit orange" {
-  expect on_screen(light_of(5)) == Ink { r: 255, g: 127, b: 77 }
+  expect on_screen(light_of(5)) == Ink { r: 255, g: 132, b: 53 }
   expect on_screen(light_of(12)).g > 200
 }

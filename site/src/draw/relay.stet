@@ -1,8 +1,8 @@
 // A traced butterfly's relay. Night falls on the map, and her ancestors' routes light up.
 import gpu
 import graphics as g
-import shading { Quad, Rgb, Rgba, Vec2, exp, rgb, sin, smoothstep, white }
-import ../inks
+import shading { Quad, Rgb, Vec2, clamp, exp, rgb, sin, smoothstep, vec2 }
+import ../inks { Pattern }
 import ../rules/continent { distance_to_line }
 import ../trace { Runner, Trace }
 import ./grove
@@ -28,10 +28,20 @@ pub fn draw_night(edit pass: g.RenderPass, terrain: Terrain, sheet: Sheet) {
 }
 
 // A stretch of glowing line, or a dot if its ends are the same. `width` is in CSS pixels, and with
-// a `ring` it's a circle of that radius.
-pub data Beam { from: Vec2, to: Vec2, color: Rgb, width: F32, ring: F32 = 0 }
+// a `ring` it's a circle of that radius. `flown` is how many kilometers of its leg came before it,
+// which keeps the pattern's marks evenly spaced.
+pub data Beam {
+  from: Vec2,
+  to: Vec2,
+  color: Rgb,
+  width: F32,
+  ring: F32 = 0,
+  pattern: Pattern = :plain,
+  flown: F32 = 0,
+}
 
-// It's that hop of leg `k`, in her generation's light. Only the eldest's journey south is dimmed.
+// It's that hop of leg `k`, in her generation's light and pattern. Only the eldest's journey south
+// is dimmed.
 spec fn Beam.shows_hop(self, trace: Trace, k: Int, hop: Int) -> Bool {
   require 0 <= k < trace.legs.size and 1 <= hop < trace.legs[k].route.size
 
@@ -42,7 +52,9 @@ spec fn Beam.shows_hop(self, trace: Trace, k: Int, hop: Int) -> Bool {
     inks.light_of(generation)
   }
 
-  identical((@from, @to), (route[hop - 1].place(), route[hop].place())) and identical(@color, light)
+  identical((@from, @to), (route[hop - 1].place(), route[hop].place()))
+    and identical(@color, light)
+    and @pattern == inks.pattern_of(generation)
 }
 
 spec fn Beam.marks_the_start(self, trace: Trace, k: Int) -> Bool {
@@ -72,16 +84,18 @@ pub fn beams(trace: Trace) -> List<Beam> {
   var found = List<Beam>()
   runner = trace.runner()
   for k, leg in trace.legs {
-    color = inks.light_of(leg.generation)
+    (color, pattern) = (inks.light_of(leg.generation), inks.pattern_of(leg.generation))
+    var flown: F32 = 0
     for hop in 1..leg.route.size {
       (from, to) = (leg.route[hop - 1].place(), leg.route[hop].place())
       found.push(
         if hop <= trace.first_hop(k) {
-          Beam { from, to, color: inks.dim_light_of(leg.generation), width: 0.8 }
+          Beam { from, to, color: inks.dim_light_of(leg.generation), width: 1.8, pattern, flown }
         } else {
-          Beam { from, to, color, width: 2.2 + flare(runner, k, hop) * 2.6 }
+          Beam { from, to, color, width: 2.6 + flare(runner, k, hop) * 2.2, pattern, flown }
         }
       )
+      flown += (to - from).length()
     }
 
     start = leg.route[trace.first_hop(k)].place()
@@ -115,16 +129,25 @@ pub fn runner_figure(runner: Runner, sheet: Sheet) -> Figure {
   }
 }
 
-// Taking the brighter of two beams where they overlap leaves no bead at their joint.
+// The lines are opaque and go over all the glows, so that neither the night nor another leg changes
+// their hue. Where two cross, the later one passes over.
 pub fn draw_beams(edit pass: g.RenderPass, lit: [Beam], dusk: F32, sheet: Sheet) {
+  all = gpu.Buffer.of(lit)
   pass.draw_quads(
-    gpu.Buffer.of(lit),
-    :max,
+    all,
+    :alpha,
     beam => beam.quad(sheet),
-    (pixel, beam) => beam.color_at(pixel.position_2d(), sheet) * dusk,
+    (pixel, beam) => beam.color.with_alpha(beam.glow_at(pixel.position_2d(), sheet) * dusk),
+  )
+  pass.draw_quads(
+    all,
+    :alpha,
+    beam => beam.quad(sheet),
+    (pixel, beam) => beam.color.with_alpha(beam.cover_at(pixel.position_2d(), sheet) * dusk),
   )
 }
 
+// This and the distances below are in CSS pixels.
 fn Beam.halo(self) -> F32 { 6 + @width * 2.4 }
 
 fn Beam.quad(self, sheet: Sheet) -> Quad {
@@ -132,10 +155,39 @@ fn Beam.quad(self, sheet: Sheet) -> Quad {
   Quad.square(@from.mix(@to, 0.5), (@to - @from).length() / 2 + reach)
 }
 
-fn Beam.color_at(self, at: Vec2, sheet: Sheet) -> Rgba {
-  distance = (distance_to_line(at, @from, @to) / sheet.point - @ring).abs()
+fn Beam.distance_to(self, at: Vec2, sheet: Sheet) -> F32 {
+  (distance_to_line(at, @from, @to) / sheet.point - @ring).abs()
+}
+
+// The glows of short hops pile up, so each is fainter.
+fn Beam.glow_at(self, at: Vec2, sheet: Sheet) -> F32 {
+  length = (@to - @from).length() / sheet.point
+  share = if length == 0 { 1 } else { length / (length + @halo() * 0.6) }
+  smoothstep(@halo(), 0, @distance_to(at, sheet)).powi(3) * 0.16 * share
+}
+
+// A line with marks on it is thinner, so a plain one still shows from under it.
+fn Beam.cover_at(self, at: Vec2, sheet: Sheet) -> F32 {
   pixel = sheet.pixel / sheet.point
-  glow = smoothstep(@halo(), 0, distance).powi(3) * 0.3
-  core = cover(distance - @width * 0.3 + 0.55, pixel * 2) * 0.6
-  (@color * max(line(distance, @width, pixel), glow)).mix(white, core * min(@width / 4, 1)).opaque()
+  width = if @pattern == :plain { @width } else { @width * 0.72 }
+  max(line(@distance_to(at, sheet), width, pixel), cover(@distance_to_mark(at, sheet), pixel))
+}
+
+const mark_spacing: F32 = 11
+
+// Each mark is drawn by the hop that its middle falls on. A barb points the way that she flew.
+fn Beam.distance_to_mark(self, at: Vec2, sheet: Sheet) -> F32 {
+  (start, end) = (@flown / sheet.point, (@flown + (@to - @from).length()) / sheet.point)
+  (first, last) = ((start / mark_spacing).ceil(), (end / mark_spacing).floor())
+  if first > last { return 99 }
+
+  (offset, forward) = ((at - @from) / sheet.point, (@to - @from).normalize_or_zero())
+  ahead = start + offset.dot(forward)
+  nearest = clamp((ahead / mark_spacing).round(), first, last) * mark_spacing
+  from_mark = vec2(ahead - nearest, offset.cross(forward).abs())
+  match @pattern {
+    :plain => 99
+    :beaded => from_mark.length() - @width / 2 - 1.9
+    :barbed => distance_to_line(from_mark, vec2(2, 0), vec2(-2.5, @width / 2 + 3.5)) - 0.85
+  }
 }

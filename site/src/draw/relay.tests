@@ -5,7 +5,6 @@ import ../rules/calendar { day_of }
 import ../rules/continent
 import ../rules/map { Point }
 import ../rules/world { World }
-import ./camera { Camera }
 
 test "a relay's lines are its routes, hop for hop, with the eldest's own journey south dimmed" {
   set_time_limit(2m)
@@ -19,8 +18,8 @@ test "a relay's lines are its routes, hop for hop, with the eldest's own journey
     == routes.flat_map(route => route[..route.size - 1].map(point => point.place()))
   expect lines.map(beam => beam.to)
     == routes.flat_map(route => route[1..].map(point => point.place()))
-  expect lines.find_where(beam => beam.width > 1) == arrival.lineage.ancestors[0].roost
-  expect lines[0].width < 1
+  expect lines.find_where(beam => beam.width > 2) == arrival.lineage.ancestors[0].roost
+  expect lines[0].width < 2
 }
 
 // ## The picture
@@ -64,19 +63,19 @@ fn Look.is_apart_from(self, other: Look) -> Bool {
   @reach != other.reach or degrees_between(@hue, other.hue) >= 55
 }
 
-// A few hops of one part of a route, as near to the grove as they can be read by themselves.
-fn stretch_of(lit: Trace, k: Int, part: [Point]) -> List<Vec2> {
-  others = lit.legs.flat_map(leg => leg.route).filter(point => not part.has(point))
-  ends = [part[0], part[part.size - 1]]
-  stretches = List.filled_by(part.size - 10, first => part[first..first + 11].map(Point.place))
-  stretches
-      .filter(
-        stretch => stretch.all(
-          at => (others + ends).all(point => (point.place() - at).length() > 60)
-        )
-      )
-      .min_by(stretch => (stretch[5] - continent.grove).length())
-    else panic("leg {k} is never by itself")
+// Ten hops of one part of a route, as near to the grove as they're 60 km from any other line. If
+// none are, it's those with the most room.
+fn stretch_of(lit: Trace, part: [Point]) -> List<Vec2> {
+  others =
+    lit.legs.flat_map(leg => leg.route).filter(point => not part[1..part.size - 1].has(point))
+  room =
+    part.map(point => others.map(other => (other.place() - point.place()).length()).min() else 0)
+  best = List.filled_by(part.size - 10, first => first).min_by(first => {
+    crowding = max(60 - (room[first..first + 11].min() else 0), 0)
+    (crowding.to_int_clamped(), (part[first].place() - continent.grove).length().to_int_clamped())
+  }) else panic("too short a route")
+
+  part[best..best + 11].map(Point.place)
 }
 
 fn look_along(tab: BrowserTab, stretch: [Vec2]) -> Look {
@@ -101,11 +100,11 @@ fn look_along(tab: BrowserTab, stretch: [Vec2]) -> Look {
 
 fn look_of_leg(tab: BrowserTab, lit: Trace, generation: Int) -> Look {
   k = generation - lit.legs[0].generation
-  look_along(tab, stretch_of(lit, k, lit.legs[k].route[lit.first_hop(k)..]))
+  look_along(tab, stretch_of(lit, lit.legs[k].route[lit.first_hop(k)..]))
 }
 
 fn look_of_the_journey_south(tab: BrowserTab, lit: Trace) -> Look {
-  look_along(tab, stretch_of(lit, 0, lit.legs[0].route[..lit.first_hop(0)]))
+  look_along(tab, stretch_of(lit, lit.legs[0].route[..lit.first_hop(0)]))
 }
 
 test "in the first November, generations 1 and 5 are apart just north of the grove" with test_tabs {
@@ -121,8 +120,8 @@ test "in year 3, 11 and 13 are apart, and 9's dimmed journey south has the hue o
   tab = open_paused(1280, 800)
   lit = light_a_relay(tab, 2 * 365 + day_of(:december, 1))
   expect lit.legs[0].generation == 9
-  is_amber = degrees_between(look_of_the_journey_south(tab, lit).hue, hue_of_badge(9)) < 8
-  expect look_of_leg(tab, lit, 11).is_apart_from(look_of_leg(tab, lit, 13)) and is_amber
+  expect degrees_between(look_of_the_journey_south(tab, lit).hue, hue_of_badge(9)) < 8
+  expect look_of_leg(tab, lit, 11).is_apart_from(look_of_leg(tab, lit, 13))
 }
 
 // Between them, these relays have all twelve pigments.
