@@ -386,6 +386,28 @@ test "time runs at three days a second, can be hurried or stopped, and outlasts 
   expect country.g > country.b + 25
 }
 
+test "from New Year, a second is 12 days or 24 with Faster, and 3 or 9 with a relay lit" {
+  set_time_limit(20m)
+  tab = open_paused(700, 400)
+  _ = hurry_to(tab, 365)
+  tab.set_gpu_drawing(false)
+  var dates = tab.texts(css(".date"))
+  for button in ["Play", "Faster", "Trace a winter arrival", "Faster"] {
+    tab.click(button)
+    wait(1s)
+    dates += tab.texts(css(".date"))
+  }
+
+  expect dates == [0, 12, 36, 45, 48].map(days => "{date_text(365 + days)} year 2")
+}
+
+test "left unpainted until April of year 4, the panel has the same three winters as ever" {
+  set_time_limit(20m)
+  tab = open_paused(700, 400)
+  _ = hurry_to(tab, 3 * 365 + day_of(:april, 1))
+  expect tab.texts(css(".winters")) == ["Sleepers each winter: 360 → 352 → 319"]
+}
+
 test "the page goes on when its GPU was lost and came back while the tab was hidden" {
   set_time_limit(20m)
   tab = open_paused(700, 400)
