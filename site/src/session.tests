@@ -3,6 +3,7 @@ import ./draw/grove
 import ./draw/pen { Sheet }
 import ./helpers { is_in_plain_view }
 import ./inks
+import ./rules/patch { Brush }
 
 const bare_ground = vec2(2400, 3380)
 
@@ -163,4 +164,27 @@ test "left unpainted until April of year 4, the migration is the one that it alw
   places = visit.world.butterflies.map(one => one.position())
   expect (places.size, places.sum(point => point.x), places.sum(point => point.y))
     == (537, 1_032_461, 1_261_406)
+}
+
+// About every eleven days, she takes the next brush to another part of the map.
+fn paint_now_and_then(edit visit: Session) {
+  tick = visit.world.tick
+  if tick % 45 != 0 { return }
+  from = vec2(1200 + F32(tick * 37 % 2400), 600 + F32(tick * 53 % 2800))
+  brush = Brush.all[tick / 45 % 5]
+  visit.obey(:paint(Stroke { brush, from, to: from + vec2(400, 100), radius: 500, pressure: 1 }))
+}
+
+test "painted with every brush until April of year 4, the migration is the one that it always was" {
+  set_time_limit(5m)
+  var visit = Session()
+  while visit.world.day() < 3 * 365 + calendar.day_of(:april, 1) {
+    paint_now_and_then(edit visit)
+    visit.step()
+  }
+
+  living = visit.world.butterflies
+  expect visit.winters.values() == [354, 462, 335] and living.size == 287
+  expect living.sum(one => one.position().x + one.position().y) == 1_377_670
+  expect living.sum(one => one.id + one.body.fat) == 13_919_726
 }
