@@ -10,6 +10,9 @@ import ./meadow { Meadow }
 // What she has settled on, and what she remembered at that moment.
 pub data Choice { plan: Plan, because: Memory, day: Int, was_saving: Bool }
 
+// If several strike at one dawn, the first of these counts.
+pub type Cause = frost | no_leaves | predators | hunger | old_age
+
 pub type Ticks = Int where it >= 0
 
 // The parts of her that the rules leave free. `growth` is in degree-days, `wear` counts her days of
@@ -21,7 +24,7 @@ pub data Body {
   eggs_laid: Int = 0,
   heading: F32 = 0,
   ticks_at_rest: Ticks = 100,
-  is_alive: Bool = true,
+  died_of: Cause? = none,
 }
 
 // She has no `choice` until she leaves her chrysalis.
@@ -55,6 +58,8 @@ pub fn Butterfly.position(self) -> Point { @lineage.position() }
 
 pub fn Butterfly.plan(self) -> Plan? { @choice?.plan }
 
+pub fn Butterfly.is_alive(self) -> Bool { @body.died_of is none }
+
 // Whether she moved in the latest tick.
 pub fn Butterfly.is_flying(self) -> Bool { @body.ticks_at_rest == 0 }
 
@@ -71,6 +76,11 @@ pub fn Butterfly.fly_to(edit self, to: Point) {
 }
 
 pub fn Butterfly.settle(edit self) { @lineage.settle() }
+
+pub fn Butterfly.die_of(edit self, cause: Cause) {
+  if @body.died_of is some(other) and Int(other) < Int(cause) { return }
+  @body.died_of = cause
+}
 
 // She adds one day to her memory, as it is where she is.
 pub fn Butterfly.feel(edit self, meadow: Meadow) {
@@ -105,7 +115,7 @@ pub spec fn was_just_laid(egg: Butterfly, mother: Butterfly, meadow: Meadow) -> 
     and egg.memory == Memory.first(ground.reading())
     and egg.choice is none
     and not egg.is_flying()
-    and egg.body.is_alive
+    and egg.is_alive()
 }
 
 // Apart from the founders, this is the only way that a butterfly comes to be.
@@ -146,7 +156,7 @@ pub spec fn Butterfly.differs_only_in_eggs(self, before: Butterfly) -> Bool {
     and @thinks_as(before)
     and @lineage == before.lineage
     and @is_flying() == before.is_flying()
-    and @body.is_alive == before.body.is_alive
+    and @is_alive() == before.is_alive()
 }
 
 // Her route has one new hop if she's shown flying, and otherwise none. Only an adult flies, and
@@ -187,7 +197,7 @@ pub spec fn Butterfly.chose_by_her_memory(self, before: Butterfly, day: Int) -> 
 // She has no mother and no past, and has chosen by the place where her route begins.
 pub spec fn Butterfly.has_just_flown_in(self, meadow: Meadow) -> Bool {
   @mother_id is none
-    and @body.is_alive
+    and @is_alive()
     and @lineage.route.size == 1 + (if @is_flying() { 1 } else { 0 })
     and @memory == Memory.first(meadow.patches[@lineage.route[0].cell()].reading())
     and @plan() == instinct.choose(@memory, none)

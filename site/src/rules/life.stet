@@ -2,7 +2,7 @@
 import math { tau }
 import random { Rng }
 import shading
-import ./butterfly { Butterfly }
+import ./butterfly { Butterfly, Cause }
 import ./continent
 import ./flight { Wants }
 import ./instinct { Plan }
@@ -56,19 +56,45 @@ pub spec fn cannot_live_in(one: Butterfly, meadow: Meadow) -> Bool {
   ground.warmth < -20 or (stage(one) == :egg and ground.leaves == 0)
 }
 
+// What kills her at this dawn whatever her luck, with the first cause that counts. A sleeper burns
+// 3 of her fat in the night, and `after` says whether she's still one.
+spec fn certain_death(one: Butterfly, after: Butterfly, meadow: Meadow) -> Cause? {
+  ground = meadow.patches[one.position().cell()]
+  if ground.warmth < -20 { return Cause.frost }
+  match stage(one) {
+    :egg if ground.leaves == 0 => Cause.no_leaves
+    :caterpillar if ground.leaves < 6 => Cause.no_leaves
+    :adult if one.body.fat < (if after.is_wintering() { 3 } else { 0 }) => Cause.hunger
+    else => none
+  }
+}
+
+// Any other death is down to luck. Predators take only the young, and old age only a worn breeder.
+spec fn has_the_right_cause(one: Butterfly, after: Butterfly, meadow: Meadow) -> Bool {
+  if certain_death(one, after, meadow) is some(cause) { return after.body.died_of == cause }
+  match after.body.died_of {
+    none => true
+    some(:predators) => stage(one) != :adult
+    some(:old_age) => stage(one) == :adult and after.body.wear > 27
+    else => false
+  }
+}
+
 // `danger` is the chance that one of the young is taken by a predator today, out in the open.
 pub fn pass_day(edit one: Butterfly, edit meadow: Meadow, day: Int, danger: F64, edit rng: Rng) {
   claim one.is_still(old one) and one.lineage == old one.lineage
   claim one.memory == (old one.memory).after(old meadow.patches[one.position().cell()].reading())
   claim one.chose_by_her_memory(old one, day)
   claim meadow.is_left_from(old meadow)
-  claim if is_out_of_danger(old one, meadow) { one.body.is_alive == old one.body.is_alive }
-  claim if cannot_live_in(old one, old meadow) { not one.body.is_alive }
+  claim if is_out_of_danger(old one, meadow) { one.is_alive() == old one.is_alive() }
+  claim if cannot_live_in(old one, old meadow) { not one.is_alive() }
 
   // Nothing else but a predator kills an egg or a chrysalis.
   claim if stage(old one) is :egg | :chrysalis and danger == 0.0 {
-    one.body.is_alive == (old one.body.is_alive and not cannot_live_in(old one, old meadow))
+    one.is_alive() == (old one.is_alive() and not cannot_live_in(old one, old meadow))
   }
+
+  claim if old one.is_alive() { has_the_right_cause(old one, one, old meadow) }
 
   one.feel(meadow)
   if stage(one) == :adult {
@@ -77,10 +103,10 @@ pub fn pass_day(edit one: Butterfly, edit meadow: Meadow, day: Int, danger: F64,
   } else {
     grow_up(edit one, edit meadow, day)
     shelter = F64(meadow.at(one.position()).roots) / F64(patch.full) * best_shelter
-    if rng.chance(danger * (1.0 - shelter)) { one.body.is_alive = false }
+    if rng.chance(danger * (1.0 - shelter)) { one.die_of(:predators) }
   }
 
-  if meadow.at(one.position()).warmth < killing_cold { one.body.is_alive = false }
+  if meadow.at(one.position()).warmth < killing_cold { one.die_of(:frost) }
 }
 
 fn grow_up(edit one: Butterfly, edit meadow: Meadow, day: Int) {
@@ -91,7 +117,7 @@ fn grow_up(edit one: Butterfly, edit meadow: Meadow, day: Int) {
     else => false
   }
 
-  if is_starving { one.body.is_alive = false }
+  if is_starving { one.die_of(:no_leaves) }
 
   one.body.growth += (ground.warmth / 10 - 7).clamp(9, 14)
   if one.body.growth >= growth_to_emerge {
@@ -106,7 +132,8 @@ fn grow_old(edit one: Butterfly, edit rng: Rng) {
   if one.plan() == Plan.breed { one.body.wear += 1 }
   if one.is_wintering() { one.body.fat -= fat_per_winter_day }
   is_worn_out = one.body.wear > breeding_days and rng.chance(0.25)
-  if is_worn_out or one.body.fat < 0 { one.body.is_alive = false }
+  if is_worn_out { one.die_of(:old_age) }
+  if one.body.fat < 0 { one.die_of(:hunger) }
 }
 
 // ## Each tick
@@ -114,7 +141,7 @@ fn grow_old(edit one: Butterfly, edit rng: Rng) {
 pub fn forage(edit one: Butterfly, edit meadow: Meadow, time: F32, edit rng: Rng) {
   claim one.is_still(old one) and one.thinks_as(old one) and one.hopped_or_stayed(old one)
   claim meadow.is_left_from(old meadow) and meadow.has_the_leaves_of(old meadow)
-  claim one.body.is_alive == old one.body.is_alive
+  claim one.is_alive() == old one.is_alive()
 
   one.body.ticks_at_rest += 1
   if stage(one) != :adult or is_resting(one, edit rng) { return }

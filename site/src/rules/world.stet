@@ -114,12 +114,10 @@ pub fn World.step(edit self) {
   }
 
   // No adult dies without a cause, and only the living are kept.
-  claim if (old @butterflies).all(one => one.body.is_alive) {
-    @butterflies.all(one => one.body.is_alive)
-  }
+  claim if (old @butterflies).all(one => one.is_alive()) { @butterflies.all(one => one.is_alive()) }
 
   claim every before in old @butterflies {
-    if before.body.is_alive and life.is_out_of_danger(before, @meadow) {
+    if before.is_alive() and life.is_out_of_danger(before, @meadow) {
       any one in @butterflies { one.id == before.id }
     }
   }
@@ -147,7 +145,7 @@ fn World.pass_day(edit self) {
   day = @day()
   @meadow.pass_day(day)
   @live_through_the_day()
-  @butterflies.retain(one => one.body.is_alive)
+  @butterflies.retain(one => one.is_alive())
   if @butterflies.is_empty() and day % calendar.days_per_year == founding_day { @add_founders() }
 }
 
@@ -160,11 +158,11 @@ fn World.live_through_the_day(edit self) {
       and one.lineage == before.lineage
       and one.felt_one_day(before, @meadow)
       and one.chose_by_her_memory(before, @day())
-      and if life.is_out_of_danger(before, @meadow) { one.body.is_alive == before.body.is_alive }
+      and if life.is_out_of_danger(before, @meadow) { one.is_alive() == before.is_alive() }
   }
 
   claim every k, before in old @butterflies {
-    if life.cannot_live_in(before, old @meadow) { not @butterflies[k].body.is_alive }
+    if life.cannot_live_in(before, old @meadow) { not @butterflies[k].is_alive() }
   }
 
   day = @day()
@@ -184,7 +182,7 @@ fn World.forage(edit self) {
     one.is_still(before)
       and one.thinks_as(before)
       and one.hopped_or_stayed(before)
-      and one.body.is_alive == before.body.is_alive
+      and one.is_alive() == before.is_alive()
   }
 
   time = @time()
