@@ -102,6 +102,7 @@ pub fn Butterfly.decide(edit self, day: Int) {
 
 // What's true of every new egg: it's on milkweed and dry land, under a breeding mother, and of the
 // next generation. It inherits her ancestors and her route, but neither her memory nor her choice.
+// Whether it's from a garden goes by its own patch alone.
 pub spec fn was_just_laid(egg: Butterfly, mother: Butterfly, meadow: Meadow) -> Bool {
   ground = meadow.patches[egg.position().cell()]
   ground.has_milkweed()
@@ -112,6 +113,7 @@ pub spec fn was_just_laid(egg: Butterfly, mother: Butterfly, meadow: Meadow) -> 
     and egg.lineage.generation == mother.lineage.generation + 1
     and egg.lineage.ancestors.last()?.route == mother.lineage.route
     and lineage.descends_from(egg.lineage, mother.lineage)
+    and egg.lineage.is_from_garden == ground.is_garden()
     and egg.memory == Memory.first(ground.reading())
     and egg.choice is none
     and not egg.is_flying()
@@ -134,7 +136,7 @@ pub fn Butterfly.lay_egg(self, id: Int, meadow: Meadow, day: Int) -> Butterfly? 
   Butterfly {
     id,
     mother_id: @id,
-    lineage: @lineage.daughter(day),
+    lineage: @lineage.daughter(day, is_from_garden: patch.is_garden()),
     memory: Memory.first(patch.reading()),
   }
 }

@@ -9,7 +9,14 @@ pub type Route = List<Point> where it.size >= 1
 
 // One butterfly's part in a relay. `roost` is the place in her route at which she settled in the
 // grove, if she did. An ancestor's leg ends where and when she laid the next one's egg.
-pub data Leg { generation: Generation, route: Route, roost: Size?, first_day: Int, last_day: Int }
+pub data Leg {
+  generation: Generation,
+  route: Route,
+  roost: Size?,
+  first_day: Int,
+  last_day: Int,
+  is_from_garden: Bool,
+}
 
 pub fn Leg.end(self) -> Point { @route[@route.size - 1] }
 
@@ -31,6 +38,7 @@ pub type Lineage {
   pub readonly route: Route,
   pub readonly roost: Size? = none,
   pub readonly first_day: Int,
+  pub readonly is_from_garden: Bool = false,
   pub readonly ancestors: List<Frozen<Leg>>,
 }
   // Only a founder has no mother, and each generation is one more than the one before it.
@@ -44,12 +52,15 @@ pub type Lineage {
   claim every leg in @ancestors {
     if leg.roost is some(place) { place < leg.route.size }
   }
+  // No founder is from a garden.
+  claim not (@generation == 1 and @is_from_garden)
   // The past is never rewritten.
   claim every method { keeps_the_past(old self, self) }
 
 pub spec fn keeps_the_past(before: Lineage, after: Lineage) -> Bool {
   after.generation == before.generation
     and after.first_day == before.first_day
+    and after.is_from_garden == before.is_from_garden
     and after.ancestors == before.ancestors
     and after.route.size >= before.route.size
     and after.route[..before.route.size] == before.route
@@ -91,6 +102,7 @@ pub fn Lineage.settle(edit self) {
 fn Lineage.leg_until(self, day: Int) -> Leg {
   claim (result.generation, result.route, result.roost) == (@generation, @route, @roost)
   claim (result.first_day, result.last_day) == (@first_day, day)
+  claim result.is_from_garden == @is_from_garden
 
   Leg {
     generation: @generation,
@@ -98,17 +110,20 @@ fn Lineage.leg_until(self, day: Int) -> Leg {
     roost: @roost,
     first_day: @first_day,
     last_day: day,
+    is_from_garden: @is_from_garden,
   }
 }
 
-pub fn Lineage.daughter(self, day: Int) -> Lineage {
+pub fn Lineage.daughter(self, day: Int, is_from_garden: Bool = false) -> Lineage {
   claim descends_from(result, self) and result.first_day == day
+  claim result.is_from_garden == is_from_garden
 
   kept = if @roost is none { min(@ancestors.size, most_ancestors - 1) } else { 0 }
   Lineage {
     generation: @generation + 1,
     route: [@position()],
     first_day: day,
+    is_from_garden,
     ancestors: @ancestors[@ancestors.size - kept..] + [Frozen.of(@leg_until(day))],
   }
 }
@@ -118,8 +133,13 @@ pub fn Lineage.relay(self, today: Int) -> List<Leg> {
   claim result.size == @ancestors.size + 1 and result[@ancestors.size].route == @route
   claim every k, leg in @ancestors { result[k] == leg.value }
   claim result[@ancestors.size].roost == @roost
+  claim result[@ancestors.size].is_from_garden == @is_from_garden
   claim every k, leg in result { leg.generation == @generation - @ancestors.size + k }
   claim every k in 1..result.size { result[k].route[0] == result[k - 1].end() }
 
   @ancestors.map(leg => leg.value) + [@leg_until(today)]
+}
+
+pub fn Lineage.has_a_garden_in_her_relay(self) -> Bool {
+  @is_from_garden or @ancestors.any(leg => leg.is_from_garden)
 }

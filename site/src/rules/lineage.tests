@@ -30,3 +30,13 @@ test "a line that never winters keeps only its latest ancestors" {
   for day in 0..19 { line = line.daughter(day) }
   expect line.relay(20).map(leg => leg.generation) == [12, 13, 14, 15, 16, 17, 18, 19, 20]
 }
+
+test "a garden isn't inherited, and is in a relay only for as long as that ancestor is" {
+  var gardener = Lineage.founder(point(0, 0), 0).daughter(1, is_from_garden: true)
+  gardener.settle()
+  var sleeper = gardener.daughter(2).daughter(3)
+  sleeper.settle()
+  expect sleeper.relay(4).map(leg => leg.is_from_garden) == [true, false, false]
+  expect gardener.has_a_garden_in_her_relay() and sleeper.has_a_garden_in_her_relay()
+  expect not sleeper.daughter(5).has_a_garden_in_her_relay()
+}

@@ -39,6 +39,7 @@ pub type Patch {
   claim @is_land or (@roots == 0 and @flowers == 0)
   claim @leaves <= @roots and @nectar <= @flowers
   claim @leaves == 0 or @shoots == :growing
+  claim every method { @wild_roots == old @wild_roots }
 
 pub fn Patch.land(roots: Amount, flowers: Amount) -> Patch {
   Patch { is_land: true, wild_roots: roots, wild_flowers: flowers, roots, flowers }
@@ -57,6 +58,9 @@ pub fn Patch.has_milkweed(self) -> Bool {
   @leaves >= least_stand
 }
 
+// It goes by what's planted, so a garden is still one when it's out of leaf.
+pub fn Patch.is_garden(self) -> Bool { @roots > @wild_roots }
+
 pub fn Patch.reading(self) -> Reading {
   claim result.daylight == @daylight and result.warmth == @warmth
   claim if @has_milkweed() { result.plant_age == @age } else { result.plant_age is none }
@@ -71,6 +75,9 @@ pub fn Patch.reading(self) -> Reading {
 // ## The days
 
 pub fn Patch.pass_day(edit self, day: Int, daylight: Seconds, warmth: Warmth) {
+  // No garden makes itself.
+  claim if @is_garden() { old @is_garden() }
+
   @spell -= @spell.clamp(-2, 2)
   @daylight = daylight
   @warmth = (warmth + @spell).clamp(-900, 900)
@@ -143,6 +150,8 @@ pub fn Patch.sip(edit self, thirst: Amount) -> Amount {
 pub type Brush = milkweed | flowers | mow | chill | warm
 
 pub fn Patch.paint(edit self, brush: Brush, amount: Amount) {
+  claim if @is_garden() and brush != :milkweed { old @is_garden() }
+
   if not @is_land or amount == 0 { return }
   match brush {
     :milkweed => @sow_milkweed(amount)

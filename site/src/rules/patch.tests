@@ -83,3 +83,16 @@ test "a spell changes the warmth, and wears off" {
   pass_days(edit patch, 1, 60, 20)
   expect patch.warmth == 200
 }
+
+test "a patch that's mown, and then sown back to just what it has in the wild, is no garden" {
+  var patch = Patch.land(300, 200)
+  expect not patch.is_garden()
+  patch.paint(:mow, full)
+  patch.paint(:milkweed, 300)
+  expect patch.roots == 300 and not patch.is_garden()
+
+  patch.paint(:milkweed, 1)
+  expect patch.is_garden()
+  pass_days(edit patch, 0, 1, 18)
+  expect not patch.is_garden()
+}

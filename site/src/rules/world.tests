@@ -56,6 +56,7 @@ data Sighting {
   first_day: Int,
   laying: Laying? = none,
   slept_at: Size? = none,
+  is_from_garden: Bool = false,
 }
 
 type Notes = Map<Int, Sighting>
@@ -72,8 +73,8 @@ fn note_founders(world: World) -> Notes {
 }
 
 // The watcher notes each new egg and each move. A founder who came now would fail as an egg with no
-// mother.
-fn watch_one_tick(edit world: World, edit notes: Notes) {
+// mother. `wild` is a meadow that was never painted.
+fn watch_one_tick(edit world: World, edit notes: Notes, wild: Meadow) {
   newest = world.next_id
   world.step()
   for one in world.butterflies {
@@ -92,7 +93,14 @@ fn watch_one_tick(edit world: World, edit notes: Notes) {
       (sighting_of(notes, mother.id).path.size, sighting_of(notes, mother.id).generation + 1)
     expect one.lineage.generation == generation
     laying = Laying { mother_id: mother.id, places }
-    notes[one.id] = Sighting { path: [one.position()], generation, first_day: world.day(), laying }
+    is_from_garden = ground.roots > wild.at(one.position()).roots
+    notes[one.id] = Sighting {
+      path: [one.position()],
+      generation,
+      first_day: world.day(),
+      laying,
+      is_from_garden,
+    }
   }
 }
 
@@ -129,18 +137,20 @@ fn leg_seen(sighting: Sighting, places: Int, last_day: Int) -> Leg {
     roost: sighting.slept_at,
     first_day: sighting.first_day,
     last_day,
+    is_from_garden: sighting.is_from_garden,
   }
 }
 
 // The viewer is busy too. Everyone's relay is checked every ten days, and on the last day.
 fn watch_until(edit world: World, edit notes: Notes, day: Int) {
+  wild = Meadow(founding_day)
   while world.day() < day {
     if world.tick % 90 == 0 {
       at = vec2(1200 + F32(world.tick * 37 % 2400), 600 + F32(world.tick * 53 % 2000))
       sweep(edit world, Brush.all[world.tick / 90 % 5], at, at + vec2(400, 100), 200)
     }
 
-    watch_one_tick(edit world, edit notes)
+    watch_one_tick(edit world, edit notes, wild)
     if world.tick % 40 != 0 and world.day() < day { continue }
     for one in world.butterflies {
       expect one.lineage.relay(world.day()) == relay_seen(notes, one.id, world.day())
@@ -168,6 +178,8 @@ test "for three years, every egg is on milkweed under its mother, and every rela
       }
     }
   }
+
+  expect notes.count((_, sighting) => sighting.is_from_garden) > 100
 }
 
 test "each day, every butterfly remembers the light and warmth of the place where she was" {
