@@ -5,6 +5,7 @@ import shading { direction }
 import ./butterfly { Butterfly }
 import ./calendar { ticks_per_day }
 import ./continent
+import ./ledger { Ledger }
 import ./life
 import ./map { Point }
 import ./meadow { Meadow, Stroke }
@@ -21,6 +22,7 @@ pub type World {
   pub readonly meadow: Meadow,
   pub readonly butterflies: List<Butterfly> = [],
   pub readonly tick: Int,
+  pub readonly ledger: Ledger = Ledger(),
   next_id: Int = 0,
   rng: Rng,
 }
@@ -33,10 +35,13 @@ pub type World {
   claim every one in @butterflies {
     if one.mother_id is some(mother_id) { mother_id < one.id }
   }
+  // Everyone is accounted for, in the year that it is.
+  claim @ledger.this_year.alive() == @butterflies.size
+  claim @ledger.this_year.year == calendar.year_of(@day())
   claim every method { @next_id >= old @next_id }
   // Only the passing of time changes a butterfly.
   claim every pub method except [step, run_until] {
-    identical(@butterflies, old @butterflies) and @tick == old @tick
+    identical((@butterflies, @ledger), old (@butterflies, @ledger)) and @tick == old @tick
   }
 
 pub fn World.new(seed: Int) -> World {
@@ -131,6 +136,7 @@ pub fn World.step(edit self) {
   }
 
   @tick += 1
+  if @tick % (calendar.days_per_year * ticks_per_day) == 0 { @ledger.turn_the_year() }
   if @tick % ticks_per_day == 0 { @pass_day() }
   @forage()
   @lay_eggs()
@@ -145,7 +151,7 @@ fn World.pass_day(edit self) {
   day = @day()
   @meadow.pass_day(day)
   @live_through_the_day()
-  @butterflies.retain(one => one.is_alive())
+  @remove_the_dead()
   if @butterflies.is_empty() and day % calendar.days_per_year == founding_day { @add_founders() }
 }
 
@@ -172,6 +178,14 @@ fn World.live_through_the_day(edit self) {
   for edit one in @butterflies {
     life.pass_day(edit one, edit @meadow, day, danger, edit @rng)
   }
+}
+
+fn World.remove_the_dead(edit self) {
+  for one in @butterflies {
+    if one.body.died_of is some(cause) { @ledger.add_death(cause, one.position().cell()) }
+  }
+
+  @butterflies.retain(one => one.is_alive())
 }
 
 fn World.forage(edit self) {
@@ -205,6 +219,7 @@ fn World.lay_eggs(edit self) {
   for k in 0..@butterflies.size {
     if @butterflies.size >= most_butterflies { return }
     egg = life.try_to_lay(edit @butterflies[k], @next_id, @meadow, day, edit @rng) else continue
+    @ledger.add_egg(egg)
     @butterflies.push(egg)
     @next_id += 1
   }
@@ -225,6 +240,7 @@ fn World.add_founders(edit self) {
     founder.settle()
     founder.decide(@day())
     (founder.body.fat, founder.body.heading) = (life.most_fat / 3, angle * tau)
+    @ledger.add_founder()
     @butterflies.push(founder)
     @next_id += 1
   }

@@ -281,3 +281,17 @@ test "a cold spell in July sends some south early, and fresh milkweed in August 
   expect savers_among_the_young(july, Brush.chill) > savers_among_the_young(july, none) + 30
   expect savers_among_the_young(august, Brush.milkweed) < savers_among_the_young(august, none) / 2
 }
+
+test "a sleeper who starves at the dawn of 1 January is among the new year's dead" {
+  set_time_limit(2m)
+  var world = World(1)
+  while world.tick < year * ticks_per_day - 1 { world.step() }
+  (alive, starved) = (world.butterflies.size, world.ledger.this_year.toll(:hunger).total)
+  for edit one in world.butterflies { one.body.fat = life.most_fat }
+  world.butterflies[0].body.fat = 0
+  world.step()
+
+  (first, second) = (world.ledger.account_of(1), world.ledger.account_of(2))
+  expect (first.alive(), first.toll(:hunger).total) == (alive, starved)
+  expect (second.at_start, second.toll(:hunger).total, second.alive()) == (alive, 1, alive - 1)
+}
