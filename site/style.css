@@ -65,6 +65,11 @@ hgroup p { margin: 0.2rem 0 0; font-style: italic; color: #6b5a47; }
   border-top: 1px solid #3d302455; font-size: 0.8rem; font-style: italic; color: #6b5a47;
 }
 
+/* Each winter has a column, and so has each arrow between two. */
+.winters { display: grid; grid-template-columns: repeat(6, auto); justify-content: start; column-gap: 0.2rem; }
+.winters p { display: grid; grid-column: 1 / -1; grid-template-columns: subgrid; align-items: baseline; margin: 0; }
+.winters span { text-align: right; }
+
 .generations { display: grid; gap: 0.4rem; padding: 0; list-style: none; }
 .generations li { display: flex; align-items: center; gap: 0.65rem; margin: 0; line-height: 1.2; }
 .generations small { display: block; }

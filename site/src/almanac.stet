@@ -53,10 +53,7 @@ pub view Almanac() {
     <p class="suggestion"><Icon name={icons.lightbulb}/>{suggestion(stage.latest.phase())}</p>
   </div>
   <YearChart history={stage.history}/>
-  <p class="winters">
-    <small>"Sleepers each winter: "</small>
-    {stage.winters[max(stage.winters.size - 3, 0)..].map(count => "{count}").join(" → ")}
-  </p>
+  <Winters/>
   <ul class="generations">
     for tally in stage.latest.tallies {
       <li>
@@ -65,6 +62,25 @@ pub view Almanac() {
       </li>
     }
   </ul>
+}
+
+pub view Winters() {
+  <div class="winters">
+    <Sleepers label="Sleepers each winter" counts={stage.winters.map(winter => winter.yours)}/>
+    if stage.has_painted {
+      <Sleepers label="Left wild" counts={stage.winters.map(winter => winter.wild)}/>
+    }
+  </div>
+}
+
+view Sleepers(label: Str, counts: List<Int>) {
+  <p>
+    <small>"{label}: "</small>
+    for k, count in counts key k {
+      if k > 0 { <span>" → "</span> }
+      <span>"{count}"</span>
+    }
+  </p>
 }
 
 pub view Blot(generation: Generation, label: Str = "") {

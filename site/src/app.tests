@@ -408,6 +408,23 @@ test "left unpainted until April of year 4, the panel has the same three winters
   expect tab.texts(css(".winters")) == ["Sleepers each winter: 360 → 352 → 319"]
 }
 
+test "the first stroke adds a row for the wild, and the sheet says what may be chance" {
+  set_time_limit(20m)
+  tab = open_paused(700, 400)
+  tab.set_gpu_drawing(false)
+  asleep = Session().latest.wintering()
+  expect tab.texts(css(".winters p")) == ["Sleepers each winter: {asleep}"]
+  tab.press("b")
+  wait(200ms)
+  expect tab.texts(css(".winters p")) == ["Sleepers each winter: {asleep}", "Left wild: {asleep}"]
+
+  tab.click("How it works")
+  expect tab.has_text(
+    css("dialog"),
+    "Any stroke reshuffles luck, so a difference of up to about 80 may be chance.",
+  )
+}
+
 test "the page goes on when its GPU was lost and came back while the tab was hidden" {
   set_time_limit(20m)
   tab = open_paused(700, 400)

@@ -88,3 +88,14 @@ pub fn add_to_winters(edit winters: Map<Int, Int>, census: Census) {
   edit most = winters.get_or_insert(calendar.year_of(half_a_year_ago), 0)
   most = max(most, census.wintering())
 }
+
+pub data Winter { key year: Int, yours: Int, wild: Int }
+
+// The latest three winters, side by side. One that has begun only in the other world counts as 0.
+pub fn line_up(yours: Map<Int, Int>, wild: Map<Int, Int>) -> List<Winter> {
+  latest = (yours.keys() + wild.keys()).max() else 0
+  List.filled_by(min(latest, 3), k => {
+    year = max(latest - 2, 1) + k
+    Winter { year, yours: yours.get(year) else 0, wild: wild.get(year) else 0 }
+  })
+}

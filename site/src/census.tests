@@ -42,3 +42,17 @@ test "a winter's record is its fullest day, on either side of the new year" {
 
   expect winters.keys() == [1, 2, 3] and winters.values() == [55, 20, 0]
 }
+
+fn winters_of(counts: [Int]) -> Map<Int, Int> {
+  Map.of(List.filled_by(counts.size, k => k + 1), year => (year, counts[year - 1]))
+}
+
+test "the latest three winters line up, with 0 where only the other has begun" {
+  (ahead, behind) = (winters_of([360, 352, 319, 4]), winters_of([360, 797, 500]))
+  expect line_up(behind, ahead).map(winter => (winter.yours, winter.wild))
+    == [(797, 352), (500, 319), (0, 4)]
+  expect line_up(ahead, behind).map(winter => (winter.yours, winter.wild))
+    == [(352, 797), (319, 500), (4, 0)]
+  expect line_up(winters_of([9]), Map()) == [Winter { year: 1, yours: 9, wild: 0 }]
+  expect line_up(Map(), Map()).is_empty()
+}

@@ -78,6 +78,10 @@ pub view Help() {
         "Touch a butterfly to see the routes that her ancestors really flew. Keep watching, and "
         "when she dies, the relay passes to her daughter."
       </p>
+      <p>
+        "Once you've painted, “Left wild” shows what would have happened if you hadn't. Any stroke "
+        "reshuffles luck, so a difference of up to about 80 may be chance."
+      </p>
       <shortcuts.Sheet commands={commands}/>
       <p>"While the map has the focus, the arrow keys move it, and + and - zoom it."</p>
       <button class="primary" on.click={@is_explaining = false}>"Back to the map"</button>

@@ -1,6 +1,6 @@
 // One viewer's visit: the world, and the clock that turns real seconds into its ticks.
 import shading { Vec2, saturate }
-import ./census { Census }
+import ./census { Census, Winter }
 import ./draw/figures
 import ./draw/wings { Figure }
 import ./rules/butterfly { Butterfly }
@@ -9,6 +9,7 @@ import ./rules/meadow { Stroke }
 import ./rules/world { World }
 import ./trace { Trace }
 import ./tracks { Tracks }
+import ./wild { Wild }
 
 const days_per_second = 3.0
 
@@ -22,13 +23,15 @@ const seconds_of_dusk = 0.4
 // The visit opens with the summer's inks on the map, and the first arrivals in the grove.
 pub const opening_day = calendar.day_of(:september, 27)
 
-// `progress` is how much of the latest tick has been shown, from 0 to 1.
+// `progress` is how much of the latest tick has been shown, from 0 to 1. There's no `wild` until
+// the first stroke, since until then it's the same as her own world.
 pub type Session {
   pub readonly world: World,
   pub readonly tracks: Tracks,
   pub readonly latest: Census = Census {},
   pub readonly history: List<Census> = [],
   pub readonly winters: Map<Int, Int> = Map(),
+  wild: Wild? = none,
   pub readonly trace: Trace? = none,
   pub readonly dusk: F32 = 0,
   latest_turn: Turn? = none,
@@ -45,6 +48,16 @@ pub fn Session.new() -> Session {
   var session = Session { world: World(1), tracks: Tracks() }
   while session.world.day() < opening_day { session.step() }
   session
+}
+
+pub fn Session.has_painted(self) -> Bool { @wild is not none }
+
+pub fn Session.wild_world(self) -> read World {
+  if @wild is some(wild) { wild.world } else { @world }
+}
+
+pub fn Session.latest_winters(self) -> List<Winter> {
+  census.line_up(@winters, @wild?.winters else @winters)
 }
 
 // The time that's on the screen, in days.
@@ -74,6 +87,7 @@ pub fn Session.advance(edit self, seconds: F64, speed: F64) {
 
 fn Session.step(edit self) {
   @world.step()
+  if edit @wild is some(wild) { wild.step() }
   @tracks.record(@world)
   if edit @trace is some(trace) { trace.keep_up(@world) }
   if @world.day() != @latest.day {
@@ -93,12 +107,17 @@ pub fn Session.obey(edit self, order: Order) {
   match order {
     :paint(stroke) => {
       @trace = none
-      @world.paint(stroke)
+      @paint(stroke)
     }
     :touch(touch, dab) => @answer(touch, dab)
     :trace_an_arrival => @trace_an_arrival()
     :let_go => @trace = none
   }
+}
+
+fn Session.paint(edit self, stroke: Stroke) {
+  if @wild is none { @wild = Wild(@world, @winters) }
+  @world.paint(stroke)
 }
 
 pub fn Session.under(self, touch: Touch) -> read Butterfly? {
@@ -109,7 +128,7 @@ pub fn Session.under(self, touch: Touch) -> read Butterfly? {
 fn Session.answer(edit self, touch: Touch, dab: Stroke?) {
   was_tracing = @trace is not none
   @trace = @under(touch).map(one => Trace(one, @world.day()))
-  if not was_tracing and @trace is none and dab is some(stroke) { @world.paint(stroke) }
+  if not was_tracing and @trace is none and dab is some(stroke) { @paint(stroke) }
 }
 
 // The longest relays come first. A sleeper's turn doesn't change as others arrive.

@@ -188,3 +188,65 @@ test "painted with every brush until April of year 4, the migration is the one t
   expect living.sum(one => one.position().x + one.position().y) == 1_377_670
   expect living.sum(one => one.id + one.body.fat) == 13_919_726
 }
+
+fn are_alike(one: World, other: World) -> Bool {
+  one.tick == other.tick and one.meadow == other.meadow and one.butterflies == other.butterflies
+}
+
+test "whatever she paints, and whenever she starts, the wild is an unpainted visit's" {
+  set_time_limit(5m)
+  first_stroke = each(0, 45 * 9)
+  var visit = Session(), unpainted = Session()
+  for tick in 0..500 * ticks_per_day {
+    if tick >= first_stroke { paint_now_and_then(edit visit) }
+    visit.step()
+    unpainted.step()
+    expect visit.wild_world().ledger == unpainted.world.ledger
+    shown = visit.latest_winters().filter(winter => winter.wild > 0).map(winter => winter.wild)
+    expect shown == unpainted.winters.values()
+  }
+
+  expect are_alike(visit.wild_world(), unpainted.world)
+    and not are_alike(visit.world, unpainted.world)
+}
+
+test "a dab is a first stroke, and tracing isn't" {
+  var visit = Session()
+  untouched = copy visit.world
+  tap(edit visit, grove.inset)
+  tap(edit visit, bare_ground)
+  expect not visit.has_painted()
+  tap(edit visit, bare_ground)
+  expect visit.has_painted()
+    and are_alike(visit.wild_world(), untouched)
+    and not are_alike(visit.world, untouched)
+}
+
+// At full strength over the whole map.
+fn paint_everywhere(edit visit: Session, brush: Brush) {
+  (from, to) = (bare_ground, bare_ground)
+  visit.obey(:paint(Stroke { brush, from, to, radius: 20_000, pressure: 1 }))
+}
+
+// It stops just after that day's dawn.
+fn play_until(edit visit: Session, day: Int) {
+  while visit.world.day() < day { visit.step() }
+}
+
+test "sowing or mowing the whole map changes her winters, and not the wild's" {
+  set_time_limit(5m)
+  (day, brush, until, winters) = each(
+    (365, Brush.milkweed, 2 * 365, [(360, 360), (797, 352)].list()),
+    (
+      365 + calendar.day_of(:may, 11),
+      Brush.mow,
+      3 * 365 + calendar.day_of(:april, 1),
+      [(360, 360), (0, 352), (343, 319)].list(),
+    ),
+  )
+  var visit = Session()
+  play_until(edit visit, day)
+  paint_everywhere(edit visit, brush)
+  play_until(edit visit, until)
+  expect visit.latest_winters().map(winter => (winter.yours, winter.wild)) == winters
+}

@@ -4,7 +4,7 @@ import gpu
 import graphics
 import shading { Vec2, vec2 }
 import extra/gestures { Motion }
-import ./census { Census }
+import ./census { Census, Winter }
 import ./draw/camera { Camera }
 import ./draw/scene { Scene }
 import ./session { Order, Session, Touch }
@@ -27,7 +27,8 @@ pub var is_fast = false
 // These are copied from the session for the views, when they change.
 pub var latest = Census {}
 pub var history: List<Census> = []
-pub var winters: List<Int> = []
+pub var winters: List<Winter> = []
+pub var has_painted = false
 pub var told: Story? = none
 
 // How many times the viewer has traced someone. A relay that passes to a daughter doesn't count.
@@ -111,8 +112,10 @@ fn move_on(edit visit: Session, seconds: F64) {
 
 fn publish(visit: Session) {
   if visit.latest.day != @latest.day {
-    (@latest, @history, @winters) = (visit.latest, visit.history, visit.winters.values())
+    (@latest, @history, @winters) = (visit.latest, visit.history, visit.latest_winters())
   }
+
+  if visit.has_painted() != @has_painted { @has_painted = visit.has_painted() }
 
   current = visit.trace.map(trace => Story.of(trace))
   if current != @told { @told = current }

@@ -1,0 +1,13 @@
+// The world as it would be if the viewer had never painted. There's no way to paint this one.
+import ./census { Census }
+import ./rules/calendar { ticks_per_day }
+import ./rules/world { World }
+
+pub type Wild { pub readonly world: World, pub readonly winters: Map<Int, Int> }
+
+pub fn Wild.new(world: World, winters: Map<Int, Int>) -> Wild { Wild { world, winters } }
+
+pub fn Wild.step(edit self) {
+  @world.step()
+  if @world.tick % ticks_per_day == 0 { census.add_to_winters(edit @winters, Census.of(@world)) }
+}
