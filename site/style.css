@@ -81,6 +81,15 @@ hgroup p { margin: 0.2rem 0 0; font-style: italic; color: #6b5a47; }
 aside footer { display: grid; grid-template-columns: 1fr auto; gap: 0.6rem; margin-top: auto; }
 aside footer p { grid-column: 1 / -1; margin: 0; font-size: 0.95rem; font-style: italic; line-height: 1.35; }
 
+.account-button { justify-content: space-between; color: inherit; background: #3d302414; border: 1px solid #3d302455; }
+.account { display: grid; gap: 0.3rem; max-width: 28rem; }
+.account header { display: flex; align-items: center; justify-content: space-between; }
+.account header button { color: inherit; }
+.account h2 { margin: 0; font-size: 1.15rem; }
+.account table { font-size: 0.95rem; }
+.account td { border-color: #3d30241f; }
+.account th, .account td { height: 1.65rem; padding: 0 0.3rem; color: inherit; background: var(--paper); }
+
 .story { display: grid; gap: 0.4rem; }
 .story > * { margin: 0; }
 .story header { display: flex; align-items: center; justify-content: space-between; }

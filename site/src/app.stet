@@ -2,7 +2,8 @@
 import browser
 import extra/zoomable/buttons
 import widgets/tooltips
-import ./almanac { Almanac, Clock }
+import ./account_card { AccountButton, AccountCard }
+import ./almanac { Almanac, Clock, Winters }
 import ./draw/camera
 import ./keys
 import ./labels { Labels }
@@ -33,9 +34,19 @@ view Panel() {
       <p>"A migration that no butterfly lives to repeat"</p>
     </hgroup>
     <Clock/>
-    if stage.told is some(told) { <StoryCard told={told}/> } else { <Almanac/> }
+    if stage.told is some(told) {
+      <StoryCard told={told}/>
+    } else {
+      <AccountButton/>
+      if stage.reported is some(shown) {
+        <AccountCard shown={shown}/>
+        <Winters/>
+      } else {
+        <Almanac/>
+      }
+    }
     <footer>
-      if stage.told is none {
+      if stage.told is none and stage.reported is none {
         <p>
           "Drag on the land to paint. Touch any butterfly to light up the relay that led to her."
         </p>

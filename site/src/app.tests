@@ -4,7 +4,8 @@ import ./draw/grove
 import ./draw/plants
 import ./draw/wings
 import ./helpers {
-  color_around, color_of, drag, hurry_to, is_clear, is_in_plain_view, open_paused, touch, whole_map,
+  account_column, click_and_wait, color_around, color_of, drag, hurry_to, is_clear,
+  is_in_plain_view, open_paused, touch, whole_map,
 }
 import ./inks
 import ./rules/butterfly { Butterfly }
@@ -406,6 +407,17 @@ test "left unpainted until April of year 4, the panel has the same three winters
   tab = open_paused(700, 400)
   _ = hurry_to(tab, 3 * 365 + day_of(:april, 1))
   expect tab.texts(css(".winters")) == ["Sleepers each winter: 360 → 352 → 319"]
+
+  // Both columns of the account are the same.
+  for button in ["The year's account", "Earlier year", "Earlier year"] {
+    click_and_wait(tab, button)
+  }
+
+  expect account_column(tab, 2) == "340; 0; 5,498; 0; 3; 2,444; 1,912; 252; 903; 324"
+  expect account_column(tab, 3) == account_column(tab, 2)
+  click_and_wait(tab, "Earlier year")
+  expect account_column(tab, 2) == "0; 140; 5,231; 0; 0; 2,142; 1,942; 92; 855; 340"
+  expect account_column(tab, 3) == account_column(tab, 2)
 }
 
 test "the first stroke adds a row for the wild, and the sheet says what may be chance" {

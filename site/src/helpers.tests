@@ -5,6 +5,8 @@ import ./draw/camera { Camera }
 import ./draw/wings { Figure }
 import ./rules/calendar { date_text, year_of }
 import ./rules/continent { distance_to_line }
+import ./rules/meadow { Stroke }
+import ./rules/patch { Brush }
 import ./session { Session }
 
 // A viewer who asks for less motion finds the page paused. So it shows a new Session, and a test
@@ -101,4 +103,25 @@ pub fn color_around(tab: BrowserTab, place: Vec2) -> TestColor {
     g: samples.sum(color => color.g) / 8,
     b: samples.sum(color => color.b) / 8,
   }
+}
+
+// One column of the account, such as "340; 0; 5,498; …". Hers is column 2, and the wild's is 3.
+pub fn account_column(tab: BrowserTab, number: Int) -> Text {
+  tab.texts(css(".account tbody td:nth-child({number})")).join("; ")
+}
+
+pub fn click_and_wait(tab: BrowserTab, label: Str) {
+  tab.click(label)
+  wait(200ms)
+}
+
+// At full strength over the whole map.
+pub fn paint_everywhere(edit visit: Session, brush: Brush) {
+  (from, to) = (Vec2.zero(), Vec2.zero())
+  visit.obey(:paint(Stroke { brush, from, to, radius: 20_000, pressure: 1 }))
+}
+
+// It stops just after that day's dawn.
+pub fn play_until(edit visit: Session, day: Int) {
+  while visit.world.day() < day { visit.advance(0.01, 1.0) }
 }

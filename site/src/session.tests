@@ -1,7 +1,7 @@
 import shading { Rgb, direction, random, vec2 }
 import ./draw/grove
 import ./draw/pen { Sheet }
-import ./helpers { is_in_plain_view }
+import ./helpers { is_in_plain_view, paint_everywhere, play_until }
 import ./inks
 import ./rules/patch { Brush }
 
@@ -220,17 +220,6 @@ test "a dab is a first stroke, and tracing isn't" {
   expect visit.has_painted()
     and are_alike(visit.wild_world(), untouched)
     and not are_alike(visit.world, untouched)
-}
-
-// At full strength over the whole map.
-fn paint_everywhere(edit visit: Session, brush: Brush) {
-  (from, to) = (bare_ground, bare_ground)
-  visit.obey(:paint(Stroke { brush, from, to, radius: 20_000, pressure: 1 }))
-}
-
-// It stops just after that day's dawn.
-fn play_until(edit visit: Session, day: Int) {
-  while visit.world.day() < day { visit.step() }
 }
 
 test "sowing or mowing the whole map changes her winters, and not the wild's" {

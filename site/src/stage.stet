@@ -4,9 +4,11 @@ import gpu
 import graphics
 import shading { Vec2, vec2 }
 import extra/gestures { Motion }
+import ./account
 import ./census { Census, Winter }
 import ./draw/camera { Camera }
 import ./draw/scene { Scene }
+import ./report { Report }
 import ./session { Order, Session, Touch }
 import ./story { Story }
 
@@ -30,6 +32,7 @@ pub var history: List<Census> = []
 pub var winters: List<Winter> = []
 pub var has_painted = false
 pub var told: Story? = none
+pub var reported: Report? = none
 
 // How many times the viewer has traced someone. A relay that passes to a daughter doesn't count.
 pub var tracings = 0
@@ -89,7 +92,12 @@ task play {
 
     // A picture goes with its GPU, which may have been lost and found since the last frame.
     if losses_seen != @gpus_lost { (picture, losses_seen) = (none, @gpus_lost) }
-    if @has_gpu != true { continue }
+    if @has_gpu != true {
+      // Time stands still, but the account can be read.
+      publish(visit)
+      continue
+    }
+
     target = @canvas else continue
     fit_to(target)
     move_on(edit visit, seconds)
@@ -119,6 +127,10 @@ fn publish(visit: Session) {
 
   current = visit.trace.map(trace => Story.of(trace))
   if current != @told { @told = current }
+
+  figures =
+    account.lookup.map(lookup => Report.of(visit.world.ledger, visit.wild_world().ledger, lookup))
+  if figures != @reported { @reported = figures }
 }
 
 fn fit_to(target: HTMLCanvasElement) {

@@ -1,0 +1,16 @@
+// What the viewer has chosen in the year's account. It's kept while a traced butterfly hides it.
+import ./report { Lookup, Report }
+
+// It's none while the account is closed.
+pub var lookup: Lookup? = none
+
+pub fn toggle(this_year: Int) {
+  @lookup = if @lookup is none { Lookup { year: this_year } } else { none }
+}
+
+pub fn step(years: Int, shown: Report) {
+  if edit @lookup is some(chosen) {
+    chosen.year =
+      (max(chosen.year, shown.oldest_year) + years).clamp(shown.oldest_year, shown.this_year)
+  }
+}
