@@ -88,6 +88,13 @@ aside footer p { grid-column: 1 / -1; margin: 0; font-size: 0.95rem; font-style:
 .account h2 { margin: 0; font-size: 1.15rem; }
 .account table { font-size: 0.95rem; }
 .account td { border-color: #3d30241f; }
+.account tr, .account td { box-shadow: none; }
+.account td button {
+  height: 1.5rem; min-height: 0; padding: 0 0.5rem; font-size: inherit; color: inherit;
+  vertical-align: baseline; background: #3d302414; border: 1px solid #3d302455;
+}
+.account td button[aria-pressed="true"] { color: var(--paper); background: var(--sepia); }
+.account .note { min-height: 3lh; margin: 0; font-size: 0.92rem; font-style: italic; line-height: 1.25; color: #8a3d0b; }
 .account th, .account td { height: 1.65rem; padding: 0 0.3rem; color: inherit; background: var(--paper); }
 
 .story { display: grid; gap: 0.4rem; }

@@ -1,5 +1,6 @@
 // What the viewer has chosen in the year's account. It's kept while a traced butterfly hides it.
 import ./report { Lookup, Report }
+import ./rules/butterfly { Cause }
 
 // It's none while the account is closed.
 pub var lookup: Lookup? = none
@@ -12,5 +13,12 @@ pub fn step(years: Int, shown: Report) {
   if edit @lookup is some(chosen) {
     chosen.year =
       (max(chosen.year, shown.oldest_year) + years).clamp(shown.oldest_year, shown.this_year)
+  }
+}
+
+// Choosing the same cause again clears it.
+pub fn choose(cause: Cause) {
+  if edit @lookup is some(chosen) {
+    chosen.cause = if chosen.cause == cause { none } else { cause }
   }
 }

@@ -59,9 +59,17 @@ pub lazy view AccountCard(shown: Report) {
         match field {
           "yours" => "{row.yours.with_commas()}"
           "wild" => "{row.wild.with_commas()}"
-          else => if row.cause is none { {row.title} } else { "Died of {row.title}" }
+          else => if row.cause is some(cause) {
+            "Died of "
+            <button aria-pressed={account.lookup?.cause == cause} on.click={account.choose(cause)}>
+              {row.title}
+            </button>
+          } else {
+            {row.title}
+          }
         }
       }
     </data_table.Table>
+    <p class="note">{shown.note}</p>
   </section>
 }

@@ -4,7 +4,7 @@ import ./draw/grove
 import ./draw/plants
 import ./draw/wings
 import ./helpers {
-  account_column, click_and_wait, color_around, color_of, drag, hurry_to, is_clear,
+  account_column, aim_by_keys, click_and_wait, color_around, color_of, drag, hurry_to, is_clear,
   is_in_plain_view, open_paused, touch, whole_map,
 }
 import ./inks
@@ -550,20 +550,6 @@ test "milkweed can be sown with the keyboard alone" {
   tab.press("b")
   wait(200ms)
   expect color_around(tab, middle).r < bare.r - 20
-}
-
-// The keys' mark starts in the middle of the map. This takes it as near as it goes to a place, and
-// returns where that is.
-fn aim_by_keys(tab: BrowserTab, place: Vec2) -> Vec2 {
-  camera = whole_map(tab)
-  steps = ((camera.pixel_of(place) - camera.size / 2) / 16).map(count => count.round())
-  for (count, back, on) in [(steps.x, "left", "right"), (steps.y, "up", "down")] {
-    for _ in 0..count.abs().to_int_clamped() {
-      tab.press("shift+{if count < 0 { back } else { on }}")
-    }
-  }
-
-  camera.place_under(camera.size / 2 + steps * 16)
 }
 
 test "each brush leaves the same mark by the keys as by the mouse" {

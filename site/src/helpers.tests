@@ -125,3 +125,17 @@ pub fn paint_everywhere(edit visit: Session, brush: Brush) {
 pub fn play_until(edit visit: Session, day: Int) {
   while visit.world.day() < day { visit.advance(0.01, 1.0) }
 }
+
+// The keys' mark starts in the middle of the map. This takes it as near as it goes to a place, and
+// returns where that is.
+pub fn aim_by_keys(tab: BrowserTab, place: Vec2) -> Vec2 {
+  camera = whole_map(tab)
+  steps = ((camera.pixel_of(place) - camera.size / 2) / 16).map(count => count.round())
+  for (count, back, on) in [(steps.x, "left", "right"), (steps.y, "up", "down")] {
+    for _ in 0..count.abs().to_int_clamped() {
+      tab.press("shift+{if count < 0 { back } else { on }}")
+    }
+  }
+
+  camera.place_under(camera.size / 2 + steps * 16)
+}

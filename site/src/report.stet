@@ -9,8 +9,8 @@ pub data Lookup { year: Int, cause: Cause? = none }
 pub data Row { title: Text, yours: Int, wild: Int, cause: Cause? = none }
 pub Row is fields.Fields
 
-// She can step from `oldest_year` to `this_year`.
-pub data Report { year: Int, oldest_year: Int, this_year: Int, rows: List<Row> }
+// She can step from `oldest_year` to `this_year`. `note` is about the chosen cause.
+pub data Report { year: Int, oldest_year: Int, this_year: Int, rows: List<Row>, note: Text }
 
 pub fn Report.of(her_ledger: Ledger, wild_ledger: Ledger, lookup: Lookup) -> Report {
   (yours, wild) = (her_ledger.account_of(lookup.year), wild_ledger.account_of(lookup.year))
@@ -36,7 +36,28 @@ pub fn Report.of(her_ledger: Ledger, wild_ledger: Ledger, lookup: Lookup) -> Rep
     oldest_year: this_year - her_ledger.past.size,
     this_year,
     rows: arrivals + deaths + [Row { title: ending, yours: yours.alive(), wild: wild.alive() }],
+    note: note_on(yours, lookup.cause),
   }
+}
+
+fn note_on(account: Account, chosen: Cause?) -> Text {
+  cause = chosen else return "Choose a cause, and the map marks where yours died of it."
+  toll = account.toll(cause)
+  marked = match toll.by_patch.size {
+    0 => "Nothing is marked, since none of yours died of it."
+    1 => "1 patch is marked, and has {toll.worst.with_commas()}."
+    else => "{toll.by_patch.size.with_commas()} patches are marked, and the worst has {toll.worst.with_commas()}."
+  }
+
+  "{marked} {advice_on(cause)}"
+}
+
+table advice_on(cause: Cause) -> Str {
+  :frost     => "The Warm brush helps, by keeping off a frost."
+  :no_leaves => "The Milkweed brush helps, by feeding the young."
+  :predators => "The Milkweed brush helps: thick milkweed hides the young, but crowds draw more predators."
+  :hunger    => "The Flowers brush helps, there and along their way."
+  :old_age   => "No brush helps with old age."
 }
 
 table title_of(cause: Cause) -> Str {

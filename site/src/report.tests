@@ -1,5 +1,6 @@
 import ./helpers { paint_everywhere, play_until }
 import ./rules/calendar { day_of }
+import ./rules/life
 import ./rules/patch { Brush }
 import ./session { Session }
 
@@ -33,4 +34,56 @@ test "the year after mowing ends her line, she has founders and the wild has non
   (yours, wild) = columns_after(:mow, 365 + day_of(:may, 11), 3 * 365 + day_of(:april, 1), 3)
   expect yours == [0, 140, 4397, 0, 3, 1678, 1598, 95, 837, 326]
   expect wild == [324, 0, 6251, 0, 2, 2754, 2171, 209, 1134, 305]
+}
+
+test "the note gives the worst patch's count, and the brush that would help" {
+  set_time_limit(2m)
+  var visit = Session()
+  play_until(edit visit, 365 + day_of(:january, 16))
+  paint_everywhere(edit visit, :chill)
+  play_until(edit visit, visit.world.day() + 1)
+  (first, second) = (visit.world.ledger.account_of(1), visit.world.ledger.account_of(2))
+  expect note_on(second, Cause.frost)
+    == "7 patches are marked, and the worst has 75. The Warm brush helps, by keeping off a frost."
+  expect note_on(first, Cause.no_leaves)
+    .starts_with("282 patches are marked, and the worst has 54. The Milkweed")
+  expect note_on(first, Cause.frost).starts_with("Nothing is marked")
+  expect note_on(first, Cause.old_age).ends_with("No brush helps with old age.")
+}
+
+fn deaths_in_a_month(before: Session, brush: Brush?, cause: Cause) -> Int {
+  var visit = copy before
+  if brush is some(held) { paint_everywhere(edit visit, held) }
+  play_until(edit visit, visit.world.day() + 30)
+  visit.world.ledger.this_year.toll(cause).total - before.world.ledger.this_year.toll(cause).total
+}
+
+test "the brush that's named for a cause does save some from it" {
+  set_time_limit(5m)
+  (cause, brush, day) = each(
+    (Cause.frost, Brush.warm, 365 + day_of(:january, 16)),
+    (Cause.no_leaves, Brush.milkweed, 365 + day_of(:april, 1)),
+    (Cause.hunger, Brush.flowers, day_of(:september, 27)),
+  )
+  expect advice_on(cause).lower_ascii().starts_with("the {brush.name} brush helps")
+  var visit = Session()
+  play_until(edit visit, day)
+  if cause == :frost { paint_everywhere(edit visit, :chill) }
+  expect deaths_in_a_month(visit, brush, cause) < deaths_in_a_month(visit, none, cause)
+}
+
+// Sowing makes more young, and so more who are taken. So this follows only those who are in their
+// chrysalis already, whom nothing else kills in summer.
+test "milkweed is named for predators, and does hide the young from them" {
+  set_time_limit(2m)
+  expect advice_on(:predators).starts_with("The Milkweed brush helps")
+  var wild = Session()
+  play_until(edit wild, 365 + day_of(:june, 1))
+  var sown = copy wild
+  paint_everywhere(edit sown, :milkweed)
+  ids = wild.world.butterflies.filter(one => life.stage(one) == :chrysalis).map(one => one.id)
+  play_until(edit wild, wild.world.day() + 8)
+  play_until(edit sown, wild.world.day())
+  expect sown.world.butterflies.count(one => ids.has(one.id))
+    > wild.world.butterflies.count(one => ids.has(one.id))
 }

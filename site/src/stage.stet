@@ -103,7 +103,7 @@ task play {
     move_on(edit visit, seconds)
     publish(visit)
     if picture is none { picture = Scene() }
-    if edit picture is some(shown) { shown.draw(target, visit, @viewpoint) }
+    if edit picture is some(shown) { shown.draw(target, visit, @viewpoint, account.lookup) }
   }
 }
 

@@ -3,6 +3,7 @@
 import browser
 import gpu
 import graphics as g
+import ../report { Lookup }
 import ../rules/map
 import ../rules/meadow { Meadow }
 import ../session { Session }
@@ -12,6 +13,7 @@ import ./ground
 import ./grove
 import ./leaves { Leaf }
 import ./lines { Lines }
+import ./marks { Mark }
 import ./pen { Sheet }
 import ./plants { Sprig, Tint }
 import ./relay
@@ -25,7 +27,7 @@ pub type Scene {
   tints: g.Grid<Tint>,
   sprigs: gpu.Buffer<Sprig>,
   meadow_edition: Int? = none,
-  last_drawn: (Sheet, Camera, Int)? = none,
+  last_drawn: (Sheet, Camera, Int, Lookup?)? = none,
 }
 
 pub fn Scene.new() -> Scene {
@@ -56,11 +58,26 @@ fn sheet_for(session: Session, camera: Camera, canvas: HTMLCanvasElement) -> She
   }
 }
 
-pub fn Scene.draw(edit self, canvas: HTMLCanvasElement, session: Session, camera: Camera) {
+// A relay is shown instead of them.
+fn marks_for(session: Session, lookup: Lookup?, sheet: Sheet) -> List<Mark> {
+  if session.trace is none and lookup is some(chosen) and chosen.cause is some(cause) {
+    return marks.of(session.world.ledger.account_of(chosen.year).toll(cause), sheet)
+  }
+
+  []
+}
+
+pub fn Scene.draw(
+  edit self,
+  canvas: HTMLCanvasElement,
+  session: Session,
+  camera: Camera,
+  lookup: Lookup?,
+) {
   sheet = sheet_for(session, camera, canvas)
 
   // While the world is paused, the same picture isn't drawn twice.
-  wanted = (sheet, camera, session.world.meadow.edition)
+  wanted = (sheet, camera, session.world.meadow.edition, lookup)
   if @last_drawn == wanted and session.trace is none { return }
   @last_drawn = if session.trace is none { wanted } else { none }
 
@@ -68,6 +85,7 @@ pub fn Scene.draw(edit self, canvas: HTMLCanvasElement, session: Session, camera
   @lines.copy(session.tracks)
   shown = session.figures(camera.zoom)
   in_use = leaves.under_the_young(session.world)
+  marked = marks_for(session, lookup, sheet)
   g.Frame.new(canvas).render_to_screen(pen.paper, (edit pass) => {
     pass.camera = camera.bounds()
     @draw_map(edit pass, sheet)
@@ -75,6 +93,7 @@ pub fn Scene.draw(edit self, canvas: HTMLCanvasElement, session: Session, camera
     draw_grove(edit pass, sheet)
     draw_leaves(edit pass, in_use, sheet)
     draw_figures(edit pass, shown, sheet)
+    draw_marks(edit pass, marked, sheet)
     if sheet.dusk > 0 { relay.draw_night(edit pass, @terrain, sheet) }
     if session.trace is some(trace) { draw_relay(edit pass, trace, shown, in_use, sheet) }
   })
@@ -120,6 +139,16 @@ fn draw_figures(edit pass: g.RenderPass, figures: [Figure], sheet: Sheet) {
     :premultiplied,
     figure => figure.quad(),
     (pixel, figure) => figure.color_at(pixel.uv, sheet),
+  )
+}
+
+fn draw_marks(edit pass: g.RenderPass, marked: [Mark], sheet: Sheet) {
+  if marked.is_empty() { return }
+  pass.draw_quads(
+    gpu.Buffer.of(marked),
+    :premultiplied,
+    mark => mark.quad(sheet),
+    (pixel, mark) => mark.color_at(pixel.position_2d(), sheet),
   )
 }
 

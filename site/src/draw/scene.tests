@@ -1,6 +1,7 @@
 import shading { Vec2, direction, vec2 }
 import test_tabs { BrowserTab, TestColor, css, wait }
 import ../helpers { color_in, hurry_to, is_in_plain_view, open_paused, whole_map }
+import ../rules/butterfly { Cause }
 import ../rules/calendar { day_of }
 import ../rules/map { Point }
 
@@ -119,4 +120,18 @@ test "in spring, summer and autumn, the young are seen on a leaf if their patch 
 
   wait(200ms)
   expect not colors_beside(tab, visit, lens, mown).any(is_leaf)
+}
+
+// The night would hide them from a test of the picture.
+test "while a relay is lit there are no marks of deaths, and then they add up to the toll again" {
+  var visit = Session()
+  sheet = Sheet { time: 0, seconds: 0, pixel: 1, point: 1, zoom: 1, dusk: 0 }
+  cause = each(Cause.no_leaves, Cause.predators, Cause.hunger, Cause.old_age)
+  lookup = Lookup { year: 1, cause }
+  visit.obey(:trace_an_arrival)
+  expect marks_for(visit, lookup, sheet).is_empty()
+  visit.obey(:let_go)
+  expect 0
+    < marks_for(visit, lookup, sheet).sum(mark => mark.deaths)
+    == visit.world.ledger.this_year.toll(cause).total
 }
