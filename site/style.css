@@ -104,8 +104,10 @@ aside footer p { grid-column: 1 / -1; margin: 0; font-size: 0.95rem; font-style:
 .story h3 { margin-top: 0.6rem; font-size: 1.05rem; font-weight: 400; font-variant: small-caps; }
 .story p { font-size: 0.95rem; line-height: 1.3; }
 /* Rows move up as the relay passes on, and the panel's scroll mustn't follow them. */
-.story .generations { --row: 2.5rem; align-content: start; gap: 0; overflow-anchor: none; }
+.story .generations { align-content: start; gap: 0; overflow-anchor: none; }
 .story .generations li { margin-inline: -0.4rem; padding: 0.22rem 0.4rem; border-radius: 4px; transition: background 0.3s; }
+.story .gardened { display: flex; align-items: center; gap: 0.2rem; height: 1rem; font-style: italic; color: #23682a; }
+.gardened svg { width: 0.85rem; height: 0.85rem; }
 .story .running { background: #3d30241f; }
 
 .cues { display: grid; gap: 0.3rem; padding: 0; list-style: none; }
@@ -134,6 +136,14 @@ aside footer p { grid-column: 1 / -1; margin: 0; font-size: 0.95rem; font-style:
 .milestone { translate: 1.15rem -0.8rem; }
 .milestone.first { translate: 0 2.1rem; }
 .milestone .blot { width: 1.35rem; height: 1.35rem; box-shadow: 0 0 0 1px #fffa; }
+/* The ring is open, so that an egg can be seen inside it. */
+.garden-ring {
+  position: relative; width: 1.25rem; height: 1.25rem; border: 2px dotted #c8f5a8; border-radius: 50%;
+}
+.garden-ring svg {
+  position: absolute; right: 85%; bottom: 45%; box-sizing: content-box; width: 1rem; height: 1rem; max-width: none; padding: 0.15rem;
+  color: #17401c; background: #c8f5a8; border-radius: 4px;
+}
 
 .zoom { position: absolute; right: 0; bottom: 0; }
 .chart canvas:focus-visible { outline-offset: -3px; }

@@ -1,4 +1,5 @@
 // The lettering on the map. It's ordinary text, laid over the canvas.
+import icons { Icon }
 import shading { Vec2, vec2 }
 import ./almanac { Blot }
 import ./census { Census }
@@ -36,6 +37,11 @@ pub view Labels() {
       </span>
     </Pinned>
     if stage.told is some(told) {
+      for chapter in told.chapters {
+        if chapter.garden is some(laid_at) {
+          <Pinned at={laid_at}><span class="garden-ring"><Icon name={icons.sprout}/></span></Pinned>
+        }
+      }
       for k, chapter in told.chapters {
         <Pinned at={chapter.start}>
           <span class="milestone" class.first={k == 0}>

@@ -7,12 +7,14 @@ import ./rules/life
 import ./rules/lineage { Generation }
 import ./trace { Trace }
 
-// One line of the relay. `is_running` marks the leg that the runner is on.
+// One line of the relay. `is_running` marks the leg that the runner is on. If she's from a garden,
+// `garden` is where she was laid.
 pub data Chapter {
   key generation: Generation,
   who: Text,
   journey: Text,
   start: Vec2,
+  garden: Vec2?,
   is_running: Bool,
 }
 
@@ -75,6 +77,7 @@ fn chapter(trace: Trace, k: Int) -> Chapter {
     who: kinship(generations_back),
     journey: "{leg.kilometers().with_commas()} km, {ending}",
     start: leg.route[trace.first_hop(k)].place(),
+    garden: if leg.is_from_garden { leg.route[0].place() } else { none },
     is_running: trace.runner()?.leg == k,
   }
 }

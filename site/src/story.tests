@@ -1,5 +1,7 @@
+import shading { vec2 }
 import ./rules/continent
 import ./rules/map { Point }
+import ./rules/meadow { Stroke }
 import ./rules/world { World }
 
 test "the cues are told in hours, degrees and days, with their weights" {
@@ -93,4 +95,29 @@ test "a second year's story has each ancestor's own number, distance and startin
   // The eldest's number is pinned in the grove, and the others' where they were laid.
   expect (story.chapters[0].start - continent.grove).length() < continent.grove_radius
   expect story.chapters[1..].map(told => told.start) == routes[1..].map(route => route[0].place())
+}
+
+test "each one who's from a garden is marked where she was laid, even the eldest, who wintered" {
+  set_time_limit(2m)
+  var world = World(1)
+  world.run_until(calendar.day_of(:july, 1))
+  world.paint(Stroke {
+    brush: :milkweed,
+    from: vec2(600, 900),
+    to: vec2(2400, 900),
+    radius: 600,
+    pressure: 1,
+  })
+
+  world.run_until(365 + 100)
+  daughter = world.butterflies.first_where(one => {
+    one.lineage.ancestors.size == 1
+      and one.lineage.ancestors[0].is_from_garden
+      and one.lineage.ancestors[0].roost is not none
+  }) else panic("no gardened sleeper has a daughter")
+
+  chapters = Story.of(Trace(daughter, world.day())).chapters
+  laid_at = daughter.lineage.ancestors[0].route[0].place()
+  expect chapters.map(told => told.garden) == [some(laid_at), none]
+  expect laid_at.y < 1500 and chapters[0].start.y > 3000
 }

@@ -2,23 +2,24 @@
 import icons { Icon }
 import ./almanac { Blot }
 import ./stage
-import ./story { Story }
+import ./story { Chapter, Story }
 
 pub view StoryCard(told: Story) {
   // A daughter's relay may be shorter. The list keeps its room, so that the card doesn't jump.
-  var most_chapters = 0
+  live height = told.chapters.sum(row_height)
+  var room = 0.0
 
   task keep_room {
-    restart on told.chapters.size
+    restart on @height
 
-    @most_chapters = max(@most_chapters, told.chapters.size)
+    @room = max(@room, @height)
   }
 
   // In a very short window, the panel's own heading has to make way for hers.
   task open_at_the_top {
     restart on stage.tracings
 
-    @most_chapters = told.chapters.size
+    @room = @height
     await next_draw()
     Window.scroll("panel", 0, 0)
     Window.scroll_into_view("story-heading")
@@ -33,11 +34,16 @@ pub view StoryCard(told: Story) {
     </header>
     <p class="doing">{told.status}</p>
     <h3>"A relay of {told.kilometers.with_commas()} km"</h3>
-    <ol class="generations" style.min-height="calc({@most_chapters} * var(--row))">
+    <ol class="generations" style.min-height="{@room}rem">
       for chapter in told.chapters {
         <li class.running={chapter.is_running}>
           <Blot generation={chapter.generation} label="{chapter.generation}"/>
-          <span><b>{chapter.who}</b>" " <small>{chapter.journey}</small></span>
+          <span>
+            <b>{chapter.who}</b>" " <small>{chapter.journey}</small>
+            if chapter.garden is not none {
+              " " <small class="gardened"><Icon name={icons.sprout}/>"from your garden"</small>
+            }
+          </span>
         </li>
       }
     </ol>
@@ -56,6 +62,11 @@ pub view StoryCard(told: Story) {
       </li>
     </ul>
   </section>
+}
+
+// This is in rems. One who's from a garden has a third line.
+fn row_height(chapter: Chapter) -> F64 {
+  if chapter.garden is none { 2.5 } else { 3.5 }
 }
 
 // A bar that runs right for autumn, and left for summer.
