@@ -80,6 +80,12 @@ hgroup p { margin: 0.2rem 0 0; font-style: italic; color: #6b5a47; }
 
 aside footer { display: grid; grid-template-columns: 1fr auto; gap: 0.6rem; margin-top: auto; }
 aside footer p { grid-column: 1 / -1; margin: 0; font-size: 0.95rem; font-style: italic; line-height: 1.35; }
+.gardened-sleepers { grid-column: 1 / -1; display: grid; min-height: 3rem; }
+.gardened-sleepers button {
+  justify-content: start; height: auto; padding-block: 0.2rem; line-height: 1.2; text-align: left; white-space: normal;
+  color: #17401c; background: #3f944026; border: 1px solid #23682a77;
+}
+.gardened-sleepers button:disabled { color: inherit; background: none; border-color: transparent; opacity: 1; }
 
 .account-button { justify-content: space-between; color: inherit; background: #3d302414; border: 1px solid #3d302455; }
 .account { display: grid; gap: 0.3rem; max-width: 28rem; }

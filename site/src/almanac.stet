@@ -83,6 +83,22 @@ view Sleepers(label: Str, counts: List<Int>) {
   </p>
 }
 
+// While a card is being read, this keeps its room, so that the card doesn't jump when they wake.
+pub view GardenedSleepers() {
+  (gardened, asleep) = (stage.latest.gardened, stage.latest.wintering())
+
+  if stage.has_painted and (asleep > 0 or stage.told is not none) {
+    <div class="gardened-sleepers">
+      if asleep > 0 {
+        <button disabled={gardened == 0} on.click={stage.send(:trace_a_gardened_sleeper)}>
+          <Icon name={icons.sprout}/>
+          "{gardened} of {asleep} sleepers have your garden in their relay"
+        </button>
+      }
+    </div>
+  }
+}
+
 pub view Blot(generation: Generation, label: Str = "") {
   ink = ink_of(generation)
 

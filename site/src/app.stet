@@ -3,7 +3,7 @@ import browser
 import extra/zoomable/buttons
 import widgets/tooltips
 import ./account_card { AccountButton, AccountCard }
-import ./almanac { Almanac, Clock, Winters }
+import ./almanac { Almanac, Clock, GardenedSleepers, Winters }
 import ./draw/camera
 import ./keys
 import ./labels { Labels }
@@ -46,6 +46,7 @@ view Panel() {
       }
     }
     <footer>
+      <GardenedSleepers/>
       if stage.told is none and stage.reported is none {
         <p>
           "Drag on the land to paint. Touch any butterfly to light up the relay that led to her."

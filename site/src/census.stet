@@ -14,8 +14,8 @@ pub data Tally {
 pub fn Tally.adults(self) -> Int { @breeding + @traveling + @wintering }
 
 // The tallies run from the oldest generation to the newest. Those who are `perched` are on the fir,
-// asleep or awake.
-pub data Census { day: Int = 0, tallies: List<Tally> = [], perched: Size = 0 }
+// asleep or awake. Those who are `gardened` are asleep, and have a garden in their relay.
+pub data Census { day: Int = 0, tallies: List<Tally> = [], perched: Size = 0, gardened: Size = 0 }
 
 pub fn Census.of(world: World) -> Census {
   var found = Map<Int, Tally>()
@@ -34,6 +34,7 @@ pub fn Census.of(world: World) -> Census {
     day: world.day(),
     tallies: found.values().sorted_by(tally => tally.generation),
     perched: world.butterflies.count(one => one.is_perched()),
+    gardened: world.butterflies.count(one => one.is_a_gardened_sleeper()),
   }
 }
 

@@ -35,6 +35,7 @@ pub type Session {
   pub readonly trace: Trace? = none,
   pub readonly dusk: F32 = 0,
   latest_turn: Turn? = none,
+  latest_garden_turn: Turn? = none,
   pub readonly progress: F64 = 0.0,
   pub readonly seconds: F64 = 0.0,
 }
@@ -99,7 +100,12 @@ fn Session.step(edit self) {
 
 // What the viewer can ask for. A touch that misses every butterfly puts out the relay if one is
 // lit, and otherwise makes its `dab` of paint.
-pub type Order = paint(Stroke) | touch(Touch, dab: Stroke?) | trace_an_arrival | let_go
+pub type Order =
+  | paint(Stroke)
+  | touch(Touch, dab: Stroke?)
+  | trace_an_arrival
+  | trace_a_gardened_sleeper
+  | let_go
 
 pub data Touch { at: Vec2, slack: F32, zoom: F32 }
 
@@ -111,6 +117,7 @@ pub fn Session.obey(edit self, order: Order) {
     }
     :touch(touch, dab) => @answer(touch, dab)
     :trace_an_arrival => @trace_an_arrival()
+    :trace_a_gardened_sleeper => @trace_a_gardened_sleeper()
     :let_go => @trace = none
   }
 }
@@ -151,4 +158,35 @@ fn Session.trace_an_arrival(edit self) {
   ) else return
   @trace = Trace(next, @world.day())
   @latest_turn = turn_of(next)
+}
+
+// These take their own turns, so that the arrivals' go on from where they were. One who's traced
+// already is passed over, unless the only other is the one that this chose last time.
+fn Session.trace_a_gardened_sleeper(edit self) {
+  spec last_time = old @latest_garden_turn
+  claim @latest_turn == old @latest_turn
+  claim if any one in @world.butterflies { one.is_a_gardened_sleeper() } {
+    @trace is some(trace)
+      and trace.subject.is_a_gardened_sleeper()
+      and @latest_garden_turn == turn_of(trace.subject)
+  }
+
+  claim if any one in @world.butterflies {
+    one.is_a_gardened_sleeper() and turn_of(one) != last_time
+  } {
+    @latest_garden_turn != last_time
+  }
+
+  next = @world.butterflies.filter(one => one.is_a_gardened_sleeper()).min_by(one => {
+    has_had_her_turn = @latest_garden_turn is some(latest) and turn_of(one) < latest
+    (
+      turn_of(one) == @latest_garden_turn,
+      one.id == @trace?.subject.id,
+      has_had_her_turn,
+      turn_of(one),
+    )
+  }) else return
+
+  @trace = Trace(next, @world.day())
+  @latest_garden_turn = turn_of(next)
 }

@@ -69,6 +69,10 @@ pub fn Butterfly.is_perched(self) -> Bool { @lineage.roost == @lineage.route.siz
 // Whether she has come to the grove for the winter, and hasn't yet been woken by the spring.
 pub fn Butterfly.is_wintering(self) -> Bool { @lineage.roost is not none and @plan() == Plan.save }
 
+pub fn Butterfly.is_a_gardened_sleeper(self) -> Bool {
+  @is_wintering() and @lineage.has_a_garden_in_her_relay()
+}
+
 pub fn Butterfly.fly_to(edit self, to: Point) {
   claim @lineage.route == old @lineage.route + [to]
 

@@ -1,0 +1,81 @@
+import shading { vec2 }
+import test_tabs { BrowserTab, css, wait }
+import ./helpers { click_and_wait, hurry_to, open_paused, whole_map }
+import ./rules/calendar { day_of }
+import ./rules/meadow { Stroke }
+import ./session { Session }
+
+with test_tabs
+
+// Sows the middle of the map by the keys, in the page and in the test's own session.
+fn sow_the_middle(tab: BrowserTab, edit visit: Session) {
+  tab.press("b")
+  wait(200ms)
+  (at, radius) = (whole_map(tab).center, whole_map(tab).km_per_pixel() * 30)
+  visit.obey(:paint(Stroke { brush: :milkweed, from: at, to: at, radius, pressure: 0.9 }))
+}
+
+// Both get the very same frames.
+fn play_both_until(tab: BrowserTab, edit visit: Session, day: Int) {
+  var frames = 0
+  while visit.world.day() < day {
+    visit.advance(0.2, 3.0)
+    frames += 1
+  }
+
+  tab.click("Faster")
+  wait(200ms * frames)
+  tab.click("Faster")
+  tab.click("Pause")
+}
+
+const garden_line = ".gardened-sleepers button"
+
+test "on a phone, the panel counts the gardened sleepers, and each press shows one's garden" {
+  set_time_limit(20m)
+  tab = open_paused(390, 800)
+  var visit = hurry_to(tab, 365 + day_of(:february, 1))
+  tab.set_gpu_drawing(false)
+  expect tab.count(css(garden_line)) == 0
+  sow_the_middle(tab, edit visit)
+  expect tab.texts(css(garden_line))
+    == ["0 of {visit.latest.wintering()} sleepers have your garden in their relay"]
+  expect tab.is_disabled(css(garden_line))
+
+  play_both_until(tab, edit visit, 365 + day_of(:june, 1))
+  expect tab.count(css(garden_line)) == 0
+  play_both_until(tab, edit visit, 365 + day_of(:december, 15))
+  asleep = visit.world.butterflies.filter(one => one.is_wintering())
+  gardened = asleep.count(one => one.lineage.relay(0).any(leg => leg.is_from_garden))
+  expect 1 < gardened < asleep.size
+  expect tab.texts(css(garden_line))
+    == ["{gardened} of {asleep.size} sleepers have your garden in their relay"]
+
+  // It keeps the focus, so Enter can be pressed again.
+  tab.focus(css(garden_line))
+  for _ in 0..3 {
+    tab.press("enter")
+    wait(200ms)
+    visit.obey(:trace_a_gardened_sleeper)
+    legs = visit.trace?.legs else panic("nobody is traced")
+    expect tab.texts(css(".story li"))
+        .filter(row => row.contains(" km, "))
+        .map(row => row.ends_with("from your garden"))
+      == legs.map(leg => leg.is_from_garden)
+
+    laid_at = legs.filter(leg => leg.is_from_garden).map(leg => leg.route[0].place())
+    expect tab.count(css(".garden-ring")) == laid_at.size
+    ring = tab.bounding_box(css(".pinned:nth-child(9) .garden-ring"))
+    middle = vec2(F32(ring.x + ring.width / 2.0), F32(ring.y + ring.height / 2.0))
+    expect (middle - whole_map(tab).pixel_of(laid_at[0])).length() < 2
+  }
+
+  // The card holds still as the sleepers wake, and their line goes.
+  play_both_until(tab, edit visit, 2 * 365 + day_of(:february, 10))
+  click_and_wait(tab, "Faster")
+  tab.scroll_by(css("aside"), 0.0, 2000.0)
+  wait(200ms)
+  was_at = tab.bounding_box(css(".story")).y
+  while tab.count(css(garden_line)) > 0 { wait(400ms) }
+  expect tab.bounding_box(css(".story")).y.is_near(was_at, 1.0)
+}
