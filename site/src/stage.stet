@@ -125,7 +125,7 @@ fn publish(visit: Session) {
 
   if visit.has_painted() != @has_painted { @has_painted = visit.has_painted() }
 
-  current = visit.trace.map(trace => Story.of(trace))
+  current = visit.trace.map(trace => Story.of(trace, visit.world.meadow))
   if current != @told { @told = current }
 
   figures =

@@ -5,6 +5,7 @@ import ./rules/calendar { date_text }
 import ./rules/instinct { Memory, Plan }
 import ./rules/life
 import ./rules/lineage { Generation }
+import ./rules/meadow { Meadow }
 import ./trace { Trace }
 
 // One line of the relay. `is_running` marks the leg that the runner is on. If she's from a garden,
@@ -32,7 +33,7 @@ pub data Story {
   needed: Int,
 }
 
-pub fn Story.of(trace: Trace) -> Story {
+pub fn Story.of(trace: Trace, meadow: Meadow) -> Story {
   subject = trace.subject
   has_stopped_saving = subject.choice?.was_saving == true
   Story {
@@ -40,7 +41,7 @@ pub fn Story.of(trace: Trace) -> Story {
     status: if trace.has_died {
       "She has died, and has no living daughter."
     } else {
-      status(subject)
+      status(subject, meadow)
     },
     chapters: List.filled_by(trace.legs.size, k => chapter(trace, k)),
     kilometers: trace.legs.sum(leg => leg.kilometers()),
@@ -50,11 +51,14 @@ pub fn Story.of(trace: Trace) -> Story {
   }
 }
 
-fn status(one: Butterfly) -> Text {
+fn status(one: Butterfly, meadow: Meadow) -> Text {
+  is_in_leaf = meadow.at(one.position()).has_milkweed()
   fat = "{max(one.body.fat, 0) * 100 / life.most_fat}% full of fat"
   match life.stage(one) {
-    :egg => "She's an egg on a milkweed leaf."
-    :caterpillar => "She's a caterpillar, eating milkweed."
+    :egg if is_in_leaf => "She's an egg on a milkweed leaf."
+    :egg => "She's an egg, and her patch is down to stalks."
+    :caterpillar if is_in_leaf => "She's a caterpillar, eating milkweed."
+    :caterpillar => "She's a caterpillar, and her patch is down to stalks."
     :chrysalis => "She's in her chrysalis."
     :adult if one.is_wintering() => "She's wintering in the grove, {fat}."
     :adult if one.plan() == Plan.save => "She's flying south, {fat}."

@@ -1,4 +1,5 @@
 import shading { vec2 }
+import ./draw/leaves
 import ./rules/continent
 import ./rules/map { Point }
 import ./rules/meadow { Stroke }
@@ -59,7 +60,7 @@ test "at every season, the weights that are shown explain the choice that was ma
   for day in 100..480 by 20 {
     world.run_until(day)
     for one in world.butterflies {
-      story = Story.of(Trace(one, day))
+      story = Story.of(Trace(one, day), world.meadow)
       plan = one.plan() else continue
       expect (story.cues.sum(cue => cue.weight) >= story.needed) == (plan == :save)
       _ = kinds.add(story.decision.cut_text(" she ").1 else "")
@@ -82,7 +83,7 @@ test "a second year's story has each ancestor's own number, distance and startin
     one.is_wintering() and one.lineage.generation == 9 and one.lineage.ancestors.size == 4
   }) else panic("no arrival")
 
-  story = Story.of(Trace(arrival, world.day()))
+  story = Story.of(Trace(arrival, world.day()), world.meadow)
   routes = arrival.lineage.ancestors.map(leg => leg.route) + [arrival.lineage.route]
 
   expect story.generation == 9
@@ -116,8 +117,27 @@ test "each one who's from a garden is marked where she was laid, even the eldest
       and one.lineage.ancestors[0].roost is not none
   }) else panic("no gardened sleeper has a daughter")
 
-  chapters = Story.of(Trace(daughter, world.day())).chapters
+  chapters = Story.of(Trace(daughter, world.day()), world.meadow).chapters
   laid_at = daughter.lineage.ancestors[0].route[0].place()
   expect chapters.map(told => told.garden) == [some(laid_at), none]
   expect laid_at.y < 1500 and chapters[0].start.y > 3000
+}
+
+test "the card says that her patch is down to stalks just when she's drawn with no leaf" {
+  set_time_limit(2m)
+  var world = World(1), told = Set<Text>()
+  for day in 80..200 by 5 {
+    world.run_until(day)
+    with_a_leaf = Set.of(leaves.under_the_young(world).map(leaf => leaf.id))
+    for one in world.butterflies {
+      if life.stage(one) is :chrysalis | :adult { continue }
+      doing = Story.of(Trace(one, day), world.meadow).status
+      expect doing.contains("down to stalks") != with_a_leaf.has(one.id)
+      expect doing.contains("milkweed") == with_a_leaf.has(one.id)
+      expect doing.contains(life.stage(one).name)
+      _ = told.add(doing)
+    }
+  }
+
+  expect told.size == 4
 }

@@ -120,6 +120,12 @@ test "in spring, summer and autumn, the young are seen on a leaf if their patch 
 
   wait(200ms)
   expect not colors_beside(tab, visit, lens, mown).any(is_leaf)
+
+  // Her card says so.
+  tab.set_gpu_drawing(false)
+  drag_by(tab, lens, mown.at, Vec2.zero())
+  wait(200ms)
+  expect tab.has_text(css(".doing"), "her patch is down to stalks")
 }
 
 // The night would hide them from a test of the picture.
