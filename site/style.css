@@ -42,7 +42,7 @@ main { position: fixed; inset: 0; display: grid; grid-template-columns: 20rem 1f
 .tools button[aria-pressed="true"] { color: var(--paper); background: var(--sepia); }
 
 aside {
-  display: flex; flex-direction: column; gap: 0.9rem; padding: 1.25rem; overflow-y: auto;
+  display: flex; flex-direction: column; gap: 0.7rem; padding: 1.25rem; overflow-y: auto;
   border-right: 3px double var(--sepia);
 }
 aside > * { flex: none; margin: 0; }
@@ -81,6 +81,8 @@ hgroup p { margin: 0.2rem 0 0; font-style: italic; color: #6b5a47; }
 aside footer { display: grid; grid-template-columns: 1fr auto; gap: 0.6rem; margin-top: auto; }
 aside footer p { grid-column: 1 / -1; margin: 0; font-size: 0.95rem; font-style: italic; line-height: 1.35; }
 .gardened-sleepers { grid-column: 1 / -1; display: grid; min-height: 3rem; }
+/* She has painted, so it can take the hint's place, and leave the buttons in view. */
+.gardened-sleepers + p { display: none; }
 .gardened-sleepers button {
   justify-content: start; height: auto; padding-block: 0.2rem; line-height: 1.2; text-align: left; white-space: normal;
   color: #17401c; background: #3f944026; border: 1px solid #23682a77;
