@@ -35,7 +35,7 @@ pub fn Report.of(her_ledger: Ledger, wild_ledger: Ledger, lookup: Lookup) -> Rep
     year: yours.year,
     oldest_year: this_year - her_ledger.past.size,
     this_year,
-    rows: arrivals + deaths + [Row { title: ending, yours: yours.alive(), wild: wild.alive() }],
+    rows: arrivals + deaths + [Row { title: ending, yours: yours.alive, wild: wild.alive }],
     note: note_on(yours, lookup.cause),
   }
 }

@@ -12,7 +12,7 @@ const year = calendar.days_per_year
 fn figures(account: Account) -> List<Int> {
   [account.at_start, account.founders, account.eggs, account.garden_eggs]
     + Cause.all.map(cause => account.toll(cause).total)
-    + [account.alive()]
+    + [account.alive]
 }
 
 // At full strength over the whole map, just after that day's dawn.
@@ -57,14 +57,15 @@ test "mown on 11 May of year 2, that year ends with nobody, and the next has fou
   set_time_limit(2m)
   var world = painted_on(year + day_of(:may, 11), :mow)
   world.run_until(3 * year + day_of(:april, 1))
-  expect world.ledger.account_of(2).alive() == 0
+  expect world.ledger.account_of(2).alive == 0
   expect figures(world.ledger.account_of(3)) == [0, 140, 4397, 0, 3, 1678, 1598, 95, 837, 326]
 }
 
 test "ten years are kept, and one that's too old gives way to the oldest" {
   var ledger = Ledger()
+  founder = World(1).butterflies[0]
   for _ in 1..10 {
-    ledger.add_founder()
+    ledger.add_newcomer(founder)
     ledger.turn_the_year()
   }
 
@@ -137,7 +138,7 @@ test "for two painted years, the account has just what a watcher saw come and go
 
     account = world.ledger.this_year
     expect (account.at_start, account.eggs, account.garden_eggs) == (at_start, eggs, garden_eggs)
-    expect account.alive() == world.butterflies.size and deaths_written(account) == deaths
+    expect account.alive == world.butterflies.size and deaths_written(account) == deaths
   }
 
   expect kinds.size == 4

@@ -36,8 +36,8 @@ pub type World {
     if one.mother_id is some(mother_id) { mother_id < one.id }
   }
   // Everyone is accounted for, in the year that it is.
-  claim @ledger.this_year.alive() == @butterflies.size
-  claim @ledger.this_year.year == calendar.year_of(@day())
+  claim @ledger.this_year.alive == @butterflies.size
+  claim @tick >= 0 and @ledger.this_year.year == calendar.year_of(@day())
   claim every method { @next_id >= old @next_id }
   // Only the passing of time changes a butterfly.
   claim every pub method except [step, run_until] {
@@ -135,8 +135,7 @@ pub fn World.step(edit self) {
       and every k, before in old @butterflies { @butterflies[k].id == before.id }
   }
 
-  @tick += 1
-  if @tick % (calendar.days_per_year * ticks_per_day) == 0 { @ledger.turn_the_year() }
+  @move_the_clock_on()
   if @tick % ticks_per_day == 0 { @pass_day() }
   @forage()
   @lay_eggs()
@@ -147,7 +146,47 @@ pub fn World.run_until(edit self, day: Int) {
   while @day() < day { @step() }
 }
 
+// The year turns before the dawn of 1 January does anything.
+fn World.move_the_clock_on(edit self) {
+  claim @tick == old @tick + 1 and @next_id == old @next_id
+  claim identical(@butterflies, old @butterflies) and identical(@meadow, old @meadow)
+
+  @tick += 1
+  if @tick % (calendar.days_per_year * ticks_per_day) == 0 { @ledger.turn_the_year() }
+}
+
 fn World.pass_day(edit self) {
+  spec first_new_id = old @next_id
+  spec is_founding_day = old @day() % calendar.days_per_year == founding_day
+  claim @tick == old @tick and @butterflies.all(one => one.is_alive())
+  claim if is_founding_day { not @butterflies.is_empty() }
+  claim every one in @butterflies {
+    if one.id < first_new_id {
+      any before in old @butterflies {
+        one.is_still(before)
+          and one.lineage == before.lineage
+          and one.felt_one_day(before, @meadow)
+          and one.chose_by_her_memory(before, @day())
+          and not @was_deadly_to(before)
+      }
+    }
+  }
+
+  claim every one in @butterflies {
+    if one.id >= first_new_id {
+      is_founding_day
+        and one.has_just_flown_in(@meadow)
+        and not one.is_flying()
+        and every other in @butterflies { other.id >= first_new_id }
+    }
+  }
+
+  claim every before in old @butterflies {
+    if before.is_alive() and life.is_out_of_danger(before, @meadow) {
+      any one in @butterflies { one.id == before.id }
+    }
+  }
+
   day = @day()
   @meadow.pass_day(day)
   @live_through_the_day()
@@ -181,10 +220,10 @@ fn World.live_through_the_day(edit self) {
 }
 
 fn World.remove_the_dead(edit self) {
-  for one in @butterflies {
-    if one.body.died_of is some(cause) { @ledger.add_death(cause, one.position().cell()) }
-  }
+  claim (@tick, @next_id) == old (@tick, @next_id) and identical(@meadow, old @meadow)
+  claim identical(@butterflies, (old @butterflies).filter(one => one.is_alive()))
 
+  @ledger.add_the_dead(@butterflies)
   @butterflies.retain(one => one.is_alive())
 }
 
@@ -215,11 +254,16 @@ fn World.lay_eggs(edit self) {
 
   claim every k, before in old @butterflies { @butterflies[k].differs_only_in_eggs(before) }
 
+  // Each is written down as an egg.
+  spec account = old @ledger.this_year
+  claim @ledger.this_year.eggs == account.eggs + @butterflies.size - mothers
+  claim @ledger.this_year.founders == account.founders
+
   day = @day()
   for k in 0..@butterflies.size {
     if @butterflies.size >= most_butterflies { return }
     egg = life.try_to_lay(edit @butterflies[k], @next_id, @meadow, day, edit @rng) else continue
-    @ledger.add_egg(egg)
+    @ledger.add_newcomer(egg)
     @butterflies.push(egg)
     @next_id += 1
   }
@@ -229,6 +273,8 @@ fn World.add_founders(edit self) {
   proved require @butterflies.is_empty()
   claim identical(@meadow, old @meadow) and @tick == old @tick
   claim @butterflies.size == founder_count
+  claim @ledger.this_year.founders == old @ledger.this_year.founders + founder_count
+  claim @ledger.this_year.eggs == old @ledger.this_year.eggs
   claim every one in @butterflies {
     one.id >= old @next_id and one.has_just_flown_in(@meadow) and not one.is_flying()
   }
@@ -240,7 +286,7 @@ fn World.add_founders(edit self) {
     founder.settle()
     founder.decide(@day())
     (founder.body.fat, founder.body.heading) = (life.most_fat / 3, angle * tau)
-    @ledger.add_founder()
+    @ledger.add_newcomer(founder)
     @butterflies.push(founder)
     @next_id += 1
   }

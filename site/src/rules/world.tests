@@ -292,6 +292,6 @@ test "a sleeper who starves at the dawn of 1 January is among the new year's dea
   world.step()
 
   (first, second) = (world.ledger.account_of(1), world.ledger.account_of(2))
-  expect (first.alive(), first.toll(:hunger).total) == (alive, starved)
-  expect (second.at_start, second.toll(:hunger).total, second.alive()) == (alive, 1, alive - 1)
+  expect (first.alive, first.toll(:hunger).total) == (alive, starved)
+  expect (second.at_start, second.toll(:hunger).total, second.alive) == (alive, 1, alive - 1)
 }
