@@ -40,6 +40,9 @@ pub type Session {
   pub readonly seconds: F64 = 0.0,
 }
   claim if @trace is some(trace) { trace.is_up_to_date(@world) }
+  // The wild keeps time with her world, and nothing that she does touches it.
+  claim @wild_world().tick == @world.tick
+  claim every method except [advance, step] { identical(@wild_world(), old @wild_world()) }
   // The viewer can paint and trace, but can't move or change a butterfly.
   claim every method except [advance, step] {
     identical(@world.butterflies, old @world.butterflies)
@@ -87,6 +90,9 @@ pub fn Session.advance(edit self, seconds: F64, speed: F64) {
 }
 
 fn Session.step(edit self) {
+  claim identical(@world, wild.a_tick_after(old @world))
+  claim identical(@wild_world(), wild.a_tick_after(old @wild_world()))
+
   @world.step()
   if edit @wild is some(wild) { wild.step() }
   @tracks.record(@world)

@@ -141,5 +141,7 @@ pub fn Lineage.relay(self, today: Int) -> List<Leg> {
 }
 
 pub fn Lineage.has_a_garden_in_her_relay(self) -> Bool {
+  claim result == any leg in @relay(0) { leg.is_from_garden }
+
   @is_from_garden or @ancestors.any(leg => leg.is_from_garden)
 }
