@@ -16,6 +16,10 @@ pub data Mark { cell: Cell, deaths: Int, at: Vec2, size: F32 }
 // The worst come last, so they're drawn on top.
 pub fn of(toll: Toll, sheet: Sheet) -> List<Mark> {
   claim result.sum(mark => mark.deaths) == toll.total and result.size == toll.by_patch.size
+  claim every cell, _ in toll.by_patch {
+    any mark in result { mark.cell == cell }
+  }
+
   claim every mark in result {
     toll.by_patch.get(mark.cell) == mark.deaths and identical(mark.at, map.center_of(mark.cell))
   }
