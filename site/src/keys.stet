@@ -80,7 +80,8 @@ pub view Help() {
       </p>
       <p>
         "Once you've painted, “Left wild” shows what would have happened if you hadn't. Any stroke "
-        "reshuffles luck, so a difference of up to about 80 may be chance."
+        "reshuffles luck, so a difference of up to about 80 may be chance. A garden is a patch "
+        "with more milkweed planted than it has in the wild."
       </p>
       <shortcuts.Sheet commands={commands}/>
       <p>"While the map has the focus, the arrow keys move it, and + and - zoom it."</p>
