@@ -79,7 +79,11 @@ pub fn Butterfly.fly_to(edit self, to: Point) {
   @lineage.fly_to(to)
 }
 
-pub fn Butterfly.settle(edit self) { @lineage.settle() }
+pub fn Butterfly.settle(edit self) {
+  claim @is_perched()
+
+  @lineage.settle()
+}
 
 pub fn Butterfly.die_of(edit self, cause: Cause) {
   if @body.died_of is some(other) and Int(other) < Int(cause) { return }
