@@ -10,10 +10,7 @@ pub fn toggle(this_year: Int) {
 }
 
 pub fn step(years: Int, shown: Report) {
-  if edit @lookup is some(chosen) {
-    chosen.year =
-      (max(chosen.year, shown.oldest_year) + years).clamp(shown.oldest_year, shown.this_year)
-  }
+  if edit @lookup is some(chosen) { chosen.step(years, shown) }
 }
 
 // Choosing the same cause again clears it.

@@ -44,31 +44,28 @@ test "time and painting go on while it's open, and a frost is in her column and 
   expect account_column(tab, 3) == "340; 0; 0; 0; 0; 0; 0; 9; 0; 331"
 }
 
-test "the chosen year stays at New Year, until it's too old, and then the oldest is shown" {
-  set_time_limit(30m)
+// report.tests goes on to the year in which it's too old.
+test "the chosen year stays at New Year, and the account opens again on the new one" {
+  set_time_limit(20m)
   tab = open_paused(700, 400)
-  _ = hurry_to(tab, 9 * 365 + day_of(:december, 20))
+  _ = hurry_to(tab, day_of(:december, 20))
   tab.set_gpu_drawing(false)
   click_and_wait(tab, "The year's account")
-  expect year_shown(tab) == "Year 10" and tab.is_disabled("Later year")
-  for _ in 0..9 { click_and_wait(tab, "Earlier year") }
-  expect year_shown(tab) == "Year 1" and tab.is_disabled("Earlier year")
+  expect year_shown(tab) == "Year 1" and tab.is_disabled("Later year")
 
   tab.click("Play")
-  while not tab.has_text(css(".date"), "year 11") { wait(200ms) }
-  expect year_shown(tab) == "Year 2" and tab.is_disabled("Earlier year")
-  expect account_column(tab, 2) == "340; 0; 5,498; 0; 3; 2,444; 1,912; 252; 903; 324"
-  tab.press_in("Earlier year", "enter")
-  wait(200ms)
-  expect year_shown(tab) == "Year 2"
-  for year in 3..=5 {
-    click_and_wait(tab, "Later year")
-    expect year_shown(tab) == "Year {year}"
+  while not tab.has_text(css(".date"), "year 2") { wait(200ms) }
+  expect year_shown(tab) == "Year 1" and tab.is_visible("Alive at the end")
+  expect account_column(tab, 2) == "0; 140; 5,231; 0; 0; 2,142; 1,942; 92; 855; 340"
+  expect tab.is_disabled("Earlier year") and not tab.is_disabled("Later year")
+  for (button, year) in [
+    ("Earlier year", 1), ("Later year", 2), ("Later year", 2), ("Earlier year", 1),
+  ] {
+    tab.press_in(button, "enter")
+    wait(200ms)
+    expect year_shown(tab) == "Year {year}" and tab.is_focused(button)
   }
 
-  tab.click("Faster")
-  while not tab.has_text(css(".date"), "year 12") { wait(2s) }
-  expect year_shown(tab) == "Year 5" and tab.is_visible("Alive at the end")
   for _ in 0..2 { click_and_wait(tab, "The year's account") }
-  expect year_shown(tab) == "Year 12" and tab.is_visible("Alive now")
+  expect year_shown(tab) == "Year 2" and tab.is_visible("Alive now")
 }

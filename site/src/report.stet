@@ -12,6 +12,11 @@ pub Row is fields.Fields
 // She can step from `oldest_year` to `this_year`. `note` is about the chosen cause.
 pub data Report { year: Int, oldest_year: Int, this_year: Int, rows: List<Row>, note: Text }
 
+// It steps from the year that's shown, and stops at either end.
+pub fn Lookup.step(edit self, years: Int, shown: Report) {
+  @year = (max(@year, shown.oldest_year) + years).clamp(shown.oldest_year, shown.this_year)
+}
+
 pub fn Report.of(her_ledger: Ledger, wild_ledger: Ledger, lookup: Lookup) -> Report {
   (yours, wild) = (her_ledger.account_of(lookup.year), wild_ledger.account_of(lookup.year))
   this_year = her_ledger.this_year.year

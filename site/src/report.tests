@@ -87,3 +87,30 @@ test "milkweed is named for predators, and does hide the young from them" {
   expect sown.world.butterflies.count(one => ids.has(one.id))
     > wild.world.butterflies.count(one => ids.has(one.id))
 }
+
+fn report_on(visit: Session, lookup: Lookup) -> Report {
+  Report.of(visit.world.ledger, visit.wild_world().ledger, lookup)
+}
+
+// The year that's shown after this many presses, forward or back.
+fn year_after(visit: Session, edit lookup: Lookup, presses: Int) -> Int {
+  for _ in 0..presses.abs() { lookup.step(presses.clamp(-1, 1), report_on(visit, lookup)) }
+  report_on(visit, lookup).year
+}
+
+test "the chosen year stays at New Year, until it's too old, and then the oldest is shown" {
+  set_time_limit(10m)
+  var visit = Session(), oldest = Lookup { year: 10 }, fifth = Lookup { year: 10 }
+  play_until(edit visit, 9 * 365 + day_of(:december, 20))
+  expect year_after(visit, edit oldest, 1) == 10 and year_after(visit, edit oldest, -9) == 1
+  expect report_on(visit, oldest).oldest_year == 1 and year_after(visit, edit fifth, -5) == 5
+
+  play_until(edit visit, 10 * 365)
+  shown = report_on(visit, oldest)
+  expect (shown.year, shown.oldest_year, shown.this_year) == (2, 2, 11)
+  expect shown.rows.map(row => row.yours) == [340, 0, 5498, 0, 3, 2444, 1912, 252, 903, 324]
+  expect report_on(visit, fifth).year == 5
+
+  var onward = copy oldest
+  expect year_after(visit, edit oldest, -1) == 2 and year_after(visit, edit onward, 1) == 3
+}
