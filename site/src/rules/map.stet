@@ -26,6 +26,11 @@ pub fn Point.nearest(at: Vec2) -> Point {
 
 pub fn Point.place(self) -> Vec2 { vec2(F32(@x), F32(@y)) }
 
+// The square of the straight distance, which is exact.
+pub fn Point.squared_distance_to(self, other: Point) -> Int {
+  (@x - other.x) * (@x - other.x) + (@y - other.y) * (@y - other.y)
+}
+
 pub fn Point.cell(self) -> Cell {
   claim (result % columns) * cell_width <= @x < (result % columns + 1) * cell_width
   claim (result / columns) * cell_width <= @y < (result / columns + 1) * cell_width
@@ -35,6 +40,16 @@ pub fn Point.cell(self) -> Cell {
 
 pub fn center_of(cell: Cell) -> Vec2 {
   vec2(F32(cell % columns) + 0.5, F32(cell / columns) + 0.5) * F32(cell_width)
+}
+
+// The same place, as a point that someone can be at.
+pub fn middle_of(cell: Cell) -> Point {
+  claim result.cell() == cell and result.x % 60 == 30 and result.y % 60 == 30
+
+  Point {
+    x: cell % columns * cell_width + cell_width / 2,
+    y: cell / columns * cell_width + cell_width / 2,
+  }
 }
 
 // Degrees north of the equator.

@@ -1,5 +1,6 @@
 test "a cell's center is in that cell" (cell: Cell) {
   expect Point.nearest(center_of(cell)).cell() == cell
+  expect middle_of(cell).place() == center_of(cell)
 }
 
 test "a place off the map is brought to its edge" {
