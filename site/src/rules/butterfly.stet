@@ -40,8 +40,8 @@ pub type Butterfly {
     choice.because.signs().total() >= instinct.signs_to_save
   }
   claim (@mother_id is none) == (@lineage.generation == 1)
-  claim every method { lineage.keeps_the_past(old @lineage, @lineage) }
-  claim every method except [fly_to] { @lineage.route == old @lineage.route }
+  claim every method except [carry_to] { lineage.keeps_the_past(old @lineage, @lineage) }
+  claim every method except [fly_to, carry_to] { @lineage.route == old @lineage.route }
   claim every method except [feel] { @memory == old @memory }
   claim every method except [decide] { @choice == old @choice }
 
@@ -77,6 +77,13 @@ pub fn Butterfly.fly_to(edit self, to: Point) {
   claim @lineage.route == old @lineage.route + [to]
 
   @lineage.fly_to(to)
+}
+
+pub fn Butterfly.carry_to(edit self, to: Point, day: Int) {
+  require @lineage.route.size == 1
+  claim @was_carried(old self, to, day)
+
+  @lineage.carry_to(to, day)
 }
 
 pub fn Butterfly.settle(edit self) {
@@ -167,6 +174,14 @@ pub spec fn Butterfly.differs_only_in_eggs(self, before: Butterfly) -> Bool {
     and @lineage == before.lineage
     and @is_flying() == before.is_flying()
     and @is_alive() == before.is_alive()
+}
+
+// She's in a new place, and is otherwise just as she was.
+pub spec fn Butterfly.was_carried(self, before: Butterfly, to: Point, day: Int) -> Bool {
+  (@id, @mother_id) == (before.id, before.mother_id)
+    and @thinks_as(before)
+    and identical(@body, before.body)
+    and lineage.was_carried(before.lineage, @lineage, to, day)
 }
 
 // Her route has one new hop if she's shown flying, and otherwise none. Only an adult flies, and

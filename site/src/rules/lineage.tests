@@ -40,3 +40,16 @@ test "a garden isn't inherited, and is in a relay only for as long as that ances
   expect gardener.has_a_garden_in_her_relay() and sleeper.has_a_garden_in_her_relay()
   expect not sleeper.daughter(5).has_a_garden_in_her_relay()
 }
+
+test "a carry isn't flown, and however often she's carried, she was laid where her mother's leg ends" {
+  var young = Lineage.founder(point(100, 900), 0).daughter(1, is_from_garden: true)
+  young.carry_to(point(150, 810), 2)
+  young.carry_to(point(210, 870), 5)
+  expect young.carry == Carry { kilometers: 85, day: 5, laid_at: point(100, 900) }
+
+  young.fly_to(point(210, 860))
+  relay = young.daughter(40).relay(41)
+  expect relay[1].route == [point(210, 870), point(210, 860)] and relay[1].kilometers() == 10
+  expect relay.map(leg => leg.laid_at()) == [point(100, 900), point(100, 900), point(210, 860)]
+  expect relay[1].is_from_garden and relay[2].carry is none
+}

@@ -31,6 +31,15 @@ pub fn Point.squared_distance_to(self, other: Point) -> Int {
   (@x - other.x) * (@x - other.x) + (@y - other.y) * (@y - other.y)
 }
 
+// In a straight line, to the nearest kilometer.
+pub fn Point.kilometers_to(self, other: Point) -> Int {
+  spec quadruple = 4 * @squared_distance_to(other)
+  claim result >= 0 and quadruple < (2 * result + 1) * (2 * result + 1)
+  claim result == 0 or (2 * result - 1) * (2 * result - 1) <= quadruple
+
+  ((4 * @squared_distance_to(other)).isqrt() + 1) / 2
+}
+
 pub fn Point.cell(self) -> Cell {
   claim (result % columns) * cell_width <= @x < (result % columns + 1) * cell_width
   claim (result / columns) * cell_width <= @y < (result / columns + 1) * cell_width

@@ -1,10 +1,26 @@
 // Where the viewer can carry an egg or a caterpillar whose patch is down to stalks.
+import ./butterfly { Butterfly }
 import ./continent
+import ./life
 import ./map { Cell, Point }
 import ./meadow { Meadow }
 
 // This is in kilometers.
 pub const reach = 120
+
+pub fn is_on_stalks(one: Butterfly, meadow: Meadow) -> Bool {
+  claim result
+    == (one.choice is none
+      and life.stage(one) != :chrysalis
+      and meadow.patches[one.position().cell()].leaves < 50)
+
+  life.stage(one) is :egg | :caterpillar and not meadow.at(one.position()).has_milkweed()
+}
+
+// Where a carry would take her. It's none if she needs none, or if there's nowhere to go.
+pub fn destination(one: Butterfly, meadow: Meadow) -> Point? {
+  if is_on_stalks(one, meadow) { best_milkweed(one.position(), meadow) } else { none }
+}
 
 spec fn is_within_reach(cell: Cell, from: Point, meadow: Meadow) -> Bool {
   meadow.patches[cell].has_milkweed()
@@ -22,7 +38,7 @@ spec fn is_as_good(one: Point, other: Point, from: Point, meadow: Meadow) -> Boo
 }
 
 // The middle of the best patch in leaf that's within reach, if there's any.
-pub fn best_milkweed(from: Point, meadow: Meadow) -> Point? {
+fn best_milkweed(from: Point, meadow: Meadow) -> Point? {
   claim (result is none) == every cell: Cell { not is_within_reach(cell, from, meadow) }
   claim if result is some(to) {
     to == map.middle_of(to.cell())

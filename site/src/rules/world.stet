@@ -9,6 +9,7 @@ import ./ledger { Ledger }
 import ./life
 import ./map { Point }
 import ./meadow { Meadow, Stroke }
+import ./rescue
 
 // Founders fly in on this day of the first year, and of any year that finds no butterflies left.
 pub const founding_day = calendar.day_of(:march, 5)
@@ -35,12 +36,16 @@ pub type World {
   claim every one in @butterflies {
     if one.mother_id is some(mother_id) { mother_id < one.id }
   }
+  // The young have never flown.
+  claim every one in @butterflies {
+    if one.choice is none { one.lineage.route.size == 1 }
+  }
   // Everyone is accounted for, in the year that it is.
   claim @ledger.this_year.alive == @butterflies.size
   claim @tick >= 0 and @ledger.this_year.year == calendar.year_of(@day())
   claim every method { @next_id >= old @next_id }
-  // Only the passing of time changes a butterfly.
-  claim every pub method except [step, run_until] {
+  // Only the passing of time, or a carry, changes a butterfly.
+  claim every pub method except [step, run_until, carry] {
     identical((@butterflies, @ledger), old (@butterflies, @ledger)) and @tick == old @tick
   }
 
@@ -63,6 +68,39 @@ pub fn World.day(self) -> Int { @tick / ticks_per_day }
 pub fn World.time(self) -> F32 { F32(@tick) / F32(ticks_per_day) }
 
 pub fn World.paint(edit self, stroke: Stroke) { @meadow.paint(stroke) }
+
+// If she's on stalks and there's milkweed within reach, she's set down on the best of it.
+pub fn World.carry(edit self, id: Int) {
+  claim @is_after_carrying(old self, id)
+
+  // Whoever has moved is on dry land, on milkweed that's in leaf, and no more than 120 km away.
+  claim every k, one in @butterflies {
+    was_at = (old @butterflies)[k].position()
+    if one.position() != was_at {
+      continent.is_ashore(one.position())
+        and @meadow.patches[one.position().cell()].has_milkweed()
+        and was_at.squared_distance_to(one.position()) <= 120 * 120
+    }
+  }
+
+  k = @butterflies.find_where(one => one.id == id) else return
+  to = rescue.destination(@butterflies[k], @meadow) else return
+  @butterflies[k].carry_to(to, @day())
+}
+
+// She has moved if she could. Nobody else has, and nothing else has changed, not even luck.
+pub spec fn World.is_after_carrying(self, before: World, id: Int) -> Bool {
+  identical((@meadow, @ledger, @rng), (before.meadow, before.ledger, before.rng))
+    and (@tick, @next_id) == (before.tick, before.next_id)
+    and @butterflies.size == before.butterflies.size
+    and every k, one in before.butterflies {
+      if one.id == id and rescue.destination(one, @meadow) is some(to) {
+        @butterflies[k].was_carried(one, to, @day())
+      } else {
+        identical(@butterflies[k], one)
+      }
+    }
+}
 
 spec fn World.is_dawn(self) -> Bool { @tick % ticks_per_day == 0 }
 
