@@ -3,11 +3,11 @@ import shading { Vec2, vec2 }
 import test_tabs { BrowserTab, TestColor, css, open_blank_tab, wait }
 import ./draw/camera { Camera }
 import ./draw/wings { Figure }
-import ./rules/calendar { date_text, year_of }
+import ./rules/calendar { date_text, day_of, year_of }
 import ./rules/continent { distance_to_line }
 import ./rules/meadow { Stroke }
 import ./rules/patch { Brush }
-import ./session { Session }
+import ./session { Session, Touch }
 
 // A viewer who asks for less motion finds the page paused. So it shows a new Session, and a test
 // can make one of its own to learn where things ought to be.
@@ -124,6 +124,17 @@ pub fn paint_everywhere(edit visit: Session, brush: Brush) {
 // It stops just after that day's dawn.
 pub fn play_until(edit visit: Session, day: Int) {
   while visit.world.day() < day { visit.advance(0.01, 1.0) }
+}
+
+// The ticket about carrying has its cases on this day, and the first is the caterpillar who's here.
+pub const may_21 = 365 + day_of(:may, 21)
+pub const hungry_caterpillar = vec2(1645, 2153)
+pub const her_milkweed = vec2(1710, 2250)
+
+// Touches a place close up, and returns the id of whoever is then traced.
+pub fn trace_at(edit visit: Session, at: Vec2) -> Int {
+  visit.obey(:touch(Touch { at, slack: 0, zoom: 6 }, none))
+  visit.trace?.subject.id else panic("nobody is there")
 }
 
 // The keys' mark starts in the middle of the map. This takes it as near as it goes to a place, and

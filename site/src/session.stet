@@ -24,7 +24,7 @@ const seconds_of_dusk = 0.4
 pub const opening_day = calendar.day_of(:september, 27)
 
 // `progress` is how much of the latest tick has been shown, from 0 to 1. There's no `wild` until
-// the first stroke, since until then it's the same as her own world.
+// the first stroke or carry, since until then it's the same as her own world.
 pub type Session {
   pub readonly world: World,
   pub readonly tracks: Tracks,
@@ -32,6 +32,7 @@ pub type Session {
   pub readonly history: List<Census> = [],
   pub readonly winters: Map<Int, Int> = Map(),
   wild: Wild? = none,
+  pub readonly has_painted: Bool = false,
   pub readonly trace: Trace? = none,
   pub readonly dusk: F32 = 0,
   latest_turn: Turn? = none,
@@ -43,8 +44,9 @@ pub type Session {
   // The wild keeps time with her world, and nothing that she does touches it.
   claim @wild_world().tick == @world.tick
   claim every method except [advance, step] { identical(@wild_world(), old @wild_world()) }
-  // The viewer can paint and trace, but can't move or change a butterfly.
-  claim every method except [advance, step] {
+  // Apart from a carry, nothing that the viewer does moves or changes a butterfly. `obey` says so
+  // too.
+  claim every method except [advance, step, obey, carry] {
     identical(@world.butterflies, old @world.butterflies)
   }
 
@@ -53,8 +55,6 @@ pub fn Session.new() -> Session {
   while session.world.day() < opening_day { session.step() }
   session
 }
-
-pub fn Session.has_painted(self) -> Bool { @wild is not none }
 
 pub fn Session.wild_world(self) -> read World {
   if @wild is some(wild) { wild.world } else { @world }
@@ -105,17 +105,25 @@ fn Session.step(edit self) {
 }
 
 // What the viewer can ask for. A touch that misses every butterfly puts out the relay if one is
-// lit, and otherwise makes its `dab` of paint.
+// lit, and otherwise makes its `dab` of paint. A carry names the one whose card was pressed, and
+// does nothing if she's no longer traced.
 pub type Order =
   | paint(Stroke)
   | touch(Touch, dab: Stroke?)
   | trace_an_arrival
   | trace_a_gardened_sleeper
+  | carry(id: Int)
   | let_go
 
 pub data Touch { at: Vec2, slack: F32, zoom: F32 }
 
 pub fn Session.obey(edit self, order: Order) {
+  claim if order is :carry(id) and (old @trace)?.subject.id == id {
+    @world.is_after_carrying(old @world, id) and @trace?.subject.id == id
+  } else {
+    identical(@world.butterflies, old @world.butterflies)
+  }
+
   match order {
     :paint(stroke) => {
       @trace = none
@@ -124,13 +132,26 @@ pub fn Session.obey(edit self, order: Order) {
     :touch(touch, dab) => @answer(touch, dab)
     :trace_an_arrival => @trace_an_arrival()
     :trace_a_gardened_sleeper => @trace_a_gardened_sleeper()
+    :carry(id) => @carry(id)
     :let_go => @trace = none
   }
 }
 
-fn Session.paint(edit self, stroke: Stroke) {
+fn Session.set_the_wild_aside(edit self) {
   if @wild is none { @wild = Wild(@world, @winters) }
+}
+
+fn Session.paint(edit self, stroke: Stroke) {
+  @set_the_wild_aside()
+  @has_painted = true
   @world.paint(stroke)
+}
+
+fn Session.carry(edit self, id: Int) {
+  if @trace?.subject.id != id { return }
+  @set_the_wild_aside()
+  @world.carry(id)
+  if edit @trace is some(trace) { trace.keep_up(@world) }
 }
 
 pub fn Session.under(self, touch: Touch) -> read Butterfly? {

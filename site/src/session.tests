@@ -1,7 +1,11 @@
 import shading { Rgb, direction, random, vec2 }
 import ./draw/grove
 import ./draw/pen { Sheet }
-import ./helpers { is_in_plain_view, paint_everywhere, play_until }
+import ./draw/leaves
+import ./helpers {
+  her_milkweed, hungry_caterpillar, is_in_plain_view, may_21, paint_everywhere, play_until,
+  trace_at,
+}
 import ./inks
 import ./rules/patch { Brush }
 
@@ -215,9 +219,9 @@ test "a dab is a first stroke, and tracing isn't" {
   untouched = copy visit.world
   tap(edit visit, grove.inset)
   tap(edit visit, bare_ground)
-  expect not visit.has_painted()
+  expect not visit.has_painted
   tap(edit visit, bare_ground)
-  expect visit.has_painted()
+  expect visit.has_painted
     and are_alike(visit.wild_world(), untouched)
     and not are_alike(visit.world, untouched)
 }
@@ -287,4 +291,54 @@ test "each press traces another gardened sleeper until all have had a turn, and 
   visit.obey(:trace_an_arrival)
   unpressed.obey(:trace_an_arrival)
   expect visit.trace?.subject.id == unpressed.trace?.subject.id
+}
+
+// ## Carrying
+
+test "a carry needs no tick: she's still traced, on a leaf, and is touched in her new place" {
+  set_time_limit(2m)
+  var visit = Session()
+  play_until(edit visit, may_21)
+  (id, tick) = (trace_at(edit visit, hungry_caterpillar), visit.world.tick)
+  visit.obey(:carry(id))
+  expect visit.world.tick == tick and visit.trace?.subject.position().place() == her_milkweed
+  expect leaves.under_the_young(visit.world).any(leaf => leaf.id == id and leaf.at == her_milkweed)
+
+  visit.obey(:let_go)
+  expect visit.under(Touch { at: hungry_caterpillar, slack: 0, zoom: 6 })?.id != id
+  expect trace_at(edit visit, her_milkweed) == id
+}
+
+test "a press that comes twice, or after she's let go or another is traced, moves nobody else" {
+  set_time_limit(2m)
+  var visit = Session()
+  play_until(edit visit, may_21)
+  (id, untouched) = (trace_at(edit visit, hungry_caterpillar), copy visit.world)
+  visit.obey(:let_go)
+  visit.obey(:carry(id))
+  _ = trace_at(edit visit, vec2(2767, 2040))
+  visit.obey(:carry(id))
+  expect are_alike(visit.world, untouched)
+
+  visit.obey(:carry(trace_at(edit visit, hungry_caterpillar)))
+  once = copy visit.world
+  visit.obey(:carry(id))
+  expect are_alike(visit.world, once) and not are_alike(once, untouched)
+}
+
+test "nobody is carried in the wild, and a carry isn't a stroke" {
+  set_time_limit(2m)
+  var visit = Session()
+  play_until(edit visit, may_21)
+  var unhelped = copy visit
+  visit.obey(:carry(trace_at(edit visit, hungry_caterpillar)))
+  for _ in 0..30 * ticks_per_day {
+    visit.step()
+    unhelped.step()
+  }
+
+  expect not visit.has_painted and visit.world.ledger != unhelped.world.ledger
+  paint_everywhere(edit visit, :mow)
+  expect visit.has_painted and are_alike(visit.wild_world(), unhelped.world)
+  expect visit.wild_world().ledger == unhelped.world.ledger
 }

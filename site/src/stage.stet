@@ -123,7 +123,7 @@ fn publish(visit: Session) {
     (@latest, @history, @winters) = (visit.latest, visit.history, visit.latest_winters())
   }
 
-  if visit.has_painted() != @has_painted { @has_painted = visit.has_painted() }
+  if visit.has_painted != @has_painted { @has_painted = visit.has_painted }
 
   current = visit.trace.map(trace => Story.of(trace, visit.world.meadow))
   if current != @told { @told = current }
