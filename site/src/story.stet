@@ -80,8 +80,8 @@ fn chapter(trace: Trace, k: Int) -> Chapter {
     generation: leg.generation,
     who: kinship(generations_back),
     journey: "{leg.kilometers().with_commas()} km, {ending}",
-    start: leg.route[trace.first_hop(k)].place(),
-    garden: if leg.is_from_garden { leg.route[0].place() } else { none },
+    start: trace.start_of(k).place(),
+    garden: if leg.is_from_garden { leg.laid_at().place() } else { none },
     is_running: trace.runner()?.leg == k,
   }
 }

@@ -141,3 +141,22 @@ test "the card says that her patch is down to stalks just when she's drawn with 
 
   expect told.size == 4
 }
+
+test "one who's carried out of a garden keeps her ring and her number where she was laid" {
+  set_time_limit(2m)
+  var world = World(1)
+  (from, to) = (vec2(1500, 2300), vec2(2300, 2300))
+  world.paint(Stroke { brush: :milkweed, from, to, radius: 200, pressure: 1 })
+  world.run_until(calendar.day_of(:april, 1))
+  k = world.butterflies.find_last_where(one => one.lineage.is_from_garden) else panic("no egg")
+  egg = copy world.butterflies[k]
+  laid_at = egg.position().place()
+  world.paint(Stroke { brush: :mow, from: laid_at, to: laid_at, radius: 100, pressure: 1 })
+  world.carry(egg.id)
+  expect world.butterflies[k].position() != egg.position()
+
+  (before, after) = (Trace(egg, world.day()), Trace(world.butterflies[k], world.day()))
+  (was, told) = (Story.of(before, world.meadow), Story.of(after, world.meadow))
+  expect told.chapters == was.chapters and told.kilometers == was.kilometers
+  expect (told.chapters[1].garden, told.chapters[1].start) == (some(laid_at), laid_at)
+}

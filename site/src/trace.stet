@@ -2,6 +2,7 @@
 import shading { Vec2 }
 import ./rules/butterfly { Butterfly }
 import ./rules/lineage { Leg }
+import ./rules/map { Point }
 import ./rules/world { World }
 
 // The relay is played over and over by a runner, who rests for a moment at the end.
@@ -61,6 +62,11 @@ pub fn Trace.first_hop(self, leg: Int) -> Int {
   claim result == 0 or (leg == 0 and result == @subject.lineage.ancestors.first()?.roost)
 
   if leg == 0 and @legs.size > 1 { @legs[0].roost else 0 } else { 0 }
+}
+
+// A leg is marked where she was laid, even if she was carried from there, or else in the grove.
+pub fn Trace.start_of(self, leg: Int) -> Point {
+  if @first_hop(leg) > 0 { @legs[leg].route[@first_hop(leg)] } else { @legs[leg].laid_at() }
 }
 
 fn Trace.hops_in(self, leg: Int) -> Int { @legs[leg].route.size - 1 - @first_hop(leg) }

@@ -61,7 +61,8 @@ spec fn Beam.marks_the_start(self, trace: Trace, k: Int) -> Bool {
   require 0 <= k < trace.legs.size
 
   leg = trace.legs[k]
-  start = leg.route[trace.first_hop(k)].place()
+  start =
+    (if trace.first_hop(k) > 0 { leg.route[trace.first_hop(k)] } else { leg.laid_at() }).place()
   identical((@from, @to, @color), (start, start, inks.light_of(leg.generation)))
 }
 
@@ -98,7 +99,7 @@ pub fn beams(trace: Trace) -> List<Beam> {
       flown += (to - from).length()
     }
 
-    start = leg.route[trace.first_hop(k)].place()
+    start = trace.start_of(k).place()
     found.push(Beam { from: start, to: start, color, width: 9 })
   }
 

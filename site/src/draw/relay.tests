@@ -1,6 +1,6 @@
 import shading { vec2 }
 import test_tabs { BrowserTab, TestColor, css, wait }
-import ../helpers { color_in, hurry_to, open_paused, whole_map }
+import ../helpers { color_in, hurry_to, may_21, open_paused, whole_map }
 import ../rules/calendar { day_of }
 import ../rules/continent
 import ../rules/map { Point }
@@ -20,6 +20,27 @@ test "a relay's lines are its routes, hop for hop, with the eldest's own journey
     == routes.flat_map(route => route[1..].map(point => point.place()))
   expect lines.find_where(beam => beam.width > 2) == arrival.lineage.ancestors[0].roost
   expect lines[0].width < 2
+}
+
+test "in her daughter's relay, a carry isn't lit, and her line starts where she took wing" {
+  set_time_limit(2m)
+  var world = World(1)
+  world.run_until(may_21)
+  for one in copy world.butterflies { world.carry(one.id) }
+  world.run_until(may_21 + 40)
+  daughter = world.butterflies.first_where(one => {
+    one.lineage.ancestors.last() is some(mother) and (mother.carry?.kilometers else 0) > 80
+  }) else panic("none of them has a daughter")
+
+  mother = daughter.lineage.ancestors[daughter.lineage.ancestors.size - 1]
+  lit = beams(Trace(daughter, world.day()))
+  expect lit.all(beam => (beam.to - beam.from).length() < 30)
+  hers = lit.filter(beam => beam.color == inks.light_of(mother.generation))
+  expect hers[0].from == map.center_of(mother.route[0].cell())
+
+  // Her dot is still at her egg, where the leg before ends.
+  laid_at = daughter.lineage.ancestors[daughter.lineage.ancestors.size - 2].end().place()
+  expect hers.filter(beam => beam.width == 9).map(beam => beam.from) == [laid_at]
 }
 
 // ## The picture
