@@ -111,8 +111,14 @@ aside footer p { grid-column: 1 / -1; margin: 0; font-size: 0.95rem; font-style:
 .story h2 { margin: 0; font-size: 1.15rem; }
 .story h3 { margin-top: 0.6rem; font-size: 1.05rem; font-weight: 400; font-variant: small-caps; }
 .story p { font-size: 0.95rem; line-height: 1.3; }
+/* story_card.stet counts on the heights of these. */
+.story .carry { height: 2.5rem; min-height: 0; max-width: 24rem; color: #17401c; background: #3f944026; border: 1px solid #23682a77; }
+.story .carried, .story .out-of-reach { font-style: italic; line-height: 1.25rem; }
+.story .carried { color: #23682a; }
+.story .out-of-reach { color: #8a3d0b; }
 /* Rows move up as the relay passes on, and the panel's scroll mustn't follow them. */
-.story .generations { align-content: start; gap: 0; overflow-anchor: none; }
+.story .generations, .story h3, .carry, .carried, .out-of-reach { overflow-anchor: none; }
+.story .generations { align-content: start; gap: 0; }
 .story .generations li { margin-inline: -0.4rem; padding: 0.22rem 0.4rem; border-radius: 4px; transition: background 0.3s; }
 .story .gardened { display: flex; align-items: center; gap: 0.2rem; height: 1rem; font-style: italic; color: #23682a; }
 .gardened svg { width: 0.85rem; height: 0.85rem; }

@@ -150,3 +150,38 @@ pub fn aim_by_keys(tab: BrowserTab, place: Vec2) -> Vec2 {
 
   camera.place_under(camera.size / 2 + steps * 16)
 }
+
+// Zooms all the way in on the middle of the map.
+pub fn zoom_in(tab: BrowserTab) -> Camera {
+  for _ in 0..3 { tab.click("Zoom in") }
+  wait(200ms)
+  Camera { ..whole_map(tab), zoom: camera.closest_zoom }
+}
+
+// Drags from a place by this many pixels, with whatever is in hand.
+pub fn drag_by(tab: BrowserTab, lens: Camera, place: Vec2, pixels: Vec2) {
+  (from, to) = (lens.pixel_of(place), lens.pixel_of(place) + pixels)
+  tab.point_at(css("canvas"), F64(from.x), F64(from.y))
+  tab.pointer_down()
+  tab.point_at(css("canvas"), F64(to.x), F64(to.y))
+  tab.pointer_up()
+}
+
+// Zooms all the way in, and drags the map until this place is near the middle.
+pub fn zoom_in_on(tab: BrowserTab, place: Vec2) -> Camera {
+  var lens = zoom_in(tab)
+  tab.click("Move")
+  while (lens.center - place).length() > 120 {
+    pixels = ((lens.center - place).normalize_or_zero() * lens.size.y / 4).map(shading.round)
+    drag_by(tab, lens, lens.center, pixels)
+    lens.follow(lens.size / 2, lens.size / 2 + pixels, 1)
+  }
+
+  wait(200ms)
+  lens
+}
+
+pub fn touch_in(tab: BrowserTab, lens: Camera, place: Vec2) {
+  drag_by(tab, lens, place, Vec2.zero())
+  wait(200ms)
+}

@@ -76,7 +76,8 @@ pub view Help() {
       </p>
       <p>
         "Touch a butterfly to see the routes that her ancestors really flew. Keep watching, and "
-        "when she dies, the relay passes to her daughter."
+        "when she dies, the relay passes to her daughter. If you touch an egg or a caterpillar "
+        "whose patch is down to stalks, you can carry her to milkweed up to 120 km away."
       </p>
       <p>
         "Once you've painted, “Left wild” shows what would have happened if you hadn't. Any stroke "

@@ -8,6 +8,7 @@ import ./helpers {
 }
 import ./inks
 import ./rules/patch { Brush }
+import ./story { Story }
 
 const bare_ground = vec2(2400, 3380)
 
@@ -341,4 +342,15 @@ test "nobody is carried in the wild, and a carry isn't a stroke" {
   paint_everywhere(edit visit, :mow)
   expect visit.has_painted and are_alike(visit.wild_world(), unhelped.world)
   expect visit.wild_world().ledger == unhelped.world.ledger
+}
+
+test "with the whole map mown, there's no milkweed within reach, and she stays where she is" {
+  set_time_limit(2m)
+  var visit = Session()
+  play_until(edit visit, may_21)
+  paint_everywhere(edit visit, :mow)
+  (id, mown) = (trace_at(edit visit, hungry_caterpillar), copy visit.world)
+  visit.obey(:carry(id))
+  expect visit.trace is some(trace) and Story.of(trace, mown.meadow).help == :out_of_reach
+  expect are_alike(visit.world, mown)
 }

@@ -109,9 +109,9 @@ task play {
 
 fn move_on(edit visit: Session, seconds: F64) {
   for order in replace(edit @orders, []) {
-    // Any order that doesn't ask for a relay puts it out.
+    // Apart from a carry, any order that doesn't ask for a relay puts it out.
     visit.obey(order)
-    if visit.trace is not none { @tracings += 1 }
+    if visit.trace is not none and order is not :carry(_) { @tracings += 1 }
   }
 
   visit.advance(seconds, if @is_paused { 0.0 } else if @is_fast { fast_speed } else { 1.0 })

@@ -6,6 +6,7 @@ import ./rules/instinct { Memory, Plan }
 import ./rules/life
 import ./rules/lineage { Generation }
 import ./rules/meadow { Meadow }
+import ./rules/rescue
 import ./trace { Trace }
 
 // One line of the relay. `is_running` marks the leg that the runner is on. If she's from a garden,
@@ -22,10 +23,16 @@ pub data Chapter {
 // `weight` is positive if the cue argues for saving, and negative if it argues for breeding.
 pub data Cue { key name: Text, felt: Text, weight: Int }
 
-// `needed` is the total weight from which she'd save.
+// Whether the card offers to carry her.
+pub type Help = not_needed | within_reach | out_of_reach
+
+// `carried` tells of her latest carry. `needed` is the total weight from which she'd save.
 pub data Story {
+  id: Int,
   generation: Generation,
   status: Text,
+  help: Help,
+  carried: Text?,
   chapters: List<Chapter>,
   kilometers: Int,
   decision: Text,
@@ -37,12 +44,17 @@ pub fn Story.of(trace: Trace, meadow: Meadow) -> Story {
   subject = trace.subject
   has_stopped_saving = subject.choice?.was_saving == true
   Story {
+    id: subject.id,
     generation: subject.lineage.generation,
     status: if trace.has_died {
       "She has died, and has no living daughter."
     } else {
       status(subject, meadow)
     },
+    help: help_for(trace, meadow),
+    carried: subject.lineage.carry.map(carry => {
+      "You carried her {carry.kilometers} km on {date_text(carry.day)}."
+    }),
     chapters: List.filled_by(trace.legs.size, k => chapter(trace, k)),
     kilometers: trace.legs.sum(leg => leg.kilometers()),
     decision: decision(subject),
@@ -64,6 +76,11 @@ fn status(one: Butterfly, meadow: Meadow) -> Text {
     :adult if one.plan() == Plan.save => "She's flying south, {fat}."
     :adult => "She's breeding, and has laid {one.body.eggs_laid.with_noun("egg", "eggs")}."
   }
+}
+
+fn help_for(trace: Trace, meadow: Meadow) -> Help {
+  if trace.has_died or not rescue.is_on_stalks(trace.subject, meadow) { return :not_needed }
+  if rescue.destination(trace.subject, meadow) is none { :out_of_reach } else { :within_reach }
 }
 
 fn chapter(trace: Trace, k: Int) -> Chapter {

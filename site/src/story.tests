@@ -1,5 +1,6 @@
 import shading { vec2 }
 import ./draw/leaves
+import ./helpers { hungry_caterpillar, may_21 }
 import ./rules/continent
 import ./rules/map { Point }
 import ./rules/meadow { Stroke }
@@ -159,4 +160,80 @@ test "one who's carried out of a garden keeps her ring and her number where she 
   (was, told) = (Story.of(before, world.meadow), Story.of(after, world.meadow))
   expect told.chapters == was.chapters and told.kilometers == was.kilometers
   expect (told.chapters[1].garden, told.chapters[1].start) == (some(laid_at), laid_at)
+}
+
+test "the card offers to carry her just when it says that her patch is down to stalks" {
+  set_time_limit(2m)
+  var world = World(1), bare = Set<life.Stage>(), offers = Set<Help>()
+  for day in 80..200 by 5 {
+    world.run_until(day)
+    for one in world.butterflies {
+      story = Story.of(Trace(one, day), world.meadow)
+      expect (story.help != :not_needed) == story.status.contains("down to stalks")
+      expect story.carried is none
+      _ = offers.add(story.help)
+      if world.meadow.at(one.position()).leaves == 0 { _ = bare.add(life.stage(one)) }
+    }
+  }
+
+  expect offers.size == 3 and bare.has(:chrysalis) and bare.has(:adult)
+}
+
+test "there's no offer to carry one who has starved on her stalks" {
+  set_time_limit(2m)
+  var world = World(1)
+  world.run_until(may_21)
+  hungry = world.butterflies.first_where(one => one.position().place() == hungry_caterpillar)
+    else panic("she isn't there")
+  var trace = Trace(hungry, may_21)
+  expect Story.of(trace, world.meadow).help == :within_reach
+  world.run_until(may_21 + 1)
+  trace.keep_up(world)
+  expect trace.has_died and Story.of(trace, world.meadow).help == :not_needed
+}
+
+test "an egg can be carried again, and her card tells of the latest" {
+  set_time_limit(2m)
+  var world = World(1)
+  world.run_until(may_21)
+  egg = world.butterflies.first_where(one => one.position() == Point { x: 1506, y: 1843 })
+    else panic("she isn't there")
+  var trace = Trace(egg, may_21)
+  id = trace.subject.id
+  world.carry(id)
+  trace.keep_up(world)
+  told = Story.of(trace, world.meadow)
+  expect (told.status, told.help) == ("She's an egg on a milkweed leaf.", :not_needed)
+  expect told.carried == "You carried her 113 km on 21 May."
+
+  world.run_until(may_21 + 1)
+  set_down = vec2(1470, 1950)
+  world.paint(Stroke { brush: :mow, from: set_down, to: set_down, radius: 50, pressure: 1 })
+  world.carry(id)
+  trace.keep_up(world)
+  expect trace.subject.position() == Point { x: 1410, y: 1950 }
+  expect Story.of(trace, world.meadow).carried == "You carried her 60 km on 22 May."
+}
+
+test "the line about a carry stays at every stage of her life, and isn't on her daughter's card" {
+  set_time_limit(2m)
+  var world = World(1), lines = Map<Int, Text>(), stages = Set<life.Stage>(), daughters = 0
+  world.run_until(may_21)
+  for k, one in copy world.butterflies {
+    world.carry(one.id)
+    if world.butterflies[k].position() == one.position() { continue }
+    kilometers = (world.butterflies[k].position().place() - one.position().place()).length()
+    lines[one.id] = "You carried her {kilometers.to_fixed(0)} km on 21 May."
+  }
+
+  for day in may_21..may_21 + 60 by 4 {
+    world.run_until(day)
+    for one in world.butterflies {
+      expect Story.of(Trace(one, day), world.meadow).carried == lines.get(one.id)
+      if lines.has(one.id) { _ = stages.add(life.stage(one)) }
+      if one.mother_id is some(mother) and lines.has(mother) { daughters += 1 }
+    }
+  }
+
+  expect stages.size == 4 and daughters > 0
 }

@@ -1,12 +1,14 @@
 // The side panel's account of a traced butterfly.
 import icons { Icon }
 import ./almanac { Blot }
+import ./rules/rescue
 import ./stage
 import ./story { Chapter, Story }
 
 pub view StoryCard(told: Story) {
-  // A daughter's relay may be shorter. The list keeps its room, so that the card doesn't jump.
-  live height = told.chapters.sum(row_height)
+  // A daughter's relay may be shorter. The list keeps its room, so that the card doesn't jump. It
+  // shares that room with the lines about carrying, which come and go.
+  live height = told.chapters.sum(row_height) + carrying_height(told)
   var room = 0.0
 
   task keep_room {
@@ -25,7 +27,8 @@ pub view StoryCard(told: Story) {
     Window.scroll_into_view("story-heading")
   }
 
-  <section class="story" aria-label="The traced butterfly">
+  // The card takes the focus when the button that carried her goes.
+  <section class="story" aria-label="The traced butterfly" tabindex="-1">
     <header id="story-heading">
       <h2>"A butterfly of generation {told.generation}"</h2>
       <button class="ghost icon" aria-label="Let her go" on.click={stage.send(:let_go)}>
@@ -33,8 +36,9 @@ pub view StoryCard(told: Story) {
       </button>
     </header>
     <p class="doing">{told.status}</p>
+    <Carrying told={told}/>
     <h3>"A relay of {told.kilometers.with_commas()} km"</h3>
-    <ol class="generations" style.min-height="{@room}rem">
+    <ol class="generations" style.min-height="{@room - carrying_height(told)}rem">
       for chapter in told.chapters {
         <li class.running={chapter.is_running}>
           <Blot generation={chapter.generation} label="{chapter.generation}"/>
@@ -67,6 +71,29 @@ pub view StoryCard(told: Story) {
 // This is in rems. One who's from a garden has a third line.
 fn row_height(chapter: Chapter) -> F64 {
   if chapter.garden is none { 2.5 } else { 3.5 }
+}
+
+view Carrying(told: Story) {
+  if told.help != :not_needed {
+    <button
+      class="carry"
+      disabled={told.help == :out_of_reach}
+      on.click={stage.send(:carry(told.id))}
+    >
+      <Icon name={icons.leaf}/>
+      "Carry her to milkweed"
+    </button>
+  }
+  if told.help == :out_of_reach {
+    <p class="out-of-reach">"No milkweed within {rescue.reach} km."</p>
+  }
+  if told.carried is some(line) { <p class="carried" role="status">{line}</p> }
+}
+
+// This is in rems too, as style.css has them, with the gap above each.
+fn carrying_height(told: Story) -> F64 {
+  lines = Int(told.help == :out_of_reach) + Int(told.carried is not none)
+  (if told.help == :not_needed { 0.0 } else { 2.9 }) + F64(lines) * 1.65
 }
 
 // A bar that runs right for autumn, and left for summer.

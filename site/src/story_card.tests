@@ -1,6 +1,10 @@
 import shading { vec2 }
 import test_tabs { BrowserTab, css, wait }
-import ./helpers { click_and_wait, hurry_to, open_paused, whole_map }
+import ./draw/camera { Camera }
+import ./helpers {
+  click_and_wait, drag, hungry_caterpillar, hurry_to, may_21, open_paused, touch_in, whole_map,
+  zoom_in_on,
+}
 import ./rules/calendar { day_of }
 import ./rules/meadow { Stroke }
 import ./session { Session }
@@ -78,4 +82,94 @@ test "on a phone, the panel counts the gardened sleepers, and each press shows o
   was_at = tab.bounding_box(css(".story")).y
   while tab.count(css(garden_line)) > 0 { wait(400ms) }
   expect tab.bounding_box(css(".story")).y.is_near(was_at, 1.0)
+}
+
+// ## Carrying
+
+const carry_button = "Carry her to milkweed"
+
+// From far out, an adult's wing is over her.
+fn touch_the_caterpillar(tab: BrowserTab) -> Camera {
+  lens = zoom_in_on(tab, hungry_caterpillar)
+  touch_in(tab, lens, hungry_caterpillar)
+  lens
+}
+
+test "the caterpillar on stalks is carried at a press, by mouse, finger or keys, and her card says so" {
+  set_time_limit(20m)
+  (width, means) = each((1320, "mouse"), (390, "finger"), (390, "keys"))
+  tab = open_paused(width, 800)
+  _ = hurry_to(tab, may_21)
+  tab.set_gpu_drawing(false)
+  _ = touch_the_caterpillar(tab)
+  expect tab.texts(css(".doing")) == ["She's a caterpillar, and her patch is down to stalks."]
+  expect tab.count(css(".carried, .out-of-reach")) == 0
+  (button, choice) = (tab.bounding_box(carry_button), tab.bounding_box(css(".decision")))
+  expect button.y + button.height < 800.0 and not tab.overflows_horizontally(css("aside"))
+
+  match means {
+    "mouse" => tab.click(carry_button)
+    "finger" => tab.tap(carry_button)
+    else => {
+      tab.focus("Let her go")
+      tab.press("tab")
+      expect tab.is_focused(carry_button)
+      tab.press("enter")
+    }
+  }
+
+  wait(200ms)
+  expect tab.texts(css(".date")) == ["21 May year 2"]
+  expect tab.texts(css(".doing, .carried"))
+    == ["She's a caterpillar, eating milkweed.", "You carried her 117 km on 21 May."]
+  expect not tab.is_visible(carry_button)
+  if means == "keys" { expect tab.is_focused(css(".story")) }
+  if width == 390 {
+    expect tab.bounding_box(css(".decision")).y.is_near(choice.y, 1.0)
+  }
+
+  tab.click("Play")
+  while tab.texts(css(".date")) != ["26 May year 2"] { wait(200ms) }
+  expect tab.texts(css(".doing, .carried"))
+    == ["She's in her chrysalis.", "You carried her 117 km on 21 May."]
+}
+
+test "a carry leaves the card where it's scrolled to, and adds no row for the wild" {
+  set_time_limit(20m)
+  tab = open_paused(390, 800)
+  _ = hurry_to(tab, may_21)
+  tab.set_gpu_drawing(false)
+  _ = touch_the_caterpillar(tab)
+  tab.scroll_by(css("aside"), 0.0, 120.0)
+  wait(200ms)
+  was_at = tab.bounding_box(css(".story")).y
+  click_and_wait(tab, carry_button)
+  expect tab.count(css(".carried")) == 1 and tab.bounding_box(css(".story")).y == was_at
+
+  click_and_wait(tab, "Let her go")
+  expect tab.count(css(".winters p")) == 1
+}
+
+test "with everything around her mown, the card says so, and the button can't be pressed" {
+  set_time_limit(20m)
+  tab = open_paused()
+  _ = hurry_to(tab, may_21)
+  tab.set_gpu_drawing(false)
+  tab.click("Mow")
+  for south in [-120, -60, 0, 60, 120] {
+    middle = hungry_caterpillar + vec2(0, F32(south))
+    drag(tab, middle - vec2(300, 0), middle + vec2(300, 0))
+  }
+
+  _ = touch_the_caterpillar(tab)
+  expect tab.texts(css(".story p"))[..2]
+    == ["She's a caterpillar, and her patch is down to stalks.", "No milkweed within 120 km."]
+  expect tab.is_disabled(carry_button)
+}
+
+test "the sheet tells of carrying" {
+  set_time_limit(5m)
+  tab = open_paused(700, 400)
+  tab.click("How it works")
+  expect tab.has_text(css("dialog"), "you can carry her to milkweed up to 120 km away.")
 }

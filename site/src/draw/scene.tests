@@ -1,18 +1,13 @@
 import shading { Vec2, direction, vec2 }
 import test_tabs { BrowserTab, TestColor, css, wait }
-import ../helpers { color_in, hurry_to, is_in_plain_view, open_paused, whole_map }
+import ../helpers {
+  color_in, drag_by, hurry_to, is_in_plain_view, open_paused, zoom_in, zoom_in_on,
+}
 import ../rules/butterfly { Cause }
 import ../rules/calendar { day_of }
 import ../rules/map { Point }
 
 with test_tabs
-
-// Zooms all the way in on the middle of the map.
-fn zoom_in(tab: BrowserTab) -> Camera {
-  for _ in 0..3 { tab.click("Zoom in") }
-  wait(200ms)
-  Camera { ..whole_map(tab), zoom: camera.closest_zoom }
-}
 
 fn Camera.shows(self, place: Vec2) -> Bool {
   room = @size / 2 - (@pixel_of(place) - @size / 2).map(shading.abs)
@@ -70,29 +65,6 @@ test "close up on 24 May of year 2, the young are on leaves, and an egg is trace
   expect mother.generation == 6 and lit.b > 200 and lit.b > lit.r + 80
   expect color_in(tab, lens, egg.at).r > 240
   expect colors_beside(tab, visit, lens, egg).any(is_leaf)
-}
-
-// Drags from a place by this many pixels, with whatever is in hand.
-fn drag_by(tab: BrowserTab, lens: Camera, place: Vec2, pixels: Vec2) {
-  (from, to) = (lens.pixel_of(place), lens.pixel_of(place) + pixels)
-  tab.point_at(css("canvas"), F64(from.x), F64(from.y))
-  tab.pointer_down()
-  tab.point_at(css("canvas"), F64(to.x), F64(to.y))
-  tab.pointer_up()
-}
-
-// Zooms all the way in, and drags the map until this place is near the middle.
-fn zoom_in_on(tab: BrowserTab, place: Vec2) -> Camera {
-  var lens = zoom_in(tab)
-  tab.click("Move")
-  while (lens.center - place).length() > 120 {
-    pixels = ((lens.center - place).normalize_or_zero() * 200).map(shading.round)
-    drag_by(tab, lens, lens.center, pixels)
-    lens.follow(lens.size / 2, lens.size / 2 + pixels, 1)
-  }
-
-  wait(200ms)
-  lens
 }
 
 test "in spring, summer and autumn, the young are seen on a leaf if their patch has any, and else not" {
