@@ -100,22 +100,36 @@ task play {
 
     target = @canvas else continue
     fit_to(target)
-    move_on(edit visit, seconds)
+    move_on(edit visit, seconds, target)
     publish(visit)
     if picture is none { picture = Scene() }
     if edit picture is some(shown) { shown.draw(target, visit, @viewpoint, account.lookup) }
   }
 }
 
-fn move_on(edit visit: Session, seconds: F64) {
+fn move_on(edit visit: Session, seconds: F64, target: HTMLCanvasElement) {
   for order in replace(edit @orders, []) {
-    // Apart from a carry, any order that doesn't ask for a relay puts it out.
+    was_at = visit.trace?.subject.position()
     visit.obey(order)
-    if visit.trace is not none and order is not :carry(_) { @tracings += 1 }
+
+    // Apart from a carry, any order that doesn't ask for a relay puts it out.
+    at = visit.trace?.subject.position() else continue
+    if order is not :carry(_) {
+      @tracings += 1
+    } else if at != was_at {
+      keep_in_view(at.place(), target)
+    }
   }
 
   visit.advance(seconds, if @is_paused { 0.0 } else if @is_fast { fast_speed } else { 1.0 })
   @is_over_a_butterfly = @hovering is some(at) and visit.under(touch_at(at, false)) is not none
+}
+
+// A place is out of view if it's off the canvas, or behind the buttons that lie over it.
+fn keep_in_view(place: Vec2, target: HTMLCanvasElement) {
+  (pixel, box) = (@viewpoint.pixel_of(place), target.get_bounding_client_rect())
+  seen = document.element_from_point(box.x + F64(pixel.x), box.y + F64(pixel.y))
+  if not target.is_same_node(seen) { @viewpoint.follow(pixel, @viewpoint.size / 2, 1) }
 }
 
 fn publish(visit: Session) {

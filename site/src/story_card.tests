@@ -1,9 +1,9 @@
-import shading { vec2 }
+import shading { Vec2, vec2 }
 import test_tabs { BrowserTab, css, wait }
 import ./draw/camera { Camera }
 import ./helpers {
-  click_and_wait, drag, hungry_caterpillar, hurry_to, may_21, open_paused, touch_in, whole_map,
-  zoom_in_on,
+  click_and_wait, color_in, drag, drag_by, her_milkweed, hungry_caterpillar, hurry_to, may_21,
+  open_paused, touch_in, whole_map, zoom_in_on,
 }
 import ./rules/calendar { day_of }
 import ./rules/meadow { Stroke }
@@ -134,18 +134,24 @@ test "the caterpillar on stalks is carried at a press, by mouse, finger or keys,
     == ["She's in her chrysalis.", "You carried her 117 km on 21 May."]
 }
 
-test "a carry leaves the card where it's scrolled to, and adds no row for the wild" {
+test "a carry shows her on a leaf, leaves the card where it's scrolled to, and adds no wild row" {
   set_time_limit(20m)
   tab = open_paused(390, 800)
   _ = hurry_to(tab, may_21)
   tab.set_gpu_drawing(false)
-  _ = touch_the_caterpillar(tab)
+  lens = touch_the_caterpillar(tab)
   tab.scroll_by(css("aside"), 0.0, 120.0)
   wait(200ms)
   was_at = tab.bounding_box(css(".story")).y
   click_and_wait(tab, carry_button)
   expect tab.count(css(".carried")) == 1 and tab.bounding_box(css(".story")).y == was_at
 
+  tab.set_gpu_drawing(true)
+  wait(200ms)
+  leaf = color_in(tab, lens, her_milkweed + vec2(0, 5.5))
+  expect leaf.g > 110 and leaf.g > leaf.b + 40 and leaf.g > leaf.r + 20
+
+  tab.set_gpu_drawing(false)
   click_and_wait(tab, "Let her go")
   expect tab.count(css(".winters p")) == 1
 }
@@ -172,4 +178,37 @@ test "the sheet tells of carrying" {
   tab = open_paused(700, 400)
   tab.click("How it works")
   expect tab.has_text(css("dialog"), "you can carry her to milkweed up to 120 km away.")
+}
+
+// The pixel of the canvas at which her own number is pinned, which is where she was laid.
+fn pixel_of_her_number(tab: BrowserTab) -> Vec2 {
+  (pin, canvas) = (tab.bounding_box(css(".pinned:last-child")), tab.bounding_box(css("canvas")))
+  vec2(F32(pin.x + pin.width / 2.0 - canvas.x), F32(pin.y + pin.height / 2.0 - canvas.y))
+}
+
+test "the map moves only if she'd be off it or behind the brushes, and she can be touched there" {
+  set_time_limit(20m)
+  (width, wanted, moves) = each(
+    (1320, vec2(985, 400), false),
+    (1320, vec2(1010, 400), true),
+    (1320, vec2(130, 720), true),
+    (390, vec2(200, 310), false),
+    (390, vec2(200, 340), true),
+  )
+  tab = open_paused(width, 800)
+  _ = hurry_to(tab, may_21)
+  tab.set_gpu_drawing(false)
+  var lens = touch_the_caterpillar(tab)
+
+  // The map is dragged until her milkweed is at the wanted pixel.
+  pixels = (wanted - lens.pixel_of(her_milkweed)).map(shading.round)
+  drag_by(tab, lens, lens.center, pixels)
+  lens.follow(lens.size / 2, lens.size / 2 + pixels, 1)
+  click_and_wait(tab, carry_button)
+  if moves { lens.center = her_milkweed }
+  expect (pixel_of_her_number(tab) - lens.pixel_of(hungry_caterpillar)).length() < 1
+
+  click_and_wait(tab, "Let her go")
+  touch_in(tab, lens, her_milkweed)
+  expect tab.texts(css(".carried")) == ["You carried her 117 km on 21 May."]
 }
