@@ -161,8 +161,17 @@ pub fn Session.under(self, touch: Touch) -> read Butterfly? {
 
 fn Session.answer(edit self, touch: Touch, dab: Stroke?) {
   was_tracing = @trace is not none
-  @trace = @under(touch).map(one => Trace(one, @world.day()))
+  @trace = @under(touch).map(one => Trace(@meant_by_touching(one), @world.day()))
   if not was_tracing and @trace is none and dab is some(stroke) { @paint(stroke) }
+}
+
+// Those who are carried to one patch lie on the very same spot, and hide each other. So while one
+// of them is traced, a touch there takes the next.
+fn Session.meant_by_touching(self, seen: Butterfly) -> Butterfly {
+  if seen.choice is not none { return seen }
+  heap = @world.butterflies.filter(one => one.choice is none and one.position() == seen.position())
+  k = heap.find_where(one => one.id == @trace?.subject.id) else return seen
+  if heap.any(one => one.lineage.carry is not none) { heap[(k + 1) % heap.size] } else { seen }
 }
 
 // The longest relays come first. A sleeper's turn doesn't change as others arrive.

@@ -354,3 +354,29 @@ test "with the whole map mown, there's no milkweed within reach, and she stays w
   expect visit.trace is some(trace) and Story.of(trace, mown.meadow).help == :out_of_reach
   expect are_alike(visit.world, mown)
 }
+
+test "when several are carried to one patch, touch after touch there finds each of them" {
+  set_time_limit(2m)
+  var visit = Session()
+  play_until(edit visit, may_21)
+  for one in copy visit.world.butterflies {
+    visit.trace = Trace(one, may_21)
+    visit.obey(:carry(one.id))
+  }
+
+  places = visit.world.butterflies.map(one => one.position())
+  spot = places.max_by(place => places.count(other => other == place)) else panic("nobody is left")
+  heap = visit.world.butterflies.filter(one => one.position() == spot)
+  expect heap.size >= 3
+
+  // A finger may land just beside them.
+  touch = Touch { at: spot.place() + vec2(0, each(F32(0), 7)), slack: 10, zoom: 6 }
+  visit.obey(:let_go)
+  var found = List<Int>()
+  for _ in heap {
+    visit.obey(:touch(touch, none))
+    found.push(visit.trace?.subject.id else panic("nobody is there"))
+  }
+
+  expect found.sorted() == heap.map(one => one.id)
+}
