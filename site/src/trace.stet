@@ -20,6 +20,7 @@ pub type Trace {
   claim @legs[@legs.size - 1].route == @subject.lineage.route
   claim @legs[@legs.size - 1].generation == @subject.lineage.generation
   claim @legs[@legs.size - 1].is_from_garden == @subject.lineage.is_from_garden
+  claim @legs[@legs.size - 1].carry == @subject.lineage.carry
   claim every k, ancestor in @subject.lineage.ancestors { @legs[k] == ancestor.value }
   claim every method except [keep_up] {
     identical(@subject, old @subject) and @has_died == old @has_died

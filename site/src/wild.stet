@@ -1,4 +1,4 @@
-// The world as it would be if the viewer had never painted or carried anyone. Neither can be done here.
+// The world as it would be without the viewer. There's no way to paint this one, or to carry in it.
 import ./census { Census }
 import ./rules/calendar { ticks_per_day }
 import ./rules/world { World }

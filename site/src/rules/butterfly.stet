@@ -80,7 +80,7 @@ pub fn Butterfly.fly_to(edit self, to: Point) {
 }
 
 pub fn Butterfly.carry_to(edit self, to: Point, day: Int) {
-  require @lineage.route.size == 1
+  proved require @lineage.route.size == 1
   claim @was_carried(old self, to, day)
 
   @lineage.carry_to(to, day)

@@ -100,7 +100,7 @@ pub fn Lineage.laid_at(self) -> Point { @carry?.laid_at else @route[0] }
 
 // She has yet to fly, so her route starts again, and nothing that she flew is lost.
 pub fn Lineage.carry_to(edit self, to: Point, day: Int) {
-  require @route.size == 1
+  proved require @route.size == 1
   claim was_carried(old self, self, to, day)
 
   @carry = Carry { kilometers: @position().kilometers_to(to), day, laid_at: @laid_at() }

@@ -50,6 +50,14 @@ fn best_milkweed(from: Point, meadow: Meadow) -> Point? {
 
   var in_reach = List<Point>()
   for cell in 0..map.cell_count {
+    invariant every to in in_reach {
+      to == map.middle_of(to.cell()) and is_within_reach(to.cell(), from, meadow)
+    }
+
+    invariant every earlier in 0..cell {
+      if is_within_reach(earlier, from, meadow) { in_reach.has(map.middle_of(earlier)) }
+    }
+
     middle = map.middle_of(cell)
     is_near = from.squared_distance_to(middle) <= reach * reach
     if is_near and meadow.patches[cell].has_milkweed() and continent.is_ashore(middle) {
