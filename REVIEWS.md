@@ -59,3 +59,78 @@ unpainted unless it says otherwise.
 - **Should the limit of 3,000 butterflies be told?** No egg is laid while there are that many, and
   neither README.md nor the page says so. With milkweed and flowers sown over the whole map as the
   page opens, it's reached on 12 days before the end of year 2.
+
+## 9 January 2027, a second review, of bcfb538
+
+This one looked where the first didn't, and didn't try its three bugs again. Places are as above.
+
+### What was tried
+
+- **In Chromium, on the software GPU:** a visit of 28 years, whose memory grew from 68 to 71 MB, and
+  whose relay and account still read well. Touches on the account's marks, the account by keys and
+  with the network gone, keys while the help is open, two-finger taps, a canceled touch, phones held
+  sideways, and a window too narrow to have a map.
+- **Outside the browser:** 120 unpainted years, in which every winter had from 291 to 461 sleepers.
+  The headline on every day of 40 years. Chill, Warm, Milkweed and Flowers over the whole map at
+  eight times of year, Warm and Milkweed on the grove at six, and a chill as founders come. Nothing
+  panicked, and warming the map in February brought no false spring that cost it its milkweed.
+- **Not tried:** a real GPU or phone.
+
+### Bugs, worst first
+
+**1. In December, the panel can say that it's the breeding season, and winter stops hurrying.**
+- *Input:* paint nothing, and pause on 1 December of year 3.
+- *Right answer:* the winter's headline and tip, and 12 days a second, as README.md says of winter and
+  as 1 December of years 1 and 2 have. 314 of the 364 adults are asleep, there are no young, and no
+  egg is laid for the rest of the year.
+- *What it did:* over a map that's half snow, it said "These butterflies will lay and die within
+  weeks. Their daughters will go further." and "From mid-July, chill some caterpillars, and see who
+  leaves early." A second passed 3 days. That lasts from 28 November to 9 December.
+- *How often:* a summer headline shows with over 150 asleep in 5 of the first 40 years. With milkweed
+  sown over the whole map on 1 June of year 2, it shows for 16 days of that winter, with 852 asleep
+  on the first.
+
+**2. A touch on a mark of deaths traces someone who's hidden behind it, and paints nothing.**
+- *Input:* at 1320 by 800, pause on 5 April of year 2, open the account, and choose No leaves. Its
+  note says that the Milkweed brush helps. With that brush, click the middle of the lone diamond at
+  (2490, 2850), where no butterfly can be seen.
+- *Right answer:* a dab of milkweed, with the marks still there. README.md says that a touch picks the
+  butterfly who's seen under it, and that the cause stays chosen as she paints.
+- *What it did:* night fell, the account and its marks gave way to a card that says "She's in her
+  chrysalis.", and nothing was sown.
+- *How often:* that day, seven of the ten worst marks trace someone, and for five of them she's wholly
+  behind the diamond. One is the worst of all, at (1710, 2370).
+
+**3. Milkweed that's sown again after a frost can stay bare for the whole summer.** The figures for
+this one were read outside the browser.
+- *Input:* on 1 May of year 2, dab Milkweed and then Chill at (2250, 1410), with the brush of a 1320
+  by 800 window (144 km). A frost takes the leaves. On 4 May, at 2.6 °C, dab Milkweed there again.
+- *Right answer:* leaves, at the latest once the cold has passed. README.md says that a frost takes
+  them "until the next spring, unless they're sown again", and doesn't say that a sowing can fail.
+- *What it did:* five patches had no leaves on 15 July, at 22 °C. The middle one had none until
+  23 April of year 3. The same steps 240 km further north, where it was colder, gave leaves by 1 June.
+
+**4. With nobody asleep, T traces nobody, but throws the open card back to its top.**
+- *Input:* at 700 by 400, on 21 May of year 2, touch the caterpillar at (1645, 2153), and scroll down
+  her card. "Trace another arrival" is disabled. Press T.
+- *Right answer:* nothing. README.md says that a card "stays where it's scrolled to".
+- *What it did:* the same card jumped 263 pixels, to its top.
+
+**5. The chart's "at most" can be fewer than the adults who are listed under it.**
+- *Input:* paint nothing, and pause on 7 October of year 1.
+- *Right answer:* at least 388, which is what the generations' adults add up to that day.
+- *What it did:* "adults, 384 at most", on a chart that runs to "today". On 29 July of year 3 it has
+  386, and there are 406.
+
+### For the owner to decide
+
+- **Should the page say that milkweed or warmth on the grove wakes the sleepers?** One dab of
+  Milkweed there on 16 January of year 2 leaves 2 of 331 asleep two weeks later, and 7 adults alive
+  on 4 March, where the wild has about 290. One of Warm leaves 88. The line recovered each time, but
+  neither hint warns of it, as Chill's does, and Milkweed is the brush that the page opens with.
+- **Should founders count as the last winter's sleepers?** Mow the whole map on 16 January of year 2,
+  and the winters are 360 → 0. Dab Chill on the grove on 4 March of year 3, and three days later
+  they're 360 → 106, though nobody was alive that winter.
+- **Should a short, narrow window still have a map?** The panel keeps its 320 pixels in any window
+  that's wider than it's tall. At 427 by 267, which is 1280 by 800 at 300% zoom, the map is 107 pixels
+  wide, and at 400% there's none. At 568 by 320, the grove's caption hides the lower half of the fir.
