@@ -1,10 +1,11 @@
-import shading { vec2 }
+import shading { Vec2, vec2 }
 import ./draw/leaves
-import ./helpers { hungry_caterpillar, may_21 }
+import ./helpers { hungry_caterpillar, may_21, play_until, trace_at }
 import ./rules/continent
 import ./rules/map { Point }
 import ./rules/meadow { Stroke }
 import ./rules/world { World }
+import ./session { Session }
 
 test "the cues are told in hours, degrees and days, with their weights" {
   memory = Memory { daylight: 49_000, last_daylight: 47_160, warmth: 164, plant_age: 110 }
@@ -29,6 +30,31 @@ test "at any age, milkweed is told by its age if it weighed with her, and otherw
     cue = milkweed_cue(age)
     expect cue.felt == if cue.weight.abs() > 1 { "{age} days old" } else { "no sign either way" }
   }
+}
+
+fn card_at(day: Int, place: Vec2) -> Story {
+  var visit = Session()
+  play_until(edit visit, day)
+  _ = trace_at(edit visit, place)
+  Story.of(visit.trace else panic("nobody is traced"), visit.world.meadow)
+}
+
+test "one who had only been on plants of 140 to 155 days isn't said to have felt one of 71" {
+  told = card_at(session.opening_day, vec2(1236, 1138))
+  expect told.decision == "On 10 September she chose to breed. She had felt:"
+  expect told.cues[2].felt == "was old, and the memory has faded"
+  expect told.cues.map(cue => cue.weight) == [48, -9, 5]
+}
+
+test "a caterpillar on the stalks of a plant of 32 days isn't said to have felt one of 54" {
+  told = card_at(365 + calendar.day_of(:april, 5), vec2(1888, 2360))
+  expect told.status == "She's a caterpillar, and her patch is down to stalks."
+  expect told.cues[2].felt == "was young, and the memory has faded"
+  expect told.cues.sum(cue => cue.weight) == -7
+}
+
+test "an egg on a leaf has its age on her card" {
+  expect card_at(may_21, vec2(1852, 1745)).cues[2].felt == "34 days old"
 }
 
 test "an egg that has seen only one day isn't said to have felt the days growing" {
