@@ -4,6 +4,7 @@ import ./helpers { hungry_caterpillar, may_21, play_until, trace_at }
 import ./rules/continent
 import ./rules/map { Point }
 import ./rules/meadow { Stroke }
+import ./rules/patch { Brush }
 import ./rules/world { World }
 import ./session { Session }
 
@@ -55,6 +56,71 @@ test "a caterpillar on the stalks of a plant of 32 days isn't said to have felt 
 
 test "an egg on a leaf has its age on her card" {
   expect card_at(may_21, vec2(1852, 1745)).cues[2].felt == "34 days old"
+}
+
+// The ages of the milkweed that she has been on, as she was laid and at each dawn since.
+// Caterpillars may eat a patch bare before or after her turn, so `maybe` has more than `surely`.
+data Notes { surely: List<Int> = [], maybe: List<Int> = [] }
+
+fn Notes.add(edit self, place: Point, uneaten: Meadow, eaten: Meadow) {
+  if uneaten.at(place).has_milkweed() { @maybe.push(uneaten.at(place).age) }
+  if eaten.at(place).has_milkweed() { @surely.push(eaten.at(place).age) }
+}
+
+// This returns which kind of thing the card said.
+fn expect_true_of_her(felt: Str, memory: Memory, notes: Notes) -> Text {
+  if felt.strip_suffix(" days old") is some(digits) {
+    age = digits.to_int() else panic("no age")
+    expect notes.maybe.any(met => met <= age) and notes.maybe.any(met => met >= age)
+    return "an age"
+  }
+
+  match felt {
+    "was old, and the memory has faded" => {
+      expect not notes.maybe.is_empty() and notes.surely.all(met => met > memory.plant_age > 63)
+    }
+    "was young, and the memory has faded" => {
+      expect not notes.maybe.is_empty() and notes.surely.all(met => met < memory.plant_age < 57)
+    }
+    else => expect felt == "no sign either way" and 57 <= memory.plant_age <= 63
+  }
+
+  felt
+}
+
+test "watched from outside for a year, every card is true of the milkweed that she had been on" {
+  set_time_limit(5m)
+  is_meddling = each(false, true)
+  var world = World(1), so_far = Map<Int, Notes>(), said = Set<Text>()
+  while world.day() < 365 + 100 {
+    if is_meddling and world.tick % 45 == 0 {
+      from = vec2(1200 + F32(world.tick * 37 % 2400), 600 + F32(world.tick * 53 % 2800))
+      brush = Brush.all[world.tick / 45 % 5]
+      world.paint(Stroke { brush, from, to: from + vec2(400, 100), radius: 500, pressure: 1 })
+      for id in world.butterflies.map(one => one.id) { world.carry(id) }
+    }
+
+    var uneaten = copy world.meadow
+    before = Map.of(world.butterflies, one => (one.id, (one.position(), one.choice)))
+    world.step()
+    is_dawn = world.tick % calendar.ticks_per_day == 0
+    if is_dawn { uneaten.pass_day(world.day()) }
+    for one in world.butterflies {
+      edit notes = so_far.get_or_insert(one.id, Notes {})
+      if before.get(one.id) is some((place, choice)) {
+        if not is_dawn { continue }
+        notes.add(place, uneaten, world.meadow)
+        if choice is not none and choice == one.choice { continue }
+      } else {
+        notes.add(one.lineage.route[0], world.meadow, world.meadow)
+      }
+
+      felt = Story.of(Trace(one, world.day()), world.meadow).cues[2].felt
+      _ = said.add(expect_true_of_her(felt, one.choice?.because else one.memory, notes))
+    }
+  }
+
+  expect said.size == 4
 }
 
 test "an egg that has seen only one day isn't said to have felt the days growing" {
