@@ -126,6 +126,8 @@ aside footer p { grid-column: 1 / -1; margin: 0; font-size: 0.95rem; font-style:
 
 .cues { display: grid; gap: 0.3rem; padding: 0; list-style: none; }
 .cues li { display: grid; grid-template-columns: 1fr 6.5rem; gap: 0.4rem; align-items: center; margin: 0; line-height: 1.2; }
+/* The milkweed's words may take two lines. They keep that room, so that the card doesn't jump. */
+.cues li:has(+ .total) { min-height: 2lh; }
 .cues small { display: block; }
 .cues .total { padding-top: 0.35rem; border-top: 1px solid #3d302455; }
 .scale { position: relative; height: 0.6rem; background: #3d302414; }

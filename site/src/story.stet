@@ -133,10 +133,11 @@ fn cues(memory: Memory) -> List<Cue> {
     else => ""
   }
 
-  plants = if signs.old_plants.abs() <= 1 {
-    "no sign either way"
-  } else {
-    "{memory.plant_age} days old"
+  plants = match memory.recollection() {
+    :no_sign => "no sign either way"
+    :aged(days) => "{days} days old"
+    :old_and_faded => "was old, and the memory has faded"
+    :young_and_faded => "was young, and the memory has faded"
   }
 
   [

@@ -8,18 +8,21 @@ import ./rules/patch { Brush }
 import ./rules/world { World }
 import ./session { Session }
 
+// Of two shrinking days, on milkweed of just this age.
+fn memory_of(plant_age: instinct.PlantAge) -> Memory {
+  first_day = instinct.Reading { daylight: 49_613, warmth: 164, plant_age }
+  Memory.first(first_day).after(instinct.Reading { ..first_day, daylight: 47_160 })
+}
+
 test "the cues are told in hours, degrees and days, with their weights" {
-  memory = Memory { daylight: 49_000, last_daylight: 47_160, warmth: 164, plant_age: 110 }
-  expect cues(memory) == [
+  expect cues(memory_of(110)) == [
     Cue { name: "Days", felt: "13 h 06, shrinking", weight: 171 },
     Cue { name: "Warmth", felt: "16.4 °C", weight: 9 },
     Cue { name: "Milkweed", felt: "110 days old", weight: 25 },
   ]
 }
 
-fn milkweed_cue(plant_age: instinct.PlantAge) -> Cue {
-  cues(Memory { daylight: 49_000, last_daylight: 47_160, warmth: 164, plant_age })[2]
-}
+fn milkweed_cue(plant_age: instinct.PlantAge) -> Cue { cues(memory_of(plant_age))[2] }
 
 test "milkweed of about 60 days gave her no sign either way" {
   expect [57, 60, 63].all(age => milkweed_cue(age).felt == "no sign either way")

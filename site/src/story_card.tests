@@ -3,7 +3,7 @@ import test_tabs { BrowserTab, css, wait }
 import ./draw/camera { Camera }
 import ./helpers {
   click_and_wait, color_in, drag, drag_by, her_milkweed, hungry_caterpillar, hurry_to, may_21,
-  open_paused, touch_in, whole_map, zoom_in_on,
+  open_paused, touch, touch_in, whole_map, zoom_in_on,
 }
 import ./rules/calendar { day_of }
 import ./rules/meadow { Stroke }
@@ -82,6 +82,27 @@ test "on a phone, the panel counts the gardened sleepers, and each press shows o
   was_at = tab.bounding_box(css(".story")).y
   while tab.count(css(garden_line)) > 0 { wait(400ms) }
   expect tab.bounding_box(css(".story")).y.is_near(was_at, 1.0)
+}
+
+// ## Her choice
+
+test "the card says that her milkweed was old and the memory has faded, in the room that an age has" {
+  set_time_limit(20m)
+  tab = open_paused(each(1320, 390), 800)
+  tab.set_gpu_drawing(false)
+  touch(tab, vec2(1240, 1130))
+  expect tab.texts(css(".decision, .cues li")) == [
+    "On 10 September she chose to breed. She had felt:",
+    "Days 12 h 24, shrinking",
+    "Warmth 23.8 °C",
+    "Milkweed was old, and the memory has faded",
+    "Signs of autumn 44 She'd save at 50 or more",
+  ]
+
+  room = tab.bounding_box(css(".cues")).height
+  click_and_wait(tab, "Trace another arrival")
+  expect tab.has_text(css(".cues"), "days old")
+  expect tab.bounding_box(css(".cues")).height.is_near(room, 0.5)
 }
 
 // ## Carrying

@@ -11,9 +11,21 @@ pub type PlantAge = Int where 0 <= it <= 365
 // What can be felt in one place on one day. `plant_age` is in days, and is none without milkweed.
 pub data Reading { daylight: Seconds, warmth: Warmth, plant_age: PlantAge? }
 
+data Ages { youngest: PlantAge, oldest: PlantAge }
+
 // Running averages of what one butterfly has felt. The last day's light is kept as well, since
-// comparing it with the average tells her whether the days are drawing in.
-pub data Memory { daylight: Seconds, last_daylight: Seconds, warmth: Warmth, plant_age: PlantAge }
+// comparing it with the average tells her whether the days are drawing in. `tasted` spans all the
+// milkweed that she has taken in. It's for her card, and has no part in her choice.
+pub type Memory {
+  pub readonly daylight: Seconds,
+  pub readonly last_daylight: Seconds,
+  pub readonly warmth: Warmth,
+  pub readonly plant_age: PlantAge,
+  tasted: Ages?,
+}
+  // Her memory of milkweed only leaves what she has tasted by fading toward middle age.
+  claim min(@tasted?.youngest else middle_age, middle_age) <= @plant_age
+  claim max(@tasted?.oldest else middle_age, middle_age) >= @plant_age
 
 // Milkweed of this age says nothing either way, so it stands in where there's none to taste.
 const middle_age = 60
@@ -23,13 +35,20 @@ pub fn Memory.first(reading: Reading) -> Memory {
   claim result.warmth == reading.warmth
   claim if reading.plant_age is some(age) { result.plant_age == age }
   claim if reading.plant_age is none { result.signs().old_plants == 0 }
+  claim result.tasted?.youngest == reading.plant_age and result.tasted?.oldest == reading.plant_age
 
   Memory {
     daylight: reading.daylight,
     last_daylight: reading.daylight,
     warmth: reading.warmth,
     plant_age: reading.plant_age else middle_age,
+    tasted: after_tasting(none, reading),
   }
+}
+
+fn after_tasting(tasted: Ages?, reading: Reading) -> Ages? {
+  age = reading.plant_age else return tasted
+  Ages { youngest: min(tasted?.youngest else age, age), oldest: max(tasted?.oldest else age, age) }
 }
 
 // Each day takes a memory a quarter of the way to what's felt.
@@ -53,12 +72,45 @@ pub fn Memory.after(self, reading: Reading) -> Memory {
       and (result.plant_age - middle_age).abs() * 4 <= (@plant_age - middle_age).abs() * 3 + 3
   }
 
+  // What she has tasted only ever widens to an age that's under her.
+  claim result.tasted?.youngest == @tasted?.youngest or result.tasted?.youngest == reading.plant_age
+  claim result.tasted?.oldest == @tasted?.oldest or result.tasted?.oldest == reading.plant_age
+  claim if reading.plant_age is some(age) { result.has_tasted_around(age) }
+  claim every age: PlantAge {
+    if @has_tasted_around(age) { result.has_tasted_around(age) }
+  }
+
   Memory {
     daylight: drift(@daylight, reading.daylight),
     last_daylight: reading.daylight,
     warmth: drift(@warmth, reading.warmth),
     plant_age: drift(@plant_age, reading.plant_age else middle_age),
+    tasted: after_tasting(@tasted, reading),
   }
+}
+
+spec fn Memory.has_tasted_around(self, age: Int) -> Bool {
+  @tasted is some(ages) and ages.youngest <= age <= ages.oldest
+}
+
+// What can truly be said of her milkweed.
+pub type Recollection = no_sign | aged(days: PlantAge) | old_and_faded | young_and_faded
+
+pub fn Memory.recollection(self) -> Recollection {
+  claim (result == :no_sign) == (57 <= @plant_age <= 63)
+  claim match result {
+    :no_sign => true
+    :aged(days) => days == @plant_age and @has_tasted_around(days)
+    :old_and_faded => @tasted is some(ages) and ages.youngest > @plant_age > 63
+    :young_and_faded => @tasted is some(ages) and ages.oldest < @plant_age < 57
+  }
+
+  if @signs().old_plants.abs() <= 1 { return :no_sign }
+  if @tasted is some(ages) and ages.youngest <= @plant_age <= ages.oldest {
+    return :aged(@plant_age)
+  }
+
+  if @plant_age > middle_age { :old_and_faded } else { :young_and_faded }
 }
 
 // How strongly each cue says that autumn is coming. A negative number says that it isn't.
