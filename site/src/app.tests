@@ -402,6 +402,25 @@ test "from New Year, a second is 12 days or 24 with Faster, and 3 or 9 with a re
   expect dates == [0, 12, 36, 45, 48].map(days => "{date_text(365 + days)} year 2")
 }
 
+test "in year 3, the panel tells of the journey until the last has arrived, and then of winter" {
+  set_time_limit(20m)
+  tab = open_paused(700, 400)
+  _ = hurry_to(tab, 2 * 365 + day_of(:november, 27))
+  tab.set_gpu_drawing(false)
+  expect tab.has_text(css(".headline"), "They're flying to a grove that none of them has seen.")
+
+  tab.click("Play")
+  while tab.has_text(css(".date"), "27 November") { wait(200ms) }
+  expect tab.texts(css(".date, .headline p")) == [
+    "28 November year 3",
+    "They hang in the firs, living on their fat, until the days grow longer.",
+    "Sow milkweed just north of the desert, for the first eggs.",
+  ]
+
+  wait(1s)
+  expect tab.texts(css(".date")) == ["10 December year 3"]
+}
+
 test "left unpainted until April of year 4, the panel has the same three winters as ever" {
   set_time_limit(20m)
   tab = open_paused(700, 400)

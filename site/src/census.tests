@@ -21,9 +21,22 @@ test "a grove that's half awake isn't taken for the journey south" {
   expect Census { day: 365 + day_of(:march, 4), tallies }.phase() == :winter
 }
 
-test "nobody is said to be flying south when the last of them has arrived" {
-  tallies = [Tally { generation: 5, wintering: 300 }, Tally { generation: 6, young: 40 }]
-  expect Census { day: day_of(:december, 2), tallies }.phase() == :nursery
+fn on_2_december(wintering: Size, young: Size, breeding: Size, traveling: Size) -> Phase {
+  tallies = [
+    Tally { generation: 5, wintering, traveling },
+    Tally { generation: 6, young, breeding },
+  ]
+  Census { day: day_of(:december, 2), tallies }.phase()
+}
+
+test on_2_december {
+  852, 0, 225, 0 => :winter
+  300, 40, 0, 0  => :winter
+  201, 0, 200, 0 => :winter
+  200, 0, 200, 0 => :breeding
+  200, 1, 199, 0 => :breeding
+  200, 200, 0, 0 => :nursery
+  852, 0, 225, 1 => :journey
 }
 
 test "a winter's record is its fullest day, on either side of the new year" {

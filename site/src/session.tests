@@ -107,6 +107,14 @@ test "from New Year, Faster makes 12 days a second 24, or with a relay lit makes
   expect (days_in_a_second(visit, 1.0), days_in_a_second(visit, 3.0)) == (3, 9)
 }
 
+test "on 1 December of year 3, with 314 of 364 asleep, it's winter, and a second is 12 days" {
+  set_time_limit(2m)
+  var visit = Session()
+  play_until(edit visit, 2 * 365 + calendar.day_of(:december, 1))
+  expect (visit.latest.wintering(), visit.world.butterflies.size) == (314, 364)
+  expect visit.latest.phase() == :winter and days_in_a_second(visit, 1.0) == 12
+}
+
 // The time that passes in a short frame, in days.
 fn time_in_a_frame(before: Session, speed: F64) -> F32 {
   var visit = copy before
