@@ -59,6 +59,13 @@ pub fn Census.phase(self) -> Phase {
     :turning | :journey => @traveling() > 0
   }
 
+  // If more than half of the living are asleep and nobody is flying south, it's winter on any date.
+  spec living = @young() + @breeding() + @traveling() + @wintering()
+  claim if @wintering() * 2 > living and @traveling() == 0 { result == :winter }
+
+  // It's never winter unless the sleepers outnumber those who are breeding.
+  claim if result == :winter { @wintering() > @breeding() }
+
   (young, breeding, traveling) = (@young(), @breeding(), @traveling())
   is_early_in_the_year = @day % days_per_year < 100
   if young + breeding + traveling + @wintering() == 0 { return :empty }
