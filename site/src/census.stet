@@ -69,6 +69,7 @@ pub fn Census.phase(self) -> Phase {
   (young, breeding, traveling) = (@young(), @breeding(), @traveling())
   is_early_in_the_year = @day % days_per_year < 100
   if young + breeding + traveling + @wintering() == 0 { return :empty }
+  if traveling == 0 and @wintering() > young + breeding { return :winter }
   if (young + breeding + traveling) * 8 < @wintering() { return :winter }
   if is_early_in_the_year and @wintering() > breeding { return :winter }
   if is_early_in_the_year and breeding > young { return :leaving }
