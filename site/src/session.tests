@@ -71,6 +71,15 @@ test "wherever a figure's paint is solid, a touch finds her or someone who's dra
   expect tried > 100
 }
 
+test "a touch on one who shares the traced one's leaf traces her, and not an adult in the dark" {
+  set_time_limit(2m)
+  var visit = Session()
+  play_until(edit visit, may_21)
+  _ = trace_at(edit visit, vec2(1940, 1719))
+  _ = trace_at(edit visit, vec2(1927, 1719))
+  expect visit.trace?.subject.position().place() == vec2(1927, 1719)
+}
+
 test "while they're still coming in, each request for another arrival finds a new one" {
   var visit = Session(), seen = Set<Int>()
   for _ in 0..30 {

@@ -1,7 +1,7 @@
 import shading { vec2 }
 import test_tabs { BrowserTab, css, wait }
 import ../helpers {
-  account_column, aim_by_keys, click_and_wait, color_in, drag, hurry_to, open_paused,
+  account_column, aim_by_keys, click_and_wait, color_around, color_in, drag, hurry_to, open_paused,
   paint_everywhere, play_until, touch, whole_map,
 }
 import ../rules/calendar { day_of }
@@ -142,4 +142,61 @@ test "marks keep up with the deaths, and are hers and not the wild's" with test_
   click_and_wait(tab, "Play")
   expect tab.has_text(css(".note"), "7 patches are marked, and the worst has 75.")
   expect count_marked(tab, frozen) == 7
+}
+
+// ## Touching a mark
+
+// Someone is wholly hidden behind each of these.
+const lone_mark = vec2(2490, 2850)
+const worst_mark = vec2(1710, 2370)
+
+fn open_the_marks_of_5_april(tab: BrowserTab) -> Session {
+  visit = hurry_to(tab, 365 + day_of(:april, 5))
+  for label in ["The year's account", "No leaves"] { click_and_wait(tab, label) }
+  visit
+}
+
+fn has_the_account_and_no_card(tab: BrowserTab) -> Bool {
+  tab.count(css(".story")) == 0 and tab.texts(css(".account [aria-pressed=true]")) == ["No leaves"]
+}
+
+test "a click or a finger on a mark sows there, traces nobody, and leaves the marks" with test_tabs {
+  set_time_limit(20m)
+  (place, is_finger) = each((lone_mark, false), (worst_mark, true))
+  tab = open_paused()
+  _ = open_the_marks_of_5_april(tab)
+  beside = place + vec2(0, 85)
+  unsown = color_around(tab, beside)
+  if is_finger {
+    pixel = whole_map(tab).pixel_of(place)
+    tab.finger_down(css("canvas"), F64(pixel.x), F64(pixel.y))
+    tab.finger_up()
+    wait(200ms)
+  } else {
+    touch(tab, place)
+    expect tab.count(css(".brush-ring")) == 1 and tab.count(css("canvas.touchable")) == 0
+  }
+
+  expect has_the_account_and_no_card(tab) and tab.has_text(css(".winters"), "Left wild")
+  expect is_jet(tab, whole_map(tab), place) and color_around(tab, beside) != unsown
+}
+
+test "with Move or E, a mark does nothing, and with no cause chosen, the chrysalis is traced"
+    with test_tabs {
+  set_time_limit(20m)
+  tab = open_paused()
+  _ = open_the_marks_of_5_april(tab)
+  tab.set_gpu_drawing(false)
+  _ = aim_by_keys(tab, lone_mark)
+  tab.press("e")
+  wait(200ms)
+  expect has_the_account_and_no_card(tab)
+
+  tab.click("Move")
+  touch(tab, lone_mark)
+  expect has_the_account_and_no_card(tab) and not tab.has_text(css(".winters"), "Left wild")
+
+  for label in ["Milkweed", "No leaves"] { click_and_wait(tab, label) }
+  touch(tab, lone_mark)
+  expect tab.texts(css(".doing")) == ["She's in her chrysalis."]
 }
