@@ -80,6 +80,32 @@ test "a touch on one who shares the traced one's leaf traces her, and not an adu
   expect visit.trace?.subject.position().place() == vec2(1927, 1719)
 }
 
+test "whoever is traced, a touch on her lit leaf finds only those who are on it" {
+  set_time_limit(2m)
+  zoom = each(F32(1), 6)
+  var visit = Session(), found = 0
+  play_until(edit visit, may_21)
+  shown = visit.figures(zoom)
+  for leaf in leaves.under_the_young(visit.world) {
+    owner = visit.world.butterflies.first_where(one => one.id == leaf.id) else panic("no owner")
+    visit.trace = Trace(owner, may_21)
+    on_it = shown.filter(one => {
+      one.id == leaf.id or (one.stage != :adult and leaf.distance_to(one.at) < 0)
+    })
+
+    for at in on_it.map(one => one.at) + [leaf.at + pen.scatter(leaf.id) * 12] {
+      if leaf.distance_to(at) >= 0 { continue }
+      id = visit.under(Touch { at, slack: 10, zoom })?.id
+      in_front = on_it.filter(one => one.covers(at, F32(visit.seconds)))
+      candidates = if in_front.is_empty() { on_it } else { in_front }
+      expect candidates.any(one => one.id == id)
+      found += 1
+    }
+  }
+
+  expect found > 300
+}
+
 test "while they're still coming in, each request for another arrival finds a new one" {
   var visit = Session(), seen = Set<Int>()
   for _ in 0..30 {

@@ -200,3 +200,43 @@ test "with Move or E, a mark does nothing, and with no cause chosen, the chrysal
   touch(tab, lone_mark)
   expect tab.texts(css(".doing")) == ["She's in her chrysalis."]
 }
+
+// Each of these is the middle of a pixel that's in or near one of the crowded marks.
+fn places_around_the_marks(visit: Session, lens: Camera) -> List<Vec2> {
+  marked = cells_of(visit.world.ledger.this_year.toll(:no_leaves)).map(map.center_of)
+  crowded = marked.filter(at => {
+    visit.world.butterflies.any(one => (one.position().place() - at).length() < 40)
+  })
+
+  List.filled_by(150, k => {
+    pixel = lens.pixel_of(crowded[k % crowded.size] + pen.scatter(k) * 36)
+    lens.place_under(pixel.map(shading.floor) + 0.5)
+  })
+}
+
+test "wherever the picture has a mark, a touch traces nobody, and on a wing beside it, someone"
+    with test_tabs {
+  set_time_limit(20m)
+  tab = open_paused(each(1320, 700), 800)
+  visit = open_the_marks_of_5_april(tab)
+  (lens, places) = (whole_map(tab), places_around_the_marks(visit, whole_map(tab)))
+  on_marks = places.filter(place => is_jet(tab, lens, place))
+  on_wings = places.filter(place => {
+    color = color_in(tab, lens, place)
+    color.r > 220 and 90 < color.g < 180 and color.b < 70
+  })
+
+  expect on_marks.size >= 20 and on_wings.size >= 2
+  tab.set_gpu_drawing(false)
+  tab.click("Move")
+  for place in on_marks {
+    touch(tab, place)
+    expect has_the_account_and_no_card(tab)
+  }
+
+  for place in on_wings {
+    touch(tab, place)
+    expect tab.has_text(css(".doing"), "She's breeding")
+    click_and_wait(tab, "Let her go")
+  }
+}
