@@ -133,7 +133,7 @@ pub const her_milkweed = vec2(1710, 2250)
 
 // Touches a place close up, and returns the id of whoever is then traced.
 pub fn trace_at(edit visit: Session, at: Vec2) -> Int {
-  visit.obey(:touch(Touch { at, slack: 0, zoom: 6 }, none))
+  visit.obey(:touch(Touch { at, slack: 0, camera: Camera { zoom: 6 } }, none))
   visit.trace?.subject.id else panic("nobody is there")
 }
 

@@ -1,8 +1,13 @@
 // One viewer's visit: the world, and the clock that turns real seconds into its ticks.
 import shading { Vec2, saturate }
 import ./census { Census, Winter }
+import ./draw/camera { Camera }
 import ./draw/figures
+import ./draw/leaves { Leaf }
+import ./draw/marks { Mark }
+import ./draw/pen { Sheet }
 import ./draw/wings { Figure }
+import ./report { Lookup }
 import ./rules/butterfly { Butterfly }
 import ./rules/calendar { ticks_per_day }
 import ./rules/meadow { Stroke }
@@ -72,6 +77,27 @@ pub fn Session.figures(self, zoom: F32) -> List<Figure> {
   figures.all(@world, F32(@progress), zoom).sorted_by(figure => figure.id == @trace?.subject.id)
 }
 
+// `pixel` is the width of one of the canvas's own pixels, in kilometers.
+pub fn Session.sheet(self, camera: Camera, pixel: F32) -> Sheet {
+  Sheet {
+    time: @time(),
+    seconds: F32(@seconds),
+    pixel,
+    point: camera.km_per_pixel(),
+    zoom: camera.zoom,
+    dusk: @dusk,
+  }
+}
+
+// A relay is shown instead of them.
+pub fn Session.marks(self, lookup: Lookup?, sheet: Sheet) -> List<Mark> {
+  if @trace is none and lookup is some(chosen) and chosen.cause is some(cause) {
+    return marks.of(@world.ledger.account_of(chosen.year).toll(cause), sheet)
+  }
+
+  []
+}
+
 // `speed` is 0 while the world is paused. A relay plays on even then.
 pub fn Session.advance(edit self, seconds: F64, speed: F64) {
   fading = F32(seconds / seconds_of_dusk)
@@ -115,7 +141,8 @@ pub type Order =
   | carry(id: Int)
   | let_go
 
-pub data Touch { at: Vec2, slack: F32, zoom: F32 }
+// `camera` and `lookup` say what the map was showing.
+pub data Touch { at: Vec2, slack: F32, camera: Camera, lookup: Lookup? = none }
 
 pub fn Session.obey(edit self, order: Order) {
   claim if order is :carry(id) and (old @trace)?.subject.id == id {
@@ -154,9 +181,28 @@ fn Session.carry(edit self, id: Int) {
   if edit @trace is some(trace) { trace.keep_up(@world) }
 }
 
+// The marks are in front of everyone. So is the traced one's leaf, but for those who are lit on it.
 pub fn Session.under(self, touch: Touch) -> read Butterfly? {
-  id = try figures.touched(@figures(touch.zoom), touch.at, touch.slack, F32(@seconds))
+  sheet = @sheet(touch.camera, touch.camera.km_per_pixel())
+  (marked, her_leaf) = (@marks(touch.lookup, sheet), @traced_leaf())
+  if marked.any(mark => mark.covers(touch.at, sheet)) { return none }
+  shown = @figures(sheet.zoom).sorted_by(figure => @is_lit(figure, her_leaf))
+  id = try figures.touched(shown, touch.at, touch.slack, sheet.seconds, (figure, place) => {
+    marked.any(mark => mark.covers(place, sheet))
+      or (her_leaf is some(leaf) and leaf.distance_to(place) < 0 and not @is_lit(figure, her_leaf))
+  })
+
   @world.butterflies.first_where(one => one.id == id)
+}
+
+fn Session.traced_leaf(self) -> Leaf? {
+  traced = try @trace?.subject
+  if traced.choice is not none { return none }
+  leaves.under_the_young(@world).first_where(leaf => leaf.id == traced.id)
+}
+
+fn Session.is_lit(self, figure: Figure, her_leaf: Leaf?) -> Bool {
+  figure.id == @trace?.subject.id or (her_leaf is some(leaf) and figure.lies_on(leaf))
 }
 
 fn Session.answer(edit self, touch: Touch, dab: Stroke?) {

@@ -1,4 +1,5 @@
 import shading { Rgb, direction, random, vec2 }
+import ./draw/camera { Camera }
 import ./draw/grove
 import ./draw/pen { Sheet }
 import ./draw/leaves
@@ -7,6 +8,7 @@ import ./helpers {
   trace_at,
 }
 import ./inks
+import ./rules/map { Point }
 import ./rules/patch { Brush }
 import ./story { Story }
 
@@ -14,7 +16,7 @@ const bare_ground = vec2(2400, 3380)
 
 fn tap(edit visit: Session, at: Vec2) {
   dab = Stroke { brush: :milkweed, from: at, to: at, radius: 100, pressure: 1 }
-  visit.obey(:touch(Touch { at, slack: 10, zoom: 1 }, dab))
+  visit.obey(:touch(Touch { at, slack: 10, camera: Camera { zoom: 1 } }, dab))
 }
 
 test "a touch traces a butterfly, or puts the relay out, or paints, and only ever one of those" {
@@ -63,7 +65,7 @@ test "wherever a figure's paint is solid, a touch finds her or someone who's dra
     if figure.color_at(uv, sheet).a < 0.99 { continue }
     quad = figure.quad()
     at = quad.center + quad.across * (uv.x * 2 - 1) + quad.down * (uv.y * 2 - 1)
-    found = visit.under(Touch { at, slack: 10, zoom })?.id
+    found = visit.under(Touch { at, slack: 10, camera: Camera { zoom } })?.id
     expect shown[k..].any(over => over.id == found and (over.at - at).length() < over.size * 1.2)
     tried += 1
   }
@@ -95,7 +97,7 @@ test "whoever is traced, a touch on her lit leaf finds only those who are on it"
 
     for at in on_it.map(one => one.at) + [leaf.at + pen.scatter(leaf.id) * 12] {
       if leaf.distance_to(at) >= 0 { continue }
-      id = visit.under(Touch { at, slack: 10, zoom })?.id
+      id = visit.under(Touch { at, slack: 10, camera: Camera { zoom } })?.id
       in_front = on_it.filter(one => one.covers(at, F32(visit.seconds)))
       candidates = if in_front.is_empty() { on_it } else { in_front }
       expect candidates.any(one => one.id == id)
@@ -104,6 +106,38 @@ test "whoever is traced, a touch on her lit leaf finds only those who are on it"
   }
 
   expect found > 300
+}
+
+test "a mark's rim is part of it, and a touch that just misses it doesn't find whom it hides" {
+  set_time_limit(2m)
+  var visit = Session()
+  play_until(edit visit, 365 + calendar.day_of(:april, 5))
+  (camera, lookup) = (Camera {}, Lookup { year: 2, cause: :no_leaves })
+  sheet = visit.sheet(camera, 1)
+  mark =
+    visit.marks(lookup, sheet).first_where(one => one.at == vec2(2490, 2850)) else panic("no mark")
+  (on_the_rim, beside) = (mark.at + vec2(mark.size + 5, 0), mark.at + vec2(mark.size + 10, 0))
+  expect mark.covers(on_the_rim, sheet) and not mark.covers(beside, sheet)
+  for at in [on_the_rim, beside] {
+    expect visit.under(Touch { at, slack: 48, camera }) is not none
+    expect visit.under(Touch { at, slack: 48, camera, lookup }) is none
+  }
+}
+
+test "a click on a mark sows its patch, but with a relay lit there are no marks to stop a touch" {
+  set_time_limit(2m)
+  var visit = Session()
+  play_until(edit visit, 365 + calendar.day_of(:april, 5))
+  (at, lookup) = (each(vec2(2490, 2850), vec2(1710, 2370)), Lookup { year: 2, cause: :no_leaves })
+  dab = Stroke { brush: :milkweed, from: at, to: at, radius: 144, pressure: 0.9 }
+  click = Order.touch(Touch { at, slack: 10, camera: Camera {}, lookup }, dab)
+  var watched = copy visit
+  visit.obey(click)
+  expect visit.trace is none and visit.world.meadow.at(Point.nearest(at)).leaves >= 900
+
+  elsewhere = trace_at(edit watched, vec2(1888, 2360))
+  watched.obey(click)
+  expect watched.trace is some(trace) and trace.subject.id != elsewhere and not watched.has_painted
 }
 
 test "while they're still coming in, each request for another arrival finds a new one" {
@@ -349,7 +383,8 @@ test "a carry needs no tick: she's still traced, on a leaf, and is touched in he
   expect leaves.under_the_young(visit.world).any(leaf => leaf.id == id and leaf.at == her_milkweed)
 
   visit.obey(:let_go)
-  expect visit.under(Touch { at: hungry_caterpillar, slack: 0, zoom: 6 })?.id != id
+  expect visit.under(Touch { at: hungry_caterpillar, slack: 0, camera: Camera { zoom: 6 } })?.id
+    != id
   expect trace_at(edit visit, her_milkweed) == id
 }
 
@@ -413,7 +448,12 @@ test "when several are carried to one patch, touch after touch there finds each 
   expect heap.size >= 3
 
   // A finger may land just beside them.
-  touch = Touch { at: spot.place() + vec2(0, each(F32(0), 7)), slack: 10, zoom: 6 }
+  touch = Touch {
+    at: spot.place() + vec2(0, each(F32(0), 7)),
+    slack: 10,
+    camera: Camera { zoom: 6 },
+  }
+
   visit.obey(:let_go)
   var found = List<Int>()
   for _ in heap {

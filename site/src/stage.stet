@@ -53,7 +53,7 @@ pub fn hover(pixel: Vec2?) { @hovering = pixel }
 // A finger gets more slack than a mouse.
 pub fn touch_at(pixel: Vec2, is_finger: Bool) -> Touch {
   slack = @viewpoint.km_per_pixel() * (if is_finger { 10 } else { 2 })
-  Touch { at: @viewpoint.place_under(pixel), slack, zoom: @viewpoint.zoom }
+  Touch { at: @viewpoint.place_under(pixel), slack, camera: @viewpoint, lookup: account.lookup }
 }
 
 pub fn move_camera(motion: Motion) {

@@ -16,14 +16,23 @@ pub fn all(world: World, progress: F32, zoom: F32) -> List<Figure> {
 }
 
 // The id of the butterfly who's seen at a place. If there's none, the nearest will do, give or take
-// `slack`, and in the inset she can be much further off.
-pub fn touched(figures: [Figure], place: Vec2, slack: F32, seconds: F32) -> Int? {
-  if figures.last_where(figure => figure.covers(place, seconds)) is some(seen) { return seen.id }
+// `slack`, and in the inset she can be much further off. `is_hidden` says whether something other
+// than a butterfly is drawn over a figure at a place.
+pub fn touched(
+  figures: [Figure],
+  place: Vec2,
+  slack: F32,
+  seconds: F32,
+  is_hidden: fn(Figure, Vec2) -> Bool,
+) -> Int? {
+  seen = figures.last_where(one => one.covers(place, seconds) and not is_hidden(one, place))
+  if seen is some(figure) { return figure.id }
   is_in_inset = (place - grove.inset).length() < grove.inset_radius
   in_reach = figures.filter(figure => {
     (figure.at - place).length()
       <= if is_in_inset { grove.inset_radius / 2 } else { figure.size + slack }
   })
 
-  in_reach.min_by(figure => (figure.at - place).length())?.id
+  nearest_first = in_reach.sorted_by(figure => (figure.at - place).length())
+  nearest_first.first_where(one => not is_hidden(one, place) and not is_hidden(one, one.at))?.id
 }

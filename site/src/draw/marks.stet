@@ -42,6 +42,9 @@ pub fn Mark.quad(self, sheet: Sheet) -> Quad {
   Quad.square(@at, @size + rim(sheet) * 2 + sheet.pixel)
 }
 
+// Its rim counts too.
+pub fn Mark.covers(self, place: Vec2, sheet: Sheet) -> Bool { @color_at(place, sheet).a > 0.5 }
+
 pub fn Mark.color_at(self, place: Vec2, sheet: Sheet) -> Rgba {
   offset = place - @at
   edge = (offset.x.abs() + offset.y.abs() - @size) * 0.707

@@ -160,7 +160,8 @@ fn has_the_account_and_no_card(tab: BrowserTab) -> Bool {
   tab.count(css(".story")) == 0 and tab.texts(css(".account [aria-pressed=true]")) == ["No leaves"]
 }
 
-test "a click or a finger on a mark sows there, traces nobody, and leaves the marks" with test_tabs {
+test "a click or a finger on a mark sows there, traces nobody, and leaves the marks"
+    with test_tabs {
   set_time_limit(20m)
   (place, is_finger) = each((lone_mark, false), (worst_mark, true))
   tab = open_paused()
@@ -214,29 +215,32 @@ fn places_around_the_marks(visit: Session, lens: Camera) -> List<Vec2> {
   })
 }
 
-test "wherever the picture has a mark, a touch traces nobody, and on a wing beside it, someone"
+test "wherever the picture has a mark, a touch traces nobody, and on one who's seen beside it, her"
     with test_tabs {
   set_time_limit(20m)
   tab = open_paused(each(1320, 700), 800)
   visit = open_the_marks_of_5_april(tab)
   (lens, places) = (whole_map(tab), places_around_the_marks(visit, whole_map(tab)))
   on_marks = places.filter(place => is_jet(tab, lens, place))
-  on_wings = places.filter(place => {
-    color = color_in(tab, lens, place)
-    color.r > 220 and 90 < color.g < 180 and color.b < 70
-  })
 
-  expect on_marks.size >= 20 and on_wings.size >= 2
+  // She's seen if the picture is the same there without the marks.
+  shown = visit.figures(1)
+  on_someone = places.filter(place => shown.any(one => one.covers(place, F32(visit.seconds))))
+  colors = on_someone.map(place => (place, color_in(tab, lens, place)))
+  click_and_wait(tab, "No leaves")
+  in_view = colors.filter(((place, color)) => color_in(tab, lens, place) == color)
+  expect on_marks.size >= 20 and in_view.size >= 2
+
   tab.set_gpu_drawing(false)
-  tab.click("Move")
+  for label in ["No leaves", "Move"] { click_and_wait(tab, label) }
   for place in on_marks {
     touch(tab, place)
     expect has_the_account_and_no_card(tab)
   }
 
-  for place in on_wings {
+  for (place, _) in in_view {
     touch(tab, place)
-    expect tab.has_text(css(".doing"), "She's breeding")
+    expect tab.count(css(".story")) == 1
     click_and_wait(tab, "Let her go")
   }
 }

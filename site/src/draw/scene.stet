@@ -47,26 +47,7 @@ fn Scene.copy_meadow(edit self, meadow: Meadow) {
   @sprigs = gpu.Buffer.of(plants.sprigs(meadow))
 }
 
-fn sheet_for(session: Session, camera: Camera, canvas: HTMLCanvasElement) -> Sheet {
-  Sheet {
-    time: session.time(),
-    seconds: F32(session.seconds),
-    pixel: camera.bounds().size.y / F32(max(canvas.height, 1)),
-    point: camera.km_per_pixel(),
-    zoom: camera.zoom,
-    dusk: session.dusk,
-  }
-}
-
-// A relay is shown instead of them.
-fn marks_for(session: Session, lookup: Lookup?, sheet: Sheet) -> List<Mark> {
-  if session.trace is none and lookup is some(chosen) and chosen.cause is some(cause) {
-    return marks.of(session.world.ledger.account_of(chosen.year).toll(cause), sheet)
-  }
-
-  []
-}
-
+// `Session.under` has to know of anything that's drawn over the figures.
 pub fn Scene.draw(
   edit self,
   canvas: HTMLCanvasElement,
@@ -74,7 +55,7 @@ pub fn Scene.draw(
   camera: Camera,
   lookup: Lookup?,
 ) {
-  sheet = sheet_for(session, camera, canvas)
+  sheet = session.sheet(camera, camera.bounds().size.y / F32(max(canvas.height, 1)))
 
   // While the world is paused, the same picture isn't drawn twice.
   wanted = (sheet, camera, session.world.meadow.edition, lookup)
@@ -85,7 +66,7 @@ pub fn Scene.draw(
   @lines.copy(session.tracks)
   shown = session.figures(camera.zoom)
   in_use = leaves.under_the_young(session.world)
-  marked = marks_for(session, lookup, sheet)
+  marked = session.marks(lookup, sheet)
   g.Frame.new(canvas).render_to_screen(pen.paper, (edit pass) => {
     pass.camera = camera.bounds()
     @draw_map(edit pass, sheet)
@@ -162,8 +143,7 @@ fn draw_relay(
 ) {
   hers = in_use.filter(leaf => leaf.id == trace.subject.id)
   draw_leaves(edit pass, hers, sheet)
-  sharers =
-    shown.filter(one => one.stage != :adult and hers.any(leaf => leaf.distance_to(one.at) < 0))
+  sharers = shown.filter(one => hers.any(leaf => one.lies_on(leaf)))
   draw_figures(edit pass, sharers, sheet)
 
   var lit = shown.filter(figure => figure.id == trace.subject.id)

@@ -107,9 +107,9 @@ test "while a relay is lit there are no marks of deaths, and then they add up to
   cause = each(Cause.no_leaves, Cause.predators, Cause.hunger, Cause.old_age)
   lookup = Lookup { year: 1, cause }
   visit.obey(:trace_an_arrival)
-  expect marks_for(visit, lookup, sheet).is_empty()
+  expect visit.marks(lookup, sheet).is_empty()
   visit.obey(:let_go)
   expect 0
-    < marks_for(visit, lookup, sheet).sum(mark => mark.deaths)
+    < visit.marks(lookup, sheet).sum(mark => mark.deaths)
     == visit.world.ledger.this_year.toll(cause).total
 }

@@ -7,7 +7,7 @@ import ../rules/butterfly { Butterfly }
 import ../rules/continent { distance_to_line }
 import ../rules/instinct { Plan }
 import ../rules/life { Stage }
-import ./leaves
+import ./leaves { Leaf }
 import ./pen { Sheet, cover, ellipse, line, over, sepia }
 
 const orange = srgb(0xf2730f)
@@ -70,6 +70,8 @@ pub fn Figure.quad(self) -> Quad {
 pub fn Figure.color_at(self, uv: Vec2, sheet: Sheet) -> Rgba {
   @paint((uv * 2 - 1) * margin, sheet.seconds, sheet.pixel / @size)
 }
+
+pub fn Figure.lies_on(self, leaf: Leaf) -> Bool { @stage != :adult and leaf.distance_to(@at) < 0 }
 
 // Whether she hides this place on the map, as her wings are just now.
 pub fn Figure.covers(self, place: Vec2, seconds: F32) -> Bool {
