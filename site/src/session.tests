@@ -463,3 +463,35 @@ test "when several are carried to one patch, touch after touch there finds each 
 
   expect found.sorted() == heap.map(one => one.id)
 }
+
+// ## Sowing after a frost
+
+// With the whole map in view, at 1320 by 800.
+fn dab(edit visit: Session, brush: Brush, at: Vec2) {
+  visit.obey(:paint(Stroke { brush, from: at, to: at, radius: 144, pressure: 0.9 }))
+}
+
+test "what's sown in the cold after a frost comes up with the warmth, and otherwise waits for April" {
+  set_time_limit(2m)
+  (is_sown_again, plot) = (each(true, false), Point { x: 2250, y: 1410 })
+  var visit = Session(), in_leaf = List<Bool>()
+  play_until(edit visit, 365 + calendar.day_of(:may, 1))
+  dab(edit visit, :milkweed, plot.place())
+  dab(edit visit, :chill, plot.place())
+  play_until(edit visit, 365 + calendar.day_of(:may, 4))
+  expect visit.world.meadow.at(plot).leaves == 0
+  if is_sown_again { dab(edit visit, :milkweed, plot.place()) }
+
+  for day in [
+    365 + calendar.day_of(:may, 11),
+    365 + calendar.day_of(:june, 1),
+    365 + calendar.day_of(:july, 15),
+    2 * 365 + calendar.day_of(:april, 1),
+    2 * 365 + calendar.day_of(:april, 30),
+  ] {
+    play_until(edit visit, day)
+    in_leaf.push(visit.world.meadow.at(plot).has_milkweed())
+  }
+
+  expect in_leaf == [false, is_sown_again, is_sown_again, false, true]
+}
