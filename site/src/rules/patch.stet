@@ -178,3 +178,37 @@ fn Patch.sow_milkweed(edit self, amount: Amount) {
   @age = @age * @leaves / (@leaves + amount)
   @leaves = min(@leaves + amount, @roots)
 }
+
+// From 20 February to 1 August, and 11 °C or more.
+spec fn Patch.is_right_for_shoots(self, day: Int) -> Bool {
+  50 <= day % 365 <= 212 and @warmth >= 110
+}
+
+spec data Weather { day: Size, warmth: Warmth }
+
+spec fn after_days(patch: Patch, days: [Weather]) -> Patch {
+  last = days.last() else return patch
+  var later = after_days(patch, days[..days.size - 1])
+  later.pass_day(last.day, 0, last.warmth)
+  later
+}
+
+spec fn after_sowing(patch: Patch, amount: Amount) -> Patch {
+  var sown = patch
+  sown.paint(:milkweed, amount)
+  sown
+}
+
+// Whatever the patch has been through, what's sown on leafless ground in the cold comes up on the
+// first day that's right for shoots.
+pub proof fn a_cold_sowing_comes_up(patch: Patch, amount: Amount, days: [Weather]) {
+  require patch.is_land and not patch.has_milkweed() and patch.warmth < 70 and amount > 0
+
+  spec sown = after_sowing(patch, amount)
+
+  require days.size > 0 and every k in 0..days.size {
+    after_days(sown, days[..k + 1]).is_right_for_shoots(days[k].day) == (k == days.size - 1)
+  }
+
+  claim after_days(sown, days).shoots == :growing and after_days(sown, days).age == 0
+}

@@ -66,6 +66,55 @@ test "whenever and wherever it's sown, a patch never has fewer leaves than if it
   }
 }
 
+type Degrees = Int where -5 <= it <= 25
+type Days = Int where 1 <= it <= 40
+type Happening = weather(Degrees, Days) | sow(Amount) | mow(Amount) | graze(Amount)
+
+test "whatever a patch has been through, a sowing in the cold comes up on the first warm day of a spring" (
+  first_day: Date,
+  wild_roots: Amount,
+  happenings: List<Happening>,
+) {
+  var patch = Patch.land(wild_roots, 0), unsown = Patch.land(wild_roots, 0)
+  var day: Int = first_day, is_waiting = false
+
+  // Few lists would have the sowing in them by chance.
+  around_a_sowing = [
+    Happening.weather(18, 3),
+    :mow(each(0, full)),
+    :weather(each(0, 5), 1),
+    :sow(1),
+  ]
+  for happening in around_a_sowing.list() + happenings + [Happening.weather(11, 2)] {
+    match happening {
+      :sow(amount) => {
+        if amount > 0 and patch.warmth < 70 and not patch.has_milkweed() { is_waiting = true }
+        patch.paint(:milkweed, amount)
+      }
+      :mow(amount) => {
+        patch.paint(:mow, amount)
+        unsown.paint(:mow, amount)
+      }
+      :graze(amount) => _ = (patch.graze(amount), unsown.graze(amount))
+      :weather(degrees, days) => for _ in 0..days {
+        day += 1
+        was_dormant = patch.shoots == :dormant
+        pass_days(edit patch, day, day + 1, degrees)
+        pass_days(edit unsown, day, day + 1, degrees)
+        is_spring = calendar.day_of(:february, 20) <= day % 365 <= calendar.day_of(:august, 1)
+        if is_spring and degrees >= 11 {
+          if is_waiting { expect patch.shoots == :growing and patch.age == 0 }
+          is_waiting = false
+        } else if was_dormant {
+          expect patch.shoots == :dormant
+        }
+      }
+    }
+
+    expect patch.leaves >= unsown.leaves
+  }
+}
+
 test "a garden and a mown field both go wild again" {
   var patch = Patch.land(300, 200)
   patch.paint(each(Brush.milkweed, Brush.flowers, Brush.mow), full)
