@@ -19,7 +19,7 @@ const first_sprouting = calendar.day_of(:february, 20)
 const last_sprouting = calendar.day_of(:august, 1)
 
 // `roots` and `flowers` are what's planted, and last through the winter. `leaves` and `nectar` are
-// what there is to eat today.
+// what there is to eat today. It `has_seed` from a sowing in the cold until that comes up.
 pub type Patch {
   pub readonly is_land: Bool,
   wild_roots: Amount,
@@ -30,6 +30,7 @@ pub type Patch {
   pub readonly nectar: Amount = 0,
   pub readonly shoots: Shoots = :dormant,
   has_come_up_this_year: Bool = false,
+  has_seed: Bool = false,
   pub readonly age: PlantAge = 0,
   pub readonly daylight: Seconds = 0,
   pub readonly warmth: Warmth = 0,
@@ -40,6 +41,10 @@ pub type Patch {
   claim @leaves <= @roots and @nectar <= @flowers
   claim @leaves == 0 or @shoots == :growing
   claim every method { @wild_roots == old @wild_roots }
+  // No brush and no caterpillar takes the seed away.
+  claim every pub method except [pass_day] {
+    if old @has_seed { @has_seed }
+  }
 
 pub fn Patch.land(roots: Amount, flowers: Amount) -> Patch {
   Patch { is_land: true, wild_roots: roots, wild_flowers: flowers, roots, flowers }
@@ -102,11 +107,14 @@ fn Patch.go_wild(edit self) {
 }
 
 // Milkweed comes up from its roots once each year, whether or not what was sown is still standing.
+// Seed comes up even if the roots already have.
 fn Patch.grow_milkweed(edit self, day_of_year: Int) {
   if day_of_year < first_sprouting { @has_come_up_this_year = false }
   is_spring = first_sprouting <= day_of_year <= last_sprouting
-  if is_spring and @warmth >= sprouting_warmth and not @has_come_up_this_year {
-    (@shoots, @age, @has_come_up_this_year) = (:growing, 0, true)
+  if is_spring and @warmth >= sprouting_warmth and (@has_seed or not @has_come_up_this_year) {
+    // This year's shoots don't lose a day's growth to the seed.
+    if @has_come_up_this_year and @shoots == :growing { @put_out_leaves() }
+    (@shoots, @age, @has_come_up_this_year, @has_seed) = (:growing, 0, true, false)
     return
   }
 
@@ -115,8 +123,14 @@ fn Patch.grow_milkweed(edit self, day_of_year: Int) {
     (@shoots, @leaves) = (:dormant, 0)
   } else {
     @age += 1
-    @leaves = min(@leaves + @roots.ceil_div(24), @roots)
+    @put_out_leaves()
   }
+}
+
+fn Patch.put_out_leaves(edit self) {
+  proved require @shoots == :growing
+
+  @leaves = min(@leaves + @roots.ceil_div(24), @roots)
 }
 
 // ## Feeding
@@ -168,16 +182,23 @@ pub fn Patch.paint(edit self, brush: Brush, amount: Amount) {
   }
 }
 
-// In mild weather it comes up at once, and makes the patch younger. Otherwise it waits for spring.
+// In mild weather it comes up at once, and makes the patch younger. In the cold it adds roots, and
+// on leafless ground it leaves seed, which waits for a warm day in spring.
 fn Patch.sow_milkweed(edit self, amount: Amount) {
   require @is_land and amount > 0
 
   @roots = min(@roots + amount, full)
-  if @warmth < blooming_warmth { return }
+  if @warmth < blooming_warmth {
+    if not @has_milkweed() { @has_seed = true }
+    return
+  }
+
   @shoots = :growing
   @age = @age * @leaves / (@leaves + amount)
   @leaves = min(@leaves + amount, @roots)
 }
+
+// ## What becomes of a sowing in the cold
 
 // From 20 February to 1 August, and 11 °C or more.
 spec fn Patch.is_right_for_shoots(self, day: Int) -> Bool {
@@ -211,4 +232,17 @@ pub proof fn a_cold_sowing_comes_up(patch: Patch, amount: Amount, days: [Weather
   }
 
   claim after_days(sown, days).shoots == :growing and after_days(sown, days).age == 0
+
+  seed_keeps(sown, days, days.size - 1)
+}
+
+proof fn seed_keeps(sown: Patch, days: [Weather], count: Int) {
+  require sown.is_land and sown.has_seed and 0 <= count <= days.size
+  require every k in 0..count {
+    not after_days(sown, days[..k + 1]).is_right_for_shoots(days[k].day)
+  }
+
+  claim after_days(sown, days[..count]).is_land and after_days(sown, days[..count]).has_seed
+
+  if count > 0 { seed_keeps(sown, days, count - 1) }
 }

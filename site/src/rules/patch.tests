@@ -45,6 +45,20 @@ test "milkweed that's sown on frozen ground waits for spring" {
   expect patch.has_milkweed()
 }
 
+test "what's sown after a summer frost comes up if it's warm by 1 August, and otherwise next spring" {
+  (first_warm_day, comes_up) = each((212, true), (213, false))
+  var patch = Patch.land(480, 0)
+  pass_days(edit patch, 100, 200, 18)
+  pass_days(edit patch, 200, 201, 0)
+  patch.paint(:milkweed, full)
+  pass_days(edit patch, 201, first_warm_day, 10)
+  expect patch.leaves == 0
+  pass_days(edit patch, first_warm_day, 240, 18)
+  expect patch.has_milkweed() == comes_up
+  pass_days(edit patch, 240, 365 + 60, 18)
+  expect patch.reading().plant_age == 9
+}
+
 type Date = Int where 0 <= it < 365
 
 test "whenever and wherever it's sown, a patch never has fewer leaves than if it were left alone" (
