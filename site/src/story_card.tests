@@ -105,6 +105,22 @@ test "the card says that her milkweed was old and the memory has faded, in the r
   expect tab.bounding_box(css(".cues")).height.is_near(room, 0.5)
 }
 
+test "when the caterpillar starves, her card says that she died before she could choose" {
+  set_time_limit(20m)
+  tab = open_paused()
+  _ = hurry_to(tab, may_21)
+  tab.set_gpu_drawing(false)
+  _ = touch_the_caterpillar(tab)
+  expect tab.texts(css(".decision")) == ["She hasn't chosen yet. So far, she has felt:"]
+
+  tab.click("Play")
+  while tab.texts(css(".date")) == ["21 May year 2"] { wait(200ms) }
+  expect tab.texts(css(".doing, .decision")) == [
+    "She has died, and has no living daughter.",
+    "She died before she could choose. She had felt:",
+  ]
+}
+
 // ## Carrying
 
 const carry_button = "Carry her to milkweed"
