@@ -166,6 +166,36 @@ test "at every season, the weights that are shown explain the choice that was ma
   expect kinds.size == 3
 }
 
+test "at whatever stage a traced one dies, no line of her card speaks as if she were alive" {
+  set_time_limit(2m)
+  var world = World(1), stages = Set<life.Stage>()
+  world.run_until(may_21)
+  var traces = world.butterflies.map(one => Trace(one, may_21))
+  for _ in 0..30 {
+    for _ in 0..calendar.ticks_per_day {
+      world.step()
+      for edit trace in traces { trace.keep_up(world) }
+    }
+
+    for trace in traces {
+      (told, stage) = (Story.of(trace, world.meadow), life.stage(trace.subject))
+      lines = [told.status, told.decision].list() + told.cues.map(cue => cue.felt)
+      is_alive = world.butterflies.any(one => one.id == told.id)
+      expect lines.any(line => line.contains("died")) != is_alive
+      expect told.decision.starts_with("On ") == (stage == :adult)
+      if is_alive { continue }
+      for words in ["She's", "yet", "So far", "has felt"] {
+        expect not lines.any(line => line.contains(words))
+      }
+
+      expect told.help == :not_needed
+      _ = stages.add(stage)
+    }
+  }
+
+  expect stages.size == 4
+}
+
 fn length_of(route: [Point]) -> Int {
   hops = List.filled_by(route.size - 1, k => (route[k + 1].place() - route[k].place()).length())
   hops.sum().to_int_clamped()
