@@ -57,7 +57,7 @@ pub fn Story.of(trace: Trace, meadow: Meadow) -> Story {
     }),
     chapters: List.filled_by(trace.legs.size, k => chapter(trace, k)),
     kilometers: trace.legs.sum(leg => leg.kilometers()),
-    decision: decision(subject),
+    decision: decision(trace),
     cues: cues(subject.choice?.because else subject.memory),
     needed: if has_stopped_saving { instinct.signs_to_stay } else { instinct.signs_to_save },
   }
@@ -114,8 +114,12 @@ fn kinship(generations_back: Int) -> Text {
   }
 }
 
-fn decision(one: Butterfly) -> Text {
-  choice = one.choice else return "She hasn't chosen yet. So far, she has felt:"
+fn decision(trace: Trace) -> Text {
+  choice = trace.subject.choice else {
+    if trace.has_died { return "She died before she could choose. She had felt:" }
+    return "She hasn't chosen yet. So far, she has felt:"
+  }
+
   what = match choice.plan {
     :save => "chose to save herself"
     :breed if choice.was_saving => "stopped saving, to breed"
