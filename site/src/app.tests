@@ -554,6 +554,16 @@ test "Chill's hint and the sheet each tell of both harms of a frost" {
   }
 }
 
+test "the sheet says that warmth or young milkweed can turn a saver, even in the grove" {
+  set_time_limit(5m)
+  tab = open_tab("/")
+  tab.click("How it works")
+  expect tab.has_text(
+    css("dialog"),
+    "Warmth or young milkweed can turn a saver to breeding, even one who's asleep in the grove.",
+  )
+}
+
 test "in a short window, the sheet opens at its beginning" {
   set_time_limit(5m)
   tab = open_tab("/")

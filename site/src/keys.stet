@@ -68,7 +68,8 @@ pub view Help() {
       <p>
         "As a butterfly leaves her chrysalis, she weighs the days, the warmth and the milkweed that "
         "she grew up with. If they say autumn, she lays nothing. She stores fat, flies to a grove "
-        "that she has never seen, and waits there until they say spring."
+        "that she has never seen, and waits there until they say spring. Warmth or young milkweed "
+        "can turn a saver to breeding, even one who's asleep in the grove."
       </p>
       <p>
         "Chill hints at autumn, but it can also bring frost. A frost takes the milkweed's leaves, "
