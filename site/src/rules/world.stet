@@ -40,6 +40,8 @@ pub type World {
   claim every one in @butterflies {
     if one.choice is none { one.lineage.route.size == 1 }
   }
+  // There are never more than the limit.
+  claim @butterflies.size <= 3000
   // Everyone is accounted for, in the year that it is.
   claim @ledger.this_year.alive == @butterflies.size
   claim @tick >= 0 and @ledger.this_year.year == calendar.year_of(@day())
