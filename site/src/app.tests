@@ -11,6 +11,7 @@ import ./inks
 import ./rules/butterfly { Butterfly }
 import ./rules/calendar { date_text, day_of, year_of }
 import ./rules/continent
+import ./rules/fixtures { length_of }
 import ./rules/instinct { Plan }
 import ./rules/life { Stage }
 import ./rules/lineage { Leg }
@@ -223,11 +224,6 @@ fn long_traveler(visit: Session) -> Butterfly {
       and is_in_plain_view(grove.sleeper(one, 0), shown)
       and [0, 1, 2, 3, 4].all(k => not lone_stretch(legs, k).is_empty())
   }) else panic("nobody has arrived")
-}
-
-fn length_of(route: [Point]) -> Int {
-  hops = List.filled_by(route.size - 1, k => (route[k + 1].place() - route[k].place()).length())
-  hops.sum().to_int_clamped()
 }
 
 fn distance_to_route(place: Vec2, route: [Point]) -> F32 {

@@ -5,8 +5,6 @@ import ./draw/camera { Camera }
 import ./draw/wings { Figure }
 import ./rules/calendar { date_text, day_of, year_of }
 import ./rules/continent { distance_to_line }
-import ./rules/meadow { Stroke }
-import ./rules/patch { Brush }
 import ./session { Session, Touch }
 
 // A viewer who asks for less motion finds the page paused. So it shows a new Session, and a test
@@ -115,21 +113,10 @@ pub fn click_and_wait(tab: BrowserTab, label: Str) {
   wait(200ms)
 }
 
-// At full strength over the whole map.
-pub fn paint_everywhere(edit visit: Session, brush: Brush) {
-  (from, to) = (Vec2.zero(), Vec2.zero())
-  visit.obey(:paint(Stroke { brush, from, to, radius: 20_000, pressure: 1 }))
-}
-
 // It stops just after that day's dawn.
 pub fn play_until(edit visit: Session, day: Int) {
   while visit.world.day() < day { visit.advance(0.01, 1.0) }
 }
-
-// The ticket about carrying has its cases on this day, and the first is the caterpillar who's here.
-pub const may_21 = 365 + day_of(:may, 21)
-pub const hungry_caterpillar = vec2(1645, 2153)
-pub const her_milkweed = vec2(1710, 2250)
 
 // Touches a place close up, and returns the id of whoever is then traced.
 pub fn trace_at(edit visit: Session, at: Vec2) -> Int {

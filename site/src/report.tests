@@ -1,5 +1,6 @@
-import ./helpers { paint_everywhere, play_until }
+import ./helpers { play_until }
 import ./rules/calendar { day_of }
+import ./rules/fixtures { everywhere }
 import ./rules/life
 import ./rules/patch { Brush }
 import ./session { Session }
@@ -8,7 +9,7 @@ import ./session { Session }
 fn columns_after(brush: Brush, day: Int, until: Int, year: Int) -> (List<Int>, List<Int>) {
   var visit = Session()
   play_until(edit visit, day)
-  paint_everywhere(edit visit, brush)
+  visit.obey(:paint(everywhere(brush)))
   play_until(edit visit, until)
   rows = Report.of(visit.world.ledger, visit.wild_world().ledger, Lookup { year }).rows
   (rows.map(row => row.yours), rows.map(row => row.wild))
@@ -40,7 +41,7 @@ test "the note gives the worst patch's count, and the brush that would help" {
   set_time_limit(2m)
   var visit = Session()
   play_until(edit visit, 365 + day_of(:january, 16))
-  paint_everywhere(edit visit, :chill)
+  visit.obey(:paint(everywhere(:chill)))
   play_until(edit visit, visit.world.day() + 1)
   (first, second) = (visit.world.ledger.account_of(1), visit.world.ledger.account_of(2))
   expect note_on(second, Cause.frost)
@@ -53,7 +54,7 @@ test "the note gives the worst patch's count, and the brush that would help" {
 
 fn deaths_in_a_month(before: Session, brush: Brush?, cause: Cause) -> Int {
   var visit = copy before
-  if brush is some(held) { paint_everywhere(edit visit, held) }
+  if brush is some(held) { visit.obey(:paint(everywhere(held))) }
   play_until(edit visit, visit.world.day() + 30)
   visit.world.ledger.this_year.toll(cause).total - before.world.ledger.this_year.toll(cause).total
 }
@@ -68,7 +69,7 @@ test "the brush that's named for a cause does save some from it" {
   expect advice_on(cause).lower_ascii().starts_with("the {brush.name} brush helps")
   var visit = Session()
   play_until(edit visit, day)
-  if cause == :frost { paint_everywhere(edit visit, :chill) }
+  if cause == :frost { visit.obey(:paint(everywhere(:chill))) }
   expect deaths_in_a_month(visit, brush, cause) < deaths_in_a_month(visit, none, cause)
 }
 
@@ -80,7 +81,7 @@ test "milkweed is named for predators, and does hide the young from them" {
   var wild = Session()
   play_until(edit wild, 365 + day_of(:june, 1))
   var sown = copy wild
-  paint_everywhere(edit sown, :milkweed)
+  sown.obey(:paint(everywhere(:milkweed)))
   ids = wild.world.butterflies.filter(one => life.stage(one) == :chrysalis).map(one => one.id)
   play_until(edit wild, wild.world.day() + 8)
   play_until(edit sown, wild.world.day())

@@ -3,11 +3,11 @@ import ./draw/camera { Camera }
 import ./draw/grove
 import ./draw/pen { Sheet }
 import ./draw/leaves
-import ./helpers {
-  her_milkweed, hungry_caterpillar, is_in_plain_view, may_21, paint_everywhere, play_until,
-  trace_at,
-}
+import ./helpers { is_in_plain_view, play_until, trace_at }
 import ./inks
+import ./rules/fixtures {
+  dab, everywhere, her_milkweed, hungry_caterpillar, may_21, painter, sweep,
+}
 import ./rules/map { Point }
 import ./rules/patch { Brush }
 import ./story { Story }
@@ -15,8 +15,7 @@ import ./story { Story }
 const bare_ground = vec2(2400, 3380)
 
 fn tap(edit visit: Session, at: Vec2) {
-  dab = Stroke { brush: :milkweed, from: at, to: at, radius: 100, pressure: 1 }
-  visit.obey(:touch(Touch { at, slack: 10, camera: Camera { zoom: 1 } }, dab))
+  visit.obey(:touch(Touch { at, slack: 10, camera: Camera { zoom: 1 } }, dab(:milkweed, at, 100)))
 }
 
 test "a touch traces a butterfly, or puts the relay out, or paints, and only ever one of those" {
@@ -129,8 +128,8 @@ test "a click on a mark sows its patch, but with a relay lit there are no marks 
   var visit = Session()
   play_until(edit visit, 365 + calendar.day_of(:april, 5))
   (at, lookup) = (each(vec2(2490, 2850), vec2(1710, 2370)), Lookup { year: 2, cause: :no_leaves })
-  dab = Stroke { brush: :milkweed, from: at, to: at, radius: 144, pressure: 0.9 }
-  click = Order.touch(Touch { at, slack: 10, camera: Camera {}, lookup }, dab)
+  sowing = dab(:milkweed, at, 144, pressure: 0.9)
+  click = Order.touch(Touch { at, slack: 10, camera: Camera {}, lookup }, sowing)
   var watched = copy visit
   visit.obey(click)
   expect visit.trace is none and visit.world.meadow.at(Point.nearest(at)).leaves >= 900
@@ -204,11 +203,7 @@ test "in every phase, lit or not, Faster at least doubles the speed, and Pause s
     }
 
     // After a year, mowing ends the line.
-    if visit.world.day() > opening_day + 365 {
-      (from, to) = (bare_ground, bare_ground)
-      visit.obey(:paint(Stroke { brush: :mow, from, to, radius: 9000, pressure: 1 }))
-    }
-
+    if visit.world.day() > opening_day + 365 { visit.obey(:paint(everywhere(:mow))) }
     for _ in 0..5 * ticks_per_day { visit.step() }
   }
 
@@ -248,13 +243,8 @@ test "left unpainted until April of year 4, the migration is the one that it alw
     == (537, 1_032_461, 1_261_406)
 }
 
-// About every eleven days, she takes the next brush to another part of the map.
 fn paint_now_and_then(edit visit: Session) {
-  tick = visit.world.tick
-  if tick % 45 != 0 { return }
-  from = vec2(1200 + F32(tick * 37 % 2400), 600 + F32(tick * 53 % 2800))
-  brush = Brush.all[tick / 45 % 5]
-  visit.obey(:paint(Stroke { brush, from, to: from + vec2(400, 100), radius: 500, pressure: 1 }))
+  if painter.stroke_at(visit.world.tick) is some(stroke) { visit.obey(:paint(stroke)) }
 }
 
 test "painted with every brush until April of year 4, the migration is the one that it always was" {
@@ -317,7 +307,7 @@ test "sowing or mowing the whole map changes her winters, and not the wild's" {
   )
   var visit = Session()
   play_until(edit visit, day)
-  paint_everywhere(edit visit, brush)
+  visit.obey(:paint(everywhere(brush)))
   play_until(edit visit, until)
   expect visit.latest_winters().map(winter => (winter.yours, winter.wild)) == winters
 }
@@ -331,7 +321,7 @@ test "a year after the map is sown, all 690 sleepers have a garden in their rela
   set_time_limit(5m)
   var visit = Session()
   play_until(edit visit, 365)
-  paint_everywhere(edit visit, :milkweed)
+  visit.obey(:paint(everywhere(:milkweed)))
   play_until(edit visit, 365 + calendar.day_of(:december, 15))
   expect (visit.latest.gardened, visit.latest.wintering()) == (690, 690)
 
@@ -339,7 +329,7 @@ test "a year after the map is sown, all 690 sleepers have a garden in their rela
   expect first.subject.is_wintering() and first.legs.count(leg => leg.first_day < 365) == 1
   expect first.legs.all(leg => leg.is_from_garden == (leg.first_day >= 365))
 
-  paint_everywhere(edit visit, :mow)
+  visit.obey(:paint(everywhere(:mow)))
   expect Census.of(visit.world).gardened == 690
   again = visit.world.butterflies.first_where(one => one.id == first.subject.id) else panic("gone")
   expect Trace(again, visit.world.day()).legs == first.legs
@@ -348,8 +338,7 @@ test "a year after the map is sown, all 690 sleepers have a garden in their rela
 test "each press traces another gardened sleeper until all have had a turn, and leaves the arrivals' turns" {
   set_time_limit(2m)
   var visit = Session()
-  (from, to) = (vec2(1500, 2300), vec2(1600, 2300))
-  visit.obey(:paint(Stroke { brush: :milkweed, from, to, radius: 150, pressure: 1 }))
+  visit.obey(:paint(sweep(:milkweed, vec2(1500, 2300), vec2(1600, 2300), 150)))
   visit.obey(:trace_a_gardened_sleeper)
   expect visit.latest.gardened == 0 and visit.trace is none
 
@@ -417,7 +406,7 @@ test "nobody is carried in the wild, and a carry isn't a stroke" {
   }
 
   expect not visit.has_painted and visit.world.ledger != unhelped.world.ledger
-  paint_everywhere(edit visit, :mow)
+  visit.obey(:paint(everywhere(:mow)))
   expect visit.has_painted and are_alike(visit.wild_world(), unhelped.world)
   expect visit.wild_world().ledger == unhelped.world.ledger
 }
@@ -426,7 +415,7 @@ test "with the whole map mown, there's no milkweed within reach, and she stays w
   set_time_limit(2m)
   var visit = Session()
   play_until(edit visit, may_21)
-  paint_everywhere(edit visit, :mow)
+  visit.obey(:paint(everywhere(:mow)))
   (id, mown) = (trace_at(edit visit, hungry_caterpillar), copy visit.world)
   visit.obey(:carry(id))
   expect visit.trace is some(trace) and Story.of(trace, mown.meadow).help == :out_of_reach
@@ -466,21 +455,18 @@ test "when several are carried to one patch, touch after touch there finds each 
 
 // ## Sowing after a frost
 
-// With the whole map in view, at 1320 by 800.
-fn dab(edit visit: Session, brush: Brush, at: Vec2) {
-  visit.obey(:paint(Stroke { brush, from: at, to: at, radius: 144, pressure: 0.9 }))
-}
-
 test "what's sown in the cold after a frost comes up with the warmth, and otherwise waits for April" {
   set_time_limit(2m)
   (is_sown_again, plot) = (each(true, false), Point { x: 2250, y: 1410 })
   var visit = Session(), in_leaf = List<Bool>()
   play_until(edit visit, 365 + calendar.day_of(:may, 1))
-  dab(edit visit, :milkweed, plot.place())
-  dab(edit visit, :chill, plot.place())
+  visit.obey(:paint(dab(:milkweed, plot.place(), 144, pressure: 0.9)))
+  visit.obey(:paint(dab(:chill, plot.place(), 144, pressure: 0.9)))
   play_until(edit visit, 365 + calendar.day_of(:may, 4))
   expect visit.world.meadow.at(plot).leaves == 0
-  if is_sown_again { dab(edit visit, :milkweed, plot.place()) }
+  if is_sown_again {
+    visit.obey(:paint(dab(:milkweed, plot.place(), 144, pressure: 0.9)))
+  }
 
   for day in [
     365 + calendar.day_of(:may, 11),

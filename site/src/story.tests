@@ -1,10 +1,10 @@
 import shading { Vec2, vec2 }
 import ./draw/leaves
-import ./helpers { hungry_caterpillar, may_21, play_until, trace_at }
+import ./helpers { play_until, trace_at }
 import ./rules/continent
+import ./rules/fixtures { dab, hungry_caterpillar, length_of, may_21, painter, sweep, world_on }
 import ./rules/map { Point }
 import ./rules/meadow { Stroke }
-import ./rules/patch { Brush }
 import ./rules/world { World }
 import ./session { Session }
 
@@ -96,10 +96,8 @@ test "watched from outside for a year, every card is true of the milkweed that s
   is_meddling = each(false, true)
   var world = World(1), so_far = Map<Int, Notes>(), said = Set<Text>()
   while world.day() < 365 + 100 {
-    if is_meddling and world.tick % 45 == 0 {
-      from = vec2(1200 + F32(world.tick * 37 % 2400), 600 + F32(world.tick * 53 % 2800))
-      brush = Brush.all[world.tick / 45 % 5]
-      world.paint(Stroke { brush, from, to: from + vec2(400, 100), radius: 500, pressure: 1 })
+    if is_meddling and painter.stroke_at(world.tick) is some(stroke) {
+      world.paint(stroke)
       for id in world.butterflies.map(one => one.id) { world.carry(id) }
     }
 
@@ -196,15 +194,9 @@ test "at whatever stage a traced one dies, no line of her card speaks as if she 
   expect stages.size == 4
 }
 
-fn length_of(route: [Point]) -> Int {
-  hops = List.filled_by(route.size - 1, k => (route[k + 1].place() - route[k].place()).length())
-  hops.sum().to_int_clamped()
-}
-
 test "a second year's story has each ancestor's own number, distance and starting place" {
   set_time_limit(2m)
-  var world = World(1)
-  world.run_until(365 + 305)
+  world = world_on(365 + 305)
   arrival = world.butterflies.first_where(one => {
     one.is_wintering() and one.lineage.generation == 9 and one.lineage.ancestors.size == 4
   }) else panic("no arrival")
@@ -226,16 +218,8 @@ test "a second year's story has each ancestor's own number, distance and startin
 
 test "each one who's from a garden is marked where she was laid, even the eldest, who wintered" {
   set_time_limit(2m)
-  var world = World(1)
-  world.run_until(calendar.day_of(:july, 1))
-  world.paint(Stroke {
-    brush: :milkweed,
-    from: vec2(600, 900),
-    to: vec2(2400, 900),
-    radius: 600,
-    pressure: 1,
-  })
-
+  var world = world_on(calendar.day_of(:july, 1))
+  world.paint(sweep(:milkweed, vec2(600, 900), vec2(2400, 900), 600))
   world.run_until(365 + 100)
   daughter = world.butterflies.first_where(one => {
     one.lineage.ancestors.size == 1
@@ -271,13 +255,12 @@ test "the card says that her patch is down to stalks just when she's drawn with 
 test "one who's carried out of a garden keeps her ring and her number where she was laid" {
   set_time_limit(2m)
   var world = World(1)
-  (from, to) = (vec2(1500, 2300), vec2(2300, 2300))
-  world.paint(Stroke { brush: :milkweed, from, to, radius: 200, pressure: 1 })
+  world.paint(sweep(:milkweed, vec2(1500, 2300), vec2(2300, 2300), 200))
   world.run_until(calendar.day_of(:april, 1))
   k = world.butterflies.find_last_where(one => one.lineage.is_from_garden) else panic("no egg")
   egg = copy world.butterflies[k]
   laid_at = egg.position().place()
-  world.paint(Stroke { brush: :mow, from: laid_at, to: laid_at, radius: 100, pressure: 1 })
+  world.paint(dab(:mow, laid_at, 100))
   world.carry(egg.id)
   expect world.butterflies[k].position() != egg.position()
 
@@ -306,8 +289,7 @@ test "the card offers to carry her just when it says that her patch is down to s
 
 test "there's no offer to carry one who has starved on her stalks" {
   set_time_limit(2m)
-  var world = World(1)
-  world.run_until(may_21)
+  var world = world_on(may_21)
   hungry = world.butterflies.first_where(one => one.position().place() == hungry_caterpillar)
     else panic("she isn't there")
   var trace = Trace(hungry, may_21)
@@ -319,8 +301,7 @@ test "there's no offer to carry one who has starved on her stalks" {
 
 test "an egg can be carried again, and her card tells of the latest" {
   set_time_limit(2m)
-  var world = World(1)
-  world.run_until(may_21)
+  var world = world_on(may_21)
   egg = world.butterflies.first_where(one => one.position() == Point { x: 1506, y: 1843 })
     else panic("she isn't there")
   var trace = Trace(egg, may_21)
@@ -333,7 +314,7 @@ test "an egg can be carried again, and her card tells of the latest" {
 
   world.run_until(may_21 + 1)
   set_down = vec2(1470, 1950)
-  world.paint(Stroke { brush: :mow, from: set_down, to: set_down, radius: 50, pressure: 1 })
+  world.paint(dab(:mow, set_down, 50))
   world.carry(id)
   trace.keep_up(world)
   expect trace.subject.position() == Point { x: 1410, y: 1950 }

@@ -2,11 +2,11 @@ import shading { Vec2, vec2 }
 import test_tabs { BrowserTab, css, wait }
 import ./draw/camera { Camera }
 import ./helpers {
-  click_and_wait, color_in, drag, drag_by, her_milkweed, hungry_caterpillar, hurry_to, may_21,
-  open_paused, touch, touch_in, whole_map, zoom_in_on,
+  click_and_wait, color_in, drag, drag_by, hurry_to, open_paused, touch, touch_in, whole_map,
+  zoom_in_on,
 }
 import ./rules/calendar { day_of }
-import ./rules/meadow { Stroke }
+import ./rules/fixtures { dab, her_milkweed, hungry_caterpillar, may_21 }
 import ./session { Session }
 
 with test_tabs
@@ -16,7 +16,7 @@ fn sow_the_middle(tab: BrowserTab, edit visit: Session) {
   tab.press("b")
   wait(200ms)
   (at, radius) = (whole_map(tab).center, whole_map(tab).km_per_pixel() * 30)
-  visit.obey(:paint(Stroke { brush: :milkweed, from: at, to: at, radius, pressure: 0.9 }))
+  visit.obey(:paint(dab(:milkweed, at, radius, pressure: 0.9)))
 }
 
 // Both get the very same frames.

@@ -1,17 +1,12 @@
 import ./rules/calendar { day_of }
-import ./rules/continent
-import ./rules/meadow { Stroke }
+import ./rules/fixtures { everywhere }
 import ./rules/world { World }
 
 // How many adults and how many leaves there are at the next dawn. Painting shifts the dice, so
 // those who are old enough to die by chance aren't counted.
 fn left_after(before: World, brush: Brush?) -> (Int, Int) {
   var world = copy before
-  if brush is some(held) {
-    (from, to) = (continent.grove, continent.grove)
-    world.paint(Stroke { brush: held, from, to, radius: 9000, pressure: 1 })
-  }
-
+  if brush is some(held) { world.paint(everywhere(held)) }
   world.run_until(world.day() + 1)
   (
     world.butterflies.count(one => one.choice is not none and one.body.wear <= 27),

@@ -1,11 +1,6 @@
 import ./rules/calendar { day_of }
 import ./rules/continent
-
-fn world_on(day: Int) -> World {
-  var world = World(1)
-  world.run_until(day)
-  world
-}
+import ./rules/fixtures { world_on }
 
 test "the runner goes from the grove through every leg in order, and back to the grove" {
   world = world_on(day_of(:november, 1))

@@ -2,10 +2,11 @@ import shading { vec2 }
 import test_tabs { BrowserTab, css, wait }
 import ../helpers {
   account_column, aim_by_keys, click_and_wait, color_around, color_in, drag, hurry_to, open_paused,
-  paint_everywhere, play_until, touch, whole_map,
+  play_until, touch, whole_map,
 }
 import ../rules/calendar { day_of }
 import ../rules/continent
+import ../rules/fixtures { everywhere }
 import ../session { Session }
 import ./camera { Camera }
 import ./grove
@@ -134,7 +135,7 @@ test "marks keep up with the deaths, and are hers and not the wild's" with test_
     drag(tab, continent.grove + vec2(-300, F32(y)), continent.grove + vec2(300, F32(y)))
   }
 
-  paint_everywhere(edit visit, :chill)
+  visit.obey(:paint(everywhere(:chill)))
   play_until(edit visit, visit.world.day() + 1)
   frozen = cells_of(visit.world.ledger.this_year.toll(:frost))
   expect frozen.size == 7 and count_marked(tab, frozen) == 0

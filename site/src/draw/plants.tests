@@ -1,13 +1,7 @@
 import ../rules/continent
+import ../rules/fixtures { everywhere }
 import ../rules/meadow { Stroke }
 import ../rules/patch { Brush }
-
-fn sow_everywhere(edit meadow: Meadow, pressure: F32) {
-  middle = vec2(2400, 1900)
-  for brush in [Brush.milkweed, Brush.flowers] {
-    meadow.paint(Stroke { brush, from: middle, to: middle, radius: 9000, pressure })
-  }
-}
 
 // Where a drawing meets the ground, from its middle and in its own size.
 fn feet_of(sprig: Sprig) -> List<Vec2> {
@@ -25,7 +19,7 @@ fn is_rooted_ashore(sprig: Sprig) -> Bool {
 
 test "with the whole map sown, no plant is rooted in the sea or a lake" {
   var meadow = Meadow(143)
-  sow_everywhere(edit meadow, 1)
+  for brush in [Brush.milkweed, Brush.flowers] { meadow.paint(everywhere(brush)) }
   expect sprigs(meadow).size == meadow.patches.count(ground => ground.is_land) * 2
   expect sprigs(meadow).count(sprig => not is_rooted_ashore(sprig)) == 0
 }
@@ -42,7 +36,7 @@ test "every kind of plant is rooted ashore at every size, and its feet are where
   for day in [20, 190] {
     var meadow = Meadow(day)
     for _ in 0..20 {
-      sow_everywhere(edit meadow, 0.05)
+      for brush in [Brush.milkweed, Brush.flowers] { meadow.paint(everywhere(brush, 0.05)) }
       for sprig in sprigs(meadow) {
         expect is_rooted_ashore(sprig)
         expect feet_of(sprig).all(foot => is_painted_near(sprig, foot))

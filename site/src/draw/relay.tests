@@ -1,15 +1,14 @@
 import shading { vec2 }
 import test_tabs { BrowserTab, TestColor, css, wait }
-import ../helpers { color_in, hurry_to, may_21, open_paused, whole_map }
+import ../helpers { color_in, hurry_to, open_paused, whole_map }
 import ../rules/calendar { day_of }
 import ../rules/continent
+import ../rules/fixtures { may_21, world_on }
 import ../rules/map { Point }
-import ../rules/world { World }
 
 test "a relay's lines are its routes, hop for hop, with the eldest's own journey south dimmed" {
   set_time_limit(2m)
-  var world = World(1)
-  world.run_until(365 + day_of(:november, 1))
+  world = world_on(365 + day_of(:november, 1))
   arrival = world.butterflies.last_where(one => one.is_wintering()) else panic("no arrival")
   lines = beams(Trace(arrival, world.day())).filter(beam => beam.width < 9)
 
@@ -24,8 +23,7 @@ test "a relay's lines are its routes, hop for hop, with the eldest's own journey
 
 test "in her daughter's relay, a carry isn't lit, and her line starts where she took wing" {
   set_time_limit(2m)
-  var world = World(1)
-  world.run_until(may_21)
+  var world = world_on(may_21)
   for one in copy world.butterflies { world.carry(one.id) }
   world.run_until(may_21 + 40)
   daughter = world.butterflies.first_where(one => {

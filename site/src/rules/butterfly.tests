@@ -1,28 +1,24 @@
 import ./calendar
 import ./continent
+import ./fixtures { dab }
 import ./meadow { Stroke }
-import ./patch { Brush }
 
 const prairie = Point { x: 2190, y: 1470 }
 const next_field = Point { x: 2490, y: 1470 }
-
-fn dab(edit meadow: Meadow, brush: Brush, at: Point) {
-  meadow.paint(Stroke { brush, from: at.place(), to: at.place(), radius: 100, pressure: 1 })
-}
 
 test "an egg is laid on milkweed, and not on flowers, mown ground or the sea" {
   var meadow = Meadow(150)
   var mother = Butterfly.founder(1, prairie, meadow, 150)
   mother.decide(150)
-  dab(edit meadow, :mow, prairie)
-  dab(edit meadow, :flowers, prairie)
+  meadow.paint(dab(:mow, prairie.place(), 100))
+  meadow.paint(dab(:flowers, prairie.place(), 100))
   expect mother.lay_egg(2, meadow, 150) is none
 
-  dab(edit meadow, :milkweed, prairie)
+  meadow.paint(dab(:milkweed, prairie.place(), 100))
   expect mother.lay_egg(2, meadow, 150)?.lineage.generation == 2
 
   mother.fly_to(Point { x: 3100, y: 2610 })
-  dab(edit meadow, :milkweed, mother.position())
+  meadow.paint(dab(:milkweed, mother.position().place(), 100))
   expect mother.lay_egg(3, meadow, 150) is none
 }
 
@@ -41,7 +37,7 @@ test "two neighbors choose differently on the same day, when only one felt a col
   var chilled = Butterfly.founder(1, prairie, meadow, start)
   var neighbor = Butterfly.founder(2, next_field, meadow, start)
   for day in start..start + 20 {
-    dab(edit meadow, :chill, prairie)
+    meadow.paint(dab(:chill, prairie.place(), 100))
     meadow.pass_day(day)
     chilled.feel(meadow)
     neighbor.feel(meadow)

@@ -1,6 +1,6 @@
-import shading { vec2 }
 import ./calendar { day_of }
 import ./continent
+import ./fixtures { everywhere, painter, world_on }
 import ./map
 import ./meadow { Stroke }
 import ./patch { Brush }
@@ -17,17 +17,14 @@ fn figures(account: Account) -> List<Int> {
 
 // At full strength over the whole map, just after that day's dawn.
 fn painted_on(day: Int, brush: Brush) -> World {
-  var world = World(1)
-  world.run_until(day)
-  (from, to) = (continent.grove, continent.grove)
-  world.paint(Stroke { brush, from, to, radius: 20_000, pressure: 1 })
+  var world = world_on(day)
+  world.paint(everywhere(brush))
   world
 }
 
-test "left unpainted, years 1 and 2 have the ticket's figures" {
+test "left unpainted, years 1 and 2 have the account that they always had" {
   set_time_limit(2m)
-  var world = World(1)
-  world.run_until(3 * year + day_of(:april, 1))
+  world = world_on(3 * year + day_of(:april, 1))
   first = world.ledger.account_of(1)
   expect figures(first) == [0, 140, 5231, 0, 0, 2142, 1942, 92, 855, 340]
   expect figures(world.ledger.account_of(2)) == [340, 0, 5498, 0, 3, 2444, 1912, 252, 903, 324]
@@ -111,10 +108,11 @@ test "for two painted years, the account has just what a watcher saw come and go
   var at_start = 0, eggs = 0, garden_eggs = 0, kinds = Set<Seen>()
   wild = copy world.meadow
   while world.day() < 2 * year {
-    if world.tick % 45 == 0 {
-      from = vec2(1200 + F32(world.tick * 37 % 2400), 600 + F32(world.tick * 53 % 2800))
-      brush = if world.day() > year + 350 { :chill } else { Brush.all[world.tick / 45 % 5] }
-      world.paint(Stroke { brush, from, to: continent.grove, radius: 300, pressure: 1 })
+    // The watcher has to see deaths by frost too. So each stroke runs on to the grove, and in the
+    // second December it's a chill.
+    if painter.stroke_at(world.tick) is some(stroke) {
+      brush = if world.day() > year + 350 { :chill } else { stroke.brush }
+      world.paint(Stroke { ..stroke, brush, to: continent.grove })
     }
 
     before = copy world.butterflies

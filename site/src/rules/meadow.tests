@@ -1,4 +1,5 @@
 import shading { vec2 }
+import ./fixtures { everywhere, sweep }
 
 fn share_in_leaf(meadow: Meadow, from_row: Int, to_row: Int) -> Int {
   planted = meadow.patches[from_row * map.columns..to_row * map.columns].filter(p => p.roots > 0)
@@ -14,8 +15,7 @@ test "spring comes up the continent from the south" {
 test "a stroke plants the land under it, and nothing else" {
   before = Meadow(150)
   var meadow = copy before
-  (from, to) = (vec2(1800, 2730), vec2(3200, 2730))
-  meadow.paint(Stroke { brush: :milkweed, from, to, radius: 100, pressure: 1 })
+  meadow.paint(sweep(:milkweed, vec2(1800, 2730), vec2(3200, 2730), 100))
   expect not before.at(Point { x: 1900, y: 2730 }).has_milkweed()
   expect meadow.at(Point { x: 1900, y: 2730 }).leaves == patch.full
   expect not meadow.at(Point { x: 3100, y: 2730 }).has_milkweed()  // This is in the gulf.
@@ -28,8 +28,7 @@ test "a stroke plants the land under it, and nothing else" {
 
 test "sowing the whole map puts milkweed inland, and on no patch whose middle is drawn as water" {
   var meadow = Meadow(190)
-  middle = vec2(2400, 1900)
-  meadow.paint(Stroke { brush: :milkweed, from: middle, to: middle, radius: 9000, pressure: 1 })
+  meadow.paint(everywhere(:milkweed))
   for cell, ground in meadow.patches {
     to_the_shore = continent.inland(map.center_of(cell))
     if to_the_shore <= 0 { expect ground.roots == 0 and not ground.has_milkweed() }

@@ -1,4 +1,5 @@
 import ./calendar { day_of }
+import ./fixtures { may_21, world_on }
 import ./patch
 import ./world { World }
 
@@ -61,12 +62,6 @@ test "no patch is passed over for being wet, and none is in reach from the map's
 
 // ## Carrying her
 
-fn world_on_21_may() -> World {
-  var world = World(1)
-  world.run_until(365 + day_of(:may, 21))
-  world
-}
-
 fn id_at(world: World, x: Int, y: Int) -> Int {
   [one] = world.butterflies.filter(one => one.position() == Point { x, y }) else panic("not alone")
   one.id
@@ -76,9 +71,9 @@ fn found_in(world: World, id: Int) -> Butterfly? {
   world.butterflies.first_where(one => one.id == id)
 }
 
-test "on 21 May of year 2, each is carried to the patch that the ticket names" {
+test "on 21 May of year 2, each is carried to the best patch in her reach" {
   set_time_limit(2m)
-  var world = world_on_21_may()
+  var world = world_on(may_21)
   for (stage, from, to, kilometers) in [
     (life.Stage.caterpillar, (1645, 2153), (1710, 2250), 117),
     (life.Stage.caterpillar, (2767, 2040), (2850, 2070), 88),
@@ -96,7 +91,7 @@ test "on 21 May of year 2, each is carried to the patch that the ticket names" {
 
 test "left on her stalks she starves at the next dawn, and carried she's a chrysalis on 26 May" {
   set_time_limit(2m)
-  var world = world_on_21_may()
+  var world = world_on(may_21)
   var left = copy world
   id = id_at(world, 1645, 2153)
   left.run_until(left.day() + 1)
@@ -108,7 +103,7 @@ test "left on her stalks she starves at the next dawn, and carried she's a chrys
   expect (life.stage(grown), grown.position()) == (:chrysalis, Point { x: 1710, y: 2250 })
 }
 
-// The ticket's rule, worked out another way.
+// README.md's rule for where she's carried, worked out apart from the code that it checks.
 fn slow_destination(one: Butterfly, meadow: Meadow) -> Point? {
   if life.stage(one) is :chrysalis | :adult or meadow.at(one.position()).leaves >= 50 {
     return none

@@ -1,6 +1,7 @@
 import shading { Vec2, vec2 }
 import ./calendar { day_of }
 import ./climate
+import ./fixtures { Painter, everywhere, sweep, world_on }
 import ./instinct { Plan }
 import ./lineage { Leg }
 import ./patch { Brush }
@@ -12,14 +13,9 @@ fn wintering(world: World) -> List<Butterfly> {
   world.butterflies.filter(one => one.is_wintering())
 }
 
-fn sweep(edit world: World, brush: Brush, from: Vec2, to: Vec2, radius: F32) {
-  world.paint(Stroke { brush, from, to, radius, pressure: 1 })
-}
-
 test "four generations go north, and the fifth comes back to a grove that it has never seen" {
   set_time_limit(2m)
-  var world = World(1)
-  world.run_until(day_of(:august, 10))
+  var world = world_on(day_of(:august, 10))
   fliers = world.butterflies.filter(one => one.plan() == Plan.breed)
   expect fliers.count(one => one.lineage.generation == 4) > fliers.size * 8 / 10
   expect fliers.count(one => one.position().y < 1300) > fliers.size * 7 / 10
@@ -141,15 +137,15 @@ fn leg_seen(sighting: Sighting, places: Int, last_day: Int) -> Leg {
   }
 }
 
+// The usual painter keeps some lines breeding through a winter, and the test below expects every
+// relay to go back to a sleeper. So this one paints less, and stays north of the desert.
+const gentle_painter = Painter { ticks_apart: 90, southmost: 2600, radius: 200 }
+
 // The viewer is busy too. Everyone's relay is checked every ten days, and on the last day.
 fn watch_until(edit world: World, edit notes: Notes, day: Int) {
   wild = Meadow(founding_day)
   while world.day() < day {
-    if world.tick % 90 == 0 {
-      at = vec2(1200 + F32(world.tick * 37 % 2400), 600 + F32(world.tick * 53 % 2000))
-      sweep(edit world, Brush.all[world.tick / 90 % 5], at, at + vec2(400, 100), 200)
-    }
-
+    if gentle_painter.stroke_at(world.tick) is some(stroke) { world.paint(stroke) }
     watch_one_tick(edit world, edit notes, wild)
     if world.tick % 40 != 0 and world.day() < day { continue }
     for one in world.butterflies {
@@ -184,8 +180,7 @@ test "for three years, every egg is on milkweed under its mother, and every rela
 
 test "each day, every butterfly remembers the light and warmth of the place where she was" {
   set_time_limit(2m)
-  var world = World(1)
-  world.run_until(day_of(:march, 28))
+  var world = world_on(day_of(:march, 28))
   before = Map.of(world.butterflies, one => (one.id, one))
   world.run_until(world.day() + 1)
   var checked = 0
@@ -221,14 +216,14 @@ test "each patch has that day's light and warmth for its own place, year after y
 test "milkweed makes more butterflies, and flowers on the way south make them fatter" {
   set_time_limit(2m)
   var wild = World(1), sown = World(1)
-  sweep(edit sown, :milkweed, vec2(1500, 2300), vec2(2600, 2200), 260)
+  sown.paint(sweep(:milkweed, vec2(1500, 2300), vec2(2600, 2200), 260))
   wild.run_until(day_of(:may, 5))
   sown.run_until(day_of(:may, 5))
   expect sown.butterflies.size > wild.butterflies.size * 3 / 2
 
   wild.run_until(day_of(:september, 1))
   var flowered = copy wild
-  sweep(edit flowered, :flowers, vec2(2150, 2200), vec2(2100, 3100), 500)
+  flowered.paint(sweep(:flowers, vec2(2150, 2200), vec2(2100, 3100), 500))
   wild.run_until(first_winter)
   flowered.run_until(first_winter)
   (lean, fed) = (wintering(wild), wintering(flowered))
@@ -237,10 +232,9 @@ test "milkweed makes more butterflies, and flowers on the way south make them fa
 
 test "a garden that's sown north of the desert as the page opens is in leaf the next spring" {
   set_time_limit(2m)
-  var wild = World(1)
-  wild.run_until(day_of(:september, 27))
+  var wild = world_on(day_of(:september, 27))
   var sown = copy wild
-  sweep(edit sown, :milkweed, vec2(1200, 2300), vec2(2600, 2300), 260)
+  sown.paint(sweep(:milkweed, vec2(1200, 2300), vec2(2600, 2300), 260))
   wild.run_until(year + day_of(:april, 10))
   sown.run_until(year + day_of(:april, 10))
   expect sown.meadow.patches.count(ground => ground.has_milkweed())
@@ -251,7 +245,7 @@ test "without milkweed the line ends, and new founders come the next spring" {
   set_time_limit(2m)
   var world = World(1)
   for day in founding_day..day_of(:june, 1) {
-    sweep(edit world, :mow, vec2(2400, 0), vec2(2400, 3840), 9000)
+    world.paint(everywhere(:mow))
     world.run_until(day + 1)
     expect world.next_id == founder_count
   }
@@ -264,10 +258,9 @@ test "without milkweed the line ends, and new founders come the next spring" {
 
 // How many of those who were young on `day`, north of the prairie, choose to save.
 fn savers_among_the_young(day: Int, brush: Brush?) -> Int {
-  var world = World(1)
-  world.run_until(day)
+  var world = world_on(day)
   if brush is some(held) {
-    sweep(edit world, held, vec2(600, 900), vec2(4400, 900), 1400)
+    world.paint(sweep(held, vec2(600, 900), vec2(4400, 900), 1400))
   }
 
   young = Set.of(world.butterflies.filter(one => one.choice is none).map(one => one.id))
