@@ -4,8 +4,8 @@ import ./draw/grove
 import ./draw/plants
 import ./draw/wings
 import ./helpers {
-  account_column, aim_by_keys, click_and_wait, color_around, color_of, drag, hurry_to, is_clear,
-  is_in_plain_view, open_paused, touch, whole_map,
+  account_column, aim_by_keys, brightness, click_and_wait, color_around, color_of, drag, hurry_to,
+  is_clear, is_in_plain_view, open_paused, pixel_under, touch, touch_by_finger, whole_map,
 }
 import ./inks
 import ./rules/butterfly { Butterfly }
@@ -196,8 +196,6 @@ test "zooming in and dragging moves the map, and paints nothing" {
   expect color_of(tab, corner) == sea and color_around(tab, desert) == sand
 }
 
-fn brightness(color: TestColor) -> Int { max(color.r, max(color.g, color.b)) }
-
 // The runner may be in the way for a moment.
 fn is_lit(tab: BrowserTab, place: Vec2) -> Bool {
   becomes_true(400ms, () => brightness(color_of(tab, place)) > 190)
@@ -266,10 +264,8 @@ test "touching a winter arrival lights each ancestor's own route in her ink, and
   expect is_orange(color_of(tab, left_wing(asleep)))
 
   // Each generation's number is pinned beside the place where her egg was laid.
-  (pin, hatched) = (tab.bounding_box(css(".pinned:last-child")), arrival.lineage.route[0].place())
-  expected = whole_map(tab).pixel_of(hatched) + vec2(F32(tab.bounding_box(css("canvas")).x), 0)
-  middle = vec2(F32(pin.x + pin.width / 2.0), F32(pin.y + pin.height / 2.0))
-  expect (middle - expected).length() < 2
+  laid_at = whole_map(tab).pixel_of(arrival.lineage.route[0].place())
+  expect (pixel_under(tab, css(".pinned:last-child")) - laid_at).length() < 2
   expect tab.texts(css(".milestone")).last() == "{arrival.lineage.generation}"
 
   // A touch on nothing puts it out.
@@ -614,10 +610,7 @@ test "on a phone the map, the brushes and the panel don't overlap, and a finger 
   expect tools.y + tools.height <= panel.y + 1.0 and panel.height > 300.0
   expect not tab.overflows_horizontally(css("aside"))
 
-  fir = whole_map(tab).pixel_of(grove.inset)
-  tab.finger_down(css("canvas"), F64(fir.x), F64(fir.y))
-  tab.finger_up()
-  wait(200ms)
+  touch_by_finger(tab, grove.inset)
   expect tab.has_text(css(".doing"), "She's wintering in the grove")
 }
 

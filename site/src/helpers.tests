@@ -1,11 +1,14 @@
-// Ways to open the page and look at its picture.
+// Ways to open the page, to work it, and to look at its picture. Helpers that need no page are in
+// rules/fixtures.tests.
 import shading { Vec2, vec2 }
 import test_tabs { BrowserTab, TestColor, css, open_blank_tab, wait }
 import ./draw/camera { Camera }
 import ./draw/wings { Figure }
-import ./rules/calendar { date_text, day_of, year_of }
+import ./rules/calendar { date_text, year_of }
 import ./rules/continent { distance_to_line }
 import ./session { Session, Touch }
+
+// ## Opening and playing
 
 // A viewer who asks for less motion finds the page paused. So it shows a new Session, and a test
 // can make one of its own to learn where things ought to be.
@@ -22,11 +25,9 @@ pub fn open_paused(width: Int = 1320, height: Int = 800, pixel_ratio: F64 = 1.0)
   tab
 }
 
-// Plays a page that has just been opened on to a day, without drawing, and pauses it. This returns
-// the test's own session, which has had the very same frames.
-pub fn hurry_to(tab: BrowserTab, day: Int) -> Session {
-  var visit = Session()
-  tab.set_gpu_drawing(false)
+// Plays a paused page on to a day, and pauses it again. `visit` gets the very same frames. A frame
+// is over two days in winter, so they may stop a little late.
+pub fn play_both_until(tab: BrowserTab, edit visit: Session, day: Int) {
   for (speed, until) in [(3.0, day - 5), (1.0, day)] {
     var frames = 0
     while visit.world.day() < until {
@@ -41,26 +42,33 @@ pub fn hurry_to(tab: BrowserTab, day: Int) -> Session {
   tab.click("Pause")
   today = visit.world.day()
   expect tab.texts(css(".date")) == ["{date_text(today)} year {year_of(today)}"]
+}
+
+// The same for a page that has just been opened, which draws only the last frame. This returns the
+// test's own session.
+pub fn hurry_to(tab: BrowserTab, day: Int) -> Session {
+  var visit = Session()
+  tab.set_gpu_drawing(false)
+  play_both_until(tab, edit visit, day)
 
   // A paused picture is only drawn again when something changes.
-  tab.click("Zoom in")
-  wait(200ms)
+  click_and_wait(tab, "Zoom in")
   tab.set_gpu_drawing(true)
-  tab.click("Show all")
-  wait(200ms)
+  click_and_wait(tab, "Show all")
   visit
 }
 
-pub fn whole_map(tab: BrowserTab) -> Camera {
-  box = tab.bounding_box(css("canvas"))
-  Camera { size: vec2(F32(box.width), F32(box.height)) }
+// ## A session with no page
+
+// It stops just after that day's dawn.
+pub fn play_until(edit visit: Session, day: Int) {
+  while visit.world.day() < day { visit.advance(0.01, 1.0) }
 }
 
-pub fn color_of(tab: BrowserTab, place: Vec2) -> TestColor { color_in(tab, whole_map(tab), place) }
-
-pub fn color_in(tab: BrowserTab, camera: Camera, place: Vec2) -> TestColor {
-  pixel = camera.pixel_of(place)
-  tab.color_at(css("canvas"), F64(pixel.x), F64(pixel.y))
+// Touches a place close up, and returns the id of whoever is then traced.
+pub fn trace_at(edit visit: Session, at: Vec2) -> Int {
+  visit.obey(:touch(Touch { at, slack: 0, camera: Camera { zoom: 6 } }, none))
+  visit.trace?.subject.id else panic("nobody is there")
 }
 
 // Whether there's no ink or butterfly to hide what's under this place.
@@ -77,51 +85,61 @@ pub fn is_in_plain_view(figure: Figure, shown: [Figure]) -> Bool {
   shown[k + 1..].all(over => (over.at - figure.at).length() > over.size * 1.2)
 }
 
-fn point_to(tab: BrowserTab, place: Vec2) {
-  pixel = whole_map(tab).pixel_of(place)
-  tab.point_at(css("canvas"), F64(pixel.x), F64(pixel.y))
-}
-
-// Presses at one place and lets go at another, and waits for the next frame.
-pub fn drag(tab: BrowserTab, from: Vec2, to: Vec2) {
-  point_to(tab, from)
-  tab.pointer_down()
-  if to != from { point_to(tab, to) }
-  tab.pointer_up()
-  wait(200ms)
-}
-
-pub fn touch(tab: BrowserTab, place: Vec2) { drag(tab, place, place) }
-
-// The average color along a short line through a place, which evens out the drawings of plants.
-pub fn color_around(tab: BrowserTab, place: Vec2) -> TestColor {
-  samples = List.filled_by(8, k => color_of(tab, place + vec2(F32(k) * 9 - 31, F32(k) * 7 - 24)))
-  TestColor {
-    r: samples.sum(color => color.r) / 8,
-    g: samples.sum(color => color.g) / 8,
-    b: samples.sum(color => color.b) / 8,
-  }
-}
-
-// One column of the account, such as "340; 0; 5,498; …". Hers is column 2, and the wild's is 3.
-pub fn account_column(tab: BrowserTab, number: Int) -> Text {
-  tab.texts(css(".account tbody td:nth-child({number})")).join("; ")
-}
+// ## The mouse, a finger and the keys
 
 pub fn click_and_wait(tab: BrowserTab, label: Str) {
   tab.click(label)
   wait(200ms)
 }
 
-// It stops just after that day's dawn.
-pub fn play_until(edit visit: Session, day: Int) {
-  while visit.world.day() < day { visit.advance(0.01, 1.0) }
+fn drag_between_pixels(tab: BrowserTab, from: Vec2, to: Vec2) {
+  tab.point_at(css("canvas"), F64(from.x), F64(from.y))
+  tab.pointer_down()
+  if to != from { tab.point_at(css("canvas"), F64(to.x), F64(to.y)) }
+  tab.pointer_up()
 }
 
-// Touches a place close up, and returns the id of whoever is then traced.
-pub fn trace_at(edit visit: Session, at: Vec2) -> Int {
-  visit.obey(:touch(Touch { at, slack: 0, camera: Camera { zoom: 6 } }, none))
-  visit.trace?.subject.id else panic("nobody is there")
+// Presses at one place and lets go at another, and waits for the next frame. `lens` says what's in
+// view, if that isn't the whole map.
+pub fn drag(tab: BrowserTab, from: Vec2, to: Vec2, lens: Camera? = none) {
+  in_view = lens else whole_map(tab)
+  drag_between_pixels(tab, in_view.pixel_of(from), in_view.pixel_of(to))
+  wait(200ms)
+}
+
+pub fn touch(tab: BrowserTab, place: Vec2, lens: Camera? = none) { drag(tab, place, place, lens) }
+
+pub fn touch_by_finger(tab: BrowserTab, place: Vec2) {
+  pixel = whole_map(tab).pixel_of(place)
+  tab.finger_down(css("canvas"), F64(pixel.x), F64(pixel.y))
+  tab.finger_up()
+  wait(200ms)
+}
+
+// With Move in hand, this drags the map by whole pixels, and `lens` with it. It waits for no frame.
+pub fn pan(tab: BrowserTab, edit lens: Camera, pixels: Vec2) {
+  (from, to) = (lens.size / 2, lens.size / 2 + pixels.map(shading.round))
+  drag_between_pixels(tab, from, to)
+  lens.follow(from, to, 1)
+}
+
+// Zooms all the way in on the middle of the map.
+pub fn zoom_in(tab: BrowserTab) -> Camera {
+  for _ in 0..3 { tab.click("Zoom in") }
+  wait(200ms)
+  Camera { ..whole_map(tab), zoom: camera.closest_zoom }
+}
+
+// Zooms all the way in, and drags the map until this place is near the middle.
+pub fn zoom_in_on(tab: BrowserTab, place: Vec2) -> Camera {
+  var lens = zoom_in(tab)
+  tab.click("Move")
+  while (lens.center - place).length() > 120 {
+    pan(tab, edit lens, (lens.center - place).normalize_or_zero() * lens.size.y / 4)
+  }
+
+  wait(200ms)
+  lens
 }
 
 // The keys' mark starts in the middle of the map. This takes it as near as it goes to a place, and
@@ -138,37 +156,39 @@ pub fn aim_by_keys(tab: BrowserTab, place: Vec2) -> Vec2 {
   camera.place_under(camera.size / 2 + steps * 16)
 }
 
-// Zooms all the way in on the middle of the map.
-pub fn zoom_in(tab: BrowserTab) -> Camera {
-  for _ in 0..3 { tab.click("Zoom in") }
-  wait(200ms)
-  Camera { ..whole_map(tab), zoom: camera.closest_zoom }
+// ## Reading the page
+
+pub fn whole_map(tab: BrowserTab) -> Camera {
+  box = tab.bounding_box(css("canvas"))
+  Camera { size: vec2(F32(box.width), F32(box.height)) }
 }
 
-// Drags from a place by this many pixels, with whatever is in hand.
-pub fn drag_by(tab: BrowserTab, lens: Camera, place: Vec2, pixels: Vec2) {
-  (from, to) = (lens.pixel_of(place), lens.pixel_of(place) + pixels)
-  tab.point_at(css("canvas"), F64(from.x), F64(from.y))
-  tab.pointer_down()
-  tab.point_at(css("canvas"), F64(to.x), F64(to.y))
-  tab.pointer_up()
+// The pixel of the canvas that's under the middle of something, such as a label.
+pub fn pixel_under(tab: BrowserTab, target: Str) -> Vec2 {
+  (box, canvas) = (tab.bounding_box(target), tab.bounding_box(css("canvas")))
+  vec2(F32(box.x + box.width / 2.0 - canvas.x), F32(box.y + box.height / 2.0 - canvas.y))
 }
 
-// Zooms all the way in, and drags the map until this place is near the middle.
-pub fn zoom_in_on(tab: BrowserTab, place: Vec2) -> Camera {
-  var lens = zoom_in(tab)
-  tab.click("Move")
-  while (lens.center - place).length() > 120 {
-    pixels = ((lens.center - place).normalize_or_zero() * lens.size.y / 4).map(shading.round)
-    drag_by(tab, lens, lens.center, pixels)
-    lens.follow(lens.size / 2, lens.size / 2 + pixels, 1)
+// One column of the account, such as "340; 0; 5,498; …". Hers is column 2, and the wild's is 3.
+pub fn account_column(tab: BrowserTab, number: Int) -> Text {
+  tab.texts(css(".account tbody td:nth-child({number})")).join("; ")
+}
+
+pub fn color_of(tab: BrowserTab, place: Vec2) -> TestColor { color_in(tab, whole_map(tab), place) }
+
+pub fn color_in(tab: BrowserTab, camera: Camera, place: Vec2) -> TestColor {
+  pixel = camera.pixel_of(place)
+  tab.color_at(css("canvas"), F64(pixel.x), F64(pixel.y))
+}
+
+// The average color along a short line through a place, which evens out the drawings of plants.
+pub fn color_around(tab: BrowserTab, place: Vec2) -> TestColor {
+  samples = List.filled_by(8, k => color_of(tab, place + vec2(F32(k) * 9 - 31, F32(k) * 7 - 24)))
+  TestColor {
+    r: samples.sum(color => color.r) / 8,
+    g: samples.sum(color => color.g) / 8,
+    b: samples.sum(color => color.b) / 8,
   }
-
-  wait(200ms)
-  lens
 }
 
-pub fn touch_in(tab: BrowserTab, lens: Camera, place: Vec2) {
-  drag_by(tab, lens, place, Vec2.zero())
-  wait(200ms)
-}
+pub fn brightness(color: TestColor) -> Int { max(color.r, max(color.g, color.b)) }

@@ -2,8 +2,8 @@ import shading { Vec2, vec2 }
 import test_tabs { BrowserTab, css, wait }
 import ./draw/camera { Camera }
 import ./helpers {
-  click_and_wait, color_in, drag, drag_by, hurry_to, open_paused, touch, touch_in, whole_map,
-  zoom_in_on,
+  click_and_wait, color_in, drag, hurry_to, open_paused, pan, pixel_under, play_both_until, touch,
+  whole_map, zoom_in_on,
 }
 import ./rules/calendar { day_of }
 import ./rules/fixtures { dab, her_milkweed, hungry_caterpillar, may_21 }
@@ -17,20 +17,6 @@ fn sow_the_middle(tab: BrowserTab, edit visit: Session) {
   wait(200ms)
   (at, radius) = (whole_map(tab).center, whole_map(tab).km_per_pixel() * 30)
   visit.obey(:paint(dab(:milkweed, at, radius, pressure: 0.9)))
-}
-
-// Both get the very same frames.
-fn play_both_until(tab: BrowserTab, edit visit: Session, day: Int) {
-  var frames = 0
-  while visit.world.day() < day {
-    visit.advance(0.2, 3.0)
-    frames += 1
-  }
-
-  tab.click("Faster")
-  wait(200ms * frames)
-  tab.click("Faster")
-  tab.click("Pause")
 }
 
 const garden_line = ".gardened-sleepers button"
@@ -69,9 +55,8 @@ test "on a phone, the panel counts the gardened sleepers, and each press shows o
 
     laid_at = legs.filter(leg => leg.is_from_garden).map(leg => leg.route[0].place())
     expect tab.count(css(".garden-ring")) == laid_at.size
-    ring = tab.bounding_box(css(".pinned:nth-child(9) .garden-ring"))
-    middle = vec2(F32(ring.x + ring.width / 2.0), F32(ring.y + ring.height / 2.0))
-    expect (middle - whole_map(tab).pixel_of(laid_at[0])).length() < 2
+    ring = pixel_under(tab, css(".pinned:nth-child(9) .garden-ring"))
+    expect (ring - whole_map(tab).pixel_of(laid_at[0])).length() < 2
   }
 
   // The card holds still as the sleepers wake, and their line goes.
@@ -128,7 +113,7 @@ const carry_button = "Carry her to milkweed"
 // From far out, an adult's wing is over her.
 fn touch_the_caterpillar(tab: BrowserTab) -> Camera {
   lens = zoom_in_on(tab, hungry_caterpillar)
-  touch_in(tab, lens, hungry_caterpillar)
+  touch(tab, hungry_caterpillar, lens)
   lens
 }
 
@@ -217,12 +202,6 @@ test "the sheet tells of carrying" {
   expect tab.has_text(css("dialog"), "you can carry her to milkweed up to 120 km away.")
 }
 
-// The pixel of the canvas at which her own number is pinned, which is where she was laid.
-fn pixel_of_her_number(tab: BrowserTab) -> Vec2 {
-  (pin, canvas) = (tab.bounding_box(css(".pinned:last-child")), tab.bounding_box(css("canvas")))
-  vec2(F32(pin.x + pin.width / 2.0 - canvas.x), F32(pin.y + pin.height / 2.0 - canvas.y))
-}
-
 test "the map moves only if she'd be off it or behind the brushes, and she can be touched there" {
   set_time_limit(20m)
   (width, wanted, moves) = each(
@@ -238,14 +217,15 @@ test "the map moves only if she'd be off it or behind the brushes, and she can b
   var lens = touch_the_caterpillar(tab)
 
   // The map is dragged until her milkweed is at the wanted pixel.
-  pixels = (wanted - lens.pixel_of(her_milkweed)).map(shading.round)
-  drag_by(tab, lens, lens.center, pixels)
-  lens.follow(lens.size / 2, lens.size / 2 + pixels, 1)
+  pan(tab, edit lens, wanted - lens.pixel_of(her_milkweed))
   click_and_wait(tab, carry_button)
   if moves { lens.center = her_milkweed }
-  expect (pixel_of_her_number(tab) - lens.pixel_of(hungry_caterpillar)).length() < 1
+
+  // Her own number is pinned where she was laid.
+  her_number = pixel_under(tab, css(".pinned:last-child"))
+  expect (her_number - lens.pixel_of(hungry_caterpillar)).length() < 1
 
   click_and_wait(tab, "Let her go")
-  touch_in(tab, lens, her_milkweed)
+  touch(tab, her_milkweed, lens)
   expect tab.texts(css(".carried")) == ["You carried her 117 km on 21 May."]
 }

@@ -2,7 +2,7 @@ import shading { vec2 }
 import test_tabs { BrowserTab, css, wait }
 import ../helpers {
   account_column, aim_by_keys, click_and_wait, color_around, color_in, drag, hurry_to, open_paused,
-  play_until, touch, whole_map,
+  play_until, touch, touch_by_finger, whole_map,
 }
 import ../rules/calendar { day_of }
 import ../rules/continent
@@ -170,10 +170,7 @@ test "a click or a finger on a mark sows there, traces nobody, and leaves the ma
   beside = place + vec2(0, 85)
   unsown = color_around(tab, beside)
   if is_finger {
-    pixel = whole_map(tab).pixel_of(place)
-    tab.finger_down(css("canvas"), F64(pixel.x), F64(pixel.y))
-    tab.finger_up()
-    wait(200ms)
+    touch_by_finger(tab, place)
   } else {
     touch(tab, place)
     expect tab.count(css(".brush-ring")) == 1 and tab.count(css("canvas.touchable")) == 0

@@ -1,6 +1,6 @@
 import shading { vec2 }
 import test_tabs { BrowserTab, TestColor, css, wait }
-import ../helpers { color_in, hurry_to, open_paused, whole_map }
+import ../helpers { brightness, color_in, hurry_to, open_paused, whole_map }
 import ../rules/calendar { day_of }
 import ../rules/continent
 import ../rules/fixtures { may_21, world_on }
@@ -70,8 +70,6 @@ fn hue_of_badge(generation: Int) -> F32 {
   ink = inks.ink_of(generation)
   hue_seen(TestColor { r: ink.r, g: ink.g, b: ink.b })
 }
-
-fn brightness(color: TestColor) -> Int { max(color.r, max(color.g, color.b)) }
 
 // What a viewer sees of a line: its hue, and how many pixels its marks stand out from its middle.
 // That's 0 for a plain line, 2 for beads and 4 for barbs.

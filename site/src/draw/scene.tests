@@ -1,7 +1,7 @@
 import shading { Vec2, direction, vec2 }
 import test_tabs { BrowserTab, TestColor, css, wait }
 import ../helpers {
-  color_in, drag_by, hurry_to, is_in_plain_view, open_paused, zoom_in, zoom_in_on,
+  color_in, drag, hurry_to, is_in_plain_view, open_paused, touch, zoom_in, zoom_in_on,
 }
 import ../rules/butterfly { Cause }
 import ../rules/calendar { day_of }
@@ -48,11 +48,8 @@ test "close up on 24 May of year 2, the young are on leaves, and an egg is trace
   shown = visit.figures(lens.zoom)
   egg = fed.first_where(one => one.stage == :egg and is_in_plain_view(one, shown))
     else panic("no egg is in view")
-  pixel = lens.pixel_of(egg.at)
-  tab.point_at(css("canvas"), F64(pixel.x), F64(pixel.y))
-  tab.pointer_down()
-  tab.pointer_up()
-  wait(600ms)
+  touch(tab, egg.at, lens)
+  wait(400ms)
   expect tab.texts(css(".doing")) == ["She's an egg on a milkweed leaf."]
 
   // Her mother's leg runs right up to her, and by night she's still on her leaf.
@@ -87,16 +84,14 @@ test "in spring, summer and autumn, the young are seen on a leaf if their patch 
 
   tab.click("Mow")
   for y in [-60, 0, 60, -60, 0, 60] {
-    drag_by(tab, lens, mown.at + vec2(-120, F32(y)), vec2(290, 0))
+    drag(tab, mown.at + vec2(-120, F32(y)), mown.at + vec2(120, F32(y)), lens)
   }
 
-  wait(200ms)
   expect not colors_beside(tab, visit, lens, mown).any(is_leaf)
 
   // Her card says so.
   tab.set_gpu_drawing(false)
-  drag_by(tab, lens, mown.at, Vec2.zero())
-  wait(200ms)
+  touch(tab, mown.at, lens)
   expect tab.has_text(css(".doing"), "her patch is down to stalks")
 }
 
