@@ -1,21 +1,13 @@
 import shading { Vec2, direction, vec2 }
 import test_tabs { BrowserTab, TestColor, becomes_true, css, open_tab, role, wait }
 import ./draw/grove
-import ./draw/plants
-import ./draw/wings
 import ./helpers {
-  account_column, aim_by_keys, brightness, click_and_wait, color_around, color_of, drag, hurry_to,
-  is_clear, is_in_plain_view, open_paused, pixel_under, touch, touch_by_finger, whole_map,
+  account_column, aim_by_keys, click_and_wait, color_around, color_of, drag, hurry_to, loners,
+  open_paused, touch, touch_by_finger,
 }
-import ./inks
-import ./rules/butterfly { Butterfly }
 import ./rules/calendar { date_text, day_of, year_of }
-import ./rules/continent
-import ./rules/fixtures { length_of }
 import ./rules/instinct { Plan }
 import ./rules/life { Stage }
-import ./rules/lineage { Leg }
-import ./rules/map { Point }
 import ./session { Session }
 
 with test_tabs
@@ -26,125 +18,11 @@ test "without a GPU, the page says what it needs" {
   expect tab.is_visible("This page needs a browser that has WebGPU.")
 }
 
-test "the map has sea, lakes, green country, desert and snowy peaks where the rules have them" {
-  set_time_limit(20m)
-  (tab, visit) = (open_paused(), Session())
-  across_the_lakes = List.filled_by(60, k => vec2(2700 + F32(k) * 8, 1050))
-  open_lake = across_the_lakes.first_where(at => continent.inland(at) < -30 and is_clear(visit, at))
-    else panic("no lake is clear")
-  (sea, lake) = (color_of(tab, vec2(700, 3300)), color_of(tab, open_lake))
-  expect sea.b > sea.r and lake.b > lake.r + 15
-  across_the_desert = List.filled_by(20, k => vec2(1400 + F32(k) * 8, 2620))
-  open_sand =
-    across_the_desert.first_where(at => is_clear(visit, at)) else panic("no sand is clear")
-  (country, desert) = (color_of(tab, vec2(2420, 3360)), color_of(tab, open_sand))
-  expect country.g > country.r and country.g > country.b + 25
-  expect desert.r > desert.g > desert.b + 15
-  expect color_of(tab, vec2(880, 620)).b > 200
-}
-
-test "milkweed is drawn where it's in leaf, and flowers where they're in bloom" {
-  set_time_limit(20m)
-  (tab, visit) = (open_paused(), Session())
-  meadow = visit.world.meadow
-  in_leaf = plants.sprigs(meadow).filter(sprig => sprig.kind == :milkweed)
-  expect in_leaf.all(sprig => meadow.at(Point.nearest(sprig.at)).has_milkweed())
-  tallest = in_leaf.filter(sprig => is_clear(visit, sprig.at)).sorted_by(sprig => -sprig.size)[..12]
-  expect tallest.count(sprig => color_of(tab, sprig.at).b < 130) >= 10
-
-  // The first of a goldenrod's three blossoms is a little way from the middle of its drawing.
-  goldenrods =
-    plants.sprigs(meadow).filter(sprig => sprig.kind == :flowers and 0.45 < sprig.seed < 0.75)
-  blossoms = goldenrods
-    .sorted_by(sprig => -sprig.size)
-    .map(sprig => sprig.at + direction(sprig.seed * 40) * (sprig.size * 0.46))
-    .filter(place => is_clear(visit, place))
-  expect blossoms[..10].map(place => color_of(tab, place)).count(color => color.r > color.b + 90)
-    >= 8
-}
-
-fn is_orange(color: TestColor) -> Bool {
-  color.r > 170 and color.r > color.g + 40 and color.b < 110
-}
-
-fn crowd_around(visit: Session, place: Vec2) -> Int {
-  visit.world.butterflies.count(one => (one.position().place() - place).length() < 70)
-}
-
-// The ten at this stage who are in plain view, and have the most room around them.
-fn loners(visit: Session, stage: Stage) -> List<wings.Figure> {
-  figures = visit.world.butterflies.map(one => wings.figure_of(one, F32(visit.progress), 1))
-  shown = visit.figures(1)
-  in_view = figures.filter(one => one.stage == stage and is_in_plain_view(one, shown))
-  in_view.sorted_by(one => crowd_around(visit, one.at))[..10]
-}
-
-fn left_wing(figure: wings.Figure) -> Vec2 {
-  figure.at + direction(figure.heading - 1.1) * (figure.size * 0.27)
-}
-
-test "fliers, sleepers and the young are each drawn in their own place and color" {
-  set_time_limit(20m)
-  (tab, visit) = (open_paused(), Session())
-  expect loners(visit, :adult).count(one => is_orange(color_of(tab, left_wing(one)))) >= 8
-  sleepers = visit.world.butterflies.filter(one => one.is_perched() and one.body.ticks_at_rest > 20)
-  on_the_fir = sleepers.map(one => color_of(tab, left_wing(grove.sleeper(one, 0))))
-  expect sleepers.size > 10 and on_the_fir.count(is_orange) > sleepers.size / 2
-  asleep = visit.world.butterflies.count(one => one.is_perched())
-  expect tab.texts(css(".caption")) == ["The Winter Grove {asleep} asleep · touch one"]
-  tip_of_the_fir = color_of(tab, grove.inset - vec2(0, grove.inset_radius * 0.78))
-  expect tip_of_the_fir.r < 90 and tip_of_the_fir.g > tip_of_the_fir.r
-
-  shells = loners(visit, :chrysalis).map(one => color_of(tab, one.at + vec2(0, 3)))
-  expect shells.count(color => color.g > color.r + 30) >= 8
-}
-
 // Brings the test's own session to the dawn of the date that the page shows.
 fn catch_up(edit visit: Session, tab: BrowserTab) {
   shown = tab.texts(css(".date"))[0]
   while "{date_text(visit.world.day())} year {year_of(visit.world.day())}" != shown {
     visit.advance(0.02, 1.0)
-  }
-}
-
-test "in spring there's snow in the north, and eggs and caterpillars on the southern milkweed" {
-  set_time_limit(20m)
-  tab = open_paused(pixel_ratio: 1.5)
-  visit = hurry_to(tab, day_of(:april, 1) + 365)
-  expect color_of(tab, vec2(900, 900)).b > 200 and color_of(tab, vec2(2420, 3360)).b < 200
-  expect loners(visit, :egg).count(one => color_of(tab, one.at).b > 200) >= 7
-  expect loners(visit, :caterpillar).count(one => color_of(tab, one.at).b < 140) >= 7
-}
-
-// Where a color lies on the color wheel, however pale or dark it is.
-fn hue(r: Int, g: Int, b: Int) -> Vec2 {
-  vec2(F32(2 * r - g - b), F32(g - b) * 1.73).normalize_or_zero()
-}
-
-// The generation whose ink this color is most like.
-fn nearest_hue(color: TestColor, generations: [Int]) -> Int? {
-  generations.min_by(generation => {
-    ink = inks.ink_of(generation)
-    (hue(color.r, color.g, color.b) - hue(ink.r, ink.g, ink.b)).length()
-  })
-}
-
-// A line is about a pixel wide, so this takes the darkest of the pixels that it may have fallen on.
-fn color_of_line(tab: BrowserTab, place: Vec2) -> TestColor {
-  nearby = [vec2(-3, 0), vec2(0, 0), vec2(3, 0)].map(offset => color_of(tab, place + offset))
-  nearby.sorted_by(color => color.g)[0]
-}
-
-test "each generation leaves its own ink behind it" {
-  set_time_limit(20m)
-  (tab, visit) = (open_paused(pixel_ratio: 1.5), Session())
-  for generation in [4, 5] {
-    wakes = visit.world.butterflies
-      .filter(one => one.lineage.generation == generation and one.is_flying())
-      .filter_map(one => one.lineage.route.reversed().get(6))
-      .sorted_by(wake => crowd_around(visit, wake.place()))
-    colors = wakes[..8].map(wake => color_of_line(tab, wake.place()))
-    expect colors.count(color => color.g < 150 and nearest_hue(color, [3, 4, 5]) == generation) >= 6
   }
 }
 
@@ -194,109 +72,6 @@ test "zooming in and dragging moves the map, and paints nothing" {
   tab.click("Show all")
   wait(200ms)
   expect color_of(tab, corner) == sea and color_around(tab, desert) == sand
-}
-
-// The runner may be in the way for a moment.
-fn is_lit(tab: BrowserTab, place: Vec2) -> Bool {
-  becomes_true(400ms, () => brightness(color_of(tab, place)) > 190)
-}
-
-// The places on one leg that no other leg runs beside. The eldest's journey south is dim, and the
-// traced butterfly sits on the last place of all, so those are left out.
-fn lone_stretch(legs: [Leg], k: Int) -> List<Vec2> {
-  others = (legs[..k] + legs[k + 1..]).flat_map(other => other.route)
-  lit = legs[k].route[(if k == 0 { legs[k].roost else 0 } else { 0 })..]
-  lit[min(20, lit.size)..]
-    .filter(point => point != legs[legs.size - 1].end())
-    .map(point => point.place())
-    .filter(place => distance_to_route(place, others) > 90)
-}
-
-// A sleeper who isn't hidden behind another, with a relay of five legs that can be told apart.
-fn long_traveler(visit: Session) -> Butterfly {
-  sleepers = visit.world.butterflies.filter(one => one.is_perched() and one.body.ticks_at_rest > 20)
-  shown = visit.figures(1)
-  sleepers.sorted_by(one => one.lineage.route[0].y).first_where(one => {
-    legs = one.lineage.relay(visit.world.day())
-    legs.size == 5
-      and is_in_plain_view(grove.sleeper(one, 0), shown)
-      and [0, 1, 2, 3, 4].all(k => not lone_stretch(legs, k).is_empty())
-  }) else panic("nobody has arrived")
-}
-
-fn distance_to_route(place: Vec2, route: [Point]) -> F32 {
-  route.map(point => (point.place() - place).length()).min() else panic("an empty route")
-}
-
-test "touching a winter arrival lights each ancestor's own route in her ink, and nothing else" {
-  set_time_limit(20m)
-  (tab, visit) = (open_paused(), Session())
-  arrival = long_traveler(visit)
-  touch(tab, grove.perch_of(arrival.id))
-  wait(400ms)
-
-  routes = arrival.lineage.ancestors.map(leg => leg.route) + [arrival.lineage.route]
-  for k in 0..routes.size {
-    apart = lone_stretch(arrival.lineage.relay(visit.world.day()), k)
-    expect apart.all(place => Point.nearest(place).x % 3 != 0 or is_lit(tab, place))
-    color = color_of(tab, apart[apart.size / 2])
-    expect nearest_hue(color, [1, 2, 3, 4, 5]) == k + 1
-  }
-
-  whole_relay = routes.flat_map(route => route)
-  for x in 700..3200 by 300 {
-    for y in 500..3000 by 400 {
-      place = vec2(F32(x), F32(y))
-      if distance_to_route(place, whole_relay) > 130 {
-        expect brightness(color_of(tab, place)) < 120
-      }
-    }
-  }
-
-  expect tab.texts(css(".story h2")) == ["A butterfly of generation {arrival.lineage.generation}"]
-  expect tab.texts(css(".story .generations small"))[0]
-    == "{length_of(routes[0]).with_commas()} km, then laid on {date_text(arrival.lineage.ancestors[1].first_day)}"
-
-  // She's ringed, and her own wings are as bright as by day.
-  asleep = grove.sleeper(arrival, 0)
-  ring = asleep.size + 7 * whole_map(tab).km_per_pixel()
-  expect [-3, 0, 3].any(slack => is_lit(tab, asleep.at + vec2(ring + F32(slack), 0)))
-  expect is_orange(color_of(tab, left_wing(asleep)))
-
-  // Each generation's number is pinned beside the place where her egg was laid.
-  laid_at = whole_map(tab).pixel_of(arrival.lineage.route[0].place())
-  expect (pixel_under(tab, css(".pinned:last-child")) - laid_at).length() < 2
-  expect tab.texts(css(".milestone")).last() == "{arrival.lineage.generation}"
-
-  // A touch on nothing puts it out.
-  open_sea = vec2(4650, 1400)
-  expect is_clear(visit, open_sea)
-  touch(tab, open_sea)
-  wait(400ms)
-  expect brightness(color_of(tab, vec2(700, 3300))) > 200
-}
-
-test "a second year's relay is lit and numbered in the inks of its own generations" {
-  set_time_limit(20m)
-  tab = open_paused()
-  visit = hurry_to(tab, day_of(:november, 1) + 365)
-  arrival = long_traveler(visit)
-  touch(tab, grove.perch_of(arrival.id))
-  wait(400ms)
-
-  legs = arrival.lineage.relay(visit.world.day())
-  generations = legs.map(leg => leg.generation)
-  expect generations == [5, 6, 7, 8, 9]
-  expect tab.texts(css(".story .blot")) == ["5", "6", "7", "8", "9"]
-  for k, leg in legs {
-    apart = lone_stretch(legs, k)
-    place = apart[apart.size / 2]
-    expect is_lit(tab, place) and nearest_hue(color_of(tab, place), generations) == leg.generation
-
-    ink = inks.ink_of(leg.generation)
-    expect tab.attribute(css(".story li:nth-child({k + 1}) .blot"), "style") is some(style)
-      and style.replace(",", "").contains("{ink.r} {ink.g} {ink.b}")
-  }
 }
 
 test "the panel has the date, and each living generation with its ink" {

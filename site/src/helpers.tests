@@ -1,11 +1,13 @@
 // Ways to open the page, to work it, and to look at its picture. Helpers that need no page are in
 // rules/fixtures.tests.
-import shading { Vec2, vec2 }
+import shading { Vec2, direction, vec2 }
 import test_tabs { BrowserTab, TestColor, css, open_blank_tab, wait }
 import ./draw/camera { Camera }
 import ./draw/wings { Figure }
+import ./inks
 import ./rules/calendar { date_text, year_of }
 import ./rules/continent { distance_to_line }
+import ./rules/life { Stage }
 import ./session { Session, Touch }
 
 // ## Opening and playing
@@ -83,6 +85,22 @@ pub fn is_clear(visit: Session, place: Vec2) -> Bool {
 pub fn is_in_plain_view(figure: Figure, shown: [Figure]) -> Bool {
   k = shown.find(figure) else panic("not shown")
   shown[k + 1..].all(over => (over.at - figure.at).length() > over.size * 1.2)
+}
+
+pub fn crowd_around(visit: Session, place: Vec2) -> Int {
+  visit.world.butterflies.count(one => (one.position().place() - place).length() < 70)
+}
+
+// The ten at this stage who are in plain view, and have the most room around them.
+pub fn loners(visit: Session, stage: Stage) -> List<Figure> {
+  figures = visit.world.butterflies.map(one => wings.figure_of(one, F32(visit.progress), 1))
+  shown = visit.figures(1)
+  in_view = figures.filter(one => one.stage == stage and is_in_plain_view(one, shown))
+  in_view.sorted_by(one => crowd_around(visit, one.at))[..10]
+}
+
+pub fn left_wing(figure: Figure) -> Vec2 {
+  figure.at + direction(figure.heading - 1.1) * (figure.size * 0.27)
 }
 
 // ## The mouse, a finger and the keys
@@ -192,3 +210,20 @@ pub fn color_around(tab: BrowserTab, place: Vec2) -> TestColor {
 }
 
 pub fn brightness(color: TestColor) -> Int { max(color.r, max(color.g, color.b)) }
+
+pub fn is_orange(color: TestColor) -> Bool {
+  color.r > 170 and color.r > color.g + 40 and color.b < 110
+}
+
+// Where a color lies on the color wheel, however pale or dark it is.
+fn hue(r: Int, g: Int, b: Int) -> Vec2 {
+  vec2(F32(2 * r - g - b), F32(g - b) * 1.73).normalize_or_zero()
+}
+
+// The generation whose ink this color is most like.
+pub fn nearest_hue(color: TestColor, generations: [Int]) -> Int? {
+  generations.min_by(generation => {
+    ink = inks.ink_of(generation)
+    (hue(color.r, color.g, color.b) - hue(ink.r, ink.g, ink.b)).length()
+  })
+}

@@ -1,7 +1,11 @@
+import test_tabs
+import ../helpers { color_of, is_clear, open_paused }
 import ../rules/continent
 import ../rules/fixtures { everywhere }
+import ../rules/map { Point }
 import ../rules/meadow { Stroke }
 import ../rules/patch { Brush }
+import ../session { Session }
 
 // Where a drawing meets the ground, from its middle and in its own size.
 fn feet_of(sprig: Sprig) -> List<Vec2> {
@@ -46,4 +50,25 @@ test "every kind of plant is rooted ashore at every size, and its feet are where
   }
 
   expect kinds.size == Kind.all.size
+}
+
+// ## The picture
+
+test "milkweed is drawn where it's in leaf, and flowers where they're in bloom" with test_tabs {
+  set_time_limit(20m)
+  (tab, visit) = (open_paused(), Session())
+  meadow = visit.world.meadow
+  in_leaf = sprigs(meadow).filter(sprig => sprig.kind == :milkweed)
+  expect in_leaf.all(sprig => meadow.at(Point.nearest(sprig.at)).has_milkweed())
+  tallest = in_leaf.filter(sprig => is_clear(visit, sprig.at)).sorted_by(sprig => -sprig.size)[..12]
+  expect tallest.count(sprig => color_of(tab, sprig.at).b < 130) >= 10
+
+  // The first of a goldenrod's three blossoms is a little way from the middle of its drawing.
+  goldenrods = sprigs(meadow).filter(sprig => sprig.kind == :flowers and 0.45 < sprig.seed < 0.75)
+  blossoms = goldenrods
+    .sorted_by(sprig => -sprig.size)
+    .map(sprig => sprig.at + direction(sprig.seed * 40) * (sprig.size * 0.46))
+    .filter(place => is_clear(visit, place))
+  expect blossoms[..10].map(place => color_of(tab, place)).count(color => color.r > color.b + 90)
+    >= 8
 }

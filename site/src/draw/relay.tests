@@ -1,10 +1,16 @@
 import shading { vec2 }
-import test_tabs { BrowserTab, TestColor, css, wait }
-import ../helpers { brightness, color_in, hurry_to, open_paused, whole_map }
-import ../rules/calendar { day_of }
+import test_tabs { BrowserTab, TestColor, becomes_true, css, wait }
+import ../helpers {
+  brightness, color_in, color_of, hurry_to, is_clear, is_in_plain_view, is_orange, left_wing,
+  nearest_hue, open_paused, pixel_under, touch, whole_map,
+}
+import ../rules/butterfly { Butterfly }
+import ../rules/calendar { date_text, day_of }
 import ../rules/continent
-import ../rules/fixtures { may_21, world_on }
+import ../rules/fixtures { length_of, may_21, world_on }
+import ../rules/lineage { Leg }
 import ../rules/map { Point }
+import ../session { Session }
 
 test "a relay's lines are its routes, hop for hop, with the eldest's own journey south dimmed" {
   set_time_limit(2m)
@@ -41,7 +47,113 @@ test "in her daughter's relay, a carry isn't lit, and her line starts where she 
   expect hers.filter(beam => beam.width == 9).map(beam => beam.from) == [laid_at]
 }
 
-// ## The picture
+// ## What's lit in the picture
+
+// The runner may be in the way for a moment.
+fn is_lit(tab: BrowserTab, place: Vec2) -> Bool {
+  becomes_true(400ms, () => brightness(color_of(tab, place)) > 190)
+}
+
+fn distance_to_route(place: Vec2, route: [Point]) -> F32 {
+  route.map(point => (point.place() - place).length()).min() else panic("an empty route")
+}
+
+// The places on one leg that no other leg runs beside. The eldest's journey south is dim, and the
+// traced butterfly sits on the last place of all, so those are left out.
+fn lone_stretch(legs: [Leg], k: Int) -> List<Vec2> {
+  others = (legs[..k] + legs[k + 1..]).flat_map(other => other.route)
+  lit = legs[k].route[(if k == 0 { legs[k].roost else 0 } else { 0 })..]
+  lit[min(20, lit.size)..]
+    .filter(point => point != legs[legs.size - 1].end())
+    .map(point => point.place())
+    .filter(place => distance_to_route(place, others) > 90)
+}
+
+// A sleeper who isn't hidden behind another, with a relay of five legs that can be told apart.
+fn long_traveler(visit: Session) -> Butterfly {
+  sleepers = visit.world.butterflies.filter(one => one.is_perched() and one.body.ticks_at_rest > 20)
+  shown = visit.figures(1)
+  sleepers.sorted_by(one => one.lineage.route[0].y).first_where(one => {
+    legs = one.lineage.relay(visit.world.day())
+    legs.size == 5
+      and is_in_plain_view(grove.sleeper(one, 0), shown)
+      and [0, 1, 2, 3, 4].all(k => not lone_stretch(legs, k).is_empty())
+  }) else panic("nobody has arrived")
+}
+
+test "touching a winter arrival lights each ancestor's own route in her ink, and nothing else"
+    with test_tabs {
+  set_time_limit(20m)
+  (tab, visit) = (open_paused(), Session())
+  arrival = long_traveler(visit)
+  touch(tab, grove.perch_of(arrival.id))
+  wait(400ms)
+
+  routes = arrival.lineage.ancestors.map(leg => leg.route) + [arrival.lineage.route]
+  for k in 0..routes.size {
+    apart = lone_stretch(arrival.lineage.relay(visit.world.day()), k)
+    expect apart.all(place => Point.nearest(place).x % 3 != 0 or is_lit(tab, place))
+    color = color_of(tab, apart[apart.size / 2])
+    expect nearest_hue(color, [1, 2, 3, 4, 5]) == k + 1
+  }
+
+  whole_relay = routes.flat_map(route => route)
+  for x in 700..3200 by 300 {
+    for y in 500..3000 by 400 {
+      place = vec2(F32(x), F32(y))
+      if distance_to_route(place, whole_relay) > 130 {
+        expect brightness(color_of(tab, place)) < 120
+      }
+    }
+  }
+
+  expect tab.texts(css(".story h2")) == ["A butterfly of generation {arrival.lineage.generation}"]
+  expect tab.texts(css(".story .generations small"))[0]
+    == "{length_of(routes[0]).with_commas()} km, then laid on {date_text(arrival.lineage.ancestors[1].first_day)}"
+
+  // She's ringed, and her own wings are as bright as by day.
+  asleep = grove.sleeper(arrival, 0)
+  ring = asleep.size + 7 * whole_map(tab).km_per_pixel()
+  expect [-3, 0, 3].any(slack => is_lit(tab, asleep.at + vec2(ring + F32(slack), 0)))
+  expect is_orange(color_of(tab, left_wing(asleep)))
+
+  // Each generation's number is pinned beside the place where her egg was laid.
+  laid_at = whole_map(tab).pixel_of(arrival.lineage.route[0].place())
+  expect (pixel_under(tab, css(".pinned:last-child")) - laid_at).length() < 2
+  expect tab.texts(css(".milestone")).last() == "{arrival.lineage.generation}"
+
+  // A touch on nothing puts it out.
+  open_sea = vec2(4650, 1400)
+  expect is_clear(visit, open_sea)
+  touch(tab, open_sea)
+  wait(400ms)
+  expect brightness(color_of(tab, vec2(700, 3300))) > 200
+}
+
+test "a second year's relay is lit and numbered in the inks of its own generations" with test_tabs {
+  set_time_limit(20m)
+  tab = open_paused()
+  visit = hurry_to(tab, day_of(:november, 1) + 365)
+  arrival = long_traveler(visit)
+  touch(tab, grove.perch_of(arrival.id))
+  wait(400ms)
+
+  legs = arrival.lineage.relay(visit.world.day())
+  generations = legs.map(leg => leg.generation)
+  expect generations == [5, 6, 7, 8, 9]
+  expect tab.texts(css(".story .blot")) == ["5", "6", "7", "8", "9"]
+  for k, leg in legs {
+    apart = lone_stretch(legs, k)
+    place = apart[apart.size / 2]
+    expect is_lit(tab, place) and nearest_hue(color_of(tab, place), generations) == leg.generation
+
+    ink = inks.ink_of(leg.generation)
+    expect tab.attribute(css(".story li:nth-child({k + 1}) .blot"), "style") is some(style)
+      and style.replace(",", "").contains("{ink.r} {ink.g} {ink.b}")
+  }
+}
+
+// ## Telling its legs apart
 
 // Presses the button on this day, and waits until the runner is resting and out of the way.
 fn light_a_relay(tab: BrowserTab, day: Int) -> Trace {
