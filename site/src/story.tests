@@ -4,7 +4,7 @@ import ./helpers { play_until, trace_at }
 import ./rules/continent
 import ./rules/fixtures { dab, hungry_caterpillar, length_of, may_21, painter, sweep, world_on }
 import ./rules/map { Point }
-import ./rules/meadow { Stroke }
+import ./rules/meadow
 import ./rules/world { World }
 import ./session { Session }
 

@@ -1,72 +1,40 @@
-import shading { Vec2, vec2 }
+import shading { vec2 }
 import test_tabs { BrowserTab, css, wait }
 import ./draw/camera { Camera }
+import ./draw/grove
 import ./helpers {
-  click_and_wait, color_in, drag, hurry_to, open_paused, pan, pixel_under, play_both_until, touch,
-  whole_map, zoom_in_on,
+  aim_by_keys, click_and_wait, color_in, drag, hurry_to, open_paused, pan, pixel_under, touch,
+  zoom_in_on,
 }
 import ./rules/calendar { day_of }
-import ./rules/fixtures { dab, her_milkweed, hungry_caterpillar, may_21 }
+import ./rules/fixtures { her_milkweed, hungry_caterpillar, may_21 }
 import ./session { Session }
 
 with test_tabs
 
-// Sows the middle of the map by the keys, in the page and in the test's own session.
-fn sow_the_middle(tab: BrowserTab, edit visit: Session) {
-  tab.press("b")
-  wait(200ms)
-  (at, radius) = (whole_map(tab).center, whole_map(tab).km_per_pixel() * 30)
-  visit.obey(:paint(dab(:milkweed, at, radius, pressure: 0.9)))
-}
+// ## Her relay
 
-const garden_line = ".gardened-sleepers button"
-
-test "on a phone, the panel counts the gardened sleepers, and each press shows one's garden" {
+test "the button traces one arrival after another, and the card tells her story" {
   set_time_limit(20m)
-  tab = open_paused(390, 800)
-  var visit = hurry_to(tab, 365 + day_of(:february, 1))
+  tab = open_paused(900, 800)
   tab.set_gpu_drawing(false)
-  expect tab.count(css(garden_line)) == 0
-  sow_the_middle(tab, edit visit)
-  expect tab.texts(css(garden_line))
-    == ["0 of {visit.latest.wintering()} sleepers have your garden in their relay"]
-  expect tab.is_disabled(css(garden_line))
-
-  play_both_until(tab, edit visit, 365 + day_of(:june, 1))
-  expect tab.count(css(garden_line)) == 0
-  play_both_until(tab, edit visit, 365 + day_of(:december, 15))
-  asleep = visit.world.butterflies.filter(one => one.is_wintering())
-  gardened = asleep.count(one => one.lineage.relay(0).any(leg => leg.is_from_garden))
-  expect 1 < gardened < asleep.size
-  expect tab.texts(css(garden_line))
-    == ["{gardened} of {asleep.size} sleepers have your garden in their relay"]
-
-  // It keeps the focus, so Enter can be pressed again.
-  tab.focus(css(garden_line))
-  for _ in 0..3 {
-    tab.press("enter")
-    wait(200ms)
-    visit.obey(:trace_a_gardened_sleeper)
-    legs = visit.trace?.legs else panic("nobody is traced")
-    expect tab.texts(css(".story li"))
-        .filter(row => row.contains(" km, "))
-        .map(row => row.ends_with("from your garden"))
-      == legs.map(leg => leg.is_from_garden)
-
-    laid_at = legs.filter(leg => leg.is_from_garden).map(leg => leg.route[0].place())
-    expect tab.count(css(".garden-ring")) == laid_at.size
-    ring = pixel_under(tab, css(".pinned:nth-child(9) .garden-ring"))
-    expect (ring - whole_map(tab).pixel_of(laid_at[0])).length() < 2
-  }
-
-  // The card holds still as the sleepers wake, and their line goes.
-  play_both_until(tab, edit visit, 2 * 365 + day_of(:february, 10))
-  click_and_wait(tab, "Faster")
-  tab.scroll_by(css("aside"), 0.0, 2000.0)
+  tab.click("Trace a winter arrival")
   wait(200ms)
-  was_at = tab.bounding_box(css(".story")).y
-  while tab.count(css(garden_line)) > 0 { wait(400ms) }
-  expect tab.bounding_box(css(".story")).y.is_near(was_at, 1.0)
+  expect tab.texts(css(".story .generations b"))
+    == ["Great-great-grandmother", "Great-grandmother", "Grandmother", "Mother", "Herself"]
+  expect tab.texts(css(".story .blot")) == ["1", "2", "3", "4", "5"]
+  expect tab.texts(css(".running b")) == ["Great-great-grandmother"]
+  expect tab.has_text(css(".doing"), "She's wintering in the grove")
+  expect tab.has_text(css(".decision"), "August she chose to save herself")
+  expect tab.texts(css(".cues b")) == ["Days", "Warmth", "Milkweed", "Signs of autumn"]
+
+  first = tab.texts(css(".story h3"))
+  tab.click("Trace another arrival")
+  wait(200ms)
+  expect tab.texts(css(".story h3")) != first
+  tab.click("Let her go")
+  wait(200ms)
+  expect tab.count(css(".story")) == 0 and tab.count(css(".headline")) == 1
 }
 
 // ## Her choice
@@ -195,13 +163,6 @@ test "with everything around her mown, the card says so, and the button can't be
   expect tab.is_disabled(carry_button)
 }
 
-test "the sheet tells of carrying" {
-  set_time_limit(5m)
-  tab = open_paused(700, 400)
-  tab.click("How it works")
-  expect tab.has_text(css("dialog"), "you can carry her to milkweed up to 120 km away.")
-}
-
 test "the map moves only if she'd be off it or behind the brushes, and she can be touched there" {
   set_time_limit(20m)
   (width, wanted, moves) = each(
@@ -228,4 +189,96 @@ test "the map moves only if she'd be off it or behind the brushes, and she can b
   click_and_wait(tab, "Let her go")
   touch(tab, her_milkweed, lens)
   expect tab.texts(css(".carried")) == ["You carried her 117 km on 21 May."]
+}
+
+// ## Scrolling
+
+fn is_in_the_panel(tab: BrowserTab, target: Str) -> Bool {
+  (panel, box) = (tab.bounding_box(css("aside")), tab.bounding_box(target))
+  panel.y <= box.y and box.y + box.height <= panel.y + panel.height
+}
+
+fn is_card_at_its_top(tab: BrowserTab) -> Bool {
+  is_in_the_panel(tab, css(".story h2")) and is_in_the_panel(tab, "Let her go")
+}
+
+fn scroll_to_the_end(tab: BrowserTab) {
+  tab.scroll_by(css("aside"), 0.0, 2000.0)
+  wait(200ms)
+}
+
+test "on a phone, an arrival's card opens at its top, and stays where it's scrolled to" {
+  set_time_limit(20m)
+  tab = open_paused(390, 800)
+  _ = hurry_to(tab, day_of(:november, 1))
+  tab.set_gpu_drawing(false)
+  tab.click("Play")
+  scroll_to_the_end(tab)
+  tab.click("Trace a winter arrival")
+  wait(200ms)
+  expect is_card_at_its_top(tab)
+
+  scroll_to_the_end(tab)
+  choice = tab.bounding_box(css(".decision"))
+  expect is_in_the_panel(tab, css(".decision")) and not is_card_at_its_top(tab)
+  wait(2s)
+  expect tab.bounding_box(css(".decision")) == choice
+
+  tab.click("Trace another arrival")
+  wait(200ms)
+  expect is_card_at_its_top(tab)
+}
+
+test "however she's traced, and even if she was already, her card opens at its top" {
+  set_time_limit(20m)
+  (width, height) = each((390, 800), (667, 320))
+  tab = open_paused(width, height)
+  tab.set_gpu_drawing(false)
+  fir = aim_by_keys(tab, grove.inset)
+  for trace in ["e", "e", "t", "touch", "touch", "Trace another arrival"] {
+    scroll_to_the_end(tab)
+    expect tab.count(css(".story")) == 0 or not is_card_at_its_top(tab)
+    match trace {
+      "e" | "t" => tab.press(trace)
+      "touch" => touch(tab, fir)
+      else => tab.click(trace)
+    }
+
+    wait(200ms)
+    expect is_card_at_its_top(tab)
+  }
+}
+
+// Whether a relay that's lit now will be handed on at least twice.
+fn has_a_granddaughter(before: Session) -> Bool {
+  var visit = copy before
+  while visit.world.day() < before.world.day() + 110 { visit.advance(0.2, 3.0) }
+  visit.trace?.subject.lineage.generation == before.trace.map(t => t.subject.lineage.generation + 2)
+}
+
+test "the card stays put while it's read, as a sleeper's relay passes to her daughter and on again" {
+  set_time_limit(20m)
+  tab = open_paused(390, 800)
+  var visit = hurry_to(tab, 365 + day_of(:february, 20))
+  tab.set_gpu_drawing(false)
+  while visit.trace is none or not has_a_granddaughter(visit) {
+    visit.obey(:trace_an_arrival)
+    tab.click(css("footer .primary"))
+    wait(200ms)
+  }
+
+  tab.click("Faster")
+  scroll_to_the_end(tab)
+  expect not is_card_at_its_top(tab)
+  was_at = [".story", ".decision"].map(part => tab.bounding_box(css(part)).y)
+  var lengths = Set<Int>()
+  for _ in 0..30 {
+    wait(400ms)
+    _ = lengths.add(tab.count(css(".story .generations li")))
+    for k, part in [".story", ".decision"] {
+      expect tab.bounding_box(css(part)).y.is_near(was_at[k], 1.0)
+    }
+  }
+
+  expect lengths == Set.of([5, 2, 3])
 }

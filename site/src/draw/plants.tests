@@ -3,7 +3,7 @@ import ../helpers { color_of, is_clear, open_paused }
 import ../rules/continent
 import ../rules/fixtures { everywhere }
 import ../rules/map { Point }
-import ../rules/meadow { Stroke }
+import ../rules/meadow
 import ../rules/patch { Brush }
 import ../session { Session }
 

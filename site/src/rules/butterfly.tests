@@ -1,7 +1,7 @@
 import ./calendar
 import ./continent
 import ./fixtures { dab }
-import ./meadow { Stroke }
+import ./meadow
 
 const prairie = Point { x: 2190, y: 1470 }
 const next_field = Point { x: 2490, y: 1470 }

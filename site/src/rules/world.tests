@@ -1,4 +1,4 @@
-import shading { Vec2, vec2 }
+import shading { vec2 }
 import ./calendar { day_of }
 import ./climate
 import ./fixtures { Painter, everywhere, sweep, world_on }
