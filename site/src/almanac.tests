@@ -1,9 +1,10 @@
 import test_tabs { BrowserTab, css, open_tab, wait }
 import ./helpers {
-  account_column, click_and_wait, hurry_to, open_paused, pixel_under, play_both_until, whole_map,
+  account_column, click_and_wait, hurry_to, open_paused, pixel_under, play_both_until, play_until,
+  press_and_wait, whole_map,
 }
-import ./rules/calendar { day_of }
-import ./rules/fixtures { dab }
+import ./rules/calendar { date_text, day_of }
+import ./rules/fixtures { dab, everywhere }
 import ./rules/instinct { Plan }
 import ./session { Session }
 
@@ -69,6 +70,42 @@ test "in year 3, the panel tells of the journey until the last has arrived, and 
   expect tab.texts(css(".date")) == ["10 December year 3"]
 }
 
+test "through year 2, the headline and the tip tell of each season in turn" with test_tabs {
+  set_time_limit(20m)
+  tab = open_paused(700, 400)
+  tab.set_gpu_drawing(false)
+  var visit = Session()
+  for (day, news, tip) in [
+    (day_of(:march, 12), "The sleepers are awake", "Sow milkweed just north of the desert"),
+    (day_of(:april, 10), "The next generation is on the milkweed", "From mid-July"),
+    (day_of(:may, 1), "These butterflies will lay and die", "From mid-July"),
+    (day_of(:august, 20), "The days are drawing in", "Sow fresh milkweed"),
+  ] {
+    play_both_until(tab, edit visit, 365 + day)
+    lines = tab.texts(css(".headline p"))
+    expect visit.world.day() == 365 + day
+    expect lines[0].starts_with(news) and lines[1].starts_with(tip)
+  }
+}
+
+test "mown on 11 May, nobody is left from 17 June, and time hurries until the founders come" {
+  set_time_limit(2m)
+  var visit = Session()
+  play_until(edit visit, 365 + day_of(:may, 11))
+  visit.obey(:paint(everywhere(:mow)))
+  play_until(edit visit, 365 + day_of(:june, 16))
+  expect visit.latest.phase() != :empty
+  play_until(edit visit, 365 + day_of(:june, 17))
+  expect headline(visit.latest.phase())
+    == "There are no butterflies left. Strays will come in March."
+  visit.advance(1.0, 1.0)
+  expect date_text(visit.latest.day) == "29 June"
+
+  play_until(edit visit, 2 * 365 + day_of(:march, 5))
+  expect visit.latest.tallies.map(tally => (tally.generation, doings(tally)))
+    == [(1, "140 breeding")]
+}
+
 // ## The winters
 
 test "left unpainted until April of year 4, the panel has the same three winters as ever"
@@ -97,8 +134,7 @@ test "the first stroke adds a row for the wild, and the sheet says what may be c
   tab.set_gpu_drawing(false)
   asleep = Session().latest.wintering()
   expect tab.texts(css(".winters p")) == ["Sleepers each winter: {asleep}"]
-  tab.press("b")
-  wait(200ms)
+  press_and_wait(tab, "b")
   expect tab.texts(css(".winters p")) == ["Sleepers each winter: {asleep}", "Left wild: {asleep}"]
 
   tab.click("How it works")
@@ -112,8 +148,7 @@ test "the first stroke adds a row for the wild, and the sheet says what may be c
 
 // Sows the middle of the map by the keys, in the page and in the test's own session.
 fn sow_the_middle(tab: BrowserTab, edit visit: Session) {
-  tab.press("b")
-  wait(200ms)
+  press_and_wait(tab, "b")
   (at, radius) = (whole_map(tab).center, whole_map(tab).km_per_pixel() * 30)
   visit.obey(:paint(dab(:milkweed, at, radius, pressure: 0.9)))
 }
@@ -144,8 +179,7 @@ test "on a phone, the panel counts the gardened sleepers, and each press shows o
   // It keeps the focus, so Enter can be pressed again.
   tab.focus(css(garden_line))
   for _ in 0..3 {
-    tab.press("enter")
-    wait(200ms)
+    press_and_wait(tab, "enter")
     visit.obey(:trace_a_gardened_sleeper)
     legs = visit.trace?.legs else panic("nobody is traced")
     expect tab.texts(css(".story li"))

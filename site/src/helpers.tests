@@ -110,7 +110,12 @@ pub fn click_and_wait(tab: BrowserTab, label: Str) {
   wait(200ms)
 }
 
-fn drag_between_pixels(tab: BrowserTab, from: Vec2, to: Vec2) {
+pub fn press_and_wait(tab: BrowserTab, key: Str) {
+  tab.press(key)
+  wait(200ms)
+}
+
+pub fn drag_between_pixels(tab: BrowserTab, from: Vec2, to: Vec2) {
   tab.point_at(css("canvas"), F64(from.x), F64(from.y))
   tab.pointer_down()
   if to != from { tab.point_at(css("canvas"), F64(to.x), F64(to.y)) }
@@ -186,6 +191,9 @@ pub fn pixel_under(tab: BrowserTab, target: Str) -> Vec2 {
   (box, canvas) = (tab.bounding_box(target), tab.bounding_box(css("canvas")))
   vec2(F32(box.x + box.width / 2.0 - canvas.x), F32(box.y + box.height / 2.0 - canvas.y))
 }
+
+// The heading over a card's relay, such as "A relay of 5,604 km".
+pub fn relay_heading(tab: BrowserTab) -> Text { tab.texts(css(".story h3"))[0] }
 
 // One column of the account, such as "340; 0; 5,498; …". Hers is column 2, and the wild's is 3.
 pub fn account_column(tab: BrowserTab, number: Int) -> Text {

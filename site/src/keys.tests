@@ -1,5 +1,7 @@
 import test_tabs { css, open_tab, role, wait }
-import ./helpers { aim_by_keys, color_around, loners, open_paused, touch }
+import ./helpers {
+  aim_by_keys, color_around, loners, open_paused, press_and_wait, relay_heading, touch,
+}
 import ./rules/life { Stage }
 import ./session { Session }
 
@@ -22,12 +24,33 @@ test "keys choose a brush and pause, and a sheet lists them" {
   expect tab.count(css("dialog")) == 0
 }
 
+test "T traces the arrivals in turn, Escape lets her go, F hurries, and ? explains" {
+  set_time_limit(20m)
+  tab = open_paused()
+  tab.set_gpu_drawing(false)
+  press_and_wait(tab, "t")
+  expect tab.texts(css(".doing")) == ["She's wintering in the grove, 43% full of fat."]
+  expect relay_heading(tab) == "A relay of 5,604 km"
+  press_and_wait(tab, "t")
+  expect relay_heading(tab) == "A relay of 5,300 km"
+  press_and_wait(tab, "escape")
+  expect tab.count(css(".story")) == 0
+  press_and_wait(tab, "t")
+  expect relay_heading(tab) == "A relay of 5,570 km"
+
+  tab.press("escape")
+  tab.press("f")
+  wait(1s)
+  expect tab.texts(css(".date")) == ["6 October year 1"]
+  tab.press("?")
+  expect tab.texts(css("dialog h2")) == ["How it works"]
+}
+
 test "milkweed can be sown with the keyboard alone" {
   set_time_limit(20m)
   (tab, middle) = (open_paused(700, 400), vec2(2400, 1920))
   bare = color_around(tab, middle)
-  tab.press("b")
-  wait(200ms)
+  press_and_wait(tab, "b")
   expect color_around(tab, middle).r < bare.r - 20
 }
 
@@ -41,8 +64,7 @@ test "each brush leaves the same mark by the keys as by the mouse" {
     by_mouse.press(brush)
     touch(by_mouse, plot)
     by_keys.press(brush)
-    by_keys.press("b")
-    wait(200ms)
+    press_and_wait(by_keys, "b")
     painted = color_around(by_mouse, plot)
     expect painted != before and color_around(by_keys, plot) == painted
   }
@@ -54,8 +76,7 @@ test "a butterfly at any stage can be traced by the keys" {
   tab = open_paused()
   tab.set_gpu_drawing(false)
   _ = aim_by_keys(tab, loners(Session(), stage)[0].at)
-  tab.press("e")
-  wait(200ms)
+  press_and_wait(tab, "e")
   expect tab.has_text(css(".doing"), doing)
 }
 

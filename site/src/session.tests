@@ -360,6 +360,24 @@ test "each press traces another gardened sleeper until all have had a turn, and 
   expect visit.trace?.subject.id == unpressed.trace?.subject.id
 }
 
+test "a click on 1 February is in 76 of 339 sleepers' relays, which are traced in a fixed order" {
+  set_time_limit(2m)
+  var visit = Session(), kilometers = List<Int>()
+  play_until(edit visit, 365 + calendar.day_of(:february, 1))
+  at = vec2(2400, 1920)
+  sowing = dab(:milkweed, at, 144, pressure: 0.9)
+  visit.obey(:touch(Touch { at, slack: 9.6, camera: Camera {} }, sowing))
+  play_until(edit visit, 365 + calendar.day_of(:december, 15))
+  expect (visit.latest.gardened, visit.latest.wintering()) == (76, 339)
+  for _ in 0..3 {
+    kilometers.push(
+      Story.of(press_for_a_gardened_sleeper(edit visit), visit.world.meadow).kilometers
+    )
+  }
+
+  expect kilometers == [9323, 9638, 9107]
+}
+
 // ## Carrying
 
 test "a carry needs no tick: she's still traced, on a leaf, and is touched in her new place" {

@@ -216,6 +216,16 @@ test "a second year's story has each ancestor's own number, distance and startin
   expect story.chapters[1..].map(told => told.start) == routes[1..].map(route => route[0].place())
 }
 
+test "the first arrival of 15 December of year 3 goes back to her 3× great-grandmother" {
+  set_time_limit(2m)
+  var visit = Session()
+  play_until(edit visit, 2 * 365 + calendar.day_of(:december, 15))
+  visit.obey(:trace_an_arrival)
+  told = Story.of(visit.trace else panic("nobody is traced"), visit.world.meadow)
+  expect (told.generation, told.kilometers, told.chapters.size) == (14, 10_120, 6)
+  expect told.chapters[0].who == "3× great-grandmother"
+}
+
 test "each one who's from a garden is marked where she was laid, even the eldest, who wintered" {
   set_time_limit(2m)
   var world = world_on(calendar.day_of(:july, 1))

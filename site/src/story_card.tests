@@ -3,8 +3,8 @@ import test_tabs { BrowserTab, css, wait }
 import ./draw/camera { Camera }
 import ./draw/grove
 import ./helpers {
-  aim_by_keys, click_and_wait, color_in, drag, hurry_to, open_paused, pan, pixel_under, touch,
-  zoom_in_on,
+  aim_by_keys, click_and_wait, color_in, drag, hurry_to, open_paused, pan, pixel_under,
+  play_both_until, relay_heading, touch, zoom_in_on,
 }
 import ./rules/calendar { day_of }
 import ./rules/fixtures { her_milkweed, hungry_caterpillar, may_21 }
@@ -56,6 +56,24 @@ test "the card says that her milkweed was old and the memory has faded, in the r
   click_and_wait(tab, "Trace another arrival")
   expect tab.has_text(css(".cues"), "days old")
   expect tab.bounding_box(css(".cues")).height.is_near(room, 0.5)
+}
+
+test "when a traced sleeper wakes, her card says when she stopped saving, and why" {
+  set_time_limit(20m)
+  tab = open_paused()
+  var visit = hurry_to(tab, 365 + day_of(:february, 11))
+  tab.set_gpu_drawing(false)
+  click_and_wait(tab, "Trace a winter arrival")
+  visit.obey(:trace_an_arrival)
+  expect relay_heading(tab) == "A relay of 7,051 km"
+
+  play_both_until(tab, edit visit, 365 + day_of(:march, 15))
+  expect tab.texts(css(".date, .doing, .decision, .total")) == [
+    "15 March year 2",
+    "She's breeding, and has laid 0 eggs.",
+    "On 2 March she stopped saving, to breed. She had felt:",
+    "Signs of autumn 17 She'd save at 18 or more",
+  ]
 }
 
 test "when the caterpillar starves, her card says that she died before she could choose" {

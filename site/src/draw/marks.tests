@@ -2,7 +2,7 @@ import shading { vec2 }
 import test_tabs { BrowserTab, css, wait }
 import ../helpers {
   account_column, aim_by_keys, click_and_wait, color_around, color_in, drag, hurry_to, open_paused,
-  play_until, touch, touch_by_finger, whole_map,
+  play_until, press_and_wait, touch, touch_by_finger, whole_map,
 }
 import ../rules/calendar { day_of }
 import ../rules/continent
@@ -52,8 +52,7 @@ fn operate(tab: BrowserTab, label: Str, by_keys: Bool) {
   }
 
   expect tab.is_focused(label)
-  tab.press("enter")
-  wait(200ms)
+  press_and_wait(tab, "enter")
 }
 
 test "year 1's marks stay through painting, make way for a relay, and come back" with test_tabs {
@@ -74,8 +73,7 @@ test "year 1's marks stay through painting, make way for a relay, and come back"
   place = map.center_of(worst[0])
   if by_keys {
     _ = aim_by_keys(tab, place)
-    tab.press("b")
-    wait(200ms)
+    press_and_wait(tab, "b")
   } else {
     drag(tab, place - vec2(300, 0), place + vec2(300, 0))
   }
@@ -187,8 +185,7 @@ test "with Move or E, a mark does nothing, and with no cause chosen, the chrysal
   _ = open_the_marks_of_5_april(tab)
   tab.set_gpu_drawing(false)
   _ = aim_by_keys(tab, lone_mark)
-  tab.press("e")
-  wait(200ms)
+  press_and_wait(tab, "e")
   expect has_the_account_and_no_card(tab)
 
   tab.click("Move")
