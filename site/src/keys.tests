@@ -1,7 +1,5 @@
 import test_tabs { css, open_tab, role, wait }
-import ./helpers {
-  aim_by_keys, color_around, loners, open_paused, press_and_wait, relay_heading, touch,
-}
+import ./helpers { aim_by_keys, color_around, loners, open_paused, press_and_wait, relay_heading, touch }
 import ./rules/life { Stage }
 import ./session { Session }
 

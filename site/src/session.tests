@@ -12,6 +12,8 @@ import ./rules/map { Point }
 import ./rules/patch { Brush }
 import ./story { Story }
 
+// ## Touching
+
 const bare_ground = vec2(2400, 3380)
 
 fn tap(edit visit: Session, at: Vec2) {
@@ -139,14 +141,7 @@ test "a click on a mark sows its patch, but with a relay lit there are no marks 
   expect watched.trace is some(trace) and trace.subject.id != elsewhere and not watched.has_painted
 }
 
-test "while they're still coming in, each request for another arrival finds a new one" {
-  var visit = Session(), seen = Set<Int>()
-  for _ in 0..30 {
-    visit.obey(:trace_an_arrival)
-    expect visit.trace is some(trace) and seen.add(trace.subject.id)
-    visit.advance(0.5, 1.0)
-  }
-}
+// ## The clock
 
 test "winter hurries by, unless a relay is being watched" {
   var visit = Session()
@@ -210,6 +205,8 @@ test "in every phase, lit or not, Faster at least doubles the speed, and Pause s
   expect phases.size == census.Phase.all.size
 }
 
+// ## The ink
+
 test "for a year, each tick leaves one dash for each hop that was flown, and no other" {
   set_time_limit(2m)
   var visit = Session(), generations = Set<Int>()
@@ -231,6 +228,8 @@ test "for a year, each tick leaves one dash for each hop that was flown, and no 
 
   expect [5, 6, 7, 8, 9].all(generation => generations.has(generation))
 }
+
+// ## The migration, and the wild one
 
 // These figures only change if the way that the butterflies live does.
 test "left unpainted until April of year 4, the migration is the one that it always was" {
@@ -310,6 +309,17 @@ test "sowing or mowing the whole map changes her winters, and not the wild's" {
   visit.obey(:paint(everywhere(brush)))
   play_until(edit visit, until)
   expect visit.latest_winters().map(winter => (winter.yours, winter.wild)) == winters
+}
+
+// ## Taking turns
+
+test "while they're still coming in, each request for another arrival finds a new one" {
+  var visit = Session(), seen = Set<Int>()
+  for _ in 0..30 {
+    visit.obey(:trace_an_arrival)
+    expect visit.trace is some(trace) and seen.add(trace.subject.id)
+    visit.advance(0.5, 1.0)
+  }
 }
 
 fn press_for_a_gardened_sleeper(edit visit: Session) -> Trace {
@@ -469,33 +479,4 @@ test "when several are carried to one patch, touch after touch there finds each 
   }
 
   expect found.sorted() == heap.map(one => one.id)
-}
-
-// ## Sowing after a frost
-
-test "what's sown in the cold after a frost comes up with the warmth, and otherwise waits for April" {
-  set_time_limit(2m)
-  (is_sown_again, plot) = (each(true, false), Point { x: 2250, y: 1410 })
-  var visit = Session(), in_leaf = List<Bool>()
-  play_until(edit visit, 365 + calendar.day_of(:may, 1))
-  visit.obey(:paint(dab(:milkweed, plot.place(), 144, pressure: 0.9)))
-  visit.obey(:paint(dab(:chill, plot.place(), 144, pressure: 0.9)))
-  play_until(edit visit, 365 + calendar.day_of(:may, 4))
-  expect visit.world.meadow.at(plot).leaves == 0
-  if is_sown_again {
-    visit.obey(:paint(dab(:milkweed, plot.place(), 144, pressure: 0.9)))
-  }
-
-  for day in [
-    365 + calendar.day_of(:may, 11),
-    365 + calendar.day_of(:june, 1),
-    365 + calendar.day_of(:july, 15),
-    2 * 365 + calendar.day_of(:april, 1),
-    2 * 365 + calendar.day_of(:april, 30),
-  ] {
-    play_until(edit visit, day)
-    in_leaf.push(visit.world.meadow.at(plot).has_milkweed())
-  }
-
-  expect in_leaf == [false, is_sown_again, is_sown_again, false, true]
 }

@@ -1,9 +1,6 @@
 import shading { vec2 }
 import test_tabs { BrowserTab, css, wait }
-import ../helpers {
-  account_column, aim_by_keys, click_and_wait, color_around, color_in, drag, hurry_to, open_paused,
-  play_until, press_and_wait, touch, touch_by_finger, whole_map,
-}
+import ../helpers { account_column, aim_by_keys, click_and_wait, color_around, color_in, drag, hurry_to, open_paused, play_until, press_and_wait, touch, touch_by_finger, whole_map }
 import ../rules/calendar { day_of }
 import ../rules/continent
 import ../rules/fixtures { everywhere }

@@ -1,9 +1,6 @@
 import shading { vec2 }
 import test_tabs { BrowserTab, TestColor, becomes_true, css, wait }
-import ../helpers {
-  brightness, color_in, color_of, hurry_to, is_clear, is_in_plain_view, is_orange, left_wing,
-  nearest_hue, open_paused, pixel_under, touch, whole_map,
-}
+import ../helpers { brightness, color_in, color_of, hurry_to, is_clear, is_in_plain_view, is_orange, left_wing, nearest_hue, open_paused, pixel_under, touch, whole_map }
 import ../rules/butterfly { Butterfly }
 import ../rules/calendar { date_text, day_of }
 import ../rules/continent

@@ -1,8 +1,6 @@
 import shading { Vec2, direction, vec2 }
 import test_tabs { BrowserTab, TestColor, css, wait }
-import ../helpers {
-  color_in, drag, hurry_to, is_in_plain_view, open_paused, touch, zoom_in, zoom_in_on,
-}
+import ../helpers { color_in, drag, hurry_to, is_in_plain_view, open_paused, touch, zoom_in, zoom_in_on }
 import ../rules/butterfly { Cause }
 import ../rules/calendar { day_of }
 import ../rules/map { Point }

@@ -1,6 +1,8 @@
 import shading
 import ./climate
-import ./map { Southing }
+import ./fixtures { dab, world_on }
+import ./map { Point, Southing }
+import ./world
 
 fn pass_days(edit patch: Patch, from: Int, to: Int, degrees: Int) {
   for day in from..to { patch.pass_day(day, 12 * 3600, degrees * 10) }
@@ -57,6 +59,34 @@ test "what's sown after a summer frost comes up if it's warm by 1 August, and ot
   expect patch.has_milkweed() == comes_up
   pass_days(edit patch, 240, 365 + 60, 18)
   expect patch.reading().plant_age == 9
+}
+
+test "what's sown in the cold after a frost comes up with the warmth, and otherwise waits for April" {
+  set_time_limit(2m)
+
+  // These are the dabs of a click, with the whole map in view at 1320 by 800.
+  (is_sown_again, plot) = (each(true, false), Point { x: 2250, y: 1410 })
+  var world = world_on(365 + calendar.day_of(:may, 1)), in_leaf = List<Bool>()
+  world.paint(dab(:milkweed, plot.place(), 144, pressure: 0.9))
+  world.paint(dab(:chill, plot.place(), 144, pressure: 0.9))
+  world.run_until(365 + calendar.day_of(:may, 4))
+  expect world.meadow.at(plot).leaves == 0
+  if is_sown_again {
+    world.paint(dab(:milkweed, plot.place(), 144, pressure: 0.9))
+  }
+
+  for day in [
+    365 + calendar.day_of(:may, 11),
+    365 + calendar.day_of(:june, 1),
+    365 + calendar.day_of(:july, 15),
+    2 * 365 + calendar.day_of(:april, 1),
+    2 * 365 + calendar.day_of(:april, 30),
+  ] {
+    world.run_until(day)
+    in_leaf.push(world.meadow.at(plot).has_milkweed())
+  }
+
+  expect in_leaf == [false, is_sown_again, is_sown_again, false, true]
 }
 
 type Date = Int where 0 <= it < 365
