@@ -7,6 +7,7 @@ import ./draw/wings { Figure }
 import ./inks
 import ./rules/calendar { date_text, year_of }
 import ./rules/continent { distance_to_line }
+import ./rules/fixtures { dab }
 import ./rules/life { Stage }
 import ./session { Session, Touch }
 
@@ -67,10 +68,20 @@ pub fn play_until(edit visit: Session, day: Int) {
   while visit.world.day() < day { visit.advance(0.01, 1.0) }
 }
 
+// A click with the whole map in view, and Milkweed in hand.
+pub fn tap(edit visit: Session, at: Vec2) {
+  visit.obey(:touch(Touch { at, slack: 10, camera: Camera { zoom: 1 } }, dab(:milkweed, at, 100)))
+}
+
 // Touches a place close up, and returns the id of whoever is then traced.
 pub fn trace_at(edit visit: Session, at: Vec2) -> Int {
   visit.obey(:touch(Touch { at, slack: 0, camera: Camera { zoom: 6 } }, none))
   visit.trace?.subject.id else panic("nobody is there")
+}
+
+// Every butterfly's figure at this zoom, from back to front.
+pub fn figures_of(visit: Session, zoom: F32) -> List<Figure> {
+  visit.sight(Camera { zoom }, none, 1).figures(:everyone)
 }
 
 // Whether there's no ink or butterfly to hide what's under this place.
@@ -94,7 +105,7 @@ pub fn crowd_around(visit: Session, place: Vec2) -> Int {
 // The ten at this stage who are in plain view, and have the most room around them.
 pub fn loners(visit: Session, stage: Stage) -> List<Figure> {
   figures = visit.world.butterflies.map(one => wings.figure_of(one, F32(visit.progress), 1))
-  shown = visit.figures(1)
+  shown = figures_of(visit, 1)
   in_view = figures.filter(one => one.stage == stage and is_in_plain_view(one, shown))
   in_view.sorted_by(one => crowd_around(visit, one.at))[..10]
 }

@@ -2,9 +2,7 @@
 import shading { Vec2, saturate }
 import ./census { Census, Winter }
 import ./draw/camera { Camera }
-import ./draw/figures
-import ./draw/leaves { Leaf }
-import ./draw/marks { Mark }
+import ./draw/layers { Sight }
 import ./draw/pen { Sheet }
 import ./draw/wings { Figure }
 import ./report { Lookup }
@@ -72,14 +70,9 @@ pub fn Session.latest_winters(self) -> List<Winter> {
 // The time that's on the screen, in days.
 pub fn Session.time(self) -> F32 { @world.time() + F32(@progress - 1.0) / F32(ticks_per_day) }
 
-// The traced butterfly is in front of the rest.
-pub fn Session.figures(self, zoom: F32) -> List<Figure> {
-  figures.all(@world, F32(@progress), zoom).sorted_by(figure => figure.id == @trace?.subject.id)
-}
-
 // `pixel` is the width of one of the canvas's own pixels, in kilometers.
-pub fn Session.sheet(self, camera: Camera, pixel: F32) -> Sheet {
-  Sheet {
+pub fn Session.sight(self, camera: Camera, lookup: Lookup?, pixel: F32) -> Sight {
+  sheet = Sheet {
     time: @time(),
     seconds: F32(@seconds),
     pixel,
@@ -87,15 +80,8 @@ pub fn Session.sheet(self, camera: Camera, pixel: F32) -> Sheet {
     zoom: camera.zoom,
     dusk: @dusk,
   }
-}
 
-// A relay is shown instead of them.
-pub fn Session.marks(self, lookup: Lookup?, sheet: Sheet) -> List<Mark> {
-  if @trace is none and lookup is some(chosen) and chosen.cause is some(cause) {
-    return marks.of(@world.ledger.account_of(chosen.year).toll(cause), sheet)
-  }
-
-  []
+  Sight { world: @world, trace: @trace, progress: F32(@progress), lookup, sheet }
 }
 
 // `speed` is 0 while the world is paused. A relay plays on even then.
@@ -181,43 +167,16 @@ fn Session.carry(edit self, id: Int) {
   if edit @trace is some(trace) { trace.keep_up(@world) }
 }
 
-// The marks are in front of everyone. So is the traced one's leaf, but for those who are lit on it.
 pub fn Session.under(self, touch: Touch) -> read Butterfly? {
-  sheet = @sheet(touch.camera, touch.camera.km_per_pixel())
-  (marked, her_leaf) = (@marks(touch.lookup, sheet), @traced_leaf())
-  if marked.any(mark => mark.covers(touch.at, sheet)) { return none }
-  shown = @figures(sheet.zoom).sorted_by(figure => @is_lit(figure, her_leaf))
-  id = try figures.touched(shown, touch.at, touch.slack, sheet.seconds, (figure, place) => {
-    marked.any(mark => mark.covers(place, sheet))
-      or (her_leaf is some(leaf) and leaf.distance_to(place) < 0 and not @is_lit(figure, her_leaf))
-  })
-
+  sight = @sight(touch.camera, touch.lookup, touch.camera.km_per_pixel())
+  id = try sight.touched(touch.at, touch.slack)
   @world.butterflies.first_where(one => one.id == id)
-}
-
-fn Session.traced_leaf(self) -> Leaf? {
-  traced = try @trace?.subject
-  if traced.choice is not none { return none }
-  leaves.under_the_young(@world).first_where(leaf => leaf.id == traced.id)
-}
-
-fn Session.is_lit(self, figure: Figure, her_leaf: Leaf?) -> Bool {
-  figure.id == @trace?.subject.id or (her_leaf is some(leaf) and figure.lies_on(leaf))
 }
 
 fn Session.answer(edit self, touch: Touch, dab: Stroke?) {
   was_tracing = @trace is not none
-  @trace = @under(touch).map(one => Trace(@meant_by_touching(one), @world.day()))
+  @trace = @under(touch).map(one => Trace(one, @world.day()))
   if not was_tracing and @trace is none and dab is some(stroke) { @paint(stroke) }
-}
-
-// Those who are carried to one patch lie on the very same spot, and hide each other. So while one
-// of them is traced, a touch there takes the next.
-fn Session.meant_by_touching(self, seen: Butterfly) -> Butterfly {
-  if seen.choice is not none { return seen }
-  heap = @world.butterflies.filter(one => one.choice is none and one.position() == seen.position())
-  k = heap.find_where(one => one.id == @trace?.subject.id) else return seen
-  if heap.any(one => one.lineage.carry is not none) { heap[(k + 1) % heap.size] } else { seen }
 }
 
 // The longest relays come first. A sleeper's turn doesn't change as others arrive.

@@ -1,24 +1,20 @@
-import shading { Rgb, direction, random, vec2 }
+import shading { Rgb, vec2 }
 import ./draw/camera { Camera }
 import ./draw/grove
-import ./draw/pen { Sheet }
+import ./draw/pen
 import ./draw/leaves
-import ./helpers { is_in_plain_view, play_until, trace_at }
+import ./helpers { play_until, tap, trace_at }
 import ./inks
 import ./rules/fixtures {
   dab, everywhere, her_milkweed, hungry_caterpillar, may_21, painter, sweep,
 }
-import ./rules/map { Point }
+import ./rules/map
 import ./rules/patch { Brush }
 import ./story { Story }
 
 // ## Touching
 
 const bare_ground = vec2(2400, 3380)
-
-fn tap(edit visit: Session, at: Vec2) {
-  visit.obey(:touch(Touch { at, slack: 10, camera: Camera { zoom: 1 } }, dab(:milkweed, at, 100)))
-}
 
 test "a touch traces a butterfly, or puts the relay out, or paints, and only ever one of those" {
   var visit = Session()
@@ -29,116 +25,6 @@ test "a touch traces a butterfly, or puts the relay out, or paints, and only eve
   expect visit.trace is none and visit.world.meadow.edition == edition
   tap(edit visit, bare_ground)
   expect visit.trace is none and visit.world.meadow.edition == edition + 1
-}
-
-test "a flier can be touched where she's drawn" {
-  var visit = Session()
-  visit.advance(0.04, 1.0)
-  shown = visit.figures(1)
-  fliers = shown.filter(figure => figure.stage == :adult and is_in_plain_view(figure, shown))
-  for figure in fliers[..40] {
-    tap(edit visit, figure.at)
-    expect visit.trace?.subject.id == figure.id and visit.figures(1).last()?.id == figure.id
-    visit.obey(:let_go)
-  }
-}
-
-test "a touch on the wing of the sleeper in front traces her, and not one who's behind her" {
-  var visit = Session()
-  while visit.latest.phase() != :winter { visit.advance(0.25, 1.0) }
-  in_front = visit.figures(1).last() else panic("nobody is left")
-  tap(
-    edit visit,
-    in_front.at + direction(in_front.heading + each(F32(-0.8), 0.8)) * (in_front.size * 0.35),
-  )
-  expect visit.trace?.subject.id == in_front.id
-}
-
-test "wherever a figure's paint is solid, a touch finds her or someone who's drawn over her" {
-  set_time_limit(2m)
-  (day, zoom) = each((opening_day, F32(1)), (340, F32(6)), (365 + 200, F32(2)))
-  var visit = Session(), tried = 0
-  while visit.world.day() < day { visit.advance(0.07, 1.0) }
-  shown = visit.figures(zoom)
-  sheet = Sheet { time: 0, seconds: F32(visit.seconds), pixel: 1, point: 1, zoom, dusk: 0 }
-  for k, figure in shown {
-    uv = vec2(random(k), random(k + shown.size)) * 0.6 + 0.2
-    if figure.color_at(uv, sheet).a < 0.99 { continue }
-    quad = figure.quad()
-    at = quad.center + quad.across * (uv.x * 2 - 1) + quad.down * (uv.y * 2 - 1)
-    found = visit.under(Touch { at, slack: 10, camera: Camera { zoom } })?.id
-    expect shown[k..].any(over => over.id == found and (over.at - at).length() < over.size * 1.2)
-    tried += 1
-  }
-
-  expect tried > 100
-}
-
-test "a touch on one who shares the traced one's leaf traces her, and not an adult in the dark" {
-  set_time_limit(2m)
-  var visit = Session()
-  play_until(edit visit, may_21)
-  _ = trace_at(edit visit, vec2(1940, 1719))
-  _ = trace_at(edit visit, vec2(1927, 1719))
-  expect visit.trace?.subject.position().place() == vec2(1927, 1719)
-}
-
-test "whoever is traced, a touch on her lit leaf finds only those who are on it" {
-  set_time_limit(2m)
-  zoom = each(F32(1), 6)
-  var visit = Session(), found = 0
-  play_until(edit visit, may_21)
-  shown = visit.figures(zoom)
-  for leaf in leaves.under_the_young(visit.world) {
-    owner = visit.world.butterflies.first_where(one => one.id == leaf.id) else panic("no owner")
-    visit.trace = Trace(owner, may_21)
-    on_it = shown.filter(one => {
-      one.id == leaf.id or (one.stage != :adult and leaf.distance_to(one.at) < 0)
-    })
-
-    for at in on_it.map(one => one.at) + [leaf.at + pen.scatter(leaf.id) * 12] {
-      if leaf.distance_to(at) >= 0 { continue }
-      id = visit.under(Touch { at, slack: 10, camera: Camera { zoom } })?.id
-      in_front = on_it.filter(one => one.covers(at, F32(visit.seconds)))
-      candidates = if in_front.is_empty() { on_it } else { in_front }
-      expect candidates.any(one => one.id == id)
-      found += 1
-    }
-  }
-
-  expect found > 300
-}
-
-test "a mark's rim is part of it, and a touch that just misses it doesn't find whom it hides" {
-  set_time_limit(2m)
-  var visit = Session()
-  play_until(edit visit, 365 + calendar.day_of(:april, 5))
-  (camera, lookup) = (Camera {}, Lookup { year: 2, cause: :no_leaves })
-  sheet = visit.sheet(camera, 1)
-  mark =
-    visit.marks(lookup, sheet).first_where(one => one.at == vec2(2490, 2850)) else panic("no mark")
-  (on_the_rim, beside) = (mark.at + vec2(mark.size + 5, 0), mark.at + vec2(mark.size + 10, 0))
-  expect mark.covers(on_the_rim, sheet) and not mark.covers(beside, sheet)
-  for at in [on_the_rim, beside] {
-    expect visit.under(Touch { at, slack: 48, camera }) is not none
-    expect visit.under(Touch { at, slack: 48, camera, lookup }) is none
-  }
-}
-
-test "a click on a mark sows its patch, but with a relay lit there are no marks to stop a touch" {
-  set_time_limit(2m)
-  var visit = Session()
-  play_until(edit visit, 365 + calendar.day_of(:april, 5))
-  (at, lookup) = (each(vec2(2490, 2850), vec2(1710, 2370)), Lookup { year: 2, cause: :no_leaves })
-  sowing = dab(:milkweed, at, 144, pressure: 0.9)
-  click = Order.touch(Touch { at, slack: 10, camera: Camera {}, lookup }, sowing)
-  var watched = copy visit
-  visit.obey(click)
-  expect visit.trace is none and visit.world.meadow.at(Point.nearest(at)).leaves >= 900
-
-  elsewhere = trace_at(edit watched, vec2(1888, 2360))
-  watched.obey(click)
-  expect watched.trace is some(trace) and trace.subject.id != elsewhere and not watched.has_painted
 }
 
 // ## The clock

@@ -43,9 +43,10 @@ spec fn Leaf.is_under(self, one: Butterfly) -> Bool {
   @id == one.id and identical(@at, one.position().place())
 }
 
-pub fn under_the_young(world: World) -> List<Leaf> {
+// Making every leaf takes a while, so with `only`, it makes just the one for that id.
+pub fn under_the_young(world: World, only: Int? = none) -> List<Leaf> {
   claim every one in world.butterflies {
-    if needs_a_leaf(one, world) {
+    if needs_a_leaf(one, world) and (only is none or only == one.id) {
       any leaf in result { leaf.is_under(one) }
     }
   }
@@ -65,6 +66,7 @@ pub fn under_the_young(world: World) -> List<Leaf> {
       continue
     }
 
+    if only is some(id) and one.id != id { continue }
     found.push(Leaf {
       id: one.id,
       at: point.place(),
@@ -76,6 +78,11 @@ pub fn under_the_young(world: World) -> List<Leaf> {
 
   for edit leaf in found { leaf.stop_short_of(hungry) }
   found
+}
+
+pub fn under(one: Butterfly, world: World) -> Leaf? {
+  if life.stage(one) is :chrysalis | :adult { return none }
+  under_the_young(world, only: one.id).first()
 }
 
 // A leaf can reach into the next patch, where there may be young who have none. It leaves them this

@@ -1,3 +1,4 @@
+import ../rules/fixtures { may_21, world_on }
 import ./wings
 
 test "all year, each of the young has a leaf under her middle just if her own patch is in leaf" {
@@ -16,4 +17,15 @@ test "all year, each of the young has a leaf under her middle just if her own pa
   }
 
   expect fed > 1000 and hungry > 1000
+}
+
+test "the leaf that's made for one by herself is the one that she has among everyone's" {
+  set_time_limit(2m)
+  world = world_on(may_21)
+  leaves = under_the_young(world)
+  for one in world.butterflies {
+    expect under(one, world) == leaves.first_where(leaf => leaf.id == one.id)
+  }
+
+  expect leaves.any(leaf => leaf.high != vec2(99, 99))
 }

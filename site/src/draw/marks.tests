@@ -1,6 +1,6 @@
 import shading { vec2 }
 import test_tabs { BrowserTab, css, wait }
-import ../helpers { account_column, aim_by_keys, click_and_wait, color_around, color_in, drag, hurry_to, open_paused, play_until, press_and_wait, touch, touch_by_finger, whole_map }
+import ../helpers { account_column, aim_by_keys, click_and_wait, color_around, color_in, drag, figures_of, hurry_to, open_paused, play_until, press_and_wait, touch, touch_by_finger, whole_map }
 import ../rules/calendar { day_of }
 import ../rules/continent
 import ../rules/fixtures { everywhere }
@@ -216,7 +216,7 @@ test "wherever the picture has a mark, a touch traces nobody, and on one who's s
   on_marks = places.filter(place => is_jet(tab, lens, place))
 
   // She's seen if the picture is the same there without the marks.
-  shown = visit.figures(1)
+  shown = figures_of(visit, 1)
   on_someone = places.filter(place => shown.any(one => one.covers(place, F32(visit.seconds))))
   colors = on_someone.map(place => (place, color_in(tab, lens, place)))
   click_and_wait(tab, "No leaves")

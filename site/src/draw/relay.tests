@@ -1,6 +1,6 @@
 import shading { vec2 }
 import test_tabs { BrowserTab, TestColor, becomes_true, css, wait }
-import ../helpers { brightness, color_in, color_of, hurry_to, is_clear, is_in_plain_view, is_orange, left_wing, nearest_hue, open_paused, pixel_under, touch, whole_map }
+import ../helpers { brightness, color_in, color_of, figures_of, hurry_to, is_clear, is_in_plain_view, is_orange, left_wing, nearest_hue, open_paused, pixel_under, touch, whole_map }
 import ../rules/butterfly { Butterfly }
 import ../rules/calendar { date_text, day_of }
 import ../rules/continent
@@ -69,7 +69,7 @@ fn lone_stretch(legs: [Leg], k: Int) -> List<Vec2> {
 // A sleeper who isn't hidden behind another, with a relay of five legs that can be told apart.
 fn long_traveler(visit: Session) -> Butterfly {
   sleepers = visit.world.butterflies.filter(one => one.is_perched() and one.body.ticks_at_rest > 20)
-  shown = visit.figures(1)
+  shown = figures_of(visit, 1)
   sleepers.sorted_by(one => one.lineage.route[0].y).first_where(one => {
     legs = one.lineage.relay(visit.world.day())
     legs.size == 5

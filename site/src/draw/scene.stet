@@ -1,5 +1,5 @@
-// Everything that lives on the GPU, and the order in which it's drawn. It can all be made again
-// from the session, so nothing is lost if the browser takes the GPU away.
+// Everything that lives on the GPU, and how each of layers.stet's layers is drawn. It can all be
+// made again from the session, so nothing is lost if the browser takes the GPU away.
 import browser
 import gpu
 import graphics as g
@@ -11,6 +11,7 @@ import ../trace { Trace }
 import ./camera { Camera, map_size }
 import ./ground
 import ./grove
+import ./layers { Layer, Sight }
 import ./leaves { Leaf }
 import ./lines { Lines }
 import ./marks { Mark }
@@ -47,7 +48,6 @@ fn Scene.copy_meadow(edit self, meadow: Meadow) {
   @sprigs = gpu.Buffer.of(plants.sprigs(meadow))
 }
 
-// `Session.under` has to know of anything that's drawn over the figures.
 pub fn Scene.draw(
   edit self,
   canvas: HTMLCanvasElement,
@@ -55,32 +55,41 @@ pub fn Scene.draw(
   camera: Camera,
   lookup: Lookup?,
 ) {
-  sheet = session.sheet(camera, camera.bounds().size.y / F32(max(canvas.height, 1)))
+  sight = session.sight(camera, lookup, camera.bounds().size.y / F32(max(canvas.height, 1)))
 
   // While the world is paused, the same picture isn't drawn twice.
-  wanted = (sheet, camera, session.world.meadow.edition, lookup)
+  wanted = (sight.sheet, camera, session.world.meadow.edition, lookup)
   if @last_drawn == wanted and session.trace is none { return }
   @last_drawn = if session.trace is none { wanted } else { none }
 
   @copy_meadow(session.world.meadow)
   @lines.copy(session.tracks)
-  shown = session.figures(camera.zoom)
-  in_use = leaves.under_the_young(session.world)
-  marked = session.marks(lookup, sheet)
   g.Frame.new(canvas).render_to_screen(pen.paper, (edit pass) => {
     pass.camera = camera.bounds()
-    @draw_map(edit pass, sheet)
-    @lines.draw(edit pass, sheet)
-    draw_grove(edit pass, sheet)
-    draw_leaves(edit pass, in_use, sheet)
-    draw_figures(edit pass, shown, sheet)
-    draw_marks(edit pass, marked, sheet)
-    if sheet.dusk > 0 { relay.draw_night(edit pass, @terrain, sheet) }
-    if session.trace is some(trace) { draw_relay(edit pass, trace, shown, in_use, sheet) }
+    for layer in sight.layers() { @draw_layer(edit pass, layer, sight) }
   })
 }
 
-fn Scene.draw_map(self, edit pass: g.RenderPass, sheet: Sheet) {
+fn Scene.draw_layer(self, edit pass: g.RenderPass, layer: Layer, sight: Sight) {
+  sheet = sight.sheet
+  match layer {
+    :ground => @draw_ground(edit pass, sheet)
+    :ink => @lines.draw(edit pass, sheet)
+    :grove => draw_grove(edit pass, sheet)
+    :leaves => draw_leaves(edit pass, leaves.under_the_young(sight.world), sheet)
+    :butterflies(crowd) => draw_figures(edit pass, sight.figures(crowd), sheet)
+    :marks(marked) => draw_marks(edit pass, marked, sheet)
+    :night => relay.draw_night(edit pass, @terrain, sheet)
+    :lit_leaf(leaf) => draw_leaves(edit pass, [leaf], sheet)
+    :beams(trace) => {
+      rings = sight.figures(:the_traced_one).map(figure => relay.ring_around(figure, sheet))
+      relay.draw_beams(edit pass, relay.beams(trace) + rings, sheet.dusk, sheet)
+    }
+    :runner(figure) => draw_figures(edit pass, [figure], sheet)
+  }
+}
+
+fn Scene.draw_ground(self, edit pass: g.RenderPass, sheet: Sheet) {
   pass.fill(pixel => {
     at = pixel.position_2d()
     spot = @terrain.at(at)
@@ -131,24 +140,4 @@ fn draw_marks(edit pass: g.RenderPass, marked: [Mark], sheet: Sheet) {
     mark => mark.quad(sheet),
     (pixel, mark) => mark.color_at(pixel.position_2d(), sheet),
   )
-}
-
-// She and the runner are drawn again, above the night. So is her leaf, with any young who share it.
-fn draw_relay(
-  edit pass: g.RenderPass,
-  trace: Trace,
-  shown: [Figure],
-  in_use: [Leaf],
-  sheet: Sheet,
-) {
-  hers = in_use.filter(leaf => leaf.id == trace.subject.id)
-  draw_leaves(edit pass, hers, sheet)
-  sharers = shown.filter(one => hers.any(leaf => one.lies_on(leaf)))
-  draw_figures(edit pass, sharers, sheet)
-
-  var lit = shown.filter(figure => figure.id == trace.subject.id)
-  beams = relay.beams(trace) + lit.map(figure => relay.ring_around(figure, sheet))
-  relay.draw_beams(edit pass, beams, sheet.dusk, sheet)
-  if trace.runner() is some(runner) { lit.push(relay.runner_figure(runner, sheet)) }
-  draw_figures(edit pass, lit, sheet)
 }

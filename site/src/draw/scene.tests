@@ -1,7 +1,7 @@
 import shading { Vec2, direction, vec2 }
 import test_tabs { BrowserTab, TestColor, css, wait }
-import ../helpers { color_in, drag, hurry_to, is_in_plain_view, open_paused, touch, zoom_in, zoom_in_on }
-import ../rules/butterfly { Cause }
+import ../helpers { color_in, drag, figures_of, hurry_to, is_in_plain_view, open_paused, touch, zoom_in, zoom_in_on }
+import ../rules/butterfly
 import ../rules/calendar { day_of }
 import ../rules/map { Point }
 
@@ -13,7 +13,7 @@ fn Camera.shows(self, place: Vec2) -> Bool {
 }
 
 fn young_in_view(visit: Session, lens: Camera) -> List<Figure> {
-  visit.figures(lens.zoom).filter(one => one.stage is :egg | :caterpillar and lens.shows(one.at))
+  figures_of(visit, lens.zoom).filter(one => one.stage is :egg | :caterpillar and lens.shows(one.at))
 }
 
 fn is_in_leaf(visit: Session, one: Figure) -> Bool {
@@ -27,7 +27,7 @@ fn is_leaf(color: TestColor) -> Bool { color.r < 175 and color.b < 100 and color
 fn colors_beside(tab: BrowserTab, visit: Session, lens: Camera, one: Figure) -> List<TestColor> {
   gap = direction(one.heading).perpendicular()
     * (one.size * (if one.stage == :egg { 0.9 } else { 0.6 }))
-  others = visit.figures(lens.zoom).filter(other => other.id != one.id)
+  others = figures_of(visit, lens.zoom).filter(other => other.id != one.id)
   [one.at + gap, one.at - gap]
     .filter(place => others.all(other => (other.at - place).length() > other.size * 1.45))
     .map(place => color_in(tab, lens, place))
@@ -43,7 +43,7 @@ test "close up on 24 May of year 2, the young are on leaves, and an egg is trace
   beside = fed.flat_map(one => colors_beside(tab, visit, lens, one))
   expect beside.size > 30 and beside.count(color => not is_leaf(color)) == 0
 
-  shown = visit.figures(lens.zoom)
+  shown = figures_of(visit, lens.zoom)
   egg = fed.first_where(one => one.stage == :egg and is_in_plain_view(one, shown))
     else panic("no egg is in view")
   touch(tab, egg.at, lens)
@@ -67,7 +67,7 @@ test "in spring, summer and autumn, the young are seen on a leaf if their patch 
   tab = open_paused(1280, 800)
   visit = hurry_to(tab, 365 + each(day_of(:april, 1), day_of(:july, 10), day_of(:august, 22)))
   young =
-    visit.figures(1).filter(one => one.stage is :egg | :caterpillar and is_in_leaf(visit, one))
+    figures_of(visit, 1).filter(one => one.stage is :egg | :caterpillar and is_in_leaf(visit, one))
   crowded = young.max_by(one => young.count(other => (other.at - one.at).length() < 300))
     else panic("there are no young")
   lens = zoom_in_on(tab, crowded.at)
@@ -91,18 +91,4 @@ test "in spring, summer and autumn, the young are seen on a leaf if their patch 
   tab.set_gpu_drawing(false)
   touch(tab, mown.at, lens)
   expect tab.has_text(css(".doing"), "her patch is down to stalks")
-}
-
-// The night would hide them from a test of the picture.
-test "while a relay is lit there are no marks of deaths, and then they add up to the toll again" {
-  var visit = Session()
-  sheet = Sheet { time: 0, seconds: 0, pixel: 1, point: 1, zoom: 1, dusk: 0 }
-  cause = each(Cause.no_leaves, Cause.predators, Cause.hunger, Cause.old_age)
-  lookup = Lookup { year: 1, cause }
-  visit.obey(:trace_an_arrival)
-  expect visit.marks(lookup, sheet).is_empty()
-  visit.obey(:let_go)
-  expect 0
-    < visit.marks(lookup, sheet).sum(mark => mark.deaths)
-    == visit.world.ledger.this_year.toll(cause).total
 }

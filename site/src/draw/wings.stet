@@ -71,8 +71,6 @@ pub fn Figure.color_at(self, uv: Vec2, sheet: Sheet) -> Rgba {
   @paint((uv * 2 - 1) * margin, sheet.seconds, sheet.pixel / @size)
 }
 
-pub fn Figure.lies_on(self, leaf: Leaf) -> Bool { @stage != :adult and leaf.distance_to(@at) < 0 }
-
 // Whether she hides this place on the map, as her wings are just now.
 pub fn Figure.covers(self, place: Vec2, seconds: F32) -> Bool {
   (offset, quad, reach) = (place - @at, @quad(), @size * margin)
