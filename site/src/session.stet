@@ -1,4 +1,5 @@
-// One viewer's visit: the world, and the clock that turns real seconds into its ticks.
+// One viewer's visit: her world, the clock that turns real seconds into its ticks, and her orders.
+// draw/layers.stet says whom a touch finds, and turns.stet whom a button does.
 import shading { Vec2, saturate }
 import ./census { Census, Winter }
 import ./draw/camera { Camera }
@@ -12,6 +13,7 @@ import ./rules/meadow { Stroke }
 import ./rules/world { World }
 import ./trace { Trace }
 import ./tracks { Tracks }
+import ./turns { Turns }
 import ./wild { Wild }
 
 const days_per_second = 3.0
@@ -38,8 +40,7 @@ pub type Session {
   pub readonly has_painted: Bool = false,
   pub readonly trace: Trace? = none,
   pub readonly dusk: F32 = 0,
-  latest_turn: Turn? = none,
-  latest_garden_turn: Turn? = none,
+  turns: Turns = Turns(),
   pub readonly progress: F64 = 0.0,
   pub readonly seconds: F64 = 0.0,
 }
@@ -84,6 +85,8 @@ pub fn Session.sight(self, camera: Camera, lookup: Lookup?, pixel: F32) -> Sight
   Sight { world: @world, trace: @trace, progress: F32(@progress), lookup, sheet }
 }
 
+// ## The clock
+
 // `speed` is 0 while the world is paused. A relay plays on even then.
 pub fn Session.advance(edit self, seconds: F64, speed: F64) {
   fading = F32(seconds / seconds_of_dusk)
@@ -116,6 +119,8 @@ fn Session.step(edit self) {
   }
 }
 
+// ## Orders
+
 // What the viewer can ask for. A touch that misses every butterfly puts out the relay if one is
 // lit, and otherwise makes its `dab` of paint. A carry names the one whose card was pressed, and
 // does nothing if she's no longer traced.
@@ -143,8 +148,8 @@ pub fn Session.obey(edit self, order: Order) {
       @paint(stroke)
     }
     :touch(touch, dab) => @answer(touch, dab)
-    :trace_an_arrival => @trace_an_arrival()
-    :trace_a_gardened_sleeper => @trace_a_gardened_sleeper()
+    :trace_an_arrival => @turns.trace_an_arrival(edit @trace, @world)
+    :trace_a_gardened_sleeper => @turns.trace_a_gardened_sleeper(edit @trace, @world)
     :carry(id) => @carry(id)
     :let_go => @trace = none
   }
@@ -177,57 +182,4 @@ fn Session.answer(edit self, touch: Touch, dab: Stroke?) {
   was_tracing = @trace is not none
   @trace = @under(touch).map(one => Trace(one, @world.day()))
   if not was_tracing and @trace is none and dab is some(stroke) { @paint(stroke) }
-}
-
-// The longest relays come first. A sleeper's turn doesn't change as others arrive.
-type Turn = (Int, Int, Int)
-
-fn turn_of(one: Butterfly) -> Turn {
-  (-one.lineage.ancestors.size, one.lineage.route[0].y, one.id)
-}
-
-// Each call takes the next in turn, and after the last comes the first again.
-fn Session.trace_an_arrival(edit self) {
-  spec traced = (old @trace)?.subject.id
-  claim if any one in @world.butterflies { one.is_wintering() and one.id != traced } {
-    @trace is some(trace) and trace.subject.is_wintering() and trace.subject.id != traced
-  }
-
-  others = @world.butterflies.filter(one => one.is_wintering() and one.id != @trace?.subject.id)
-  next = others.min_by(
-    one => (@latest_turn is some(latest) and turn_of(one) <= latest, turn_of(one))
-  ) else return
-  @trace = Trace(next, @world.day())
-  @latest_turn = turn_of(next)
-}
-
-// These take their own turns, so that the arrivals' go on from where they were. One who's traced
-// already is passed over, unless the only other is the one that this chose last time.
-fn Session.trace_a_gardened_sleeper(edit self) {
-  spec last_time = old @latest_garden_turn
-  claim @latest_turn == old @latest_turn
-  claim if any one in @world.butterflies { one.is_a_gardened_sleeper() } {
-    @trace is some(trace)
-      and trace.subject.is_a_gardened_sleeper()
-      and @latest_garden_turn == turn_of(trace.subject)
-  }
-
-  claim if any one in @world.butterflies {
-    one.is_a_gardened_sleeper() and turn_of(one) != last_time
-  } {
-    @latest_garden_turn != last_time
-  }
-
-  next = @world.butterflies.filter(one => one.is_a_gardened_sleeper()).min_by(one => {
-    has_had_her_turn = @latest_garden_turn is some(latest) and turn_of(one) < latest
-    (
-      turn_of(one) == @latest_garden_turn,
-      one.id == @trace?.subject.id,
-      has_had_her_turn,
-      turn_of(one),
-    )
-  }) else return
-
-  @trace = Trace(next, @world.day())
-  @latest_garden_turn = turn_of(next)
 }
