@@ -12,19 +12,19 @@
 html, body { height: 100%; margin: 0; overflow: hidden; }
 main { position: fixed; inset: 0; display: grid; grid-template-columns: 20rem 1fr; color: var(--sepia); background: var(--paper); }
 
-.chart { position: relative; overflow: hidden; }
-.chart canvas { position: absolute; inset: 0; width: 100%; height: 100%; touch-action: none; }
-.chart .alert { position: absolute; inset: 40% 1rem auto; }
-.chart canvas { cursor: crosshair; }
-.chart canvas.movable { cursor: grab; }
-.chart canvas.touchable { cursor: pointer; }
+.map-pane { position: relative; overflow: hidden; }
+.map-pane canvas { position: absolute; inset: 0; width: 100%; height: 100%; touch-action: none; }
+.map-pane .alert { position: absolute; inset: 40% 1rem auto; }
+.map-pane canvas { cursor: crosshair; }
+.map-pane canvas.movable { cursor: grab; }
+.map-pane canvas.touchable { cursor: pointer; }
 
 .brush-ring {
   position: absolute; aspect-ratio: 1; translate: -50% -50%; pointer-events: none;
   border: 1px dashed var(--sepia); border-radius: 50%; box-shadow: 0 0 0 1px #fff6;
 }
 
-.key-mark {
+.aim {
   position: absolute; width: 8px; aspect-ratio: 1; translate: -50% -50%; pointer-events: none;
   background: var(--sepia); border-radius: 50%; box-shadow: 0 0 0 2px white;
 }
@@ -134,7 +134,7 @@ aside footer p { grid-column: 1 / -1; margin: 0; font-size: 0.95rem; font-style:
 .scale span { position: absolute; inset-block: 0; }
 .scale .autumn { background: #c8641a; }
 .scale .summer { background: #3f9440; }
-.scale .mark { inset-block: -0.25rem; width: 2px; background: var(--sepia); }
+.scale .threshold { inset-block: -0.25rem; width: 2px; background: var(--sepia); }
 
 .labels { position: absolute; inset: 0; pointer-events: none; user-select: none; }
 .pinned { position: absolute; translate: -50% -50%; white-space: nowrap; }
@@ -162,16 +162,16 @@ aside footer p { grid-column: 1 / -1; margin: 0; font-size: 0.95rem; font-style:
 }
 
 .zoom { position: absolute; right: 0; bottom: 0; }
-.chart canvas:focus-visible { outline-offset: -3px; }
+.map-pane canvas:focus-visible { outline-offset: -3px; }
 
-.help { max-width: 36rem; color: var(--sepia); background: var(--paper); }
-.help h2 { outline: none; }
-.help p { font-size: 1rem; color: inherit; }
-.help .shortcuts { columns: 2; }
+.how-it-works { max-width: 36rem; color: var(--sepia); background: var(--paper); }
+.how-it-works h2 { outline: none; }
+.how-it-works p { font-size: 1rem; color: inherit; }
+.how-it-works .shortcuts { columns: 2; }
 
 /* In a small window, the brushes are a strip under the map, so that they don't cover it. */
 @media (max-width: 60rem), (max-height: 38rem) {
-  .chart canvas { height: calc(100% - 3.4rem); }
+  .map-pane canvas { height: calc(100% - 3.4rem); }
   .zoom { right: auto; bottom: 3.4rem; left: 0; width: 8rem; }
   .tools {
     inset: auto 0 0; grid-template-columns: repeat(6, 1fr); height: 3.4rem; padding: 2px;

@@ -1,4 +1,5 @@
-// The side panel's account of the year: the date, the generations, and a chart of their numbers.
+// What the side panel shows of today: the date, the headline, the generations with a chart of their
+// numbers, and the sleepers.
 import icons { Icon }
 import ./census { Census, Phase, Tally }
 import ./inks { ink_of }

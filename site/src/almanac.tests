@@ -1,5 +1,8 @@
 import test_tabs { BrowserTab, css, open_tab, wait }
-import ./helpers { account_column, click_and_wait, hurry_to, open_paused, pixel_under, play_both_until, play_until, press_and_wait, whole_map }
+import ./helpers {
+  account_column, click_and_wait, hurry_to, open_paused, pixel_under, play_both_until, play_until,
+  press_and_wait, whole_map,
+}
 import ./rules/calendar { date_text, day_of }
 import ./rules/fixtures { dab, everywhere }
 import ./rules/instinct { Plan }

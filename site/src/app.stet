@@ -21,8 +21,8 @@ claim never uses World.new except [Session.new]
 view Page() {
   <main class="light" on.keydown={keys.press(event)}>
     <Panel/>
-    <Chart/>
-    <keys.Help/>
+    <MapPane/>
+    <keys.HowItWorks/>
     <tooltips.Tooltips/>
   </main>
 }
@@ -64,8 +64,8 @@ view Panel() {
   </aside>
 }
 
-view Chart() {
-  <section class="chart">
+view MapPane() {
+  <section class="map-pane">
     <canvas
       role="img"
       aria-label="A map of a continent, with butterflies migrating across it"

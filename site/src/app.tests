@@ -13,9 +13,9 @@ test "without a GPU, the page says what it needs" {
 test "on a phone the map, the brushes and the panel don't overlap, and a finger traces a sleeper" {
   set_time_limit(20m)
   tab = open_paused(390, 800)
-  (chart, tools) = (tab.bounding_box(css("canvas")), tab.bounding_box(css(".tools")))
+  (canvas, tools) = (tab.bounding_box(css("canvas")), tab.bounding_box(css(".tools")))
   panel = tab.bounding_box(css("aside"))
-  expect chart.width == 390.0 and chart.y + chart.height <= tools.y + 1.0
+  expect canvas.width == 390.0 and canvas.y + canvas.height <= tools.y + 1.0
   expect tools.y + tools.height <= panel.y + 1.0 and panel.height > 300.0
   expect not tab.overflows_horizontally(css("aside"))
 

@@ -176,7 +176,7 @@ pub fn zoom_in_on(tab: BrowserTab, place: Vec2) -> Camera {
   lens
 }
 
-// The keys' mark starts in the middle of the map. This takes it as near as it goes to a place, and
+// The keys' aim starts in the middle of the map. This takes it as near as it goes to a place, and
 // returns where that is.
 pub fn aim_by_keys(tab: BrowserTab, place: Vec2) -> Vec2 {
   camera = whole_map(tab)

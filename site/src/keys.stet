@@ -8,7 +8,7 @@ import ./stage
 
 type Action =
   | pick_up(Brush?)
-  | move_mark(Vec2)
+  | move_aim(Vec2)
   | paint
   | touch
   | pause
@@ -24,10 +24,10 @@ const commands: List<Command<Action>> = [
   Command { id: :pick_up(Brush.chill), label: "Chill", keys: "4" },
   Command { id: :pick_up(Brush.warm), label: "Warm", keys: "5" },
   Command { id: :pick_up(none), label: "Move the map", keys: "6" },
-  Command { id: :move_mark(vec2(-1, 0)), label: "Aim west", keys: "shift+left" },
-  Command { id: :move_mark(vec2(1, 0)), label: "Aim east", keys: "shift+right" },
-  Command { id: :move_mark(vec2(0, -1)), label: "Aim north", keys: "shift+up" },
-  Command { id: :move_mark(vec2(0, 1)), label: "Aim south", keys: "shift+down" },
+  Command { id: :move_aim(vec2(-1, 0)), label: "Aim west", keys: "shift+left" },
+  Command { id: :move_aim(vec2(1, 0)), label: "Aim east", keys: "shift+right" },
+  Command { id: :move_aim(vec2(0, -1)), label: "Aim north", keys: "shift+up" },
+  Command { id: :move_aim(vec2(0, 1)), label: "Aim south", keys: "shift+down" },
   Command { id: :paint, label: "Paint where you aim", keys: "b" },
   Command { id: :touch, label: "Trace where you aim", keys: "e" },
   Command { id: :pause, label: "Pause or play", keys: "p" },
@@ -46,9 +46,9 @@ pub fn press(event: KeyEvent) {
   action = @listener.press(event, commands) else return
   match action {
     :pick_up(brush) => pointer.pick_up(brush)
-    :move_mark(steps) => _ = pointer.move_mark(steps)
-    :paint => pointer.paint_at_the_mark()
-    :touch => pointer.touch_at_the_mark()
+    :move_aim(steps) => _ = pointer.move_aim(steps)
+    :paint => pointer.paint_at_the_aim()
+    :touch => pointer.touch_at_the_aim()
     :pause => stage.toggle_pause()
     :hurry => stage.toggle_speed()
     :trace => stage.send(:trace_an_arrival)
@@ -57,9 +57,9 @@ pub fn press(event: KeyEvent) {
   }
 }
 
-pub view Help() {
+pub view HowItWorks() {
   if @is_explaining {
-    <dialog.Dialog class="help" aria-label="How it works" on.close={@is_explaining = false}>
+    <dialog.Dialog class="how-it-works" aria-label="How it works" on.close={@is_explaining = false}>
       <h2 tabindex="-1" autofocus>"How it works"</h2>
       <p>
         "Monarchs leave their winter grove in March. Each generation flies a little further north, "

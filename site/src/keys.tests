@@ -1,5 +1,7 @@
 import test_tabs { css, open_tab, role, wait }
-import ./helpers { aim_by_keys, color_around, loners, open_paused, press_and_wait, relay_heading, touch }
+import ./helpers {
+  aim_by_keys, color_around, loners, open_paused, press_and_wait, relay_heading, touch,
+}
 import ./rules/life { Stage }
 import ./session { Session }
 
@@ -52,7 +54,7 @@ test "milkweed can be sown with the keyboard alone" {
   expect color_around(tab, middle).r < bare.r - 20
 }
 
-test "each brush leaves the same mark by the keys as by the mouse" {
+test "each brush paints the same by the keys as by the mouse" {
   set_time_limit(20m)
   (by_keys, by_mouse) = (open_paused(), open_paused())
   by_keys.focus(css("canvas"))

@@ -55,30 +55,30 @@ pub fn turn_wheel(event: PointerEvent) {
   stage.move_camera(gestures.wheel(event, always_zooms: true))
 }
 
-// The arrow keys move the map, and + and - zoom it. With Shift, an arrow moves the mark instead.
+// The arrow keys move the map, and + and - zoom it. With Shift, an arrow moves the aim instead.
 pub fn press_key(event: KeyEvent) {
   if event.shift and event.key.starts_with("Arrow") { return }
   size = stage.viewpoint.size
   if gestures.key(event, F64(size.x), F64(size.y)) is some(motion) { stage.move_camera(motion) }
 }
 
-// Without a mouse, the keys move a mark over the map. This returns the pixel that it comes to.
-pub fn move_mark(steps: Vec2) -> Vec2 {
+// Without a mouse, the keys aim at the map. This returns the pixel that the aim comes to.
+pub fn move_aim(steps: Vec2) -> Vec2 {
   size = stage.viewpoint.size
   wanted = (stage.hovering else size / 2) + steps * pixels_per_key
-  mark = vec2(clamp(wanted.x, 0, size.x), clamp(wanted.y, 0, size.y))
+  aim = vec2(clamp(wanted.x, 0, size.x), clamp(wanted.y, 0, size.y))
   @is_aiming_by_keys = true
-  stage.hover(mark)
-  mark
+  stage.hover(aim)
+  aim
 }
 
-pub fn paint_at_the_mark() {
-  at = stage.viewpoint.place_under(move_mark(Vec2.zero()))
+pub fn paint_at_the_aim() {
+  at = stage.viewpoint.place_under(move_aim(Vec2.zero()))
   if @brush is some(held) { stage.send(:paint(stroke_of(held, at, at, dab_pressure))) }
 }
 
-pub fn touch_at_the_mark() {
-  stage.send(:touch(stage.touch_at(move_mark(Vec2.zero()), true), none))
+pub fn touch_at_the_aim() {
+  stage.send(:touch(stage.touch_at(move_aim(Vec2.zero()), true), none))
 }
 
 fn pixel_at(x: F64, y: F64) -> Vec2 { vec2(F32(x), F32(y)) }

@@ -1,5 +1,8 @@
 import test_tabs { BrowserTab, css, wait }
-import ./helpers { click_and_wait, color_around, color_of, drag, drag_between_pixels, open_paused, pixel_under, touch }
+import ./helpers {
+  click_and_wait, color_around, color_of, drag, drag_between_pixels, open_paused, pixel_under,
+  touch,
+}
 
 with test_tabs
 

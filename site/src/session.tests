@@ -1,12 +1,10 @@
 import shading { Rgb, vec2 }
 import ./draw/camera { Camera }
 import ./draw/grove
-import ./draw/pen
 import ./draw/leaves
 import ./helpers { play_until, tap, trace_at }
 import ./inks
 import ./rules/fixtures { everywhere, her_milkweed, hungry_caterpillar, may_21, painter }
-import ./rules/map
 import ./rules/patch { Brush }
 import ./story { Story }
 
@@ -253,7 +251,7 @@ test "with the whole map mown, there's no milkweed within reach, and she stays w
   visit.obey(:paint(everywhere(:mow)))
   (id, mown) = (trace_at(edit visit, hungry_caterpillar), copy visit.world)
   visit.obey(:carry(id))
-  expect visit.trace is some(trace) and Story.of(trace, mown.meadow).help == :out_of_reach
+  expect visit.trace is some(trace) and Story.of(trace, mown.meadow).offer == :out_of_reach
   expect are_alike(visit.world, mown)
 }
 

@@ -9,7 +9,7 @@ import ./rules/meadow { Meadow }
 import ./rules/rescue
 import ./trace { Trace }
 
-// One line of the relay. `is_running` marks the leg that the runner is on. If she's from a garden,
+// One line of the relay. It `is_running` if the runner is on this leg. If she's from a garden,
 // `garden` is where she was laid.
 pub data Chapter {
   key generation: Generation,
@@ -24,14 +24,14 @@ pub data Chapter {
 pub data Cue { key name: Text, felt: Text, weight: Int }
 
 // Whether the card offers to carry her.
-pub type Help = not_needed | within_reach | out_of_reach
+pub type CarryOffer = not_needed | within_reach | out_of_reach
 
 // `carried` tells of her latest carry. `needed` is the total weight from which she'd save.
 pub data Story {
   id: Int,
   generation: Generation,
   status: Text,
-  help: Help,
+  offer: CarryOffer,
   carried: Text?,
   chapters: List<Chapter>,
   kilometers: Int,
@@ -51,7 +51,7 @@ pub fn Story.of(trace: Trace, meadow: Meadow) -> Story {
     } else {
       status(subject, meadow)
     },
-    help: help_for(trace, meadow),
+    offer: offer_for(trace, meadow),
     carried: subject.lineage.carry.map(carry => {
       "You carried her {carry.kilometers} km on {date_text(carry.day)}."
     }),
@@ -78,7 +78,7 @@ fn status(one: Butterfly, meadow: Meadow) -> Text {
   }
 }
 
-fn help_for(trace: Trace, meadow: Meadow) -> Help {
+fn offer_for(trace: Trace, meadow: Meadow) -> CarryOffer {
   if trace.has_died or not rescue.is_on_stalks(trace.subject, meadow) { return :not_needed }
   if rescue.destination(trace.subject, meadow) is none { :out_of_reach } else { :within_reach }
 }

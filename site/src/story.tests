@@ -186,7 +186,7 @@ test "at whatever stage a traced one dies, no line of her card speaks as if she 
         expect not lines.any(line => line.contains(words))
       }
 
-      expect told.help == :not_needed
+      expect told.offer == :not_needed
       _ = stages.add(stage)
     }
   }
@@ -226,7 +226,7 @@ test "the first arrival of 15 December of year 3 goes back to her 3× great-gran
   expect told.chapters[0].who == "3× great-grandmother"
 }
 
-test "each one who's from a garden is marked where she was laid, even the eldest, who wintered" {
+test "each one who's from a garden is ringed where she was laid, even the eldest, who wintered" {
   set_time_limit(2m)
   var world = world_on(calendar.day_of(:july, 1))
   world.paint(sweep(:milkweed, vec2(600, 900), vec2(2400, 900), 600))
@@ -282,14 +282,14 @@ test "one who's carried out of a garden keeps her ring and her number where she 
 
 test "the card offers to carry her just when it says that her patch is down to stalks" {
   set_time_limit(2m)
-  var world = World(1), bare = Set<life.Stage>(), offers = Set<Help>()
+  var world = World(1), bare = Set<life.Stage>(), offers = Set<CarryOffer>()
   for day in 80..200 by 5 {
     world.run_until(day)
     for one in world.butterflies {
       story = Story.of(Trace(one, day), world.meadow)
-      expect (story.help != :not_needed) == story.status.contains("down to stalks")
+      expect (story.offer != :not_needed) == story.status.contains("down to stalks")
       expect story.carried is none
-      _ = offers.add(story.help)
+      _ = offers.add(story.offer)
       if world.meadow.at(one.position()).leaves == 0 { _ = bare.add(life.stage(one)) }
     }
   }
@@ -303,10 +303,10 @@ test "there's no offer to carry one who has starved on her stalks" {
   hungry = world.butterflies.first_where(one => one.position().place() == hungry_caterpillar)
     else panic("she isn't there")
   var trace = Trace(hungry, may_21)
-  expect Story.of(trace, world.meadow).help == :within_reach
+  expect Story.of(trace, world.meadow).offer == :within_reach
   world.run_until(may_21 + 1)
   trace.keep_up(world)
-  expect trace.has_died and Story.of(trace, world.meadow).help == :not_needed
+  expect trace.has_died and Story.of(trace, world.meadow).offer == :not_needed
 }
 
 test "an egg can be carried again, and her card tells of the latest" {
@@ -319,7 +319,7 @@ test "an egg can be carried again, and her card tells of the latest" {
   world.carry(id)
   trace.keep_up(world)
   told = Story.of(trace, world.meadow)
-  expect (told.status, told.help) == ("She's an egg on a milkweed leaf.", :not_needed)
+  expect (told.status, told.offer) == ("She's an egg on a milkweed leaf.", :not_needed)
   expect told.carried == "You carried her 113 km on 21 May."
 
   world.run_until(may_21 + 1)

@@ -1,4 +1,4 @@
-// The side panel's account of a traced butterfly.
+// The side panel's card for a traced butterfly.
 import icons { Icon }
 import ./almanac { Blot }
 import ./rules/rescue
@@ -62,7 +62,7 @@ pub view StoryCard(told: Story) {
         <span>
           <b>"Signs of autumn"</b>" {total}"<small>"She'd save at {told.needed} or more"</small>
         </span>
-        <Scale weight={total} mark={told.needed}/>
+        <Scale weight={total} threshold={told.needed}/>
       </li>
     </ul>
   </section>
@@ -74,17 +74,17 @@ fn row_height(chapter: Chapter) -> F64 {
 }
 
 view Carrying(told: Story) {
-  if told.help != :not_needed {
+  if told.offer != :not_needed {
     <button
       class="carry"
-      disabled={told.help == :out_of_reach}
+      disabled={told.offer == :out_of_reach}
       on.click={stage.send(:carry(told.id))}
     >
       <Icon name={icons.leaf}/>
       "Carry her to milkweed"
     </button>
   }
-  if told.help == :out_of_reach {
+  if told.offer == :out_of_reach {
     <p class="out-of-reach">"No milkweed within {rescue.reach} km."</p>
   }
   if told.carried is some(line) { <p class="carried" role="status">{line}</p> }
@@ -92,12 +92,12 @@ view Carrying(told: Story) {
 
 // This is in rems too, as style.css has them, with the gap above each.
 fn carrying_height(told: Story) -> F64 {
-  lines = Int(told.help == :out_of_reach) + Int(told.carried is not none)
-  (if told.help == :not_needed { 0.0 } else { 2.9 }) + F64(lines) * 1.65
+  lines = Int(told.offer == :out_of_reach) + Int(told.carried is not none)
+  (if told.offer == :not_needed { 0.0 } else { 2.9 }) + F64(lines) * 1.65
 }
 
-// A bar that runs right for autumn, and left for summer.
-view Scale(weight: Int, mark: Int? = none) {
+// A bar that runs right for autumn, and left for summer. She'd save from the `threshold`.
+view Scale(weight: Int, threshold: Int? = none) {
   (low, high) = (percent_along(min(weight, 0)), percent_along(max(weight, 0)))
 
   <span class="scale" aria-hidden="true">
@@ -106,8 +106,8 @@ view Scale(weight: Int, mark: Int? = none) {
       style.left="{low}%"
       style.width="{high - low}%"
     ></span>
-    if mark is some(needed) {
-      <span class="mark" style.left="{percent_along(needed)}%"></span>
+    if threshold is some(needed) {
+      <span class="threshold" style.left="{percent_along(needed)}%"></span>
     }
   </span>
 }

@@ -2,7 +2,10 @@ import shading { vec2 }
 import test_tabs { BrowserTab, css, wait }
 import ./draw/camera { Camera }
 import ./draw/grove
-import ./helpers { aim_by_keys, click_and_wait, color_in, drag, hurry_to, open_paused, pan, pixel_under, play_both_until, relay_heading, touch, zoom_in_on }
+import ./helpers {
+  aim_by_keys, click_and_wait, color_in, drag, hurry_to, open_paused, pan, pixel_under,
+  play_both_until, relay_heading, touch, zoom_in_on,
+}
 import ./rules/calendar { day_of }
 import ./rules/fixtures { her_milkweed, hungry_caterpillar, may_21 }
 import ./session { Session }

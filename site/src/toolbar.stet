@@ -58,7 +58,7 @@ pub view Toolbar() {
 
 pub view BrushRing() {
   if stage.hovering is some(at) and pointer.is_aiming_by_keys {
-    <div class="key-mark" style.left="{at.x}px" style.top="{at.y}px"></div>
+    <div class="aim" style.left="{at.x}px" style.top="{at.y}px"></div>
   }
   if stage.hovering is some(at) and pointer.brush is not none and not stage.is_over_a_butterfly {
     <div

@@ -65,7 +65,7 @@ pub fn Trace.first_hop(self, leg: Int) -> Int {
   if leg == 0 and @legs.size > 1 { @legs[0].roost else 0 } else { 0 }
 }
 
-// A leg is marked where she was laid, even if she was carried from there, or else in the grove.
+// A leg has its dot where she was laid, even if she was carried from there, or else in the grove.
 pub fn Trace.start_of(self, leg: Int) -> Point {
   if @first_hop(leg) > 0 { @legs[leg].route[@first_hop(leg)] } else { @legs[leg].laid_at() }
 }

@@ -21,11 +21,11 @@ pub fn of(toll: Toll, sheet: Sheet) -> List<Mark> {
   }
 
   claim every mark in result {
-    toll.by_patch.get(mark.cell) == mark.deaths and identical(mark.at, map.center_of(mark.cell))
+    toll.by_patch.get(mark.cell) == mark.deaths and identical(mark.at, map.middle_place(mark.cell))
   }
 
   var found = toll.by_patch.map((cell, deaths) => {
-    Mark { cell, deaths, at: map.center_of(cell), size: size_for(deaths, sheet) }
+    Mark { cell, deaths, at: map.middle_place(cell), size: size_for(deaths, sheet) }
   })
 
   found.sort_by(mark => mark.deaths)

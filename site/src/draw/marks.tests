@@ -1,6 +1,9 @@
 import shading { vec2 }
 import test_tabs { BrowserTab, css, wait }
-import ../helpers { account_column, aim_by_keys, click_and_wait, color_around, color_in, drag, figures_of, hurry_to, open_paused, play_until, press_and_wait, touch, touch_by_finger, whole_map }
+import ../helpers {
+  account_column, aim_by_keys, click_and_wait, color_around, color_in, drag, figures_of, hurry_to,
+  open_paused, play_until, press_and_wait, touch, touch_by_finger, whole_map,
+}
 import ../rules/calendar { day_of }
 import ../rules/continent
 import ../rules/fixtures { everywhere }
@@ -31,7 +34,7 @@ fn count_marked(tab: BrowserTab, cells: [Cell]) -> Int {
   pixels = [vec2(0, 0), vec2(-1, 0), vec2(1, 0), vec2(0, -1), vec2(0, 1)]
   cells.count(
     cell => pixels.any(
-      offset => is_jet(tab, lens, map.center_of(cell) + offset * lens.km_per_pixel())
+      offset => is_jet(tab, lens, map.middle_place(cell) + offset * lens.km_per_pixel())
     )
   )
 }
@@ -67,7 +70,7 @@ test "year 1's marks stay through painting, make way for a relay, and come back"
   (panel, note) = (tab.bounding_box(css("aside")), tab.bounding_box(css(".note")))
   expect note.y + 36.0 <= panel.y + panel.height
 
-  place = map.center_of(worst[0])
+  place = map.middle_place(worst[0])
   if by_keys {
     _ = aim_by_keys(tab, place)
     press_and_wait(tab, "b")
@@ -103,13 +106,13 @@ test "marks are on just the patches where they died, follow the zoom, and can be
   expect count_marked(tab, starved) == starved.size and count_marked(tab, spared) == 0
 
   // The worst reaches further than one death does.
-  (worst, least) = (map.center_of(starved[0]), map.center_of(starved[starved.size - 1]))
+  (worst, least) = (map.middle_place(starved[0]), map.middle_place(starved[starved.size - 1]))
   expect is_jet(tab, whole_map(tab), worst + vec2(0, 30))
   expect not is_jet(tab, whole_map(tab), least + vec2(0, 30))
 
   click_and_wait(tab, "Zoom in")
   lens = Camera { ..whole_map(tab), zoom: 2 }
-  near = starved.map(map.center_of).filter(at => (at - lens.center).length() < 850)
+  near = starved.map(map.middle_place).filter(at => (at - lens.center).length() < 850)
   expect near.size > 40 and near.all(at => is_jet(tab, lens, at))
   click_and_wait(tab, "Show all")
 
@@ -196,7 +199,7 @@ test "with Move or E, a mark does nothing, and with no cause chosen, the chrysal
 
 // Each of these is the middle of a pixel that's in or near one of the crowded marks.
 fn places_around_the_marks(visit: Session, lens: Camera) -> List<Vec2> {
-  marked = cells_of(visit.world.ledger.this_year.toll(:no_leaves)).map(map.center_of)
+  marked = cells_of(visit.world.ledger.this_year.toll(:no_leaves)).map(map.middle_place)
   crowded = marked.filter(at => {
     visit.world.butterflies.any(one => (one.position().place() - at).length() < 40)
   })

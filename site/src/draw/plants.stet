@@ -65,7 +65,7 @@ fn pigment(amount: F32, grain: F32) -> F32 {
 
 // ## The drawings
 
-// Bare stalks mark milkweed that isn't in leaf, and seeds mark flowers that aren't in bloom.
+// Milkweed that isn't in leaf is drawn as bare stalks, and flowers that aren't in bloom as seeds.
 pub type Kind = milkweed | stalks | flowers | seeds
 
 // `at` is the middle of the drawing, and `size` is half of its height.

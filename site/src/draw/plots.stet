@@ -12,9 +12,11 @@ pub fn of_milkweed(cell: Cell) -> Vec2 { moved_milkweed.get(cell) else usual_mil
 
 pub fn of_flowers(cell: Cell) -> Vec2 { moved_flowers.get(cell) else usual_flowers(cell) }
 
-fn usual_milkweed(cell: Cell) -> Vec2 { map.center_of(cell) + scatter(cell) * 13 }
+fn usual_milkweed(cell: Cell) -> Vec2 { map.middle_place(cell) + scatter(cell) * 13 }
 
-fn usual_flowers(cell: Cell) -> Vec2 { map.center_of(cell) + scatter(cell + map.cell_count) * 19 }
+fn usual_flowers(cell: Cell) -> Vec2 {
+  map.middle_place(cell) + scatter(cell + map.cell_count) * 19
+}
 
 // Where a drawing may meet the ground as it grows, in kilometers from its middle. A stem reaches
 // further down, and blossoms spread out all round.
@@ -27,7 +29,7 @@ const clearance: F32 = 6
 // The patches of land from which a drawing could reach the water.
 const shore: List<Cell> = List
   .filled_by(map.cell_count, cell => Cell(cell))
-  .filter(cell => meadow.least_inland <= continent.inland(map.center_of(cell)) < 95)
+  .filter(cell => meadow.least_inland <= continent.inland(map.middle_place(cell)) < 95)
 
 const moved_milkweed = moved_ashore(usual_milkweed, stem_feet)
 const moved_flowers = moved_ashore(usual_flowers, blossom_feet)
@@ -38,8 +40,8 @@ fn moved_ashore(usual: fn(Cell) -> Vec2, feet: [Vec2]) -> Map<Cell, Vec2> {
   var moved = Map<Cell, Vec2>()
   for cell in shore {
     if is_dry(usual(cell), feet) { continue }
-    center = map.center_of(cell)
-    places = List.filled_by(25, k => center + vec2(F32(k % 5 - 2), F32(k / 5 - 2)) * 11)
+    middle = map.middle_place(cell)
+    places = List.filled_by(25, k => middle + vec2(F32(k % 5 - 2), F32(k / 5 - 2)) * 11)
     nearest_first = places.sorted_by(at => (at - usual(cell)).length())
     moved[cell] = nearest_first.first_where(at => is_dry(at, feet)) else panic("no dry ground")
   }

@@ -29,7 +29,7 @@ pub fn draw_night(edit pass: g.RenderPass, terrain: Terrain, sheet: Sheet) {
 
 // A stretch of glowing line, or a dot if its ends are the same. `width` is in CSS pixels, and with
 // a `ring` it's a circle of that radius. `flown` is how many kilometers of its leg came before it,
-// which keeps the pattern's marks evenly spaced.
+// which keeps the pattern's beads or barbs evenly spaced.
 pub data Beam {
   from: Vec2,
   to: Vec2,
@@ -57,7 +57,7 @@ spec fn Beam.shows_hop(self, trace: Trace, k: Int, hop: Int) -> Bool {
     and @pattern == inks.pattern_of(generation)
 }
 
-spec fn Beam.marks_the_start(self, trace: Trace, k: Int) -> Bool {
+spec fn Beam.shows_the_start(self, trace: Trace, k: Int) -> Bool {
   require 0 <= k < trace.legs.size
 
   leg = trace.legs[k]
@@ -77,7 +77,7 @@ pub fn beams(trace: Trace) -> List<Beam> {
   // Nothing is lit that wasn't flown.
   claim every beam in result {
     any k, leg in trace.legs {
-      beam.marks_the_start(trace, k)
+      beam.shows_the_start(trace, k)
         or any hop in 1..leg.route.size { beam.shows_hop(trace, k, hop) }
     }
   }
@@ -167,28 +167,29 @@ fn Beam.glow_at(self, at: Vec2, sheet: Sheet) -> F32 {
   smoothstep(@halo(), 0, @distance_to(at, sheet)).powi(3) * 0.16 * share
 }
 
-// A line with marks on it is thinner, so a plain one still shows from under it.
+// A beaded or barbed line is thinner, so a plain one still shows from under it.
 fn Beam.cover_at(self, at: Vec2, sheet: Sheet) -> F32 {
   pixel = sheet.pixel / sheet.point
   width = if @pattern == :plain { @width } else { @width * 0.72 }
-  max(line(@distance_to(at, sheet), width, pixel), cover(@distance_to_mark(at, sheet), pixel))
+  max(line(@distance_to(at, sheet), width, pixel), cover(@distance_to_motif(at, sheet), pixel))
 }
 
-const mark_spacing: F32 = 11
+// A motif is one bead or one barb.
+const motif_spacing: F32 = 11
 
-// Each mark is drawn by the hop that its middle falls on. A barb points the way that she flew.
-fn Beam.distance_to_mark(self, at: Vec2, sheet: Sheet) -> F32 {
+// Each motif is drawn by the hop that its middle falls on. A barb points the way that she flew.
+fn Beam.distance_to_motif(self, at: Vec2, sheet: Sheet) -> F32 {
   (start, end) = (@flown / sheet.point, (@flown + (@to - @from).length()) / sheet.point)
-  (first, last) = ((start / mark_spacing).ceil(), (end / mark_spacing).floor())
+  (first, last) = ((start / motif_spacing).ceil(), (end / motif_spacing).floor())
   if first > last { return 99 }
 
   (offset, forward) = ((at - @from) / sheet.point, (@to - @from).normalize_or_zero())
   ahead = start + offset.dot(forward)
-  nearest = clamp((ahead / mark_spacing).round(), first, last) * mark_spacing
-  from_mark = vec2(ahead - nearest, offset.cross(forward).abs())
+  nearest = clamp((ahead / motif_spacing).round(), first, last) * motif_spacing
+  from_motif = vec2(ahead - nearest, offset.cross(forward).abs())
   match @pattern {
     :plain => 99
-    :beaded => from_mark.length() - @width / 2 - 1.9
-    :barbed => distance_to_line(from_mark, vec2(2, 0), vec2(-2.5, @width / 2 + 3.5)) - 0.85
+    :beaded => from_motif.length() - @width / 2 - 1.9
+    :barbed => distance_to_line(from_motif, vec2(2, 0), vec2(-2.5, @width / 2 + 3.5)) - 0.85
   }
 }

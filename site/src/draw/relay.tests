@@ -1,6 +1,9 @@
 import shading { vec2 }
 import test_tabs { BrowserTab, TestColor, becomes_true, css, wait }
-import ../helpers { brightness, color_in, color_of, figures_of, hurry_to, is_clear, is_in_plain_view, is_orange, left_wing, nearest_hue, open_paused, pixel_under, touch, whole_map }
+import ../helpers {
+  brightness, color_in, color_of, figures_of, hurry_to, is_clear, is_in_plain_view, is_orange,
+  left_wing, nearest_hue, open_paused, pixel_under, touch, whole_map,
+}
 import ../rules/butterfly { Butterfly }
 import ../rules/calendar { date_text, day_of }
 import ../rules/continent
@@ -37,7 +40,7 @@ test "in her daughter's relay, a carry isn't lit, and her line starts where she 
   lit = beams(Trace(daughter, world.day()))
   expect lit.all(beam => (beam.to - beam.from).length() < 30)
   hers = lit.filter(beam => beam.color == inks.light_of(mother.generation))
-  expect hers[0].from == map.center_of(mother.route[0].cell())
+  expect hers[0].from == map.middle_place(mother.route[0].cell())
 
   // Her dot is still at her egg, where the leg before ends.
   laid_at = daughter.lineage.ancestors[daughter.lineage.ancestors.size - 2].end().place()
@@ -180,7 +183,7 @@ fn hue_of_badge(generation: Int) -> F32 {
   hue_seen(TestColor { r: ink.r, g: ink.g, b: ink.b })
 }
 
-// What a viewer sees of a line: its hue, and how many pixels its marks stand out from its middle.
+// What a viewer sees of a line: its hue, and how many pixels its motifs stand out from its middle.
 // That's 0 for a plain line, 2 for beads and 4 for barbs.
 data Look { hue: F32, reach: Int }
 

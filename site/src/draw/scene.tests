@@ -1,7 +1,8 @@
 import shading { Vec2, direction, vec2 }
 import test_tabs { BrowserTab, TestColor, css, wait }
-import ../helpers { color_in, drag, figures_of, hurry_to, is_in_plain_view, open_paused, touch, zoom_in, zoom_in_on }
-import ../rules/butterfly
+import ../helpers {
+  color_in, drag, figures_of, hurry_to, is_in_plain_view, open_paused, touch, zoom_in, zoom_in_on,
+}
 import ../rules/calendar { day_of }
 import ../rules/map { Point }
 
@@ -13,7 +14,8 @@ fn Camera.shows(self, place: Vec2) -> Bool {
 }
 
 fn young_in_view(visit: Session, lens: Camera) -> List<Figure> {
-  figures_of(visit, lens.zoom).filter(one => one.stage is :egg | :caterpillar and lens.shows(one.at))
+  figures_of(visit, lens.zoom)
+    .filter(one => one.stage is :egg | :caterpillar and lens.shows(one.at))
 }
 
 fn is_in_leaf(visit: Session, one: Figure) -> Bool {

@@ -11,8 +11,8 @@ test "there's land all the way from the grove to the far north" {
 
 test "the sea surrounds the continent, and there are lakes in it" {
   for cell in 0..map.columns {
-    expect inland(map.center_of(cell)) < 0
-    expect inland(map.center_of(map.cell_count - 1 - cell)) < 0
+    expect inland(map.middle_place(cell)) < 0
+    expect inland(map.middle_place(map.cell_count - 1 - cell)) < 0
   }
 
   expect inland(vec2(2840, 1040)) < 0

@@ -47,7 +47,7 @@ test "a chill on 16 January of year 2 kills 270 in seven patches of the grove" {
   expect figures(world.ledger.this_year) == [340, 0, 0, 0, 270, 0, 0, 9, 0, 61]
   frost = world.ledger.this_year.toll(:frost)
   expect (frost.by_patch.size, frost.worst) == (7, 75)
-  expect frost.by_patch.all((cell, _) => (map.center_of(cell) - continent.grove).length() < 160)
+  expect frost.by_patch.all((cell, _) => (map.middle_place(cell) - continent.grove).length() < 160)
 }
 
 test "mown on 11 May of year 2, that year ends with nobody, and the next has founders" {

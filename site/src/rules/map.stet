@@ -47,12 +47,13 @@ pub fn Point.cell(self) -> Cell {
   (@y / cell_width) * columns + @x / cell_width
 }
 
-pub fn center_of(cell: Cell) -> Vec2 {
+// The middle of a cell, for drawing and for the weather.
+pub fn middle_place(cell: Cell) -> Vec2 {
   vec2(F32(cell % columns) + 0.5, F32(cell / columns) + 0.5) * F32(cell_width)
 }
 
-// The same place, as a point that someone can be at.
-pub fn middle_of(cell: Cell) -> Point {
+// The same in whole kilometers, as a point that someone can be at.
+pub fn middle_point(cell: Cell) -> Point {
   claim result.cell() == cell and result.x % 60 == 30 and result.y % 60 == 30
 
   Point {

@@ -1,6 +1,6 @@
-test "a cell's center is in that cell" (cell: Cell) {
-  expect Point.nearest(center_of(cell)).cell() == cell
-  expect middle_of(cell).place() == center_of(cell)
+test "a cell's middle is in that cell, as a place or as a point" (cell: Cell) {
+  expect Point.nearest(middle_place(cell)).cell() == cell
+  expect middle_point(cell).place() == middle_place(cell)
 }
 
 test "a place off the map is brought to its edge" {

@@ -13,7 +13,7 @@ pub type Meadow { pub patches: List<Patch>, altitudes: List<F32>, pub readonly e
 pub fn Meadow.new(day: Int) -> Meadow {
   var meadow = Meadow {
     patches: List.filled_by(map.cell_count, cell => wild_patch(cell)),
-    altitudes: List.filled_by(map.cell_count, cell => continent.altitude(map.center_of(cell))),
+    altitudes: List.filled_by(map.cell_count, cell => continent.altitude(map.middle_place(cell))),
   }
 
   // A fortnight is long enough for the first plants to come up.
@@ -27,7 +27,7 @@ pub const least_inland: F32 = 20
 // Wild plants grow in scattered drifts, and not in the desert or the mountains. Milkweed is
 // thickest just north of the desert, and south of it there are only flowers.
 fn wild_patch(cell: Cell) -> Patch {
-  at = map.center_of(cell)
+  at = map.middle_place(cell)
   if continent.inland(at) < least_inland { return Patch.water() }
   soil = saturate(continent.moisture(at) * 1.7) * smoothstep(0.45, 0.25, continent.altitude(at))
   region = smoothstep(3100, 2700, at.y) * (0.97 + smoothstep(1600, 2200, at.y) * 0.33)
@@ -53,10 +53,10 @@ pub spec fn Meadow.has_the_leaves_of(self, before: Meadow) -> Bool {
 pub fn Meadow.pass_day(edit self, day: Int) {
   @edition += 1
   for row in 0..map.rows {
-    hours = climate.daylight(map.center_of(row * map.columns).y, F32(day))
+    hours = climate.daylight(map.middle_place(row * map.columns).y, F32(day))
     daylight = (hours * 3600).to_int_clamped(0, 86_400)
     for cell in row * map.columns..(row + 1) * map.columns {
-      degrees = climate.warmth(map.center_of(cell), @altitudes[cell], F32(day))
+      degrees = climate.warmth(map.middle_place(cell), @altitudes[cell], F32(day))
       @patches[cell].pass_day(day, daylight, (degrees * 10).to_int_clamped(-900, 900))
     }
   }
@@ -69,7 +69,7 @@ pub data Stroke { brush: Brush, from: Vec2, to: Vec2, radius: F32, pressure: F32
 pub fn Meadow.paint(edit self, stroke: Stroke) {
   @edition += 1
   for cell in 0..map.cell_count {
-    distance = continent.distance_to_line(map.center_of(cell), stroke.from, stroke.to)
+    distance = continent.distance_to_line(map.middle_place(cell), stroke.from, stroke.to)
     cover = smoothstep(stroke.radius, stroke.radius * 0.45, distance) * stroke.pressure
     @patches[cell].paint(stroke.brush, (cover * F32(patch.full)).to_int_clamped(0, patch.full))
   }

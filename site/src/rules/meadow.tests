@@ -20,7 +20,7 @@ test "a stroke plants the land under it, and nothing else" {
   expect meadow.at(Point { x: 1900, y: 2730 }).leaves == patch.full
   expect not meadow.at(Point { x: 3100, y: 2730 }).has_milkweed()  // This is in the gulf.
   for cell in 0..map.cell_count {
-    if (map.center_of(cell).y - 2730).abs() > 100 {
+    if (map.middle_place(cell).y - 2730).abs() > 100 {
       expect meadow.patches[cell] == before.patches[cell]
     }
   }
@@ -30,7 +30,7 @@ test "sowing the whole map puts milkweed inland, and on no patch whose middle is
   var meadow = Meadow(190)
   meadow.paint(everywhere(:milkweed))
   for cell, ground in meadow.patches {
-    to_the_shore = continent.inland(map.center_of(cell))
+    to_the_shore = continent.inland(map.middle_place(cell))
     if to_the_shore <= 0 { expect ground.roots == 0 and not ground.has_milkweed() }
     if to_the_shore > 60 { expect ground.roots == patch.full }
   }

@@ -2,7 +2,6 @@ import shading
 import ./climate
 import ./fixtures { dab, world_on }
 import ./map { Point, Southing }
-import ./world
 
 fn pass_days(edit patch: Patch, from: Int, to: Int, degrees: Int) {
   for day in from..to { patch.pass_day(day, 12 * 3600, degrees * 10) }

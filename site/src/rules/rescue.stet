@@ -24,8 +24,8 @@ pub fn destination(one: Butterfly, meadow: Meadow) -> Point? {
 
 spec fn is_within_reach(cell: Cell, from: Point, meadow: Meadow) -> Bool {
   meadow.patches[cell].has_milkweed()
-    and from.squared_distance_to(map.middle_of(cell)) <= 120 * 120
-    and continent.is_ashore(map.middle_of(cell))
+    and from.squared_distance_to(map.middle_point(cell)) <= 120 * 120
+    and continent.is_ashore(map.middle_point(cell))
 }
 
 // It has more leaves. In a tie it's nearer, or else further north, or else no further east.
@@ -41,24 +41,26 @@ spec fn is_as_good(one: Point, other: Point, from: Point, meadow: Meadow) -> Boo
 fn best_milkweed(from: Point, meadow: Meadow) -> Point? {
   claim (result is none) == every cell: Cell { not is_within_reach(cell, from, meadow) }
   claim if result is some(to) {
-    to == map.middle_of(to.cell())
+    to == map.middle_point(to.cell())
       and is_within_reach(to.cell(), from, meadow)
       and every cell: Cell {
-        if is_within_reach(cell, from, meadow) { is_as_good(to, map.middle_of(cell), from, meadow) }
+        if is_within_reach(cell, from, meadow) {
+          is_as_good(to, map.middle_point(cell), from, meadow)
+        }
       }
   }
 
   var in_reach = List<Point>()
   for cell in 0..map.cell_count {
     invariant every to in in_reach {
-      to == map.middle_of(to.cell()) and is_within_reach(to.cell(), from, meadow)
+      to == map.middle_point(to.cell()) and is_within_reach(to.cell(), from, meadow)
     }
 
     invariant every earlier in 0..cell {
-      if is_within_reach(earlier, from, meadow) { in_reach.has(map.middle_of(earlier)) }
+      if is_within_reach(earlier, from, meadow) { in_reach.has(map.middle_point(earlier)) }
     }
 
-    middle = map.middle_of(cell)
+    middle = map.middle_point(cell)
     is_near = from.squared_distance_to(middle) <= reach * reach
     if is_near and meadow.patches[cell].has_milkweed() and continent.is_ashore(middle) {
       in_reach.push(middle)

@@ -53,7 +53,7 @@ test "no patch is passed over for being wet, and none is in reach from the map's
   var meadow = Meadow(190)
   for edit ground in meadow.patches { ground.paint(:milkweed, patch.full) }
   for cell, ground in meadow.patches {
-    if ground.is_land { expect continent.is_ashore(map.middle_of(cell)) }
+    if ground.is_land { expect continent.is_ashore(map.middle_point(cell)) }
   }
 
   corner = Point { x: each(0, map.width - 1), y: each(0, map.height - 1) }

@@ -205,7 +205,7 @@ test "each patch has that day's light and warmth for its own place, year after y
   for day in 80..5 * year by 97 {
     world.run_until(day)
     for cell, ground in world.meadow.patches {
-      at = map.center_of(cell)
+      at = map.middle_place(cell)
       expect (F32(ground.daylight) / 3600).is_near(climate.daylight(at.y, F32(day)), 0.001)
       degrees = climate.warmth(at, continent.altitude(at), F32(day))
       expect (F32(ground.warmth) / 10).is_near(degrees, 0.101)
