@@ -105,21 +105,25 @@ aside footer p { grid-column: 1 / -1; margin: 0; font-size: 0.95rem; font-style:
 .account .note { min-height: 3lh; margin: 0; font-size: 0.92rem; font-style: italic; line-height: 1.25; color: #8a3d0b; }
 .account th, .account td { height: 1.65rem; padding: 0 0.3rem; color: inherit; background: var(--paper); }
 
+/* story_card.stet has this gap as `gap`. */
 .story { display: grid; gap: 0.4rem; }
 .story > * { margin: 0; }
 .story header { display: flex; align-items: center; justify-content: space-between; }
 .story h2 { margin: 0; font-size: 1.15rem; }
 .story h3 { margin-top: 0.6rem; font-size: 1.05rem; font-weight: 400; font-variant: small-caps; }
 .story p { font-size: 0.95rem; line-height: 1.3; }
-/* story_card.stet counts on the heights of these. */
+/* story_card.stet has this height as `carry_button_height`. */
 .story .carry { height: 2.5rem; min-height: 0; max-width: 24rem; color: #17401c; background: #3f944026; border: 1px solid #23682a77; }
+/* story_card.stet has this line-height as `carry_line_height`. */
 .story .carried, .story .out-of-reach { font-style: italic; line-height: 1.25rem; }
 .story .carried { color: #23682a; }
 .story .out-of-reach { color: #8a3d0b; }
 /* Rows move up as the relay passes on, and the panel's scroll mustn't follow them. */
 .story .generations, .story h3, .carry, .carried, .out-of-reach { overflow-anchor: none; }
 .story .generations { align-content: start; gap: 0; }
+/* story_card.stet's `plain_row_height` is this padding, and a line each of `.generations li` and `aside small`. */
 .story .generations li { margin-inline: -0.4rem; padding: 0.22rem 0.4rem; border-radius: 4px; transition: background 0.3s; }
+/* story_card.stet has this height as `garden_line_height`. */
 .story .gardened { display: flex; align-items: center; gap: 0.2rem; height: 1rem; font-style: italic; color: #23682a; }
 .gardened svg { width: 0.85rem; height: 0.85rem; }
 .story .running { background: #3d30241f; }

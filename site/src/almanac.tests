@@ -1,10 +1,10 @@
-import test_tabs { BrowserTab, css, open_tab, wait }
+import test_tabs { css, open_tab, wait }
 import ./helpers {
   account_column, click_and_wait, hurry_to, open_paused, pixel_under, play_both_until, play_until,
-  press_and_wait, whole_map,
+  press_and_wait, sow_the_middle, whole_map,
 }
 import ./rules/calendar { date_text, day_of }
-import ./rules/fixtures { dab, everywhere }
+import ./rules/fixtures { everywhere }
 import ./rules/instinct { Plan }
 import ./session { Session }
 
@@ -145,13 +145,6 @@ test "the first stroke adds a row for the wild, and the sheet says what may be c
 }
 
 // ## The line about gardens
-
-// Sows the middle of the map by the keys, in the page and in the test's own session.
-fn sow_the_middle(tab: BrowserTab, edit visit: Session) {
-  press_and_wait(tab, "b")
-  (at, radius) = (whole_map(tab).center, whole_map(tab).km_per_pixel() * 30)
-  visit.obey(:paint(dab(:milkweed, at, radius, pressure: 0.9)))
-}
 
 const garden_line = ".gardened-sleepers button"
 

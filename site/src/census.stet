@@ -49,6 +49,21 @@ pub fn Census.wintering(self) -> Int { @tallies.sum(tally => tally.wintering) }
 // What most of the butterflies are busy with.
 pub type Phase = empty | winter | leaving | nursery | breeding | turning | journey
 
+// The four numbers below are matters of taste, which only choose the panel's words and the pace.
+
+// Left alone, all the sleepers wake well before this day. Until it, those who breed are taken for
+// sleepers who have woken, and from then on for their descendants.
+const end_of_waking = calendar.day_of(:april, 11)
+
+// A few stragglers don't put winter off, once there are more than this many asleep for each.
+const sleepers_per_straggler = 8
+
+// The first savers are news while they're still few: more than one for this many who breed.
+const breeders_per_first_saver = 20
+
+// Each mother lays several eggs, so the young are the news only at more than this many for each.
+const young_per_breeder = 3
+
 pub fn Census.phase(self) -> Phase {
   // The panel never tells of something that nobody is doing.
   claim match result {
@@ -66,16 +81,22 @@ pub fn Census.phase(self) -> Phase {
   // It's never winter unless the sleepers outnumber those who are breeding.
   claim if result == :winter { @wintering() > @breeding() }
 
-  (young, breeding, traveling) = (@young(), @breeding(), @traveling())
-  is_early_in_the_year = @day % days_per_year < 100
-  if young + breeding + traveling + @wintering() == 0 { return :empty }
-  if traveling == 0 and @wintering() > young + breeding { return :winter }
-  if (young + breeding + traveling) * 8 < @wintering() { return :winter }
-  if is_early_in_the_year and @wintering() > breeding { return :winter }
-  if is_early_in_the_year and breeding > young { return :leaving }
-  if traveling > 0 and traveling + @wintering() > breeding { return :journey }
-  if traveling * 20 > breeding { return :turning }
-  if young > breeding * 3 { :nursery } else { :breeding }
+  (young, breeding, traveling, asleep) = (@young(), @breeding(), @traveling(), @wintering())
+  awake = young + breeding + traveling
+  if awake + asleep == 0 { return :empty }
+
+  // Winter begins when the last has arrived or only stragglers are left, and it lasts until half of
+  // the grove has woken.
+  is_waking_season = @day % days_per_year < end_of_waking
+  have_all_arrived = traveling == 0 and asleep > awake
+  are_only_stragglers_left = asleep > awake * sleepers_per_straggler
+  are_most_yet_to_wake = is_waking_season and asleep > breeding
+  if have_all_arrived or are_only_stragglers_left or are_most_yet_to_wake { return :winter }
+
+  if is_waking_season and breeding > young { return :leaving }
+  if traveling > 0 and traveling + asleep > breeding { return :journey }
+  if traveling * breeders_per_first_saver > breeding { return :turning }
+  if young > breeding * young_per_breeder { :nursery } else { :breeding }
 }
 
 // A census for every few days of the past year, oldest first.

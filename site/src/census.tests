@@ -39,6 +39,15 @@ test on_2_december {
   852, 0, 225, 1 => :journey
 }
 
+test "the phase turns just at each of its thresholds" {
+  expect on_2_december(81, 0, 0, 10) == :winter and on_2_december(80, 0, 0, 10) == :journey
+  expect on_2_december(0, 0, 199, 10) == :turning and on_2_december(0, 0, 200, 10) == :breeding
+  expect on_2_december(0, 31, 10, 0) == :nursery and on_2_december(0, 30, 10, 0) == :breeding
+  tallies = [Tally { generation: 5, breeding: 10 }]
+  expect Census { day: day_of(:april, 10), tallies }.phase() == :leaving
+  expect Census { day: day_of(:april, 11), tallies }.phase() == :breeding
+}
+
 test "a winter's record is its fullest day, on either side of the new year" {
   var winters = Map<Int, Int>()
   for (day, wintering) in [

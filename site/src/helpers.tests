@@ -190,6 +190,13 @@ pub fn aim_by_keys(tab: BrowserTab, place: Vec2) -> Vec2 {
   camera.place_under(camera.size / 2 + steps * 16)
 }
 
+// Sows the middle of the map by the keys, in the page and in the test's own session.
+pub fn sow_the_middle(tab: BrowserTab, edit visit: Session) {
+  press_and_wait(tab, "b")
+  (at, radius) = (whole_map(tab).center, whole_map(tab).km_per_pixel() * 30)
+  visit.obey(:paint(dab(:milkweed, at, radius, pressure: 0.9)))
+}
+
 // ## Reading the page
 
 pub fn whole_map(tab: BrowserTab) -> Camera {

@@ -68,11 +68,6 @@ pub view StoryCard(told: Story) {
   </section>
 }
 
-// This is in rems. One who's from a garden has a third line.
-fn row_height(chapter: Chapter) -> F64 {
-  if chapter.garden is none { 2.5 } else { 3.5 }
-}
-
 view Carrying(told: Story) {
   if told.offer != :not_needed {
     <button
@@ -88,12 +83,6 @@ view Carrying(told: Story) {
     <p class="out-of-reach">"No milkweed within {rescue.reach} km."</p>
   }
   if told.carried is some(line) { <p class="carried" role="status">{line}</p> }
-}
-
-// This is in rems too, as style.css has them, with the gap above each.
-fn carrying_height(told: Story) -> F64 {
-  lines = Int(told.offer == :out_of_reach) + Int(told.carried is not none)
-  (if told.offer == :not_needed { 0.0 } else { 2.9 }) + F64(lines) * 1.65
 }
 
 // A bar that runs right for autumn, and left for summer. She'd save from the `threshold`.
@@ -113,3 +102,33 @@ view Scale(weight: Int, threshold: Int? = none) {
 }
 
 fn percent_along(weight: Int) -> Int { (35 + weight * 2 / 3).clamp(0, 100) }
+
+// ## The room that the card keeps
+// These are in rems, and each copies a size from style.css, where a comment names it.
+// story_card.tests measures the page against them.
+
+// `.story` has this between its parts.
+const gap = 0.4
+
+// A `.story .generations li` has two lines of text, of 1.05 and 1.02, and 0.22 of padding above and
+// below. That's 2.51, which is near enough.
+const plain_row_height = 2.5
+
+// `.story .gardened` is a third line in a row.
+const garden_line_height = 1.0
+
+// `.story .carry`
+const carry_button_height = 2.5
+
+// `.story .carried` and `.story .out-of-reach` are one line each.
+const carry_line_height = 1.25
+
+fn row_height(chapter: Chapter) -> F64 {
+  plain_row_height + if chapter.garden is none { 0.0 } else { garden_line_height }
+}
+
+fn carrying_height(told: Story) -> F64 {
+  buttons = Int(told.offer != :not_needed)
+  lines = Int(told.offer == :out_of_reach) + Int(told.carried is not none)
+  F64(buttons) * (gap + carry_button_height) + F64(lines) * (gap + carry_line_height)
+}

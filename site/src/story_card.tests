@@ -4,11 +4,11 @@ import ./draw/camera { Camera }
 import ./draw/grove
 import ./helpers {
   aim_by_keys, click_and_wait, color_in, drag, hurry_to, open_paused, pan, pixel_under,
-  play_both_until, relay_heading, touch, zoom_in_on,
+  play_both_until, relay_heading, sow_the_middle, touch, zoom_in, zoom_in_on,
 }
 import ./rules/calendar { day_of }
 import ./rules/fixtures { her_milkweed, hungry_caterpillar, may_21 }
-import ./session { Session }
+import ./session { Session, Touch }
 
 with test_tabs
 
@@ -299,4 +299,42 @@ test "the card stays put while it's read, as a sleeper's relay passes to her dau
   }
 
   expect lengths == Set.of([5, 2, 3])
+}
+
+// ## The room that the card keeps
+
+fn rems_high(tab: BrowserTab, selector: Str) -> F64 {
+  tab.bounding_box(css(selector)).height / 16.0
+}
+
+test "a row of the relay is as high as the card counts on, with a garden and without" {
+  set_time_limit(20m)
+  tab = open_paused()
+  var visit = hurry_to(tab, may_21)
+  tab.set_gpu_drawing(false)
+  sow_the_middle(tab, edit visit)
+  play_both_until(tab, edit visit, may_21 + 8)
+  lens = zoom_in(tab)
+  gardened = visit.world.butterflies.filter(one => one.lineage.is_from_garden)
+  at = gardened.map(one => one.position().place()).first_where(place => {
+    visit.under(Touch { at: place, slack: 0, camera: lens })?.lineage.is_from_garden == true
+  }) else panic("no egg is in view in the garden")
+
+  touch(tab, at, lens)
+  expect rems_high(tab, ".story .generations li:first-child").is_near(plain_row_height, 0.02)
+  expect rems_high(tab, ".story .generations li:last-child")
+    .is_near(plain_row_height + garden_line_height, 0.02)
+}
+
+test "the button that carries her, and the line about it, are as high as the card counts on" {
+  set_time_limit(20m)
+  tab = open_paused()
+  _ = hurry_to(tab, may_21)
+  tab.set_gpu_drawing(false)
+  _ = touch_the_caterpillar(tab)
+  (doing, button) = (tab.bounding_box(css(".doing")), tab.bounding_box(carry_button))
+  expect ((button.y - doing.y - doing.height) / 16.0).is_near(gap, 0.01)
+  expect rems_high(tab, ".carry") == carry_button_height
+  click_and_wait(tab, carry_button)
+  expect rems_high(tab, ".carried") == carry_line_height
 }

@@ -40,6 +40,9 @@ pub fn stage(one: Butterfly) -> Stage {
 }
 
 // ## Each day
+// The spec functions have bare numbers on purpose. They say again what the constants above should
+// come to, so a slip in a constant fails a proof. To change a rule, change both: 3 is
+// `fat_per_winter_day`, 6 is half of `appetite`, 27 is `breeding_days`, and -20 is `killing_cold`.
 
 // An adult dies only of hunger, of a hard frost, or after four weeks of breeding. This says that
 // none of those is near, in the weather that `meadow` has.
