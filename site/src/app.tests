@@ -1,6 +1,7 @@
+import shading { vec2 }
 import test_tabs { css, open_tab, wait }
 import ./draw/grove
-import ./helpers { open_paused, touch_by_finger }
+import ./helpers { click_and_wait, drag, open_paused, press_and_wait, touch_by_finger }
 
 with test_tabs
 
@@ -21,4 +22,35 @@ test "on a phone the map, the brushes and the panel don't overlap, and a finger 
 
   touch_by_finger(tab, grove.inset)
   expect tab.has_text(css(".doing"), "She's wintering in the grove")
+}
+
+test "README.md's first visit goes as it says, even for one who's slow to pause" {
+  set_time_limit(20m)
+  (dawdling, month) = each((0s, "October"), (10s, "November"))
+  tab = open_paused()
+  tab.set_gpu_drawing(false)
+  expect tab.texts(css(".date")) == ["27 September year 1"]
+  tab.click("Play")
+  wait(dawdling)
+  tab.click("Pause")
+
+  click_and_wait(tab, "Trace a winter arrival")
+  expect tab.has_text(css(".doing"), "She's wintering in the grove")
+  expect tab.has_text(css(".decision"), "she chose to save herself. She had felt:")
+
+  press_and_wait(tab, "escape")
+  expect not tab.has_text(css(".winters"), "Left wild")
+  drag(tab, vec2(1400, 2350), vec2(2400, 2350))
+  expect tab.has_text(css(".winters"), "Left wild")
+
+  tab.press("f")
+  while not tab.has_text(css(".date"), "{month} year 2") { wait(400ms) }
+  tab.press("p")
+  expect tab.has_text(css(".gardened-sleepers"), "sleepers have your garden in their relay")
+  click_and_wait(tab, css(".gardened-sleepers button"))
+  expect tab.has_text(css(".story .generations"), "from your garden")
+
+  press_and_wait(tab, "escape")
+  for label in ["The year's account", "No leaves"] { click_and_wait(tab, label) }
+  expect tab.has_text(css(".note"), "patches are marked")
 }
