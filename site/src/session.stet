@@ -5,7 +5,6 @@ import ./census { Census, Winter }
 import ./draw/camera { Camera }
 import ./draw/layers { Sight }
 import ./draw/pen { Sheet }
-import ./draw/wings { Figure }
 import ./report { Lookup }
 import ./rules/butterfly { Butterfly }
 import ./rules/calendar { ticks_per_day }

@@ -7,7 +7,6 @@ import ../report { Lookup }
 import ../rules/map
 import ../rules/meadow { Meadow }
 import ../session { Session }
-import ../trace { Trace }
 import ./camera { Camera, map_size }
 import ./ground
 import ./grove

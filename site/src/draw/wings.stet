@@ -7,7 +7,7 @@ import ../rules/butterfly { Butterfly }
 import ../rules/continent { distance_to_line }
 import ../rules/instinct { Plan }
 import ../rules/life { Stage }
-import ./leaves { Leaf }
+import ./leaves
 import ./pen { Sheet, cover, ellipse, line, over, sepia }
 
 const orange = srgb(0xf2730f)
